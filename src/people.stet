@@ -1,0 +1,55 @@
+// The routes for the register.
+import error
+import json { Json }
+import server/http { Created, Reply, Request, Response, SignedIn }
+import server/verbs { Verbs }
+import ./register { Name, Note, Person, PersonId, Variants }
+import ./state { database }
+
+pub fn add_routes(edit router: http.Router<Text>) { router.write("POST /people", add) }
+
+data PersonView is Json {
+  id: PersonId,
+  pseudonym: Text,
+  name: Name,
+  variants: Variants,
+  note: Note,
+  protected: Bool,
+}
+
+fn view(id: PersonId, person: Person) -> PersonView {
+  Person { name, variants, note, is_protected } = person
+  PersonView {
+    id,
+    pseudonym: register.pseudonym(id),
+    name,
+    variants,
+    note,
+    protected: is_protected,
+  }
+}
+
+// `protected` has no default, so that nobody is left unprotected by an omission.
+data NewPerson is Json { name: Name, variants: Variants = [], note: Note = "", protected: Bool }
+
+fn add(caller: SignedIn<Text>, request: Request, new: NewPerson) -> Response {
+  database.write(request, caller, (state, _) => {
+    id = state.people.size() + 1
+    person = Person {
+      name: new.name,
+      variants: new.variants,
+      note: new.note,
+      is_protected: new.protected,
+    }
+
+    if state.people.has_conflict(id, person) {
+      fail error.conflict(
+        "That name is registered. If this is someone else, add a note that tells them apart.",
+        code: "already_registered",
+      )
+    }
+
+    state.people.insert(id, person)
+    Created(view(id, person)).respond()
+  })
+}

@@ -1,0 +1,25 @@
+// The people whose names the service looks for, and their pseudonyms.
+import unicode
+
+// People are numbered in the order they were registered, and a number is never used again.
+pub type PersonId = Int where it >= 1
+
+pub type Name = Text
+  where it.size <= 200 and is_name(it),
+    "must have at least two letters, no digits or line breaks, and at most 200 bytes"
+
+pub type Variants = List<Name> where it.size <= 50
+pub type Note = Text where it.size <= 1_000
+
+// `note` tells namesakes apart. Someone who isn't protected is registered so that their name isn't
+// mistaken for a protected one.
+pub data Person { name: Name, variants: Variants, note: Note, is_protected: Bool }
+
+fn is_name(text: Str) -> Bool {
+  chars = text.char_list()
+  chars.count(c => unicode.is_letter(c)) >= 2
+    and not chars.any(c => unicode.is_digit(c) or unicode.category(c) is :control)
+}
+
+// A pseudonym has only one letter, so it can never be, or contain, a Name.
+pub fn pseudonym(id: PersonId) -> Text { "[W{id}]" }

@@ -1,0 +1,45 @@
+// The stored data, and the rules that every change to it has to follow.
+import unicode
+import server/saved_state { Tx }
+import server/store
+import ./register { Person, PersonId }
+
+pub data PeopleIndexes { identity: store.Index<(Text, Text)> }
+
+// Registering someone twice would give them two pseudonyms.
+pub PeopleIndexes is store.Indexes<PersonId, Person> {
+  fn add_keys(edit self, _id: PersonId, person: Person) {
+    @identity.add_unique((unicode.name_key(person.name), unicode.name_key(person.note)))
+  }
+}
+
+pub type State {
+  pub people: store.Table<PersonId, Person, store.InMemory, PeopleIndexes> = store.Table(),
+}
+
+pub State is store.Tables
+
+pub const database = saved_state.Database<State>.new()
+
+pub State is saved_state.Stored {
+  keeps_members = true
+
+  fn rules(before: State, after: State, edit tx: Tx) {
+    // A new table won't compile until it's listed here.
+    State { people } = after
+
+    // A pseudonym is made from the row's key, so the row has to stay the same person's.
+    same_people = people.all_changes(before.people, (_, was, now) => {
+      was is none or (now?.name == was?.name and now?.note == was?.note)
+    })
+
+    tx.guard_rule("a person keeps their pseudonym", same_people)
+
+    // Every search loads the whole register.
+    tx.guard_rule(
+      "the register has at most 10,000 people",
+      people.size() <= 10_000,
+      message: "The register is full.",
+    )
+  }
+}

@@ -1,0 +1,33 @@
+// These tests break each rule in `State.rules` on purpose. The routes never do, so nothing else
+// would notice if a rule were weakened or removed.
+
+fn person(name: register.Name) -> Person {
+  Person { name, variants: [], note: "", is_protected: true }
+}
+
+// Returns whether the rules allow this edit, starting from a State that has one person.
+fn is_allowed(make_edit: fn(edit State)) -> Bool {
+  var before = State {}
+  before.people.insert(1, person("Ann Lee"))
+  var after = copy before, tx = saved_state.fake_tx("olive", Moment.epoch())
+  make_edit(edit after)
+  saved_state.run_rules(before, after, edit tx)
+  tx.broken_rule is none
+}
+
+test "a pseudonym is never freed or given to someone else" {
+  expect is_allowed(state => state.people.insert(2, person("Bo Tran")))
+  expect not is_allowed(state => state.people.put(1, person("Bo Tran")))
+  expect not is_allowed(state => state.people.remove(1))
+}
+
+fn fill_register(edit state: State, size: Int) {
+  for id in 2..=size {
+    state.people.insert(id, Person { ..person("Bo Tran"), note: "{id}" })
+  }
+}
+
+test "the register has at most 10,000 people" {
+  expect is_allowed(state => fill_register(edit state, 10_000))
+  expect not is_allowed(state => fill_register(edit state, 10_001))
+}
