@@ -1,21 +1,42 @@
-// Signing up and logging in.
-import server/http { Anyone, NoLimit, Request, Response, SignedIn }
+// Staff accounts. Nobody signs up: an admin adds each officer and counsel.
+import json { Json }
+import server/account { Password }
+import server/http { Anyone, Created, NoLimit, Reply, Request, Response, SignedIn, Staff }
 import server/members
 import server/verbs { Verbs }
+import ./access { Role }
 import ./state { database }
 
 pub fn add_routes(edit router: http.Router<Text>) {
   router.write("POST /logout", log_out)
+  router.write("DELETE /staff/:id", disable)
 
   // These hash a password, so they get a longer time limit.
   router.with(members.slow, group => {
-    group.write("POST /join", join)
+    group.write("POST /staff", add)
     group.write("POST /login", log_in)
+    group.write("POST /password", change_password)
   })
 }
 
-fn join(_: Anyone<NoLimit>, request: Request) -> Response {
-  members.sign_up_by_name(request, database)
+data NewAccount is Json { name: Text, password: Text, role: Role }
+data AccountView is Json { id: Text, name: Text, role: Role }
+
+fn add(admin: Staff<Text>, request: Request, new: NewAccount) -> Response {
+  password = members.hash_password(new.password, database)
+  database.write(request, admin, (_, tx) => {
+    member = members.add_account(edit tx, new.name, password, database)
+    members.set_role(edit tx, member.id, new.role.rank, members.as_staff(admin), database)
+    Created(AccountView { id: member.id, name: member.name, role: new.role }).respond()
+  })
+}
+
+// The account is kept, since the records of what they did refer to it.
+fn disable(admin: Staff<Text>, request: Request, id: Str) -> Response {
+  database.write(request, admin, (_, tx) => {
+    members.disable(edit tx, id, members.as_staff(admin), database)
+    http.empty(204)
+  })
 }
 
 // server/members limits guesses itself.
@@ -25,4 +46,13 @@ fn log_in(_: Anyone<NoLimit>, request: Request) -> Response {
 
 fn log_out(caller: SignedIn<Text>, request: Request) -> Response {
   members.log_out(request, caller, database)
+}
+
+data PasswordChange is Json { old_password: Password, new_password: Password }
+
+fn change_password(caller: SignedIn<Text>, request: Request, change: PasswordChange) -> Response {
+  PasswordChange { old_password, new_password } = change
+  members.new_password(request, caller, old_password, new_password, database, (_, member) => {
+    http.json_of(200, member)
+  })
 }

@@ -4,12 +4,27 @@ import json
 import tasks
 import server/scenarios { Reply, TestClient, anonymous, as_user, kill, start }
 
-fn with_server(scene: fn()) { scenarios.run(main, scene) }
-
-fn officer() -> TestClient {
-  as_user("olive")
-    .with_login(anonymous().post("/join", "name=olive&password=olive+password", :form))
+fn with_server(scene: fn()) {
+  scenarios.run(main, settings: ["ADMIN_NAME=ada", "ADMIN_PASSWORD=ada password"], scene)
 }
+
+fn log_in(name: Str) -> TestClient {
+  as_user(name)
+    .with_login(anonymous().post("/login", "name={name}&password={name}+password", :form))
+}
+
+fn new_account(name: Str, role: Str) -> Text {
+  json.object().put("name", name).put("password", "{name} password").put("role", role).finish()
+}
+
+fn hire(name: Str, role: Str) -> TestClient {
+  expect log_in("ada").post("/staff", new_account(name, role)).status() == 201
+  log_in(name)
+}
+
+fn officer() -> TestClient { hire("olive", "officer") }
+
+fn counsel() -> TestClient { hire("cass", "counsel") }
 
 fn register(client: TestClient, name: Str, protected: Bool = true) -> Reply {
   client.post("/people", json.object().put("name", name).put("protected", protected).finish())
@@ -47,5 +62,38 @@ test "a person needs a name that can be searched for, and a choice about protect
     }
 
     expect olive.post("/people", `{"name":"Ann Lee"}`).status() == 400
+  })
+}
+
+test "only an admin manages accounts, and an admin can't use the register" with scenarios {
+  with_server(() => {
+    for client in [officer(), counsel()] {
+      expect client.post("/staff", new_account("eve", "counsel")).status() == 403
+      expect register(client, "{client.name} Lee").status() == 201
+    }
+
+    expect register(log_in("ada"), "Bo Tran").status() == 403
+    expect register(anonymous(), "Bo Tran").status() == 401
+  })
+}
+
+test "someone who has left is shut out at once" with scenarios {
+  with_server(() => {
+    ada = log_in("ada")
+    id = ada.post("/staff", new_account("olive", "officer")).text_at("id")
+    olive = log_in("olive")
+    expect ada.delete("/staff/{id}").status() == 204
+    expect register(olive, "Ann Lee").status() == 401
+  })
+}
+
+test "a new password ends the old sessions" with scenarios {
+  with_server(() => {
+    olive = officer()
+    reply =
+      olive.post("/password", `{"old_password":"olive password","new_password":"a better one"}`)
+
+    expect register(olive, "Ann Lee").status() == 401
+    expect register(as_user("olive").with_login(reply), "Ann Lee").status() == 201
   })
 }

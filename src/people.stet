@@ -1,8 +1,9 @@
 // The routes for the register.
 import error
 import json { Json }
-import server/http { Created, Reply, Request, Response, SignedIn }
+import server/http { Created, Reply, Request, Response }
 import server/verbs { Verbs }
+import ./access { Officer }
 import ./register { Name, Note, Person, PersonId, Variants }
 import ./state { database }
 
@@ -32,8 +33,8 @@ fn view(id: PersonId, person: Person) -> PersonView {
 // `protected` has no default, so that nobody is left unprotected by an omission.
 data NewPerson is Json { name: Name, variants: Variants = [], note: Note = "", protected: Bool }
 
-fn add(caller: SignedIn<Text>, request: Request, new: NewPerson) -> Response {
-  database.write(request, caller, (state, _) => {
+fn add(officer: Officer, request: Request, new: NewPerson) -> Response {
+  database.write(request, officer.caller, (state, _) => {
     id = state.people.size() + 1
     person = Person {
       name: new.name,
