@@ -36,7 +36,7 @@ test "nobody is registered twice, even after a crash" with scenarios {
     expect register(olive, "Margaret Okafor").text_at("pseudonym") == "[W1]"
     kill()
     start([])
-    expect register(olive, "margaret okafor").text_at("error") == "already_registered"
+    expect register(olive, "margaret  okáfor").text_at("error") == "already_registered"
     namesake =
       olive.post("/people", `{"name":"Margaret Okafor","note":"the aunt","protected":true}`)
     expect namesake.text_at("pseudonym") == "[W2]"

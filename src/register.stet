@@ -1,5 +1,7 @@
 // The people whose names the service looks for, and their pseudonyms.
 import unicode
+import ./layout
+import ./words
 
 // People are numbered in the order they were registered, and a number is never used again.
 pub type PersonId = Int where it >= 1
@@ -16,9 +18,8 @@ pub type Note = Text where it.size <= 1_000
 pub data Person { name: Name, variants: Variants, note: Note, is_protected: Bool }
 
 fn is_name(text: Str) -> Bool {
-  chars = text.char_list()
-  chars.count(c => unicode.is_letter(c)) >= 2
-    and not chars.any(c => unicode.is_digit(c) or unicode.category(c) is :control)
+  words.letters_of(text).char_count() >= 2
+    and not text.char_list().any(c => unicode.is_digit(c) or layout.is_break(c))
 }
 
 // A pseudonym has only one letter, so it can never be, or contain, a Name.

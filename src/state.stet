@@ -3,13 +3,14 @@ import unicode
 import server/saved_state { Tx }
 import server/store
 import ./register { Person, PersonId }
+import ./words
 
 pub data PeopleIndexes { identity: store.Index<(Text, Text)> }
 
 // Registering someone twice would give them two pseudonyms.
 pub PeopleIndexes is store.Indexes<PersonId, Person> {
   fn add_keys(edit self, _id: PersonId, person: Person) {
-    @identity.add_unique((unicode.name_key(person.name), unicode.name_key(person.note)))
+    @identity.add_unique((words.letters_of(person.name), unicode.name_key(person.note)))
   }
 }
 

@@ -1,0 +1,164 @@
+// Splits text into words, in a form in which different ways of typing a name are equal.
+import text_search
+import unicode
+import ./layout
+
+// What separates a word from the one before it. Whatever starts a new line, such as a line number
+// or an email's ">", is a margin, and doesn't count.
+pub type Gap =
+  | nothing  // "McKay", or an invisible character
+  | space    // or underscores
+  | line_break
+  | hyphen      // "Smith-Jones", or a word that's hyphenated at the end of a line
+  | apostrophe  // "O'Brien"
+  | link        // "margaret.okafor", "J.-P."
+  | dot         // "M. Okafor"
+  | comma
+  | other
+
+// `key` is the word's letters, without case or accents. `is_quoted` says that a single quotation
+// mark is open.
+pub data Word {
+  start: Size,
+  end: Size,
+  key: Text,
+  gap: Gap,
+  is_capitalised: Bool,
+  is_all_capitals: Bool,
+  is_quoted: Bool,
+}
+
+pub fn Word.is_initial(self) -> Bool { @key.size <= 4 and @key.char_count() == 1 }
+
+pub fn is_apostrophe(c: Char) -> Bool { c is '\'' | '’' | '‘' | '`' | '´' | 'ʼ' | 'ʻ' | '′' }
+
+// Unicode calls some apostrophes and invisible characters letters.
+pub fn is_letter(c: Char) -> Bool {
+  if Int(c) < 128 { return c is 'a'..='z' | 'A'..='Z' }
+  unicode.is_letter(c) and not is_apostrophe(c) and not unicode.is_default_ignorable(c)
+}
+
+fn is_accent(c: Char) -> Bool {
+  Int(c) >= 128 and unicode.category(c) is :nonspacing_mark | :spacing_mark | :enclosing_mark
+}
+
+// These scripts have no spaces around a name, so each of their letters is a word.
+fn stands_alone(c: Char) -> Bool {
+  Int(c) >= 128
+    and unicode.script(c) is :han | :hiragana | :katakana | :hangul | :thai | :lao | :khmer
+      | :myanmar
+}
+
+// A change of case starts a word, as in the file names "MargaretOkafor" and "OKAFORStatement".
+fn starts_word(previous: Char, letter: Char, next: Char?) -> Bool {
+  if stands_alone(previous) or stands_alone(letter) { return true }
+  unicode.is_upper(letter)
+    and (unicode.is_lower(previous) or (next is some(c) and unicode.is_lower(c)))
+}
+
+// The start and end of each word.
+fn spans(text: Str) -> List<(Size, Size)> {
+  var found = List<(Size, Size)>(), previous: Char? = none
+  for (at, c) in unicode.char_indices(text) {
+    end = at + c.utf8_size()
+    if is_letter(c) {
+      if previous is some(letter) and not starts_word(letter, c, text.decode_char(end)?.0) {
+        found[found.size - 1].1 = end
+      } else {
+        found.push((at, end))
+      }
+
+      previous = c
+    } else if previous is not none and is_accent(c) {
+      found[found.size - 1].1 = end
+    } else {
+      previous = none
+    }
+  }
+
+  found
+}
+
+fn key_of(word: Str) -> Text {
+  if word.is_ascii() { return word.lower_ascii() }
+  var key = ""
+  for c in text_search.fold(unicode.fold_full(unicode.nfkd(word))).chars {
+    if is_letter(c) { key.push_char(c) }
+  }
+
+  key
+}
+
+const soft_hyphen: Char = '\u{ad}'
+
+fn gap_of(between: Str) -> Gap {
+  if between == " " { return :space }
+
+  // The punctuation before any line break, with one character for each kind.
+  var marks = "", has_break = false
+  for c in between.chars {
+    if layout.is_break(c) {
+      has_break = true
+      break
+    }
+
+    if c.is_space() or c == '_' {
+      marks.push(' ')
+    } else if is_apostrophe(c) {
+      marks.push('\'')
+    } else if c is '-' | '\u{2010}'..='\u{2013}' | '\u{2212}' | '¬' {
+      marks.push('-')
+    } else if not unicode.is_default_ignorable(c) {
+      marks.push_char(c)
+    }
+  }
+
+  is_tight = not has_break and not marks.has(' ')
+  match marks.trim_end() {
+    "" if has_break => if between.contains("{soft_hyphen}") { :hyphen } else { :line_break }
+    "" => if is_tight { :nothing } else { :space }
+    "-" => :hyphen
+    "'" if not marks.has(' ') => :apostrophe
+    "." => if is_tight { :link } else { :dot }
+    ".-" => :link
+    "," | ".," => :comma
+    else => :other
+  }
+}
+
+// Whether a single quotation is open after this gap between two words.
+fn is_quoted_after(between: Str, gap: Gap, was_quoted: Bool) -> Bool {
+  if gap is :apostrophe { return was_quoted }
+  var is_quoted = was_quoted
+  for (at, c) in unicode.char_indices(between) {
+    if is_apostrophe(c) { is_quoted = at + c.utf8_size() == between.size }
+  }
+
+  is_quoted
+}
+
+pub fn split(text: Str) -> List<Word> {
+  var words = List<Word>()
+  for (start, end) in spans(text) {
+    written = text[start..end]
+    key = key_of(written)
+    if key.is_empty() { continue }
+
+    between = text[(words.last()?.end else 0)..start]
+    gap: Gap = if words.is_empty() { :other } else { gap_of(between) }
+    words.push(Word {
+      start,
+      end,
+      key,
+      gap,
+      is_capitalised: written.decode_char(0) is some((first, _)) and not unicode.is_lower(first),
+      is_all_capitals: written.chars.all(c => not unicode.is_lower(c)),
+      is_quoted: is_quoted_after(between, gap, words.last()?.is_quoted == true),
+    })
+  }
+
+  words
+}
+
+// All the letters of a name, so that "O'Brien" and "OBRIEN" are the same.
+pub fn letters_of(text: Str) -> Text { split(text).map(word => word.key).join("") }
