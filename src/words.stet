@@ -28,7 +28,9 @@ pub data Word {
   is_quoted: Bool,
 }
 
-pub fn Word.is_initial(self) -> Bool { @key.size <= 4 and @key.char_count() == 1 }
+pub fn Word.is_initial(self) -> Bool {
+  @key.decode_char(0) is some((c, size)) and size == @key.size and not stands_alone(c)
+}
 
 pub fn is_apostrophe(c: Char) -> Bool { c is '\'' | '’' | '‘' | '`' | '´' | 'ʼ' | 'ʻ' | '′' }
 

@@ -1,0 +1,197 @@
+// The ways in which a person's name may be written: those that were registered, and those that
+// follow from them, such as initials.
+import unicode
+import ./english
+import ./register { Person, PersonId }
+import ./words { Gap, Word }
+
+pub type Origin =
+  | registered
+  | derived   // "M. Okafor", "Okafor"
+  | fragment  // a given name or half a surname, which could be anybody's
+
+// One of a form's words starts `at` this offset in its letters.
+pub data Joint { at: Size, gap: Gap }
+
+// `is_full` says that it has two names that are spelled out, apart from titles.
+pub data Form {
+  person: PersonId,
+  origin: Origin,
+  letters: Text,
+  joints: List<Joint>,
+  is_full: Bool,
+  is_initials: Bool,
+  ends_in_initial: Bool,
+}
+
+// A given name or a surname, such as "Smith-Jones", whose `halves` are "Smith" and "Jones".
+data Part { text: Text, key: Text, halves: List<Text>, is_initial: Bool, follows_comma: Bool }
+
+fn parts_of(name: Str, name_words: [Word]) -> List<Part> {
+  var parts = List<Part>(), start = 0, half_start = 0
+  for word in name_words {
+    if word.gap is :nothing | :hyphen | :apostrophe {
+      edit part = parts[parts.size - 1]
+      if word.gap is :hyphen { half_start = word.start } else { _ = part.halves.pop() }
+      part.halves.push(name[half_start..word.end])
+      part.text = name[start..word.end]
+      part.key.add(word.key)
+      part.is_initial = false
+    } else {
+      start = word.start
+      half_start = start
+      text = name[start..word.end]
+      parts.push(Part {
+        text,
+        key: word.key,
+        halves: [text],
+        is_initial: word.is_initial(),
+        follows_comma: word.gap is :comma,
+      })
+    }
+  }
+
+  parts
+}
+
+// The given names and then the surname, without titles, even if it's written "Okafor, Dr Margaret".
+fn bare_parts(name: Str) -> List<Part> {
+  var parts = parts_of(name, words.split(name))
+  if parts.size > 2 and english.suffixes.has(parts[parts.size - 1].key) { _ = parts.pop() }
+  if parts.find_where(part => part.follows_comma) is some(at) { parts = parts[at..] + parts[..at] }
+  while parts.size > 1 and english.is_title(parts[0].key) { _ = parts.remove(0) }
+  parts
+}
+
+fn joined(parts: [Part]) -> Text { parts.map(part => part.text).join(" ") }
+
+fn initial(name: Str) -> Text {
+  (first, _) = name.decode_char(0) else panic("a part of a name has a letter")
+  "{unicode.upper_char(first)}."
+}
+
+fn initials(parts: [Part]) -> Text { parts.map(part => initial(part.text)).join(" ") }
+
+fn initials_of_halves(parts: [Part]) -> Text {
+  parts.flat_map(part => part.halves.map(half => initial(half))).join(" ")
+}
+
+// Where the surname starts, so that "van der Berg" is one.
+fn surname_start(parts: [Part]) -> Size {
+  var at = parts.size - 1
+  while at > 1 and english.particles.has(parts[at - 1].key) { at -= 1 }
+  at
+}
+
+fn shortened(parts: [Part]) -> List<Text> {
+  last = parts[parts.size - 1..]
+  if parts.size == 1 { return [joined(last)] }
+
+  at = surname_start(parts)
+  (given, surname) = (parts[..at], joined(parts[at..]))
+  (first, middle) = (given[..1], given[1..])
+  var spellings: List<Text> = [
+    surname,
+    joined(last),
+    "{joined(first)} {initials(last)}",
+    "{initials(first)} {initials(last)}",
+    "{initials(given)} {initials(last)}",
+    initials_of_halves(parts),
+  ]
+
+  openings: List<Text> = [
+    joined(given),
+    "{joined(first)} {initials(middle)}",
+    initials(first),
+    initials(given),
+    initials_of_halves(given),
+  ]
+
+  for opening in openings + given.map(part => part.text) {
+    spellings.push("{opening.trim()} {surname}")
+    spellings.push("{surname}, {opening.trim()}")
+  }
+
+  spellings
+}
+
+fn fragments(parts: [Part]) -> List<Text> {
+  at = surname_start(parts)
+  names = parts[..at] + parts[parts.size - 1..]
+  names
+    .filter(part => not english.function_words.has(part.key))
+    .flat_map(part => part.halves + [part.text])
+}
+
+// Each spelling once, under the strongest of its origins.
+fn spellings_of(person: Person) -> Map<Text, Origin> {
+  names = [person.name] + person.variants
+  var spellings = Map<Text, Origin>.of(names, name => (name, :registered))
+  main = bare_parts(person.name)
+  surname = joined(main[surname_start(main)..])
+  for name in names {
+    parts = bare_parts(name)
+    var derived = shortened(parts)
+
+    // "Maggie" and "Aunty Marg" may be followed by the surname.
+    if parts.size == 1 and main.size > 1 {
+      derived.extend(["{name} {surname}", "{joined(parts)} {surname}"])
+    }
+
+    for text in derived {
+      if spellings.get(text) != :registered { spellings[text] = :derived }
+    }
+
+    for text in fragments(parts) {
+      if not spellings.has(text) { spellings[text] = :fragment }
+    }
+  }
+
+  spellings
+}
+
+// Returns none for a lone initial.
+fn form_of(person: PersonId, spelling: Str, origin: Origin) -> Form? {
+  form_words = words.split(spelling)
+  var letters = "", joints = List<Joint>()
+  for word in form_words {
+    if not letters.is_empty() { joints.push(Joint { at: letters.size, gap: word.gap }) }
+    letters.add(word.key)
+  }
+
+  if letters.char_count() < 2 { return none }
+  parts = parts_of(spelling, form_words)
+  Form {
+    person,
+    origin,
+    letters,
+    joints,
+    is_full: parts.count(part => not part.is_initial and not english.is_title(part.key)) >= 2,
+    is_initials: form_words.all(word => word.is_initial()),
+    ends_in_initial: form_words[form_words.size - 1].is_initial(),
+  }
+}
+
+// Everyone's forms, in the order of their letters.
+pub type Index { forms: List<Form> }
+
+pub fn Index.new(people: Map<PersonId, Person>) -> Index {
+  var forms = List<Form>()
+  for id, person in people {
+    for spelling, origin in spellings_of(person) {
+      if form_of(id, spelling, origin) is some(form) { forms.push(form) }
+    }
+  }
+
+  forms.sort_by(form => form.letters[..])
+  Index { forms }
+}
+
+// Returns the forms that have just these letters, or none if no form even starts with them.
+pub fn Index.look_up(self, letters: Str) -> [Form]? {
+  start = @forms.partition_point(form => form.letters < letters)
+  if start == @forms.size or not @forms[start].letters.starts_with(letters) { return none }
+  var end = start
+  while end < @forms.size and @forms[end].letters == letters { end += 1 }
+  @forms[start..end]
+}
