@@ -20,6 +20,7 @@ pub data Form {
   letters: Text,
   joints: List<Joint>,
   is_full: Bool,
+  has_initials: Bool,
   is_initials: Bool,
   ends_in_initial: Bool,
 }
@@ -167,6 +168,7 @@ fn form_of(person: PersonId, spelling: Str, origin: Origin) -> Form? {
     letters,
     joints,
     is_full: parts.count(part => not part.is_initial and not english.is_title(part.key)) >= 2,
+    has_initials: form_words.any(word => word.is_initial()),
     is_initials: form_words.all(word => word.is_initial()),
     ends_in_initial: form_words[form_words.size - 1].is_initial(),
   }

@@ -1,0 +1,157 @@
+// Finds every run of words that spells a form of someone's name. The runs may overlap.
+import ./english
+import ./forms { Form, Index }
+import ./register { PersonId }
+import ./words { Gap, Word }
+
+// `first` and `last` are positions among the words. A match that isn't certain may be an ordinary
+// word, or a part of the name of someone who isn't in the register.
+pub data Match {
+  first: Size,
+  last: Size,
+  person: PersonId,
+  is_registered: Bool,
+  is_certain: Bool,
+  plural_ending: Plural? = none,
+}
+
+pub type Plural = s | es
+
+type Fit = no | doubtful | certain
+
+// Whether `gap` may come after `previous` where the name has `expected` between two words.
+fn may_separate(expected: Gap, gap: Gap, previous: Word) -> Bool {
+  match gap {
+    :nothing | :space | :line_break | :hyphen | :link => true
+    :dot if previous.is_initial() or english.short_titles.has(previous.key) => true
+    :dot if expected is :link => true
+    :dot | :apostrophe | :comma | :other => gap == expected or expected is :other | :apostrophe
+  }
+}
+
+// Compares the gaps of a run that has the form's letters, so that "Tom as" isn't Tomas.
+fn fit_of_gaps(form: Form, run: [Word]) -> Fit {
+  var offset = 0, is_doubtful = false
+  var joints_left = form.joints.count(joint => joint.gap is :space | :dot | :link | :comma)
+  for i in 1..run.size {
+    offset += run[i - 1].key.size
+    if form.joints.first_where(joint => joint.at == offset) is some(joint) {
+      if not may_separate(joint.gap, run[i].gap, run[i - 1]) { return :no }
+      if joint.gap is :space | :dot | :link | :comma { joints_left -= 1 }
+    } else if run[i].gap is :line_break {
+      is_doubtful = true
+    } else if run[i].gap is not :nothing | :hyphen {
+      return :no
+    }
+  }
+
+  // Words that are run together may be an address, or just "shall" for S. Hall.
+  if is_doubtful or joints_left > 0 { :doubtful } else { :certain }
+}
+
+// Whether what would be initials are more likely to be words, as in "told Margaret I was".
+fn has_false_initials(text: Str, form: Form, run: [Word]) -> Bool {
+  if not form.has_initials { return false }
+  if form.is_initials and not run.all(word => word.is_all_capitals) { return true }
+  last = run[run.size - 1]
+  if run.size > 1 and last.gap is :link { return false }
+  (last.key is "a" | "i" and text.get(last.end) != '.')
+    or run.any(word => word.is_initial() and not word.is_capitalised)
+}
+
+// Whether `neighbour` may be another part of the same name, as in "Peter Okafor" or "P. Okafor".
+fn may_extend_name(neighbour: Word, left: Word, gap: Gap) -> Bool {
+  if not neighbour.is_capitalised or english.is_title(neighbour.key) { return false }
+  if gap is :dot and left.is_initial() and neighbour.is_initial() { return true }
+  is_adjacent = gap is :space | :line_break | :link or (gap is :dot and left.is_initial())
+  is_adjacent and not english.function_words.has(neighbour.key)
+}
+
+fn may_be_part_of_something(form: Form, all: [Word], first: Size, last: Size) -> Bool {
+  if first > 0 {
+    (neighbour, gap) = (all[first - 1], all[first].gap)
+    if gap is :nothing | :hyphen | :apostrophe { return true }
+    if not form.is_full and may_extend_name(neighbour, neighbour, gap) { return true }
+  }
+
+  next = all.get(last + 1) else return false
+  next.gap is :nothing | :hyphen
+    or (not form.is_full and may_extend_name(next, all[last], next.gap))
+}
+
+fn fit(text: Str, form: Form, all: [Word], first: Size, last: Size) -> Fit {
+  run = all[first..=last]
+  gaps = fit_of_gaps(form, run)
+  if gaps is :no { return :no }
+
+  // "Don't" isn't Don.
+  if all.get(last + 1) is some(next) and next.gap is :apostrophe and next.key == "t" { return :no }
+
+  if has_false_initials(text, form, run) {
+    is_one_word = form.is_initials and run.size == 1
+    return if form.origin is :registered and not is_one_word { :doubtful } else { :no }
+  }
+
+  may_be_a_word = not form.is_full
+    and (not run[0].is_capitalised
+      or english.lookalikes.has(form.letters)
+      or english.function_words.has(form.letters))
+
+  if form.origin is :fragment or may_be_a_word or may_be_part_of_something(form, all, first, last) {
+    return :doubtful
+  }
+
+  gaps
+}
+
+// The names that `letters` may be the plural of, or a possessive that has lost its apostrophe. A
+// short word needs a capital, so that "does" and "times" aren't Doe and Tim.
+fn singulars(letters: Str, run: [Word]) -> List<(Str, Plural)> {
+  var found = List<(Str, Plural)>()
+  stem = letters.strip_suffix("s") else return found
+  if run[run.size - 1].is_initial() or (not run[0].is_capitalised and stem.size < 5) {
+    return found
+  }
+
+  found.push((stem, :s))
+  if stem.strip_suffix("e") is some(shorter)
+      and shorter.bytes.last() is some('s' | 'x' | 'z' | 'h') {
+    found.push((shorter, :es))
+  }
+
+  found
+}
+
+// The matches are in order of their first words, and then of their last.
+pub fn find(text: Str, all: [Word], index: Index) -> List<Match> {
+  var found = List<Match>(), letters = ""
+  for first in 0..all.size {
+    letters.clear()
+    for last in first..all.size {
+      letters.add(all[last].key)
+      for (stem, plural) in singulars(letters, all[first..=last]) {
+        for form in index.look_up(stem) else continue {
+          if form.ends_in_initial or fit(text, form, all, first, last) is :no { continue }
+          found.push(Match { ..match_of(form, first, last, :doubtful), plural_ending: plural })
+        }
+      }
+
+      for form in index.look_up(letters) else break {
+        how = fit(text, form, all, first, last)
+        if how is not :no { found.push(match_of(form, first, last, how)) }
+      }
+    }
+  }
+
+  found
+}
+
+fn match_of(form: Form, first: Size, last: Size, how: Fit) -> Match {
+  Match {
+    first,
+    last,
+    person: form.person,
+    is_registered: form.origin is :registered,
+    is_certain: how is :certain,
+  }
+}
