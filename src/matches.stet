@@ -12,10 +12,8 @@ pub data Match {
   person: PersonId,
   is_registered: Bool,
   is_certain: Bool,
-  plural_ending: Plural? = none,
+  is_plural: Bool = false,
 }
-
-pub type Plural = s | es
 
 type Fit = no | doubtful | certain
 
@@ -106,17 +104,17 @@ fn fit(text: Str, form: Form, all: [Word], first: Size, last: Size) -> Fit {
 
 // The names that `letters` may be the plural of, or a possessive that has lost its apostrophe. A
 // short word needs a capital, so that "does" and "times" aren't Doe and Tim.
-fn singulars(letters: Str, run: [Word]) -> List<(Str, Plural)> {
-  var found = List<(Str, Plural)>()
+fn singulars(letters: Str, run: [Word]) -> List<Str> {
+  var found = List<Str>()
   stem = letters.strip_suffix("s") else return found
   if run[run.size - 1].is_initial() or (not run[0].is_capitalised and stem.size < 5) {
     return found
   }
 
-  found.push((stem, :s))
+  found.push(stem)
   if stem.strip_suffix("e") is some(shorter)
       and shorter.bytes.last() is some('s' | 'x' | 'z' | 'h') {
-    found.push((shorter, :es))
+    found.push(shorter)
   }
 
   found
@@ -129,10 +127,10 @@ pub fn find(text: Str, all: [Word], index: Index) -> List<Match> {
     letters.clear()
     for last in first..all.size {
       letters.add(all[last].key)
-      for (stem, plural) in singulars(letters, all[first..=last]) {
+      for stem in singulars(letters, all[first..=last]) {
         for form in index.look_up(stem) else continue {
           if form.ends_in_initial or fit(text, form, all, first, last) is :no { continue }
-          found.push(Match { ..match_of(form, first, last, :doubtful), plural_ending: plural })
+          found.push(Match { ..match_of(form, first, last, :doubtful), is_plural: true })
         }
       }
 

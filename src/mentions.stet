@@ -1,0 +1,108 @@
+// Turns overlapping matches into mentions, which don't overlap, and says whom each may mean.
+import ./english
+import ./forms { Index }
+import ./matches { Match }
+import ./register { PersonId }
+import ./words { Word }
+
+// `start` and `end` are byte offsets, and take in any title, such as "Dr".
+// - `candidates` is everyone whose name may be given away if the mention is left as it is.
+// - `likely` is the person it means, unless there's room for doubt.
+// - `ending` goes after a pseudonym, for a plural or a possessive.
+pub data Mention {
+  start: Size,
+  end: Size,
+  candidates: List<PersonId>,
+  likely: PersonId?,
+  ending: Text = "",
+}
+
+fn people_of(found: [Match]) -> List<PersonId> {
+  var people = found.map(it => it.person).sorted()
+  people.dedup()
+  people
+}
+
+// Decides whom the words from `first` to `last` may mean, from all the matches that touch them.
+fn identify(
+  touching: [Match],
+  all: [Word],
+  first: Size,
+  last: Size,
+) -> (List<PersonId>, PersonId?) {
+  whole = touching.filter(it => it.first == first and it.last == last)
+  if not whole.any(it => it.is_certain) { return (people_of(touching), none) }
+
+  // "Peter Okafor" isn't Margaret Okafor just because she may be called "Okafor". But a variant
+  // that was registered always counts, and "Okafor, Peter" may be two people.
+  has_comma = all[first + 1..=last].any(word => word.gap is :comma)
+  candidates = people_of(touching.filter(it => {
+    it.is_registered or has_comma or (it.first == first and it.last == last)
+  }))
+
+  // In "Ann Lee Wong", it isn't clear whose "Lee" is.
+  rivals = touching.filter(it => it.is_registered and (it.first < first or it.last > last))
+  (candidates, if people_of(whole + rivals) is [person] { person } else { none })
+}
+
+// Where the titles before the word `first` start. `floor` is where the last mention ended.
+fn start_with_titles(all: [Word], first: Size, floor: Size) -> Size {
+  var at = first
+  while at > 0 {
+    (title, gap) = (all[at - 1], all[at].gap)
+    is_joined =
+      gap is :space | :line_break or (gap is :dot | :link and english.short_titles.has(title.key))
+
+    if title.start < floor or not title.is_capitalised or not is_joined { break }
+    if not english.is_title(title.key) { break }
+    at -= 1
+  }
+
+  all[at].start
+}
+
+// Where a mention ends, and what to put after the pseudonym.
+fn end_and_ending(text: Str, all: [Word], last: Size, is_plural: Bool) -> (Size, Text) {
+  word = all[last]
+  (next, size) = text.decode_char(word.end) else (' ', 0)
+
+  // The last stop of "M.O." goes too, unless it may also end the sentence.
+  if word.is_initial() and next == '.' {
+    goes_on = all.get(last + 1) is some(after) and (not after.is_capitalised or after.gap is :comma)
+    return (if goes_on { word.end + size } else { word.end }, "")
+  }
+
+  // "James' car" becomes "[W1]'s car", which doesn't show that the name ends in an s.
+  is_bare_possessive = words.is_apostrophe(next)
+    and word.key.ends_with("s")
+    and not word.is_quoted
+    and all.get(last + 1)?.gap != :apostrophe
+
+  if is_plural { return (word.end, "s") }
+  if is_bare_possessive { (word.end + size, "{next}s") } else { (word.end, "") }
+}
+
+// Returns the mentions in order. Where matches overlap, the earliest and then the longest wins.
+pub fn find(text: Str, index: Index) -> List<Mention> {
+  all = words.split(text)
+  found = matches.find(text, all, index)
+  var mentions = List<Mention>(), touching = List<Match>(), at = 0
+  while at < found.size {
+    first = found[at].first
+    var last = first
+    touching.retain(it => it.last >= first)
+    while at < found.size and found[at].first <= last {
+      if found[at].first == first { last = found[at].last }
+      touching.push(found[at])
+      at += 1
+    }
+
+    (candidates, likely) = identify(touching, all, first, last)
+    is_plural = touching.all(it => it.first != first or it.last != last or it.is_plural)
+    (end, ending) = end_and_ending(text, all, last, is_plural)
+    start = start_with_titles(all, first, mentions.last()?.end else 0)
+    mentions.push(Mention { start, end, candidates, likely, ending })
+  }
+
+  mentions
+}

@@ -1,0 +1,56 @@
+fn person(name: register.Name, variants: register.Variants = []) -> register.Person {
+  register.Person { name, variants, note: "", is_protected: true }
+}
+
+// Shows each mention as <text|likely|candidates>.
+fn marked(people: [register.Person], text: Str) -> Text {
+  index = Index(Map.of_pairs(List.filled_by(people.size, i => (i + 1, people[i]))))
+  var out = "", at = 0
+  for mention in find(text, index) {
+    likely = mention.likely.map(id => "{id}") else "?"
+    candidates = mention.candidates.map(id => "{id}").join(",")
+    out.add("{text[at..mention.start]}<{text[mention.start..mention.end]}|{likely}|{candidates}>")
+    out.add(mention.ending)
+    at = mention.end
+  }
+
+  out + text[at..]
+}
+
+fn okafors(text: Str) -> Text {
+  marked([person("Margaret Okafor"), person("Peter Okafor")], text)
+}
+
+expect okafors("Margaret Okafor, Peter Okafor") == "<Margaret Okafor|1|1>, <Peter Okafor|2|2>"
+expect okafors("P. Okafor told Mrs Okafor.") == "<P. Okafor|2|2> told <Mrs Okafor|?|1,2>."
+expect okafors("ask Okafor, Peter") == "ask <Okafor, Peter|2|1,2>"
+expect okafors("the Okafors' house") == "the <Okafors|?|1,2>s' house"
+
+// Titles go with the name.
+expect okafors("Rev. Dr\nPeter Okafor") == "<Rev. Dr\nPeter Okafor|2|2>"
+expect okafors("my brother Peter Okafor") == "my brother <Peter Okafor|2|2>"
+expect okafors("Yes, Doctor. Peter Okafor") == "Yes, Doctor. <Peter Okafor|2|2>"
+
+// A sentence keeps its full stop.
+expect okafors("M.O. saw P.O.'s car") == "<M.O.|1|1> saw <P.O.|?|2>'s car"
+expect okafors("It was M.O. Then") == "It was <M.O|1|1>. Then"
+
+test "a bare apostrophe is a possessive, unless it closes a quotation" {
+  people = [person("Ann Jones")]
+  expect marked(people, "Jones’ car") == "<Jones’|1|1>’s car"
+  expect marked(people, "Jones's car") == "<Jones|1|1>'s car"
+  expect marked(people, "'It was Jones' he said") == "'It was <Jones|1|1>' he said"
+}
+
+test "a registered variant counts inside someone else's name" {
+  people = [person("Margaret Okafor", ["Okafor"]), person("Peter Okafor")]
+  expect marked(people, "Peter Okafor") == "<Peter Okafor|2|1,2>"
+}
+
+test "names that overlap are both in doubt" {
+  people = [person("Ann Lee"), person("Lee Wong")]
+  expect marked(people, "Ann Lee Wong") == "<Ann Lee|?|1,2> <Wong|?|2>"
+}
+
+expect marked([person("Ann Lee"), person("Ann Lee")], "Ann Lee") == "<Ann Lee|?|1,2>"
+expect marked([person("Ann Lee")], "") == "" and marked([], "Ann Lee") == "Ann Lee"
