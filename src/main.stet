@@ -11,12 +11,14 @@ import server/members
 import server/saved_state
 import ./access { Role }
 import ./accounts
+import ./bundles
 import ./people
 import ./state { database }
 
 fn add_routes(edit router: http.Router<Text>) {
   accounts.add_routes(edit router)
   people.add_routes(edit router)
+  bundles.add_routes(edit router)
   router.health("/healthz", () => true)
 }
 

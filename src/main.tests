@@ -3,6 +3,7 @@
 import json
 import tasks
 import server/scenarios { Reply, TestClient, anonymous, as_user, kill, start }
+import ./papers
 
 fn with_server(scene: fn()) {
   scenarios.run(main, settings: ["ADMIN_NAME=ada", "ADMIN_PASSWORD=ada password"], scene)
@@ -28,6 +29,16 @@ fn counsel() -> TestClient { hire("cass", "counsel") }
 
 fn register(client: TestClient, name: Str, protected: Bool = true) -> Reply {
   client.post("/people", json.object().put("name", name).put("protected", protected).finish())
+}
+
+fn bundle_of(texts: [Str]) -> Text {
+  documents = texts.map(text => papers.Document { title: "Statement", text })
+  json.encode(papers.Bundle { title: "Exhibit 1", documents })
+}
+
+// Returns the bundle's path.
+fn submit(client: TestClient, texts: [Str]) -> Text {
+  "/bundles/{client.post("/bundles", bundle_of(texts)).text_at("id")}"
 }
 
 test "nobody is registered twice, even after a crash" with scenarios {
@@ -95,5 +106,22 @@ test "a new password ends the old sessions" with scenarios {
 
     expect register(olive, "Ann Lee").status() == 401
     expect register(as_user("olive").with_login(reply), "Ann Lee").status() == 201
+  })
+}
+
+test "people and bundles are read back, a page at a time" with scenarios {
+  with_server(() => {
+    olive = officer()
+    for name in ["Ann Lee", "Bo Tran"] { _ = register(olive, name) }
+    first = olive.get("/people?limit=1")
+    expect first.text_at("people.0.name") == "Ann Lee"
+    expect olive.get("/people?from={first.text_at("next")}").text_at("people.0.name") == "Bo Tran"
+    expect olive.get("/people/2").text_at("pseudonym") == "[W2]"
+
+    path = submit(olive, ["One\r\n\u{c}Two", ""])
+    expect olive.get(path).body == bundle_of(["One\r\n\u{c}Two", ""])
+    expect olive.get("/bundles").int_at("bundles.0.documents") == 2
+    expect olive.get(each("/people/3", "/people/0", "/bundles/x")).status() == 404
+    expect olive.post("/bundles", bundle_of([])).status() == 400
   })
 }

@@ -4,10 +4,15 @@ import json { Json }
 import server/http { Created, Reply, Request, Response }
 import server/verbs { Verbs }
 import ./access { Officer }
+import ./pages { Wanted }
 import ./register { Name, Note, Person, PersonId, Variants }
 import ./state { database }
 
-pub fn add_routes(edit router: http.Router<Text>) { router.write("POST /people", add) }
+pub fn add_routes(edit router: http.Router<Text>) {
+  router.read("GET /people", list)
+  router.read("GET /people/:id", show)
+  router.write("POST /people", add)
+}
 
 data PersonView is Json {
   id: PersonId,
@@ -53,4 +58,17 @@ fn add(officer: Officer, request: Request, new: NewPerson) -> Response {
     state.people.insert(id, person)
     Created(view(id, person)).respond()
   })
+}
+
+data People is Json { people: List<PersonView>, next: Text? }
+
+fn list(_: Officer, request: Request, wanted: Wanted) -> People {
+  database.read(request, state => {
+    page = state.people.all().page(wanted.from, wanted.limit, (id, person) => view(id, person))
+    People { people: page.items, next: page.next }
+  })
+}
+
+fn show(_: Officer, request: Request, id: PersonId) -> PersonView {
+  database.read(request, state => view(id, error.found(state.people.get(id))))
 }

@@ -1,7 +1,9 @@
 // The stored data, and the rules that every change to it has to follow.
+import error
 import unicode
 import server/saved_state { Tx }
 import server/store
+import ./papers { Bundle }
 import ./register { Person, PersonId }
 import ./words
 
@@ -14,20 +16,26 @@ pub PeopleIndexes is store.Indexes<PersonId, Person> {
   }
 }
 
+// `by` is a member's id.
+pub data Submission { bundle: Bundle, by: Text, at: Moment }
+
 pub type State {
   pub people: store.Table<PersonId, Person, store.InMemory, PeopleIndexes> = store.Table(),
+  pub submissions: store.Table<Text, Submission> = store.Table(),
 }
 
 pub State is store.Tables
 
 pub const database = saved_state.Database<State>.new()
 
+pub fn State.original(self, id: Str) -> Bundle { error.found(@submissions.get(id)).bundle }
+
 pub State is saved_state.Stored {
   keeps_members = true
 
   fn rules(before: State, after: State, edit tx: Tx) {
     // A new table won't compile until it's listed here.
-    State { people } = after
+    State { people, submissions } = after
 
     // A pseudonym is made from the row's key, so the row has to stay the same person's.
     same_people = people.all_changes(before.people, (_, was, now) => {
@@ -35,6 +43,10 @@ pub State is saved_state.Stored {
     })
 
     tx.guard_rule("a person keeps their pseudonym", same_people)
+
+    // Decisions and releases refer to places in the original.
+    originals_stay = submissions.all_old_rows(before.submissions, _ => false)
+    tx.guard_rule("an original never changes", originals_stay)
 
     // Every search loads the whole register.
     tx.guard_rule(

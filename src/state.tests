@@ -5,10 +5,15 @@ fn person(name: register.Name) -> Person {
   Person { name, variants: [], note: "", is_protected: true }
 }
 
-// Returns whether the rules allow this edit, starting from a State that has one person.
+fn submission(title: Str) -> Submission {
+  Submission { bundle: Bundle { title, documents: [] }, by: "olive", at: Moment.epoch() }
+}
+
+// Returns whether the rules allow this edit, starting from a State that has one of everything.
 fn is_allowed(make_edit: fn(edit State)) -> Bool {
   var before = State {}
   before.people.insert(1, person("Ann Lee"))
+  before.submissions.insert("b", submission("Statements"))
   var after = copy before, tx = saved_state.fake_tx("olive", Moment.epoch())
   make_edit(edit after)
   saved_state.run_rules(before, after, edit tx)
@@ -30,4 +35,10 @@ fn fill_register(edit state: State, size: Int) {
 test "the register has at most 10,000 people" {
   expect is_allowed(state => fill_register(edit state, 10_000))
   expect not is_allowed(state => fill_register(edit state, 10_001))
+}
+
+test "an original never changes" {
+  expect is_allowed(state => state.submissions.insert("c", submission("Letters")))
+  expect not is_allowed(state => state.submissions.put("b", submission("Letters")))
+  expect not is_allowed(state => state.submissions.remove("b"))
 }

@@ -1,0 +1,67 @@
+// The routes for original documents.
+import json { Json }
+import server/http { Created, Reply, Request, Response }
+import server/verbs { Verbs }
+import ./access { Officer }
+import ./pages { Wanted }
+import ./papers { Bundle, Document }
+import ./state { database, Submission }
+
+pub fn add_routes(edit router: http.Router<Text>) {
+  router.read("GET /bundles", list)
+  router.read("GET /bundles/:id", show)
+  router.with(http.Options { max_body: 8_000_000 }, group => group.write("POST /bundles", submit))
+}
+
+type Title = Text where 1 <= it.size <= 1_000
+type Body = Text where it.size <= 2_000_000
+data NewDocument is Json { title: Title, text: Body }
+type NewDocuments = List<NewDocument> where 1 <= it.size <= 1_000
+data NewBundle is Json { title: Title, documents: NewDocuments }
+
+data Summary is Json {
+  id: Text,
+  title: Text,
+  documents: Size,
+  submitted_by: Text,
+  submitted_at: Moment,
+}
+
+fn summary(id: Str, submission: Submission) -> Summary {
+  Summary {
+    id,
+    title: submission.bundle.title,
+    documents: submission.bundle.documents.size,
+    submitted_by: submission.by,
+    submitted_at: submission.at,
+  }
+}
+
+fn submit(officer: Officer, request: Request, new: NewBundle) -> Response {
+  documents = new.documents.map(it => Document { title: it.title, text: it.text })
+  database.write(request, officer.caller, (state, tx) => {
+    id = tx.new_id()
+    submission = Submission {
+      bundle: Bundle { title: new.title, documents },
+      by: tx.user_id,
+      at: tx.now,
+    }
+
+    reply = Created(summary(id, submission)).respond()
+    state.submissions.insert(id, submission)
+    reply
+  })
+}
+
+data Summaries is Json { bundles: List<Summary>, next: Text? }
+
+fn list(_: Officer, request: Request, wanted: Wanted) -> Summaries {
+  database.read(request, state => {
+    page = state.submissions.all().page(wanted.from, wanted.limit, (id, row) => summary(id, row))
+    Summaries { bundles: page.items, next: page.next }
+  })
+}
+
+fn show(_: Officer, request: Request, id: Str) -> Bundle {
+  database.read(request, state => state.original(id))
+}
