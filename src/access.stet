@@ -27,3 +27,14 @@ pub Officer is verbs.Caller<Text> {
     Officer { caller: by }
   }
 }
+
+pub check Counsel { pub readonly caller: SignedIn<Text> }
+
+pub Counsel is verbs.Caller<Text> {
+  checks = ["counsel"]
+
+  fn admit(take by: SignedIn<Text>, _given: (), edit _tx: verbs.NoDatabase) -> Counsel {
+    if not is_counsel(by.role) { fail error.forbidden("This is for counsel.") }
+    Counsel { caller: by }
+  }
+}

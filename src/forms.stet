@@ -25,6 +25,11 @@ pub data Form {
   ends_in_initial: Bool,
 }
 
+// Whether it was derived by putting the surname first.
+pub fn Form.is_reversed(self) -> Bool {
+  @origin is :derived and @joints.any(joint => joint.gap is :comma)
+}
+
 // A given name or a surname, such as "Smith-Jones", whose `halves` are "Smith" and "Jones".
 data Part { text: Text, key: Text, halves: List<Text>, is_initial: Bool, follows_comma: Bool }
 

@@ -13,12 +13,14 @@ import ./access { Role }
 import ./accounts
 import ./bundles
 import ./people
+import ./queue
 import ./state { database }
 
 fn add_routes(edit router: http.Router<Text>) {
   accounts.add_routes(edit router)
   people.add_routes(edit router)
   bundles.add_routes(edit router)
+  queue.add_routes(edit router)
   router.health("/healthz", () => true)
 }
 

@@ -41,6 +41,14 @@ fn submit(client: TestClient, texts: [Str]) -> Text {
   "/bundles/{client.post("/bundles", bundle_of(texts)).text_at("id")}"
 }
 
+fn assign(client: TestClient, path: Str, mention: Str, person: Str) -> Reply {
+  client.post("{path}/decisions", "\{\"mentions\":[\"{mention}\"],\"person\":{person}}")
+}
+
+fn first_queued(client: TestClient, path: Str) -> Text {
+  client.get("{path}/queue").text_at("mentions.0.id")
+}
+
 test "nobody is registered twice, even after a crash" with scenarios {
   with_server(() => {
     olive = officer()
@@ -123,5 +131,41 @@ test "people and bundles are read back, a page at a time" with scenarios {
     expect olive.get("/bundles").int_at("bundles.0.documents") == 2
     expect olive.get(each("/people/3", "/people/0", "/bundles/x")).status() == 404
     expect olive.post("/bundles", bundle_of([])).status() == 400
+  })
+}
+
+test "counsel resolves a mention that could mean several people" with scenarios {
+  with_server(() => {
+    (olive, cass) = (officer(), counsel())
+    _ = register(olive, "Margaret Okafor")
+    _ = register(olive, "Peter Okafor", protected: false)
+    path = submit(olive, ["M. Okafor wrote.\n\u{c}\nThen Dr Okafor rang."])
+    waiting = olive.get("{path}/queue")
+    expect waiting.int_at("total") == 1 and waiting.text_at("mentions.0.text") == "Dr Okafor"
+    expect waiting.int_at("mentions.0.page") == 2 and waiting.int_at("mentions.0.line") == 2
+    expect waiting.text_at("mentions.0.candidates.1.name") == "Peter Okafor"
+
+    mention = waiting.text_at("mentions.0.id")
+    expect assign(olive, path, mention, "1").status() == 403
+    expect assign(cass, path, mention, "3").text_at("error") == "unknown_person"
+    expect cass.post("{path}/decisions", "\{\"mentions\":[\"{mention}\"]}").status() == 400
+    expect assign(cass, path, mention, "1").status() == 204
+    expect olive.get("{path}/queue").int_at("total") == 0
+    expect olive.get("{path}/mentions?skip=1").text_at("mentions.0.pseudonym") == "[W1]"
+
+    // Counsel may think again.
+    expect assign(cass, path, mention, "null").status() == 204
+    expect olive.get("{path}/mentions").text_at("mentions.1.status") == "kept"
+  })
+}
+
+test "counsel can't rule out someone they weren't shown" with scenarios {
+  with_server(() => {
+    cass = counsel()
+    _ = register(cass, "Margaret Okafor")
+    path = submit(cass, ["I saw Margaret."])
+    mention = first_queued(cass, path)
+    _ = register(cass, "Margaret Tran")
+    expect assign(cass, path, mention, "null").text_at("error") == "unknown_mention"
   })
 }

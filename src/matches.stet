@@ -12,6 +12,7 @@ pub data Match {
   person: PersonId,
   is_registered: Bool,
   is_certain: Bool,
+  is_reversed: Bool,
   is_plural: Bool = false,
 }
 
@@ -35,6 +36,7 @@ fn fit_of_gaps(form: Form, run: [Word]) -> Fit {
     offset += run[i - 1].key.size
     if form.joints.first_where(joint => joint.at == offset) is some(joint) {
       if not may_separate(joint.gap, run[i].gap, run[i - 1]) { return :no }
+      if joint.gap is :comma and run[i].gap is not :comma { is_doubtful = true }
       if joint.gap is :space | :dot | :link | :comma { joints_left -= 1 }
     } else if run[i].gap is :line_break {
       is_doubtful = true
@@ -84,6 +86,9 @@ fn fit(text: Str, form: Form, all: [Word], first: Size, last: Size) -> Fit {
 
   // "Don't" isn't Don.
   if all.get(last + 1) is some(next) and next.gap is :apostrophe and next.key == "t" { return :no }
+
+  // "Mrs Okafor, Peter and I" is three people.
+  if form.is_reversed() and first > 0 and english.is_title(all[first - 1].key) { return :no }
 
   if has_false_initials(text, form, run) {
     is_one_word = form.is_initials and run.size == 1
@@ -151,5 +156,6 @@ fn match_of(form: Form, first: Size, last: Size, how: Fit) -> Match {
     person: form.person,
     is_registered: form.origin is :registered,
     is_certain: how is :certain,
+    is_reversed: form.is_reversed(),
   }
 }

@@ -82,10 +82,26 @@ fn end_and_ending(text: Str, all: [Word], last: Size, is_plural: Bool) -> (Size,
   if is_bare_possessive { (word.end + size, "{next}s") } else { (word.end, "") }
 }
 
+// In the list "Okafor, Peter Tran", "Peter" goes with what follows it.
+fn without_false_reversals(found: [Match]) -> List<Match> {
+  var kept = List<Match>()
+  for at, candidate in found {
+    if candidate.is_reversed {
+      later = found[at..]
+      inside = later[..later.partition_point(it => it.first <= candidate.last)]
+      if inside.any(it => it.first > candidate.first and it.last > candidate.last) { continue }
+    }
+
+    kept.push(candidate)
+  }
+
+  kept
+}
+
 // Returns the mentions in order. Where matches overlap, the earliest and then the longest wins.
 pub fn find(text: Str, index: Index) -> List<Mention> {
   all = words.split(text)
-  found = matches.find(text, all, index)
+  found = without_false_reversals(matches.find(text, all, index))
   var mentions = List<Mention>(), touching = List<Match>(), at = 0
   while at < found.size {
     first = found[at].first

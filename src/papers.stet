@@ -3,3 +3,20 @@ import json { Json }
 
 pub data Document is Json { title: Text, text: Text }
 pub data Bundle is Json { title: Text, documents: List<Document> }
+
+pub type Field = title | text
+
+// One of a bundle's texts. Documents count from 1, and document 0 is the bundle's own title.
+pub data Passage { document: Size, field: Field }
+
+pub const bundle_title = Passage { document: 0, field: :title }
+
+pub fn Bundle.passages(self) -> List<(Passage, Str)> {
+  var all: List<(Passage, Str)> = [(bundle_title, @title[..])]
+  for at, document in @documents {
+    all.push((Passage { document: at + 1, field: :title }, document.title[..]))
+    all.push((Passage { document: at + 1, field: :text }, document.text[..]))
+  }
+
+  all
+}

@@ -3,8 +3,11 @@ import error
 import unicode
 import server/saved_state { Tx }
 import server/store
+import ./access
+import ./decisions { Decision }
 import ./papers { Bundle }
 import ./register { Person, PersonId }
+import ./review { Reviewer }
 import ./words
 
 pub data PeopleIndexes { identity: store.Index<(Text, Text)> }
@@ -22,6 +25,7 @@ pub data Submission { bundle: Bundle, by: Text, at: Moment }
 pub type State {
   pub people: store.Table<PersonId, Person, store.InMemory, PeopleIndexes> = store.Table(),
   pub submissions: store.Table<Text, Submission> = store.Table(),
+  pub decisions: store.Table<(Text, Int), Decision> = store.Table(),  // by bundle, and in order
 }
 
 pub State is store.Tables
@@ -30,12 +34,16 @@ pub const database = saved_state.Database<State>.new()
 
 pub fn State.original(self, id: Str) -> Bundle { error.found(@submissions.get(id)).bundle }
 
+pub fn State.decisions_on(self, id: Str) -> List<Decision> { @decisions.all().under(id).values() }
+
+pub fn State.reviewer(self) -> Reviewer { Reviewer(@people.all().to_map()) }
+
 pub State is saved_state.Stored {
   keeps_members = true
 
   fn rules(before: State, after: State, edit tx: Tx) {
     // A new table won't compile until it's listed here.
-    State { people, submissions } = after
+    State { people, submissions, decisions } = after
 
     // A pseudonym is made from the row's key, so the row has to stay the same person's.
     same_people = people.all_changes(before.people, (_, was, now) => {
@@ -47,6 +55,12 @@ pub State is saved_state.Stored {
     // Decisions and releases refer to places in the original.
     originals_stay = submissions.all_old_rows(before.submissions, _ => false)
     tx.guard_rule("an original never changes", originals_stay)
+
+    decided_by_counsel = decisions.all_changes(before.decisions, (_, was, now) => {
+      was is none and now?.by == tx.user_id and access.is_counsel(tx.role)
+    })
+
+    tx.guard_rule("only counsel adds a decision, and none is altered", decided_by_counsel)
 
     // Every search loads the whole register.
     tx.guard_rule(

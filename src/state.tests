@@ -10,11 +10,12 @@ fn submission(title: Str) -> Submission {
 }
 
 // Returns whether the rules allow this edit, starting from a State that has one of everything.
-fn is_allowed(make_edit: fn(edit State)) -> Bool {
+fn is_allowed(make_edit: fn(edit State), role: access.Role = :counsel) -> Bool {
   var before = State {}
   before.people.insert(1, person("Ann Lee"))
   before.submissions.insert("b", submission("Statements"))
-  var after = copy before, tx = saved_state.fake_tx("olive", Moment.epoch())
+  before.decisions.insert(("b", 1), decision("carl"))
+  var after = copy before, tx = saved_state.fake_tx("cass", Moment.epoch(), role.rank)
   make_edit(edit after)
   saved_state.run_rules(before, after, edit tx)
   tx.broken_rule is none
@@ -41,4 +42,20 @@ test "an original never changes" {
   expect is_allowed(state => state.submissions.insert("c", submission("Letters")))
   expect not is_allowed(state => state.submissions.put("b", submission("Letters")))
   expect not is_allowed(state => state.submissions.remove("b"))
+}
+
+fn decision(by: Str) -> Decision {
+  passage = papers.bundle_title
+  Decision { passage, start: 0, end: 3, person: none, considered: [1], by, at: Moment.epoch() }
+}
+
+test "only counsel adds a decision, and none is altered" {
+  expect is_allowed(state => state.decisions.insert(("b", 2), decision("cass")))
+  expect not is_allowed(
+    state => state.decisions.insert(("b", 2), decision("cass")),
+    each(:officer, :admin),
+  )
+  expect not is_allowed(state => state.decisions.insert(("b", 2), decision("carl")))
+  expect not is_allowed(state => state.decisions.put(("b", 1), decision("cass")))
+  expect not is_allowed(state => state.decisions.remove(("b", 1)))
 }

@@ -1,0 +1,85 @@
+// What becomes of a mention, given who is protected and what counsel has said.
+import ./mentions { Mention }
+import ./papers { Passage }
+import ./register { PersonId }
+
+// Counsel's word that a mention means `person`, or if that's none, someone who isn't registered.
+// `considered` is the candidates whom that settles.
+pub data Decision {
+  passage: Passage,
+  start: Size,
+  end: Size,
+  person: PersonId?,
+  considered: List<PersonId>,
+  by: Text,
+  at: Moment,
+}
+
+// "Someone else" only rules out those who are protected now. It may well be one of the others, so
+// counsel is asked again if they're protected later.
+pub fn considered(mention: Mention, person: PersonId?, protected: Set<PersonId>) -> List<PersonId> {
+  claim every id in result { mention.candidates.has(id) }
+  claim if person is none {
+    every id in result { protected.has(id) }
+  }
+
+  mention.candidates.filter(id => person is not none or protected.has(id))
+}
+
+// A decision lapses if the register changes so that the mention is longer, or may mean a protected
+// person whom counsel didn't consider.
+pub fn Decision.settles(self, mention: Mention, protected: Set<PersonId>) -> Bool {
+  @start == mention.start
+    and @end == mention.end
+    and mention.candidates.all(id => not protected.has(id) or @considered.has(id))
+}
+
+// A queued mention holds the protected people whom it may mean.
+pub type Outcome = kept | replaced(PersonId) | queued(List<PersonId>)
+
+// `history` is the decisions that were made about this place, oldest first.
+pub fn outcome(mention: Mention, history: [Decision], protected: Set<PersonId>) -> Outcome {
+  // What may be a protected person's name only stays if counsel, with that person in mind, last
+  // assigned this very mention to someone who isn't protected.
+  claim if result is :kept {
+    every id in mention.candidates {
+      if protected.has(id) {
+        history.last() is some(last)
+          and last.start == mention.start
+          and last.end == mention.end
+          and last.considered.has(id)
+          and (last.person is not some(other) or not protected.has(other))
+      }
+    }
+  }
+
+  // Nor does it stay if counsel last said that it's a protected person, whoever it looks like.
+  claim if history.last()?.person is some(id) and protected.has(id) { result is not :kept }
+
+  // A pseudonym is never a guess, and only a protected person gets one.
+  claim if result is :replaced(id) {
+    protected.has(id)
+      and if history.last() is some(last) { last.person == id } else { mention.likely == id }
+  }
+
+  // Counsel isn't asked about a name that's clear, or asked twice.
+  claim if history.is_empty() and mention.likely is some(id) and protected.has(id) {
+    result == :replaced(id)
+  }
+
+  claim if history.last() is some(last) and last.settles(mention, protected) {
+    result is not :queued(_)
+  }
+
+  if history.last() is some(last) and last.settles(mention, protected) {
+    return if last.person is some(id) and protected.has(id) { :replaced(id) } else { :kept }
+  }
+
+  if history.is_empty() and mention.likely is some(id) and protected.has(id) {
+    return :replaced(id)
+  }
+
+  possible = mention.candidates + history.filter_map(decision => decision.person)
+  at_risk = possible.filter(id => protected.has(id))
+  if at_risk.is_empty() { :kept } else { :queued(at_risk) }
+}

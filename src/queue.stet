@@ -1,0 +1,158 @@
+// The routes by which counsel sees a bundle's mentions, and says whom they mean.
+import codec
+import error
+import json { Json }
+import sha256
+import server/http { Request, Response }
+import server/verbs { Verbs }
+import ./access { Counsel, Officer }
+import ./decisions { Decision }
+import ./pages { PageSize }
+import ./papers { Field, Passage }
+import ./register { PersonId }
+import ./review { Finding, Reviewer }
+import ./state { database, State }
+
+pub fn add_routes(edit router: http.Router<Text>) {
+  router.read("GET /bundles/:id/mentions", list_mentions)
+  router.read("GET /bundles/:id/queue", list_queue)
+  router.write("POST /bundles/:id/decisions", decide)
+}
+
+// Calls `visit` on each of a bundle's mentions, in order, with the text that it's in.
+fn each_finding(state: State, reviewer: Reviewer, id: Str, visit: fn(Passage, Str, Finding)) {
+  (bundle, decided) = (state.original(id), state.decisions_on(id))
+  for (passage, text) in bundle.passages() {
+    for finding in reviewer.findings(passage, text, decided) { visit(passage, text, finding) }
+  }
+}
+
+// The id changes along with the candidates, so counsel can't rule out anyone they weren't shown.
+fn mention_id(passage: Passage, finding: Finding, reviewer: Reviewer) -> Text {
+  mention = finding.mention
+  candidates = mention.candidates.map(id => (id, reviewer.protected.has(id)))
+  hash = codec.hex(sha256.sha256("{mention.end} {candidates}")[..4])
+  "{passage.document}-{passage.field.name}-{mention.start}-{hash}"
+}
+
+type Status = kept | replaced | queued
+data Candidate is Json { id: PersonId, name: Text, note: Text, protected: Bool }
+data DecisionView { person: PersonId?, by: Text, at: Moment }
+DecisionView is Json { writes_null = true }
+
+data MentionView is Json {
+  id: Text,
+  document: Size,
+  field: Field,
+  page: Int,
+  line: Int,
+  before: Text,
+  text: Text,
+  after: Text,
+  candidates: List<Candidate>,
+  status: Status,
+  pseudonym: Text?,
+  decision: DecisionView?,
+}
+
+const context_bytes = 120
+
+fn view(state: State, id: Str, passage: Passage, text: Str, finding: Finding) -> MentionView {
+  Finding { mention, citation, outcome, decision } = finding
+  MentionView {
+    id,
+    document: passage.document,
+    field: passage.field,
+    page: citation.page,
+    line: citation.line,
+    before: text[..mention.start].last_bytes(context_bytes),
+    text: text[mention.start..mention.end],
+    after: text[mention.end..].first_bytes(context_bytes),
+    candidates: mention.candidates.map(candidate => {
+      person = state.people.get(candidate) else panic("a candidate is in the register")
+      Candidate {
+        id: candidate,
+        name: person.name,
+        note: person.note,
+        protected: person.is_protected,
+      }
+    }),
+    status: match outcome {
+      :kept => :kept
+      :replaced(_) => :replaced
+      :queued(_) => :queued
+    },
+    pseudonym: if outcome is :replaced(person) { register.pseudonym(person) } else { none },
+    decision: decision.map(it => DecisionView { person: it.person, by: it.by, at: it.at }),
+  }
+}
+
+// Mentions aren't stored, so a page of them is chosen by position.
+data Window is http.Query { skip: Size = 0, limit: PageSize = 200 }
+data Mentions is Json { total: Int, mentions: List<MentionView> }
+
+fn page_of(state: State, id: Str, window: Window, only_queued: Bool) -> Mentions {
+  reviewer = state.reviewer()
+  var total = 0, mentions = List<MentionView>()
+  each_finding(state, reviewer, id, (passage, text, finding) => {
+    if only_queued and finding.outcome is not :queued(_) { return }
+    if total >= window.skip and mentions.size < window.limit {
+      mentions.push(view(state, mention_id(passage, finding, reviewer), passage, text, finding))
+    }
+
+    total += 1
+  })
+
+  Mentions { total, mentions }
+}
+
+fn list_mentions(_: Officer, request: Request, id: Str, window: Window) -> Mentions {
+  database.read(request, state => page_of(state, id, window, only_queued: false))
+}
+
+fn list_queue(_: Officer, request: Request, id: Str, window: Window) -> Mentions {
+  database.read(request, state => page_of(state, id, window, only_queued: true))
+}
+
+// `person` has to be sent, and is null for someone who isn't in the register.
+type MentionIds = List<Text> where 1 <= it.size <= 1_000
+data Assignment is Json { mentions: MentionIds, person: PersonId?? }
+
+// The searching is done before the change, so that other writers don't wait for it. The register
+// may change meanwhile, but each decision records whom it considered.
+fn decide(counsel: Counsel, request: Request, id: Str, assignment: Assignment) -> Response {
+  person = error.check_field("person", assignment.person, "is needed, or null for someone else")
+  wanted = Set.of(assignment.mentions)
+  made = database.read(request, state => {
+    reviewer = state.reviewer()
+    var found = List<(Passage, Size, Size, List<PersonId>)>()
+    each_finding(state, reviewer, id, (passage, _, finding) => {
+      if not wanted.has(mention_id(passage, finding, reviewer)) { return }
+      mention = finding.mention
+      considered = decisions.considered(mention, person, reviewer.protected)
+      found.push((passage, mention.start, mention.end, considered))
+    })
+
+    found
+  })
+
+  database.write(request, counsel.caller, (state, tx) => {
+    if person is some(assignee) and not state.people.has(assignee) {
+      fail error.bad_request("That person isn't in the register.", code: "unknown_person")
+    }
+
+    if made.size != wanted.size {
+      fail error.conflict(
+        "A mention isn't in this bundle, or its candidates have changed. Read the queue again.",
+        code: "unknown_mention",
+      )
+    }
+
+    for (passage, start, end, considered) in made {
+      decision = Decision { passage, start, end, person, considered, by: tx.user_id, at: tx.now }
+      state.decisions.insert((id, state.decisions.count_under(id) + 1), decision)
+    }
+
+    http.empty(204)
+  })
+}

@@ -1,0 +1,53 @@
+// Goes through a bundle's texts with the register and counsel's decisions.
+import ./decisions { Decision, Outcome }
+import ./forms { Index }
+import ./layout { Citation }
+import ./mentions { Mention }
+import ./papers { Passage }
+import ./register { Person, PersonId }
+
+// The register as it was at one moment, ready for searching.
+pub type Reviewer { index: Index, pub readonly protected: Set<PersonId> }
+
+pub fn Reviewer.new(people: Map<PersonId, Person>) -> Reviewer {
+  var protected = Set<PersonId>()
+  for id, person in people {
+    if person.is_protected { protected.add(id) }
+  }
+
+  Reviewer { index: Index(people), protected }
+}
+
+// `citation` is where the mention starts, and `decision` is the one that settles it.
+pub data Finding { mention: Mention, citation: Citation, outcome: Outcome, decision: Decision? }
+
+// `decided` is all of the bundle's decisions, oldest first.
+pub fn Reviewer.findings(self, passage: Passage, text: Str, decided: [Decision]) -> List<Finding> {
+  found = mentions.find(text, @index)
+  var histories = List.filled(found.size, List<Decision>())
+  for decision in decided {
+    if decision.passage != passage { continue }
+    var at = found.partition_point(mention => mention.end <= decision.start)
+    while at < found.size and found[at].start < decision.end {
+      histories[at].push(decision)
+      at += 1
+    }
+  }
+
+  var findings = List<Finding>(), citation = Citation {}, cited_to = 0
+  for at, mention in take found {
+    citation = citation.after(text[cited_to..mention.start])
+    cited_to = mention.start
+    history = histories[at]
+    outcome = decisions.outcome(mention, history, @protected)
+    is_settled = history.last() is some(last) and last.settles(mention, @protected)
+    findings.push(Finding {
+      mention,
+      citation,
+      outcome,
+      decision: if is_settled { history.last() } else { none },
+    })
+  }
+
+  findings
+}

@@ -1,0 +1,66 @@
+fn person(name: register.Name, is_protected: Bool, variants: register.Variants = []) -> Person {
+  Person { name, variants, note: "", is_protected }
+}
+
+fn reviewer(people: [Person]) -> Reviewer {
+  Reviewer(Map.of_pairs(List.filled_by(people.size, i => (i + 1, people[i]))))
+}
+
+const body = Passage { document: 1, field: :text }
+
+fn outcomes(people: [Person], text: Str, decided: [Decision] = []) -> List<Outcome> {
+  reviewer(people).findings(body, text, decided).map(finding => finding.outcome)
+}
+
+// Counsel's decision on the first mention, with the register as it is in `people`.
+fn assign(people: [Person], text: Str, id: PersonId?) -> Decision {
+  then = reviewer(people)
+  mention = then.findings(body, text, [])[0].mention
+  considered = decisions.considered(mention, id, then.protected)
+  Mention { start, end, .. } = mention
+  Decision { passage: body, start, end, person: id, considered, by: "cass", at: Moment.epoch() }
+}
+
+fn margaret() -> Person { person("Margaret Okafor", true) }
+
+fn peter(is_protected: Bool) -> Person { person("Peter Okafor", is_protected) }
+
+expect outcomes([margaret(), peter(false)], "M. Okafor, P. Okafor, Mr Okafor, Peter")
+  == [:replaced(1), :kept, :queued([1]), :kept]
+
+test "only counsel lets a registered variant stay, even in someone else's name" {
+  people = [person("Margaret Okafor", true, ["Okafor"]), peter(false)]
+  expect outcomes(people, "Peter Okafor") == [:queued([1])]
+  expect outcomes(people, "Peter Okafor", [assign(people, "Peter Okafor", 2)]) == [:kept]
+}
+
+test "a decision is about one mention, and the latest counts" {
+  (people, text) = ([margaret(), peter(false)], "Okafor and Okafor")
+  (to_peter, to_margaret) = (assign(people, text, 2), assign(people, text, 1))
+  expect outcomes(people, text, [to_peter]) == [:kept, :queued([1])]
+  expect outcomes(people, text, [to_peter, to_margaret]) == [:replaced(1), :queued([1])]
+  elsewhere = Decision { ..to_peter, passage: papers.bundle_title }
+  expect outcomes(people, text, [elsewhere]) == [:queued([1]), :queued([1])]
+}
+
+test "a mention that was assigned to someone is replaced once they're protected" {
+  decision = assign([margaret(), peter(false)], "Okafor", 2)
+  expect outcomes([margaret(), peter(true)], "Okafor", [decision]) == [:replaced(2)]
+}
+
+test "\"someone else\" doesn't cover a person who is protected later" {
+  people = [margaret(), peter(false)]
+  decision = assign(people[..each(1, 2)], "Okafor-Lee", none)
+  expect outcomes(people, "Okafor-Lee", [decision]) == [:kept]
+  expect outcomes([margaret(), peter(true)], "Okafor-Lee", [decision]) == [:queued([1, 2])]
+}
+
+test "registering someone doesn't undo counsel's decision to hide a name" {
+  decision = assign([margaret()], "Peter Okafor", 1)
+  expect outcomes([margaret(), peter(false)], "Peter Okafor", [decision]) == [:queued([1])]
+}
+
+test "a mention is cited by the page and line on which it starts" {
+  found = reviewer([margaret()]).findings(body, "Okafor\n\nMargaret\n\u{c}Okafor\nOkafor", [])
+  expect found.map(it => (it.citation.page, it.citation.line)) == [(1, 1), (1, 3), (2, 2)]
+}
