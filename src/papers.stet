@@ -11,11 +11,16 @@ pub data Passage { document: Size, field: Field }
 
 pub const bundle_title = Passage { document: 0, field: :title }
 
+// `at` is a position in a bundle's list of documents.
+pub fn title_of(at: Size) -> Passage { Passage { document: at + 1, field: :title } }
+
+pub fn text_of(at: Size) -> Passage { Passage { document: at + 1, field: :text } }
+
 pub fn Bundle.passages(self) -> List<(Passage, Str)> {
   var all: List<(Passage, Str)> = [(bundle_title, @title[..])]
   for at, document in @documents {
-    all.push((Passage { document: at + 1, field: :title }, document.title[..]))
-    all.push((Passage { document: at + 1, field: :text }, document.text[..]))
+    all.push((title_of(at), document.title[..]))
+    all.push((text_of(at), document.text[..]))
   }
 
   all

@@ -24,3 +24,7 @@ fn is_name(text: Str) -> Bool {
 
 // A pseudonym has only one letter, so it can never be, or contain, a Name.
 pub fn pseudonym(id: PersonId) -> Text { "[W{id}]" }
+
+pub proof fn no_pseudonym_is_shared(a: PersonId, b: PersonId) {
+  claim if pseudonym(a) == pseudonym(b) { a == b }
+}

@@ -1,0 +1,99 @@
+// Makes the version of a bundle that may be published.
+import codec
+import json
+import sha256
+import ./decisions { Decision }
+import ./editing { Replacement }
+import ./papers { Bundle, Document, Passage }
+import ./register
+import ./review { Finding, Reviewer }
+
+// Byte offsets in an original.
+pub data Span { start: Size, end: Size }
+
+// What a release publishes, and which parts of the original it leaves out.
+pub data Export { bundle: Bundle, hidden: Map<Passage, List<Span>> }
+
+pub type Draft { pub readonly export: Export, pub readonly queued: Int }
+
+// A queued mention is masked too, in case someone passes a draft on.
+fn replacement_for(finding: Finding) -> Replacement? {
+  claim (result is none) == (finding.outcome is :kept)
+  claim if result is some(it) {
+    it.start == finding.mention.start and it.end == finding.mention.end
+  }
+
+  name: Text = match finding.outcome {
+    :kept => return none
+    :replaced(person) => register.pseudonym(person)
+    :queued(_) => "[?]"
+  }
+
+  mention = finding.mention
+  Replacement { start: mention.start, end: mention.end, text: name + mention.ending }
+}
+
+// Returns `text` with its protected names replaced, and notes what it did.
+fn redact(
+  reviewer: Reviewer,
+  decided: [Decision],
+  passage: Passage,
+  text: Str,
+  edit hidden: Map<Passage, List<Span>>,
+  edit queued: Int,
+) -> Text {
+  claim editing.breaks(result.bytes) == editing.breaks(text.bytes)
+
+  findings = reviewer.findings(passage, text, decided)
+  replacements = findings.filter_map(finding => replacement_for(finding))
+  hidden[passage] = replacements.map(it => Span { start: it.start, end: it.end })
+  queued += findings.count(finding => finding.outcome is :queued(_))
+  editing.replace_all(text, replacements)
+}
+
+spec fn has_same_breaks(a: Document, b: Document) -> Bool {
+  editing.breaks(a.text.bytes) == editing.breaks(b.text.bytes)
+}
+
+pub fn Draft.new(reviewer: Reviewer, original: Bundle, decided: [Decision]) -> Draft {
+  // Every document is there, in its place, with the same pages and the same lines on each.
+  claim result.export.bundle.documents.size == original.documents.size
+  claim every at in 0..original.documents.size {
+    has_same_breaks(result.export.bundle.documents[at], original.documents[at])
+  }
+
+  var hidden = Map<Passage, List<Span>>(), queued = 0, documents = List<Document>()
+  title = redact(reviewer, decided, papers.bundle_title, original.title, edit hidden, edit queued)
+  for at, document in original.documents {
+    invariant documents.size == at
+    invariant every done in 0..at { has_same_breaks(documents[done], original.documents[done]) }
+
+    documents.push(Document {
+      title: redact(
+        reviewer,
+        decided,
+        papers.title_of(at),
+        document.title,
+        edit hidden,
+        edit queued,
+      ),
+      text: redact(reviewer, decided, papers.text_of(at), document.text, edit hidden, edit queued),
+    })
+  }
+
+  Draft { export: Export { bundle: Bundle { title, documents }, hidden }, queued }
+}
+
+// Counsel approves a draft by this, so that what's released is what they read.
+pub fn fingerprint(bundle: Bundle) -> Text { codec.hex(sha256.sha256(json.encode(bundle))) }
+
+pub type Refusal = unresolved | changed
+
+pub fn Draft.approve(take self, approved_fingerprint: Str) -> Export {
+  claim succeeds == (@queued == 0 and fingerprint(@export.bundle) == approved_fingerprint)
+  claim if succeeds { identical(result, @export) }
+
+  if @queued != 0 { fail Refusal.unresolved }
+  if fingerprint(@export.bundle) != approved_fingerprint { fail Refusal.changed }
+  @export
+}
