@@ -89,7 +89,7 @@ pub fn fingerprint(bundle: Bundle) -> Text { codec.hex(sha256.sha256(json.encode
 
 pub type Refusal = unresolved | changed
 
-pub fn Draft.approve(take self, approved_fingerprint: Str) -> Export {
+pub fn Draft.approve(self, approved_fingerprint: Str) -> Export {
   claim succeeds == (@queued == 0 and fingerprint(@export.bundle) == approved_fingerprint)
   claim if succeeds { identical(result, @export) }
 

@@ -14,6 +14,7 @@ import ./accounts
 import ./bundles
 import ./people
 import ./queue
+import ./releases
 import ./state { database }
 
 fn add_routes(edit router: http.Router<Text>) {
@@ -21,6 +22,7 @@ fn add_routes(edit router: http.Router<Text>) {
   people.add_routes(edit router)
   bundles.add_routes(edit router)
   queue.add_routes(edit router)
+  releases.add_routes(edit router)
   router.health("/healthz", () => true)
 }
 

@@ -49,6 +49,19 @@ fn first_queued(client: TestClient, path: Str) -> Text {
   client.get("{path}/queue").text_at("mentions.0.id")
 }
 
+// The body that approves the bundle's draft as it is now.
+fn approval(client: TestClient, path: Str) -> Text {
+  json.object().put("fingerprint", client.get("{path}/draft").text_at("fingerprint")).finish()
+}
+
+fn approve(client: TestClient, path: Str) -> Reply {
+  client.post("{path}/releases", approval(client, path))
+}
+
+fn exported(client: TestClient, path: Str) -> Text {
+  client.get("{path}/export").text_at("documents.0.text")
+}
+
 test "nobody is registered twice, even after a crash" with scenarios {
   with_server(() => {
     olive = officer()
@@ -167,5 +180,50 @@ test "counsel can't rule out someone they weren't shown" with scenarios {
     mention = first_queued(cass, path)
     _ = register(cass, "Margaret Tran")
     expect assign(cass, path, mention, "null").text_at("error") == "unknown_mention"
+  })
+}
+
+test "an export waits for counsel to resolve the queue and approve it" with scenarios {
+  with_server(() => {
+    (olive, cass) = (officer(), counsel())
+    for name in ["Margaret Okafor", "Peter Okafor"] { _ = register(olive, name) }
+    path = submit(olive, ["Margaret\nOkafor's letter named Okafor."])
+    expect approve(cass, path).text_at("error") == "unresolved"
+    _ = assign(cass, path, first_queued(cass, path), "2")
+    expect approve(olive, path).status() == 403
+    expect olive.get("{path}/export").text_at("error") == "not_approved"
+
+    expect approve(cass, path).int_at("release") == 1
+    expect exported(olive, path) == "\n[W1]'s letter named [W2]."
+    expect approve(cass, path).text_at("error") == "already_released"
+    expect olive.get("{path}/releases").int_at("releases.size") == 1
+
+    // The pseudonyms are the same in the next bundle.
+    second = submit(olive, ["P. Okafor and M. Okafor"])
+    _ = approve(cass, second)
+    expect exported(olive, second) == "[W2] and [W1]"
+  })
+}
+
+test "a draft that has changed since counsel read it isn't released" with scenarios {
+  with_server(() => {
+    cass = counsel()
+    path = submit(cass, ["Ann Lee wrote."])
+    stale = approval(cass, path)
+    _ = register(cass, "Ann Lee")
+    expect cass.post("{path}/releases", stale).text_at("error") == "draft_changed"
+  })
+}
+
+test "two counsel who approve at once make one release" with scenarios {
+  with_server(() => {
+    both = [counsel(), hire("carl", "counsel")]
+    path = submit(both[0], ["Nothing to hide."])
+    body = approval(both[0], path)
+    statuses = simulate(
+      only: [],
+      () => tasks.map_index(2, i => both[i].post("{path}/releases", body).status()),
+    )
+    expect statuses.sorted() == [201, 409]
   })
 }

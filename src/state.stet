@@ -5,6 +5,7 @@ import server/saved_state { Tx }
 import server/store
 import ./access
 import ./decisions { Decision }
+import ./exports { Export }
 import ./papers { Bundle }
 import ./register { Person, PersonId }
 import ./review { Reviewer }
@@ -22,10 +23,13 @@ pub PeopleIndexes is store.Indexes<PersonId, Person> {
 // `by` is a member's id.
 pub data Submission { bundle: Bundle, by: Text, at: Moment }
 
+pub data Release { export: Export, fingerprint: Text, by: Text, at: Moment }
+
 pub type State {
   pub people: store.Table<PersonId, Person, store.InMemory, PeopleIndexes> = store.Table(),
   pub submissions: store.Table<Text, Submission> = store.Table(),
   pub decisions: store.Table<(Text, Int), Decision> = store.Table(),  // by bundle, and in order
+  pub releases: store.Table<(Text, Int), Release> = store.Table(),    // likewise, from 1
 }
 
 pub State is store.Tables
@@ -43,7 +47,7 @@ pub State is saved_state.Stored {
 
   fn rules(before: State, after: State, edit tx: Tx) {
     // A new table won't compile until it's listed here.
-    State { people, submissions, decisions } = after
+    State { people, submissions, decisions, releases } = after
 
     // A pseudonym is made from the row's key, so the row has to stay the same person's.
     same_people = people.all_changes(before.people, (_, was, now) => {
@@ -61,6 +65,12 @@ pub State is saved_state.Stored {
     })
 
     tx.guard_rule("only counsel adds a decision, and none is altered", decided_by_counsel)
+
+    approved_by_counsel = releases.all_changes(before.releases, (_, was, now) => {
+      was is none and now?.by == tx.user_id and access.is_counsel(tx.role)
+    })
+
+    tx.guard_rule("only counsel adds a release, and none is altered", approved_by_counsel)
 
     // Every search loads the whole register.
     tx.guard_rule(

@@ -15,6 +15,7 @@ fn is_allowed(make_edit: fn(edit State), role: access.Role = :counsel) -> Bool {
   before.people.insert(1, person("Ann Lee"))
   before.submissions.insert("b", submission("Statements"))
   before.decisions.insert(("b", 1), decision("carl"))
+  before.releases.insert(("b", 1), release("carl"))
   var after = copy before, tx = saved_state.fake_tx("cass", Moment.epoch(), role.rank)
   make_edit(edit after)
   saved_state.run_rules(before, after, edit tx)
@@ -58,4 +59,20 @@ test "only counsel adds a decision, and none is altered" {
   expect not is_allowed(state => state.decisions.insert(("b", 2), decision("carl")))
   expect not is_allowed(state => state.decisions.put(("b", 1), decision("cass")))
   expect not is_allowed(state => state.decisions.remove(("b", 1)))
+}
+
+fn release(by: Str) -> Release {
+  export = Export { bundle: submission("Statements").bundle, hidden: Map() }
+  Release { export, fingerprint: "", by, at: Moment.epoch() }
+}
+
+test "only counsel adds a release, and none is altered" {
+  expect is_allowed(state => state.releases.insert(("b", 2), release("cass")))
+  expect not is_allowed(
+    state => state.releases.insert(("b", 2), release("cass")),
+    each(:officer, :admin),
+  )
+  expect not is_allowed(state => state.releases.insert(("b", 2), release("carl")))
+  expect not is_allowed(state => state.releases.put(("b", 1), release("cass")))
+  expect not is_allowed(state => state.releases.remove(("b", 1)))
 }

@@ -1,0 +1,99 @@
+// The routes by which counsel reads and approves an export, and staff fetch it.
+import error
+import json { Json }
+import server/http { Created, Reply, Request, Response }
+import server/verbs { Verbs }
+import ./access { Counsel, Officer }
+import ./exports { Draft }
+import ./papers { Bundle }
+import ./state { database, Release, State }
+
+pub fn add_routes(edit router: http.Router<Text>) {
+  router.read("GET /bundles/:id/draft", show_draft)
+  router.write("POST /bundles/:id/releases", approve)
+  router.read("GET /bundles/:id/releases", list)
+  router.read("GET /bundles/:id/export", show_export)
+}
+
+fn draft_of(state: State, id: Str) -> Draft {
+  original = state.original(id)
+  Draft(state.reviewer(), original, state.decisions_on(id))
+}
+
+data DraftView is Json { queued: Int, fingerprint: Text, draft: Bundle }
+
+fn show_draft(_: Officer, request: Request, id: Str) -> DraftView {
+  database.read(request, state => {
+    draft = draft_of(state, id)
+    bundle = draft.export.bundle
+    DraftView { queued: draft.queued, fingerprint: exports.fingerprint(bundle), draft: bundle }
+  })
+}
+
+data Approval is Json { fingerprint: Text }
+data ReleaseView is Json { release: Int, fingerprint: Text, approved_by: Text, approved_at: Moment }
+
+fn view(number: Int, release: Release) -> ReleaseView {
+  ReleaseView {
+    release: number,
+    fingerprint: release.fingerprint,
+    approved_by: release.by,
+    approved_at: release.at,
+  }
+}
+
+fn refuse(refusal: exports.Refusal) -> error.Error {
+  match refusal {
+    :unresolved => error.conflict("Some mentions are still queued.", code: "unresolved")
+    :changed => error.conflict("The draft has changed. Read it again.", code: "draft_changed")
+  }
+}
+
+// The draft is made before the change, so that other writers don't wait for it. An order that's
+// saved in between wouldn't list this release, so the change checks that the draft is still right.
+fn approve(counsel: Counsel, request: Request, id: Str, approval: Approval) -> Response {
+  (draft, people, decision_count) = database.read(request, state => {
+    (draft_of(state, id), state.people.all().to_map(), state.decisions.count_under(id))
+  })
+
+  database.write(request, counsel.caller, (state, tx) => {
+    if state.people.all().to_map() != people or state.decisions.count_under(id) != decision_count {
+      fail refuse(:changed)
+    }
+
+    export = draft.approve(approval.fingerprint) catch refusal { fail refuse(refusal) }
+    latest = state.releases.count_under(id)
+    if state.releases.get((id, latest))?.export == export {
+      fail error.conflict("That's already the latest release.", code: "already_released")
+    }
+
+    release = Release { export, fingerprint: approval.fingerprint, by: tx.user_id, at: tx.now }
+    reply = Created(view(latest + 1, release)).respond()
+    state.releases.insert((id, latest + 1), release)
+    reply
+  })
+}
+
+data Releases is Json { releases: List<ReleaseView> }
+
+fn list(_: Officer, request: Request, id: Str) -> Releases {
+  database.read(request, state => {
+    if not state.submissions.has(id) { fail error.not_found() }
+    Releases { releases: state.releases.all().under(id).map(row => view(row.key().1, row.value())) }
+  })
+}
+
+data ExportView is Json { release: Int, title: Text, documents: List<papers.Document> }
+
+// Only the latest release is given out, since the earlier ones are what it replaced.
+fn show_export(_: Officer, request: Request, id: Str) -> ExportView {
+  database.read(request, state => {
+    if not state.submissions.has(id) { fail error.not_found() }
+    number = state.releases.count_under(id)
+    release = state.releases.get((id, number))
+      else fail error.conflict("Counsel hasn't approved this bundle.", code: "not_approved")
+
+    Bundle { title, documents } = release.export.bundle
+    ExportView { release: number, title, documents }
+  })
+}
