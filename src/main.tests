@@ -227,3 +227,18 @@ test "two counsel who approve at once make one release" with scenarios {
     expect statuses.sorted() == [201, 409]
   })
 }
+
+test "a release is withheld once it names a protected person, until it's replaced" with scenarios {
+  with_server(() => {
+    cass = counsel()
+    path = submit(cass, ["Ann Lee wrote."])
+    _ = approve(cass, path)
+    _ = register(cass, "Bo Tran")
+    expect exported(cass, path) == "Ann Lee wrote."
+
+    _ = register(cass, "Ann Lee")
+    expect cass.get("{path}/export").text_at("error") == "needs_replacement"
+    expect approve(cass, path).int_at("release") == 2
+    expect exported(cass, path) == "[W2] wrote."
+  })
+}

@@ -36,7 +36,12 @@ fn fit_of_gaps(form: Form, run: [Word]) -> Fit {
     offset += run[i - 1].key.size
     if form.joints.first_where(joint => joint.at == offset) is some(joint) {
       if not may_separate(joint.gap, run[i].gap, run[i - 1]) { return :no }
-      if joint.gap is :comma and run[i].gap is not :comma { is_doubtful = true }
+      if joint.gap is :comma and run[i].gap is not :comma {
+        // "OKAFOR Margaret" may be one name, but hardly if the two are on different lines.
+        if form.is_reversed() and run[i].gap is :line_break { return :no }
+        is_doubtful = true
+      }
+
       if joint.gap is :space | :dot | :link | :comma { joints_left -= 1 }
     } else if run[i].gap is :line_break {
       is_doubtful = true

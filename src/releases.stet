@@ -5,6 +5,7 @@ import server/http { Created, Reply, Request, Response }
 import server/verbs { Verbs }
 import ./access { Counsel, Officer }
 import ./exports { Draft }
+import ./exposure
 import ./papers { Bundle }
 import ./state { database, Release, State }
 
@@ -85,13 +86,26 @@ fn list(_: Officer, request: Request, id: Str) -> Releases {
 
 data ExportView is Json { release: Int, title: Text, documents: List<papers.Document> }
 
-// Only the latest release is given out, since the earlier ones are what it replaced.
+// Only the latest release is given out, since the earlier ones are what it replaced. It's
+// searched again each time, since the register may have changed.
 fn show_export(_: Officer, request: Request, id: Str) -> ExportView {
   database.read(request, state => {
     if not state.submissions.has(id) { fail error.not_found() }
     number = state.releases.count_under(id)
     release = state.releases.get((id, number))
       else fail error.conflict("Counsel hasn't approved this bundle.", code: "not_approved")
+
+    if not exposure.find(
+      state.reviewer(),
+      state.original(id),
+      state.decisions_on(id),
+      release.export,
+    ).is_empty() {
+      fail error.conflict(
+        "This release names someone who is now protected, so counsel has to approve a new one.",
+        code: "needs_replacement",
+      )
+    }
 
     Bundle { title, documents } = release.export.bundle
     ExportView { release: number, title, documents }
