@@ -12,6 +12,7 @@ import server/saved_state
 import ./access { Role }
 import ./accounts
 import ./bundles
+import ./orders
 import ./people
 import ./queue
 import ./releases
@@ -23,6 +24,7 @@ fn add_routes(edit router: http.Router<Text>) {
   bundles.add_routes(edit router)
   queue.add_routes(edit router)
   releases.add_routes(edit router)
+  orders.add_routes(edit router)
   router.health("/healthz", () => true)
 }
 

@@ -62,6 +62,13 @@ fn exported(client: TestClient, path: Str) -> Text {
   client.get("{path}/export").text_at("documents.0.text")
 }
 
+fn order(client: TestClient, person: Int) -> Reply {
+  client.post(
+    "/orders",
+    json.object().put("reference", "Direction 7").put("people", [person]).finish(),
+  )
+}
+
 test "nobody is registered twice, even after a crash" with scenarios {
   with_server(() => {
     olive = officer()
@@ -240,5 +247,51 @@ test "a release is withheld once it names a protected person, until it's replace
     expect cass.get("{path}/export").text_at("error") == "needs_replacement"
     expect approve(cass, path).int_at("release") == 2
     expect exported(cass, path) == "[W2] wrote."
+  })
+}
+
+test "an order lists the released documents that name the person, until they're replaced"
+    with scenarios {
+  with_server(() => {
+    (olive, cass) = (officer(), counsel())
+    _ = register(olive, "Margaret Okafor")
+    for name in ["Peter Okafor", "Bo Tran"] { _ = register(olive, name, protected: false) }
+    path = submit(olive, ["Margaret Okafor wrote.", "No.\nMr Okafor rang.", "Bo Tran left."])
+    _ = assign(cass, path, first_queued(cass, path), "2")
+    _ = approve(cass, path)
+    _ = submit(olive, ["Peter Okafor is in a bundle that wasn't released."])
+    expect olive.get("/replacements").int_at("replacements.size") == 0
+
+    for_peter = order(olive, 2).text_at("replacements")
+    _ = order(olive, 3)
+    listed = olive.get(for_peter)
+    expect listed.int_at("replacements.size") == 1
+    expect "/bundles/{listed.text_at("replacements.0.bundle")}" == path
+    expect listed.int_at("replacements.0.document") == 2
+    expect listed.int_at("replacements.0.lines.0.line") == 2
+    expect olive.get("/replacements").int_at("replacements.size") == 2
+
+    _ = approve(cass, path)
+    expect cass.get("{path}/export").text_at("documents.1.text") == "No.\n[W2] rang."
+    expect olive.get("/replacements").int_at("replacements.size") == 0
+    expect order(olive, 4).text_at("error") == "unknown_person"
+    expect olive.get("/orders").int_at("orders.size") == 2
+  })
+}
+
+test "a release that races with an order is either refused or on the order's list" with scenarios {
+  with_server(() => {
+    (olive, cass) = (officer(), counsel())
+    _ = register(olive, "Ann Lee", protected: false)
+    path = submit(olive, ["Ann Lee wrote."])
+    body = approval(cass, path)
+    replies = simulate(only: [], () => tasks.map_index(2, i => {
+      if i == 0 { return cass.post("{path}/releases", body) }
+      olive.get(order(olive, 1).text_at("replacements"))
+    }))
+
+    expect replies[0].status() is 201 | 409
+    expect (replies[0].status() == 201) == (replies[1].int_at("replacements.size") == 1)
+    expect cass.get("{path}/export").status() == 409
   })
 }

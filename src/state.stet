@@ -25,8 +25,11 @@ pub data Submission { bundle: Bundle, by: Text, at: Moment }
 
 pub data Release { export: Export, fingerprint: Text, by: Text, at: Moment }
 
+pub data Order { reference: Text, people: List<PersonId>, by: Text, at: Moment }
+
 pub type State {
   pub people: store.Table<PersonId, Person, store.InMemory, PeopleIndexes> = store.Table(),
+  pub orders: store.Table<Int, Order> = store.Table(),
   pub submissions: store.Table<Text, Submission> = store.Table(),
   pub decisions: store.Table<(Text, Int), Decision> = store.Table(),  // by bundle, and in order
   pub releases: store.Table<(Text, Int), Release> = store.Table(),    // likewise, from 1
@@ -47,7 +50,7 @@ pub State is saved_state.Stored {
 
   fn rules(before: State, after: State, edit tx: Tx) {
     // A new table won't compile until it's listed here.
-    State { people, submissions, decisions, releases } = after
+    State { people, orders, submissions, decisions, releases } = after
 
     // A pseudonym is made from the row's key, so the row has to stay the same person's.
     same_people = people.all_changes(before.people, (_, was, now) => {
@@ -55,6 +58,13 @@ pub State is saved_state.Stored {
     })
 
     tx.guard_rule("a person keeps their pseudonym", same_people)
+
+    protection_stays = people.all_changes(before.people, (_, was, now) => {
+      was?.is_protected != true or now?.is_protected == true
+    })
+
+    tx.guard_rule("a protected person stays protected", protection_stays)
+    tx.guard_rule("an order never changes", orders.all_old_rows(before.orders, _ => false))
 
     // Decisions and releases refer to places in the original.
     originals_stay = submissions.all_old_rows(before.submissions, _ => false)

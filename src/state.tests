@@ -16,6 +16,13 @@ fn is_allowed(make_edit: fn(edit State), role: access.Role = :counsel) -> Bool {
   before.submissions.insert("b", submission("Statements"))
   before.decisions.insert(("b", 1), decision("carl"))
   before.releases.insert(("b", 1), release("carl"))
+  before.orders.insert(1, Order {
+    reference: "Direction 1",
+    people: [1],
+    by: "olive",
+    at: Moment.epoch(),
+  })
+
   var after = copy before, tx = saved_state.fake_tx("cass", Moment.epoch(), role.rank)
   make_edit(edit after)
   saved_state.run_rules(before, after, edit tx)
@@ -75,4 +82,16 @@ test "only counsel adds a release, and none is altered" {
   expect not is_allowed(state => state.releases.insert(("b", 2), release("carl")))
   expect not is_allowed(state => state.releases.put(("b", 1), release("cass")))
   expect not is_allowed(state => state.releases.remove(("b", 1)))
+}
+
+test "a protection is never undone" {
+  expect not is_allowed(state => {
+    _ = state.people.update(1, it => { it.is_protected = false })
+  })
+
+  expect not is_allowed(state => {
+    _ = state.orders.update(1, it => { it.people = [] })
+  })
+
+  expect not is_allowed(state => state.orders.remove(1))
 }

@@ -1,0 +1,126 @@
+// The routes for protection orders, and for the released documents that they affect.
+import error
+import json { Json }
+import server/http { Created, Reply, Request, Response }
+import server/verbs { Verbs }
+import ./access { Officer }
+import ./exposure { Exposure }
+import ./pages { Wanted }
+import ./register { PersonId }
+import ./state { database, Order, State }
+
+pub fn add_routes(edit router: http.Router<Text>) {
+  router.write("POST /orders", add)
+  router.read("GET /orders", list)
+  router.read("GET /orders/:id/replacements", list_for_order)
+  router.read("GET /replacements", list_all)
+}
+
+type Reference = Text where 1 <= it.size <= 1_000
+type Protected = List<PersonId> where 1 <= it.size <= 1_000
+data NewOrder is Json { reference: Reference, people: Protected }
+
+// `replacements` is the path of the order's list.
+data OrderView is Json {
+  id: Int,
+  reference: Text,
+  people: List<PersonId>,
+  recorded_by: Text,
+  recorded_at: Moment,
+  replacements: Text,
+}
+
+fn view(id: Int, order: Order) -> OrderView {
+  OrderView {
+    id,
+    reference: order.reference,
+    people: order.people,
+    recorded_by: order.by,
+    recorded_at: order.at,
+    replacements: "/orders/{id}/replacements",
+  }
+}
+
+// This searches nothing, so an order takes effect at once however much has been released.
+fn add(officer: Officer, request: Request, new: NewOrder) -> Response {
+  database.write(request, officer.caller, (state, tx) => {
+    for id in new.people {
+      if not state.people.update(id, person => { person.is_protected = true }) {
+        fail error.bad_request("That person isn't in the register.", code: "unknown_person")
+      }
+    }
+
+    id = state.orders.size() + 1
+    order = Order { reference: new.reference, people: new.people, by: tx.user_id, at: tx.now }
+    state.orders.insert(id, order)
+    Created(view(id, order)).respond()
+  })
+}
+
+data Orders is Json { orders: List<OrderView>, next: Text? }
+
+fn list(_: Officer, request: Request, wanted: Wanted) -> Orders {
+  database.read(request, state => {
+    page = state.orders.all().page(wanted.from, wanted.limit, (id, order) => view(id, order))
+    Orders { orders: page.items, next: page.next }
+  })
+}
+
+// `title` is as it was released. Document 0 is the bundle's own title.
+data Affected is Json {
+  bundle: Text,
+  release: Int,
+  document: Size,
+  title: Text,
+  lines: List<Exposure>,
+}
+
+// The list isn't complete until a reply has no `next`.
+data Replacements is Json { replacements: List<Affected>, next: Text? }
+
+// A few seconds' work.
+const bytes_per_reply = 16_000_000
+
+// Searches the latest release of each bundle from the id `from` on, for the people who are
+// `wanted`. It stops after the bundle that brings it to `max_bytes` of text.
+fn replacements(
+  state: State,
+  from: Str,
+  max_bytes: Int,
+  wanted: fn(PersonId) -> Bool,
+) -> Replacements {
+  reviewer = state.reviewer()
+  var found = List<Affected>(), searched = 0
+  for id in state.submissions.all().from(from).keys() {
+    number = state.releases.count_under(id)
+    release = state.releases.get((id, number)) else continue
+    if searched >= max_bytes { return Replacements { replacements: found, next: id } }
+
+    original = state.original(id)
+    searched += original.passages().sum(((_, text)) => text.size)
+    lines = exposure.find(reviewer, original, state.decisions_on(id), release.export)
+      .filter(line => line.people.any(person => wanted(person)))
+
+    for group in lines.chunks_by(line => line.document) {
+      (document, bundle) = (group[0].document, release.export.bundle)
+      title = if document == 0 { bundle.title } else { bundle.documents[document - 1].title }
+      found.push(Affected { bundle: id, release: number, document, title, lines: copy group })
+    }
+  }
+
+  Replacements { replacements: found, next: none }
+}
+
+data From is http.Query { from: Text = "" }
+
+fn list_for_order(_: Officer, request: Request, id: Int, query: From) -> Replacements {
+  database.read(request, state => {
+    people = Set.of(error.found(state.orders.get(id)).people)
+    replacements(state, query.from, bytes_per_reply, person => people.has(person))
+  })
+}
+
+// This also has what's affected by a new variant, a new protected person or a new decision.
+fn list_all(_: Officer, request: Request, query: From) -> Replacements {
+  database.read(request, state => replacements(state, query.from, bytes_per_reply, _ => true))
+}
