@@ -295,3 +295,27 @@ test "a release that races with an order is either refused or on the order's lis
     expect cass.get("{path}/export").status() == 409
   })
 }
+
+test "a new variant reaches back to earlier releases, and only counsel can take it away"
+    with scenarios {
+  with_server(() => {
+    (olive, cass) = (officer(), counsel())
+    _ = register(olive, "Margaret Okafor")
+    path = submit(olive, ["I saw Peggy."])
+    _ = approve(cass, path)
+    expect olive.patch("/people/1", `{"add_variants":["Peggy"]}`).text_at("pseudonym") == "[W1]"
+    expect olive.get("/replacements").int_at("replacements.size") == 1
+
+    removal = `{"remove_variants":["Peggy"]}`
+    expect olive.patch("/people/1", removal).status() == 403
+    expect cass.patch("/people/1", removal).int_at("variants.size") == 0
+    expect cass.patch("/people/1", removal).text_at("error") == "unknown_variant"
+    expect exported(olive, path) == "I saw Peggy."
+
+    fifty = List.filled_by(50, i => "Peg" + "g".repeat(i))
+    expect olive.patch("/people/1", json.object().put("add_variants", fifty).finish()).status()
+      == 200
+    expect olive.patch("/people/1", `{"add_variants":["Meg"]}`).text_at("error")
+      == "too_many_variants"
+  })
+}

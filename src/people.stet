@@ -12,6 +12,7 @@ pub fn add_routes(edit router: http.Router<Text>) {
   router.read("GET /people", list)
   router.read("GET /people/:id", show)
   router.write("POST /people", add)
+  router.write("PATCH /people/:id", change_variants)
 }
 
 data PersonView is Json {
@@ -57,6 +58,34 @@ fn add(officer: Officer, request: Request, new: NewPerson) -> Response {
 
     state.people.insert(id, person)
     Created(view(id, person)).respond()
+  })
+}
+
+data VariantChanges is Json { add_variants: Variants = [], remove_variants: Variants = [] }
+
+fn change_variants(
+  officer: Officer,
+  request: Request,
+  id: PersonId,
+  changes: VariantChanges,
+) -> Response {
+  if not changes.remove_variants.is_empty() and not access.is_counsel(officer.caller.role) {
+    fail error.forbidden("Only counsel may remove a variant.")
+  }
+
+  database.write(request, officer.caller, (state, _) => {
+    var person = error.found(state.people.get(id))
+    if not changes.remove_variants.all(variant => person.variants.has(variant)) {
+      fail error.conflict("They have no such variant.", code: "unknown_variant")
+    }
+
+    var variants: List<Name> = person.variants.filter(it => not changes.remove_variants.has(it))
+    for variant in changes.add_variants { variants.push_unique(variant) }
+    person.variants = Variants.of(variants)
+      else fail error.conflict("A person has at most 50 variants.", code: "too_many_variants")
+
+    state.people.put(id, person)
+    http.json_of(200, view(id, person))
   })
 }
 

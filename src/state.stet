@@ -66,6 +66,16 @@ pub State is saved_state.Stored {
     tx.guard_rule("a protected person stays protected", protection_stays)
     tx.guard_rule("an order never changes", orders.all_old_rows(before.orders, _ => false))
 
+    variants_stay = people.all_changes(before.people, (_, was, now) => {
+      if was is some(earlier) and now is some(later) {
+        access.is_counsel(tx.role) or earlier.variants.all(variant => later.variants.has(variant))
+      } else {
+        true
+      }
+    })
+
+    tx.guard_rule("only counsel removes a variant", variants_stay)
+
     // Decisions and releases refer to places in the original.
     originals_stay = submissions.all_old_rows(before.submissions, _ => false)
     tx.guard_rule("an original never changes", originals_stay)

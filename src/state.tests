@@ -2,7 +2,7 @@
 // would notice if a rule were weakened or removed.
 
 fn person(name: register.Name) -> Person {
-  Person { name, variants: [], note: "", is_protected: true }
+  Person { name, variants: ["Red"], note: "", is_protected: true }
 }
 
 fn submission(title: Str) -> Submission {
@@ -94,4 +94,14 @@ test "a protection is never undone" {
   })
 
   expect not is_allowed(state => state.orders.remove(1))
+}
+
+fn set_variants(edit state: State, variants: register.Variants) {
+  _ = state.people.update(1, it => { it.variants = variants })
+}
+
+test "only counsel removes a variant" {
+  expect is_allowed(state => set_variants(edit state, ["Annie", "Red"]), :officer)
+  expect not is_allowed(state => set_variants(edit state, ["Annie"]), :officer)
+  expect is_allowed(state => set_variants(edit state, []), :counsel)
 }
