@@ -2,6 +2,8 @@
 // invented.
 import json
 import tasks
+import server/access_test { Customer }
+import server/request_search
 import server/scenarios { Reply, TestClient, anonymous, as_user, kill, start }
 import ./papers
 
@@ -318,4 +320,64 @@ test "a new variant reaches back to earlier releases, and only counsel can take 
     expect olive.patch("/people/1", `{"add_variants":["Meg"]}`).text_at("error")
       == "too_many_variants"
   })
+}
+
+test "whatever fails, an acknowledged order or release is kept, and a retry doesn't repeat it"
+    with scenarios {
+  with_server(() => {
+    cass = counsel()
+    _ = register(cass, "Margaret Okafor")
+    _ = register(cass, "Bo Tran", protected: false)
+    path = submit(cass, ["Margaret Okafor wrote."])
+    body = approval(cass, path)
+    (approver, recorder) =
+      (cass.with_header("idempotency-key", "a"), cass.with_header("idempotency-key", "b"))
+
+    (approved, ordered) =
+      simulate(() => (approver.post("{path}/releases", body), order(recorder, 2)))
+
+    if approved.end is :status(201) { expect exported(cass, path) == "[W1] wrote." }
+    if ordered.end is :status(201) { expect cass.get("/people/2").json_at("protected") == "true" }
+    expect approver.post("{path}/releases", body).int_at("release") == 1
+    expect order(recorder, 2).int_at("id") == 1
+    expect cass.get("/orders").int_at("orders.size") == 1
+  })
+}
+
+// The whole commission shares its data, so a "customer" here is a team that uses each route once.
+fn set_up_team(name: Str) -> Customer {
+  (olive, cass, ada) = (hire("{name}-o", "officer"), hire("{name}-c", "counsel"), log_in("ada"))
+  person = register(olive, "{name} Lee").int_at("id")
+  _ = olive.patch("/people/{person}", `{"add_variants":["Red"]}`)
+  path = submit(olive, ["{name} Lee wrote to {name} about {name}."])
+  waiting = cass.get("{path}/queue")
+  both = [waiting.text_at("mentions.0.id"), waiting.text_at("mentions.1.id")]
+  decision = json.object().put("mentions", both).put("person", person).finish()
+  expect cass.post("{path}/decisions", decision).status() == 204
+  _ = approve(cass, path)
+  _ = order(olive, person)
+  _ = hire("{name}-p", "officer").post(
+    "/password",
+    "\{\"old_password\":\"{name}-p password\",\"new_password\":\"a better one\"}",
+  )
+
+  Customer {
+    people: [cass, olive, ada],
+    refused: [
+      (ada, "/* except /staff/* /login /logout /password /healthz"),
+      (olive, "POST /bundles/:id/decisions /bundles/:id/releases"),
+      (olive, "/staff/*"),
+      (cass, "/staff/*"),
+    ],
+  }
+}
+
+test "each route refuses strangers, and roles that it isn't for" with scenarios {
+  set_time_limit(5m)
+  access_test.run(with_server, set_up_team, [:shared("/*")])
+}
+
+test "no sequence of requests breaks a rule or panics" (seed: request_search.Seed) with scenarios {
+  set_time_limit(5m)
+  request_search.run(with_server, seed, set_up_team)
 }
