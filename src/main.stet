@@ -22,9 +22,14 @@ fn add_routes(edit router: http.Router<Text>) {
   accounts.add_routes(edit router)
   people.add_routes(edit router)
   bundles.add_routes(edit router)
-  queue.add_routes(edit router)
-  releases.add_routes(edit router)
-  orders.add_routes(edit router)
+
+  // These search documents.
+  router.with(http.Options { memory: 1 << 30 }, group => {
+    queue.add_routes(edit group)
+    releases.add_routes(edit group)
+    orders.add_routes(edit group)
+  })
+
   router.health("/healthz", () => true)
 }
 

@@ -130,24 +130,21 @@ fn singulars(letters: Str, run: [Word]) -> List<Str> {
   found
 }
 
-// The matches are in order of their first words, and then of their last.
-pub fn find(text: Str, all: [Word], index: Index) -> List<Match> {
+// The matches that start with the word `first`, shortest first.
+pub fn starting_at(text: Str, all: [Word], index: Index, first: Size) -> List<Match> {
   var found = List<Match>(), letters = ""
-  for first in 0..all.size {
-    letters.clear()
-    for last in first..all.size {
-      letters.add(all[last].key)
-      for stem in singulars(letters, all[first..=last]) {
-        for form in index.look_up(stem) else continue {
-          if form.ends_in_initial or fit(text, form, all, first, last) is :no { continue }
-          found.push(Match { ..match_of(form, first, last, :doubtful), is_plural: true })
-        }
+  for last in first..all.size {
+    letters.add(all[last].key)
+    for stem in singulars(letters, all[first..=last]) {
+      for form in index.look_up(stem) else continue {
+        if form.ends_in_initial or fit(text, form, all, first, last) is :no { continue }
+        found.push(Match { ..match_of(form, first, last, :doubtful), is_plural: true })
       }
+    }
 
-      for form in index.look_up(letters) else break {
-        how = fit(text, form, all, first, last)
-        if how is not :no { found.push(match_of(form, first, last, how)) }
-      }
+    for form in index.look_up(letters) else break {
+      how = fit(text, form, all, first, last)
+      if how is not :no { found.push(match_of(form, first, last, how)) }
     }
   }
 

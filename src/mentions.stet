@@ -82,36 +82,33 @@ fn end_and_ending(text: Str, all: [Word], last: Size, is_plural: Bool) -> (Size,
   if is_bare_possessive { (word.end + size, "{next}s") } else { (word.end, "") }
 }
 
-// In the list "Okafor, Peter Tran", "Peter" goes with what follows it.
-fn without_false_reversals(found: [Match]) -> List<Match> {
-  var kept = List<Match>()
-  for at, candidate in found {
-    if candidate.is_reversed {
-      later = found[at..]
-      inside = later[..later.partition_point(it => it.first <= candidate.last)]
-      if inside.any(it => it.first > candidate.first and it.last > candidate.last) { continue }
-    }
-
-    kept.push(candidate)
+// The matches that start with the word `first`, less a reversed name whose end belongs with what
+// follows it, as in the list "Okafor, Peter Tran".
+fn matches_at(text: Str, all: [Word], index: Index, first: Size) -> List<Match> {
+  var found = matches.starting_at(text, all, index, first)
+  furthest = found.last_where(it => it.is_reversed)?.last else return found
+  for inner in first + 1..=furthest {
+    reach = matches.starting_at(text, all, index, inner).last()?.last else continue
+    found.retain(it => not (it.is_reversed and inner <= it.last < reach))
   }
 
-  kept
+  found
 }
 
 // Returns the mentions in order. Where matches overlap, the earliest and then the longest wins.
+// Only the matches near one mention are held, since a common name has one for each namesake.
 pub fn find(text: Str, index: Index) -> List<Mention> {
   all = words.split(text)
-  found = without_false_reversals(matches.find(text, all, index))
-  var mentions = List<Mention>(), touching = List<Match>(), at = 0
-  while at < found.size {
-    first = found[at].first
-    var last = first
+  var mentions = List<Mention>(), touching = List<Match>(), next: Size = 0
+  for first in 0..all.size {
+    if first < next { continue }
+    found = matches_at(text, all, index, first)
+    last = found.last()?.last else continue
+    next = last + 1
+
     touching.retain(it => it.last >= first)
-    while at < found.size and found[at].first <= last {
-      if found[at].first == first { last = found[at].last }
-      touching.push(found[at])
-      at += 1
-    }
+    touching.append(found)
+    for inner in first + 1..=last { touching.append(matches_at(text, all, index, inner)) }
 
     (candidates, likely) = identify(touching, all, first, last)
     is_plural = touching.all(it => it.first != first or it.last != last or it.is_plural)

@@ -78,8 +78,8 @@ data Affected is Json {
 // The list isn't complete until a reply has no `next`.
 data Replacements is Json { replacements: List<Affected>, next: Text? }
 
-// A few seconds' work.
-const bytes_per_reply = 16_000_000
+// With one more bundle, this is well inside a request's time limit even if it's all names.
+const bytes_per_reply = 8_000_000
 
 // Searches the latest release of each bundle from the id `from` on, for the people who are
 // `wanted`. It stops after the bundle that brings it to `max_bytes` of text.

@@ -17,6 +17,10 @@ pub type Note = Text where it.size <= 1_000
 // mistaken for a protected one.
 pub data Person { name: Name, variants: Variants, note: Note, is_protected: Bool }
 
+pub fn Person.word_count(self) -> Int {
+  words.split(@name).size + @variants.sum(variant => words.split(variant).size)
+}
+
 fn is_name(text: Str) -> Bool {
   words.letters_of(text).char_count() >= 2
     and not text.char_list().any(c => unicode.is_digit(c) or layout.is_break(c))

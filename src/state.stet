@@ -33,6 +33,7 @@ pub type State {
   pub submissions: store.Table<Text, Submission> = store.Table(),
   pub decisions: store.Table<(Text, Int), Decision> = store.Table(),  // by bundle, and in order
   pub releases: store.Table<(Text, Int), Release> = store.Table(),    // likewise, from 1
+  pub register_words: Int = 0,                                        // kept by `add_to_change`
 }
 
 pub State is store.Tables
@@ -48,9 +49,15 @@ pub fn State.reviewer(self) -> Reviewer { Reviewer(@people.all().to_map()) }
 pub State is saved_state.Stored {
   keeps_members = true
 
+  fn add_to_change(before: State, edit after: State, edit _tx: Tx) {
+    after.register_words += Int(
+      after.people.total_change(before.people, person => person.word_count())
+    )
+  }
+
   fn rules(before: State, after: State, edit tx: Tx) {
     // A new table won't compile until it's listed here.
-    State { people, orders, submissions, decisions, releases } = after
+    State { people, orders, submissions, decisions, releases, register_words } = after
 
     // A pseudonym is made from the row's key, so the row has to stay the same person's.
     same_people = people.all_changes(before.people, (_, was, now) => {
@@ -92,10 +99,10 @@ pub State is saved_state.Stored {
 
     tx.guard_rule("only counsel adds a release, and none is altered", approved_by_counsel)
 
-    // Every search loads the whole register.
+    // Every search loads the whole register, with several forms for each word.
     tx.guard_rule(
-      "the register has at most 10,000 people",
-      people.size() <= 10_000,
+      "the register has at most 10,000 people, whose names have 100,000 words",
+      people.size() <= 10_000 and register_words <= 100_000,
       message: "The register is full.",
     )
   }

@@ -105,3 +105,16 @@ test "only counsel removes a variant" {
   expect not is_allowed(state => set_variants(edit state, ["Annie"]), :officer)
   expect is_allowed(state => set_variants(edit state, []), :counsel)
 }
+
+// Each of these people has 1,000 words.
+fn add_long_names(edit state: State, count: Int) {
+  variants = List.filled(10, register.Name.of("a ".repeat(99)) else panic("it's a name"))
+  for id in 2..=count + 1 {
+    state.people.insert(id, Person { ..person("b ".repeat(10)), variants, note: "{id}" })
+  }
+}
+
+test "the register's names have at most 100,000 words" {
+  expect is_allowed(state => add_long_names(edit state, 100))
+  expect not is_allowed(state => add_long_names(edit state, 101))
+}

@@ -9,7 +9,16 @@ data Login is Json { name: Text, password: Text }
 data NewAccount is Json { name: Text, password: Text, role: Text }
 data Account is Json { id: Text }
 data Session is Json { token: Text }
-data Registered is Json { pseudonym: Text }
+data NewPerson is Json { name: Text, protected: Bool }
+data Registered is Json { id: Int }
+data Document is Json { title: Text, text: Text }
+data Bundle is Json { title: Text, documents: List<Document> }
+data Submitted is Json { id: Text }
+data Approval is Json { fingerprint: Text }
+data Released is Json { release: Int }
+data Order is Json { id: Int }
+data Affected is Json { document: Int }
+data Replacements is Json { replacements: List<Affected> }
 
 const password = "a long password"
 
@@ -37,6 +46,27 @@ fn log_in(edit api: web.Client, url: Url, name: Str) {
   api.auth = web.bearer_from_secret(copy token, url)
 }
 
+// A bundle of nearly the largest size, in which each page names these two people.
+fn largest_bundle(first: Str, second: Str) -> Bundle {
+  page = "1 I told {first} what had happened at the school, and\n2 {second}'s reply came later.\n"
+    + "3 Nothing more was said about it, so far as I can recall, until the following year.\n".repeat(
+      20
+    )
+    + "\u{c}"
+
+  Bundle {
+    title: "Re {first}",
+    documents: List.filled(4, Document { title: "Statement", text: page.repeat(1_080) }),
+  }
+}
+
+fn release(api: web.Client, id: Str) {
+  _ = api.post_json<Released>(
+    "/bundles/{id}/releases",
+    json.encode(api.get_json<Approval>("/bundles/{id}/draft")),
+  )
+}
+
 fn main() {
   url = settings.url("URL") else panic("URL isn't set")
   var api = web.Client { site: web.site(url) }, server = start()
@@ -48,11 +78,34 @@ fn main() {
   }))
 
   log_in(edit api, url, "cass")
-  _ = api.post_json<Registered>("/people", `{"name":"Ann Lee","protected":true}`)
+  _ = api.post_json<Registered>("/people", json.encode(NewPerson {
+    name: "Ann Lee",
+    protected: true,
+  }))
 
+  _ = api.post_json<Registered>("/people", json.encode(NewPerson {
+    name: "Bo Tran",
+    protected: false,
+  }))
+
+  id = api.post_json<Submitted>("/bundles", json.encode(largest_bundle("Ann Lee", "B. Tran"))).id
+  release(api, id)
+
+  // It's really on the disk.
   _ = exec.stop(server, :kill, 0s)
   server = start()
-  second = api.post_json<Registered>("/people", `{"name":"Bo Tran","protected":true}`)
-  if second.pseudonym != "[W2]" { panic("the first person was lost") }
+  if api.get_json<Bundle>("/bundles/{id}/export") != largest_bundle("[W1]", "B. Tran") {
+    panic("the export is wrong")
+  }
+
+  order = api.post_json<Order>("/orders", `{"reference":"Direction 7","people":[2]}`)
+  affected = api.get_json<Replacements>("/orders/{order.id}/replacements").replacements
+  if affected.map(it => it.document) != [1, 2, 3, 4] { panic("the order's list is wrong") }
+
+  release(api, id)
+  if api.get_json<Bundle>("/bundles/{id}/export") != largest_bundle("[W1]", "[W2]") {
+    panic("the replacement is wrong")
+  }
+
   if exec.stop(server, :term, 10s) is not :exited(0) { panic("the server didn't stop cleanly") }
 }
