@@ -16,7 +16,7 @@ pub data Match {
   is_plural: Bool = false,
 }
 
-type Fit = no | doubtful | certain
+pub type Fit = no | doubtful | certain
 
 // Whether `gap` may come after `previous` where the name has `expected` between two words.
 fn may_separate(expected: Gap, gap: Gap, previous: Word) -> Bool {
@@ -151,7 +151,7 @@ pub fn starting_at(text: Str, all: [Word], index: Index, first: Size) -> List<Ma
   found
 }
 
-fn match_of(form: Form, first: Size, last: Size, how: Fit) -> Match {
+pub fn match_of(form: Form, first: Size, last: Size, how: Fit) -> Match {
   Match {
     first,
     last,

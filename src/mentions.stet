@@ -3,6 +3,7 @@ import ./english
 import ./forms { Index }
 import ./matches { Match }
 import ./register { PersonId }
+import ./split_words
 import ./words { Word }
 
 // `start` and `end` are byte offsets, and take in any title, such as "Dr".
@@ -85,7 +86,8 @@ fn end_and_ending(text: Str, all: [Word], last: Size, is_plural: Bool) -> (Size,
 // The matches that start with the word `first`, less a reversed name whose end belongs with what
 // follows it, as in the list "Okafor, Peter Tran".
 fn matches_at(text: Str, all: [Word], index: Index, first: Size) -> List<Match> {
-  var found = matches.starting_at(text, all, index, first)
+  var found = split_words.halves_at(text, all, index, first)
+  found.append(matches.starting_at(text, all, index, first))
   furthest = found.last_where(it => it.is_reversed)?.last else return found
   for inner in first + 1..=furthest {
     reach = matches.starting_at(text, all, index, inner).last()?.last else continue

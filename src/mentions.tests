@@ -57,3 +57,9 @@ test "names that overlap are both in doubt" {
 
 expect marked([person("Ann Lee"), person("Ann Lee")], "Ann Lee") == "<Ann Lee|?|1,2>"
 expect marked([person("Ann Lee")], "") == "" and marked([], "Ann Lee") == "Ann Lee"
+
+test "both halves of a name are found when a page's footer and header come between them" {
+  furniture = "\nExhibit 4, page 1\n\u{c}Royal Commission\n1 "
+  expect okafors("saw Oka-{furniture}for there") == "saw <Oka|?|1,2>-{furniture}<for|?|1,2> there"
+  expect okafors("saw Oka-\npi\nfor hours") == "saw Oka-\npi\nfor hours"
+}
