@@ -6,7 +6,7 @@ import server/verbs { Verbs }
 import ./access { Officer }
 import ./exposure { Exposure }
 import ./pages { Wanted }
-import ./register { PersonId }
+import ./register { Person, PersonId }
 import ./state { database, Order, State }
 
 pub fn add_routes(edit router: http.Router<Text>) {
@@ -41,15 +41,41 @@ fn view(id: Int, order: Order) -> OrderView {
   }
 }
 
+// Whether `now` is the same person as `was`, and no less protected.
+spec fn is_same_or_protected(was: Person?, now: Person?) -> Bool {
+  now?.name == was?.name
+    and now?.note == was?.note
+    and (was?.is_protected != true or now?.is_protected == true)
+}
+
+fn protect(edit state: State, people: [PersonId]) {
+  claim every id: PersonId {
+    is_same_or_protected((old state).people.row(id), state.people.row(id))
+  }
+
+  claim if succeeds {
+    every id in people { state.people.row(id)?.is_protected == true }
+  }
+
+  for at, person_id in people {
+    invariant every id: PersonId {
+      is_same_or_protected((old state).people.row(id), state.people.row(id))
+    }
+
+    invariant every id in people[..at] { state.people.row(id)?.is_protected == true }
+
+    var person = state.people.get(person_id)
+      else fail error.bad_request("That person isn't in the register.", code: "unknown_person")
+
+    person.is_protected = true
+    state.people.put(person_id, person)
+  }
+}
+
 // This searches nothing, so an order takes effect at once however much has been released.
 fn add(officer: Officer, request: Request, new: NewOrder) -> Response {
   database.write(request, officer.caller, (state, tx) => {
-    for id in new.people {
-      if not state.people.update(id, person => { person.is_protected = true }) {
-        fail error.bad_request("That person isn't in the register.", code: "unknown_person")
-      }
-    }
-
+    protect(edit state, new.people)
     id = state.orders.size() + 1
     order = Order { reference: new.reference, people: new.people, by: tx.user_id, at: tx.now }
     state.orders.insert(id, order)

@@ -64,14 +64,19 @@ pub State is saved_state.Stored {
       was is none or (now?.name == was?.name and now?.note == was?.note)
     })
 
-    tx.guard_rule("a person keeps their pseudonym", same_people)
+    kept_same_people = tx.keeps_rule("a person keeps their pseudonym", same_people)
+    proved require kept_same_people
 
     protection_stays = people.all_changes(before.people, (_, was, now) => {
       was?.is_protected != true or now?.is_protected == true
     })
 
-    tx.guard_rule("a protected person stays protected", protection_stays)
-    tx.guard_rule("an order never changes", orders.all_old_rows(before.orders, _ => false))
+    kept_protection_stays = tx.keeps_rule("a protected person stays protected", protection_stays)
+    proved require kept_protection_stays
+
+    orders_stay = orders.all_old_rows(before.orders, _ => false)
+    kept_orders_stay = tx.keeps_rule("an order never changes", orders_stay)
+    proved require kept_orders_stay
 
     variants_stay = people.all_changes(before.people, (_, was, now) => {
       if was is some(earlier) and now is some(later) {
@@ -85,7 +90,8 @@ pub State is saved_state.Stored {
 
     // Decisions and releases refer to places in the original.
     originals_stay = submissions.all_old_rows(before.submissions, _ => false)
-    tx.guard_rule("an original never changes", originals_stay)
+    kept_originals_stay = tx.keeps_rule("an original never changes", originals_stay)
+    proved require kept_originals_stay
 
     decided_by_counsel = decisions.all_changes(before.decisions, (_, was, now) => {
       was is none and now?.by == tx.user_id and access.is_counsel(tx.role)
