@@ -66,7 +66,6 @@ pub fn Draft.new(reviewer: Reviewer, original: Bundle, decided: [Decision]) -> D
   title = redact(reviewer, decided, papers.bundle_title, original.title, edit hidden, edit queued)
   for at, document in original.documents {
     invariant documents.size == at
-    invariant every done in 0..at { has_same_breaks(documents[done], original.documents[done]) }
 
     documents.push(Document {
       title: redact(

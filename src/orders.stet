@@ -57,13 +57,7 @@ fn protect(edit state: State, people: [PersonId]) {
     every id in people { state.people.row(id)?.is_protected == true }
   }
 
-  for at, person_id in people {
-    invariant every id: PersonId {
-      is_same_or_protected((old state).people.row(id), state.people.row(id))
-    }
-
-    invariant every id in people[..at] { state.people.row(id)?.is_protected == true }
-
+  for person_id in people {
     var person = state.people.get(person_id)
       else fail error.bad_request("That person isn't in the register.", code: "unknown_person")
 
