@@ -23,7 +23,7 @@ pub const particles: Set<Text> =
 
 // Capitalised, these start a sentence or sit in a heading, and aren't a part of someone's name.
 pub const function_words: Set<Text> = set_of("""
-  a about after also although and as at because before both but by can could dear did does for from
+  a about after also although an and as at because before both but by can could dear did does for from
   had has have her him his however i if in is it later my no not now of on once only or our re since
   that the their then there they this to until was we were what when where whether while who why
   with would yes yesterday you

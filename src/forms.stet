@@ -105,6 +105,12 @@ fn shortened(parts: [Part]) -> List<Text> {
     initials_of_halves(parts),
   ]
 
+  // O'Brien is shortened to O'B.
+  if words.split(joined(last)) is [prefix, rest, ..] and rest.gap is :apostrophe {
+    short = "{initial(prefix.key).trim_suffix(".")}'{initial(rest.key)}"
+    spellings.extend(["{joined(first)} {short}", "{initials(first)} {short}"])
+  }
+
   openings: List<Text> = [
     joined(given),
     "{joined(first)} {initials(middle)}",
@@ -121,11 +127,12 @@ fn shortened(parts: [Part]) -> List<Text> {
   spellings
 }
 
+// The "of" in "Ann of Ballarat" isn't one, but the "My" in "My Tran" is.
 fn fragments(parts: [Part]) -> List<Text> {
   at = surname_start(parts)
   names = parts[..at] + parts[parts.size - 1..]
   names
-    .filter(part => not english.function_words.has(part.key))
+    .filter(part => not english.function_words.has(part.text))
     .flat_map(part => part.halves + [part.text])
 }
 

@@ -45,3 +45,5 @@ test "every name that can be registered is in the index" (text: Text) {
   expect index.look_up(words.letters_of(name)) is some(found)
     and found.any(form => form.origin is :registered)
 }
+
+expect origin("My Tran", "My") == :fragment and origin("Ann of Ballarat", "of") is none

@@ -89,8 +89,16 @@ fn fit(text: Str, form: Form, all: [Word], first: Size, last: Size) -> Fit {
   gaps = fit_of_gaps(form, run)
   if gaps is :no { return :no }
 
-  // "Don't" isn't Don.
-  if all.get(last + 1) is some(next) and next.gap is :apostrophe and next.key == "t" { return :no }
+  // "Don't" isn't Don, and "Sean O'Neill" isn't Sean O.
+  if all.get(last + 1) is some(next) and next.gap is :apostrophe {
+    if next.key == "t" or (form.ends_in_initial and next.key != "s") { return :no }
+  }
+
+  // The surname An isn't in every "an", unless it was registered by itself.
+  is_function_word = english.function_words.has(form.letters)
+  if is_function_word and not run[0].is_capitalised and form.origin is not :registered {
+    return :no
+  }
 
   // "Mrs Okafor, Peter and I" is three people.
   if form.is_reversed() and first > 0 and english.is_title(all[first - 1].key) { return :no }
@@ -101,9 +109,7 @@ fn fit(text: Str, form: Form, all: [Word], first: Size, last: Size) -> Fit {
   }
 
   may_be_a_word = not form.is_full
-    and (not run[0].is_capitalised
-      or english.lookalikes.has(form.letters)
-      or english.function_words.has(form.letters))
+    and (not run[0].is_capitalised or english.lookalikes.has(form.letters) or is_function_word)
 
   if form.origin is :fragment or may_be_a_word or may_be_part_of_something(form, all, first, last) {
     return :doubtful

@@ -52,6 +52,7 @@ expect longest("Margaret Okafor", each("Then Okafor left", "Dr Okafor", "Okafor 
 expect longest("Sean O'Brien", "Sean O’Brien") == "Sean O’Brien"
 expect longest("Sean O'Brien", "SEAN OBRIEN") == "SEAN OBRIEN"
 expect longest("Ann Costa", "Cost-\na") == "Cost-\na"
+expect longest("Sean O'Brien", "S. O’B.") == "S. O’B"
 expect longest("Bo Jones", "the Joneses") == "Joneses?"
 expect longest("Ann May", "in May 1984") == "May?"
 expect longest("Ann May", "at 10 A.M.") == "A.M?"
@@ -65,4 +66,6 @@ expect longest("Ann Lee", `Ann "Red" Lee`, [`Ann "Red" Lee`]) == `Ann "Red" Lee`
 expect longest("Ann Lee", "an annual fleet, al fresco") == ""
 expect longest("Tomas Doe", "Tom as he does") == ""
 expect longest("Don Williams", "Don't take William's") == ""
+expect longest("Sean O'Brien", "Sean O'Neill") == "Sean?"
+expect longest("Nguyen Van An", "an old one") == "" and longest("Nguyen Van An", "An left") == "An?"
 expect longest("Eve Green", "e.g. this") == ""

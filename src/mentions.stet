@@ -67,9 +67,11 @@ fn end_and_ending(text: Str, all: [Word], last: Size, is_plural: Bool) -> (Size,
   word = all[last]
   (next, size) = text.decode_char(word.end) else (' ', 0)
 
-  // The last stop of "M.O." goes too, unless it may also end the sentence.
+  // The last stop of "M.O." goes too, unless it may also end a sentence or start ".txt".
   if word.is_initial() and next == '.' {
-    goes_on = all.get(last + 1) is some(after) and (not after.is_capitalised or after.gap is :comma)
+    goes_on = all.get(last + 1) is some(after)
+      and after.gap is not :link
+      and (not after.is_capitalised or after.gap is :comma)
     return (if goes_on { word.end + size } else { word.end }, "")
   }
 

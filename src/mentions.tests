@@ -36,6 +36,7 @@ expect okafors("Yes, Doctor. Peter Okafor") == "Yes, Doctor. <Peter Okafor|2|2>"
 
 // A sentence keeps its full stop.
 expect okafors("M.O. saw P.O.'s car") == "<M.O.|1|1> saw <P.O.|?|2>'s car"
+expect okafors("M.O.txt") == "<M.O|1|1>.txt"
 expect okafors("It was M.O. Then") == "It was <M.O|1|1>. Then"
 
 test "a bare apostrophe is a possessive, unless it closes a quotation" {
