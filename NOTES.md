@@ -6,6 +6,9 @@
   is removed along with the name that follows it.
 - **"Invented identities."** Taken to mean the people in the register. The service picks their
   pseudonyms, so that none can be somebody's real name.
+- **Can an order be lifted, or a mistaken registration undone?** The spec doesn't say, so neither can.
+- **A replacement has the pseudonym where the old release had the name,** so anyone who kept the old
+  one can link the two, in every bundle. One pseudonym for each person leaves no way round that.
 
 ## Rules that must always hold
 1. No registered variant of a protected name is in an export, titles included, unless counsel
@@ -14,5 +17,27 @@
 3. Page and line numbers in an export are those of the original, so citations still work.
 4. Nothing is released until counsel has resolved every queued mention and approved that very text.
 5. A later order lists every released document that still shows the person's name.
-6. Only the commission's officers and counsel can see a real name or an original document.
+6. Only the commission's officers and counsel can see the register or an original document.
 7. A protection, an original, a decision or a release is never lost or quietly altered.
+
+## Other rules
+- A name or a variant has at least two letters, no digits or line breaks, and at most 200 bytes.
+- Names match as whole words, whatever their case, accents, apostrophes or hyphens. "Don't" isn't Don.
+- Each name is also looked for as initials, a surname, a given name and surname first.
+- A mention is replaced without counsel if it clearly fits just one registered person. So "Mr
+  Okafor" is taken for the only Okafor in the register, and relatives should be registered too.
+- These are queued even with one candidate: a given name that isn't a registered variant, a single
+  name in lower case, a plural, "MO" without stops, a common word such as "May", and a single name
+  beside another capitalised word, as in "Peter Okafor" when Peter isn't registered.
+- A middle name that wasn't registered stays, between two queued mentions, until the whole name is
+  added as a variant.
+- A mention that can't be a protected person is left alone, and isn't queued. An unprotected
+  person's name is queued if it contains a protected person's registered variant.
+- A name that's broken across lines gets its pseudonym on the last of them. Printed line and page
+  numbers between its parts are kept. If a header splits one word, each half is queued.
+- "Jones' car" becomes "[W1]'s car".
+- Counsel may decide any mention, queued or not, and may decide it again. A mention is queued again
+  if the register changes so that it may be a protected person whom counsel didn't consider.
+  "Someone else" only rules out those who were protected at the time.
+- A release covers a whole bundle. Only the latest is served or listed for replacement, and a
+  document leaves the list once it's replaced or counsel assigns its mentions to someone else.

@@ -1,3 +1,94 @@
 # Consistent pseudonyms for exhibits
 
-An HTTP service that prepares inquiry documents for release. SPEC.md describes it.
+An HTTP service that prepares a royal commission's documents for release. Officers register people
+and submit bundles of text. The service replaces protected names with stable pseudonyms such as
+`[W1]`, and queues each mention that could mean several people. Counsel resolves the queue and
+approves the export. A later protection order lists the released documents that need replacing.
+
+## Running it
+
+    stet build
+    ADMIN_NAME=ada ADMIN_PASSWORD='a long password' tmp/main
+
+It listens on `$HOST:$PORT` (127.0.0.1:8080), and saves in the folder `$DATA` (data/). That holds
+the real names unencrypted, so put it on an encrypted disk. The data also has to fit in memory.
+
+In another shell:
+
+    url=127.0.0.1:8080
+    field() { python3 -c "import json, sys; print(json.load(sys.stdin)$1)"; }
+    log_in() { token=$(curl -s $url/login -d "name=$1&password=a+long+password" | field "['token']"); }
+    call() { curl -s -H "Authorization: Bearer $token" "$url$1" ${2:+--json} ${2:+"$2"}; echo; }
+
+    log_in ada
+    call /staff '{"name": "cass", "password": "a long password", "role": "counsel"}'
+    log_in cass
+    call /people '{"name": "Margaret Okafor", "variants": ["Maggie"], "protected": true}'
+    call /people '{"name": "Peter Okafor", "protected": false}'
+    bundle=/bundles/$(call /bundles '{"title": "Exhibit 1", "documents": [{"title": "M. Okafor",
+      "text": "I met Margaret\nOkafor in 1984.\nLater Mr Okafor rang Maggie."}]}' | field "['id']")
+
+    # "Mr Okafor" is queued, and counsel says that it's Peter.
+    mention=$(call $bundle/queue | field "['mentions'][0]['id']")
+    call $bundle/decisions "{\"mentions\": [\"$mention\"], \"person\": 2}"
+    fingerprint=$(call $bundle/draft | field "['fingerprint']")
+    call $bundle/releases "{\"fingerprint\": \"$fingerprint\"}"
+    call $bundle/export    # "I met \n[W1] in 1984.\nLater Mr Okafor rang [W1]."
+
+    # Then Peter is protected too.
+    call /orders '{"reference": "Direction 7", "people": [2]}'
+    call /orders/1/replacements    # document 1, page 1, line 3
+
+## Routes
+
+Counsel may do all that an officer does. An admin only manages accounts.
+
+| Route | Who | What it does |
+|-|-|-|
+| `POST /login` `{name, password}` | anyone | Returns a bearer `token`. `POST /logout` ends it |
+| `POST /password` `{old_password, new_password}` | signed in | Returns a new token |
+| `POST /staff` `{name, password, role}` | admin | Adds an `officer`, `counsel` or `admin`. `DELETE /staff/:id` shuts out an officer or counsel |
+| `POST /people` `{name, protected, variants?, note?}` | officer | Registers someone. A namesake needs a different `note` |
+| `PATCH /people/:id` `{add_variants?, remove_variants?}` | officer | Only counsel may remove one |
+| `POST /bundles` `{title, documents: [{title, text}]}` | officer | A form feed starts a page, and a line feed a line |
+| `GET /people`, `/bundles`, `/orders` | officer | Lists, by `?limit=` and `?from=` the last reply's `next` |
+| `GET /people/:id`, `/bundles/:id` | officer | One person, or a bundle's originals |
+| `GET /bundles/:id/queue`, `…/mentions` | officer | The queued mentions, or all, by `?skip=` and `?limit=` |
+| `POST /bundles/:id/decisions` `{mentions, person}` | counsel | Assigns any mentions to a person, or by `null` to someone who isn't registered |
+| `GET /bundles/:id/draft` | officer | The export as it would be, with `[?]` for what's queued, and its `fingerprint` |
+| `POST /bundles/:id/releases` `{fingerprint}` | counsel | Approves that draft, in place of any earlier release. `GET` lists them |
+| `GET /bundles/:id/export` | officer | The latest release, or 409 if it needs replacing |
+| `POST /orders` `{reference, people}` | officer | Protects those people from now on |
+| `GET /orders/:id/replacements` | officer | The released documents and lines that still name them |
+| `GET /replacements` | officer | The same for everyone who's protected |
+
+**A list of replacements isn't complete until a reply has no `next`,** even if a reply is empty.
+Each searches about 8 MB, and `?from=` goes on. Document 0 is the bundle's own title. A write may
+have an `idempotency-key` header, which makes it safe to retry. `GET /healthz` says that it's up.
+
+A bundle may have 1,000 documents and 8 MB, and a document 2 MB. The register may have 10,000
+people, with 50 variants each and 100,000 words in all. With those, a search of the largest bundle
+takes about 2 seconds, or 10 if it's nothing but names.
+
+## What's proved, and what's tested
+
+Proved:
+- Each document in an export has the same page breaks and line feeds as its original, in the same
+  order. That the words around a name stay on their lines is tested.
+- Once a mention has been found and may be a protected person's, it's only left in if counsel last
+  assigned it to someone who isn't protected. A pseudonym goes to the person whom counsel named, or
+  else to the mention's one clear match.
+- A draft is approved just when its count of queued mentions is 0 and it has the fingerprint that
+  counsel sent. The counting is tested.
+- No two people in the register have the same pseudonym. No route removes or renames a person,
+  lifts a protection, or alters an order or an original. An order protects everyone it names.
+
+Checked on every change: only counsel adds a decision or a release or removes a variant, and no
+decision or release is altered.
+
+Only tested: **finding the names,** and so that none survives in an export and that an order's list
+is complete. Generated statements are checked against a separate, plain search. Who may use each
+route, races, crashes and the largest bundle are tested too.
+
+A misspelling, a scanning error, a name inside a longer word or a description such as "the
+headmaster's wife" isn't found unless it's registered as a variant, so counsel should read the draft.
