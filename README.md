@@ -41,7 +41,8 @@ In another shell:
 
 ## Routes
 
-Counsel may do all that an officer does. An admin only manages accounts.
+Counsel may do all that an officer does. An admin only manages accounts, but has to be trusted,
+since they choose each first password.
 
 | Route | Who | What it does |
 |-|-|-|
@@ -75,9 +76,9 @@ takes about 2 seconds, or 10 if it's nothing but names.
 Proved:
 - Each document in an export has the same page breaks and line feeds as its original, in the same
   order. That the words around a name stay on their lines is tested.
-- Once a mention has been found and may be a protected person's, it's only left in if counsel last
-  assigned it to someone who isn't protected. A pseudonym goes to the person whom counsel named, or
-  else to the mention's one clear match.
+- Once a mention has been found and may be a protected person's, it's only marked to stay if counsel
+  last assigned it to someone who isn't protected. A pseudonym goes to the person whom counsel named,
+  or else to the mention's clear match. Looking up its decisions, and cutting it out, are tested.
 - A draft is approved just when its count of queued mentions is 0 and it has the fingerprint that
   counsel sent. The counting is tested.
 - No two people in the register have the same pseudonym. No route removes or renames a person,
