@@ -5,6 +5,7 @@ import tasks
 import server/access_test { Customer }
 import server/request_search
 import server/scenarios { Reply, TestClient, anonymous, as_user, kill, start }
+import ./exposure
 import ./papers
 
 fn with_server(scene: fn()) {
@@ -319,6 +320,140 @@ test "a new variant reaches back to earlier releases, and only counsel can take 
       == 200
     expect olive.patch("/people/1", `{"add_variants":["Meg"]}`).text_at("error")
       == "too_many_variants"
+  })
+}
+
+// Each line of a list of replacements, as in "1 text 1:2 [1, 2]".
+fn lines_on(client: TestClient, list: Str) -> List<Text> {
+  reply = json.parse(client.get(list).body)
+  var lines = List<Text>()
+  for document in reply.at("replacements").items() {
+    for it in document.at("lines").decode<List<exposure.Exposure>>() {
+      lines.push("{it.document} {it.field.name} {it.page}:{it.line} {it.people.sorted()}")
+    }
+  }
+
+  lines
+}
+
+fn expect_served(client: TestClient, path: Str, release: Int, text: Str) {
+  reply = client.get("{path}/export")
+  expect reply.int_at("release") == release and reply.text_at("documents.0.text") == text
+  expect lines_on(client, "/replacements").is_empty()
+}
+
+fn expect_withheld(client: TestClient, path: Str, line: Str) {
+  reply = client.get("{path}/export")
+  expect reply.status() == 409 and reply.text_at("error") == "needs_replacement"
+  expect lines_on(client, "/replacements") == [line]
+}
+
+const both_as_daniel = "[W1] was nine.\n[W1], his mother, rang."
+
+// Daniel's mother is registered only after she's been released under his pseudonym.
+fn release_and_register_irena(cass: TestClient) -> Text {
+  _ = register(cass, "Daniel Kowalski")
+  path = submit(cass, ["Daniel Kowalski was nine.\nMrs Kowalski, his mother, rang."])
+  _ = approve(cass, path)
+  if each(false, true) {
+    kill()
+    start([])
+  }
+
+  expect_served(cass, path, 1, both_as_daniel)
+  _ = register(cass, "Irena Kowalski", protected: false)
+  path
+}
+
+fn assign_mrs_kowalski(cass: TestClient, path: Str, person: Str) {
+  mention = cass.get("{path}/mentions").text_at("mentions.1.id")
+  expect assign(cass, path, mention, person).status() == 204
+}
+
+test "an order lists its person under another's pseudonym, until there's a new release"
+    with scenarios {
+  with_server(() => {
+    cass = counsel()
+    path = release_and_register_irena(cass)
+    for_irena = order(cass, 2).text_at("replacements")
+    expect lines_on(cass, for_irena) == ["1 text 1:2 [1, 2]"]
+    expect_withheld(cass, path, "1 text 1:2 [1, 2]")
+    expect lines_on(cass, order(cass, 1).text_at("replacements")) == ["1 text 1:2 [1, 2]"]
+
+    assign_mrs_kowalski(cass, path, "2")
+    expect lines_on(cass, for_irena) == ["1 text 1:2 [1, 2]"]
+    expect_withheld(cass, path, "1 text 1:2 [1, 2]")
+
+    _ = approve(cass, path)
+    expect lines_on(cass, for_irena).is_empty()
+    expect_served(cass, path, 2, "[W1] was nine.\n[W2], his mother, rang.")
+  })
+}
+
+test "a release is served again once counsel confirms the person shown" with scenarios {
+  with_server(() => {
+    cass = counsel()
+    path = release_and_register_irena(cass)
+    for_irena = order(cass, 2).text_at("replacements")
+    expect_withheld(cass, path, "1 text 1:2 [1, 2]")
+    assign_mrs_kowalski(cass, path, "1")
+    expect lines_on(cass, for_irena).is_empty()
+    expect_served(cass, path, 1, both_as_daniel)
+  })
+}
+
+test "an unprotected namesake lists nothing, until counsel assigns the mention to someone else"
+    with scenarios {
+  with_server(() => {
+    cass = counsel()
+    path = release_and_register_irena(cass)
+    expect_served(cass, path, 1, both_as_daniel)
+    assign_mrs_kowalski(cass, path, each("2", "null"))
+    expect_withheld(cass, path, "1 text 1:2 [1]")
+  })
+}
+
+test "an order lists a title that may have the wrong pseudonym" with scenarios {
+  with_server(() => {
+    cass = counsel()
+    _ = register(cass, "Daniel Kowalski")
+    bundle = bundle_of(["Nothing here."]).replace("Exhibit 1", "Letter from Mrs Kowalski")
+    path = "/bundles/{cass.post("/bundles", bundle).text_at("id")}"
+    _ = approve(cass, path)
+    _ = register(cass, "Irena Kowalski", protected: false)
+    expect lines_on(cass, order(cass, 2).text_at("replacements")) == ["0 title 1:1 [1, 2]"]
+    expect_withheld(cass, path, "0 title 1:1 [1, 2]")
+  })
+}
+
+test "a pseudonym is listed once its variant is removed, or becomes someone else's" with scenarios {
+  with_server(() => {
+    cass = counsel()
+    _ = cass.post("/people", `{"name":"Daniel Kowalski","variants":["Bluey"],"protected":true}`)
+    path = submit(cass, ["We saw Bluey there."])
+    _ = approve(cass, path)
+    expect_served(cass, path, 1, "We saw [W1] there.")
+    _ = cass.patch("/people/1", `{"remove_variants":["Bluey"]}`)
+    expect_withheld(cass, path, "1 text 1:1 [1]")
+    _ = cass.post("/people", `{"name":"Noel Tran","variants":["Bluey"],"protected":true}`)
+    expect_withheld(cass, path, "1 text 1:1 [1, 2]")
+  })
+}
+
+test "a mention that counsel gave to someone else is withheld even if it's queued again"
+    with scenarios {
+  with_server(() => {
+    cass = counsel()
+    _ = cass.post("/people", `{"name":"Daniel Kowalski","variants":["Bluey"],"protected":true}`)
+    path = submit(cass, ["We saw Bluey Kowalski there."])
+    _ = approve(cass, path)
+    _ = assign(cass, path, cass.get("{path}/mentions").text_at("mentions.0.id"), "null")
+
+    // The mention shrinks to "Kowalski", whose only candidate is Daniel.
+    _ = cass.patch("/people/1", `{"remove_variants":["Bluey"]}`)
+    expect_withheld(cass, path, "1 text 1:1 [1]")
+    _ = assign(cass, path, first_queued(cass, path), "1")
+    expect_served(cass, path, 1, "We saw [W1] there.")
   })
 }
 
