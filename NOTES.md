@@ -9,6 +9,9 @@
 - **Can an order be lifted, or a mistaken registration undone?** The spec doesn't say, so neither can.
 - **A replacement has the pseudonym where the old release had the name,** so anyone who kept the old
   one can link the two, in every bundle. One pseudonym for each person leaves no way round that.
+- **Does registering an unprotected namesake ever list a line?** Not if it only puts a mention in
+  doubt, as with "Mrs Kowalski". But "I. Kowalski" is plainly Irena's once she's registered, so the
+  draft leaves it, and a release that shows Daniel's pseudonym there is listed.
 
 ## Rules that must always hold
 1. No registered variant of a protected name is in an export, titles included, unless counsel
@@ -19,6 +22,10 @@
 5. A later order lists every released document that still shows the person's name.
 6. Only the commission's officers and counsel can see the register or an original document.
 7. A protection, an original, a decision or a release is never lost or quietly altered.
+8. No export is served with a pseudonym on a mention that counsel has assigned to someone else.
+9. An order lists every released line that shows, or may show, its person under somebody else's
+   pseudonym.
+10. A release that has just been approved is served, and is on no list.
 
 ## Other rules
 - A name or a variant has at least two letters, no digits or line breaks, and at most 200 bytes.
@@ -39,5 +46,14 @@
 - Counsel may decide any mention, queued or not, and may decide it again. A mention is queued again
   if the register changes so that it may be a protected person whom counsel didn't consider.
   "Someone else" only rules out those who were protected at the time.
-- A release covers a whole bundle. Only the latest is served or listed for replacement, and a
-  document leaves the list once it's replaced or counsel assigns its mentions to someone else.
+- A release covers a whole bundle. Only the latest is served or listed for replacement, and it isn't
+  served while any of its lines is listed.
+- A released pseudonym, even in a title, is listed if today's draft has another there, leaves all
+  the words that it stands for, or queues a mention there that may be another protected person.
+  It's also listed if counsel last assigned any of those words to someone else, even if the mention
+  has since been queued again.
+- Its line is listed once, with the person shown and each protected person whom the mention means or
+  may mean, and is on the list of every order that names one of them. For a name that's broken across
+  lines, a wrong pseudonym is listed on the line that has it, and a visible name where it starts.
+- A line leaves the lists when a new release is approved. It also does if counsel confirms the person
+  whose pseudonym is shown, or assigns a visible name to someone who isn't protected.
