@@ -10,8 +10,8 @@
 - **A replacement has the pseudonym where the old release had the name,** so anyone who kept the old
   one can link the two, in every bundle. One pseudonym for each person leaves no way round that.
 - **Does registering an unprotected namesake ever list a line?** Not if it only puts a mention in
-  doubt, as with "Mrs Kowalski". But "I. Kowalski" is plainly Irena's once she's registered, so the
-  draft leaves it, and a release that shows Daniel's pseudonym there is listed.
+  doubt, as with "Mrs Kowalski". But "Mrs I Kowalski" is plainly Irena's once she's registered, so
+  the draft leaves it, and a release that shows Daniel's pseudonym there is listed.
 
 ## Rules that must always hold
 1. No registered variant of a protected name is in an export, titles included, unless counsel

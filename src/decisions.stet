@@ -34,6 +34,39 @@ pub fn Decision.settles(self, mention: Mention, protected: Set<PersonId>) -> Boo
     and mention.candidates.all(id => not protected.has(id) or @considered.has(id))
 }
 
+// The decisions that touch each of a passage's `places`, oldest first. A place is a start and an
+// end. They have to be in order, and not overlap.
+pub fn histories(
+  decided: [Decision],
+  passage: Passage,
+  places: [(Size, Size)],
+) -> List<List<Decision>> {
+  var all = List.filled(places.size, List<Decision>())
+  for decision in decided {
+    if decision.passage != passage { continue }
+    first = places.partition_point(((_, end)) => end <= decision.start)
+    for at in first..places.partition_point(((start, _)) => start < decision.end) {
+      all[at].push(decision)
+    }
+  }
+
+  all
+}
+
+// Whom counsel last said each part of a place means, whether or not those decisions have lapsed.
+pub fn assignees(history: [Decision]) -> List<PersonId?> {
+  claim if history.last() is some(last) { result.has(last.person) } else { result.is_empty() }
+
+  var people = List<PersonId?>()
+  for at, decision in history {
+    is_overruled =
+      history[at + 1..].any(later => later.start < decision.end and decision.start < later.end)
+    if not is_overruled { people.push(decision.person) }
+  }
+
+  people
+}
+
 // A queued mention holds the protected people whom it may mean.
 pub type Outcome = kept | replaced(PersonId) | queued(List<PersonId>)
 

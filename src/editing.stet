@@ -11,7 +11,7 @@ pub data Replacement { start: Size, end: Size, text: OneLine }
 
 // What's kept of a name that's broken across lines: each break, and the margin after it, which may
 // have a printed line or page number.
-fn margins(name: Str) -> Text {
+pub fn margins(name: Str) -> Text {
   claim breaks(result.bytes) == breaks(name.bytes)
 
   var kept = "", is_in_margin = false

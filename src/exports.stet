@@ -5,7 +5,7 @@ import sha256
 import ./decisions { Decision }
 import ./editing { Replacement }
 import ./papers { Bundle, Document, Passage }
-import ./register
+import ./register { PersonId }
 import ./review { Finding, Reviewer }
 
 // Byte offsets in an original.
@@ -17,6 +17,8 @@ pub data Export { bundle: Bundle, hidden: Map<Passage, List<Span>> }
 pub type Draft { pub readonly export: Export, pub readonly queued: Int }
 
 // A queued mention is masked too, in case someone passes a draft on.
+const mask = "[?]"
+
 fn replacement_for(finding: Finding) -> Replacement? {
   claim (result is none) == (finding.outcome is :kept)
   claim if result is some(it) {
@@ -26,7 +28,7 @@ fn replacement_for(finding: Finding) -> Replacement? {
   name: Text = match finding.outcome {
     :kept => return none
     :replaced(person) => register.pseudonym(person)
-    :queued(_) => "[?]"
+    :queued(_) => mask
   }
 
   mention = finding.mention
@@ -49,6 +51,31 @@ fn redact(
   hidden[passage] = replacements.map(it => Span { start: it.start, end: it.end })
   queued += findings.count(finding => finding.outcome is :queued(_))
   editing.replace_all(text, replacements)
+}
+
+// The pseudonym of `person`, in place of this span of the original.
+pub data Substitution { span: Span, person: PersonId }
+
+// Reads back the pseudonyms that `redact` put in. An original may have a "[W1]" of its own, so they
+// are found by counting off the opening brackets that were copied from it.
+pub fn substitutions(original: Str, redacted: Str, hidden: [Span]) -> List<Substitution> {
+  var found = List<Substitution>(), rest = redacted, copied_to: Size = 0
+  for span in hidden {
+    copied = original[copied_to..span.start].count("[")
+      + editing.margins(original[span.start..span.end]).count("[")
+
+    for _ in 0..copied { rest = rest[rest.find_or_end('[') + 1..] }
+    rest = rest[rest.find_or_end('[')..]
+    label = rest[..rest.find_or_end(']') + 1]
+    rest = rest[label.size..]
+    copied_to = span.end
+    if label == mask { continue }
+
+    person = register.person_with(label) else panic("a hidden span has a pseudonym or a mask")
+    found.push(Substitution { span, person })
+  }
+
+  found
 }
 
 spec fn has_same_breaks(a: Document, b: Document) -> Bool {

@@ -29,9 +29,63 @@ test "a variant that's added later is listed" {
   expect exposed([then], [now], "Notes", "Ann Lee, or Red") == ["1 text 1:1 [1]"]
 }
 
-test "a name that's already hidden isn't listed, though it's now in doubt" {
-  ann = person("Ann Lee", true)
-  expect exposed([ann], [ann, person("Bo Lee", true)], "Notes", "Ann Lee and Ms Lee").is_empty()
+test "a hidden name that's now in doubt is only listed if it may be another protected person" {
+  (ann, text) = (person("Ann Lee", true), "Ann Lee and Ms Lee")
+  expect exposed([ann], [ann, person("Bo Lee", false)], "Notes", text).is_empty()
+  expect exposed([ann], [ann, person("Bo Lee", true)], "Notes", text) == ["1 text 1:1 [1, 2]"]
+}
+
+test "a pseudonym on what's plainly an unprotected person's name is listed" {
+  (daniel, irena) = (person("Daniel Kowalski", true), person("Irena Kowalski", false))
+  expect exposed([daniel], [daniel, irena], "Notes", "Mrs I Kowalski") == ["1 text 1:1 [1]"]
+}
+
+test "wrong pseudonyms are listed on their own lines, once each, in order among visible names" {
+  (ann, text) = (person("Ann Lee", true), "Ms\nLee left.\nBo left.\nMs Lee met Bo and Mr Lee.")
+  expect exposed([ann], [ann, person("Bo Lee", true)], "Notes", text)
+    == ["1 text 1:2 [1, 2]", "1 text 1:3 [2]", "1 text 1:4 [2, 1]"]
+}
+
+test "confirming one part of a mention that has split doesn't overrule a decision on the other" {
+  (ann, passage) = (person("Ann Lee", true), papers.bundle_title)
+  original = Bundle { title: "Bishop Lee", documents: [] }
+  released = exports.Draft(reviewer([ann]), original, []).export
+  now = reviewer([ann, person("Bo Bishop", false)])
+  expect released.bundle.title == "[W1]" and find(now, original, [], released).is_empty()
+
+  to_bo = Decision {
+    passage,
+    start: 0,
+    end: 6,
+    person: 2,
+    considered: [2],
+    by: "cass",
+    at: Moment.epoch(),
+  }
+
+  to_ann = Decision { ..to_bo, start: 7, end: 10, person: 1, considered: [1] }
+  expect find(now, original, [to_bo, to_ann], released).map(it => it.people) == [[1]]
+}
+
+test "a saved release is checked from just its text and its hidden spans" {
+  text = "Daniel Kowalski was nine.\nMrs Kowalski, his mother, rang."
+  original = Bundle { title: "A", documents: [papers.Document { title: "B", text }] }
+  saved = Export {
+    bundle: Bundle {
+      title: "A",
+      documents: [papers.Document { title: "B", text: "[W1] was nine.\n[W1], his mother, rang." }],
+    },
+    hidden: Map.of_pairs([
+      (papers.bundle_title, []),
+      (papers.title_of(0), []),
+      (papers.text_of(0), [Span { start: 0, end: 15 }, Span { start: 26, end: 38 }]),
+    ]),
+  }
+
+  (daniel, irena) = (person("Daniel Kowalski", true), person("Irena Kowalski", true))
+  expect find(reviewer([daniel]), original, [], saved).is_empty()
+  expect find(reviewer([daniel, irena]), original, [], saved)
+    == [Exposure { document: 1, field: :text, page: 1, line: 2, people: [1, 2] }]
 }
 
 test "a name that's only partly hidden is listed" {

@@ -29,6 +29,13 @@ fn is_name(text: Str) -> Bool {
 // A pseudonym has only one letter, so it can never be, or contain, a Name.
 pub fn pseudonym(id: PersonId) -> Text { "[W{id}]" }
 
+pub fn person_with(label: Str) -> PersonId? {
+  digits = try (try label.strip_prefix("[W")).strip_suffix("]")
+  PersonId.of(try digits.to_int())
+}
+
+pub proof fn pseudonym_reads_back(id: PersonId) { claim person_with(pseudonym(id)) == id }
+
 pub proof fn no_pseudonym_is_shared(a: PersonId, b: PersonId) {
   claim if pseudonym(a) == pseudonym(b) { a == b }
 }

@@ -102,7 +102,7 @@ fn show_export(_: Officer, request: Request, id: Str) -> ExportView {
       release.export,
     ).is_empty() {
       fail error.conflict(
-        "This release names someone who is now protected, so counsel has to approve a new one.",
+        "This release may show a protected name or the wrong pseudonym. See /replacements.",
         code: "needs_replacement",
       )
     }

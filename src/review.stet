@@ -24,16 +24,7 @@ pub data Finding { mention: Mention, citation: Citation, outcome: Outcome, decis
 // `decided` is all of the bundle's decisions, oldest first.
 pub fn Reviewer.findings(self, passage: Passage, text: Str, decided: [Decision]) -> List<Finding> {
   found = mentions.find(text, @index)
-  var histories = List.filled(found.size, List<Decision>())
-  for decision in decided {
-    if decision.passage != passage { continue }
-    var at = found.partition_point(mention => mention.end <= decision.start)
-    while at < found.size and found[at].start < decision.end {
-      histories[at].push(decision)
-      at += 1
-    }
-  }
-
+  histories = decisions.histories(decided, passage, found.map(it => (it.start, it.end)))
   var findings = List<Finding>(), citation = Citation {}, cited_to = 0
   for at, mention in take found {
     citation = citation.after(text[cited_to..mention.start])
