@@ -3,7 +3,8 @@
 An HTTP service that prepares a royal commission's documents for release. Officers register people
 and submit bundles of text. The service replaces protected names with stable pseudonyms such as
 `[W1]`, and queues each mention that could mean several people. Counsel resolves the queue and
-approves the export. A later protection order lists the released documents that need replacing.
+approves the export. A later protection order lists the released documents that need replacing,
+because they show a protected name, or may show one person under another's pseudonym.
 
 ## Running it
 
@@ -60,7 +61,7 @@ since they choose each first password.
 | `POST /bundles/:id/releases` `{fingerprint}` | counsel | Approves that draft, in place of any earlier release. `GET` lists them |
 | `GET /bundles/:id/export` | officer | The latest release, or 409 if it needs replacing |
 | `POST /orders` `{reference, people}` | officer | Protects those people from now on |
-| `GET /orders/:id/replacements` | officer | The released documents and lines that still name them |
+| `GET /orders/:id/replacements` | officer | The released documents and lines that still name them, or have a pseudonym that may confuse them with someone else |
 | `GET /replacements` | officer | The same for everyone who's protected |
 
 **A list of replacements isn't complete until a reply has no `next`,** even if a reply is empty.
@@ -81,6 +82,11 @@ Proved:
   or else to the mention's clear match. Looking up its decisions, and cutting it out, are tested.
 - A draft is approved just when its count of queued mentions is 0 and it has the fingerprint that
   counsel sent. The counting is tested.
+- A released pseudonym doesn't pass its check if today's draft gives another at that place, leaves
+  all the words, or queues them as possibly another protected person, or if counsel has assigned them
+  to someone else. It does pass if the draft has just that pseudonym there and counsel hasn't said
+  otherwise. Finding a release's pseudonyms, looking up the mentions and decisions at each, and then
+  listing the line and refusing the export, are tested.
 - No two people in the register have the same pseudonym. No route removes or renames a person,
   lifts a protection, or alters an order or an original. An order protects everyone it names.
 
@@ -88,8 +94,9 @@ Checked on every change: only counsel adds a decision or a release or removes a 
 decision or release is altered.
 
 Only tested: **finding the names,** and so that none survives in an export and that an order's list
-is complete. Generated statements are checked against a separate, plain search. Who may use each
-route, races, crashes and the largest bundle are tested too.
+is complete. Generated statements are checked against a separate, plain search. The lists are
+compared with a plain model through generated registrations, orders, variants, decisions and
+approvals. Who may use each route, races, crashes and the largest bundle are tested too.
 
 A misspelling, a scanning error, a name inside a longer word or a description such as "the
 headmaster's wife" isn't found unless it's registered as a variant, so counsel should read the draft.

@@ -17,7 +17,8 @@ data Submitted is Json { id: Text }
 data Approval is Json { fingerprint: Text }
 data Released is Json { release: Int }
 data Order is Json { id: Int }
-data Affected is Json { document: Int }
+data Line is Json { page: Int, line: Int, people: List<Int> }
+data Affected is Json { document: Int, lines: List<Line> }
 data Replacements is Json { replacements: List<Affected> }
 
 const password = "a long password"
@@ -105,6 +106,14 @@ fn main() {
   release(api, id)
   if api.get_json<Bundle>("/bundles/{id}/export") != largest_bundle("[W1]", "[W2]") {
     panic("the replacement is wrong")
+  }
+
+  // Now each "[W2]" may be someone else.
+  _ = api.post_json<Registered>("/people", `{"name":"Bill Tran","protected":true}`)
+  in_doubt = api.get_json<Replacements>("/replacements").replacements
+  lines = List.filled_by(1_080, i => Line { page: i + 1, line: 2, people: [2, 3] })
+  if in_doubt != List.filled_by(4, i => Affected { document: i + 1, lines }) {
+    panic("the list of doubtful pseudonyms is wrong")
   }
 
   if exec.stop(server, :term, 10s) is not :exited(0) { panic("the server didn't stop cleanly") }
