@@ -68,6 +68,22 @@ fn release(api: web.Client, id: Str) {
   )
 }
 
+// One reply covers two bundles that are nothing but names, and lists all of their 3 million lines.
+fn check_longest_list(api: web.Client) {
+  _ = api.post_json<Registered>("/people", `{"name":"Di Wu","protected":true}`)
+  document = Document { title: "Roll", text: "Wu;\n".repeat(399_000) }
+  bundle = json.encode(Bundle { title: "Rolls", documents: List.filled(4, document) })
+  ids = List.filled_by(2, _ => api.post_json<Submitted>("/bundles", bundle).id)
+  for id in ids { release(api, id) }
+
+  _ = api.post_json<Registered>("/people", `{"name":"Ed Wu","protected":true}`)
+  reply = api.request("/replacements?from={ids[0]}", web.Request { max_body: 1 << 30 })
+  listed = json.decode<Replacements>(reply.body).replacements
+  if listed.map(it => it.lines.size) != List.filled(8, 399_000) {
+    panic("the longest list is wrong")
+  }
+}
+
 fn main() {
   url = settings.url("URL") else panic("URL isn't set")
   var api = web.Client { site: web.site(url) }, server = start()
@@ -116,5 +132,6 @@ fn main() {
     panic("the list of doubtful pseudonyms is wrong")
   }
 
+  check_longest_list(api)
   if exec.stop(server, :term, 10s) is not :exited(0) { panic("the server didn't stop cleanly") }
 }
