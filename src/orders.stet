@@ -133,14 +133,19 @@ fn replacements(
 
 data From is http.Query { from: Text = "" }
 
-fn list_for_order(_: Officer, request: Request, id: Int, query: From) -> Replacements {
+// A list may have millions of lines, so its JSON is written inside the read, which shares the core.
+fn reply_with_list(state: State, query: From, wanted: fn(PersonId) -> Bool) -> Response {
+  http.json_of(200, replacements(state, query.from, bytes_per_reply, wanted))
+}
+
+fn list_for_order(_: Officer, request: Request, id: Int, query: From) -> Response {
   database.read(request, state => {
     people = Set.of(error.found(state.orders.get(id)).people)
-    replacements(state, query.from, bytes_per_reply, person => people.has(person))
+    reply_with_list(state, query, person => people.has(person))
   })
 }
 
 // This also has what's affected by a new variant, a new protected person or a new decision.
-fn list_all(_: Officer, request: Request, query: From) -> Replacements {
-  database.read(request, state => replacements(state, query.from, bytes_per_reply, _ => true))
+fn list_all(_: Officer, request: Request, query: From) -> Response {
+  database.read(request, state => reply_with_list(state, query, _ => true))
 }
