@@ -77,7 +77,10 @@ fn check_longest_list(api: web.Client) {
   for id in ids { release(api, id) }
 
   _ = api.post_json<Registered>("/people", `{"name":"Ed Wu","protected":true}`)
-  reply = api.request("/replacements?from={ids[0]}", web.Request { max_body: 1 << 30 })
+
+  // It waits for as long as the server allows a request, which is longer than a client's default.
+  request = web.Request { max_body: 1 << 30, timeout: 30s }
+  reply = api.request("/replacements?from={ids[0]}", request)
   listed = json.decode<Replacements>(reply.body).replacements
   if listed.map(it => it.lines.size) != List.filled(8, 399_000) {
     panic("the longest list is wrong")
