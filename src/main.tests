@@ -6,70 +6,9 @@ import server/access_test { Customer }
 import server/request_search
 import server/scenarios { Reply, TestClient, anonymous, as_user, kill, start }
 import ./exposure
-import ./papers
-
-fn with_server(scene: fn()) {
-  scenarios.run(main, settings: ["ADMIN_NAME=ada", "ADMIN_PASSWORD=ada password"], scene)
-}
-
-fn log_in(name: Str) -> TestClient {
-  as_user(name)
-    .with_login(anonymous().post("/login", "name={name}&password={name}+password", :form))
-}
-
-fn new_account(name: Str, role: Str) -> Text {
-  json.object().put("name", name).put("password", "{name} password").put("role", role).finish()
-}
-
-fn hire(name: Str, role: Str) -> TestClient {
-  expect log_in("ada").post("/staff", new_account(name, role)).status() == 201
-  log_in(name)
-}
-
-fn officer() -> TestClient { hire("olive", "officer") }
-
-fn counsel() -> TestClient { hire("cass", "counsel") }
-
-fn register(client: TestClient, name: Str, protected: Bool = true) -> Reply {
-  client.post("/people", json.object().put("name", name).put("protected", protected).finish())
-}
-
-fn bundle_of(texts: [Str]) -> Text {
-  documents = texts.map(text => papers.Document { title: "Statement", text })
-  json.encode(papers.Bundle { title: "Exhibit 1", documents })
-}
-
-// Returns the bundle's path.
-fn submit(client: TestClient, texts: [Str]) -> Text {
-  "/bundles/{client.post("/bundles", bundle_of(texts)).text_at("id")}"
-}
-
-fn assign(client: TestClient, path: Str, mention: Str, person: Str) -> Reply {
-  client.post("{path}/decisions", "\{\"mentions\":[\"{mention}\"],\"person\":{person}}")
-}
-
-fn first_queued(client: TestClient, path: Str) -> Text {
-  client.get("{path}/queue").text_at("mentions.0.id")
-}
-
-// The body that approves the bundle's draft as it is now.
-fn approval(client: TestClient, path: Str) -> Text {
-  json.object().put("fingerprint", client.get("{path}/draft").text_at("fingerprint")).finish()
-}
-
-fn approve(client: TestClient, path: Str) -> Reply {
-  client.post("{path}/releases", approval(client, path))
-}
-
-fn exported(client: TestClient, path: Str) -> Text {
-  client.get("{path}/export").text_at("documents.0.text")
-}
-
-fn order(client: TestClient, person: Int) -> Reply {
-  client.post(
-    "/orders",
-    json.object().put("reference", "Direction 7").put("people", [person]).finish(),
-  )
+import ./scenes {
+  approval, approve, assign, bundle_of, counsel, exported, first_queued, hire, log_in, new_account,
+  officer, order, register, submit, with_server,
 }
 
 test "nobody is registered twice, even after a crash" with scenarios {
