@@ -9,7 +9,12 @@ import ./state { database }
 
 pub fn add_routes(edit router: http.Router<Text>) {
   router.write("POST /logout", log_out)
-  router.write("DELETE /staff/:id", disable)
+
+  // A path's id is logged before it's checked. So no other route logs one, in case an officer puts
+  // a name there.
+  router.with(http.Options { logged_params: ["id"] }, group => {
+    group.write("DELETE /staff/:id", disable)
+  })
 
   // These hash a password, so they get a longer time limit.
   router.with(members.slow, group => {

@@ -73,7 +73,7 @@ fn change_variants(
     fail error.forbidden("Only counsel may remove a variant.")
   }
 
-  database.write(request, officer.caller, (state, _) => {
+  database.write(request, officer.caller, (state, tx) => {
     var person = error.found(state.people.get(id))
     if not changes.remove_variants.all(variant => person.variants.has(variant)) {
       fail error.conflict("They have no such variant.", code: "unknown_variant")
@@ -85,6 +85,7 @@ fn change_variants(
       else fail error.conflict("A person has at most 50 variants.", code: "too_many_variants")
 
     state.people.put(id, person)
+    tx.log_after_commit("{tx.user_id} changed the variants of person {id}")
     http.json_of(200, view(id, person))
   })
 }

@@ -153,6 +153,7 @@ fn decide(counsel: Counsel, request: Request, id: Str, assignment: Assignment) -
       state.decisions.insert((id, state.decisions.count_under(id) + 1), decision)
     }
 
+    tx.log_after_commit("{tx.user_id} decided mentions in bundle {id}")
     http.empty(204)
   })
 }

@@ -71,6 +71,7 @@ fn approve(counsel: Counsel, request: Request, id: Str, approval: Approval) -> R
     release = Release { export, fingerprint: approval.fingerprint, by: tx.user_id, at: tx.now }
     reply = Created(view(latest + 1, release)).respond()
     state.releases.insert((id, latest + 1), release)
+    tx.log_after_commit("{tx.user_id} approved a release of bundle {id}")
     reply
   })
 }
