@@ -111,19 +111,35 @@ fn reviewer_with(protected: [Witness]) -> Reviewer {
   }))
 }
 
-// Whether `name` can be read in `text`, in any case and across lines.
-fn shows(text: Str, name: Str) -> Bool {
-  var flat = text.replace("-\n", "").lower_ascii()
-  for gap in ["\r\n7 ", "\n\u{c}", "\n"] { flat = flat.replace(gap, " ") }
-  for at in 0..flat.size {
-    starts_word = at == 0 or not flat[at - 1].is_letter()
-    if starts_word and flat[at..].strip_prefix(name.lower_ascii()) is some(rest) {
-      if not (rest.get(0) is some(next) and next.is_letter()) { return true }
-    }
+// Where `name` ends, if `text` spells it from `start` on, in any case and across lines.
+fn end_of(name: Str, text: Str, start: Size) -> Size? {
+  var rest = text[start..]
+  for at, byte in name.lower_ascii().bytes {
+    if at > 0 { rest = rest.trim_prefix("-\n") }
+    gap = ["\r\n7 ", "\n\u{c}", "\n"].first_where(it => byte == ' ' and rest.starts_with(it))
+    if gap is none and rest.get(0)?.lower_ascii() != byte { return none }
+    rest = rest[(gap?.size else 1)..]
   }
 
-  false
+  text.size - rest.size
 }
+
+// Each place where `name` can be read as whole words.
+fn occurrences(text: Str, name: Str) -> List<Span> {
+  var found = List<Span>()
+  for start in 0..text.size {
+    if text.get(start - 1)?.is_letter() == true { continue }
+    end = end_of(name, text, start) else continue
+    if text.get(end)?.is_letter() != true { found.push(Span { start, end }) }
+  }
+
+  found
+}
+
+expect occurrences("AN-\nN\r\n7 Lee, Joann Lee, Ann Leek, ann lee's", "Ann Lee")
+  == [Span { start: 0, end: 12 }, Span { start: 35, end: 42 }]
+
+fn shows(text: Str, name: Str) -> Bool { not occurrences(text, name).is_empty() }
 
 fn shows_any(text: Str, people: [Witness]) -> Bool {
   people.any(who => shows(text, who.full) or shows(text, who.variant))
@@ -183,4 +199,154 @@ test "any name that can be registered is taken out of any text" (
   text = "{before} (1) {name} (2) {after}"
   exported = Draft(reviewer, bundle_of(text), []).export.bundle
   expect not exported.title.contains(" (1) {name} (2) ")
+}
+
+// The remaining tests have counsel resolve the queue, and read the export that they approve.
+
+fn Witness.id(self) -> PersonId { Int(self) + 1 }
+
+// Counsel's last word on a part of the original, as the people whom it doesn't mean.
+data Ruling { passage: Passage, span: Span, rules_out: List<Witness> }
+
+data Inquiry {
+  original: Bundle,
+  protected: List<Witness>,
+  decided: List<Decision> = [],
+  rulings: List<Ruling> = [],
+}
+
+fn Ruling.covers(self, passage: Passage, span: Span) -> Bool {
+  @passage == passage and @span.start < span.end and span.start < @span.end
+}
+
+fn Inquiry.findings(self) -> List<(Passage, Finding)> {
+  reviewer = reviewer_with(@protected)
+  @original.passages().flat_map(((passage, text)) => {
+    reviewer.findings(passage, text, @decided).map(finding => (passage, finding))
+  })
+}
+
+fn Inquiry.assign(edit self, passage: Passage, finding: Finding, to: Witness?) {
+  (start, end, id) = (finding.mention.start, finding.mention.end, to?.id())
+  considered = decisions.considered(finding.mention, id, Set.of(@protected.map(who => who.id())))
+  at = Moment.epoch()
+  @decided.push(Decision { passage, start, end, person: id, considered, by: "cass", at })
+
+  span = Span { start, end }
+  rules_out = Witness.all.filter(who => if to is none { @protected.has(who) } else { to != who })
+  @rulings.retain(earlier => not earlier.covers(passage, span))
+  @rulings.push(Ruling { passage, span, rules_out })
+}
+
+// Counsel gives these answers in turn, and starts again if they run out.
+fn Inquiry.resolve_and_approve(edit self, answers: [Witness?]) -> Export {
+  queue = @findings().filter(((_, finding)) => finding.outcome is :queued(_))
+  expect Draft(reviewer_with(@protected), @original, @decided).queued == queue.size
+  for at, (passage, finding) in queue { @assign(passage, finding, answers[at % answers.size]) }
+
+  draft = Draft(reviewer_with(@protected), @original, @decided)
+  draft.approve(fingerprint(draft.export.bundle))
+}
+
+fn page_and_line(text: Str, offset: Size) -> (Int, Int) {
+  pages = line_counts(text[..offset])
+  (pages.size, pages[pages.size - 1] + 1)
+}
+
+// A place that can be found in both an original and its export: a line, and the fillers before it.
+fn place(text: Str, span: Span) -> ((Int, Int), Int) {
+  (page_and_line(text, span.start), text[..span.start].count("zzz"))
+}
+
+// Where the passage `at` of an export shows `who` more often than counsel allowed.
+fn Inquiry.leaks(self, export: Export, at: Size, who: Witness) -> List<Span> {
+  ((passage, original), (_, released)) = (@original.passages()[at], export.bundle.passages()[at])
+  [who.full, who.variant].flat_map(name => {
+    allowed = occurrences(original, name)
+      .filter(span => @rulings.any(it => it.covers(passage, span) and it.rules_out.has(who)))
+
+    shown = occurrences(released, name)
+    shown.filter(span => {
+      here = place(released, span)
+      shown.count(it => place(released, it) == here)
+        > allowed.count(it => place(original, it) == here)
+    })
+  })
+}
+
+fn Inquiry.expect_no_leak(self, export: Export) {
+  for at, (_, text) in @original.passages() {
+    released = export.bundle.passages()[at].1
+    for who in @protected { expect @leaks(export, at, who) == [] }
+    expect not released.contains(mask) and line_counts(released) == line_counts(text)
+    expect occurrences(released, "zzz").map(it => page_and_line(released, it.start))
+      == occurrences(text, "zzz").map(it => page_and_line(text, it.start))
+  }
+
+  expect exposure.find(reviewer_with(@protected), @original, @decided, export) == []
+}
+
+fn Inquiry.expect_leaks_are_listed(self, export: Export, who: Witness) {
+  listed = exposure.find(reviewer_with(@protected), @original, @decided, export)
+  for at, (passage, released) in export.bundle.passages() {
+    for leak in @leaks(export, at, who) {
+      // It's listed where its mention starts, which may be at a title or a given name before it.
+      floor = occurrences(released[..leak.start], "zzz").last()?.end else 0
+      expect listed.any(it => {
+        Passage { document: it.document, field: it.field } == passage
+          and it.people.has(who.id())
+          and page_and_line(released, floor) <= (it.page, it.line)
+          and (it.page, it.line) <= page_and_line(released, leak.start)
+      })
+    }
+  }
+}
+
+type Pieces = List<(Piece, Separator)> where it.size <= 8
+type Papers = List<(Pieces, Pieces)> where 1 <= it.size <= 3
+type Answers = List<Witness?> where 1 <= it.size <= 8
+
+test "an approved export shows only the names that counsel allowed, and an order lists the rest" (
+  title: Pieces,
+  documents: Papers,
+  protected: Set<Witness>,
+  reassigned: List<(u8, Witness?)>,
+  answers: Answers,
+) {
+  original = Bundle {
+    title: statement(title),
+    documents: documents.map(it => Document { title: statement(it.0), text: statement(it.1) }),
+  }
+
+  // Counsel may decide any mention, queued or not.
+  var inquiry = Inquiry { original, protected: protected.keys() }
+  all = inquiry.findings()
+  for (mention, to) in reassigned {
+    (passage, finding) = all.get(Int(mention) % max(all.size, 1)) else break
+    inquiry.assign(passage, finding, to)
+  }
+
+  var export = inquiry.resolve_and_approve(answers)
+  inquiry.expect_no_leak(export)
+  for who in Witness.all.filter(it => not protected.has(it)) {
+    inquiry.protected.push(who)
+    inquiry.expect_leaks_are_listed(export, who)
+    export = inquiry.resolve_and_approve(answers)
+    inquiry.expect_no_leak(export)
+  }
+}
+
+test "each queued mention becomes just what counsel said" (answers: Answers) {
+  var inquiry = Inquiry {
+    original: bundle_of("zzz Dr Okafor's\n".repeat(answers.size)),
+    protected: [:okafor, :wong],
+  }
+
+  expected = answers.map(answer => match answer {
+    some(:okafor) => "zzz [W1]'s\n"
+    some(:wong) => "zzz [W4]'s\n"
+    else => "zzz Dr Okafor's\n"
+  })
+
+  expect inquiry.resolve_and_approve(answers).bundle == bundle_of(expected.join(""))
 }
