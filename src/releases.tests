@@ -1,15 +1,18 @@
 // Takes a release through generated changes to the register and decisions by counsel. After each,
 // the lines to be replaced have to be just those that a slow, plain model of NOTES.md gives. The
 // model remembers whose pseudonym went where, and shares only today's draft with the code.
+import server/scenarios { TestClient, kill }
 import ./decisions { Decision }
+import ./exposure { Exposure }
 import ./papers { Passage }
 import ./register { Person, PersonId }
 import ./review { Finding, Reviewer }
+import ./scenes
 
-table Witness | id: PersonId | full: Str {
-  daniel      | 1            | "Daniel Kowalski"
-  irena       | 2            | "Irena Kowalski"
-  noel        | 12           | "Noel Bishop"
+table Witness | full: Str {
+  daniel      | "Daniel Kowalski"
+  irena       | "Irena Kowalski"
+  noel        | "Noel Bishop"
 }
 
 table Variant | text: Str {
@@ -48,13 +51,17 @@ type Step =
 // A pseudonym in the latest release. `said` is counsel's last word on each part of it since then.
 data Shown { passage: Passage, start: Size, end: Size, person: PersonId, said: List<Decision> = [] }
 
+// `ids` has the id that each witness gets when they're registered.
 data Commission {
   original: Bundle,
+  ids: List<PersonId> = [1, 2, 12],
   people: Map<PersonId, Person> = Map(),
   decided: List<Decision> = [],
   released: exports.Export? = none,
   shown: List<Shown> = [],
 }
+
+fn Commission.id(self, who: Witness) -> PersonId { @ids[Int(who)] }
 
 fn Commission.findings(self) -> List<(Passage, Finding)> {
   reviewer = Reviewer(@people)
@@ -64,8 +71,8 @@ fn Commission.findings(self) -> List<(Passage, Finding)> {
 }
 
 fn Commission.register(edit self, who: Witness) {
-  if @people.has(who.id) { return }
-  @people[who.id] = Person { name: who.full, variants: [], note: "", is_protected: false }
+  if @people.has(@id(who)) { return }
+  @people[@id(who)] = Person { name: who.full, variants: [], note: "", is_protected: false }
 }
 
 fn Commission.assign(edit self, passage: Passage, finding: Finding, person: PersonId?) {
@@ -100,11 +107,11 @@ fn Commission.apply(edit self, step: Step) {
     :register(who) => @register(who)
     :protect(who) => {
       @register(who)
-      @people[who.id].is_protected = true
+      @people[@id(who)].is_protected = true
     }
     :add_or_remove(who, variant) => {
       @register(who)
-      edit person = @people[who.id]
+      edit person = @people[@id(who)]
       var variants: List<register.Name> = person.variants.filter(it => it != variant.text)
       if variants.size == person.variants.size { variants.push(variant.text) }
       person.variants = variants
@@ -114,7 +121,7 @@ fn Commission.apply(edit self, step: Step) {
       all = @findings()
       if all.is_empty() { return }
       (passage, finding) = all[Int(mention) % all.size]
-      @assign(passage, finding, to?.id)
+      @assign(passage, finding, to.map(who => @id(who)))
     }
     :approve => @approve()
   }
@@ -193,7 +200,10 @@ fn Commission.expected(self) -> List<Entry> {
 
 fn Commission.listed(self) -> List<Entry> {
   released = @released else panic("there's a release")
-  lines = exposure.find(Reviewer(@people), @original, @decided, released)
+  @entries_on(exposure.find(Reviewer(@people), @original, @decided, released))
+}
+
+fn Commission.entries_on(self, lines: [Exposure]) -> List<Entry> {
   expect Set.of(lines.map(it => (it.document, it.field, it.page, it.line))).size == lines.size
   lines.flat_map(it => {
     at = @position(Passage { document: it.document, field: it.field })
@@ -205,20 +215,18 @@ fn Commission.listed(self) -> List<Entry> {
 type Statement = List<(Phrase, Separator)> where 1 <= it.size <= 4
 type Steps = List<Step> where it.size <= 30
 
+fn bundle_of(title: Phrase, statement: Statement) -> Bundle {
+  text = statement.map(((phrase, separator)) => phrase.text + separator.text).join("")
+  Bundle { title: title.text, documents: [papers.Document { title: title.text, text }] }
+}
+
 test "whatever happens after a release, just the lines that are now wrong are listed" (
   title: Phrase,
   statement: Statement,
   before: Steps,
   after: Steps,
 ) {
-  text = statement.map(((phrase, separator)) => phrase.text + separator.text).join("")
-  var commission = Commission {
-    original: Bundle {
-      title: title.text,
-      documents: [papers.Document { title: title.text, text }],
-    },
-  }
-
+  var commission = Commission { original: bundle_of(title, statement) }
   commission.apply(:protect(:daniel))
   for step in before { commission.apply(step) }
   for step in [Step.approve] + after {
@@ -227,4 +235,146 @@ test "whatever happens after a release, just the lines that are now wrong are li
     expect listed == commission.expected()
     if step is :approve { expect listed.is_empty() }
   }
+}
+
+// The rest takes the same steps through the server's routes. There's a model for each bundle, and
+// they all have the same register. `orders` has the people whom each order names.
+data Hearing {
+  cass: TestClient,
+  bundles: Map<Text, Commission> = Map(),
+  ids: Map<Witness, PersonId> = Map(),
+  orders: List<List<PersonId>> = [],
+}
+
+fn Hearing.apply_to_models(edit self, step: Step) {
+  for id in @bundles.keys() { @bundles[id].apply(step) }
+}
+
+fn Hearing.register(edit self, who: Witness) -> PersonId {
+  if @ids.get(who) is some(id) { return id }
+  id = scenes.register(@cass, who.full, protected: false).int_at("id")
+  @ids[who] = id
+  for bundle in @bundles.keys() { @bundles[bundle].ids[Int(who)] = id }
+  @apply_to_models(:register(who))
+  id
+}
+
+fn Hearing.order(edit self, witnesses: [Witness]) {
+  people = witnesses.map(who => @register(who))
+  body = json.object().put("reference", "Direction").put("people", people).finish()
+  @orders.push(people)
+  expect @cass.post("/orders", body).int_at("id") == @orders.size
+  for who in witnesses { @apply_to_models(:protect(who)) }
+}
+
+fn Hearing.assign(self, bundle: Str, position: Int, person: PersonId?) {
+  mention = @cass.get("/bundles/{bundle}/mentions?skip={position}&limit=1").text_at("mentions.0.id")
+  expect scenes.assign(@cass, "/bundles/{bundle}", mention, json.encode(person)).status() == 204
+}
+
+fn Hearing.approve(edit self, bundle: Str) {
+  (path, findings) = ("/bundles/{bundle}", @bundles[bundle].findings())
+  for position, (_, finding) in findings {
+    :queued(people) = finding.outcome else continue
+    waiting = findings[position..].count(it => it.1.outcome is :queued(_))
+    expect @cass.get("{path}/queue").int_at("total") == waiting
+    expect scenes.approve(@cass, path).text_at("error") == "unresolved"
+    @assign(bundle, position, people[0])
+  }
+
+  (earlier, reply) = (@bundles[bundle].released, scenes.approve(@cass, path))
+  @bundles[bundle].apply(:approve)
+  expect reply.status() == if @bundles[bundle].released == earlier { 409 } else { 201 }
+  expect @cass.get("{path}/export").status() == 200
+}
+
+fn Hearing.apply(edit self, bundle: Str, step: Step) {
+  match step {
+    :register(who) => _ = @register(who)
+    :protect(who) => @order([who])
+    :add_or_remove(who, variant) => {
+      id = @register(who)
+      has_it = @bundles[bundle].people[id].variants.any(it => it == variant.text)
+      field = if has_it { "remove_variants" } else { "add_variants" }
+      body = json.object().put(field, [copy variant.text]).finish()
+      expect @cass.patch("/people/{id}", body).status() == 200
+      @apply_to_models(step)
+    }
+    :assign(mention, to) => {
+      person = to.map(who => @register(who))
+      count = @bundles[bundle].findings().size
+      if count > 0 { @assign(bundle, Int(mention) % count, person) }
+      @bundles[bundle].apply(step)
+    }
+    :approve => @approve(bundle)
+  }
+}
+
+// The entries on each line that lists one of these people.
+fn Commission.expected_for(self, people: [PersonId]) -> List<Entry> {
+  if @released is none { return [] }
+  all = @expected()
+  all.filter(((at, page, line, _)) => people.any(id => all.has((at, page, line, Int(id)))))
+}
+
+data Affected is Json { bundle: Text, document: Size, lines: List<Exposure> }
+
+fn Hearing.check_list(self, path: Str, people: [PersonId]) {
+  affected = json.decode<List<Affected>>(@cass.get(path).json_at("replacements"))
+  expect affected.all(it => it.lines.all(line => line.document == it.document))
+  for id, model in @bundles {
+    lines = affected.filter(it => it.bundle == id).flat_map(it => it.lines)
+    expect model.entries_on(lines) == model.expected_for(people)
+  }
+}
+
+fn Hearing.check(self) {
+  @check_list("/replacements", @ids.values())
+  for at, people in @orders { @check_list("/orders/{at + 1}/replacements", people) }
+  for id, model in @bundles {
+    reply = @cass.get("/bundles/{id}/export")
+    match model.released {
+      none => expect reply.text_at("error") == "not_approved"
+      some(export) if model.expected().is_empty() =>
+        expect json.decode<Bundle>(reply.body) == export.bundle
+      some(_) => expect reply.status() == 409 and reply.text_at("error") == "needs_replacement"
+    }
+  }
+}
+
+type Action = on_first(Step) | on_second(Step) | joint_order(Witness, Witness)
+type Actions = List<Action> where it.size <= 10
+
+test "each order's list and each export's refusal agree with the model" (
+  originals: [(Phrase, Statement); 2],
+  before: Actions,
+  after: Actions,
+) with scenarios {
+  set_time_limit(5m)
+  scenes.with_server(() => {
+    var hearing = Hearing { cass: scenes.counsel() }
+    for (title, statement) in originals {
+      original = bundle_of(title, statement)
+      id = hearing.cass.post("/bundles", json.encode(original)).text_at("id")
+      hearing.bundles[id] = Commission { original }
+    }
+
+    hearing.order([:daniel])
+    ids = hearing.bundles.keys()
+    releases: List<Action> = [:on_first(:approve), :on_second(:approve)]
+    last_orders: List<Action> = [:on_first(:protect(:noel)), :on_first(:protect(:irena))]
+    for action in before + releases + after + last_orders {
+      match action {
+        :on_first(step) => hearing.apply(ids[0], step)
+        :on_second(step) => hearing.apply(ids[1], step)
+        :joint_order(one, other) => hearing.order([one, other])
+      }
+
+      hearing.check()
+    }
+
+    kill()
+    scenarios.start([])
+    hearing.check()
+  })
 }
