@@ -34,6 +34,17 @@ pub fn Decision.settles(self, mention: Mention, protected: Set<PersonId>) -> Boo
     and mention.candidates.all(id => not protected.has(id) or @considered.has(id))
 }
 
+// The decisions about any part of this stretch of a passage, oldest first.
+pub spec fn touching(decided: [Decision], passage: Passage, start: Int, end: Int) -> [Decision] {
+  decided.filter(it => it.passage == passage and it.start < end and start < it.end)
+}
+
+pub spec fn in_order(places: [(Size, Size)]) -> Bool {
+  every j in 0..places.size {
+    places[j].0 <= places[j].1 and every i in 0..j { places[i].1 <= places[j].0 }
+  }
+}
+
 // The decisions that touch each of a passage's `places`, oldest first. A place is a start and an
 // end. They have to be in order, and not overlap.
 pub fn histories(
@@ -41,11 +52,29 @@ pub fn histories(
   passage: Passage,
   places: [(Size, Size)],
 ) -> List<List<Decision>> {
+  claim result.size == places.size
+  claim if in_order(places) {
+    every at, place in places { result[at] == touching(decided, passage, place.0, place.1) }
+  }
+
   var all = List.filled(places.size, List<Decision>())
-  for decision in decided {
+  for done, decision in decided {
+    invariant all.size == places.size
+    invariant if in_order(places) {
+      every i, place in places {
+        all[i] == touching(decided[..done], passage, place.0, place.1)
+      }
+    }
+
     if decision.passage != passage { continue }
     first = places.partition_point(((_, end)) => end <= decision.start)
+    spec before = all
     for at in first..places.partition_point(((start, _)) => start < decision.end) {
+      invariant all.size == places.size
+      invariant every i in 0..places.size {
+        all[i] == if first <= i < at { before[i] + [decision] } else { before[i] }
+      }
+
       all[at].push(decision)
     }
   }

@@ -48,6 +48,10 @@ fn identify(
 
 // Where the titles before the word `first` start. `floor` is where the last mention ended.
 fn start_with_titles(all: [Word], first: Size, floor: Size) -> Size {
+  claim if first < all.size and floor <= all[first].start {
+    floor <= result and any i in 0..=first { result == all[i].start }
+  }
+
   var at = first
   while at > 0 {
     (title, gap) = (all[at - 1], all[at].gap)
@@ -64,6 +68,13 @@ fn start_with_titles(all: [Word], first: Size, floor: Size) -> Size {
 
 // Where a mention ends, and what to put after the pseudonym.
 fn end_and_ending(text: Str, all: [Word], last: Size, is_plural: Bool) -> (Size, Text) {
+  claim last < all.size and all[last].end <= result.0
+
+  // It never reaches into the next word.
+  claim every at: Size {
+    if all[last].end <= at < result.0 { not words.is_letter_at(text, at) }
+  }
+
   word = all[last]
   (next, size) = text.decode_char(word.end) else (' ', 0)
 
@@ -88,6 +99,8 @@ fn end_and_ending(text: Str, all: [Word], last: Size, is_plural: Bool) -> (Size,
 // The matches that start with the word `first`, less a reversed name whose end belongs with what
 // follows it, as in the list "Okafor, Peter Tran".
 fn matches_at(text: Str, all: [Word], index: Index, first: Size) -> List<Match> {
+  claim every it in result { it.first == first and first <= it.last }
+
   var found = split_words.halves_at(text, all, index, first)
   found.append(matches.starting_at(text, all, index, first))
   furthest = found.last_where(it => it.is_reversed)?.last else return found
@@ -99,12 +112,25 @@ fn matches_at(text: Str, all: [Word], index: Index, first: Size) -> List<Match> 
   found
 }
 
+pub spec fn in_order(mentions: [Mention]) -> Bool {
+  every j, mention in mentions {
+    mention.start < mention.end and every i in 0..j { mentions[i].end <= mention.start }
+  }
+}
+
 // Returns the mentions in order. Where matches overlap, the earliest and then the longest wins.
 // Only the matches near one mention are held, since a common name has one for each namesake.
 pub fn find(text: Str, index: Index) -> List<Mention> {
+  claim in_order(result)
+
   all = words.split(text)
   var mentions = List<Mention>(), touching = List<Match>(), next: Size = 0
   for first in 0..all.size {
+    invariant in_order(mentions)
+    invariant every mention in mentions {
+      every i in next..all.size { mention.end <= all[i].start }
+    }
+
     if first < next { continue }
     found = matches_at(text, all, index, first)
     last = found.last()?.last else continue

@@ -10,6 +10,10 @@ import ./register { Person, PersonId }
 pub type Reviewer { index: Index, pub readonly protected: Set<PersonId> }
 
 pub fn Reviewer.new(people: Map<PersonId, Person>) -> Reviewer {
+  claim every id: PersonId {
+    result.protected.has(id) == (people.get(id)?.is_protected == true)
+  }
+
   var protected = Set<PersonId>()
   for id, person in people {
     if person.is_protected { protected.add(id) }
@@ -21,9 +25,20 @@ pub fn Reviewer.new(people: Map<PersonId, Person>) -> Reviewer {
 // `citation` is where the mention starts, and `decision` is the one that settles it.
 pub data Finding { mention: Mention, citation: Citation, outcome: Outcome, decision: Decision? }
 
+pub fn Reviewer.mentions(self, text: Str) -> List<Mention> { mentions.find(text, @index) }
+
 // `decided` is all of the bundle's decisions, oldest first.
 pub fn Reviewer.findings(self, passage: Passage, text: Str, decided: [Decision]) -> List<Finding> {
-  found = mentions.find(text, @index)
+  claim result.map(it => it.mention) == @mentions(text)
+  claim every it in result {
+    it.outcome == decisions.outcome(
+      it.mention,
+      decisions.touching(decided, passage, it.mention.start, it.mention.end),
+      @protected,
+    )
+  }
+
+  found = @mentions(text)
   histories = decisions.histories(decided, passage, found.map(it => (it.start, it.end)))
   var findings = List<Finding>(), citation = Citation {}, cited_to = 0
   for at, mention in take found {

@@ -58,11 +58,28 @@ fn starts_word(previous: Char, letter: Char, next: Char?) -> Bool {
     and (unicode.is_lower(previous) or (next is some(c) and unicode.is_lower(c)))
 }
 
+pub spec fn is_letter_at(text: Str, at: Size) -> Bool {
+  text.decode_char(at) is some((c, _)) and is_letter(c)
+}
+
 // The start and end of each word.
 fn spans(text: Str) -> List<(Size, Size)> {
-  var found = List<(Size, Size)>(), previous: Char? = none
-  for (at, c) in unicode.char_indices(text) {
-    end = at + c.utf8_size()
+  claim every j, span in result {
+    span.0 < span.1 <= text.size
+      and is_letter_at(text, span.0)
+      and every i in 0..j { result[i].1 <= span.0 }
+  }
+
+  var found = List<(Size, Size)>(), previous: Char? = none, end: Size = 0
+  while text.decode_char(end) is some((c, size)) {
+    invariant every j, span in found {
+      span.0 < span.1 <= end <= text.size
+        and is_letter_at(text, span.0)
+        and every i in 0..j { found[i].1 <= span.0 }
+    }
+
+    at = end
+    end += size
     if is_letter(c) {
       if previous is some(letter) and not starts_word(letter, c, text.decode_char(end)?.0) {
         found[found.size - 1].1 = end
@@ -140,8 +157,17 @@ fn is_quoted_after(between: Str, gap: Gap, was_quoted: Bool) -> Bool {
 }
 
 pub fn split(text: Str) -> List<Word> {
+  claim every j, word in result {
+    word.start < word.end <= text.size
+      and is_letter_at(text, word.start)
+      and every i in 0..j { result[i].end <= word.start }
+  }
+
   var words = List<Word>()
-  for (start, end) in spans(text) {
+  all = spans(text)
+  for done, (start, end) in all {
+    invariant every word in words { done > 0 and word.end <= all[done - 1].1 }
+
     written = text[start..end]
     key = key_of(written)
     if key.is_empty() { continue }
