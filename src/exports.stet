@@ -3,7 +3,7 @@ import codec
 import json
 import sha256
 import ./decisions { Decision }
-import ./editing { Replacement }
+import ./editing { Cut, Replacement }
 import ./papers { Bundle, Document, Passage }
 import ./register { PersonId }
 import ./review { Finding, Reviewer }
@@ -19,10 +19,46 @@ pub type Draft { pub readonly export: Export, pub readonly queued: Int }
 // A queued mention is masked too, in case someone passes a draft on.
 const mask = "[?]"
 
+pub spec fn removed(findings: [Finding]) -> [Finding] {
+  findings.filter(it => it.outcome is not :kept)
+}
+
+spec fn cut_for(finding: Finding) -> Cut {
+  label = if finding.outcome is :replaced(id) {
+    "[W".bytes + signed_decimal(id) + "]".bytes
+  } else {
+    "[?]".bytes
+  }
+
+  Cut {
+    start: finding.mention.start,
+    end: finding.mention.end,
+    text: label + finding.mention.ending.bytes,
+  }
+}
+
+// Whether `redacted` is `text` with a pseudonym or a mask in place of each mention that isn't kept,
+// and nothing else changed, and `hidden` says where those were.
+pub spec fn is_redaction(text: Str, findings: [Finding], redacted: Str, hidden: [Span]) -> Bool {
+  opaque
+
+  gone = removed(findings)
+  redacted.bytes == editing.with_cuts(text, 0, gone.map(it => cut_for(it)))
+    and hidden == gone.map(it => Span { start: it.mention.start, end: it.mention.end })
+}
+
+pub spec fn Export.redacts(self, passage: Passage, text: Str, findings: [Finding]) -> Bool {
+  @bundle.text_at(passage) is some(redacted)
+    and @hidden.get(passage) is some(hidden)
+    and is_redaction(text, findings, redacted, hidden)
+}
+
 fn replacement_for(finding: Finding) -> Replacement? {
   claim (result is none) == (finding.outcome is :kept)
   claim if result is some(it) {
-    it.start == finding.mention.start and it.end == finding.mention.end
+    it.start == finding.mention.start
+      and it.end == finding.mention.end
+      and it.text.bytes == cut_for(finding).text
   }
 
   name: Text = match finding.outcome {
@@ -35,6 +71,21 @@ fn replacement_for(finding: Finding) -> Replacement? {
   Replacement { start: mention.start, end: mention.end, text: name + mention.ending }
 }
 
+// A proof can only add up calls whose result is optional.
+fn known_findings(
+  reviewer: Reviewer,
+  decided: [Decision],
+  passage: Passage,
+  text: Str,
+) -> List<Finding>? {
+  reviewer.findings(passage, text, decided)
+}
+
+spec fn queue_size(reviewer: Reviewer, decided: [Decision], passage: Passage, text: Str) -> Int {
+  findings = known_findings(reviewer, decided, passage, text) else return 0
+  findings.count(it => it.outcome is :queued(_))
+}
+
 // Returns `text` with its protected names replaced, and notes what it did.
 fn redact(
   reviewer: Reviewer,
@@ -45,6 +96,13 @@ fn redact(
   edit queued: Int,
 ) -> Text {
   claim editing.breaks(result.bytes) == editing.breaks(text.bytes)
+  claim hidden.get(passage) is some(spans)
+    and is_redaction(text, reviewer.findings(passage, text, decided), result, spans)
+  claim every other: Passage {
+    other == passage or hidden.get(other) == (old hidden).get(other)
+  }
+
+  claim queued == old queued + queue_size(reviewer, decided, passage, text)
 
   findings = reviewer.findings(passage, text, decided)
   replacements = findings.filter_map(finding => replacement_for(finding))
@@ -89,10 +147,39 @@ pub fn Draft.new(reviewer: Reviewer, original: Bundle, decided: [Decision]) -> D
     has_same_breaks(result.export.bundle.documents[at], original.documents[at])
   }
 
+  // Each title and text is its original, with just the mentions that aren't kept replaced.
+  claim every passage: Passage {
+    if original.text_at(passage) is some(text) {
+      result.export.redacts(passage, text, reviewer.findings(passage, text, decided))
+    }
+  }
+
+  // Every queued mention is counted, once.
+  claim result.queued
+    == queue_size(reviewer, decided, papers.bundle_title, original.title)
+      + range_list(0, original.documents.size).sum(at => {
+        queue_size(reviewer, decided, papers.title_of(at), original.documents[at].title)
+          + queue_size(reviewer, decided, papers.text_of(at), original.documents[at].text)
+      })
+
+  // So a draft that can be approved has no queued mention, even in a title.
+  claim every passage: Passage {
+    if result.queued == 0 and original.text_at(passage) is some(text) {
+      every it in reviewer.findings(passage, text, decided) { it.outcome is not :queued(_) }
+    }
+  }
+
   var hidden = Map<Passage, List<Span>>(), queued = 0, documents = List<Document>()
   title = redact(reviewer, decided, papers.bundle_title, original.title, edit hidden, edit queued)
   for at, document in original.documents {
     invariant documents.size == at
+    invariant every passage: Passage {
+      if passage.document <= at and original.text_at(passage) is some(text) {
+        so_far = Export { bundle: Bundle { title, documents }, hidden }
+        so_far.redacts(passage, text, reviewer.findings(passage, text, decided))
+          and queued >= queue_size(reviewer, decided, passage, text)
+      }
+    }
 
     documents.push(Document {
       title: redact(

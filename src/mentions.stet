@@ -18,6 +18,11 @@ pub data Mention {
   ending: Text = "",
 }
 
+// An ending is a plural's or a possessive's "s", and never a part of the name.
+pub spec fn is_ending(ending: Str) -> Bool {
+  ending == "" or ending == "s" or any c: Char { words.is_apostrophe(c) and ending == "{c}s" }
+}
+
 fn people_of(found: [Match]) -> List<PersonId> {
   var people = found.map(it => it.person).sorted()
   people.dedup()
@@ -68,7 +73,7 @@ fn start_with_titles(all: [Word], first: Size, floor: Size) -> Size {
 
 // Where a mention ends, and what to put after the pseudonym.
 fn end_and_ending(text: Str, all: [Word], last: Size, is_plural: Bool) -> (Size, Text) {
-  claim last < all.size and all[last].end <= result.0
+  claim last < all.size and all[last].end <= result.0 and is_ending(result.1)
 
   // It never reaches into the next word.
   claim every at: Size {
@@ -122,6 +127,7 @@ pub spec fn in_order(mentions: [Mention]) -> Bool {
 // Only the matches near one mention are held, since a common name has one for each namesake.
 pub fn find(text: Str, index: Index) -> List<Mention> {
   claim in_order(result)
+  claim every mention in result { is_ending(mention.ending) }
 
   all = words.split(text)
   var mentions = List<Mention>(), touching = List<Match>(), next: Size = 0

@@ -16,9 +16,27 @@ pub fn title_of(at: Size) -> Passage { Passage { document: at + 1, field: :title
 
 pub fn text_of(at: Size) -> Passage { Passage { document: at + 1, field: :text } }
 
+pub spec fn Bundle.text_at(self, passage: Passage) -> Text? {
+  if passage == bundle_title { return @title }
+  document = try @documents.get(passage.document - 1)
+  if passage.field is :title { document.title } else { document.text }
+}
+
+// Where a passage comes in `Bundle.passages`.
+pub spec fn Passage.position(self) -> Int {
+  if @field is :text { 2 * @document } else { max(2 * @document - 1, 0) }
+}
+
 pub fn Bundle.passages(self) -> List<(Passage, Str)> {
+  claim result.size == 1 + 2 * @documents.size
+  claim every at, it in result {
+    it.0.position() == at and @text_at(it.0) is some(text) and text == it.1
+  }
+
   var all: List<(Passage, Str)> = [(bundle_title, @title[..])]
   for at, document in @documents {
+    invariant all.size == 1 + 2 * at
+
     all.push((title_of(at), document.title[..]))
     all.push((text_of(at), document.text[..]))
   }
