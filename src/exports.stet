@@ -1,9 +1,12 @@
 // Makes the version of a bundle that may be published.
+part proofs/labels
+
 import codec
 import json
 import sha256
 import ./decisions { Decision }
 import ./editing { Cut, Replacement }
+import ./mentions
 import ./papers { Bundle, Document, Passage }
 import ./register { PersonId }
 import ./review { Finding, Reviewer }
@@ -23,18 +26,14 @@ pub spec fn removed(findings: [Finding]) -> [Finding] {
   findings.filter(it => it.outcome is not :kept)
 }
 
-spec fn cut_for(finding: Finding) -> Cut {
-  label = if finding.outcome is :replaced(id) {
-    "[W".bytes + signed_decimal(id) + "]".bytes
-  } else {
-    "[?]".bytes
-  }
+spec fn label_for(finding: Finding) -> [u8] {
+  :replaced(id) = finding.outcome else return "[?]".bytes
+  "[W".bytes + signed_decimal(id) + "]".bytes
+}
 
-  Cut {
-    start: finding.mention.start,
-    end: finding.mention.end,
-    text: label + finding.mention.ending.bytes,
-  }
+spec fn cut_for(finding: Finding) -> Cut {
+  mention = finding.mention
+  Cut { start: mention.start, end: mention.end, text: label_for(finding) + mention.ending.bytes }
 }
 
 // Whether `redacted` is `text` with a pseudonym or a mask in place of each mention that isn't kept,
@@ -45,6 +44,7 @@ pub spec fn is_redaction(text: Str, findings: [Finding], redacted: Str, hidden: 
   gone = removed(findings)
   redacted.bytes == editing.with_cuts(text, 0, gone.map(it => cut_for(it)))
     and hidden == gone.map(it => Span { start: it.mention.start, end: it.mention.end })
+    and every it in gone { mentions.is_ending(it.mention.ending) }
 }
 
 pub spec fn Export.redacts(self, passage: Passage, text: Str, findings: [Finding]) -> Bool {
@@ -114,18 +114,82 @@ fn redact(
 // The pseudonym of `person`, in place of this span of the original.
 pub data Substitution { span: Span, person: PersonId }
 
+// The pseudonyms that these findings put in a text, in order.
+pub spec fn pseudonyms(findings: [Finding]) -> [Substitution] {
+  removed(findings).filter_map(it => pseudonym_on(it))
+}
+
+pub spec fn pseudonym_on(finding: Finding) -> Substitution? {
+  :replaced(person) = finding.outcome else return none
+  Substitution { span: Span { start: finding.mention.start, end: finding.mention.end }, person }
+}
+
+spec fn brackets(text: [u8]) -> Int { text.count(byte => byte == '[') }
+
+fn count_brackets(text: Str) -> Int {
+  claim result == brackets(text.bytes)
+
+  text.bytes.count(byte => byte == '[')
+}
+
+// Skips this many opening brackets. Returns the label that the next one starts, and what follows.
+fn next_label(text: Str, skipped: Int) -> (Str, Str) {
+  claim every start in 0..text.size {
+    if text[start] == '[' and brackets(text.bytes[..start]) == skipped {
+      end = start + text.bytes[start..].find_or_end(']') + 1
+      end <= text.size
+        and result.0.bytes == text.bytes[start..end]
+        and result.1.bytes == text.bytes[end..]
+    }
+  }
+
+  var start = text.find_or_end('[')
+  for done in 0..skipped {
+    invariant 0 <= start <= text.size and brackets(text.bytes[..start]) == done
+    invariant start == text.size or text[start] == '['
+
+    start += 1 + text.bytes[start + 1..].find_or_end('[')
+  }
+
+  end = start + text.bytes[start..].find_or_end(']') + 1
+  (text[start..end], text[end..])
+}
+
 // Reads back the pseudonyms that `redact` put in. An original may have a "[W1]" of its own, so they
 // are found by counting off the opening brackets that were copied from it.
 pub fn substitutions(original: Str, redacted: Str, hidden: [Span]) -> List<Substitution> {
-  var found = List<Substitution>(), rest = redacted, copied_to: Size = 0
-  for span in hidden {
-    copied = original[copied_to..span.start].count("[")
-      + editing.margins(original[span.start..span.end]).count("[")
+  claim every findings: List<Finding> {
+    if is_redaction(original, findings, redacted, hidden) { result == pseudonyms(findings) }
+  }
 
-    for _ in 0..copied { rest = rest[rest.find_or_end('[') + 1..] }
-    rest = rest[rest.find_or_end('[')..]
-    label = rest[..rest.find_or_end(']') + 1]
-    rest = rest[label.size..]
+  var found = List<Substitution>(), rest = redacted, copied_to: Size = 0
+  for done, span in hidden {
+    invariant copied_to == (hidden.get(done - 1)?.end else 0)
+    invariant every findings: List<Finding> {
+      if is_redaction(original, findings, redacted, hidden) {
+        rest.bytes == unread(original, removed(findings), done)
+          and found == removed(findings)[..done].filter_map(it => pseudonym_on(it))
+      }
+    }
+
+    copied = count_brackets(original[copied_to..span.start])
+      + count_brackets(editing.margins(original[span.start..span.end]))
+
+    (label, after) = next_label(rest, copied)
+    prove every findings: List<Finding> {
+      if is_redaction(original, findings, redacted, hidden) {
+        finding = removed(findings)[done]
+        after.bytes == unread(original, removed(findings), done + 1)
+          and (label == mask) == (finding.outcome is not :replaced(_))
+          and if finding.outcome is :replaced(id) { register.person_with(label) == id }
+      }
+    } by {
+      reads_one_label(original, removed(findings), done, rest, copied)
+      labels_are_told_apart(removed(findings)[done])
+      label_reads_back(removed(findings)[done], label)
+    }
+
+    rest = after
     copied_to = span.end
     if label == mask { continue }
 
