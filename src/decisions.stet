@@ -86,6 +86,12 @@ pub fn histories(
 pub fn assignees(history: [Decision]) -> List<PersonId?> {
   claim if history.last() is some(last) { result.has(last.person) } else { result.is_empty() }
 
+  // A decision overrules every earlier one that it touches.
+  claim if history.last() is some(last)
+      and history.all(it => last.start < it.end and it.start < last.end) {
+    every person in result { person == last.person }
+  }
+
   var people = List<PersonId?>()
   for at, decision in history {
     is_overruled =

@@ -8,10 +8,34 @@ pub fn is_break(c: Char) -> Bool {
 // Pages count from 1, and so do the lines of each page.
 pub data Citation { page: Int = 1, line: Int = 1 }
 
+spec fn last_line(text: [u8]) -> Int {
+  last = text.last() else return 1
+  if last == '\u{c}' { return 1 }
+  last_line(text[..text.size - 1]) + if last == '\n' { 1 } else { 0 }
+}
+
+pub spec fn Citation.is_end_of(self, text: [u8]) -> Bool {
+  @page == 1 + text.count(byte => byte == '\u{c}') and @line == last_line(text)
+}
+
+pub spec fn Citation.is_at(self, text: Str, offset: Int) -> Bool {
+  0 <= offset <= text.size and @is_end_of(text.bytes[..offset])
+}
+
 // The page and line that's reached by reading `text` from here.
 pub fn Citation.after(self, text: Str) -> Citation {
+  claim every before: List<u8> {
+    if @is_end_of(before) { result.is_end_of(before + text.bytes) }
+  }
+
   var page = @page, line = @line
-  for byte in text.bytes {
+  for done, byte in text.bytes {
+    invariant every before: List<u8> {
+      if @is_end_of(before) {
+        Citation { page, line }.is_end_of(before + text.bytes[..done])
+      }
+    }
+
     if byte == '\n' { line += 1 }
     if byte == '\u{c}' {
       page += 1
@@ -20,4 +44,13 @@ pub fn Citation.after(self, text: Str) -> Citation {
   }
 
   Citation { page, line }
+}
+
+// Goes on from the offset `from` in a text, which this cites, to the offset `to`.
+pub fn Citation.moved(self, text: Str, from: Size, to: Size) -> Citation {
+  claim if @is_at(text, from) { result.is_at(text, to) }
+
+  moved = @after(text[from..to])
+  prove text.bytes[..to] == text.bytes[..from] + text.bytes[from..to]
+  moved
 }

@@ -25,11 +25,19 @@ pub fn Reviewer.new(people: Map<PersonId, Person>) -> Reviewer {
 // `citation` is where the mention starts, and `decision` is the one that settles it.
 pub data Finding { mention: Mention, citation: Citation, outcome: Outcome, decision: Decision? }
 
+pub spec fn in_order(findings: [Finding]) -> Bool {
+  every j, it in findings {
+    it.mention.start < it.mention.end
+      and every i in 0..j { findings[i].mention.end <= it.mention.start }
+  }
+}
+
 pub fn Reviewer.mentions(self, text: Str) -> List<Mention> { mentions.find(text, @index) }
 
 // `decided` is all of the bundle's decisions, oldest first.
 pub fn Reviewer.findings(self, passage: Passage, text: Str, decided: [Decision]) -> List<Finding> {
-  claim result.map(it => it.mention) == @mentions(text)
+  claim result.map(it => it.mention) == @mentions(text) and in_order(result)
+  claim every it in result { it.citation.is_at(text, it.mention.start) }
   claim every it in result {
     it.outcome == decisions.outcome(
       it.mention,
@@ -40,9 +48,11 @@ pub fn Reviewer.findings(self, passage: Passage, text: Str, decided: [Decision])
 
   found = @mentions(text)
   histories = decisions.histories(decided, passage, found.map(it => (it.start, it.end)))
-  var findings = List<Finding>(), citation = Citation {}, cited_to = 0
+  var findings = List<Finding>(), citation = Citation {}, cited_to: Size = 0
   for at, mention in take found {
-    citation = citation.after(text[cited_to..mention.start])
+    invariant citation.is_at(text, cited_to)
+
+    citation = citation.moved(text, cited_to, mention.start)
     cited_to = mention.start
     history = histories[at]
     outcome = decisions.outcome(mention, history, @protected)
