@@ -26,6 +26,10 @@ pub spec fn removed(findings: [Finding]) -> [Finding] {
   findings.filter(it => it.outcome is not :kept)
 }
 
+pub spec fn hidden_by(findings: [Finding]) -> [Span] {
+  removed(findings).map(it => Span { start: it.mention.start, end: it.mention.end })
+}
+
 spec fn label_for(finding: Finding) -> [u8] {
   :replaced(id) = finding.outcome else return "[?]".bytes
   "[W".bytes + signed_decimal(id) + "]".bytes
@@ -43,7 +47,7 @@ pub spec fn is_redaction(text: Str, findings: [Finding], redacted: Str, hidden: 
 
   gone = removed(findings)
   redacted.bytes == editing.with_cuts(text, 0, gone.map(it => cut_for(it)))
-    and hidden == gone.map(it => Span { start: it.mention.start, end: it.mention.end })
+    and hidden == hidden_by(findings)
     and every it in gone { mentions.is_ending(it.mention.ending) }
 }
 
@@ -162,8 +166,13 @@ pub fn substitutions(original: Str, redacted: Str, hidden: [Span]) -> List<Subst
     if is_redaction(original, findings, redacted, hidden) { result == pseudonyms(findings) }
   }
 
+  claim every j, it in result {
+    it.span.start <= it.span.end and every i in 0..j { result[i].span.end <= it.span.start }
+  }
+
   var found = List<Substitution>(), rest = redacted, copied_to: Size = 0
   for done, span in hidden {
+    invariant every it in found { it.span.end <= copied_to }
     invariant copied_to == (hidden.get(done - 1)?.end else 0)
     invariant every findings: List<Finding> {
       if is_redaction(original, findings, redacted, hidden) {

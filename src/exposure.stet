@@ -1,11 +1,13 @@
 // Finds what an earlier release gets wrong today: names that it leaves visible, and pseudonyms that
 // may be on somebody else's name.
+part entries, proofs/lines
+
 import json { Json }
 import ./decisions { Decision }
 import ./exports { Export, Span, Substitution }
 import ./layout { Citation }
 import ./mentions { Mention }
-import ./papers { Bundle, Field }
+import ./papers { Bundle, Field, Passage }
 import ./register { PersonId }
 import ./review { Finding, Reviewer }
 import ./words
@@ -14,28 +16,6 @@ import ./words
 // names or may name, and anyone whose pseudonym it may show wrongly.
 pub data Exposure { document: Size, field: Field, page: Int, line: Int, people: List<PersonId> }
 pub Exposure is Json
-
-spec fn may_mean(finding: Finding, person: PersonId) -> Bool {
-  match finding.outcome {
-    :kept => false
-    :replaced(id) => id == person
-    :queued(ids) => ids.has(person)
-  }
-}
-
-spec fn touches(finding: Finding, span: Span) -> Bool {
-  finding.mention.start < span.end and span.start < finding.mention.end
-}
-
-spec fn is_visible_letter(text: Str, at: Size, hidden: [Span]) -> Bool {
-  words.is_letter_at(text, at) and every span in hidden { at < span.start or span.end <= at }
-}
-
-spec fn in_order(spans: [Span]) -> Bool {
-  every j, span in spans {
-    span.start < span.end and every i in 0..j { spans[i].end <= span.start }
-  }
-}
 
 // Two mentions that were hidden may now be one, so this goes by letters and not by spans.
 fn was_hidden(text: Str, mention: Mention, hidden: [Span]) -> Bool {
@@ -119,36 +99,11 @@ fn may_stay(shown: PersonId, today: [Finding], assignees: [PersonId?]) -> Bool {
 // The people to list on each of a passage's lines.
 type Lines { people: Map<Citation, List<PersonId>> = Map() }
 
-spec fn Lines.lists(self, line: Citation, person: PersonId) -> Bool {
-  @people.get(line) is some(listed) and listed.has(person)
-}
-
-spec fn Lines.includes(self, earlier: Lines) -> Bool {
-  every line: Citation {
-    every person: PersonId {
-      if earlier.lists(line, person) { @lists(line, person) }
-    }
-  }
-}
-
 fn Lines.add(edit self, citation: Citation, people: [PersonId]) {
   claim @includes(old self) and every person in people { @lists(citation, person) }
 
   edit listed = @people.get_or_insert(citation, [])
   for person in people { listed.push_unique(person) }
-}
-
-// A mention that may be this person starts on this line, and a letter of it was released.
-spec fn shows_name(
-  finding: Finding,
-  text: Str,
-  hidden: [Span],
-  line: Citation,
-  person: PersonId,
-) -> Bool {
-  may_mean(finding, person)
-    and line.is_at(text, finding.mention.start)
-    and any at in finding.mention.start..finding.mention.end { is_visible_letter(text, at, hidden) }
 }
 
 fn Lines.add_visible_names(
@@ -159,11 +114,9 @@ fn Lines.add_visible_names(
   protected: Set<PersonId>,
 ) {
   proved require every it in findings { it.citation.is_at(text, it.mention.start) }
-  claim every line: Citation {
-    every person: PersonId {
-      every it in findings {
-        if shows_name(it, text, hidden, line, person) { @lists(line, person) }
-      }
+  claim every entry: Entry {
+    if any it in findings { entry.is_visible_name(it, text, hidden) } {
+      @lists(entry.line, entry.person)
     }
   }
 
@@ -180,34 +133,6 @@ fn Lines.add_visible_names(
   }
 }
 
-// A released pseudonym has to be listed under this person, given today's findings and counsel's
-// `last` decision on those words.
-spec fn wrongs(
-  shown: Substitution,
-  person: PersonId,
-  today: [Finding],
-  last: Decision?,
-  protected: Set<PersonId>,
-) -> Bool {
-  if person == shown.person {
-    return last is some(decision) and decision.person != shown.person
-  }
-
-  (last?.person == person and protected.has(person))
-    or any it in today { touches(it, shown.span) and may_mean(it, person) }
-}
-
-// Today's draft has this very pseudonym, and counsel's last decision there, if any, gave it.
-spec fn is_current(shown: Substitution, today: [Finding], history: [Decision]) -> Bool {
-  (any it in today { touches(it, shown.span) })
-    and (every it in today {
-      if touches(it, shown.span) { it.outcome == :replaced(shown.person) }
-    })
-    and if history.last() is some(last) {
-      last.person == shown.person and history.all(it => last.start < it.end and it.start < last.end)
-    }
-}
-
 // `histories` has counsel's decisions on each of the pseudonyms that are `shown`.
 fn Lines.add_wrong_pseudonyms(
   edit self,
@@ -219,13 +144,11 @@ fn Lines.add_wrong_pseudonyms(
 ) {
   proved require review.in_order(findings) and histories.size == shown.size
   claim @includes(old self)
-  claim every line: Citation {
-    every id: PersonId {
-      every i, it in shown {
-        if line.is_at(text, it.span.end)
-            and wrongs(it, id, findings, histories[i].last(), protected) {
-          @lists(line, id)
-        }
+  claim every entry: Entry {
+    every i, it in shown {
+      if entry.line.is_at(text, it.span.end)
+          and is_wrong_about(entry.person, it, findings, histories[i].last(), protected) {
+        @lists(entry.line, entry.person)
       }
     }
   }
@@ -237,13 +160,11 @@ fn Lines.add_wrong_pseudonyms(
   var citation = Citation {}, cited_to: Size = 0
   for at, substitution in shown {
     invariant citation.is_at(text, cited_to) and @includes(old self)
-    invariant every line: Citation {
-      every id: PersonId {
-        every i in 0..at {
-          if line.is_at(text, shown[i].span.end)
-              and wrongs(shown[i], id, findings, histories[i].last(), protected) {
-            @lists(line, id)
-          }
+    invariant every entry: Entry {
+      every i in 0..at {
+        if entry.line.is_at(text, shown[i].span.end)
+            and is_wrong_about(entry.person, shown[i], findings, histories[i].last(), protected) {
+          @lists(entry.line, entry.person)
         }
       }
     }
@@ -260,6 +181,71 @@ fn Lines.add_wrong_pseudonyms(
   }
 }
 
+fn Lines.add_to(self, edit list: List<Exposure>, passage: Passage) {
+  claim every entry: Entry {
+    if entry.is_on(old list) or (entry.passage == passage and @lists(entry.line, entry.person)) {
+      entry.is_on(list)
+    }
+  }
+
+  claim list.size == old list.size + @people.size
+
+  for citation in @people.keys().sorted_by(it => (it.page, it.line)) {
+    Citation { page, line } = citation
+    people = @people[citation]
+    list.push(Exposure { document: passage.document, field: passage.field, page, line, people })
+  }
+}
+
+fn Lines.new(
+  reviewer: Reviewer,
+  decided: [Decision],
+  passage: Passage,
+  text: Str,
+  redacted: Str,
+  hidden: [Span],
+) -> Lines {
+  spec today = reviewer.findings(passage, text, decided)
+  claim every entry: Entry {
+    every then: List<Finding> {
+      if entry.passage == passage
+          and exports.is_redaction(text, then, redacted, hidden)
+          and entry.is_due(text, then, today, decided, reviewer.protected) {
+        result.lists(entry.line, entry.person)
+      }
+    }
+  }
+
+  claim if exports.is_redaction(text, today, redacted, hidden) { result.people.size == 0 }
+
+  findings = reviewer.findings(passage, text, decided)
+  shown = exports.substitutions(text, redacted, hidden)
+  places = shown.map(it => (it.span.start, it.span.end))
+  histories = decisions.histories(decided, passage, places)
+  prove decisions.in_order(places)
+  proof removed_are_in_order(findings)
+  prove if exports.is_redaction(text, findings, redacted, hidden) {
+    in_order(hidden) and every it in findings {
+      it.outcome is :kept or hidden.has(Span { start: it.mention.start, end: it.mention.end })
+    }
+  }
+
+  prove if exports.is_redaction(text, findings, redacted, hidden) {
+    every it in shown {
+      any finding in findings { exports.pseudonym_on(finding) == it }
+    }
+  }
+
+  prove if exports.is_redaction(text, findings, redacted, hidden) {
+    every i, it in shown { is_current(it, findings, histories[i]) }
+  }
+
+  var lines = Lines {}
+  lines.add_visible_names(text, findings, hidden, reviewer.protected)
+  lines.add_wrong_pseudonyms(text, findings, shown, histories, reviewer.protected)
+  lines
+}
+
 // The original is searched, and not the released text, because that's what decisions refer to. The
 // two have the same lines. The result is in the bundle's order.
 pub fn find(
@@ -268,23 +254,55 @@ pub fn find(
   decided: [Decision],
   released: Export,
 ) -> List<Exposure> {
-  redacted = released.bundle.passages()
-  var found = List<Exposure>()
-  for at, (passage, text) in original.passages() {
-    hidden = released.hidden.get(passage) else panic("a release has every passage")
-    findings = reviewer.findings(passage, text, decided)
-    shown = exports.substitutions(text, redacted[at].1, hidden)
-    histories = decisions.histories(decided, passage, shown.map(it => (it.span.start, it.span.end)))
-
-    var lines = Lines {}
-    lines.add_visible_names(text, findings, hidden, reviewer.protected)
-    lines.add_wrong_pseudonyms(text, findings, shown, histories, reviewer.protected)
-    for citation in lines.people.keys().sorted_by(it => (it.page, it.line)) {
-      Citation { page, line } = citation
-      people = lines.people[citation]
-      found.push(Exposure { document: passage.document, field: passage.field, page, line, people })
+  // Every line and title is listed that shows a name, or a pseudonym that may be the wrong one.
+  claim every entry: Entry {
+    every then: List<Finding> {
+      if original.text_at(entry.passage) is some(text)
+          and released.redacts(entry.passage, text, then) {
+        today = reviewer.findings(entry.passage, text, decided)
+        if entry.is_due(text, then, today, decided, reviewer.protected) { entry.is_on(result) }
+      }
     }
   }
 
+  // Nothing is listed if the release is today's draft.
+  spec is_todays_draft = every passage: Passage {
+    if original.text_at(passage) is some(text) {
+      released.redacts(passage, text, reviewer.findings(passage, text, decided))
+    }
+  }
+
+  claim if is_todays_draft { result.is_empty() }
+
+  (passages, redacted) = (original.passages(), released.bundle.passages())
+  var found = List<Exposure>()
+  for at, (passage, text) in passages {
+    invariant if is_todays_draft { found.is_empty() }
+    invariant every entry: Entry {
+      every then: List<Finding> {
+        if entry.passage.position() < at
+            and original.text_at(entry.passage) is some(done)
+            and released.redacts(entry.passage, done, then) {
+          today = reviewer.findings(entry.passage, done, decided)
+          if entry.is_due(done, then, today, decided, reviewer.protected) { entry.is_on(found) }
+        }
+      }
+    }
+
+    hidden = released.hidden.get(passage) else panic("a release has every passage")
+    Lines(reviewer, decided, passage, text, redacted[at].1, hidden).add_to(edit found, passage)
+  }
+
   found
+}
+
+pub proof fn new_release_is_on_no_list(
+  reviewer: Reviewer,
+  original: Bundle,
+  decided: List<Decision>,
+  fingerprint: Text,
+) {
+  claim if exports.Draft(reviewer, original, decided).approve(fingerprint) returns released {
+    find(reviewer, original, decided, released).is_empty()
+  }
 }

@@ -33,6 +33,10 @@ pub fn Bundle.passages(self) -> List<(Passage, Str)> {
     it.0.position() == at and @text_at(it.0) is some(text) and text == it.1
   }
 
+  claim every passage: Passage {
+    if @text_at(passage) is not none { result.get(passage.position())?.0 == passage }
+  }
+
   var all: List<(Passage, Str)> = [(bundle_title, @title[..])]
   for at, document in @documents {
     invariant all.size == 1 + 2 * at
