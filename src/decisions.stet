@@ -130,6 +130,11 @@ pub fn outcome(mention: Mention, history: [Decision], protected: Set<PersonId>) 
       and if history.last() is some(last) { last.person == id } else { mention.likely == id }
   }
 
+  // A queued mention is on the list of each protected person whom it may mean.
+  claim if result is :queued(people) {
+    every id in mention.candidates { people.has(id) == protected.has(id) }
+  }
+
   // Counsel isn't asked about a name that's clear, or asked twice.
   claim if history.is_empty() and mention.likely is some(id) and protected.has(id) {
     result == :replaced(id)

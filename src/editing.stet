@@ -61,6 +61,7 @@ pub spec fn with_cuts(text: Str, from: Int, cuts: [Cut]) -> [u8] {
 pub fn replace_all(text: Str, replacements: [Replacement]) -> Text {
   claim breaks(result.bytes) == breaks(text.bytes)
   claim result.bytes == with_cuts(text, 0, as_cuts(replacements))
+  claim every it in replacements { it.end <= text.size }
 
   var out = "", at: Size = 0
   spec cuts = as_cuts(replacements)

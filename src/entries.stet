@@ -44,6 +44,8 @@ spec fn is_wrong_about(
   last: Decision?,
   protected: Set<PersonId>,
 ) -> Bool {
+  opaque
+
   if person != shown.person {
     return (last?.person == person and protected.has(person))
       or any it in today { touches(it, shown.span) and may_mean(it, person) }

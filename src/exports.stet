@@ -48,7 +48,9 @@ pub spec fn is_redaction(text: Str, findings: [Finding], redacted: Str, hidden: 
   gone = removed(findings)
   redacted.bytes == editing.with_cuts(text, 0, gone.map(it => cut_for(it)))
     and hidden == hidden_by(findings)
-    and every it in gone { mentions.is_ending(it.mention.ending) }
+    and every it in gone {
+      it.mention.end <= text.size and mentions.is_ending(it.mention.ending)
+    }
 }
 
 pub spec fn Export.redacts(self, passage: Passage, text: Str, findings: [Finding]) -> Bool {

@@ -1,6 +1,6 @@
 // Finds what an earlier release gets wrong today: names that it leaves visible, and pseudonyms that
 // may be on somebody else's name.
-part entries, proofs/lines
+part entries, harms, proofs/lines
 
 import json { Json }
 import ./decisions { Decision }
@@ -171,7 +171,14 @@ fn Lines.add_wrong_pseudonyms(
 
     Substitution { span, person } = substitution
     (today, assignees) = (findings_at(findings, span), decisions.assignees(histories[at]))
-    if may_stay(person, today, assignees) { continue }
+    if may_stay(person, today, assignees) {
+      // This step keeps the proof quick.
+      prove every id: PersonId {
+        not is_wrong_about(id, substitution, findings, histories[at].last(), protected)
+      }
+
+      continue
+    }
 
     // A pseudonym is on the last line of what it replaces.
     citation = citation.moved(text, cited_to, span.end)
@@ -294,15 +301,4 @@ pub fn find(
   }
 
   found
-}
-
-pub proof fn new_release_is_on_no_list(
-  reviewer: Reviewer,
-  original: Bundle,
-  decided: List<Decision>,
-  fingerprint: Text,
-) {
-  claim if exports.Draft(reviewer, original, decided).approve(fingerprint) returns released {
-    find(reviewer, original, decided, released).is_empty()
-  }
 }

@@ -9,6 +9,8 @@ pub fn is_break(c: Char) -> Bool {
 pub data Citation { page: Int = 1, line: Int = 1 }
 
 spec fn last_line(text: [u8]) -> Int {
+  claim 1 <= result <= text.size + 1
+
   last = text.last() else return 1
   if last == '\u{c}' { return 1 }
   last_line(text[..text.size - 1]) + if last == '\n' { 1 } else { 0 }
@@ -20,6 +22,14 @@ pub spec fn Citation.is_end_of(self, text: [u8]) -> Bool {
 
 pub spec fn Citation.is_at(self, text: Str, offset: Int) -> Bool {
   0 <= offset <= text.size and @is_end_of(text.bytes[..offset])
+}
+
+// Every offset in a text has a citation.
+pub spec fn citation_at(text: Str, offset: Size) -> Citation {
+  claim if offset <= text.size { result.is_at(text, offset) }
+
+  before = text.bytes[..min(offset, text.size)]
+  Citation { page: 1 + before.count(byte => byte == '\u{c}'), line: last_line(before) }
 }
 
 // The page and line that's reached by reading `text` from here.

@@ -89,26 +89,36 @@ data ExportView is Json { release: Int, title: Text, documents: List<papers.Docu
 
 // Only the latest release is given out, since the earlier ones are what it replaced. It's
 // searched again each time, since the register may have changed.
+fn export_of(state: State, id: Str) -> ExportView {
+  spec latest = state.releases.row((id, state.releases.count_under(id)))
+  claim succeeds
+    == (state.submissions.row(id) is some(submission)
+      and latest is some(it)
+      and exposure.find(state.reviewer(), submission.bundle, state.decisions_on(id), it.export)
+        .is_empty())
+
+  claim if succeeds and latest is some(it) {
+    result.title == it.export.bundle.title and result.documents == it.export.bundle.documents
+  }
+
+  if not state.submissions.has(id) { fail error.not_found() }
+  number = state.releases.count_under(id)
+  release = state.releases.get((id, number))
+    else fail error.conflict("Counsel hasn't approved this bundle.", code: "not_approved")
+
+  listed =
+    exposure.find(state.reviewer(), state.original(id), state.decisions_on(id), release.export)
+  if not listed.is_empty() {
+    fail error.conflict(
+      "This release may show a protected name or the wrong pseudonym. See /replacements.",
+      code: "needs_replacement",
+    )
+  }
+
+  Bundle { title, documents } = release.export.bundle
+  ExportView { release: number, title, documents }
+}
+
 fn show_export(_: Officer, request: Request, id: Str) -> ExportView {
-  database.read(request, state => {
-    if not state.submissions.has(id) { fail error.not_found() }
-    number = state.releases.count_under(id)
-    release = state.releases.get((id, number))
-      else fail error.conflict("Counsel hasn't approved this bundle.", code: "not_approved")
-
-    if not exposure.find(
-      state.reviewer(),
-      state.original(id),
-      state.decisions_on(id),
-      release.export,
-    ).is_empty() {
-      fail error.conflict(
-        "This release may show a protected name or the wrong pseudonym. See /replacements.",
-        code: "needs_replacement",
-      )
-    }
-
-    Bundle { title, documents } = release.export.bundle
-    ExportView { release: number, title, documents }
-  })
+  database.read(request, state => export_of(state, id))
 }

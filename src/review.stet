@@ -39,11 +39,9 @@ pub fn Reviewer.findings(self, passage: Passage, text: Str, decided: [Decision])
   claim result.map(it => it.mention) == @mentions(text) and in_order(result)
   claim every it in result { it.citation.is_at(text, it.mention.start) }
   claim every it in result {
-    it.outcome == decisions.outcome(
-      it.mention,
-      decisions.touching(decided, passage, it.mention.start, it.mention.end),
-      @protected,
-    )
+    touching = decisions.touching(decided, passage, it.mention.start, it.mention.end)
+    decisions.outcome(it.mention, touching, @protected) returns _
+      and it.outcome == decisions.outcome(it.mention, touching, @protected)
   }
 
   found = @mentions(text)

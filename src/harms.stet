@@ -1,0 +1,77 @@
+// What must never happen to a witness, worded without the rules for lists.
+part of exposure
+
+// One passage of a release. `then` is the findings that it was made from, under any earlier
+// register, and `today` is its findings now.
+pub data Reading {
+  reviewer: Reviewer,
+  original: Bundle,
+  decided: List<Decision>,
+  released: Export,
+  passage: Passage,
+  text: Text,
+  then: List<Finding>,
+  today: List<Finding>,
+}
+
+// `releases.export_of` claims that an export is served just when `find` lists nothing.
+pub spec fn Reading.is_served(self) -> Bool {
+  @original.text_at(@passage) == @text
+    and @released.redacts(@passage, @text, @then)
+    and @reviewer.findings(@passage, @text, @decided) returns _
+    and @reviewer.findings(@passage, @text, @decided) == @today
+    and find(@reviewer, @original, @decided, @released) returns _
+    and find(@reviewer, @original, @decided, @released).is_empty()
+}
+
+pub spec fn Reading.last_decision_on(self, mention: Mention) -> Decision? {
+  decisions.touching(@decided, @passage, mention.start, mention.end).last()
+}
+
+spec fn Reading.has_to_list(self, line: Citation, person: PersonId) -> Bool {
+  entry = Entry { passage: @passage, line, person }
+  entry.is_due(@text, @then, @today, @decided, @reviewer.protected)
+}
+
+// Nobody's pseudonym is served on words that counsel last said are somebody else's.
+pub proof fn no_pseudonym_contradicts_counsel(reading: Reading, finding: Finding, shown: PersonId) {
+  require reading.is_served() and reading.then.has(finding) and finding.outcome == :replaced(shown)
+  claim if reading.last_decision_on(finding.mention) is some(last) { last.person == shown }
+
+  span = Span { start: finding.mention.start, end: finding.mention.end }
+  prove exports.pseudonyms(reading.then).has(Substitution { span, person: shown })
+  prove not reading.has_to_list(layout.citation_at(reading.text, span.end), shown)
+}
+
+// No letter is served of a mention that may be a protected person's, unless counsel, with that
+// person in mind, last assigned that very mention to someone who isn't protected.
+pub proof fn no_name_is_left_without_counsel(reading: Reading, finding: Finding, person: PersonId) {
+  spec mention = finding.mention
+
+  require reading.is_served() and reading.today.has(finding)
+  require mention.candidates.has(person) and reading.reviewer.protected.has(person)
+  require any at in mention.start..mention.end {
+    is_visible_letter(reading.text, at, exports.hidden_by(reading.then))
+  }
+
+  claim reading.last_decision_on(mention) is some(last)
+    and (last.start, last.end) == (mention.start, mention.end)
+    and last.considered.has(person)
+    and (last.person is not some(other) or not reading.reviewer.protected.has(other))
+
+  named = if finding.outcome is :replaced(id) { id } else { person }
+  prove not reading.has_to_list(finding.citation, named)
+  prove finding.outcome is :kept
+}
+
+// Counsel can always clear a bundle's lines by approving it again.
+pub proof fn new_release_is_on_no_list(
+  reviewer: Reviewer,
+  original: Bundle,
+  decided: List<Decision>,
+  fingerprint: Text,
+) {
+  claim if exports.Draft(reviewer, original, decided).approve(fingerprint) returns released {
+    find(reviewer, original, decided, released).is_empty()
+  }
+}
