@@ -93,6 +93,14 @@ pub State is saved_state.Stored {
     kept_originals_stay = tx.keeps_rule("an original never changes", originals_stay)
     proved require kept_originals_stay
 
+    decisions_stay = decisions.all_old_rows(before.decisions, _ => false)
+    kept_decisions_stay = tx.keeps_rule("a decision never changes", decisions_stay)
+    proved require kept_decisions_stay
+
+    releases_stay = releases.all_old_rows(before.releases, _ => false)
+    kept_releases_stay = tx.keeps_rule("a release never changes", releases_stay)
+    proved require kept_releases_stay
+
     decided_by_counsel = decisions.all_changes(before.decisions, (_, was, now) => {
       was is none and now?.by == tx.user_id and access.is_counsel(tx.role)
     })
