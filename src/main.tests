@@ -238,6 +238,26 @@ test "a release that races with an order is either refused or on the order's lis
   })
 }
 
+test "a draft isn't released once other counsel's decision has changed it" with scenarios {
+  with_server(() => {
+    (cass, carl) = (counsel(), hire("carl", "counsel"))
+    for name in ["Margaret Okafor", "Peter Okafor"] { _ = register(cass, name) }
+    path = submit(cass, ["Dr Okafor wrote."])
+    mention = first_queued(cass, path)
+    _ = assign(cass, path, mention, "1")
+    body = approval(cass, path)
+    replies = simulate(only: [], () => tasks.map_index(2, i => {
+      if i == 0 { return cass.post("{path}/releases", body) }
+      expect assign(carl, path, mention, "2").status() == 204
+      carl.get("{path}/releases")
+    }))
+
+    expect replies[0].status() is 201 | 409
+    expect (replies[0].status() == 201) == (replies[1].int_at("releases.size") == 1)
+    expect cass.get("{path}/export").status() == 409
+  })
+}
+
 test "a new variant reaches back to earlier releases, and only counsel can take it away"
     with scenarios {
   with_server(() => {
