@@ -138,6 +138,9 @@ fn singulars(letters: Str, run: [Word]) -> List<Str> {
 
 // The matches that start with the word `first`, shortest first.
 pub fn starting_at(text: Str, all: [Word], index: Index, first: Size) -> List<Match> {
+  claim every it in result { it.first == first and first <= it.last }
+  claim every it in result { not (it.is_registered and it.is_reversed) }
+
   var found = List<Match>(), letters = ""
   for last in first..all.size {
     letters.add(all[last].key)

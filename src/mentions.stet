@@ -36,6 +36,10 @@ fn identify(
   first: Size,
   last: Size,
 ) -> (List<PersonId>, PersonId?) {
+  claim every it in touching {
+    if it.is_registered { result.0.has(it.person) }
+  }
+
   whole = touching.filter(it => it.first == first and it.last == last)
   if not whole.any(it => it.is_certain) { return (people_of(touching), none) }
 
@@ -101,15 +105,44 @@ fn end_and_ending(text: Str, all: [Word], last: Size, is_plural: Bool) -> (Size,
   if is_bare_possessive { (word.end + size, "{next}s") } else { (word.end, "") }
 }
 
+// Whether a name or variant that was registered for this person matches from the word `first` on.
+spec fn has_variant_at(
+  text: Str,
+  all: [Word],
+  index: Index,
+  first: Size,
+  person: PersonId,
+) -> Bool {
+  opaque
+
+  matches.starting_at(text, all, index, first) returns _
+    and any it in matches.starting_at(text, all, index, first) {
+      it.is_registered and it.person == person
+    }
+}
+
 // The matches that start with the word `first`, less a reversed name whose end belongs with what
 // follows it, as in the list "Okafor, Peter Tran".
 fn matches_at(text: Str, all: [Word], index: Index, first: Size) -> List<Match> {
   claim every it in result { it.first == first and first <= it.last }
+  claim every person: PersonId {
+    if has_variant_at(text, all, index, first, person) {
+      any it in result { it.is_registered and it.person == person }
+    }
+  }
 
   var found = split_words.halves_at(text, all, index, first)
   found.append(matches.starting_at(text, all, index, first))
   furthest = found.last_where(it => it.is_reversed)?.last else return found
   for inner in first + 1..=furthest {
+    invariant every person: PersonId {
+      if has_variant_at(text, all, index, first, person) {
+        any it in found {
+          it.is_registered and not it.is_reversed and it.person == person
+        }
+      }
+    }
+
     reach = matches.starting_at(text, all, index, inner).last()?.last else continue
     found.retain(it => not (it.is_reversed and inner <= it.last < reach))
   }
@@ -123,16 +156,40 @@ pub spec fn in_order(mentions: [Mention]) -> Bool {
   }
 }
 
+// Each variant that matches from one of the first `count` words starts inside a mention, and its
+// person is a candidate there.
+spec fn covers_variants(
+  mentions: [Mention],
+  text: Str,
+  all: [Word],
+  index: Index,
+  count: Size,
+) -> Bool {
+  every at in 0..min(count, all.size) {
+    every person: PersonId {
+      if has_variant_at(text, all, index, at, person) {
+        any it in mentions {
+          it.start <= all[at].start and all[at].end <= it.end and it.candidates.has(person)
+        }
+      }
+    }
+  }
+}
+
 // Returns the mentions in order. Where matches overlap, the earliest and then the longest wins.
 // Only the matches near one mention are held, since a common name has one for each namesake.
 pub fn find(text: Str, index: Index) -> List<Mention> {
   claim in_order(result)
   claim every mention in result { is_ending(mention.ending) }
 
+  // No registered variant is lost to another name that overlaps it.
+  claim covers_variants(result, text, words.split(text), index, words.split(text).size)
+
   all = words.split(text)
   var mentions = List<Mention>(), touching = List<Match>(), next: Size = 0
   for first in 0..all.size {
     invariant in_order(mentions)
+    invariant covers_variants(mentions, text, all, index, max(first, next))
     invariant every mention in mentions {
       every i in next..all.size { mention.end <= all[i].start }
     }
@@ -144,7 +201,17 @@ pub fn find(text: Str, index: Index) -> List<Mention> {
 
     touching.retain(it => it.last >= first)
     touching.append(found)
-    for inner in first + 1..=last { touching.append(matches_at(text, all, index, inner)) }
+    for inner in first + 1..next {
+      invariant every at in first..inner {
+        every person: PersonId {
+          if has_variant_at(text, all, index, at, person) {
+            any it in touching { it.is_registered and it.person == person }
+          }
+        }
+      }
+
+      touching.append(matches_at(text, all, index, inner))
+    }
 
     (candidates, likely) = identify(touching, all, first, last)
     is_plural = touching.all(it => it.first != first or it.last != last or it.is_plural)

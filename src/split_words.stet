@@ -37,6 +37,8 @@ fn pairs_with(text: Str, all: [Word], at: Size) -> List<(Size, Size)> {
 
 // The word `at` as half of a name. That's always doubtful.
 pub fn halves_at(text: Str, all: [Word], index: Index, at: Size) -> List<Match> {
+  claim every it in result { it.first == at and it.last == at }
+
   var found = List<Match>()
   for (head, tail) in pairs_with(text, all, at) {
     for form in index.look_up(all[head].key + all[tail].key) else continue {
