@@ -59,7 +59,6 @@ pub fn histories(
 
   var all = List.filled(places.size, List<Decision>())
   for done, decision in decided {
-    invariant all.size == places.size
     invariant if in_order(places) {
       every i, place in places {
         all[i] == touching(decided[..done], passage, place.0, place.1)
@@ -68,13 +67,7 @@ pub fn histories(
 
     if decision.passage != passage { continue }
     first = places.partition_point(((_, end)) => end <= decision.start)
-    spec before = all
     for at in first..places.partition_point(((start, _)) => start < decision.end) {
-      invariant all.size == places.size
-      invariant every i in 0..places.size {
-        all[i] == if first <= i < at { before[i] + [decision] } else { before[i] }
-      }
-
       all[at].push(decision)
     }
   }

@@ -96,6 +96,23 @@ fn may_stay(shown: PersonId, today: [Finding], assignees: [PersonId?]) -> Bool {
     })
 }
 
+// Whom to list on the line of a pseudonym that can't stay.
+fn people_to_list(
+  shown: PersonId,
+  today: [Finding],
+  assignees: [PersonId?],
+  protected: Set<PersonId>,
+) -> List<PersonId> {
+  claim every id: PersonId {
+    is_assignee = assignees.has(id) and protected.has(id)
+    if id == shown or is_assignee or any it in today { may_mean(it, id) } { result.has(id) }
+  }
+
+  [shown]
+    + today.flat_map(finding => at_risk(finding, protected))
+    + assignees.filter_map(it => it).filter(id => protected.has(id))
+}
+
 // The people to list on each of a passage's lines.
 type Lines { people: Map<Citation, List<PersonId>> = Map() }
 
@@ -183,8 +200,16 @@ fn Lines.add_wrong_pseudonyms(
     // A pseudonym is on the last line of what it replaces.
     citation = citation.moved(text, cited_to, span.end)
     cited_to = span.end
-    @add(citation, [person] + today.flat_map(finding => at_risk(finding, protected)))
-    @add(citation, assignees.filter_map(it => it).filter(id => protected.has(id)))
+    people = people_to_list(person, today, assignees, protected)
+
+    // This step keeps the proof quick too.
+    prove every id: PersonId {
+      if is_wrong_about(id, substitution, findings, histories[at].last(), protected) {
+        people.has(id)
+      }
+    }
+
+    @add(citation, people)
   }
 }
 
@@ -284,7 +309,6 @@ pub fn find(
   (passages, redacted) = (original.passages(), released.bundle.passages())
   var found = List<Exposure>()
   for at, (passage, text) in passages {
-    invariant if is_todays_draft { found.is_empty() }
     invariant every entry: Entry {
       every then: List<Finding> {
         if entry.passage.position() < at

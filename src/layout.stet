@@ -39,13 +39,7 @@ pub fn Citation.after(self, text: Str) -> Citation {
   }
 
   var page = @page, line = @line
-  for done, byte in text.bytes {
-    invariant every before: List<u8> {
-      if @is_end_of(before) {
-        Citation { page, line }.is_end_of(before + text.bytes[..done])
-      }
-    }
-
+  for byte in text.bytes {
     if byte == '\n' { line += 1 }
     if byte == '\u{c}' {
       page += 1
@@ -60,7 +54,5 @@ pub fn Citation.after(self, text: Str) -> Citation {
 pub fn Citation.moved(self, text: Str, from: Size, to: Size) -> Citation {
   claim if @is_at(text, from) { result.is_at(text, to) }
 
-  moved = @after(text[from..to])
-  prove text.bytes[..to] == text.bytes[..from] + text.bytes[from..to]
-  moved
+  @after(text[from..to])
 }

@@ -39,8 +39,6 @@ pub fn Bundle.passages(self) -> List<(Passage, Str)> {
 
   var all: List<(Passage, Str)> = [(bundle_title, @title[..])]
   for at, document in @documents {
-    invariant all.size == 1 + 2 * at
-
     all.push((title_of(at), document.title[..]))
     all.push((text_of(at), document.text[..]))
   }

@@ -10,9 +10,6 @@ proof fn next_label_finds(text: Str, before: [u8], label: [u8], after: [u8], ski
   claim if next_label(text, skipped) returns (found, rest) {
     found.bytes == label and rest.bytes == after
   }
-
-  prove text.bytes[..before.size] == before and text[before.size] == '['
-  prove text.bytes[before.size..].find_or_end(']') == label.size - 1
 }
 
 proof fn labels_are_told_apart(finding: Finding) {
@@ -51,7 +48,5 @@ proof fn reads_one_label(original: Str, gone: [Finding], done: Int, rest: Str, c
   left = editing.left_before(original, gone.get(done - 1)?.mention.end else 0, cut_for(gone[done]))
   before = if done == 0 { left } else { gone[done - 1].mention.ending.bytes + left }
   if done > 0 { ending_has_no_bracket(gone[done - 1].mention.ending) }
-  labels_are_told_apart(gone[done])
-  prove rest.bytes == before + label_for(gone[done]) + unread(original, gone, done + 1)
   next_label_finds(rest, before, label_for(gone[done]), unread(original, gone, done + 1), copied)
 }
