@@ -12,6 +12,9 @@
 - **Does registering an unprotected namesake ever list a line?** Not if it only puts a mention in
   doubt, as with "Mrs Kowalski". But "Mrs I Kowalski" is plainly Irena's once she's registered, so
   the draft leaves it, and a release that shows Daniel's pseudonym there is listed.
+- **Should counsel's decision outlast the variant that found its mention?** If counsel assigns
+  "Bluey" to a protected person and later removes that variant, the next draft shows "Bluey" without
+  queuing it. Only counsel can remove a variant, and they read the draft, so it's left that way.
 
 ## Rules that must always hold
 1. No registered variant of a protected name is in an export, titles included, unless counsel
@@ -57,3 +60,5 @@
   lines, a wrong pseudonym is listed on the line that has it, and a visible name where it starts.
 - A line leaves the lists when a new release is approved. It also does if counsel confirms the person
   whose pseudonym is shown, or assigns a visible name to someone who isn't protected.
+- The log has the id of a person or a bundle only once a change to it is saved, so a name that's put
+  in a path by mistake isn't logged. Only an admin's `DELETE /staff/:id` is logged as it was sent.

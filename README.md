@@ -74,29 +74,54 @@ takes about 2 seconds, or 10 if it's nothing but names.
 
 ## What's proved, and what's tested
 
-Proved:
-- Each document in an export has the same page breaks and line feeds as its original, in the same
-  order. That the words around a name stay on their lines is tested.
-- Once a mention has been found and may be a protected person's, it's only marked to stay if counsel
-  last assigned it to someone who isn't protected. A pseudonym goes to the person whom counsel named,
-  or else to the mention's clear match. Looking up its decisions, and cutting it out, are tested.
-- A draft is approved just when its count of queued mentions is 0 and it has the fingerprint that
-  counsel sent. The counting is tested.
-- A released pseudonym doesn't pass its check if today's draft gives another at that place, leaves
-  all the words, or queues them as possibly another protected person, or if counsel has assigned them
-  to someone else. It does pass if the draft has just that pseudonym there and counsel hasn't said
-  otherwise. Finding a release's pseudonyms, looking up the mentions and decisions at each, and then
-  listing the line and refusing the export, are tested.
+The proofs start once words have been matched to a name, and are about requests that get an answer.
+They cover titles as well as text.
+
+Proved of a draft:
+- Wherever a registered name or variant matches, its first word is inside a mention that has that
+  person as a candidate, whatever other names overlap it. Mentions never overlap each other.
+- A mention that may be a protected person's only stays if counsel's last decision on those words
+  assigned that very mention to someone who isn't protected. A pseudonym goes to the person whom
+  counsel named, or else to the mention's clear match.
+- Each mention that doesn't stay is cut out, and its pseudonym or `[?]` is put in, with the "s" of a
+  plural or a possessive. No other letter of it is left, and nothing outside it changes. Each
+  document's text has the same page breaks and line feeds as its original, in the same order.
+- Its count has each queued mention once. It's approved just when that's 0 and it has the
+  fingerprint that counsel sent.
+
+Proved of a release that was made from a draft, whatever has happened to the register since:
+- Its pseudonyms are read back as they were put in, even if the original has a "[W1]" of its own.
+- A search of it lists each line on which a mention starts that wouldn't stay today, and has a
+  letter showing.
+- It also lists each line that has a pseudonym where today's draft gives another, leaves all the
+  words, or queues them as possibly another protected person, or where counsel's last decision was
+  for someone else. Both the person shown and each protected person who may be meant are listed.
+- It lists nothing if the release is today's draft.
+- The latest release is served, as it was saved, just when that search lists nothing. So a served
+  export has no pseudonym that goes against counsel's last decision, and no letter of a mention that
+  may be a protected person's, unless counsel assigned it to someone who isn't protected.
+
+Proved of the saved data:
 - No two people in the register have the same pseudonym. No route removes or renames a person,
-  lifts a protection, or alters an order or an original. An order protects everyone it names.
+  lifts a protection, or alters or removes an order, an original, a decision or a release. An order
+  protects everyone it names.
 
-Checked on every change: only counsel adds a decision or a release or removes a variant, and no
-decision or release is altered.
+Checked on every change: only counsel adds a decision or a release or removes a variant.
 
-Only tested: **finding the names,** and so that none survives in an export and that an order's list
-is complete. Generated statements are checked against a separate, plain search. The lists are
-compared with a plain model through generated registrations, orders, variants, decisions and
-approvals. Who may use each route, races, crashes and the largest bundle are tested too.
+Only tested:
+- **Matching words to names,** which includes what counts as a letter and which match is clear. So
+  that no name survives in an export, and that an order's list is complete, rest on tests too.
+  Counsel's decisions and later orders are generated along with the statements, and a separate, plain
+  search reads each approved export, and checks each list.
+- The routes around the proofs: loading the register and a bundle's decisions, showing the queue,
+  saving the draft that was approved, and picking an order's own lines. The lists and the export's
+  refusal are compared with a plain model through generated registrations, orders, variants,
+  decisions and approvals. That's also what shows that no other line is listed.
+- That only officers and counsel learn a name. A case is run twice with different names, and the log
+  has to be the same, as do the replies to an admin, a stranger and an officer who has left. Those
+  replies are also the same with no case at all. The log does show who did what and when, and how
+  long a reply takes isn't compared.
+- Who may use each route, a list that takes several replies, races, crashes and the largest bundle.
 
 A misspelling, a scanning error, a name inside a longer word or a description such as "the
 headmaster's wife" isn't found unless it's registered as a variant, so counsel should read the draft.
