@@ -64,3 +64,16 @@ test "both halves of a name are found when a page's footer and header come betwe
   expect okafors("saw Oka-{furniture}for there") == "saw <Oka|?|1,2>-{furniture}<for|?|1,2> there"
   expect okafors("saw Oka-\npi\nfor hours") == "saw Oka-\npi\nfor hours"
 }
+
+test "a name is found before a closing quotation mark or a contraction" {
+  people = [person("Margaret Okafor", ["Maggie", "A.J."])]
+  expect marked(people, "called 'Maggie'\nT. Jones") == "called '<Maggie|1|1>'\nT. Jones"
+  expect marked(people, "called 'A.J'\nat school") == "called '<A.J|?|1>'\nat school"
+  expect marked(people, "A.J'll come, as M.O'd said") == "<A.J|1|1>'ll come, as <M.O|1|1>'d said"
+}
+
+test "an apostrophe at the end of a line is a possessive, or closes a quotation" {
+  people = [person("Ann Jones")]
+  expect marked(people, "Jones'\ncar") == "<Jones'|1|1>'s\ncar"
+  expect marked(people, "'no'\nin Jones' car") == "'no'\nin <Jones'|1|1>'s car"
+}
