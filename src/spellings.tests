@@ -1,0 +1,43 @@
+// The proofs start once words have been matched to a name. These tests vary how a name is written
+// and what's around it, and read the draft as the public would.
+import ./exports { Draft }
+import ./papers { Bundle }
+import ./register { Name, Person, Variants }
+import ./review { Reviewer }
+
+fn protecting(name: Name, variants: Variants = []) -> Reviewer {
+  Reviewer(Map.of_pairs([(1, Person { name, variants, note: "", is_protected: true })]))
+}
+
+fn drafted(reviewer: Reviewer, text: Str) -> Text {
+  Draft(reviewer, Bundle { title: text, documents: [] }, []).export.bundle.title
+}
+
+// The draft, with a "#" for each mention, whether it's replaced or queued.
+fn hidden(reviewer: Reviewer, text: Str) -> Text {
+  drafted(reviewer, text).replace("[W1]", "#").replace("[?]", "#")
+}
+
+const marks: List<Text> = [" ", "'", "’", "\"", ".", ",", "-", "/", "7", "\n", "\r\n", "\u{c}"]
+
+test "a registered variant is hidden, whatever marks and word are beside it" {
+  variant: Name = each("Maggie", "Big Red", "A.J", "AJ", "Peggy O")
+  reviewer = protecting("Margaret Okafor", [variant])
+  for gap in marks + marks.flat_map(first => marks.map(second => first + second)) {
+    for word in ["t", "T", "d", "ll", "I", "a", "and", "Neill"] {
+      expect hidden(reviewer, "{word}{gap}{variant}") == "{word}{gap}#"
+
+      // An initial may take its stop with it.
+      rest = "{gap}{word}"
+      expect ["#{rest}", "#{rest.trim_prefix(".")}"].has(hidden(reviewer, "{variant}{rest}"))
+    }
+  }
+}
+
+test "wrapping a line after an apostrophe changes nothing else in the draft" {
+  reviewer = protecting("Don Jones", ["Don"])
+  start = each("saw Jones'", "saw 'Jones'", "saw 'Don'", "said 'no'", "the boys'")
+  end = each("car", "t-shirt", "T. Wu", "in Jones' car")
+  wrapped = drafted(reviewer, "{start}\n{end}")
+  expect wrapped.replace("\n", " ") == drafted(reviewer, "{start} {end}")
+}
