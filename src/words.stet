@@ -188,5 +188,8 @@ pub fn split(text: Str) -> List<Word> {
   words
 }
 
-// All the letters of a name, so that "O'Brien" and "OBRIEN" are the same.
-pub fn letters_of(text: Str) -> Text { split(text).map(word => word.key).join("") }
+// All the letters of a name, so that "O'Brien" and "OBRIEN" are the same. Saved names are checked
+// and indexed by this, so its answers can't change.
+pub fn letters_of(text: Str) -> Text {
+  spans(text).map(((start, end)) => key_of(text[start..end])).join("")
+}

@@ -30,3 +30,7 @@ test "words are in order, and each is a part of the text" (text: Text) {
     end = word.end
   }
 }
+
+test "a text's letters are those of its words" (text: Text) {
+  expect letters_of(text) == split(text).map(word => word.key).join("")
+}
