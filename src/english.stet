@@ -29,6 +29,12 @@ pub const function_words: Set<Text> = set_of("""
   with would yes yesterday you
   """)
 
+// After an apostrophe, these make a possessive or a contraction.
+pub const endings: Set<Text> = set_of("d ll m re s t ve")
+
+// With "'t", these are verbs.
+pub const negations: Set<Text> = set_of("ain aren can daren don haven shan won")
+
 // Names and initials that are often something else, even with a capital.
 pub const lookalikes: Set<Text> = set_of("""
   april may june august will mark bill grant chase hope sue pat rob page court street church

@@ -80,19 +80,26 @@ fn may_be_part_of_something(form: Form, all: [Word], first: Size, last: Size) ->
   }
 
   next = all.get(last + 1) else return false
+  if next.gap is :apostrophe and form.ends_in_initial {
+    return next.is_capitalised or not english.endings.has(next.key)
+  }
+
   next.gap is :nothing | :hyphen
     or (not form.is_full and may_extend_name(next, all[last], next.gap))
+}
+
+// "Don't" isn't Don, and "Sean O'Neill" isn't Sean O, unless that's a registered variant.
+fn starts_another_word(text: Str, form: Form, all: [Word], last: Size) -> Bool {
+  next = all.get(last + 1) else return false
+  if next.gap is not :apostrophe or words.starts_line(text, all, last + 1) { return false }
+  if next.key == "t" and english.negations.has(all[last].key) { return true }
+  form.ends_in_initial and form.origin is not :registered and not english.endings.has(next.key)
 }
 
 fn fit(text: Str, form: Form, all: [Word], first: Size, last: Size) -> Fit {
   run = all[first..=last]
   gaps = fit_of_gaps(form, run)
-  if gaps is :no { return :no }
-
-  // "Don't" isn't Don, and "Sean O'Neill" isn't Sean O.
-  if all.get(last + 1) is some(next) and next.gap is :apostrophe {
-    if next.key == "t" or (form.ends_in_initial and next.key != "s") { return :no }
-  }
+  if gaps is :no or starts_another_word(text, form, all, last) { return :no }
 
   // The surname An isn't in every "an", unless it was registered by itself.
   is_function_word = english.function_words.has(form.letters)

@@ -50,6 +50,8 @@ expect longest("Margaret Okafor", each("Then Okafor left", "Dr Okafor", "Okafor 
   == "Okafor"
 
 expect longest("Sean O'Brien", "Sean O’Brien") == "Sean O’Brien"
+expect longest("Sean O'Brien", "Sean O'\nBrien") == "Sean O'\nBrien"
+expect longest("Sean O'Brien", each("Sean O'\nNeill", "Sean O'D.")) == "Sean O?"
 expect longest("Sean O'Brien", "SEAN OBRIEN") == "SEAN OBRIEN"
 expect longest("Ann Costa", "Cost-\na") == "Cost-\na"
 expect longest("Sean O'Brien", "S. O’B.") == "S. O’B"

@@ -7,14 +7,8 @@ import ./words { Word }
 // The most words that a footer and a header are expected to have between them.
 const furthest = 60
 
-fn starts_line(text: Str, all: [Word], at: Size) -> Bool {
-  if at == 0 or all[at].gap is :space { return false }
-  between = text[all[at - 1].end..all[at].start]
-  between.has('\n') or between.has('\u{c}')
-}
-
 fn is_hyphenated(text: Str, all: [Word], at: Size) -> Bool {
-  at + 1 < all.size and all[at + 1].gap is :hyphen and starts_line(text, all, at + 1)
+  at + 1 < all.size and all[at + 1].gap is :hyphen and words.starts_line(text, all, at + 1)
 }
 
 // The positions of each pair of halves that the word `at` may be one of.
@@ -22,11 +16,11 @@ fn pairs_with(text: Str, all: [Word], at: Size) -> List<(Size, Size)> {
   var pairs = List<(Size, Size)>()
   if is_hyphenated(text, all, at) {
     for tail in at + 2..min(at + 2 + furthest, all.size) {
-      if starts_line(text, all, tail) { pairs.push((at, tail)) }
+      if words.starts_line(text, all, tail) { pairs.push((at, tail)) }
     }
   }
 
-  if starts_line(text, all, at) {
+  if words.starts_line(text, all, at) {
     for head in max(at - 1 - furthest, 0)..at - 1 {
       if is_hyphenated(text, all, head) { pairs.push((head, at)) }
     }

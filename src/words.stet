@@ -110,7 +110,7 @@ fn key_of(word: Str) -> Text {
 
 const soft_hyphen: Char = '\u{ad}'
 
-fn gap_of(between: Str) -> Gap {
+fn gap_after(previous: Word, between: Str) -> Gap {
   if between == " " { return :space }
 
   // The punctuation before any line break, with one character for each kind.
@@ -137,7 +137,9 @@ fn gap_of(between: Str) -> Gap {
     "" if has_break => if between.contains("{soft_hyphen}") { :hyphen } else { :line_break }
     "" => if is_tight { :nothing } else { :space }
     "-" => :hyphen
-    "'" if not marks.has(' ') => :apostrophe
+    "'" if is_tight => :apostrophe
+    // At the end of a line, it's a possessive or closes a quotation, unless it may be "O'".
+    "'" if previous.is_initial() and not marks.has(' ') => :apostrophe
     "." => if is_tight { :link } else { :dot }
     ".-" => :link
     "," | ".," => :comma
@@ -173,7 +175,7 @@ pub fn split(text: Str) -> List<Word> {
     if key.is_empty() { continue }
 
     between = text[(words.last()?.end else 0)..start]
-    gap: Gap = if words.is_empty() { :other } else { gap_of(between) }
+    gap: Gap = if words.last() is some(previous) { gap_after(previous, between) } else { :other }
     words.push(Word {
       start,
       end,
@@ -186,6 +188,12 @@ pub fn split(text: Str) -> List<Word> {
   }
 
   words
+}
+
+pub fn starts_line(text: Str, all: [Word], at: Size) -> Bool {
+  if at == 0 or all[at].gap is :space { return false }
+  between = text[all[at - 1].end..all[at].start]
+  between.has('\n') or between.has('\u{c}')
 }
 
 // All the letters of a name, so that "O'Brien" and "OBRIEN" are the same. Saved names are checked
