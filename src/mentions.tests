@@ -77,3 +77,9 @@ test "an apostrophe at the end of a line is a possessive, or closes a quotation"
   expect marked(people, "Jones'\ncar") == "<Jones'|1|1>'s\ncar"
   expect marked(people, "'no'\nin Jones' car") == "'no'\nin <Jones'|1|1>'s car"
 }
+
+test "a part of a description may be anybody" {
+  people = [person("Margaret Okafor", ["the headmaster's wife", "Peg of Ballarat"])]
+  expect marked(people, "the wife of the gardener") == "<the wife|?|1> of the gardener"
+  expect marked(people, "the Bishop of Ballarat") == "the <Bishop of Ballarat|?|1>"
+}
