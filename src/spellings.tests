@@ -41,3 +41,30 @@ test "wrapping a line after an apostrophe changes nothing else in the draft" {
   wrapped = drafted(reviewer, "{start}\n{end}")
   expect wrapped.replace("\n", " ") == drafted(reviewer, "{start} {end}")
 }
+
+test "only the whole of a description gets a pseudonym without counsel" {
+  description: Name = each(
+    "the headmaster's wife",
+    "Peter's Mother",
+    "school nurse",
+    "The Head Prefect",
+    "Peg of Ballarat",
+    "Smithy Jr",
+  )
+
+  reviewer = protecting("Margaret Okafor", [description])
+  pieces = description.words().list().flat_map(word => {
+    [copy word, word.upper_ascii(), "{word[..1].upper_ascii()}."]
+  })
+
+  for phrase in pieces + pieces.flat_map(first => pieces.map(second => "{first} {second}")) {
+    if not phrase.equals_no_case_ascii(description) {
+      expect not drafted(reviewer, "saw {phrase} there").contains("[W1]")
+    }
+  }
+}
+
+test "a variant that's a name is shortened without counsel" {
+  reviewer = protecting("Margaret Okafor", ["Peggy van der Berg", "Aunty Marg"])
+  expect drafted(reviewer, each("Miss van der Berg", "P. van der Berg", "Marg Okafor")) == "[W1]"
+}
