@@ -8,7 +8,7 @@ import ./words { Gap, Word }
 pub type Origin =
   | registered
   | derived   // "M. Okafor", "Okafor"
-  | fragment  // a given name or half a surname, which could be anybody's
+  | fragment  // a given name, half a surname or a part of a description, which could be anybody's
 
 // One of a form's words starts `at` this offset in its letters.
 pub data Joint { at: Size, gap: Gap }
@@ -27,11 +27,19 @@ pub data Form {
 
 // Whether it was derived by putting the surname first.
 pub fn Form.is_reversed(self) -> Bool {
-  @origin is :derived and @joints.any(joint => joint.gap is :comma)
+  @origin is not :registered and @joints.any(joint => joint.gap is :comma)
 }
 
 // A given name or a surname, such as "Smith-Jones", whose `halves` are "Smith" and "Jones".
 data Part { text: Text, key: Text, halves: List<Text>, is_initial: Bool, follows_comma: Bool }
+
+fn Part.is_possessive(self) -> Bool {
+  words.split(@text).last() is some(word) and word.gap is :apostrophe and word.key == "s"
+}
+
+fn Part.is_ordinary_word(self) -> Bool {
+  not english.particles.has(@key) and words.split(@text).all(word => not word.is_capitalised)
+}
 
 fn parts_of(name: Str, name_words: [Word]) -> List<Part> {
   var parts = List<Part>(), start = 0, half_start = 0
@@ -132,8 +140,16 @@ fn fragments(parts: [Part]) -> List<Text> {
   at = surname_start(parts)
   names = parts[..at] + parts[parts.size - 1..]
   names
-    .filter(part => not english.function_words.has(part.text))
+    .filter(part => not english.function_words.has(part.text) and not part.is_possessive())
     .flat_map(part => part.halves + [part.text])
+}
+
+// Whether a variant, such as "the headmaster's wife" or "Smithy Jr", may not end in a surname.
+fn is_description(parts: [Part]) -> Bool {
+  [first, .., last] = parts else return false
+  first.key == "the"
+    or english.suffixes.has(last.key)
+    or parts.any(part => part.is_possessive() or part.is_ordinary_word())
 }
 
 // Each spelling once, under the strongest of its origins.
@@ -151,8 +167,14 @@ fn spellings_of(person: Person) -> Map<Text, Origin> {
       derived.extend(["{name} {surname}", "{joined(parts)} {surname}"])
     }
 
+    origin: Origin = if name != person.name and is_description(parts) {
+      :fragment
+    } else {
+      :derived
+    }
+
     for text in derived {
-      if spellings.get(text) != :registered { spellings[text] = :derived }
+      if spellings.get(text) is none | some(:fragment) { spellings[text] = origin }
     }
 
     for text in fragments(parts) {
