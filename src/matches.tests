@@ -71,3 +71,9 @@ expect longest("Don Williams", "Don't take William's") == ""
 expect longest("Sean O'Brien", "Sean O'Neill") == "Sean?"
 expect longest("Nguyen Van An", "an old one") == "" and longest("Nguyen Van An", "An left") == "An?"
 expect longest("Eve Green", "e.g. this") == ""
+
+test "a lone letter inside a name isn't an initial" {
+  expect longest("Josh Papali'i", "Mr Papali'i rang") == "Papali'i"
+  expect longest("Maria d'Souza", "M. d'Souza rang") == "M. d'Souza"
+  expect longest("Sean O'Brien", "mr o'brien rang") == "o'brien?"
+}
