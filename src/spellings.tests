@@ -1,5 +1,6 @@
 // The proofs start once words have been matched to a name. These tests vary how a name is written
 // and what's around it, and read the draft as the public would.
+import unicode
 import ./exports { Draft }
 import ./papers { Bundle }
 import ./register { Name, Person, Variants }
@@ -67,4 +68,23 @@ test "only the whole of a description gets a pseudonym without counsel" {
 test "a variant that's a name is shortened without counsel" {
   reviewer = protecting("Margaret Okafor", ["Peggy van der Berg", "Aunty Marg"])
   expect drafted(reviewer, each("Miss van der Berg", "P. van der Berg", "Marg Okafor")) == "[W1]"
+}
+
+const surnames: List<Text> = [
+  "Okafor", "O'Brien", "d'Souza", "Papali'i", "Su'a", "To'o", "Fa'a'ala", "McDonald", "al-Hassan",
+  "Smith-Jones", "Min-a", "Đặng",
+]
+
+test "a surname is treated alike however it's built" {
+  surname = each(surnames)
+  reviewer = protecting("Tom {surname}")
+  for written in ["Tom {surname}", "T. {surname}", "{surname}, Tom", "Mr T {surname}"] {
+    for rest in [" there", "'s car", "'ll come", ". then left"] {
+      expect drafted(reviewer, "saw {written}{rest}") == "saw [W1]{rest}"
+    }
+  }
+
+  for written in [surname, "Mr {surname}", unicode.lower(surname), unicode.upper(surname)] {
+    expect hidden(reviewer, "saw {written} there") == "saw # there"
+  }
 }
