@@ -13,17 +13,20 @@ pub type Origin =
 // One of a form's words starts `at` this offset in its letters.
 pub data Joint { at: Size, gap: Gap }
 
-// `is_full` says that it has two names that are spelled out, apart from titles.
+// `is_full` says that it has two names that are spelled out, apart from titles. `initials` has
+// their bytes' offsets in `letters`. The lone letters of "d'Souza" and "Su'a" aren't initials.
 pub data Form {
   person: PersonId,
   origin: Origin,
   letters: Text,
   joints: List<Joint>,
   is_full: Bool,
-  has_initials: Bool,
-  is_initials: Bool,
-  ends_in_initial: Bool,
+  initials: List<Size>,
 }
+
+pub fn Form.is_initials(self) -> Bool { @initials.size == @letters.size }
+
+pub fn Form.ends_in_initial(self) -> Bool { @initials.has(@letters.size - 1) }
 
 // Whether it was derived by putting the surname first.
 pub fn Form.is_reversed(self) -> Bool {
@@ -31,7 +34,8 @@ pub fn Form.is_reversed(self) -> Bool {
 }
 
 // A given name or a surname, such as "Smith-Jones", whose `halves` are "Smith" and "Jones".
-data Part { text: Text, key: Text, halves: List<Text>, is_initial: Bool, follows_comma: Bool }
+// `is_initials` is true of "M", "J-P" and "O'B".
+data Part { text: Text, key: Text, halves: List<Text>, is_initials: Bool, follows_comma: Bool }
 
 fn Part.is_possessive(self) -> Bool {
   words.split(@text).last() is some(word) and word.gap is :apostrophe and word.key == "s"
@@ -44,13 +48,13 @@ fn Part.is_ordinary_word(self) -> Bool {
 fn parts_of(name: Str, name_words: [Word]) -> List<Part> {
   var parts = List<Part>(), start = 0, half_start = 0
   for word in name_words {
-    if word.gap is :nothing | :hyphen | :apostrophe {
+    if word.is_attached() {
       edit part = parts[parts.size - 1]
       if word.gap is :hyphen { half_start = word.start } else { _ = part.halves.pop() }
       part.halves.push(name[half_start..word.end])
       part.text = name[start..word.end]
       part.key.add(word.key)
-      part.is_initial = false
+      part.is_initials = part.is_initials and word.is_initial()
     } else {
       start = word.start
       half_start = start
@@ -59,7 +63,7 @@ fn parts_of(name: Str, name_words: [Word]) -> List<Part> {
         text,
         key: word.key,
         halves: [text],
-        is_initial: word.is_initial(),
+        is_initials: word.is_initial(),
         follows_comma: word.gap is :comma,
       })
     }
@@ -196,15 +200,22 @@ fn form_of(person: PersonId, spelling: Str, origin: Origin) -> Form? {
 
   if letters.char_count() < 2 { return none }
   parts = parts_of(spelling, form_words)
+  var initials = List<Size>(), offset: Size = 0
+  for part in parts {
+    if part.is_initials {
+      initials.append(List.filled_by(part.key.size, i => offset + i))
+    }
+
+    offset += part.key.size
+  }
+
   Form {
     person,
     origin,
     letters,
     joints,
-    is_full: parts.count(part => not part.is_initial and not english.is_title(part.key)) >= 2,
-    has_initials: form_words.any(word => word.is_initial()),
-    is_initials: form_words.all(word => word.is_initial()),
-    ends_in_initial: form_words[form_words.size - 1].is_initial(),
+    is_full: parts.count(part => not part.is_initials and not english.is_title(part.key)) >= 2,
+    initials,
   }
 }
 

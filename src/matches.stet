@@ -56,12 +56,19 @@ fn fit_of_gaps(form: Form, run: [Word]) -> Fit {
 
 // Whether what would be initials are more likely to be words, as in "told Margaret I was".
 fn has_false_initials(text: Str, form: Form, run: [Word]) -> Bool {
-  if not form.has_initials { return false }
-  if form.is_initials and not run.all(word => word.is_all_capitals) { return true }
+  if form.initials.is_empty() { return false }
+  if form.is_initials() and not run.all(word => word.is_all_capitals) { return true }
   last = run[run.size - 1]
   if run.size > 1 and last.gap is :link { return false }
-  (last.key is "a" | "i" and text.get(last.end) != '.')
-    or run.any(word => word.is_initial() and not word.is_capitalised)
+  if form.ends_in_initial() and last.key is "a" | "i" and text.get(last.end) != '.' { return true }
+
+  var offset: Size = 0
+  for word in run {
+    if form.initials.has(offset) and word.is_initial() and not word.is_capitalised { return true }
+    offset += word.key.size
+  }
+
+  false
 }
 
 // Whether `neighbour` may be another part of the same name, as in "Peter Okafor" or "P. Okafor".
@@ -75,12 +82,12 @@ fn may_extend_name(neighbour: Word, left: Word, gap: Gap) -> Bool {
 fn may_be_part_of_something(form: Form, all: [Word], first: Size, last: Size) -> Bool {
   if first > 0 {
     (neighbour, gap) = (all[first - 1], all[first].gap)
-    if gap is :nothing | :hyphen | :apostrophe { return true }
+    if all[first].is_attached() { return true }
     if not form.is_full and may_extend_name(neighbour, neighbour, gap) { return true }
   }
 
   next = all.get(last + 1) else return false
-  if next.gap is :apostrophe and form.ends_in_initial {
+  if next.gap is :apostrophe and form.ends_in_initial() {
     return next.is_capitalised or not english.endings.has(next.key)
   }
 
@@ -93,7 +100,7 @@ fn starts_another_word(text: Str, form: Form, all: [Word], last: Size) -> Bool {
   next = all.get(last + 1) else return false
   if next.gap is not :apostrophe or words.starts_line(text, all, last + 1) { return false }
   if next.key == "t" and english.negations.has(all[last].key) { return true }
-  form.ends_in_initial and form.origin is not :registered and not english.endings.has(next.key)
+  form.ends_in_initial() and form.origin is not :registered and not english.endings.has(next.key)
 }
 
 fn fit(text: Str, form: Form, all: [Word], first: Size, last: Size) -> Fit {
@@ -111,7 +118,7 @@ fn fit(text: Str, form: Form, all: [Word], first: Size, last: Size) -> Fit {
   if form.is_reversed() and first > 0 and english.is_title(all[first - 1].key) { return :no }
 
   if has_false_initials(text, form, run) {
-    is_one_word = form.is_initials and run.size == 1
+    is_one_word = form.is_initials() and run.size == 1
     return if form.origin is :registered and not is_one_word { :doubtful } else { :no }
   }
 
@@ -153,7 +160,7 @@ pub fn starting_at(text: Str, all: [Word], index: Index, first: Size) -> List<Ma
     letters.add(all[last].key)
     for stem in singulars(letters, all[first..=last]) {
       for form in index.look_up(stem) else continue {
-        if form.ends_in_initial or fit(text, form, all, first, last) is :no { continue }
+        if form.ends_in_initial() or fit(text, form, all, first, last) is :no { continue }
         found.push(Match { ..match_of(form, first, last, :doubtful), is_plural: true })
       }
     }

@@ -88,7 +88,7 @@ fn end_and_ending(text: Str, all: [Word], last: Size, is_plural: Bool) -> (Size,
   (next, size) = text.decode_char(word.end) else (' ', 0)
 
   // The last stop of "M.O." goes too, unless it may also end a sentence or start ".txt".
-  if word.is_initial() and next == '.' {
+  if word.is_initial() and (word.is_capitalised or not word.is_attached()) and next == '.' {
     goes_on = all.get(last + 1) is some(after)
       and after.gap is not :link
       and (not after.is_capitalised or after.gap is :comma)

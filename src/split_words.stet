@@ -36,7 +36,7 @@ pub fn halves_at(text: Str, all: [Word], index: Index, at: Size) -> List<Match> 
   var found = List<Match>()
   for (head, tail) in pairs_with(text, all, at) {
     for form in index.look_up(all[head].key + all[tail].key) else continue {
-      if form.has_initials { continue }
+      if not form.initials.is_empty() { continue }
       found.push(matches.match_of(form, at, at, :doubtful))
     }
   }

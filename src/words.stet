@@ -32,6 +32,9 @@ pub fn Word.is_initial(self) -> Bool {
   @key.decode_char(0) is some((c, size)) and size == @key.size and not stands_alone(c)
 }
 
+// Whether it's written as one with the word before it, as in "McKay", "Smith-Jones" and "O'Brien".
+pub fn Word.is_attached(self) -> Bool { @gap is :nothing | :hyphen | :apostrophe }
+
 pub fn is_apostrophe(c: Char) -> Bool { c is '\'' | '’' | '‘' | '`' | '´' | 'ʼ' | 'ʻ' | '′' }
 
 // Unicode calls some apostrophes and invisible characters letters.
