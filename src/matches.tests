@@ -77,3 +77,8 @@ test "a lone letter inside a name isn't an initial" {
   expect longest("Maria d'Souza", "M. d'Souza rang") == "M. d'Souza"
   expect longest("Sean O'Brien", "mr o'brien rang") == "o'brien?"
 }
+
+test "a name is found with an apostrophe that wasn't registered" {
+  expect longest("Tom Darcy", "Mr D'Arcy rang", ["Darcy"]) == "D'Arcy?"
+  expect longest("Sean OBrien", "Sean O’Brien rang") == "Sean O’Brien?"
+}
