@@ -88,3 +88,24 @@ test "a surname is treated alike however it's built" {
     expect hidden(reviewer, "saw {written} there") == "saw # there"
   }
 }
+
+fn respellings(name: Str) -> List<Text> {
+  punctuated = [copy name, name.replace("'", ""), name.replace("'", "’"), name.replace("-", "")]
+  punctuated.flat_map(it => [copy it, unicode.lower(it), unicode.upper(it), unicode.nfkd(it)])
+}
+
+test "any spelling of a surname finds any other, whatever its case, apostrophes or hyphens" {
+  spellings = respellings(each(surnames))
+  for registered in spellings {
+    reviewer = protecting("Tom {registered}")
+    for written in spellings {
+      expect hidden(reviewer, "saw {written}'s car") == "saw #'s car"
+    }
+  }
+}
+
+test "a contraction or a possessive isn't a name with an apostrophe added" {
+  reviewer = protecting("Bo Williams", ["Shell", "Im", "Ive", "Dont"])
+  text = "She'll say I'm sure I've William's, so don't"
+  expect drafted(reviewer, text) == text
+}
