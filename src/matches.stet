@@ -28,6 +28,11 @@ fn may_separate(expected: Gap, gap: Gap, previous: Word) -> Bool {
   }
 }
 
+// Whether `word` may go on from the one before it, where the name has no such gap.
+fn may_continue(word: Word) -> Bool {
+  word.gap is :line_break or (word.gap is :apostrophe and not english.endings.has(word.key))
+}
+
 // Compares the gaps of a run that has the form's letters, so that "Tom as" isn't Tomas.
 fn fit_of_gaps(form: Form, run: [Word]) -> Fit {
   var offset = 0, is_doubtful = false
@@ -35,7 +40,11 @@ fn fit_of_gaps(form: Form, run: [Word]) -> Fit {
   for i in 1..run.size {
     offset += run[i - 1].key.size
     if form.joints.first_where(joint => joint.at == offset) is some(joint) {
-      if not may_separate(joint.gap, run[i].gap, run[i - 1]) { return :no }
+      if not may_separate(joint.gap, run[i].gap, run[i - 1]) {
+        if not may_continue(run[i]) { return :no }
+        is_doubtful = true
+      }
+
       if joint.gap is :comma and run[i].gap is not :comma {
         // "OKAFOR Margaret" may be one name, but hardly if the two are on different lines.
         if form.is_reversed() and run[i].gap is :line_break { return :no }
@@ -43,7 +52,7 @@ fn fit_of_gaps(form: Form, run: [Word]) -> Fit {
       }
 
       if joint.gap is :space | :dot | :link | :comma { joints_left -= 1 }
-    } else if run[i].gap is :line_break {
+    } else if may_continue(run[i]) {
       is_doubtful = true
     } else if run[i].gap is not :nothing | :hyphen {
       return :no
