@@ -83,3 +83,17 @@ test "a part of a description may be anybody" {
   expect marked(people, "the wife of the gardener") == "<the wife|?|1> of the gardener"
   expect marked(people, "the Bishop of Ballarat") == "the <Bishop of Ballarat|?|1>"
 }
+
+test "a broken name is found whatever its build, its hyphen or the length of a footnote" {
+  footer = "\nExhibit 4\n\u{c}"
+  expect marked([person("Ian McDonald")], "McDon-{footer}ald") == "<McDon|?|1>-{footer}<ald|?|1>"
+  expect marked([person("Sean O'Brien")], "O'Bri-{footer}en") == "<O'Bri|?|1>-{footer}<en|?|1>"
+
+  footnote = "\nSee the earlier report.".repeat(20) + footer
+  expect okafors("Oka-{footnote}for") == "<Oka|?|1,2>-{footnote}<for|?|1,2>"
+
+  // The last is Word's optional hyphen, which is invisible.
+  for hyphen in [" -\n", "=\n", "\u{1f}"] {
+    expect okafors("Oka{hyphen}for") == "<Oka{hyphen}for|?|1,2>"
+  }
+}
