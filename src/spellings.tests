@@ -5,6 +5,7 @@ import ./exports { Draft }
 import ./papers { Bundle }
 import ./register { Name, Person, Variants }
 import ./review { Reviewer }
+import ./words
 
 fn protecting(name: Name, variants: Variants = []) -> Reviewer {
   Reviewer(Map.of_pairs([(1, Person { name, variants, note: "", is_protected: true })]))
@@ -108,4 +109,30 @@ test "a contraction or a possessive isn't a name with an apostrophe added" {
   reviewer = protecting("Bo Williams", ["Shell", "Im", "Ive", "Dont"])
   text = "She'll say I'm sure I've William's, so don't"
   expect drafted(reviewer, text) == text
+}
+
+// What may come between the end of a line and the next line of the same sentence.
+const line_ends: List<Text> = [
+  "\n",
+  " \r\n12  ",
+  "\n\u{c}",
+  "\nExhibit 4, page 1\n\u{c}Royal Commission\n1 ",
+  "\rExhibit 4\u{c}Royal Commission\r",
+  "\nExhibit 4\u{c}Left blank\u{c}",
+  "\nSee the earlier report.".repeat(40) + "\u{c}",
+]
+
+test "no letter of a surname is left, wherever and however it's hyphenated" {
+  (surname, line_end) = (each(surnames), each(line_ends))
+  reviewer = protecting("Tom {surname}")
+  for hyphen in ["-", " -", "\u{ad}", "\u{1f}", "\u{2}", "‐", "—", "－", "="] {
+    for (at, c) in unicode.char_indices(surname) {
+      if at == 0 or not unicode.is_letter(c) or surname[at - 1] == '\'' { continue }
+      for plural in ["", "s"] {
+        broken = "{surname[..at].trim_suffix("-")}{hyphen}{line_end}{surname[at..]}{plural}"
+        expect words.letters_of(hidden(reviewer, "saw {broken} there"))
+          == words.letters_of("saw {line_end} {plural} there")
+      }
+    }
+  }
 }
