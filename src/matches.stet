@@ -24,13 +24,19 @@ fn may_separate(expected: Gap, gap: Gap, previous: Word) -> Bool {
     :nothing | :space | :line_break | :hyphen | :link => true
     :dot if previous.is_initial() or english.short_titles.has(previous.key) => true
     :dot if expected is :link => true
-    :dot | :apostrophe | :comma | :other => gap == expected or expected is :other | :apostrophe
+    :dot | :dash | :apostrophe | :comma | :other =>
+      gap == expected or expected is :other | :apostrophe
   }
 }
 
-// Whether `word` may go on from the one before it, where the name has no such gap.
-fn may_continue(word: Word) -> Bool {
-  word.gap is :line_break or (word.gap is :apostrophe and not english.endings.has(word.key))
+// Whether `word` may go on from the one before it, though the name has `expected` there.
+fn may_continue(expected: Gap, word: Word) -> Bool {
+  match word.gap {
+    :line_break => true
+    :dash => expected is :nothing | :hyphen
+    :apostrophe => not english.endings.has(word.key)
+    else => false
+  }
 }
 
 // Compares the gaps of a run that has the form's letters, so that "Tom as" isn't Tomas.
@@ -41,7 +47,7 @@ fn fit_of_gaps(form: Form, run: [Word]) -> Fit {
     offset += run[i - 1].key.size
     if form.joints.first_where(joint => joint.at == offset) is some(joint) {
       if not may_separate(joint.gap, run[i].gap, run[i - 1]) {
-        if not may_continue(run[i]) { return :no }
+        if not may_continue(joint.gap, run[i]) { return :no }
         is_doubtful = true
       }
 
@@ -52,7 +58,7 @@ fn fit_of_gaps(form: Form, run: [Word]) -> Fit {
       }
 
       if joint.gap is :space | :dot | :link | :comma { joints_left -= 1 }
-    } else if may_continue(run[i]) {
+    } else if may_continue(:nothing, run[i]) {
       is_doubtful = true
     } else if run[i].gap is not :nothing | :hyphen {
       return :no
@@ -143,7 +149,7 @@ fn fit(text: Str, form: Form, all: [Word], first: Size, last: Size) -> Fit {
 
 // The names that `letters` may be the plural of, or a possessive that has lost its apostrophe. A
 // short word needs a capital, so that "does" and "times" aren't Doe and Tim.
-fn singulars(letters: Str, run: [Word]) -> List<Str> {
+pub fn singulars(letters: Str, run: [Word]) -> List<Str> {
   var found = List<Str>()
   stem = letters.strip_suffix("s") else return found
   if run[run.size - 1].is_initial() or (not run[0].is_capitalised and stem.size < 5) {

@@ -3,7 +3,7 @@ import ./english
 import ./forms { Index }
 import ./matches { Match }
 import ./register { PersonId }
-import ./split_words
+import ./split_words { Halves }
 import ./words { Word }
 
 // `start` and `end` are byte offsets, and take in any title, such as "Dr".
@@ -123,7 +123,7 @@ spec fn has_variant_at(
 
 // The matches that start with the word `first`, less a reversed name whose end belongs with what
 // follows it, as in the list "Okafor, Peter Tran".
-fn matches_at(text: Str, all: [Word], index: Index, first: Size) -> List<Match> {
+fn matches_at(text: Str, all: [Word], index: Index, halves: Halves, first: Size) -> List<Match> {
   claim every it in result { it.first == first and first <= it.last }
   claim every person: PersonId {
     if has_variant_at(text, all, index, first, person) {
@@ -131,7 +131,7 @@ fn matches_at(text: Str, all: [Word], index: Index, first: Size) -> List<Match> 
     }
   }
 
-  var found = split_words.halves_at(text, all, index, first)
+  var found = split_words.halves_at(halves, index, first)
   found.append(matches.starting_at(text, all, index, first))
   furthest = found.last_where(it => it.is_reversed)?.last else return found
   for inner in first + 1..=furthest {
@@ -186,6 +186,7 @@ pub fn find(text: Str, index: Index) -> List<Mention> {
   claim covers_variants(result, text, words.split(text), index, words.split(text).size)
 
   all = words.split(text)
+  halves = split_words.find(text, all, index)
   var mentions = List<Mention>(), touching = List<Match>(), next: Size = 0
   for first in 0..all.size {
     invariant in_order(mentions)
@@ -195,8 +196,8 @@ pub fn find(text: Str, index: Index) -> List<Mention> {
     }
 
     if first < next { continue }
-    found = matches_at(text, all, index, first)
-    last = found.last()?.last else continue
+    found = matches_at(text, all, index, halves, first)
+    last = found.max_by(it => it.last)?.last else continue
     next = last + 1
 
     touching.retain(it => it.last >= first)
@@ -210,7 +211,7 @@ pub fn find(text: Str, index: Index) -> List<Mention> {
         }
       }
 
-      touching.append(matches_at(text, all, index, inner))
+      touching.append(matches_at(text, all, index, halves, inner))
     }
 
     (candidates, likely) = identify(touching, all, first, last)

@@ -28,6 +28,7 @@ expect okafors("ask Okafor Peter") == "ask <Okafor Peter|?|1,2>"
 expect okafors("Mrs Okafor, Peter and I") == "<Mrs Okafor|?|1,2>, <Peter|?|2> and I"
 expect okafors("Okafor, Peter Okafor") == "<Okafor|?|1,2>, <Peter Okafor|2|2>"
 expect okafors("the Okafors' house") == "the <Okafors|?|1,2>s' house"
+expect okafors("told Peter —\nOkafor left") == "told <Peter|?|2> —\n<Okafor|?|1,2> left"
 
 // Titles go with the name.
 expect okafors("Rev. Dr\nPeter Okafor") == "<Rev. Dr\nPeter Okafor|2|2>"

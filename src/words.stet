@@ -10,6 +10,7 @@ pub type Gap =
   | space    // or underscores
   | line_break
   | hyphen      // "Smith-Jones", or a word that's hyphenated at the end of a line
+  | dash        // at the end of a line, where it may be a hyphen
   | apostrophe  // "O'Brien"
   | link        // "margaret.okafor", "J.-P."
   | dot         // "M. Okafor"
@@ -111,7 +112,8 @@ fn key_of(word: Str) -> Text {
   key
 }
 
-const soft_hyphen: Char = '\u{ad}'
+// Word and PDF readers write the last three for a hyphen that only shows at the end of a line.
+fn is_soft_hyphen(c: Char) -> Bool { c is '\u{ad}' | '\u{1f}' | '\u{2}' | '\u{fffe}' }
 
 fn gap_after(previous: Word, between: Str) -> Gap {
   if between == " " { return :space }
@@ -124,11 +126,12 @@ fn gap_after(previous: Word, between: Str) -> Gap {
       break
     }
 
+    if is_soft_hyphen(c) { continue }
     if c.is_space() or c == '_' {
       marks.push(' ')
     } else if is_apostrophe(c) {
       marks.push('\'')
-    } else if c is '-' | '\u{2010}'..='\u{2013}' | '\u{2212}' | '¬' {
+    } else if c is '-' | '\u{2010}'..='\u{2013}' | '\u{2212}' | '¬' | '－' | '\u{1e}' {
       marks.push('-')
     } else if not unicode.is_default_ignorable(c) {
       marks.push_char(c)
@@ -137,7 +140,7 @@ fn gap_after(previous: Word, between: Str) -> Gap {
 
   is_tight = not has_break and not marks.has(' ')
   match marks.trim_end() {
-    "" if has_break => if between.contains("{soft_hyphen}") { :hyphen } else { :line_break }
+    "" if has_break => if between.chars.any(c => is_soft_hyphen(c)) { :hyphen } else { :line_break }
     "" => if is_tight { :nothing } else { :space }
     "-" => :hyphen
     "'" if is_tight => :apostrophe
@@ -146,6 +149,7 @@ fn gap_after(previous: Word, between: Str) -> Gap {
     "." => if is_tight { :link } else { :dot }
     ".-" => :link
     "," | ".," => :comma
+    _ if has_break and marks.trim() is "-" | "--" | "—" | "=" => :dash
     else => :other
   }
 }
@@ -195,8 +199,7 @@ pub fn split(text: Str) -> List<Word> {
 
 pub fn starts_line(text: Str, all: [Word], at: Size) -> Bool {
   if at == 0 or all[at].gap is :space { return false }
-  between = text[all[at - 1].end..all[at].start]
-  between.has('\n') or between.has('\u{c}')
+  text[all[at - 1].end..all[at].start].chars.any(c => layout.is_break(c))
 }
 
 // All the letters of a name, so that "O'Brien" and "OBRIEN" are the same. Saved names are checked

@@ -13,6 +13,7 @@ expect gap(each("a b", "a \t b", "a\u{a0}b", "a_b")) == :space
 expect gap(each("McKay", "a\u{ad}b", "a\u{200b}b")) == :nothing
 expect gap(each("a\nb", "a \r\n13  b", "a\n- 2 -\n\u{c}1. b", "a\n> b")) == :line_break
 expect gap(each("a-b", "a- b", "a-\n14 b", "a\u{2011}b", "a\u{ad}\nb")) == :hyphen
+expect gap(each("a -\nb", "a—\nb", "a=\r\nb")) == :dash
 expect gap(each("a'b", "a’b", "a'\nb")) == :apostrophe
 expect gap(each("a.b", "a.-b")) == :link
 expect gap(each("a. b", "a.\nb")) == :dot
