@@ -11,22 +11,26 @@ pub type Origin =
   | fragment  // a given name, half a surname or a part of a description, which could be anybody's
 
 // One of a form's words starts `at` this offset in its letters.
-pub data Joint { at: Size, gap: Gap }
+pub data Joint { at: Size, gap: Gap, follows_initial: Bool }
 
-// `is_full` says that it has two names that are spelled out, apart from titles. `initials` has
-// their bytes' offsets in `letters`. The lone letters of "d'Souza" and "Su'a" aren't initials.
+// `is_full` says that it has two names that are spelled out, apart from titles. The lone letters
+// of "d'Souza" and "Su'a" aren't initials.
 pub data Form {
   person: PersonId,
   origin: Origin,
   letters: Text,
   joints: List<Joint>,
   is_full: Bool,
-  initials: List<Size>,
+  has_initials: Bool,
+  is_initials: Bool,
+  ends_in_initial: Bool,
 }
 
-pub fn Form.is_initials(self) -> Bool { @initials.size == @letters.size }
-
-pub fn Form.ends_in_initial(self) -> Bool { @initials.has(@letters.size - 1) }
+// Whether an initial ends at this offset in its letters.
+pub fn Form.has_initial_before(self, offset: Size) -> Bool {
+  if offset == @letters.size { return @ends_in_initial }
+  @joints.any(joint => joint.at == offset and joint.follows_initial)
+}
 
 // Whether it was derived by putting the surname first.
 pub fn Form.is_reversed(self) -> Bool {
@@ -192,30 +196,28 @@ fn spellings_of(person: Person) -> Map<Text, Origin> {
 // Returns none for a lone initial.
 fn form_of(person: PersonId, spelling: Str, origin: Origin) -> Form? {
   form_words = words.split(spelling)
-  var letters = "", joints = List<Joint>()
+  parts = parts_of(spelling, form_words)
+  var letters = "", joints = List<Joint>(), part_count = 0, is_initial = false
   for word in form_words {
-    if not letters.is_empty() { joints.push(Joint { at: letters.size, gap: word.gap }) }
+    if not letters.is_empty() {
+      joints.push(Joint { at: letters.size, gap: word.gap, follows_initial: is_initial })
+    }
+
     letters.add(word.key)
+    if not word.is_attached() { part_count += 1 }
+    is_initial = parts[part_count - 1].is_initials
   }
 
   if letters.char_count() < 2 { return none }
-  parts = parts_of(spelling, form_words)
-  var initials = List<Size>(), offset: Size = 0
-  for part in parts {
-    if part.is_initials {
-      initials.append(List.filled_by(part.key.size, i => offset + i))
-    }
-
-    offset += part.key.size
-  }
-
   Form {
     person,
     origin,
     letters,
     joints,
     is_full: parts.count(part => not part.is_initials and not english.is_title(part.key)) >= 2,
-    initials,
+    has_initials: parts.any(part => part.is_initials),
+    is_initials: parts.all(part => part.is_initials),
+    ends_in_initial: is_initial,
   }
 }
 

@@ -71,16 +71,18 @@ fn fit_of_gaps(form: Form, run: [Word]) -> Fit {
 
 // Whether what would be initials are more likely to be words, as in "told Margaret I was".
 fn has_false_initials(text: Str, form: Form, run: [Word]) -> Bool {
-  if form.initials.is_empty() { return false }
-  if form.is_initials() and not run.all(word => word.is_all_capitals) { return true }
+  if not form.has_initials { return false }
+  if form.is_initials and not run.all(word => word.is_all_capitals) { return true }
   last = run[run.size - 1]
   if run.size > 1 and last.gap is :link { return false }
-  if form.ends_in_initial() and last.key is "a" | "i" and text.get(last.end) != '.' { return true }
+  if form.ends_in_initial and last.key is "a" | "i" and text.get(last.end) != '.' { return true }
 
   var offset: Size = 0
   for word in run {
-    if form.initials.has(offset) and word.is_initial() and not word.is_capitalised { return true }
     offset += word.key.size
+    if word.is_initial() and not word.is_capitalised and form.has_initial_before(offset) {
+      return true
+    }
   }
 
   false
@@ -102,7 +104,7 @@ fn may_be_part_of_something(form: Form, all: [Word], first: Size, last: Size) ->
   }
 
   next = all.get(last + 1) else return false
-  if next.gap is :apostrophe and form.ends_in_initial() {
+  if next.gap is :apostrophe and form.ends_in_initial {
     return next.is_capitalised or not english.endings.has(next.key)
   }
 
@@ -115,7 +117,7 @@ fn starts_another_word(text: Str, form: Form, all: [Word], last: Size) -> Bool {
   next = all.get(last + 1) else return false
   if next.gap is not :apostrophe or words.starts_line(text, all, last + 1) { return false }
   if next.key == "t" and english.negations.has(all[last].key) { return true }
-  form.ends_in_initial() and form.origin is not :registered and not english.endings.has(next.key)
+  form.ends_in_initial and form.origin is not :registered and not english.endings.has(next.key)
 }
 
 fn fit(text: Str, form: Form, all: [Word], first: Size, last: Size) -> Fit {
@@ -133,7 +135,7 @@ fn fit(text: Str, form: Form, all: [Word], first: Size, last: Size) -> Fit {
   if form.is_reversed() and first > 0 and english.is_title(all[first - 1].key) { return :no }
 
   if has_false_initials(text, form, run) {
-    is_one_word = form.is_initials() and run.size == 1
+    is_one_word = form.is_initials and run.size == 1
     return if form.origin is :registered and not is_one_word { :doubtful } else { :no }
   }
 
@@ -175,7 +177,7 @@ pub fn starting_at(text: Str, all: [Word], index: Index, first: Size) -> List<Ma
     letters.add(all[last].key)
     for stem in singulars(letters, all[first..=last]) {
       for form in index.look_up(stem) else continue {
-        if form.ends_in_initial() or fit(text, form, all, first, last) is :no { continue }
+        if form.ends_in_initial or fit(text, form, all, first, last) is :no { continue }
         found.push(Match { ..match_of(form, first, last, :doubtful), is_plural: true })
       }
     }

@@ -83,7 +83,7 @@ pub fn halves_at(halves: Halves, index: Index, first: Size) -> List<Match> {
   var found = List<Match>()
   for half in halves.get(first) else return found {
     for form in index.look_up(half.letters) else panic("a half has a name's letters") {
-      if not form.initials.is_empty() { continue }
+      if form.has_initials { continue }
       whole = matches.match_of(form, first, first + half.more_words, :doubtful)
       found.push(Match { ..whole, is_plural: half.is_plural })
     }
