@@ -24,6 +24,14 @@ test "nobody is registered twice, even after a crash" with scenarios {
   })
 }
 
+test "nobody gets a second pseudonym by a title, or by their surname coming first" with scenarios {
+  with_server(() => {
+    olive = officer()
+    expect register(olive, "Margaret Okafor").status() == 201
+    expect register(olive, each("Okafor, Margaret", "Dr Margaret Okafor")).status() == 409
+  })
+}
+
 test "people who are registered at the same time get different pseudonyms" with scenarios {
   with_server(() => {
     olive = officer()
