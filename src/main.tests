@@ -32,6 +32,28 @@ test "nobody gets a second pseudonym by a title, or by their surname coming firs
   })
 }
 
+test "two officers who register one name in any two styles make one person" with scenarios {
+  styles: List<Text> = ["Ann Lee", "LEE, Ann", "Mrs Ann Lee", "Lee, Rev. Dr Ann"]
+  with_server(() => {
+    both = [officer(), counsel()]
+    for i, first in styles {
+      for j, second in styles {
+        names = [first, second].map(it => it.replace("Ann", "A{"n".repeat(i * styles.size + j)}a"))
+        statuses = tasks.map_index(2, at => register(both[at], names[at]).status())
+        expect statuses.sorted() == [201, 409]
+      }
+    }
+
+    // These are all different people.
+    for name in ["Ann Lee", "Lee Ann", "Ann Jo Lee", "Mr Lee", "Mrs Lee"] {
+      expect register(both[0], name).status() == 201
+    }
+
+    expect both[0].post("/people", `{"name":"Lee, Ann","note":"aunt","protected":true}`).status()
+      == 201
+  })
+}
+
 test "people who are registered at the same time get different pseudonyms" with scenarios {
   with_server(() => {
     olive = officer()
