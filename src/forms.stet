@@ -85,6 +85,13 @@ fn bare_parts(name: Str) -> List<Part> {
   parts
 }
 
+// The same for "Margaret Okafor" and "Okafor, Dr Margaret". A title only counts before a single
+// name, so that Mr and Mrs Okafor differ.
+pub fn bare_letters(name: Str) -> Text {
+  parts = bare_parts(name)
+  if parts.size > 1 { parts.map(part => part.key).join("") } else { words.letters_of(name) }
+}
+
 fn joined(parts: [Part]) -> Text { parts.map(part => part.text).join(" ") }
 
 fn initial(name: Str) -> Text {

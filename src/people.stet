@@ -1,12 +1,14 @@
 // The routes for the register.
 import error
 import json { Json }
+import unicode
 import server/http { Created, Reply, Request, Response }
 import server/verbs { Verbs }
 import ./access { Officer }
+import ./forms
 import ./pages { Wanted }
 import ./register { Name, Note, Person, PersonId, Variants }
-import ./state { database }
+import ./state { database, State }
 
 pub fn add_routes(edit router: http.Router<Text>) {
   router.read("GET /people", list)
@@ -39,6 +41,15 @@ fn view(id: PersonId, person: Person) -> PersonView {
 // `protected` has no default, so that nobody is left unprotected by an omission.
 data NewPerson is Json { name: Name, variants: Variants = [], note: Note = "", protected: Bool }
 
+fn is_registered_in_any_style(state: State, person: Person) -> Bool {
+  (letters, note) = (forms.bare_letters(person.name), unicode.name_key(person.note))
+  state.people.all()
+    .values()
+    .any(
+      other => forms.bare_letters(other.name) == letters and unicode.name_key(other.note) == note
+    )
+}
+
 fn add(officer: Officer, request: Request, new: NewPerson) -> Response {
   database.write(request, officer.caller, (state, _) => {
     id = state.people.size() + 1
@@ -49,7 +60,7 @@ fn add(officer: Officer, request: Request, new: NewPerson) -> Response {
       is_protected: new.protected,
     }
 
-    if state.people.has_conflict(id, person) {
+    if state.people.has_conflict(id, person) or is_registered_in_any_style(state, person) {
       fail error.conflict(
         "That name is registered. If this is someone else, add a note that tells them apart.",
         code: "already_registered",
