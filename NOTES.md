@@ -14,7 +14,18 @@
   the draft leaves it, and a release that shows Daniel's pseudonym there is listed.
 - **Should counsel's decision outlast the variant that found its mention?** If counsel assigns
   "Bluey" to a protected person and later removes that variant, the next draft shows "Bluey" without
-  queuing it. Only counsel can remove a variant, and they read the draft, so it's left that way.
+  queuing it. A release that hid it is listed, and its replacement shows it. The other choice is to
+  keep the pseudonym until counsel decides those words again.
+- **Should a clear name be queued if it can also be read as two things?** Today it's one person's.
+  "I saw Okafor, Peter and John" gets Peter Okafor's pseudonym if he's protected. A transcript's
+  answer "A. Okafor did" stays if Ann Okafor is registered and unprotected, unless "Okafor" is a
+  protected person's registered variant. Queuing these would queue most names of relatives.
+- **What if an original has a "[W1]" of its own,** as another inquiry's exhibit may? It's exported as
+  it is, and reads as this commission's W1. It could be refused or queued, but so would each
+  quotation of an earlier export.
+- **Who removes an admin?** Nobody can, and an admin can add a counsel's account and sign in to it.
+  So one who has left can still reach the register. Admins could be allowed to shut each other out,
+  but then a stolen account could shut out all the rest.
 
 ## Rules that must always hold
 1. No registered variant of a protected name is in an export, titles included, unless counsel
@@ -33,7 +44,14 @@
 ## Other rules
 - A name or a variant has at least two letters, no digits or line breaks, and at most 200 bytes.
 - Names match as whole words, whatever their case, accents, apostrophes or hyphens. "Don't" isn't Don.
-- Each name is also looked for as initials, a surname, a given name and surname first.
+  One with an apostrophe that wasn't registered is queued.
+- A name that differs from a registered one only by a title, "Jr" or its surname coming first needs
+  a different note. "Mr Lee" and "Mrs Lee" don't.
+- Each name is also looked for as initials, a surname, a given name and surname first. A given name
+  that reads as a title or a particle, such as Hon or a middle Le, has to be added as a variant.
+- What's shortened from a description is queued, as "the wife" is for "the headmaster's wife". That's
+  a variant of several words that starts with "The", ends like "Jr", or has a possessive or a word in
+  lower case other than a particle such as "van".
 - A mention is replaced without counsel if it clearly fits just one registered person. So "Mr
   Okafor" is taken for the only Okafor in the register, and relatives should be registered too.
 - These are queued even with one candidate: a given name that isn't a registered variant, a single
@@ -44,7 +62,9 @@
 - A mention that can't be a protected person is left alone, and isn't queued. An unprotected
   person's name is queued if it contains a protected person's registered variant.
 - A name that's broken across lines gets its pseudonym on the last of them. Printed line and page
-  numbers between its parts are kept. If a header splits one word, each half is queued.
+  numbers between its parts are kept. If footnotes or a header split a hyphenated word, each half is
+  queued. The second has to start a line within 60 words of the form feed.
+- A title is removed with a name even from the line before it, as in "the Judge" and then "Ann Lee".
 - "Jones' car" becomes "[W1]'s car".
 - Counsel may decide any mention, queued or not, and may decide it again. A mention is queued again
   if the register changes so that it may be a protected person whom counsel didn't consider.

@@ -70,7 +70,9 @@ have an `idempotency-key` header, which makes it safe to retry. `GET /healthz` s
 
 A bundle may have 1,000 documents and 8 MB, and a document 2 MB. The register may have 10,000
 people, with 50 variants each and 100,000 words in all. With those, a search of the largest bundle
-takes about 2 seconds, or 10 if it's nothing but names.
+takes about 2 seconds, or 10 if it's nothing but names. Namesakes add to that. A document with
+240,000 mentions of a name that 250 people share is too much for a request's memory, so its bundle
+gets 507, as does a list of replacements that reaches it.
 
 ## What's proved, and what's tested
 
@@ -112,7 +114,9 @@ Only tested:
 - **Matching words to names,** which includes what counts as a letter and which match is clear. So
   that no name survives in an export, and that an order's list is complete, rest on tests too.
   Counsel's decisions and later orders are generated along with the statements, and a separate, plain
-  search reads each approved export, and checks each list.
+  search reads each approved export, and checks each list. src/spellings.tests varies a name's
+  spelling, the marks beside it and where it's broken. A decision only counts while a mention is
+  found on its words.
 - The routes around the proofs: loading the register and a bundle's decisions, showing the queue,
   saving the draft that was approved, and picking an order's own lines. The lists and the export's
   refusal are compared with a plain model through generated registrations, orders, variants,
@@ -121,7 +125,12 @@ Only tested:
   has to be the same, as do the replies to an admin, a stranger and an officer who has left. Those
   replies are also the same with no case at all. The log does show who did what and when, and how
   long a reply takes isn't compared.
+- That nobody is registered twice under one name.
 - Who may use each route, a list that takes several replies, races, crashes and the largest bundle.
 
-A misspelling, a scanning error, a name inside a longer word or a description such as "the
-headmaster's wife" isn't found unless it's registered as a variant, so counsel should read the draft.
+A misspelling, another transliteration ("Mueller" for Müller, "Said" for Saʿid), a scanning error, a
+name inside a longer word or a description such as "the headmaster's wife" isn't found unless it's
+registered as a variant. Nor are initials that a header divides, or the halves of a word that have
+other words between them, unless they also have a hyphen and a form feed. So counsel should read the
+draft. A new build may find names that an older one missed, so read `GET /replacements` after an
+upgrade.
