@@ -43,11 +43,8 @@ data NewPerson is Json { name: Name, variants: Variants = [], note: Note = "", p
 
 fn is_registered_in_any_style(state: State, person: Person) -> Bool {
   (letters, note) = (forms.bare_letters(person.name), unicode.name_key(person.note))
-  state.people.all()
-    .values()
-    .any(
-      other => forms.bare_letters(other.name) == letters and unicode.name_key(other.note) == note
-    )
+  others = state.people.all().values()
+  others.any(it => forms.bare_letters(it.name) == letters and unicode.name_key(it.note) == note)
 }
 
 fn add(officer: Officer, request: Request, new: NewPerson) -> Response {
