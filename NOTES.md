@@ -1,17 +1,6 @@
 # Notes
 
 ## Open questions about the spec
-- **"Including its titles."** This may mean an export's headings or a name's honorifics. Both are
-  done: the titles of a bundle and its documents are treated like their text, and "Dr" or "Sister"
-  is removed along with the name that follows it.
-- **"Invented identities."** Taken to mean the people in the register. The service picks their
-  pseudonyms, so that none can be somebody's real name.
-- **Can an order be lifted, or a mistaken registration undone?** The spec doesn't say, so neither can.
-- **A replacement has the pseudonym where the old release had the name,** so anyone who kept the old
-  one can link the two, in every bundle. One pseudonym for each person leaves no way round that.
-- **Does registering an unprotected namesake ever list a line?** Not if it only puts a mention in
-  doubt, as with "Mrs Kowalski". But "Mrs I Kowalski" is plainly Irena's once she's registered, so
-  the draft leaves it, and a release that shows Daniel's pseudonym there is listed.
 - **Should counsel's decision outlast the variant that found its mention?** If counsel assigns
   "Bluey" to a protected person and later removes that variant, the next draft shows "Bluey" without
   queuing it. A release that hid it is listed, and its replacement shows it. The other choice is to
@@ -42,6 +31,10 @@
 10. A release that has just been approved is served, and is on no list.
 
 ## Other rules
+- "Titles" means both headings and honorifics. The titles of a bundle and its documents are treated
+  like their text, and "Dr" or "Sister" is removed along with the name that follows it.
+- The service picks the pseudonyms, so that none can be somebody's real name.
+- No order is lifted, and no registration is undone.
 - A name or a variant has at least two letters, no digits or line breaks, and at most 200 bytes.
 - Names match as whole words, whatever their case, accents, apostrophes or hyphens. "Don't" isn't Don.
   One with an apostrophe that wasn't registered is queued.
@@ -75,10 +68,14 @@
   the words that it stands for, or queues a mention there that may be another protected person.
   It's also listed if counsel last assigned any of those words to someone else, even if the mention
   has since been queued again.
-- Its line is listed once, with the person shown and each protected person whom the mention means or
+- It isn't listed while its mention is queued for that person alone, as Daniel's on "Mrs Kowalski" is
+  once an unprotected Irena is registered. But "Mrs I Kowalski" is then plainly hers, and is listed.
+- A line is listed once, with the person shown and each protected person whom the mention means or
   may mean, and is on the list of every order that names one of them. For a name that's broken across
   lines, a wrong pseudonym is listed on the line that has it, and a visible name where it starts.
 - A line leaves the lists when a new release is approved. It also does if counsel confirms the person
   whose pseudonym is shown, or assigns a visible name to someone who isn't protected.
+- A replacement has the pseudonym where the old release had the name, so anyone who kept the old one
+  can link the two.
 - The log has the id of a person or a bundle only once a change to it is saved, so a name that's put
   in a path by mistake isn't logged. Only an admin's `DELETE /staff/:id` is logged as it was sent.
