@@ -7,8 +7,8 @@ import server/request_search
 import server/scenarios { Reply, TestClient, anonymous, as_user, kill, start }
 import ./exposure
 import ./scenes {
-  approval, approve, assign, bundle_of, counsel, exported, first_queued, hire, log_in, new_account,
-  officer, order, register, submit, with_server,
+  approval, approve, assign, bundle_of, counsel, drafted, exported, first_queued, hire, log_in,
+  new_account, officer, order, register, submit, with_server,
 }
 
 test "nobody is registered twice, even after a crash" with scenarios {
@@ -443,6 +443,63 @@ test "a mention that counsel gave to someone else is withheld even if it's queue
     expect_withheld(cass, path, "1 text 1:1 [1]")
     _ = assign(cass, path, first_queued(cass, path), "1")
     expect_served(cass, path, 1, "We saw [W1] there.")
+  })
+}
+
+// Each mention on a bundle's queue or among its mentions, as in "2 A. Okafor [1, 2]".
+fn mentions_on(client: TestClient, list: Str) -> List<Text> {
+  reply = json.parse(client.get(list).body)
+  var found = List<Text>()
+  for it in reply.at("mentions").items() {
+    candidates = it.at("candidates").items().map(candidate => candidate.at("id").int())
+    found.push("{it.at("line").int()} {it.at("text").text()} {candidates}")
+  }
+
+  found
+}
+
+const transcript = "12 Q. Who locked it?\n13 A. Okafor did.\n14 I wrote to A. Okafor."
+
+test "a transcript's answer is queued if its surname may be a protected person's" with scenarios {
+  with_server(() => {
+    cass = counsel()
+    _ = register(cass, "Margaret Okafor")
+    _ = register(cass, "Ann Okafor", protected: false)
+    path = submit(cass, [transcript])
+    expect mentions_on(cass, "{path}/queue") == ["2 A. Okafor [1, 2]"]
+    mention = first_queued(cass, path)
+    _ = assign(cass, path, mention, "2")
+    expect drafted(cass, path) == transcript
+    _ = assign(cass, path, mention, "1")
+    expect drafted(cass, path) == "12 Q. Who locked it?\n13 [W1] did.\n14 I wrote to A. Okafor."
+  })
+}
+
+test "an order lists a transcript's answer that may have its person's surname" with scenarios {
+  with_server(() => {
+    cass = counsel()
+    for name in ["Margaret Okafor", "Ann Okafor"] { _ = register(cass, name, protected: false) }
+    path = submit(cass, [transcript])
+    expect approve(cass, path).status() == 201
+    expect lines_on(cass, order(cass, 1).text_at("replacements")) == ["1 text 1:2 [1]"]
+  })
+}
+
+test "a name that's written surname first is queued if that may be a relative" with scenarios {
+  with_server(() => {
+    cass = counsel()
+    for name in ["Margaret Okafor", "Peter Okafor"] { _ = register(cass, name) }
+    path = submit(cass, ["I saw Okafor, Peter and John."])
+    expect mentions_on(cass, "{path}/queue") == ["1 Okafor, Peter [1, 2]"]
+  })
+}
+
+test "an answer or a reversed name isn't queued if nobody shares the surname" with scenarios {
+  with_server(() => {
+    cass = counsel()
+    _ = register(cass, "Ann Lee")
+    expect drafted(cass, submit(cass, ["A. Lee did."])) == "[W1] did."
+    expect drafted(cass, submit(cass, ["Lee, Ann"])) == "[W1]"
   })
 }
 

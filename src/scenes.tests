@@ -57,6 +57,10 @@ pub fn approve(client: TestClient, path: Str) -> Reply {
   client.post("{path}/releases", approval(client, path))
 }
 
+pub fn drafted(client: TestClient, path: Str) -> Text {
+  client.get("{path}/draft").text_at("draft.documents.0.text")
+}
+
 pub fn exported(client: TestClient, path: Str) -> Text {
   client.get("{path}/export").text_at("documents.0.text")
 }
