@@ -136,3 +136,53 @@ test "no letter of a surname is left, wherever and however it's hyphenated" {
     }
   }
 }
+
+// Two relatives, of whom the first is the one that's named.
+fn relatives(name: Name, variants: Variants, other: Name, protected: [Bool]) -> Reviewer {
+  Reviewer(Map.of_pairs([
+    (1, Person { name, variants, note: "", is_protected: protected[0] }),
+    (2, Person { name: other, variants: [], note: "", is_protected: protected[1] }),
+  ]))
+}
+
+const line_starts: List<Text> = ["", "Who?\n", "so\r\n13  ", "so\u{c}", "so.\n> ("]
+
+test "a surname that may stand alone is queued just when a relative is protected" {
+  (surname, given) = (each(surnames + ["van der Berg", "Bishop"]), each("Ann", "Quentin"))
+  (name, letter) = ("{given} {surname}", given[..1])
+  written =
+    each("{letter}. {surname}", "{letter}\t{surname}", "{surname}, {given}", "{surname},{given}")
+
+  // It makes no difference how the name was registered.
+  ways: List<(Name, Variants)> = [(name, []), (name, [written]), ("{surname}, {given}", [])]
+  for (registered, variants) in ways {
+    for protected in [[false, true], [true, true], [true, false], [false, false]] {
+      reviewer = relatives(registered, variants, "Tom {surname}", protected)
+      alone = relatives(registered, variants, "Tom Wu", protected)
+      for start in line_starts {
+        text = "{start}{written} did."
+        expected = if protected[1] { "{start}[?] did." } else { drafted(alone, text) }
+        expect drafted(reviewer, text) == expected
+      }
+    }
+  }
+}
+
+test "an answer's letter may come after a title or a given name, and before more names" {
+  variants: Variants = ["A. Mary Okafor", "A. Okafor Jr", "Jo Ann Okafor"]
+  reviewer = relatives("Ann Okafor", variants, "Tom Okafor", [each(false, true), true])
+  text = each("Judge\nA. Okafor", "Jo\nA. Okafor", "\nA. Mary Okafor", "\nA. Okafor Jr")
+  expect drafted(reviewer, text) == "\n[?]"
+}
+
+test "any other clear name gets its pseudonym, though a relative is protected" {
+  variants: Variants = ["Bea Okafor", "Ann Okafor, Jr"]
+  reviewer = relatives("Ann Mary Okafor", variants, "Tom Okafor", [true, true])
+  name = each("Ann Okafor", "B. Okafor", "A. M. Okafor", "Dr A. Okafor", "Ann Okafor, Jr")
+  expect drafted(reviewer, "{name} wrote to A. Okafor") == "[W1] wrote to [W1]"
+}
+
+test "a reversed name isn't queued for someone who only shares its given name" {
+  reviewer = relatives("Peter Okafor", [], "Peter Tran", [true, true])
+  expect drafted(reviewer, "Okafor, Peter") == "[W1]"
+}
