@@ -5,10 +5,6 @@
   "Bluey" to a protected person and later removes that variant, the next draft shows "Bluey" without
   queuing it. A release that hid it is listed, and its replacement shows it. The other choice is to
   keep the pseudonym until counsel decides those words again.
-- **Should a clear name be queued if it can also be read as two things?** Today it's one person's.
-  "I saw Okafor, Peter and John" gets Peter Okafor's pseudonym if he's protected. A transcript's
-  answer "A. Okafor did" stays if Ann Okafor is registered and unprotected, unless "Okafor" is a
-  protected person's registered variant. Queuing these would queue most names of relatives.
 - **What if an original has a "[W1]" of its own,** as another inquiry's exhibit may? It's exported as
   it is, and reads as this commission's W1. It could be refused or queued, but so would each
   quotation of an earlier export.
@@ -50,6 +46,9 @@
 - These are queued even with one candidate: a given name that isn't a registered variant, a single
   name in lower case, a plural, "MO" without stops, a common word such as "May", and a single name
   beside another capitalised word, as in "Peter Okafor" when Peter isn't registered.
+- A name that's written surname first, or whose only initial is an A or a Q that's the first letter on
+  its line, also has as candidates everyone whom its surname alone fits. It's queued if one of those
+  others is protected.
 - A middle name that wasn't registered stays, between two queued mentions, until the whole name is
   added as a variant.
 - A mention that can't be a protected person is left alone, and isn't queued. An unprotected

@@ -134,3 +134,8 @@ registered as a variant. Nor are initials that a header divides, or the halves o
 other words between them, unless they also have a hyphen and a form feed. So counsel should read the
 draft. A new build may find names that an older one missed, so read `GET /replacements` after an
 upgrade.
+
+A transcript's "A. Okafor did" and a list's "Okafor, Peter and John" each have one mention, which is
+queued if the surname alone fits another protected person. Counsel can't divide it, so the "A." or
+the "Peter" goes with the surname when that's replaced, as in "[W1] did". An answer that has a second
+initial, such as "A. M. Okafor", is simply read as Ann Mary Okafor's name if she's registered.

@@ -13,6 +13,9 @@ pub type Origin =
 // One of a form's words starts `at` this offset in its letters.
 pub data Joint { at: Size, gap: Gap, follows_initial: Bool }
 
+// Where the surname is, as offsets in a form's letters.
+pub data Surname { start: Size, end: Size, comes_first: Bool }
+
 // `is_full` says that it has two names that are spelled out, apart from titles. The lone letters
 // of "d'Souza" and "Su'a" aren't initials.
 pub data Form {
@@ -20,6 +23,7 @@ pub data Form {
   origin: Origin,
   letters: Text,
   joints: List<Joint>,
+  surname: Surname,
   is_full: Bool,
   has_initials: Bool,
   is_initials: Bool,
@@ -76,10 +80,15 @@ fn parts_of(name: Str, name_words: [Word]) -> List<Part> {
   parts
 }
 
+fn without_suffix(parts: [Part]) -> [Part] {
+  has_suffix = parts.size > 2 and english.suffixes.has(parts[parts.size - 1].key)
+  if has_suffix { parts[..parts.size - 1] } else { parts }
+}
+
 // The given names and then the surname, without titles, even if it's written "Okafor, Dr Margaret".
 fn bare_parts(name: Str) -> List<Part> {
-  var parts = parts_of(name, words.split(name))
-  if parts.size > 2 and english.suffixes.has(parts[parts.size - 1].key) { _ = parts.pop() }
+  written = parts_of(name, words.split(name))
+  var parts = copy without_suffix(written)
   if parts.find_where(part => part.follows_comma) is some(at) { parts = parts[at..] + parts[..at] }
   while parts.size > 1 and english.is_title(parts[0].key) { _ = parts.remove(0) }
   parts
@@ -110,6 +119,20 @@ fn surname_start(parts: [Part]) -> Size {
   var at = parts.size - 1
   while at > 1 and english.particles.has(parts[at - 1].key) { at -= 1 }
   at
+}
+
+fn surname_of(parts: [Part]) -> Surname {
+  comma = parts.find_where(part => part.follows_comma)
+  (first, end) = match comma {
+    some(at) => (parts[..at].find_where(part => not english.is_title(part.key)) else (at - 1), at)
+    none => (surname_start(parts), parts.size)
+  }
+
+  Surname {
+    start: parts[..first].sum(part => part.key.size),
+    end: parts[..end].sum(part => part.key.size),
+    comes_first: comma is not none,
+  }
 }
 
 fn shortened(parts: [Part]) -> List<Text> {
@@ -221,6 +244,7 @@ fn form_of(person: PersonId, spelling: Str, origin: Origin) -> Form? {
     origin,
     letters,
     joints,
+    surname: surname_of(without_suffix(parts)),
     is_full: parts.count(part => not part.is_initials and not english.is_title(part.key)) >= 2,
     has_initials: parts.any(part => part.is_initials),
     is_initials: parts.all(part => part.is_initials),

@@ -5,7 +5,8 @@ import ./register { PersonId }
 import ./words { Gap, Word }
 
 // `first` and `last` are positions among the words. A match that isn't certain may be an ordinary
-// word, or a part of the name of someone who isn't in the register.
+// word, or a part of the name of someone who isn't in the register. `lone_surname` is the first and
+// last words of its surname, if that can also be read as a name by itself.
 pub data Match {
   first: Size,
   last: Size,
@@ -14,6 +15,7 @@ pub data Match {
   is_certain: Bool,
   is_reversed: Bool,
   is_plural: Bool = false,
+  lone_surname: (Size, Size)? = none,
 }
 
 pub type Fit = no | doubtful | certain
@@ -149,6 +151,28 @@ fn fit(text: Str, form: Form, all: [Word], first: Size, last: Size) -> Fit {
   gaps
 }
 
+// Whether the word `at` may be the "Q" or "A" of a transcript's question or answer.
+fn may_mark_speaker(text: Str, all: [Word], at: Size) -> Bool {
+  all[at].key is "a" | "q" and (at == 0 or words.starts_line(text, all, at))
+}
+
+// A surname may stand alone in the list "Okafor, Peter and John" or the answer "A. Okafor did".
+fn lone_surname(text: Str, form: Form, all: [Word], first: Size, last: Size) -> (Size, Size)? {
+  if not form.surname.comes_first and not form.has_initials { return none }
+  var surname = (first, first), offset: Size = 0, initials = 0, has_mark = false
+  for at in first..=last {
+    if offset <= form.surname.start { surname.0 = at }
+    if offset < form.surname.end { surname.1 = at }
+    offset += all[at].key.size
+    if form.has_initial_before(offset) {
+      initials += 1
+      has_mark = may_mark_speaker(text, all, at)
+    }
+  }
+
+  if form.surname.comes_first or (initials == 1 and has_mark) { surname } else { none }
+}
+
 // The names that `letters` may be the plural of, or a possessive that has lost its apostrophe. A
 // short word needs a capital, so that "does" and "times" aren't Doe and Tim.
 pub fn singulars(letters: Str, run: [Word]) -> List<Str> {
@@ -184,7 +208,9 @@ pub fn starting_at(text: Str, all: [Word], index: Index, first: Size) -> List<Ma
 
     for form in index.look_up(letters) else break {
       how = fit(text, form, all, first, last)
-      if how is not :no { found.push(match_of(form, first, last, how)) }
+      if how is :no { continue }
+      surname = lone_surname(text, form, all, first, last)
+      found.push(Match { ..match_of(form, first, last, how), lone_surname: surname })
     }
   }
 

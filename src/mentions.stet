@@ -9,12 +9,14 @@ import ./words { Word }
 // `start` and `end` are byte offsets, and take in any title, such as "Dr".
 // - `candidates` is everyone whose name may be given away if the mention is left as it is.
 // - `likely` is the person it means, unless there's room for doubt.
+// - `namesakes` is the other candidates whom it would mean if its surname were read alone.
 // - `ending` goes after a pseudonym, for a plural or a possessive.
 pub data Mention {
   start: Size,
   end: Size,
   candidates: List<PersonId>,
   likely: PersonId?,
+  namesakes: List<PersonId>,
   ending: Text = "",
 }
 
@@ -23,36 +25,53 @@ pub spec fn is_ending(ending: Str) -> Bool {
   ending == "" or ending == "s" or any c: Char { words.is_apostrophe(c) and ending == "{c}s" }
 }
 
-fn people_of(found: [Match]) -> List<PersonId> {
-  var people = found.map(it => it.person).sorted()
+fn distinct(take people: List<PersonId>) -> List<PersonId> {
+  claim every person in old people { result.has(person) }
+
+  people.sort()
   people.dedup()
   people
 }
 
+fn people_of(found: [Match]) -> List<PersonId> { distinct(found.map(it => it.person)) }
+
+// Everyone who fits a surname that one of the `whole` matches may have taken for a part of itself.
+fn people_of_lone_surnames(whole: [Match], touching: [Match]) -> List<PersonId> {
+  var surnames = whole.filter_map(it => it.lone_surname).sorted()
+  surnames.dedup()
+  people_of(touching.filter(it => surnames.has((it.first, it.last))))
+}
+
+// These are as in a Mention.
+data Identity {
+  candidates: List<PersonId>,
+  likely: PersonId? = none,
+  namesakes: List<PersonId> = [],
+}
+
 // Decides whom the words from `first` to `last` may mean, from all the matches that touch them.
-fn identify(
-  touching: [Match],
-  all: [Word],
-  first: Size,
-  last: Size,
-) -> (List<PersonId>, PersonId?) {
+fn identify(touching: [Match], all: [Word], first: Size, last: Size) -> Identity {
   claim every it in touching {
-    if it.is_registered { result.0.has(it.person) }
+    if it.is_registered { result.candidates.has(it.person) }
   }
 
   whole = touching.filter(it => it.first == first and it.last == last)
-  if not whole.any(it => it.is_certain) { return (people_of(touching), none) }
+  if not whole.any(it => it.is_certain) { return Identity { candidates: people_of(touching) } }
 
   // "Peter Okafor" isn't Margaret Okafor just because she may be called "Okafor". But a variant
   // that was registered always counts, and "Okafor, Peter" may be two people.
   has_comma = all[first + 1..=last].any(word => word.gap is :comma)
-  candidates = people_of(touching.filter(it => {
+  named = people_of(touching.filter(it => {
     it.is_registered or has_comma or (it.first == first and it.last == last)
   }))
 
+  by_surname = people_of_lone_surnames(whole, touching)
+  candidates = distinct(named + by_surname)
+
   // In "Ann Lee Wong", it isn't clear whose "Lee" is.
   rivals = touching.filter(it => it.is_registered and (it.first < first or it.last > last))
-  (candidates, if people_of(whole + rivals) is [person] { person } else { none })
+  [likely] = people_of(whole + rivals) else return Identity { candidates }
+  Identity { candidates, likely, namesakes: by_surname.filter(person => person != likely) }
 }
 
 // Where the titles before the word `first` start. `floor` is where the last mention ended.
@@ -214,11 +233,11 @@ pub fn find(text: Str, index: Index) -> List<Mention> {
       touching.append(matches_at(text, all, index, halves, inner))
     }
 
-    (candidates, likely) = identify(touching, all, first, last)
+    Identity { candidates, likely, namesakes } = identify(touching, all, first, last)
     is_plural = touching.all(it => it.first != first or it.last != last or it.is_plural)
     (end, ending) = end_and_ending(text, all, last, is_plural)
     start = start_with_titles(all, first, mentions.last()?.end else 0)
-    mentions.push(Mention { start, end, candidates, likely, ending })
+    mentions.push(Mention { start, end, candidates, likely, namesakes, ending })
   }
 
   mentions
