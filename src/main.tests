@@ -503,6 +503,54 @@ test "an answer or a reversed name isn't queued if nobody shares the surname" wi
   })
 }
 
+fn assign_each(cass: TestClient, path: Str, positions: [Int], person: Str) {
+  for at in positions {
+    mention = cass.get("{path}/mentions").text_at("mentions.{at}.id")
+    expect assign(cass, path, mention, person).status() == 204
+  }
+}
+
+test "counsel's decision outlasts the variant that found its mention" with scenarios {
+  with_server(() => {
+    (cass, text) = (counsel(), "We saw Bluey there.\nBluey barked.")
+    _ = cass.post("/people", `{"name":"Daniel Kowalski","variants":["Bluey"],"protected":true}`)
+    path = submit(cass, [text])
+    assign_each(cass, path, [0], "1")
+    _ = approve(cass, path)
+    _ = cass.patch("/people/1", `{"remove_variants":["Bluey"]}`)
+    if each(false, true) {
+      kill()
+      start([])
+    }
+
+    expect drafted(cass, path) == "We saw [W1] there.\nBluey barked."
+    expect mentions_on(cass, "{path}/queue").is_empty()
+    expect_withheld(cass, path, "1 text 1:2 [1]")
+    expect mentions_on(cass, "{path}/mentions") == ["1 Bluey [1]"]
+
+    assign_each(cass, path, [0], "null")
+    expect drafted(cass, path) == text
+    expect lines_on(cass, "/replacements") == ["1 text 1:1 [1]", "1 text 1:2 [1]"]
+  })
+}
+
+test "an order lists the words that counsel assigned, though their variants are gone"
+    with scenarios {
+  with_server(() => {
+    cass = counsel()
+    _ = register(cass, "Daniel Kowalski", protected: false)
+    _ = cass.patch("/people/1", `{"add_variants":["Bluey","Snow Kowalski"]}`)
+    path = submit(cass, ["We saw Bluey there.\nWe saw Snow Kowalski too."])
+    assign_each(cass, path, [0, 1], "1")
+    _ = approve(cass, path)
+    _ = cass.patch("/people/1", `{"remove_variants":["Bluey","Snow Kowalski"]}`)
+    expect lines_on(cass, order(cass, 1).text_at("replacements"))
+      == ["1 text 1:1 [1]", "1 text 1:2 [1]"]
+    expect drafted(cass, path) == "We saw [W1] there.\nWe saw [W1] too."
+    expect mentions_on(cass, "{path}/queue").is_empty()
+  })
+}
+
 test "whatever fails, an acknowledged order or release is kept, and a retry doesn't repeat it"
     with scenarios {
   with_server(() => {
