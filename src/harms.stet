@@ -64,6 +64,18 @@ pub proof fn no_name_is_left_without_counsel(reading: Reading, finding: Finding,
   prove finding.outcome is :kept
 }
 
+// No letter is served of a word that counsel last assigned to a protected person, whether or not
+// it matches any name today.
+pub proof fn no_assigned_word_is_served(reading: Reading, word: words.Word, person: PersonId) {
+  spec last = decisions.touching(reading.decided, reading.passage, word.start, word.end).last()
+
+  require reading.is_served() and words.split(reading.text).has(word)
+  require last?.person == person and reading.reviewer.protected.has(person)
+  claim every at in word.start..word.end {
+    not is_visible_letter(reading.text, at, exports.hidden_by(reading.then))
+  }
+}
+
 // Counsel can always clear a bundle's lines by approving it again.
 pub proof fn new_release_is_on_no_list(
   reviewer: Reviewer,

@@ -237,6 +237,45 @@ test "whatever happens after a release, just the lines that are now wrong are li
   }
 }
 
+fn Commission.expect_assignments_hold(self) {
+  findings = @findings()
+  for at, decision in @decided {
+    Decision { passage, start, end, .. } = decision
+    person = decision.person else continue
+    if @decided[at + 1..].any(it => it.passage == passage and it.start < end and start < it.end) {
+      continue
+    }
+
+    expect findings.any(((place, it)) => {
+      place == passage
+        and it.mention.start <= start
+        and end <= it.mention.end
+        and it.mention.candidates.has(person)
+        and (it.outcome is not :kept or not @people[person].is_protected)
+    })
+  }
+}
+
+test "whatever happens, words that counsel last assigned are in one mention of that person" (
+  title: Phrase,
+  statement: Statement,
+  variants: Set<(Witness, Variant)>,
+  steps: Steps,
+) {
+  var commission = Commission { original: bundle_of(title, statement) }
+  changes = variants.keys().map(((who, variant)) => Step.add_or_remove(who, variant))
+  for step in changes + steps + changes {
+    places = commission.findings().map(((_, it)) => (it.mention.start, it.mention.end))
+    commission.apply(step)
+    commission.expect_assignments_hold()
+
+    // Or the decision would lapse as soon as it was made.
+    if step is :assign(_, some(who)) and variants.any(it => it.0 == who) {
+      expect commission.findings().map(((_, it)) => (it.mention.start, it.mention.end)) == places
+    }
+  }
+}
+
 // The rest takes the same steps through the server's routes. There's a model for each bundle, and
 // they all have the same register. `orders` has the people whom each order names.
 data Hearing {

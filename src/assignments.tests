@@ -1,0 +1,92 @@
+import ./decisions { Decision }
+import ./exports { Draft }
+import ./papers { Bundle }
+import ./register { Name, Person, PersonId, Variants }
+import ./review { Reviewer }
+import ./words
+
+// Daniel Kowalski is person 1, and everyone is protected.
+fn with_daniel(variants: Variants, others: [Name] = []) -> Reviewer {
+  daniel = Person { name: "Daniel Kowalski", variants, note: "", is_protected: true }
+  people = [daniel] + others.map(name => Person { ..daniel, name, variants: [] })
+  Reviewer(Map.of_pairs(List.filled_by(people.size, i => (i + 1, people[i]))))
+}
+
+fn decision(start: Size, end: Size, person: PersonId?) -> Decision {
+  passage = papers.bundle_title
+  Decision { passage, start, end, person, considered: [1], by: "cass", at: Moment.epoch() }
+}
+
+fn assign_all_to_daniel(reviewer: Reviewer, text: Str) -> List<Decision> {
+  reviewer.findings(papers.bundle_title, text, []).map(it => Decision {
+    ..decision(it.mention.start, it.mention.end, 1),
+    considered: it.mention.candidates,
+  })
+}
+
+fn drafted(reviewer: Reviewer, text: Str, decided: [Decision]) -> Text {
+  Draft(reviewer, Bundle { title: text, documents: [] }, decided).export.bundle.title
+}
+
+test "removing a variant changes nothing in a draft whose mentions were all assigned" {
+  variant: Name = each(
+    "Bluey",
+    "Chips",
+    "Matron",
+    "B.J",
+    "Snow Kowalski",
+    "Daniel Snow",
+    "Kowalski, Snow",
+    "Uncle Snow",
+    "Daniel Snow Kowalski",
+  )
+
+  (then, now) = (with_daniel([variant]), with_daniel([]))
+  for before in ["", "saw Dr ", "Daniel ", "Kowalski, ", "D. "] {
+    for after in [
+      "", "s came", "s' car", "' car", ". so", " Kowalski", ", Daniel", "\nD. Kowalski",
+    ] {
+      for written in [copy variant[..], variant.replace(" ", "\n7 ")] {
+        text = "{before}{written}{after}"
+        decided = assign_all_to_daniel(then, text)
+        expect not drafted(then, text, decided).contains("[?]")
+        expect (text, drafted(now, text, decided)) == (text, drafted(then, text, decided))
+      }
+    }
+  }
+}
+
+test "assigned words aren't a relative's just because their variant is gone" {
+  (text, irena) = ("Dr Snow Kowalski", [Name("Irena Kowalski")])
+  decided = assign_all_to_daniel(with_daniel(["Snow Kowalski"], irena), text)
+  expect drafted(with_daniel([], irena), text, decided) == "[W1]"
+}
+
+test "assigned words are queued again, whole, once they may be another protected person" {
+  (text, other) = each(
+    ("Mrs Kowalski", "Irena Kowalski"),
+    ("Dr Bluey", "Bluey Tran"),
+    ("Dr Bluey Tran", "Bluey Tran"),
+    ("Noel Bluey", "Noel Bluey"),
+    ("Bishop Kowalski", "Noel Bishop"),
+    ("A. Snow", "Irena Snow"),
+  )
+
+  decided = assign_all_to_daniel(with_daniel(["Bluey", "A. Snow"]), text)
+  expect drafted(with_daniel([], [Name(other)]), text, decided) == "[?]"
+}
+
+test "a name that overlaps assigned words doesn't divide them" {
+  text = "Noel Snow Kowalski"
+  decided = assign_all_to_daniel(with_daniel(["Snow Kowalski"]), text)
+  expect drafted(with_daniel([], ["Noel Snow"]), text, decided) == "[?] [?]"
+  found = with_daniel([], ["Noel Snow"]).findings(papers.bundle_title, text, decided)
+  expect found.map(it => text[it.mention.start..it.mention.end]) == ["Noel", "Snow Kowalski"]
+}
+
+test "a saved decision on one of the words doesn't overrule an earlier one on the rest" {
+  (start, end) = each((0, 6), (7, 11), (12, 20))
+  decided = [decision(0, 20, 1), decision(start, end, each(none, some(1)))]
+  expect drafted(with_daniel([]), "Daniel Snow Kowalski", decided).ends_with("[?]")
+  expect words.letters_of(drafted(with_daniel([]), "Daniel Snow Kowalski", decided)) == ""
+}
