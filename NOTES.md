@@ -1,10 +1,10 @@
 # Notes
 
 ## Open questions about the spec
-- **Should counsel's decision outlast the variant that found its mention?** If counsel assigns
-  "Bluey" to a protected person and later removes that variant, the next draft shows "Bluey" without
-  queuing it. A release that hid it is listed, and its replacement shows it. The other choice is to
-  keep the pseudonym until counsel decides those words again.
+- **May removing a variant send assigned words back to the queue?** Today it does if they then fit a
+  protected person whom counsel wasn't shown, or are a part of a longer name. Daniel's variant "Mrs
+  Kowalski" keeps a protected Irena from being a candidate, so counsel is asked again once it's gone.
+  Keeping his pseudonym without asking would go against rule 9.
 - **What if an original has a "[W1]" of its own,** as another inquiry's exhibit may? It's exported as
   it is, and reads as this commission's W1. It could be refused or queued, but so would each
   quotation of an earlier export.
@@ -25,6 +25,7 @@
 9. An order lists every released line that shows, or may show, its person under somebody else's
    pseudonym.
 10. A release that has just been approved is served, and is on no list.
+11. No export is served that shows words which counsel last assigned to a protected person.
 
 ## Other rules
 - "Titles" means both headings and honorifics. The titles of a bundle and its documents are treated
@@ -59,8 +60,14 @@
 - A title is removed with a name even from the line before it, as in "the Judge" and then "Ann Lee".
 - "Jones' car" becomes "[W1]'s car".
 - Counsel may decide any mention, queued or not, and may decide it again. A mention is queued again
-  if the register changes so that it may be a protected person whom counsel didn't consider.
-  "Someone else" only rules out those who were protected at the time.
+  if the register changes so that it's longer, or may be a protected person whom counsel didn't
+  consider. "Someone else" only rules out those who were protected at the time.
+- Words that counsel last assigned to a registered person stay a mention, whole, with that person as a
+  candidate, whatever variants are removed. A mention that counsel never decided, or last assigned by
+  `null`, goes with its variant.
+- If a saved decision overruled just a part of such words, all of them are one undecided mention.
+- An assigned plural keeps its "s" without its variant. One whose saved decision doesn't record that
+  it's a plural only does so before an apostrophe, or while it still fits a name.
 - A release covers a whole bundle. Only the latest is served or listed for replacement, and it isn't
   served while any of its lines is listed.
 - A released pseudonym, even in a title, is listed if today's draft has another there, leaves all

@@ -82,6 +82,8 @@ They cover titles as well as text.
 Proved of a draft:
 - Wherever a registered name or variant matches, its first word is inside a mention that has that
   person as a candidate, whatever other names overlap it. Mentions never overlap each other.
+- Each word that counsel last assigned to a registered person is inside a mention that has that
+  person as a candidate, whatever variants the register has.
 - A mention that may be a protected person's only stays if counsel's last decision on those words
   assigned that very mention to someone who isn't protected. A pseudonym goes to the person whom
   counsel named, or else to the mention's clear match.
@@ -102,6 +104,8 @@ Proved of a release that was made from a draft, whatever has happened to the reg
 - The latest release is served, as it was saved, just when that search lists nothing. So a served
   export has no pseudonym that goes against counsel's last decision, and no letter of a mention that
   may be a protected person's, unless counsel assigned it to someone who isn't protected.
+- A served export has no letter of a word that counsel last assigned to a protected person, even if
+  it no longer matches any name.
 
 Proved of the saved data:
 - No two people in the register have the same pseudonym. No route removes or renames a person,
@@ -115,8 +119,9 @@ Only tested:
   that no name survives in an export, and that an order's list is complete, rest on tests too.
   Counsel's decisions and later orders are generated along with the statements, and a separate, plain
   search reads each approved export, and checks each list. src/spellings.tests varies a name's
-  spelling, the marks beside it and where it's broken. A decision only counts while a mention is
-  found on its words.
+  spelling, the marks beside it and where it's broken.
+- That assigned words stay together as one mention, with the same pseudonym and ending, when their
+  variant is removed.
 - The routes around the proofs: loading the register and a bundle's decisions, showing the queue,
   saving the draft that was approved, and picking an order's own lines. The lists and the export's
   refusal are compared with a plain model through generated registrations, orders, variants,

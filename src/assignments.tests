@@ -21,6 +21,7 @@ fn assign_all_to_daniel(reviewer: Reviewer, text: Str) -> List<Decision> {
   reviewer.findings(papers.bundle_title, text, []).map(it => Decision {
     ..decision(it.mention.start, it.mention.end, 1),
     considered: it.mention.candidates,
+    is_plural: it.mention.is_plural(),
   })
 }
 

@@ -4,7 +4,8 @@ import ./papers { Passage }
 import ./register { PersonId }
 
 // Counsel's word that a mention means `person`, or if that's none, someone who isn't registered.
-// `considered` is the candidates whom that settles.
+// `considered` is the candidates whom that settles. `is_plural` is none if it was saved without
+// one.
 pub data Decision {
   passage: Passage,
   start: Size,
@@ -13,6 +14,7 @@ pub data Decision {
   considered: List<PersonId>,
   by: Text,
   at: Moment,
+  is_plural: Bool? = none,
 }
 
 // "Someone else" only rules out those who are protected now. It may well be one of the others, so
@@ -26,12 +28,15 @@ pub fn considered(mention: Mention, person: PersonId?, protected: Set<PersonId>)
   mention.candidates.filter(id => person is not none or protected.has(id))
 }
 
+// Counsel may name someone who wasn't a candidate.
+pub fn Decision.had_in_mind(self, id: PersonId) -> Bool { @person == id or @considered.has(id) }
+
 // A decision lapses if the register changes so that the mention is longer, or may mean a protected
 // person whom counsel didn't consider.
 pub fn Decision.settles(self, mention: Mention, protected: Set<PersonId>) -> Bool {
   @start == mention.start
     and @end == mention.end
-    and mention.candidates.all(id => not protected.has(id) or @considered.has(id))
+    and mention.candidates.all(id => not protected.has(id) or @had_in_mind(id))
 }
 
 // The decisions about any part of this stretch of a passage, oldest first.
@@ -149,7 +154,8 @@ pub fn outcome(mention: Mention, history: [Decision], protected: Set<PersonId>) 
   is_clear = history.is_empty() and not mention.namesakes.any(id => protected.has(id))
   if is_clear and mention.likely is some(id) and protected.has(id) { return :replaced(id) }
 
-  possible = mention.candidates + history.filter_map(decision => decision.person)
+  named = history.filter_map(decision => decision.person)
+  possible = mention.candidates + named.filter(id => not mention.candidates.has(id))
   at_risk = possible.filter(id => protected.has(id))
   if at_risk.is_empty() { :kept } else { :queued(at_risk) }
 }

@@ -1,8 +1,9 @@
 // Finds what an earlier release gets wrong today: names that it leaves visible, and pseudonyms that
 // may be on somebody else's name.
-part entries, harms, proofs/lines
+part entries, harms, proofs/assigned, proofs/lines
 
 import json { Json }
+import ./assignments
 import ./decisions { Decision }
 import ./exports { Export, Span, Substitution }
 import ./layout { Citation }

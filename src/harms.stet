@@ -71,9 +71,13 @@ pub proof fn no_assigned_word_is_served(reading: Reading, word: words.Word, pers
 
   require reading.is_served() and words.split(reading.text).has(word)
   require last?.person == person and reading.reviewer.protected.has(person)
+
   claim every at in word.start..word.end {
     not is_visible_letter(reading.text, at, exports.hidden_by(reading.then))
   }
+
+  finding = reading.today.first_where(it => it.mention.covers(word, person)) else return
+  assigned_word_is_hidden(reading, finding, word, person)
 }
 
 // Counsel can always clear a bundle's lines by approving it again.

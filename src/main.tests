@@ -551,6 +551,34 @@ test "an order lists the words that counsel assigned, though their variants are 
   })
 }
 
+test "a plural or a possessive that counsel assigned keeps its ending without its variant"
+    with scenarios {
+  with_server(() => {
+    cass = counsel()
+    _ = register(cass, "Daniel Kowalski")
+    _ = cass.patch("/people/1", `{"add_variants":["Bluey","Chips"]}`)
+    path = submit(cass, ["the Blueys met Chips in Chips' car"])
+    assign_each(cass, path, [0, 1, 2], "1")
+    _ = cass.patch("/people/1", `{"remove_variants":["Bluey","Chips"]}`)
+    expect drafted(cass, path) == "the [W1]s met [W1] in [W1]'s car"
+  })
+}
+
+test "counsel may name someone who wasn't a candidate, and correct that by the same id"
+    with scenarios {
+  with_server(() => {
+    cass = counsel()
+    for name in ["Margaret Okafor", "Bo Tran"] { _ = register(cass, name) }
+    path = submit(cass, ["I saw Margaret."])
+    mention = first_queued(cass, path)
+    _ = assign(cass, path, mention, "2")
+    expect mentions_on(cass, "{path}/mentions") == ["1 Margaret [1, 2]"]
+    expect drafted(cass, path) == "I saw [W2]."
+    expect assign(cass, path, mention, "1").status() == 204
+    expect drafted(cass, path) == "I saw [W1]."
+  })
+}
+
 test "whatever fails, an acknowledged order or release is kept, and a retry doesn't repeat it"
     with scenarios {
   with_server(() => {

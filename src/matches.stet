@@ -152,7 +152,7 @@ fn fit(text: Str, form: Form, all: [Word], first: Size, last: Size) -> Fit {
 }
 
 // Whether the word `at` may be the "Q" or "A" of a transcript's question or answer.
-fn may_mark_speaker(text: Str, all: [Word], at: Size) -> Bool {
+pub fn may_mark_speaker(text: Str, all: [Word], at: Size) -> Bool {
   all[at].key is "a" | "q" and (at == 0 or words.starts_line(text, all, at))
 }
 

@@ -1,7 +1,11 @@
-// Turns overlapping matches into mentions, which don't overlap, and says whom each may mean.
+// Turns overlapping matches and counsel's assignments into mentions, which don't overlap, and says
+// whom each may mean.
+import ./assignments { Assignment, Assignments }
+import ./decisions { Decision }
 import ./english
 import ./forms { Index }
 import ./matches { Match }
+import ./papers { Passage }
 import ./register { PersonId }
 import ./split_words { Halves }
 import ./words { Word }
@@ -19,6 +23,8 @@ pub data Mention {
   namesakes: List<PersonId>,
   ending: Text = "",
 }
+
+pub fn Mention.is_plural(self) -> Bool { @ending.starts_with("s") }
 
 // An ending is a plural's or a possessive's "s", and never a part of the name.
 pub spec fn is_ending(ending: Str) -> Bool {
@@ -74,6 +80,15 @@ fn identify(touching: [Match], all: [Word], first: Size, last: Size) -> Identity
   Identity { candidates, likely, namesakes: by_surname.filter(person => person != likely) }
 }
 
+// Whether the word `at` follows a title that belongs to it.
+fn follows_title(all: [Word], at: Size) -> Bool {
+  (title, gap) = (all[at - 1], all[at].gap)
+  is_joined =
+    gap is :space | :line_break or (gap is :dot | :link and english.short_titles.has(title.key))
+
+  title.is_capitalised and is_joined and english.is_title(title.key)
+}
+
 // Where the titles before the word `first` start. `floor` is where the last mention ended.
 fn start_with_titles(all: [Word], first: Size, floor: Size) -> Size {
   claim if first < all.size and floor <= all[first].start {
@@ -81,17 +96,17 @@ fn start_with_titles(all: [Word], first: Size, floor: Size) -> Size {
   }
 
   var at = first
-  while at > 0 {
-    (title, gap) = (all[at - 1], all[at].gap)
-    is_joined =
-      gap is :space | :line_break or (gap is :dot | :link and english.short_titles.has(title.key))
-
-    if title.start < floor or not title.is_capitalised or not is_joined { break }
-    if not english.is_title(title.key) { break }
-    at -= 1
-  }
-
+  while at > 0 and floor <= all[at - 1].start and follows_title(all, at) { at -= 1 }
   all[at].start
+}
+
+// Whether the word `at` is like the first of "James' car".
+fn is_bare_possessive(text: Str, all: [Word], at: Size) -> Bool {
+  text.decode_char(all[at].end) is some((next, _))
+    and words.is_apostrophe(next)
+    and all[at].key.ends_with("s")
+    and not all[at].is_quoted
+    and all.get(at + 1)?.gap != :apostrophe
 }
 
 // Where a mention ends, and what to put after the pseudonym.
@@ -114,14 +129,10 @@ fn end_and_ending(text: Str, all: [Word], last: Size, is_plural: Bool) -> (Size,
     return (if goes_on { word.end + size } else { word.end }, "")
   }
 
-  // "James' car" becomes "[W1]'s car", which doesn't show that the name ends in an s.
-  is_bare_possessive = words.is_apostrophe(next)
-    and word.key.ends_with("s")
-    and not word.is_quoted
-    and all.get(last + 1)?.gap != :apostrophe
-
   if is_plural { return (word.end, "s") }
-  if is_bare_possessive { (word.end + size, "{next}s") } else { (word.end, "") }
+
+  // "James' car" becomes "[W1]'s car", which doesn't show that the name ends in an s.
+  if is_bare_possessive(text, all, last) { (word.end + size, "{next}s") } else { (word.end, "") }
 }
 
 // Whether a name or variant that was registered for this person matches from the word `first` on.
@@ -169,10 +180,121 @@ fn matches_at(text: Str, all: [Word], index: Index, halves: Halves, first: Size)
   found
 }
 
+// The first and last words of the name in a mention that starts with the word `first`, if one does.
+// `found` is the matches that start there.
+fn name_at(
+  text: Str,
+  all: [Word],
+  index: Index,
+  halves: Halves,
+  assigned: Assignments,
+  first: Size,
+  found: [Match],
+) -> (Size, Size)? {
+  claim (result is none) == (found.is_empty() and not assigned.has(first))
+  claim if result is some((_, last)) and found.all(it => first <= it.last) { first <= last }
+
+  var longest = found.max_by(it => it.last)?.last
+  assignment = assigned.get(first) else return (first, try longest)
+
+  // Assigned words have their titles with them, and a longer name may now start after those.
+  var start = first
+  while (longest else start) < assignment.last and follows_title(all, start + 1) {
+    start += 1
+    longest = matches_at(text, all, index, halves, start).max_by(it => it.last)?.last
+  }
+
+  (start, max(longest else start, assignment.last))
+}
+
+// Moves a mention's last word, if it would divide words that were assigned together.
+fn undivided_last(assigned: Assignments, first: Size, last: Size) -> Size {
+  claim if first <= last { first <= result }
+
+  following = assigned.get(last + 1) else return last
+  if following.first > first { min(last, following.first - 1) } else { max(last, following.last) }
+}
+
+// Stands in for the variant that once matched assigned words. Their name starts at `first`.
+fn former_match(text: Str, all: [Word], assignment: Assignment, first: Size) -> Match {
+  Assignment { last, person, end, is_plural, .. } = assignment
+  Match {
+    first,
+    last,
+    person,
+    is_registered: true,
+    is_certain: not matches.may_mark_speaker(text, all, first),
+    is_reversed: false,
+    // Only a plural's mention leaves out the apostrophe that follows it.
+    is_plural: is_plural else (end == all[last].end and is_bare_possessive(text, all, last)),
+  }
+}
+
+// The mention of the words from `first` to `last`, whose name starts with the word `name`. `floor`
+// is where the last mention ended.
+fn mention_of(
+  text: Str,
+  all: [Word],
+  assigned: Assignments,
+  edit touching: List<Match>,
+  first: Size,
+  name: Size,
+  last: Size,
+  floor: Size,
+) -> Mention {
+  claim last < all.size and all[last].end <= result.end and is_ending(result.ending)
+  claim every at: Size {
+    if all[last].end <= at < result.end { not words.is_letter_at(text, at) }
+  }
+
+  claim if first < all.size and floor <= all[first].start {
+    floor <= result.start and any i in 0..=first { result.start == all[i].start }
+  }
+
+  claim every it in old touching {
+    if it.is_registered { result.candidates.has(it.person) }
+  }
+
+  claim every at in first..=last {
+    if assigned.get(at) is some(it) { result.candidates.has(it.person) }
+  }
+
+  exact = assignments.exactly(assigned, first, last)
+  if exact is some(assignment) and not touching.any(it => it.first == name and it.last == last) {
+    touching.push(former_match(text, all, assignment, name))
+  }
+
+  Identity { candidates, likely, namesakes } = identify(touching, all, name, last)
+
+  // A title among assigned words, such as "Bishop", may be someone's name by now.
+  var others = touching.filter(it => first <= it.first < name).map(it => it.person)
+  for at in first..last + 1 {
+    invariant every i in first..at {
+      if assigned.get(i) is some(it) { others.has(it.person) }
+    }
+
+    if assigned.get(at) is some(it) { others.push(it.person) }
+  }
+
+  whole = touching.filter(it => it.first == name and it.last == last)
+  is_plural = not whole.is_empty() and whole.all(it => it.is_plural)
+  (end, ending) = end_and_ending(text, all, last, is_plural)
+  start = if exact is none { start_with_titles(all, first, floor) } else { all[first].start }
+  Mention { start, end, candidates: distinct(candidates + others), likely, namesakes, ending }
+}
+
 pub spec fn in_order(mentions: [Mention]) -> Bool {
   every j, mention in mentions {
     mention.start < mention.end and every i in 0..j { mentions[i].end <= mention.start }
   }
+}
+
+pub spec fn Mention.covers(self, word: Word, person: PersonId) -> Bool {
+  @start <= word.start and word.end <= @end and @candidates.has(person)
+}
+
+spec fn covers(mentions: [Mention], word: Word, person: PersonId) -> Bool {
+  any it in mentions { it.covers(word, person) }
 }
 
 // Each variant that matches from one of the first `count` words starts inside a mention, and its
@@ -186,37 +308,44 @@ spec fn covers_variants(
 ) -> Bool {
   every at in 0..min(count, all.size) {
     every person: PersonId {
-      if has_variant_at(text, all, index, at, person) {
-        any it in mentions {
-          it.start <= all[at].start and all[at].end <= it.end and it.candidates.has(person)
-        }
-      }
+      if has_variant_at(text, all, index, at, person) { covers(mentions, all[at], person) }
     }
   }
 }
 
 // Returns the mentions in order. Where matches overlap, the earliest and then the longest wins.
 // Only the matches near one mention are held, since a common name has one for each namesake.
-pub fn find(text: Str, index: Index) -> List<Mention> {
+pub fn find(text: Str, index: Index, passage: Passage, decided: [Decision]) -> List<Mention> {
   claim in_order(result)
   claim every mention in result { is_ending(mention.ending) }
 
   // No registered variant is lost to another name that overlaps it.
   claim covers_variants(result, text, words.split(text), index, words.split(text).size)
 
+  // Nor is a word that counsel last assigned to someone, whatever the register has.
+  claim every word in words.split(text) {
+    if assignments.assignee(word, passage, decided) is some(person) { covers(result, word, person) }
+  }
+
   all = words.split(text)
   halves = split_words.find(text, all, index)
+  assigned = assignments.find(all, passage, decided)
   var mentions = List<Mention>(), touching = List<Match>(), next: Size = 0
   for first in 0..all.size {
     invariant in_order(mentions)
     invariant covers_variants(mentions, text, all, index, max(first, next))
+    invariant every at in 0..min(max(first, next), all.size) {
+      if assigned.get(at) is some(it) { covers(mentions, all[at], it.person) }
+    }
+
     invariant every mention in mentions {
       every i in next..all.size { mention.end <= all[i].start }
     }
 
     if first < next { continue }
     found = matches_at(text, all, index, halves, first)
-    last = found.max_by(it => it.last)?.last else continue
+    (name, reach) = name_at(text, all, index, halves, assigned, first, found) else continue
+    last = undivided_last(assigned, first, reach)
     next = last + 1
 
     touching.retain(it => it.last >= first)
@@ -233,11 +362,8 @@ pub fn find(text: Str, index: Index) -> List<Mention> {
       touching.append(matches_at(text, all, index, halves, inner))
     }
 
-    Identity { candidates, likely, namesakes } = identify(touching, all, first, last)
-    is_plural = touching.all(it => it.first != first or it.last != last or it.is_plural)
-    (end, ending) = end_and_ending(text, all, last, is_plural)
-    start = start_with_titles(all, first, mentions.last()?.end else 0)
-    mentions.push(Mention { start, end, candidates, likely, namesakes, ending })
+    floor = mentions.last()?.end else 0
+    mentions.push(mention_of(text, all, assigned, edit touching, first, name, last, floor))
   }
 
   mentions

@@ -6,7 +6,7 @@ fn person(name: register.Name, variants: register.Variants = []) -> register.Per
 fn marked(people: [register.Person], text: Str) -> Text {
   index = Index(Map.of_pairs(List.filled_by(people.size, i => (i + 1, people[i]))))
   var out = "", at = 0
-  for mention in find(text, index) {
+  for mention in find(text, index, papers.bundle_title, []) {
     likely = mention.likely.map(id => "{id}") else "?"
     candidates = mention.candidates.map(id => "{id}").join(",")
     out.add("{text[at..mention.start]}<{text[mention.start..mention.end]}|{likely}|{candidates}>")

@@ -7,6 +7,7 @@ import server/http { Request, Response }
 import server/verbs { Verbs }
 import ./access { Counsel, Officer }
 import ./decisions { Decision }
+import ./mentions { Mention }
 import ./pages { PageSize }
 import ./papers { Field, Passage }
 import ./register { PersonId }
@@ -28,9 +29,17 @@ fn each_finding(state: State, reviewer: Reviewer, id: Str, visit: fn(Passage, St
 }
 
 // The id changes along with the candidates, so counsel can't rule out anyone they weren't shown.
+// It leaves out one whom counsel has just added by naming them, so that a slip can be corrected.
 fn mention_id(passage: Passage, finding: Finding, reviewer: Reviewer) -> Text {
   mention = finding.mention
-  candidates = mention.candidates.map(id => (id, reviewer.protected.has(id)))
+  added = if finding.decision is some(it) and it.person is some(id) and not it.considered.has(id) {
+    some(id)
+  } else {
+    none
+  }
+
+  candidates =
+    mention.candidates.filter(id => id != added).map(id => (id, reviewer.protected.has(id)))
   hash = codec.hex(sha256.sha256("{mention.end} {candidates}")[..4])
   "{passage.document}-{passage.field.name}-{mention.start}-{hash}"
 }
@@ -125,12 +134,11 @@ fn decide(counsel: Counsel, request: Request, id: Str, assignment: Assignment) -
   wanted = Set.of(assignment.mentions)
   made = database.read(request, state => {
     reviewer = state.reviewer()
-    var found = List<(Passage, Size, Size, List<PersonId>)>()
+    var found = List<(Passage, Mention, List<PersonId>)>()
     each_finding(state, reviewer, id, (passage, _, finding) => {
       if not wanted.has(mention_id(passage, finding, reviewer)) { return }
-      mention = finding.mention
-      considered = decisions.considered(mention, person, reviewer.protected)
-      found.push((passage, mention.start, mention.end, considered))
+      considered = decisions.considered(finding.mention, person, reviewer.protected)
+      found.push((passage, finding.mention, considered))
     })
 
     found
@@ -148,8 +156,18 @@ fn decide(counsel: Counsel, request: Request, id: Str, assignment: Assignment) -
       )
     }
 
-    for (passage, start, end, considered) in made {
-      decision = Decision { passage, start, end, person, considered, by: tx.user_id, at: tx.now }
+    for (passage, mention, considered) in made {
+      decision = Decision {
+        passage,
+        start: mention.start,
+        end: mention.end,
+        person,
+        considered,
+        by: tx.user_id,
+        at: tx.now,
+        is_plural: mention.is_plural(),
+      }
+
       state.decisions.insert((id, state.decisions.count_under(id) + 1), decision)
     }
 

@@ -5,6 +5,8 @@ import ./layout { Citation }
 import ./mentions { Mention }
 import ./papers { Passage }
 import ./register { Person, PersonId }
+import ./words
+import ./assignments
 
 // The register as it was at one moment, ready for searching.
 pub type Reviewer { index: Index, pub readonly protected: Set<PersonId> }
@@ -32,11 +34,13 @@ pub spec fn in_order(findings: [Finding]) -> Bool {
   }
 }
 
-pub fn Reviewer.mentions(self, text: Str) -> List<Mention> { mentions.find(text, @index) }
+pub fn Reviewer.mentions(self, passage: Passage, text: Str, decided: [Decision]) -> List<Mention> {
+  mentions.find(text, @index, passage, decided)
+}
 
 // `decided` is all of the bundle's decisions, oldest first.
 pub fn Reviewer.findings(self, passage: Passage, text: Str, decided: [Decision]) -> List<Finding> {
-  claim result.map(it => it.mention) == @mentions(text) and in_order(result)
+  claim result.map(it => it.mention) == @mentions(passage, text, decided) and in_order(result)
   claim every it in result { it.citation.is_at(text, it.mention.start) }
   claim every it in result {
     touching = decisions.touching(decided, passage, it.mention.start, it.mention.end)
@@ -44,7 +48,13 @@ pub fn Reviewer.findings(self, passage: Passage, text: Str, decided: [Decision])
       and it.outcome == decisions.outcome(it.mention, touching, @protected)
   }
 
-  found = @mentions(text)
+  claim every word in words.split(text) {
+    if assignments.assignee(word, passage, decided) is some(person) {
+      any it in result { it.mention.covers(word, person) }
+    }
+  }
+
+  found = @mentions(passage, text, decided)
   histories = decisions.histories(decided, passage, found.map(it => (it.start, it.end)))
   var findings = List<Finding>(), citation = Citation {}, cited_to: Size = 0
   for at, mention in take found {
