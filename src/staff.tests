@@ -1,5 +1,7 @@
 import json { Json }
+import tasks
 import server/scenarios { TestClient, anonymous, kill, start }
+import ./access { Role }
 import ./scenes { hire, log_in, new_account, officer, with_server }
 
 data Listed is Json { id: Text, name: Text, role: Text, shut_out: Bool }
@@ -43,5 +45,61 @@ test "only an admin sees the accounts, a page at a time" with scenarios {
     rest = "?from={bea.get("/staff?limit=2").text_at("next")}"
     expect staff(bea, "?limit=2") + staff(bea, rest) == all
     expect not bea.get("/staff{rest}").body.contains("next")
+  })
+}
+
+test "someone who is shut out can use no route, whatever their role" with scenarios {
+  with_server(() => {
+    lex = hire("lex", each(Role.all).name)
+    expect log_in("ada").delete(path_of("lex")).status() == 204
+    expect try_login("lex").status() == 403
+    for (method, pattern) in scenarios.served_routes() {
+      if pattern is "/login" | "/healthz" { continue }
+      body = if method == "GET" { "" } else { `{}` }
+      expect lex.call(method, pattern.replace(":id", "1"), body).status() == 401
+    }
+  })
+}
+
+test "an admin remains when each shuts out the next at once" with scenarios {
+  names = ["ada", "bea", "cy"][..each(1, 2, 3)]
+  with_server(() => {
+    admins = [log_in("ada")] + names[1..].map(name => hire(name, "admin"))
+    paths = names.map(name => path_of(name))
+    statuses = simulate(only: [], () => {
+      tasks.map_index(names.size, i => admins[(i + 1) % names.size].delete(paths[i]).status())
+    })
+
+    expect statuses.all(status => status is 204 | 401 | 403)
+    expect statuses.has(204) == (names.size > 1)
+    remaining = admins.filter(admin => admin.get("/staff").status() == 200)
+    expect not remaining.is_empty()
+    expect staff(remaining[0]).map(it => it.shut_out) == statuses.map(status => status == 204)
+  })
+}
+
+test "an admin adds no account after being shut out, even by a request that's under way"
+    with scenarios {
+  with_server(() => {
+    (ada, bea, path) = (log_in("ada"), hire("bea", "admin"), path_of("ada"))
+    replies = simulate(only: [], () => tasks.map_index(2, i => {
+      if i == 0 { return ada.post("/staff", new_account("eve", "counsel")) }
+      expect bea.delete(path).status() == 204
+      bea.get("/staff")
+    }))
+
+    expect bea.get("/staff").body == replies[1].body
+    expect (replies[0].status() == 201) == (staff(bea).size == 3)
+  })
+}
+
+test "a new ADMIN_NAME takes the service back from a stolen account" with scenarios {
+  with_server(() => {
+    thief = hire("bea", "admin")
+    expect thief.delete(path_of("ada")).status() == 204
+    kill()
+    start(["ADMIN_NAME=cy", "ADMIN_PASSWORD=cy password"])
+    expect log_in("cy").delete(path_of("bea")).status() == 204
+    expect thief.get("/staff").status() == 401
   })
 }
