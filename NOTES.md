@@ -8,9 +8,6 @@
 - **What if an original has a "[W1]" of its own,** as another inquiry's exhibit may? It's exported as
   it is, and reads as this commission's W1. It could be refused or queued, but so would each
   quotation of an earlier export.
-- **Who removes an admin?** Nobody can, and an admin can add a counsel's account and sign in to it.
-  So one who has left can still reach the register. Admins could be allowed to shut each other out,
-  but then a stolen account could shut out all the rest.
 
 ## Rules that must always hold
 1. No registered variant of a protected name is in an export, titles included, unless counsel
@@ -26,6 +23,7 @@
    pseudonym.
 10. A release that has just been approved is served, and is on no list.
 11. No export is served that shows words which counsel last assigned to a protected person.
+12. Someone who has been shut out can read and change nothing, and one admin always remains.
 
 ## Other rules
 - "Titles" means both headings and honorifics. The titles of a bundle and its documents are treated

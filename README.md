@@ -40,6 +40,11 @@ In another shell:
     call /orders '{"reference": "Direction 7", "people": [2]}'
     call /orders/1/replacements    # document 1, page 1, line 3
 
+A stolen admin's account can shut out all the other admins. To recover, restart the service with a new
+`ADMIN_PASSWORD`, and an `ADMIN_NAME` that no account has ever had, since an old name brings nobody
+back. Log in as that admin and shut out the stolen account. Then read `GET /staff`, and shut out any
+account that the thief added. Read it when an admin leaves too: the accounts that they added stay.
+
 ## Routes
 
 Counsel may do all that an officer does. An admin only manages accounts, but has to be trusted,
@@ -49,7 +54,9 @@ since they choose each first password.
 |-|-|-|
 | `POST /login` `{name, password}` | anyone | Returns a bearer `token`. `POST /logout` ends it |
 | `POST /password` `{old_password, new_password}` | signed in | Returns a new token |
-| `POST /staff` `{name, password, role}` | admin | Adds an `officer`, `counsel` or `admin`. `DELETE /staff/:id` shuts out an officer or counsel |
+| `POST /staff` `{name, password, role}` | admin | Adds an `officer`, `counsel` or `admin` |
+| `GET /staff` | admin | Each account's `id`, `name`, `role` and `shut_out`, paged like the lists below |
+| `DELETE /staff/:id` | admin | Shuts out anyone else, including another admin |
 | `POST /people` `{name, protected, variants?, note?}` | officer | Registers someone. A namesake needs a different `note` |
 | `PATCH /people/:id` `{add_variants?, remove_variants?}` | officer | Only counsel may remove one |
 | `POST /bundles` `{title, documents: [{title, text}]}` | officer | A form feed starts a page, and a line feed a line |
@@ -130,6 +137,8 @@ Only tested:
   has to be the same, as do the replies to an admin, a stranger and an officer who has left. Those
   replies are also the same with no case at all. The log does show who did what and when, and how
   long a reply takes isn't compared.
+- That someone who is shut out can use no route, and that an admin remains when several shut each
+  other out at once. Each shutting out also checks that its caller is still in.
 - That nobody is registered twice under one name.
 - Who may use each route, a list that takes several replies, races, crashes and the largest bundle.
 

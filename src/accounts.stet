@@ -1,13 +1,16 @@
 // Staff accounts. Nobody signs up: an admin adds each officer and counsel.
+import error
 import json { Json }
 import server/account { Password }
 import server/http { Anyone, Created, NoLimit, Reply, Request, Response, SignedIn, Staff }
 import server/members
 import server/verbs { Verbs }
 import ./access { Role }
+import ./pages { Wanted }
 import ./state { database }
 
 pub fn add_routes(edit router: http.Router<Text>) {
+  router.read("GET /staff", list)
   router.write("POST /logout", log_out)
 
   // A path's id is logged before it's checked. So no other route logs one, in case an officer puts
@@ -36,10 +39,31 @@ fn add(admin: Staff<Text>, request: Request, new: NewAccount) -> Response {
   })
 }
 
+data ListedAccount is Json { id: Text, name: Text, role: Role, shut_out: Bool }
+data Accounts is Json { staff: List<ListedAccount>, next: Text? }
+
+fn list(_: Staff<Text>, wanted: Wanted) -> Accounts {
+  page = database.members().list(wanted.from, wanted.limit)
+  staff = page.items.map(member => ListedAccount {
+    id: member.id,
+    name: member.name,
+    role: Role.all.first_where(it => it.rank == member.role) else panic("an account has a role"),
+    shut_out: member.disabled,
+  })
+
+  Accounts { staff, next: page.next }
+}
+
 // The account is kept, since the records of what they did refer to it.
 fn disable(admin: Staff<Text>, request: Request, id: Str) -> Response {
   database.write(request, admin, (_, tx) => {
-    members.disable(edit tx, id, members.as_staff(admin), database)
+    members.disable(edit tx, id, members.allowed_by_app(), database)
+
+    // Changes are made one at a time, so this caller is the admin who always remains.
+    if tx.members.get(tx.user_id)?.disabled != false {
+      fail error.forbidden("You can't shut yourself out.", code: "outranked")
+    }
+
     http.empty(204)
   })
 }
