@@ -35,6 +35,9 @@ pub fn bundle_of(texts: [Str]) -> Text {
   json.encode(papers.Bundle { title: "Exhibit 1", documents })
 }
 
+// Adds an officer's word that the pseudonyms in a bundle's JSON are this commission's.
+pub fn quoting(bundle: Str) -> Text { bundle.trim_suffix("}") + `,"quotes_pseudonyms":true}` }
+
 // Returns the bundle's path.
 pub fn submit(client: TestClient, texts: [Str]) -> Text {
   "/bundles/{client.post("/bundles", bundle_of(texts)).text_at("id")}"
