@@ -5,9 +5,6 @@
   protected person whom counsel wasn't shown, or are a part of a longer name. Daniel's variant "Mrs
   Kowalski" keeps a protected Irena from being a candidate, so counsel is asked again once it's gone.
   Keeping his pseudonym without asking would go against rule 9.
-- **What if an original has a "[W1]" of its own,** as another inquiry's exhibit may? It's exported as
-  it is, and reads as this commission's W1. It could be refused or queued, but so would each
-  quotation of an earlier export.
 
 ## Rules that must always hold
 1. No registered variant of a protected name is in an export, titles included, unless counsel

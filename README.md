@@ -59,7 +59,7 @@ since they choose each first password.
 | `DELETE /staff/:id` | admin | Shuts out anyone else, including another admin |
 | `POST /people` `{name, protected, variants?, note?}` | officer | Registers someone. A namesake needs a different `note` |
 | `PATCH /people/:id` `{add_variants?, remove_variants?}` | officer | Only counsel may remove one |
-| `POST /bundles` `{title, documents: [{title, text}]}` | officer | A form feed starts a page, and a line feed a line |
+| `POST /bundles` `{title, documents: [{title, text}], quotes_pseudonyms?}` | officer | A form feed starts a page, and a line feed a line |
 | `GET /people`, `/bundles`, `/orders` | officer | Lists, by `?limit=` and `?from=` the last reply's `next` |
 | `GET /people/:id`, `/bundles/:id` | officer | One person, or a bundle's originals |
 | `GET /bundles/:id/queue`, `…/mentions` | officer | The queued mentions, or all, by `?skip=` and `?limit=` |
@@ -74,6 +74,11 @@ since they choose each first password.
 **A list of replacements isn't complete until a reply has no `next`,** even if a reply is empty.
 Each searches about 8 MB, and `?from=` goes on. Document 0 is the bundle's own title. A write may
 have an `idempotency-key` header, which makes it safe to retry. `GET /healthz` says that it's up.
+
+A bundle gets 400 if any title or text has "[W", digits and "]", whether or not anyone has that
+number, since another inquiry's pseudonym would be taken for one of ours. The message gives the
+document, page and line of the first. An officer who knows that they're our own sends
+`quotes_pseudonyms: true`. They're then exported as they are, like those in any saved bundle.
 
 A bundle may have 1,000 documents and 8 MB, and a document 2 MB. The register may have 10,000
 people, with 50 variants each and 100,000 words in all. With those, a search of the largest bundle
@@ -139,6 +144,7 @@ Only tested:
   long a reply takes isn't compared.
 - That someone who is shut out can use no route, and that an admin remains when several shut each
   other out at once. Each shutting out also checks that its caller is still in.
+- That a bundle with a pseudonym of its own is refused.
 - That nobody is registered twice under one name.
 - Who may use each route, a list that takes several replies, races, crashes and the largest bundle.
 

@@ -1,10 +1,13 @@
 // The routes for original documents.
+import error
 import json { Json }
 import server/http { Created, Reply, Request, Response }
 import server/verbs { Verbs }
 import ./access { Officer }
+import ./layout { Citation }
 import ./pages { Wanted }
-import ./papers { Bundle, Document }
+import ./papers { Bundle, Document, Passage }
+import ./register
 import ./state { database, Submission }
 
 pub fn add_routes(edit router: http.Router<Text>) {
@@ -17,7 +20,7 @@ type Title = Text where 1 <= it.size <= 1_000
 type Body = Text where it.size <= 2_000_000
 data NewDocument is Json { title: Title, text: Body }
 type NewDocuments = List<NewDocument> where 1 <= it.size <= 1_000
-data NewBundle is Json { title: Title, documents: NewDocuments }
+data NewBundle is Json { title: Title, documents: NewDocuments, quotes_pseudonyms: Bool = false }
 
 data Summary is Json {
   id: Text,
@@ -37,16 +40,27 @@ fn summary(id: Str, submission: Submission) -> Summary {
   }
 }
 
+// Another inquiry's "[W1]" would be exported as it is, and taken for this commission's.
+fn refuse_pseudonyms(bundle: Bundle) {
+  for (passage, text) in bundle.passages() {
+    at = register.find_pseudonym(text) else continue
+    Citation { page, line } = Citation {}.after(text[..at])
+    Passage { document, field } = passage
+    fail error.bad_request(
+      "A pseudonym needs quotes_pseudonyms: {field} of document {document}, page {page}, line {line}."
+    )
+  }
+}
+
 fn submit(officer: Officer, request: Request, new: NewBundle) -> Response {
   documents = new.documents.map(it => Document { title: it.title, text: it.text })
+  bundle = Bundle { title: new.title, documents }
   database.write(request, officer.caller, (state, tx) => {
-    id = tx.new_id()
-    submission = Submission {
-      bundle: Bundle { title: new.title, documents },
-      by: tx.user_id,
-      at: tx.now,
-    }
+    // This is inside the change, so that a retry of a bundle that's already saved gets its reply.
+    if not new.quotes_pseudonyms { refuse_pseudonyms(bundle) }
 
+    id = tx.new_id()
+    submission = Submission { bundle, by: tx.user_id, at: tx.now }
     reply = Created(summary(id, submission)).respond()
     state.submissions.insert(id, submission)
     reply

@@ -34,6 +34,19 @@ pub fn person_with(label: Str) -> PersonId? {
   PersonId.of(try digits.to_int())
 }
 
+const digit = ascii_set("0123456789")
+
+// Where a text first has what reads as a pseudonym, whether or not anyone has that number.
+pub fn find_pseudonym(text: Str) -> Size? {
+  for at, byte in text.bytes {
+    if byte != '[' or text.get(at + 1) != 'W' { continue }
+    end = text.bytes.skip(at + 2, digit)
+    if end > at + 2 and text.get(end) == ']' { return at }
+  }
+
+  none
+}
+
 pub proof fn pseudonym_reads_back(id: PersonId) { claim person_with(pseudonym(id)) == id }
 
 pub proof fn no_pseudonym_is_shared(a: PersonId, b: PersonId) {

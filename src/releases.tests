@@ -394,7 +394,7 @@ test "each order's list and each export's refusal agree with the model" (
     var hearing = Hearing { cass: scenes.counsel() }
     for (title, statement) in originals {
       original = bundle_of(title, statement)
-      id = hearing.cass.post("/bundles", json.encode(original)).text_at("id")
+      id = hearing.cass.post("/bundles", scenes.quoting(json.encode(original))).text_at("id")
       hearing.bundles[id] = Commission { original }
     }
 
