@@ -579,6 +579,16 @@ test "counsel may name someone who wasn't a candidate, and correct that by the s
   })
 }
 
+test "a family keeps its plural, though that also spells a surname and an initial" with scenarios {
+  with_server(() => {
+    cass = counsel()
+    _ = register(cass, "Sean O'Brien")
+    path = submit(cass, ["the O'Briens came, in the O'Briens' car"])
+    assign_each(cass, path, [0, 1], "1")
+    expect drafted(cass, path) == "the [W1]s came, in the [W1]s' car"
+  })
+}
+
 test "whatever fails, an acknowledged order or release is kept, and a retry doesn't repeat it"
     with scenarios {
   with_server(() => {
