@@ -91,3 +91,16 @@ test "a saved decision on one of the words doesn't overrule an earlier one on th
   expect drafted(with_daniel([]), "Daniel Snow Kowalski", decided).ends_with("[?]")
   expect words.letters_of(drafted(with_daniel([]), "Daniel Snow Kowalski", decided)) == ""
 }
+
+test "a word that's one person's name and another's plural ends as its assignee's does" {
+  (reviewer, text) = (with_daniel([], ["Bo Kowalskis"]), "Kowalskis in Kowalskis' car")
+  to_daniel = assign_all_to_daniel(reviewer, text)
+  expect drafted(reviewer, text, to_daniel) == "[W1]s in [W1]s' car"
+  to_bo = to_daniel.map(it => Decision { ..it, person: 2 })
+  expect drafted(reviewer, text, to_bo) == "[W2] in [W2]'s car"
+}
+
+test "a saved decision on a family holds, whether or not it took in the apostrophe" {
+  expect drafted(with_daniel([]), "Kowalskis' car", [decision(0, each(9, 10), 1)]) == "[W1]s' car"
+  expect drafted(with_daniel([]), "Blueys' car", [decision(0, 6, 1)]) == "[W1]s' car"
+}

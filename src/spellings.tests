@@ -90,6 +90,18 @@ test "a surname is treated alike however it's built" {
   }
 }
 
+test "a plural keeps its s, whatever the person's initials are" {
+  (surname, given) = (each(surnames + ["Lee", "Jones"]), each("Tom", "Sean", "Eve Sue", "Sam Eric"))
+  reviewer = protecting("{given} {surname}", each([], [Name("{surname}, {given[..1]}.")]))
+  for name in [surname[..], given.cut(' ').0] {
+    plural = if name.ends_with("s") { "{name}es" } else { "{name}s" }
+    for written in [plural, unicode.upper(plural)] {
+      expect hidden(reviewer, "the {written} came, in the {written}' car")
+        == "the #s came, in the #s' car"
+    }
+  }
+}
+
 fn respellings(name: Str) -> List<Text> {
   punctuated = [copy name, name.replace("'", ""), name.replace("'", "’"), name.replace("-", "")]
   punctuated.flat_map(it => [copy it, unicode.lower(it), unicode.upper(it), unicode.nfkd(it)])
