@@ -53,7 +53,8 @@
   numbers between its parts are kept. If footnotes or a header split a hyphenated word, each half is
   queued. The second has to start a line within 60 words of the form feed.
 - A title is removed with a name even from the line before it, as in "the Judge" and then "Ann Lee".
-- "Jones' car" becomes "[W1]'s car".
+- "Jones' car" becomes "[W1]'s car", and "the O'Briens' car" becomes "the [W1]s' car". "Lees" keeps
+  its "s" if counsel assigns it to Ann Lee, but not if to Bo Lees.
 - Counsel may decide any mention, queued or not, and may decide it again. A mention is queued again
   if the register changes so that it's longer, or may be a protected person whom counsel didn't
   consider. "Someone else" only rules out those who were protected at the time.

@@ -206,11 +206,16 @@ pub fn starting_at(text: Str, all: [Word], index: Index, first: Size) -> List<Ma
       }
     }
 
+    // "O'Briens" is a plural, though it also has the letters of "O'Brien, S."
+    may_be_plural = found.last()?.last == last
     for form in index.look_up(letters) else break {
       how = fit(text, form, all, first, last)
       if how is :no { continue }
-      surname = lone_surname(text, form, all, first, last)
-      found.push(Match { ..match_of(form, first, last, how), lone_surname: surname })
+      found.push(Match {
+        ..match_of(form, first, last, how),
+        is_plural: may_be_plural and form.ends_in_initial and not form.is_initials,
+        lone_surname: lone_surname(text, form, all, first, last),
+      })
     }
   }
 

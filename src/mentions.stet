@@ -28,7 +28,9 @@ pub fn Mention.is_plural(self) -> Bool { @ending.starts_with("s") }
 
 // An ending is a plural's or a possessive's "s", and never a part of the name.
 pub spec fn is_ending(ending: Str) -> Bool {
-  ending == "" or ending == "s" or any c: Char { words.is_apostrophe(c) and ending == "{c}s" }
+  ending == "" or ending == "s" or any c: Char {
+    words.is_apostrophe(c) and (ending == "{c}s" or ending == "s{c}")
+  }
 }
 
 fn distinct(take people: List<PersonId>) -> List<PersonId> {
@@ -109,8 +111,15 @@ fn is_bare_possessive(text: Str, all: [Word], at: Size) -> Bool {
     and all.get(at + 1)?.gap != :apostrophe
 }
 
-// Where a mention ends, and what to put after the pseudonym.
-fn end_and_ending(text: Str, all: [Word], last: Size, is_plural: Bool) -> (Size, Text) {
+// Where a mention ends, and what to put after the pseudonym. `decided_end` is where it ended when
+// counsel assigned it.
+fn end_and_ending(
+  text: Str,
+  all: [Word],
+  last: Size,
+  is_plural: Bool,
+  decided_end: Size?,
+) -> (Size, Text) {
   claim last < all.size and all[last].end <= result.0 and is_ending(result.1)
 
   // It never reaches into the next word.
@@ -129,10 +138,25 @@ fn end_and_ending(text: Str, all: [Word], last: Size, is_plural: Bool) -> (Size,
     return (if goes_on { word.end + size } else { word.end }, "")
   }
 
-  if is_plural { return (word.end, "s") }
-
   // "James' car" becomes "[W1]'s car", which doesn't show that the name ends in an s.
-  if is_bare_possessive(text, all, last) { (word.end + size, "{next}s") } else { (word.end, "") }
+  if is_bare_possessive(text, all, last) {
+    if not is_plural { return (word.end + size, "{next}s") }
+    if decided_end == word.end + size { return (word.end + size, "s{next}") }
+  }
+
+  (word.end, if is_plural { "s" } else { "" })
+}
+
+// Whether words that have these `whole` matches are a plural. "Lees" is if counsel says that it
+// means Ann Lee, even though there's a Bo Lees.
+fn is_plural(whole: [Match], assignment: Assignment?) -> Bool {
+  if assignment is some(decided) {
+    own = whole.filter(it => it.person == decided.person)
+    if not own.is_empty() { return own.all(it => it.is_plural) }
+    if decided.is_plural is some(was_plural) { return was_plural }
+  }
+
+  not whole.is_empty() and whole.all(it => it.is_plural)
 }
 
 // Whether a name or variant that was registered for this person matches from the word `first` on.
@@ -277,8 +301,7 @@ fn mention_of(
   }
 
   whole = touching.filter(it => it.first == name and it.last == last)
-  is_plural = not whole.is_empty() and whole.all(it => it.is_plural)
-  (end, ending) = end_and_ending(text, all, last, is_plural)
+  (end, ending) = end_and_ending(text, all, last, is_plural(whole, exact), exact?.end)
   start = if exact is none { start_with_titles(all, first, floor) } else { all[first].start }
   Mention { start, end, candidates: distinct(candidates + others), likely, namesakes, ending }
 }
