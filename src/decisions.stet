@@ -128,11 +128,6 @@ pub fn outcome(mention: Mention, history: [Decision], protected: Set<PersonId>) 
       and if history.last() is some(last) { last.person == id } else { mention.likely == id }
   }
 
-  // Only counsel chooses between a name and a protected person who has its surname.
-  claim if history.is_empty() and any id in mention.namesakes { protected.has(id) } {
-    result is not :replaced(_)
-  }
-
   // A queued mention is on the list of each protected person whom it may mean.
   claim if result is :queued(people) {
     every id in mention.candidates { people.has(id) == protected.has(id) }
@@ -140,7 +135,7 @@ pub fn outcome(mention: Mention, history: [Decision], protected: Set<PersonId>) 
 
   // Counsel isn't asked about a name that's clear, or asked twice.
   claim if history.is_empty() and mention.likely is some(id) and protected.has(id) {
-    result == :replaced(id) or any other in mention.namesakes { protected.has(other) }
+    result == :replaced(id)
   }
 
   claim if history.last() is some(last) and last.settles(mention, protected) {
@@ -151,8 +146,9 @@ pub fn outcome(mention: Mention, history: [Decision], protected: Set<PersonId>) 
     return if last.person is some(id) and protected.has(id) { :replaced(id) } else { :kept }
   }
 
-  is_clear = history.is_empty() and not mention.namesakes.any(id => protected.has(id))
-  if is_clear and mention.likely is some(id) and protected.has(id) { return :replaced(id) }
+  if history.is_empty() and mention.likely is some(id) and protected.has(id) {
+    return :replaced(id)
+  }
 
   named = history.filter_map(decision => decision.person)
   possible = mention.candidates + named.filter(id => not mention.candidates.has(id))

@@ -20,6 +20,7 @@ pub data Surname { start: Size, end: Size, comes_first: Bool }
 // of "d'Souza" and "Su'a" aren't initials.
 pub data Form {
   person: PersonId,
+  is_protected: Bool,
   origin: Origin,
   letters: Text,
   joints: List<Joint>,
@@ -224,7 +225,7 @@ fn spellings_of(person: Person) -> Map<Text, Origin> {
 }
 
 // Returns none for a lone initial.
-fn form_of(person: PersonId, spelling: Str, origin: Origin) -> Form? {
+fn form_of(person: PersonId, is_protected: Bool, spelling: Str, origin: Origin) -> Form? {
   form_words = words.split(spelling)
   parts = parts_of(spelling, form_words)
   var letters = "", joints = List<Joint>(), part_count = 0, is_initial = false
@@ -241,6 +242,7 @@ fn form_of(person: PersonId, spelling: Str, origin: Origin) -> Form? {
   if letters.char_count() < 2 { return none }
   Form {
     person,
+    is_protected,
     origin,
     letters,
     joints,
@@ -259,7 +261,7 @@ pub fn Index.new(people: Map<PersonId, Person>) -> Index {
   var forms = List<Form>()
   for id, person in people {
     for spelling, origin in spellings_of(person) {
-      if form_of(id, spelling, origin) is some(form) { forms.push(form) }
+      if form_of(id, person.is_protected, spelling, origin) is some(form) { forms.push(form) }
     }
   }
 

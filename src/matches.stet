@@ -11,6 +11,7 @@ pub data Match {
   first: Size,
   last: Size,
   person: PersonId,
+  is_protected: Bool = false,
   is_registered: Bool,
   is_certain: Bool,
   is_reversed: Bool,
@@ -227,6 +228,7 @@ pub fn match_of(form: Form, first: Size, last: Size, how: Fit) -> Match {
     first,
     last,
     person: form.person,
+    is_protected: form.is_protected,
     is_registered: form.origin is :registered,
     is_certain: how is :certain,
     is_reversed: form.is_reversed(),

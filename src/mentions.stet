@@ -13,14 +13,12 @@ import ./words { Word }
 // `start` and `end` are byte offsets, and take in any title, such as "Dr".
 // - `candidates` is everyone whose name may be given away if the mention is left as it is.
 // - `likely` is the person it means, unless there's room for doubt.
-// - `namesakes` is the other candidates whom it would mean if its surname were read alone.
 // - `ending` goes after a pseudonym, for a plural or a possessive.
 pub data Mention {
   start: Size,
   end: Size,
   candidates: List<PersonId>,
   likely: PersonId?,
-  namesakes: List<PersonId>,
   ending: Text = "",
 }
 
@@ -43,43 +41,39 @@ fn distinct(take people: List<PersonId>) -> List<PersonId> {
 
 fn people_of(found: [Match]) -> List<PersonId> { distinct(found.map(it => it.person)) }
 
-// Everyone who fits a surname that one of the `whole` matches may have taken for a part of itself.
-fn people_of_lone_surnames(whole: [Match], touching: [Match]) -> List<PersonId> {
-  var surnames = whole.filter_map(it => it.lone_surname).sorted()
-  surnames.dedup()
-  people_of(touching.filter(it => surnames.has((it.first, it.last))))
-}
-
-// These are as in a Mention.
-data Identity {
-  candidates: List<PersonId>,
-  likely: PersonId? = none,
-  namesakes: List<PersonId> = [],
-}
-
 // Decides whom the words from `first` to `last` may mean, from all the matches that touch them.
-fn identify(touching: [Match], all: [Word], first: Size, last: Size) -> Identity {
+fn identify(
+  touching: [Match],
+  all: [Word],
+  first: Size,
+  last: Size,
+) -> (List<PersonId>, PersonId?) {
   claim every it in touching {
-    if it.is_registered { result.candidates.has(it.person) }
+    if it.is_registered { result.0.has(it.person) }
   }
 
   whole = touching.filter(it => it.first == first and it.last == last)
-  if not whole.any(it => it.is_certain) { return Identity { candidates: people_of(touching) } }
+  if not whole.any(it => it.is_certain) { return (people_of(touching), none) }
 
   // "Peter Okafor" isn't Margaret Okafor just because she may be called "Okafor". But a variant
-  // that was registered always counts, and "Okafor, Peter" may be two people.
+  // that was registered always counts, "Okafor, Peter" may be two people, and a surname may stand
+  // alone.
   has_comma = all[first + 1..=last].any(word => word.gap is :comma)
-  named = people_of(touching.filter(it => {
-    it.is_registered or has_comma or (it.first == first and it.last == last)
+  var surnames = whole.filter_map(it => it.lone_surname).sorted()
+  surnames.dedup()
+  candidates = people_of(touching.filter(it => {
+    place = (it.first, it.last)
+    it.is_registered or has_comma or place == (first, last) or surnames.has(place)
   }))
 
-  by_surname = people_of_lone_surnames(whole, touching)
-  candidates = distinct(named + by_surname)
+  // In "Ann Lee Wong", it isn't clear whose "Lee" is. And only counsel chooses between a name and a
+  // protected person who has its lone surname.
+  rivals = touching.filter(it => {
+    (it.is_registered and (it.first < first or it.last > last))
+      or (it.is_protected and surnames.has((it.first, it.last)))
+  })
 
-  // In "Ann Lee Wong", it isn't clear whose "Lee" is.
-  rivals = touching.filter(it => it.is_registered and (it.first < first or it.last > last))
-  [likely] = people_of(whole + rivals) else return Identity { candidates }
-  Identity { candidates, likely, namesakes: by_surname.filter(person => person != likely) }
+  (candidates, if people_of(whole + rivals) is [person] { person } else { none })
 }
 
 // Whether the word `at` follows a title that belongs to it.
@@ -288,7 +282,7 @@ fn mention_of(
     touching.push(former_match(text, all, assignment, name))
   }
 
-  Identity { candidates, likely, namesakes } = identify(touching, all, name, last)
+  (candidates, likely) = identify(touching, all, name, last)
 
   // A title among assigned words, such as "Bishop", may be someone's name by now.
   var others = touching.filter(it => first <= it.first < name).map(it => it.person)
@@ -303,7 +297,8 @@ fn mention_of(
   whole = touching.filter(it => it.first == name and it.last == last)
   (end, ending) = end_and_ending(text, all, last, is_plural(whole, exact), exact?.end)
   start = if exact is none { start_with_titles(all, first, floor) } else { all[first].start }
-  Mention { start, end, candidates: distinct(candidates + others), likely, namesakes, ending }
+  people = if others.is_empty() { candidates } else { distinct(candidates + others) }
+  Mention { start, end, candidates: people, likely, ending }
 }
 
 pub spec fn in_order(mentions: [Mention]) -> Bool {
