@@ -127,8 +127,9 @@ Proved of the saved data:
 Checked on every change: only counsel adds a decision or a release or removes a variant.
 
 Only tested:
-- **Matching words to names,** which includes what counts as a letter and which match is clear. So
-  that no name survives in an export, and that an order's list is complete, rest on tests too.
+- **Matching words to names,** which includes what counts as a letter, which match is clear and when
+  a surname may stand alone. So that no name survives in an export, and that an order's list is
+  complete, rest on tests too. So does telling a plural from a name.
   Counsel's decisions and later orders are generated along with the statements, and a separate, plain
   search reads each approved export, and checks each list. src/spellings.tests varies a name's
   spelling, the marks beside it and where it's broken.
@@ -153,7 +154,7 @@ name inside a longer word or a description such as "the headmaster's wife" isn't
 registered as a variant. Nor are initials that a header divides, or the halves of a word that have
 other words between them, unless they also have a hyphen and a form feed. So counsel should read the
 draft. A new build may find names that an older one missed, so read `GET /replacements` after an
-upgrade.
+upgrade. Back up the data first, since an older build may refuse what a newer one has saved.
 
 A transcript's "A. Okafor did" and a list's "Okafor, Peter and John" each have one mention, which is
 queued if the surname alone fits another protected person. Counsel can't divide it, so the "A." or
