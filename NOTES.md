@@ -1,10 +1,14 @@
 # Notes
 
 ## Open questions about the spec
-- **May removing a variant send assigned words back to the queue?** Today it does if they then fit a
-  protected person whom counsel wasn't shown, or are a part of a longer name. Daniel's variant "Mrs
-  Kowalski" keeps a protected Irena from being a candidate, so counsel is asked again once it's gone.
-  Keeping his pseudonym without asking would go against rule 9.
+- **Is a detail hidden or queued once counsel's decision on it has lapsed, if all its candidates are
+  protected?** Today it's queued again, as a name is.
+- **Is "Mr Young" a longer name than the detail "Young"?** Today it is. So it stays a name, and is
+  queued as it would be if "Young" were a variant of the person who has that detail.
+- **Is a released pseudonym listed if today's draft has `[REDACTED]` there?** Today it is if the
+  mention may be another protected person's, because of rule 9.
+- **Does the 7 of "– 7 –" or "[7]" start its line?** Today it does, since no letter or digit comes
+  before it. Otherwise a detail that such a page number divides would be released.
 
 ## Rules that must always hold
 1. No registered variant of a protected name is in an export, titles included, unless counsel
@@ -21,6 +25,10 @@
 10. A release that has just been approved is served, and is on no list.
 11. No export is served that shows words which counsel last assigned to a protected person.
 12. Someone who has been shut out can read and change nothing, and one admin always remains.
+13. No export is served that shows any letter or digit of a protected person's detail where it
+    matches, unless counsel assigned that mention to someone else.
+14. Hiding a detail moves nothing to another page or line.
+15. Only officers and counsel can learn a detail.
 
 ## Other rules
 - "Titles" means both headings and honorifics. The titles of a bundle and its documents are treated
@@ -61,9 +69,30 @@
 - Words that counsel last assigned to a registered person stay a mention, whole, with that person as a
   candidate, whatever variants are removed. A mention that counsel never decided, or last assigned by
   `null`, goes with its variant.
+- Removing a variant or a detail may send assigned words back to the queue, as when they then fit a
+  protected person whom counsel wasn't shown, or are a part of a longer name.
 - If a saved decision overruled just a part of such words, all of them are one undecided mention.
 - An assigned plural keeps its "s" without its variant. One whose saved decision doesn't record that
   it's a plural only does so before an apostrophe, or while it still fits a name.
+- A detail is one line of at most 200 bytes, with at least four letters or digits. People may share
+  one. Mistakes are refused as they are for variants.
+- A detail matches wherever just its letters and digits come in order, whatever their case and
+  accents, and whatever else is between them. A match can't start or end between two letters, in any
+  script, or between two digits. It takes in a "(" just before it that closes inside it.
+- A number that starts a line belongs to a match if it can, and is otherwise passed over. One that
+  belongs to any match is hidden, even if another match passes over it.
+- A match inside a longer name only counts as a variant would there. One with a digit is never a part
+  of a name, even between its lines. Other matches that overlap each other or a name join into one
+  detail mention, with all their candidates.
+- A detail mention is hidden without counsel if all its candidates are protected, queued if only some
+  are, and left if none is. Decisions on it lapse or last as they do on a name. What counsel last
+  assigned to a registered person stays a detail mention, whole, when the detail is removed.
+- A hidden detail becomes `[REDACTED]`, on the last of its lines, with no "s" or "'s" from a name that
+  it took in. Only its breaks stay, with each line's indent, and any number that was passed over with
+  the spaces just after it. An original's own "[REDACTED]" is ordinary text.
+- If a release shows any letter or digit of a detail mention that today's draft hides or queues, the
+  line where it starts is listed. That includes a digit that the release kept as a line number. A
+  released `[REDACTED]` is never itself a reason to list a line.
 - A release covers a whole bundle. Only the latest is served or listed for replacement, and it isn't
   served while any of its lines is listed.
 - A released pseudonym, even in a title, is listed if today's draft has another there, leaves all
