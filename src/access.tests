@@ -9,11 +9,13 @@ import server/scenarios {
 import server/two_worlds
 import ./papers { Bundle, Document }
 import ./scenes {
-  approve, assign, counsel, first_queued, log_in, new_account, officer, register, with_server,
+  add_detail, approve, assign, counsel, first_queued, log_in, new_account, officer, register,
+  remove_detail, with_server,
 }
 
 fn bundle_about(surname: Str) -> Text {
   document = Document { title: "Ann {surname}", text: "Bo {surname} wrote.\nDr {surname} rang." }
+
   json.encode(Bundle { title: "Re Ann {surname}", documents: [document] })
 }
 
@@ -22,6 +24,7 @@ fn handle_case(cass: TestClient, surname: Str) -> Reply {
   person = json.object()
     .put("name", "Ann {surname}")
     .put("variants", ["Annie {surname}"])
+    .put("details", ["14 {surname} St", "{surname} Lane"])
     .put("note", "{surname}'s daughter")
     .put("protected", true)
 
@@ -29,6 +32,8 @@ fn handle_case(cass: TestClient, surname: Str) -> Reply {
   bo = register(cass, "Bo {surname}", protected: false).int_at("id")
   variant = json.object().put("add_variants", ["Red {surname}"]).finish()
   expect cass.patch("/people/{ann}", variant).status() == 200
+  expect add_detail(cass, ann, "{surname}77@example.org").status() == 200
+  expect remove_detail(cass, ann, "{surname} Lane").status() == 200
 
   submitted = cass.post("/bundles", bundle_about(surname))
   path = "/bundles/{submitted.text_at("id")}"
@@ -115,6 +120,8 @@ test "no name is logged by a case, a refusal, a failing disk or a restart" with 
     expect register(cass, "Bo Okafor").text_at("error") == "already_registered"
     expect register(cass, "Okafor 2").status() == 400
     expect cass.patch("/people/1", `{"remove_variants":["Okafor"]}`).status() == 409
+    expect add_detail(cass, 1, "14 Okafor\nSt").status() == 400
+    expect remove_detail(cass, 1, "15 Okafor St").status() == 409
     expect assign(cass, path, "Okafor", "1").text_at("error") == "unknown_mention"
 
     set_disk_fault(each(:full, :error))
@@ -154,6 +161,7 @@ test "the log has the id of a person or a bundle that was changed" with scenario
     (cass, since) = (counsel(), checkpoint())
     id = handle_case(cass, "Okafor").text_at("id")
     expect since.was_logged("changed the variants of person 1")
+    expect since.was_logged("changed the details of person 1")
     for action in ["decided mentions", "approved a release"] {
       expect since.log_lines().any(line => line.contains(action) and line.contains(id))
     }

@@ -7,8 +7,8 @@ import server/request_search
 import server/scenarios { Reply, TestClient, anonymous, as_user, kill, start }
 import ./exposure
 import ./scenes {
-  approval, approve, assign, bundle_of, counsel, drafted, exported, first_queued, hire, log_in,
-  new_account, officer, order, register, submit, with_server,
+  add_detail, approval, approve, assign, bundle_of, counsel, drafted, exported, first_queued, hire,
+  log_in, new_account, officer, order, register, register_with, remove_detail, submit, with_server,
 }
 
 test "nobody is registered twice, even after a crash" with scenarios {
@@ -586,6 +586,32 @@ test "a family keeps its plural, though that also spells a surname and an initia
     path = submit(cass, ["the O'Briens came, in the O'Briens' car"])
     assign_each(cass, path, [0, 1], "1")
     expect drafted(cass, path) == "the [W1]s came, in the [W1]s' car"
+  })
+}
+
+test "details are added and removed, and a mistake changes nothing" with scenarios {
+  with_server(() => {
+    (olive, cass) = (officer(), counsel())
+    twenty = List.filled_by(20, i => "84/{1_100 + i}")
+    daniel = register_with(olive, "Daniel Kowalski", twenty)
+    expect daniel.json_at("details") == json.encode(twenty)
+    for detail in ["1/2/3", "14 Wattle\nSt", "14 Wattle\u{c}St", "ßß", "1".repeat(201)] {
+      reply = add_detail(olive, 1, detail)
+      expect reply.status() == 400 and reply.text_at("error") == "bad_request"
+      expect register_with(olive, "Bo Tran", [detail]).status() == 400
+    }
+
+    (extra, unknown) = (add_detail(olive, 1, "3/5/71"), remove_detail(cass, 1, "3/5/71"))
+    expect extra.status() == 409 and extra.text_at("error") == "too_many_details"
+    expect unknown.status() == 409 and unknown.text_at("error") == "unknown_detail"
+    expect register_with(olive, "Bo Tran", twenty + ["3/5/71"]).status() == 400
+    expect remove_detail(olive, 1, "84/1100").status() == 403
+    expect add_detail(olive, 1, "84/1100").status() == 200
+    expect olive.get("/people/1").body == daniel.body
+
+    expect remove_detail(cass, 1, "84/1100").int_at("details.size") == 19
+    expect add_detail(olive, 1, "3/5/71").text_at("details.19") == "3/5/71"
+    expect register(olive, "Bo Tran").json_at("details") == "[]"
   })
 }
 

@@ -7,14 +7,14 @@ import server/verbs { Verbs }
 import ./access { Officer }
 import ./forms
 import ./pages { Wanted }
-import ./register { Name, Note, Person, PersonId, Variants }
+import ./register { Detail, Details, Name, Note, Person, PersonId, Variants }
 import ./state { database, State }
 
 pub fn add_routes(edit router: http.Router<Text>) {
   router.read("GET /people", list)
   router.read("GET /people/:id", show)
   router.write("POST /people", add)
-  router.write("PATCH /people/:id", change_variants)
+  router.write("PATCH /people/:id", change)
 }
 
 data PersonView is Json {
@@ -22,24 +22,32 @@ data PersonView is Json {
   pseudonym: Text,
   name: Name,
   variants: Variants,
+  details: Details,
   note: Note,
   protected: Bool,
 }
 
 fn view(id: PersonId, person: Person) -> PersonView {
-  Person { name, variants, note, is_protected } = person
+  Person { name, variants, note, is_protected, details } = person
   PersonView {
     id,
     pseudonym: register.pseudonym(id),
     name,
     variants,
+    details,
     note,
     protected: is_protected,
   }
 }
 
 // `protected` has no default, so that nobody is left unprotected by an omission.
-data NewPerson is Json { name: Name, variants: Variants = [], note: Note = "", protected: Bool }
+data NewPerson is Json {
+  name: Name,
+  variants: Variants = [],
+  details: Details = [],
+  note: Note = "",
+  protected: Bool,
+}
 
 fn is_registered_in_any_style(state: State, person: Person) -> Bool {
   (letters, note) = (forms.bare_letters(person.name), unicode.name_key(person.note))
@@ -55,6 +63,7 @@ fn add(officer: Officer, request: Request, new: NewPerson) -> Response {
       variants: new.variants,
       note: new.note,
       is_protected: new.protected,
+      details: new.details,
     }
 
     if state.people.has_conflict(id, person) or is_registered_in_any_style(state, person) {
@@ -69,16 +78,35 @@ fn add(officer: Officer, request: Request, new: NewPerson) -> Response {
   })
 }
 
-data VariantChanges is Json { add_variants: Variants = [], remove_variants: Variants = [] }
+data Changes is Json {
+  add_variants: Variants = [],
+  remove_variants: Variants = [],
+  add_details: Details = [],
+  remove_details: Details = [],
+}
 
-fn change_variants(
-  officer: Officer,
-  request: Request,
-  id: PersonId,
-  changes: VariantChanges,
-) -> Response {
+fn Changes.has_variants(self) -> Bool { @add_variants.size + @remove_variants.size > 0 }
+
+fn Changes.has_details(self) -> Bool { @add_details.size + @remove_details.size > 0 }
+
+fn changed_details(current: Details, changes: Changes) -> Details {
+  if not changes.remove_details.all(detail => current.has(detail)) {
+    fail error.conflict("They have no such detail.", code: "unknown_detail")
+  }
+
+  var details: List<Detail> = current.filter(it => not changes.remove_details.has(it))
+  for detail in changes.add_details { details.push_unique(detail) }
+  Details.of(details)
+    else fail error.conflict("A person has at most 20 details.", code: "too_many_details")
+}
+
+fn change(officer: Officer, request: Request, id: PersonId, changes: Changes) -> Response {
   if not changes.remove_variants.is_empty() and not access.is_counsel(officer.caller.role) {
     fail error.forbidden("Only counsel may remove a variant.")
+  }
+
+  if not changes.remove_details.is_empty() and not access.is_counsel(officer.caller.role) {
+    fail error.forbidden("Only counsel may remove a detail.")
   }
 
   database.write(request, officer.caller, (state, tx) => {
@@ -92,8 +120,16 @@ fn change_variants(
     person.variants = Variants.of(variants)
       else fail error.conflict("A person has at most 50 variants.", code: "too_many_variants")
 
+    person.details = changed_details(person.details, changes)
     state.people.put(id, person)
-    tx.log_after_commit("{tx.user_id} changed the variants of person {id}")
+    if changes.has_details() {
+      tx.log_after_commit("{tx.user_id} changed the details of person {id}")
+    }
+
+    if changes.has_variants() or not changes.has_details() {
+      tx.log_after_commit("{tx.user_id} changed the variants of person {id}")
+    }
+
     http.json_of(200, view(id, person))
   })
 }

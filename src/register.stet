@@ -1,4 +1,4 @@
-// The people whose names the service looks for, and their pseudonyms.
+// The people whose names and details the service looks for, and their pseudonyms.
 import unicode
 import ./layout
 import ./words
@@ -11,11 +11,24 @@ pub type Name = Text
     "must have at least two letters, no digits or line breaks, and at most 200 bytes"
 
 pub type Variants = List<Name> where it.size <= 50
+
+// Something other than a name that identifies a person, such as an address or a file number.
+pub type Detail = Text
+  where it.size <= 200 and is_detail(it),
+    "must have at least four letters or digits, no line breaks, and at most 200 bytes"
+
+pub type Details = List<Detail> where it.size <= 20
 pub type Note = Text where it.size <= 1_000
 
 // `note` tells namesakes apart. Someone who isn't protected is registered so that their name isn't
 // mistaken for a protected one.
-pub data Person { name: Name, variants: Variants, note: Note, is_protected: Bool }
+pub data Person {
+  name: Name,
+  variants: Variants,
+  note: Note,
+  is_protected: Bool,
+  details: Details = [],
+}
 
 pub fn Person.word_count(self) -> Int {
   words.split(@name).size + @variants.sum(variant => words.split(variant).size)
@@ -24,6 +37,12 @@ pub fn Person.word_count(self) -> Int {
 fn is_name(text: Str) -> Bool {
   words.letters_of(text).char_count() >= 2
     and not text.char_list().any(c => unicode.is_digit(c) or layout.is_break(c))
+}
+
+fn is_detail(text: Str) -> Bool {
+  chars = text.char_list()
+  chars.count(c => words.is_letter(c) or unicode.is_digit(c)) >= 4
+    and not chars.any(c => layout.is_break(c))
 }
 
 // A pseudonym has only one letter, so it can never be, or contain, a Name.

@@ -30,6 +30,24 @@ pub fn register(client: TestClient, name: Str, protected: Bool = true) -> Reply 
   client.post("/people", json.object().put("name", name).put("protected", protected).finish())
 }
 
+pub fn register_with(
+  client: TestClient,
+  name: Str,
+  details: List<Text>,
+  protected: Bool = true,
+) -> Reply {
+  person = json.object().put("name", name).put("details", details).put("protected", protected)
+  client.post("/people", person.finish())
+}
+
+pub fn add_detail(client: TestClient, person: Int, detail: Text) -> Reply {
+  client.patch("/people/{person}", json.object().put("add_details", [detail]).finish())
+}
+
+pub fn remove_detail(client: TestClient, person: Int, detail: Text) -> Reply {
+  client.patch("/people/{person}", json.object().put("remove_details", [detail]).finish())
+}
+
 pub fn bundle_of(texts: [Str]) -> Text {
   documents = texts.map(text => papers.Document { title: "Statement", text })
   json.encode(papers.Bundle { title: "Exhibit 1", documents })

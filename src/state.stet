@@ -34,6 +34,7 @@ pub type State {
   pub decisions: store.Table<(Text, Int), Decision> = store.Table(),  // by bundle, and in order
   pub releases: store.Table<(Text, Int), Release> = store.Table(),    // likewise, from 1
   pub register_words: Int = 0,                                        // kept by `add_to_change`
+  pub register_details: Int = 0,                                      // likewise
 }
 
 pub State is store.Tables
@@ -53,11 +54,16 @@ pub State is saved_state.Stored {
     after.register_words += Int(
       after.people.total_change(before.people, person => person.word_count())
     )
+
+    after.register_details += Int(
+      after.people.total_change(before.people, person => person.details.size)
+    )
   }
 
   fn rules(before: State, after: State, edit tx: Tx) {
     // A new table won't compile until it's listed here.
-    State { people, orders, submissions, decisions, releases, register_words } = after
+    State { people, orders, submissions, decisions, releases, register_words, register_details } =
+      after
 
     // A pseudonym is made from the row's key, so the row has to stay the same person's.
     same_people = people.all_changes(before.people, (_, was, now) => {
@@ -88,6 +94,16 @@ pub State is saved_state.Stored {
 
     tx.guard_rule("only counsel removes a variant", variants_stay)
 
+    details_stay = people.all_changes(before.people, (_, was, now) => {
+      if was is some(earlier) and now is some(later) {
+        access.is_counsel(tx.role) or earlier.details.all(detail => later.details.has(detail))
+      } else {
+        true
+      }
+    })
+
+    tx.guard_rule("only counsel removes a detail", details_stay)
+
     // Decisions and releases refer to places in the original.
     originals_stay = submissions.all_old_rows(before.submissions, _ => false)
     kept_originals_stay = tx.keeps_rule("an original never changes", originals_stay)
@@ -117,6 +133,12 @@ pub State is saved_state.Stored {
     tx.guard_rule(
       "the register has at most 10,000 people, whose names have 100,000 words",
       people.size() <= 10_000 and register_words <= 100_000,
+      message: "The register is full.",
+    )
+
+    tx.guard_rule(
+      "the register has at most 20,000 details",
+      register_details <= 20_000,
       message: "The register is full.",
     )
   }

@@ -11,8 +11,8 @@ fn submission(title: Str) -> Submission {
 
 // Returns whether the rules allow this edit, starting from a State that has one of everything.
 fn is_allowed(make_edit: fn(edit State), role: access.Role = :counsel) -> Bool {
-  var before = State {}
-  before.people.insert(1, person("Ann Lee"))
+  var before = State { register_details: 1 }
+  before.people.insert(1, Person { ..person("Ann Lee"), details: ["84/1172"] })
   before.submissions.insert("b", submission("Statements"))
   before.decisions.insert(("b", 1), decision("carl"))
   before.releases.insert(("b", 1), release("carl"))
@@ -117,4 +117,25 @@ fn add_long_names(edit state: State, count: Int) {
 test "the register's names have at most 100,000 words" {
   expect is_allowed(state => add_long_names(edit state, 100))
   expect not is_allowed(state => add_long_names(edit state, 101))
+}
+
+fn set_details(edit state: State, details: register.Details) {
+  _ = state.people.update(1, it => { it.details = details })
+}
+
+test "only counsel removes a detail" {
+  expect is_allowed(state => set_details(edit state, ["3/5/71", "84/1172"]), :officer)
+  expect not is_allowed(state => set_details(edit state, ["3/5/71"]), :officer)
+  expect is_allowed(state => set_details(edit state, []), :counsel)
+}
+
+test "the register has at most 20,000 details" {
+  details = List.filled(20, register.Detail("3/5/71"))
+  has_one_more = each(false, true)
+  expect has_one_more != is_allowed(state => {
+    if not has_one_more { set_details(edit state, []) }
+    for id in 2..=1_001 {
+      state.people.insert(id, Person { ..person("Bo Tran"), details, note: "{id}" })
+    }
+  })
 }
