@@ -48,6 +48,8 @@ fn is_accent(c: Char) -> Bool {
   Int(c) >= 128 and unicode.category(c) is :nonspacing_mark | :spacing_mark | :enclosing_mark
 }
 
+pub fn is_letter_or_accent(c: Char) -> Bool { is_letter(c) or is_accent(c) }
+
 // These scripts have no spaces around a name, so each of their letters is a word.
 fn stands_alone(c: Char) -> Bool {
   Int(c) >= 128

@@ -1,0 +1,92 @@
+import random
+
+// Each of the details is a different person's.
+fn index_with(details: [Text]) -> Index {
+  Index(Map.of_pairs(List.filled_by(details.size, i => {
+    person = Person { name: "Ann Lee", variants: [], note: "", is_protected: true }
+    (i + 1, Person { ..person, details: [register.Detail(details[i])] })
+  })))
+}
+
+fn matched(detail: Str, text: Str) -> Text {
+  found = find(text, index_with([copy detail])).matches.sorted_by(it => it.start)
+  found.map(it => text[it.start..it.end]).join("|")
+}
+
+test matched {
+  "14 Wattle St", "at 14 WATTLE ST. or 14_wat-tle—st"    => "14 WATTLE ST|14_wat-tle—st"
+  "14 Wattle St", "114 Wattle St, 14 Wattle Street"      => ""
+  "14 Wattle St", "No14WattleSt2 14WattleStEast"         => "14WattleSt"
+  "14 Wattle St", "14 Wattle 12 St, 14 Wattle\n12 13 St" => ""
+  "14 Wattle St", "14 Wattle\n– 7 –\n\u{c} 1 St"         => "14 Wattle\n– 7 –\n\u{c} 1 St"
+  "Café Straße", "CAFE STRASSE"                          => "CAFE STRASSE"
+  "Cafe", "cafe\u{301}, cafe\u{301}s"                    => "cafe\u{301}"
+  "3/5/71", "３.５.７１, 3 May 1971"                     => "３.５.７１"
+  "03 5331", "(03) 5331, (03 5331), (03 (5)331)"         => "(03) 5331|03 5331|03 (5)331"
+  "0412 345 678", "0412\n3 345\n678 678"                 => "0412\n3 345\n678"
+}
+
+// The rest compares the search with a slow, plain reading of the rules.
+
+fn is_sign(text: Str, at: Int) -> Bool {
+  text.get(at) is some(byte) and (byte.is_letter() or byte.is_digit())
+}
+
+fn is_inside_run(text: Str, at: Int) -> Bool {
+  is_sign(text, at - 1) and is_sign(text, at) and text[at - 1].is_digit() == text[at].is_digit()
+}
+
+fn starts_line_with_number(text: Str, at: Size) -> Bool {
+  line = text[..at].find_last('\n') else return false
+  text[at].is_digit() and not text.bytes[line..at].any(byte => byte.is_letter() or byte.is_digit())
+}
+
+// The offsets of the letters and digits that spell `rest`, from `at` on.
+fn spelled(text: Str, at: Size, rest: Str) -> List<Size>? {
+  if rest.is_empty() {
+    return if is_inside_run(text, at) { none } else { List<Size>() }
+  }
+
+  if at == text.size { return none }
+  if not is_sign(text, at) { return spelled(text, at + 1, rest) }
+  if text[at] == rest[0] and spelled(text, at + 1, rest[1..]) is some(later) { return [at] + later }
+  if not starts_line_with_number(text, at) { return none }
+  var end = at + 1
+  while is_inside_run(text, end) { end += 1 }
+  spelled(text, end, rest)
+}
+
+fn expect_plain_answer(details: [Text], text: Str) {
+  var expected = Set<(Int, Int)>(), own_numbers = Set<Size>()
+  for i, detail in details {
+    for at, byte in text.bytes {
+      if byte != detail[0] or is_inside_run(text, at) { continue }
+      offsets = [at] + (spelled(text, at + 1, detail[1..]) else continue)
+      for covered in at..=offsets[offsets.size - 1] { expected.add((covered, i + 1)) }
+      own_numbers.extend(offsets.filter(it => starts_line_with_number(text, it)))
+    }
+  }
+
+  found = find(text, index_with(details))
+  var actual = Set<(Int, Int)>()
+  for it in found.matches {
+    for at in it.start..it.end {
+      for person in it.people { actual.add((at, person)) }
+    }
+  }
+
+  expect (details, text, actual) == (details, text, expected)
+  expect (details, text, found.own_numbers) == (details, text, own_numbers.keys().sorted())
+}
+
+fn drawn(edit rng: random.Rng, pieces: [Str], count: Size) -> Text {
+  List.filled_by(count, _ => pieces[rng.below(pieces.size)]).join("")
+}
+
+test "the search agrees with a plain one, on texts that are full of line numbers" (seed: u32) {
+  var rng = random.new(seed)
+  for _ in 0..20 {
+    details = List.filled_by(4, i => drawn(edit rng, ["1", "1", "1", "2", "a"], 4 + i / 2))
+    expect_plain_answer(details, drawn(edit rng, ["1", "1", "2", "a", " ", "\n", "\n1", "-"], 30))
+  }
+}

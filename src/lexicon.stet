@@ -1,0 +1,48 @@
+// A set of keys, which is searched by how they end. Each has a position in it.
+
+// Each key's bytes are reversed, and the keys are in that order.
+pub type Lexicon { reversed: List<List<u8>> }
+
+// The last `size` bytes of the keys at the positions `start..end`, and of no others.
+pub data Tail { start: Size, end: Size, size: Size }
+
+pub fn Lexicon.new(keys: [Str]) -> Lexicon {
+  var reversed = keys.map(key => key.bytes.reversed())
+  reversed.sort()
+  reversed.dedup()
+  Lexicon { reversed }
+}
+
+pub fn Lexicon.size(self) -> Size { @reversed.size }
+
+pub fn Lexicon.empty_tail(self) -> Tail { Tail { start: 0, end: @reversed.size, size: 0 } }
+
+// The position of the key that `tail` is the whole of.
+pub fn Lexicon.whole(self, tail: Tail) -> Size? {
+  if @reversed.get(tail.start)?.size == tail.size { tail.start } else { none }
+}
+
+fn Lexicon.prepend_byte(self, byte: u8, tail: Tail) -> Tail? {
+  start = if @whole(tail) is none { tail.start } else { tail.start + 1 }
+  (keys, at) = (@reversed[start..tail.end], tail.size)
+  (lowest, highest) = ((try keys.first())[at], (try keys.last())[at])
+  if byte < lowest or highest < byte { return none }
+  if lowest == highest { return Tail { start, end: tail.end, size: at + 1 } }
+
+  from = keys.partition_point(key => key[at] < byte)
+  if keys[from][at] != byte { return none }
+  to = keys.partition_point(key => key[at] <= byte)
+  Tail { start: start + from, end: start + to, size: at + 1 }
+}
+
+// Returns none if no key ends with `text` and then `tail`.
+pub fn Lexicon.prepend(self, text: Str, tail: Tail) -> Tail? {
+  var longer = tail
+  for byte in reverse text.bytes { longer = try @prepend_byte(byte, longer) }
+  longer
+}
+
+pub fn Lexicon.position(self, key: Str) -> Size {
+  tail = @prepend(key, @empty_tail()) else panic("it's one of the keys")
+  @whole(tail) else panic("it's one of the keys")
+}
