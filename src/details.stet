@@ -33,20 +33,97 @@ fn Reading.extend(edit self, at: Size, tail: Tail) {
   @tail = tail
 }
 
-// Calls `visit` on each match, with its key's position. Those that start later come first.
-fn each_match(all: [Token], keys: Lexicon, visit: fn(Size, Reading)) {
-  var readings = List<Reading>()
-  for at, token in reverse all {
-    earlier = (copy readings) + [Reading { tail: keys.empty_tail(), start: at + 1, end: at + 1 }]
-    if not token.may_be_passed_over { readings.clear() }
-    for shorter in earlier {
-      var reading = copy shorter
-      reading.extend(at, keys.prepend(token.key, shorter.tail) else continue)
-      if keys.whole(reading.tail) is some(key) { visit(key, reading) }
-      readings.retain(it => it.tail != reading.tail)
-      readings.push(reading)
-    }
+fn Reading.empty(keys: Lexicon, at: Size) -> Reading {
+  Reading { tail: keys.empty_tail(), start: at, end: at }
+}
+
+// The readings in a run of numbers that each start a line. Any of those may be passed over, so no
+// reading ends here. To save trying them all on each number, `waiting` has the ones that can take
+// it, by their positions in `readings`, and the tails that they'd then spell.
+data Column {
+  numbers: Lexicon,
+  waiting: List<List<(Size, Tail)>>,
+  readings: List<Reading> = [],
+  positions: Map<Tail, Size> = Map(),
+}
+
+// Replaces any reading that has the same tail.
+fn Column.put(edit self, keys: Lexicon, take reading: Reading) {
+  position = @positions.get_or_insert(reading.tail, @readings.size)
+  if position < @readings.size {
+    @readings[position] = reading
+    return
   }
+
+  var extensions = List<(Size, Tail)>()
+  keys.add_extensions(edit extensions, reading.tail, @numbers, @numbers.empty_tail())
+  for (number, tail) in extensions { @waiting[number].push((position, tail)) }
+  @readings.push(reading)
+}
+
+// One match of each key is much less work in a column whose numbers repeat.
+type Wanted = every_match | some_match_of_each_key
+
+// Reads back through the column `start..end`, and returns the readings that go on from there.
+fn read_column(
+  all: [Token],
+  start: Size,
+  end: Size,
+  keys: Lexicon,
+  take readings: List<Reading>,
+  wanted: Wanted,
+  visit: fn(Size, Reading),
+) -> List<Reading> {
+  numbers = Lexicon(all[start..end].map(it => it.key[..]))
+  var column = Column { waiting: List.filled(numbers.size(), List<(Size, Tail)>()), numbers }
+  column.put(keys, Reading.empty(keys, end))
+  for reading in take readings { column.put(keys, reading) }
+
+  var longer = List<Reading>()
+  for at in reverse start..end {
+    column.readings[0] = Reading.empty(keys, at + 1)
+    number = column.numbers.position(all[at].key)
+    for (position, tail) in column.waiting[number] {
+      var reading = copy column.readings[position]
+      reading.extend(at, tail)
+      if keys.whole(tail) is some(key) { visit(key, reading) }
+      longer.push(reading)
+    }
+
+    if wanted is :some_match_of_each_key { column.waiting[number].clear() }
+    while longer.pop() is some(reading) { column.put(keys, reading) }
+  }
+
+  column.readings.split_off(1)
+}
+
+// Calls `visit` on the matches, with their keys' positions. Those that start later come first.
+fn each_match(all: [Token], keys: Lexicon, wanted: Wanted, visit: fn(Size, Reading)) {
+  var readings = List<Reading>(), end = all.size
+  for at, token in reverse all {
+    if token.may_be_passed_over and at > 0 { continue }
+    if at + 1 < end {
+      readings = read_column(all, at + 1, end, keys, readings, wanted, visit)
+    }
+
+    end = at
+
+    readings.push(Reading.empty(keys, at + 1))
+    for edit reading in readings {
+      reading.extend(at, keys.prepend(token.key, reading.tail) else continue)
+      if keys.whole(reading.tail) is some(key) { visit(key, reading) }
+    }
+
+    readings.retain(it => it.start == at)
+  }
+}
+
+// The part of the index that matches somewhere among these tokens.
+fn Index.narrowed(self, all: [Token]) -> Index {
+  var matched = Set<Size>()
+  each_match(all, @keys, :some_match_of_each_key, (key, _) => { matched.add(key) })
+  positions = matched.keys().sorted()
+  Index { keys: @keys.only(positions), people: positions.map(key => @people[key]) }
 }
 
 // Moves a match's start back over a "(" that closes inside it, as in "(03) 5331 0000".
@@ -62,7 +139,7 @@ fn start_with_bracket(text: Str, start: Size, end: Size) -> Size {
   start
 }
 
-// `start` and `end` are byte offsets.
+// `start` and `end` are byte offsets. Matches of one detail that overlap are given as one.
 pub data Match { start: Size, end: Size, people: List<PersonId> }
 
 // The matches may overlap. `own_numbers` has the offset of each number that starts a line and
@@ -73,10 +150,13 @@ pub fn find(text: Str, index: Index) -> Found {
   var found = Found {}
   if index.keys.size() == 0 { return found }
   all = tokens.split(text)
+  Index { keys, people } = index.narrowed(all)
+  if keys.size() == 0 { return found }
 
   // How many more matches each token belongs to than the one before it does.
   var changes = List.filled(all.size + 1, 0)
-  each_match(all, index.keys, (key, reading) => {
+  var last_found: List<Size?> = List.filled(keys.size(), none)
+  each_match(all, keys, :every_match, (key, reading) => {
     changes[reading.start] += 1
     changes[reading.end] -= 1
     for (start, end) in reading.passed_over {
@@ -86,7 +166,14 @@ pub fn find(text: Str, index: Index) -> Found {
 
     end = all[reading.end - 1].end
     start = start_with_bracket(text, all[reading.start].start, end)
-    found.matches.push(Match { start, end, people: index.people[key] })
+    if last_found[key] is some(at) and found.matches[at].start < end {
+      edit next = found.matches[at]
+      next.start = start
+      next.end = max(next.end, end)
+    } else {
+      last_found[key] = found.matches.size
+      found.matches.push(Match { start, end, people: people[key] })
+    }
   })
 
   var match_count = 0

@@ -26,6 +26,12 @@ test matched {
   "0412 345 678", "0412\n3 345\n678 678"                 => "0412\n3 345\n678"
 }
 
+test "a long column of numbers isn't read again for each place where a match may start" {
+  text = "1\n".repeat(20_000) + "Wattle St"
+  expect matched("1 Wattle St", text) == text
+  expect matched("Unit {"1".repeat(150)} Wattle St", text) == ""
+}
+
 // The rest compares the search with a slow, plain reading of the rules.
 
 fn is_sign(text: Str, at: Int) -> Bool {
