@@ -1,5 +1,7 @@
-// Takes names out of a text without moving anything to another line or page.
+// Takes names and details out of a text without moving anything to another line or page.
+import unicode
 import ./layout
+import ./mentions { Kind }
 import ./words
 
 // The line feeds and form feeds of a text, in order.
@@ -7,44 +9,66 @@ pub spec fn breaks(text: [u8]) -> [u8] { text.filter(byte => byte == '\n' or byt
 
 pub type OneLine = Text where not it.has('\n') and not it.has('\u{c}')
 
-pub data Replacement { start: Size, end: Size, text: OneLine }
+pub data Replacement { start: Size, end: Size, text: OneLine, kind: Kind = :name }
 
-// What's kept of a name that's broken across lines: each break, and the margin after it, which may
-// have a printed line or page number.
-pub fn margins(name: Str) -> Text {
-  claim breaks(result.bytes) == breaks(name.bytes)
+// What a character of a mention is a part of. `marks` come between a line's indent and its first
+// letter or digit. All of a name's line is `indent` until its first letter.
+table Zone     | is_kept: Bool {
+  inside       | false
+  indent       | true
+  marks        | false
+  line_number  | true
+  after_number | true
+}
+
+// The zone of the character `c`, which is at the offset `at` and follows one in this zone.
+fn Zone.next(self, c: Char, at: Int, kind: Kind) -> Zone {
+  if layout.is_break(c) { return :indent }
+  if self is :inside or words.is_letter(c) { return :inside }
+  :detail(own_numbers) = kind else return self
+  match self {
+    :indent | :marks if unicode.is_digit(c) => {
+      is_own = own_numbers.get(own_numbers.partition_point(start => start < at)) == at
+      if is_own { :inside } else { :line_number }
+    }
+    :indent | :marks => if c.is_space() { self } else { :marks }
+    :line_number if unicode.is_digit(c) => :line_number
+    else => if c.is_space() { :after_number } else { :inside }
+  }
+}
+
+// What's kept of a mention that's broken across lines: each break, and the margin after it, which
+// may have a printed line or page number. `start` is the mention's offset in its text.
+pub fn margins(mention: Str, start: Int, kind: Kind) -> Text {
+  claim breaks(result.bytes) == breaks(mention.bytes)
   claim every c in result.chars { not words.is_letter(c) }
 
-  var kept = "", is_in_margin = false
-  for c in name.chars {
-    invariant breaks(kept.bytes) + breaks(_rest.bytes) == breaks(name.bytes)
-    invariant kept.size + _rest.size <= name.size
+  var kept = "", zone = Zone.inside, at = start
+  for c in mention.chars {
+    invariant breaks(kept.bytes) + breaks(_rest.bytes) == breaks(mention.bytes)
+    invariant kept.size + _rest.size <= mention.size and at + _rest.size == start + mention.size
     invariant every it in kept.chars { not words.is_letter(it) }
 
-    if layout.is_break(c) {
-      is_in_margin = true
-    } else if words.is_letter(c) {
-      is_in_margin = false
-    }
-
-    if is_in_margin { kept.push_char(c) }
+    zone = zone.next(c, at, kind)
+    if zone.is_kept { kept.push_char(c) }
+    at += c.utf8_size()
   }
 
   kept
 }
 
 // A Replacement, as a proof describes one.
-pub spec data Cut { start: Int, end: Int, text: List<u8> }
+pub spec data Cut { start: Int, end: Int, text: List<u8>, kind: Kind }
 
 pub spec fn as_cuts(replacements: [Replacement]) -> [Cut] {
-  replacements.map(it => Cut { start: it.start, end: it.end, text: it.text.bytes })
+  replacements.map(it => Cut { start: it.start, end: it.end, text: it.text.bytes, kind: it.kind })
 }
 
 // What's left of `text` from the offset `from` to the end of a cut.
 pub spec fn left_before(text: Str, from: Int, cut: Cut) -> [u8] {
   if not (0 <= from <= cut.start <= cut.end <= text.size) { return [] }
-  name = text.slice(cut.start, cut.end) else return []
-  text.bytes[from..cut.start] + margins(name).bytes
+  mention = text.slice(cut.start, cut.end) else return []
+  text.bytes[from..cut.start] + margins(mention, cut.start, cut.kind).bytes
 }
 
 // `text` from the offset `from` on, with these cuts made and nothing else changed.
@@ -70,7 +94,7 @@ pub fn replace_all(text: Str, replacements: [Replacement]) -> Text {
     invariant at <= text.size and breaks(out.bytes) == breaks(text.bytes[..at])
 
     out.add(text[at..replacement.start])
-    out.add(margins(text[replacement.start..replacement.end]))
+    out.add(margins(text[replacement.start..replacement.end], replacement.start, replacement.kind))
     out.add(replacement.text)
     at = replacement.end
   }

@@ -6,13 +6,17 @@ import json
 import sha256
 import ./decisions { Decision }
 import ./editing { Cut, Replacement }
-import ./mentions
+import ./mentions { Kind, Mention }
 import ./papers { Bundle, Document, Passage }
 import ./register { PersonId }
 import ./review { Finding, Reviewer }
 
-// Byte offsets in an original.
-pub data Span { start: Size, end: Size }
+// Byte offsets in an original. `kind` says what was kept of the lines between them.
+pub data Span { start: Size, end: Size, kind: Kind = :name }
+
+pub fn span_of(mention: Mention) -> Span {
+  Span { start: mention.start, end: mention.end, kind: mention.kind }
+}
 
 // What a release publishes, and which parts of the original it leaves out.
 pub data Export { bundle: Bundle, hidden: Map<Passage, List<Span>> }
@@ -27,7 +31,7 @@ pub spec fn removed(findings: [Finding]) -> [Finding] {
 }
 
 pub spec fn hidden_by(findings: [Finding]) -> [Span] {
-  removed(findings).map(it => Span { start: it.mention.start, end: it.mention.end })
+  removed(findings).map(it => span_of(it.mention))
 }
 
 spec fn label_for(finding: Finding) -> [u8] {
@@ -37,7 +41,12 @@ spec fn label_for(finding: Finding) -> [u8] {
 
 spec fn cut_for(finding: Finding) -> Cut {
   mention = finding.mention
-  Cut { start: mention.start, end: mention.end, text: label_for(finding) + mention.ending.bytes }
+  Cut {
+    start: mention.start,
+    end: mention.end,
+    text: label_for(finding) + mention.ending.bytes,
+    kind: mention.kind,
+  }
 }
 
 // Whether `redacted` is `text` with a pseudonym or a mask in place of each mention that isn't kept,
@@ -64,6 +73,7 @@ fn replacement_for(finding: Finding) -> Replacement? {
   claim if result is some(it) {
     it.start == finding.mention.start
       and it.end == finding.mention.end
+      and it.kind == finding.mention.kind
       and it.text.bytes == cut_for(finding).text
   }
 
@@ -74,7 +84,12 @@ fn replacement_for(finding: Finding) -> Replacement? {
   }
 
   mention = finding.mention
-  Replacement { start: mention.start, end: mention.end, text: name + mention.ending }
+  Replacement {
+    start: mention.start,
+    end: mention.end,
+    text: name + mention.ending,
+    kind: mention.kind,
+  }
 }
 
 // A proof can only add up calls whose result is optional.
@@ -112,7 +127,7 @@ fn redact(
 
   findings = reviewer.findings(passage, text, decided)
   replacements = findings.filter_map(finding => replacement_for(finding))
-  hidden[passage] = replacements.map(it => Span { start: it.start, end: it.end })
+  hidden[passage] = replacements.map(it => Span { start: it.start, end: it.end, kind: it.kind })
   queued += findings.count(finding => finding.outcome is :queued(_))
   editing.replace_all(text, replacements)
 }
@@ -127,7 +142,7 @@ pub spec fn pseudonyms(findings: [Finding]) -> [Substitution] {
 
 pub spec fn pseudonym_on(finding: Finding) -> Substitution? {
   :replaced(person) = finding.outcome else return none
-  Substitution { span: Span { start: finding.mention.start, end: finding.mention.end }, person }
+  Substitution { span: span_of(finding.mention), person }
 }
 
 spec fn brackets(text: [u8]) -> Int { text.count(byte => byte == '[') }
@@ -184,7 +199,7 @@ pub fn substitutions(original: Str, redacted: Str, hidden: [Span]) -> List<Subst
     }
 
     copied = count_brackets(original[copied_to..span.start])
-      + count_brackets(editing.margins(original[span.start..span.end]))
+      + count_brackets(editing.margins(original[span.start..span.end], span.start, span.kind))
 
     (label, after) = next_label(rest, copied)
     prove every findings: List<Finding> {

@@ -24,9 +24,7 @@ fn was_hidden(text: Str, mention: Mention, hidden: [Span]) -> Bool {
     every at in mention.start..mention.end { not is_visible_letter(text, at, hidden) }
   }
 
-  claim if in_order(hidden) and hidden.has(Span { start: mention.start, end: mention.end }) {
-    result
-  }
+  claim if in_order(hidden) and hidden.has(exports.span_of(mention)) { result }
 
   for at in mention.start..mention.end {
     if not (text.decode_char(at) is some((c, _)) and words.is_letter(c)) { continue }
@@ -139,7 +137,7 @@ fn Lines.add_visible_names(
   }
 
   claim if in_order(hidden) and every it in findings {
-    it.outcome is :kept or hidden.has(Span { start: it.mention.start, end: it.mention.end })
+    it.outcome is :kept or hidden.has(exports.span_of(it.mention))
   } {
     identical(self, old self)
   }
@@ -259,7 +257,7 @@ fn Lines.new(
   proof removed_are_in_order(findings)
   prove if exports.is_redaction(text, findings, redacted, hidden) {
     in_order(hidden) and every it in findings {
-      it.outcome is :kept or hidden.has(Span { start: it.mention.start, end: it.mention.end })
+      it.outcome is :kept or hidden.has(exports.span_of(it.mention))
     }
   }
 

@@ -38,7 +38,7 @@ pub proof fn no_pseudonym_contradicts_counsel(reading: Reading, finding: Finding
   require reading.is_served() and reading.then.has(finding) and finding.outcome == :replaced(shown)
   claim if reading.last_decision_on(finding.mention) is some(last) { last.person == shown }
 
-  span = Span { start: finding.mention.start, end: finding.mention.end }
+  span = exports.span_of(finding.mention)
   prove exports.pseudonyms(reading.then).has(Substitution { span, person: shown })
   prove not reading.has_to_list(layout.citation_at(reading.text, span.end), shown)
 }

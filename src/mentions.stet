@@ -10,6 +10,11 @@ import ./register { PersonId }
 import ./split_words { Halves }
 import ./words { Word }
 
+// A detail holds the offsets, in order, of the numbers in it that start a line and are a part of
+// it. Any other number that starts one of its lines was passed over, as a printed line or page
+// number.
+pub type Kind = name | detail(List<Size>)
+
 // `start` and `end` are byte offsets, and take in any title, such as "Dr".
 // - `candidates` is everyone whose name may be given away if the mention is left as it is.
 // - `likely` is the person it means, unless there's room for doubt.
@@ -20,6 +25,7 @@ pub data Mention {
   candidates: List<PersonId>,
   likely: PersonId?,
   ending: Text = "",
+  kind: Kind = :name,
 }
 
 pub fn Mention.is_plural(self) -> Bool { @ending.starts_with("s") }
