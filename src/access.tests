@@ -14,7 +14,10 @@ import ./scenes {
 }
 
 fn bundle_about(surname: Str) -> Text {
-  document = Document { title: "Ann {surname}", text: "Bo {surname} wrote.\nDr {surname} rang." }
+  document = Document {
+    title: "Ann {surname}",
+    text: "Bo {surname} wrote.\nDr {surname} rang 14 {surname} St.",
+  }
 
   json.encode(Bundle { title: "Re Ann {surname}", documents: [document] })
 }
@@ -39,6 +42,7 @@ fn handle_case(cass: TestClient, surname: Str) -> Reply {
   path = "/bundles/{submitted.text_at("id")}"
   expect approve(cass, path).text_at("error") == "unresolved"
   expect assign(cass, path, first_queued(cass, path), "{bo}").status() == 204
+  expect assign(cass, path, first_queued(cass, path), "{ann}").status() == 204
   expect approve(cass, path).int_at("release") == 1
 
   order = json.object().put("reference", "Re {surname}").put("people", [bo]).finish()

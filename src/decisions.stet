@@ -100,8 +100,9 @@ pub fn assignees(history: [Decision]) -> List<PersonId?> {
   people
 }
 
-// A queued mention holds the protected people whom it may mean.
-pub type Outcome = kept | replaced(PersonId) | queued(List<PersonId>)
+// A name is replaced, and a detail is redacted. A mention that's redacted or queued holds the
+// protected people whom it may mean.
+pub type Outcome = kept | replaced(PersonId) | redacted(List<PersonId>) | queued(List<PersonId>)
 
 // `history` is the decisions that were made about this place, oldest first.
 pub fn outcome(mention: Mention, history: [Decision], protected: Set<PersonId>) -> Outcome {
@@ -143,7 +144,9 @@ pub fn outcome(mention: Mention, history: [Decision], protected: Set<PersonId>) 
   }
 
   if history.last() is some(last) and last.settles(mention, protected) {
-    return if last.person is some(id) and protected.has(id) { :replaced(id) } else { :kept }
+    id = last.person else return :kept
+    if not protected.has(id) { return :kept }
+    return if mention.kind is :name { :replaced(id) } else { :redacted([id]) }
   }
 
   if history.is_empty() and mention.likely is some(id) and protected.has(id) {
@@ -153,5 +156,8 @@ pub fn outcome(mention: Mention, history: [Decision], protected: Set<PersonId>) 
   named = history.filter_map(decision => decision.person)
   possible = mention.candidates + named.filter(id => not mention.candidates.has(id))
   at_risk = possible.filter(id => protected.has(id))
-  if at_risk.is_empty() { :kept } else { :queued(at_risk) }
+  if at_risk.is_empty() { return :kept }
+
+  is_clear = history.is_empty() and mention.candidates.all(id => protected.has(id))
+  if mention.kind is :detail(_) and is_clear { :redacted(at_risk) } else { :queued(at_risk) }
 }

@@ -57,6 +57,18 @@ pub fn margins(mention: Str, start: Int, kind: Kind) -> Text {
   kept
 }
 
+// The offsets of the digits that go when a mention is cut out, which are those in no margin.
+pub fn removed_digits(text: Str, start: Size, end: Size, kind: Kind) -> List<Size> {
+  var removed = List<Size>(), zone = Zone.inside
+  for at in start..end {
+    (c, _) = text.decode_char(at) else continue
+    zone = zone.next(c, at, kind)
+    if unicode.is_digit(c) and not zone.is_kept { removed.push(at) }
+  }
+
+  removed
+}
+
 // A Replacement, as a proof describes one.
 pub spec data Cut { start: Int, end: Int, text: List<u8>, kind: Kind }
 

@@ -16,7 +16,7 @@ spec fn may_mean(finding: Finding, person: PersonId) -> Bool {
   match finding.outcome {
     :kept => false
     :replaced(id) => id == person
-    :queued(ids) => ids.has(person)
+    :redacted(ids) | :queued(ids) => ids.has(person)
   }
 }
 

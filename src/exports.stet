@@ -26,6 +26,9 @@ pub type Draft { pub readonly export: Export, pub readonly queued: Int }
 // A queued mention is masked too, in case someone passes a draft on.
 const mask = "[?]"
 
+// This doesn't say whose a detail was.
+const redaction = "[REDACTED]"
+
 pub spec fn removed(findings: [Finding]) -> [Finding] {
   findings.filter(it => it.outcome is not :kept)
 }
@@ -35,6 +38,7 @@ pub spec fn hidden_by(findings: [Finding]) -> [Span] {
 }
 
 spec fn label_for(finding: Finding) -> [u8] {
+  if finding.outcome is :redacted(_) { return "[REDACTED]".bytes }
   :replaced(id) = finding.outcome else return "[?]".bytes
   "[W".bytes + signed_decimal(id) + "]".bytes
 }
@@ -80,6 +84,7 @@ fn replacement_for(finding: Finding) -> Replacement? {
   name: Text = match finding.outcome {
     :kept => return none
     :replaced(person) => register.pseudonym(person)
+    :redacted(_) => redaction
     :queued(_) => mask
   }
 
@@ -107,7 +112,7 @@ spec fn queue_size(reviewer: Reviewer, decided: [Decision], passage: Passage, te
   findings.count(it => it.outcome is :queued(_))
 }
 
-// Returns `text` with its protected names replaced, and notes what it did.
+// Returns `text` with its protected names and details replaced, and notes what it did.
 fn redact(
   reviewer: Reviewer,
   decided: [Decision],
@@ -206,7 +211,7 @@ pub fn substitutions(original: Str, redacted: Str, hidden: [Span]) -> List<Subst
       if is_redaction(original, findings, redacted, hidden) {
         finding = removed(findings)[done]
         after.bytes == unread(original, removed(findings), done + 1)
-          and (label == mask) == (finding.outcome is not :replaced(_))
+          and (label == mask or label == redaction) == (finding.outcome is not :replaced(_))
           and if finding.outcome is :replaced(id) { register.person_with(label) == id }
       }
     } by {
@@ -217,9 +222,9 @@ pub fn substitutions(original: Str, redacted: Str, hidden: [Span]) -> List<Subst
 
     rest = after
     copied_to = span.end
-    if label == mask { continue }
+    if label == mask or label == redaction { continue }
 
-    person = register.person_with(label) else panic("a hidden span has a pseudonym or a mask")
+    person = register.person_with(label) else panic("a hidden span has one of our labels")
     found.push(Substitution { span, person })
   }
 

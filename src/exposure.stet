@@ -38,11 +38,11 @@ fn was_hidden(text: Str, mention: Mention, hidden: [Span]) -> Bool {
 // The protected people whose names a mention would give away if it were left.
 fn at_risk(finding: Finding, protected: Set<PersonId>) -> List<PersonId> {
   claim if finding.outcome is :replaced(id) { result.has(id) }
-  claim if finding.outcome is :queued(ids) { result == ids }
+  claim if finding.outcome is :redacted(ids) | :queued(ids) { result == ids }
 
   match finding.outcome {
     :kept => []
-    :queued(people) => people
+    :redacted(people) | :queued(people) => people
     :replaced(person) if finding.decision is not none => [person]
     :replaced(person) => [person] + finding.mention.candidates.filter(id => protected.has(id))
   }
@@ -71,7 +71,7 @@ fn may_stay(shown: PersonId, today: [Finding], assignees: [PersonId?]) -> Bool {
   claim if result {
     every finding in today {
       (if finding.outcome is :replaced(id) { id == shown })
-        and (if finding.outcome is :queued(ids) {
+        and (if finding.outcome is :redacted(ids) | :queued(ids) {
           every id in ids { id == shown }
         })
     }
@@ -91,7 +91,7 @@ fn may_stay(shown: PersonId, today: [Finding], assignees: [PersonId?]) -> Bool {
     and today.all(finding => match finding.outcome {
       :kept => true
       :replaced(person) => person == shown
-      :queued(people) => people.all(person => person == shown)
+      :redacted(people) | :queued(people) => people.all(person => person == shown)
     })
 }
 

@@ -73,6 +73,8 @@ pub fn Lexicon.add_extensions(
     next = longer.end
     other = others.prepend_byte(byte, seen) else continue
     if others.whole(other) is some(position) { found.push((position, longer)) }
+
+    // allow(may-not-terminate): each call is a byte further into a key.
     if others.first_longer(other) < other.end { @add_extensions(edit found, longer, others, other) }
   }
 }

@@ -615,6 +615,105 @@ test "details are added and removed, and a mistake changes nothing" with scenari
   })
 }
 
+fn register_daniel_with_details(cass: TestClient) {
+  details: List<Text> = ["14 Wattle St", "0412 345 678", "03 5331 0000", "3/5/71"]
+  expect register_with(cass, "Daniel Kowalski", details).status() == 201
+}
+
+test "a protected person's details are hidden in titles and text, however they're punctuated"
+    with scenarios {
+  with_server(() => {
+    cass = counsel()
+    register_daniel_with_details(cass)
+    others = "Not 114 Wattle St, 14 Wattle Street or [REDACTED]."
+    bundle = bundle_of(["I lived at 14 WATTLE ST. Ring 0412345678 or (03) 5331-0000.\n{others}"])
+      .replace("Statement", "D Kowalski, born 3.5.71")
+    path = "/bundles/{cass.post("/bundles", bundle).text_at("id")}"
+    expect approve(cass, path).status() == 201
+    expect_served(cass, path, 1, "I lived at [REDACTED]. Ring [REDACTED] or [REDACTED].\n{others}")
+    expect cass.get("{path}/export").text_at("documents.0.title") == "[W1], born [REDACTED]"
+
+    all = cass.get("{path}/mentions")
+    expect all.int_at("total") == 5 and all.text_at("mentions.0.kind") == "name"
+    for at in 1..5 {
+      expect all.text_at("mentions.{at}.kind") == "detail"
+      expect all.text_at("mentions.{at}.status") == "replaced"
+      expect not all.json_at("mentions.{at}").contains("pseudonym")
+    }
+  })
+}
+
+test "a detail that's broken across lines leaves their breaks and printed numbers" with scenarios {
+  with_server(() => {
+    cass = counsel()
+    register_daniel_with_details(cass)
+    path = submit(cass, [
+      "11 I lived at 14 Wattle\n12 St and rang 0412 345\n678 or 0412\n\u{c}1 345 678 daily.",
+    ])
+    _ = approve(cass, path)
+    expect_served(
+      cass,
+      path,
+      1,
+      "11 I lived at \n12 [REDACTED] and rang \n[REDACTED] or \n\u{c}1 [REDACTED] daily.",
+    )
+  })
+}
+
+test "a detail that an unprotected person shares is queued, until they're protected too"
+    with scenarios {
+  with_server(() => {
+    (cass, text) = (counsel(), "We went to 14 Wattle St.\nShe sold 14 Wattle St.")
+    _ = register_with(cass, "Daniel Kowalski", ["14 Wattle St"])
+    _ = register_with(cass, "Irena Kowalski", ["14 Wattle St"], protected: false)
+    path = submit(cass, [text])
+    expect mentions_on(cass, "{path}/queue") == ["1 14 Wattle St [1, 2]", "2 14 Wattle St [1, 2]"]
+    expect drafted(cass, path) == "We went to [?].\nShe sold [?]."
+    assign_each(cass, path, [0], "1")
+    assign_each(cass, path, [1], "2")
+    _ = approve(cass, path)
+    expect_served(cass, path, 1, "We went to [REDACTED].\nShe sold 14 Wattle St.")
+
+    expect lines_on(cass, order(cass, 2).text_at("replacements")) == ["1 text 1:2 [2]"]
+    expect_withheld(cass, path, "1 text 1:2 [2]")
+    expect drafted(cass, submit(cass, [text])) == "We went to [REDACTED].\nShe sold [REDACTED]."
+  })
+}
+
+test "a detail takes in a name that it overlaps, unless the name is longer" with scenarios {
+  with_server(() => {
+    cass = counsel()
+    _ = register_with(cass, "Daniel Kowalski", ["dkowalski77@example.org", "Young"])
+    _ = register(cass, "Noel Young")
+    _ = register(cass, "Peter Young", protected: false)
+    path = submit(cass, [
+      "Write to dkowalski77@example.org today.\nWe met Noel Young there.\nWe met Peter Young there.",
+    ])
+    expect drafted(cass, path)
+      == "Write to [REDACTED] today.\nWe met [W2] there.\nWe met [?] there."
+    expect mentions_on(cass, "{path}/queue") == ["3 Peter Young [1, 3]"]
+    expect cass.get("{path}/queue").text_at("mentions.0.kind") == "name"
+  })
+}
+
+test "details that overlap are one mention, which an order lists where it starts" with scenarios {
+  with_server(() => {
+    (cass, text) = (counsel(), "He lived at 14 Wattle St,\nBallarat then.")
+    _ = register_with(
+      cass,
+      "Daniel Kowalski",
+      ["14 Wattle St", "Wattle St, Ballarat"],
+      protected: false,
+    )
+    path = submit(cass, [text])
+    expect mentions_on(cass, "{path}/mentions") == ["1 14 Wattle St,\nBallarat [1]"]
+    _ = approve(cass, path)
+    expect_served(cass, path, 1, text)
+    expect lines_on(cass, order(cass, 1).text_at("replacements")) == ["1 text 1:1 [1]"]
+    expect drafted(cass, path) == "He lived at \n[REDACTED] then."
+  })
+}
+
 test "whatever fails, an acknowledged order or release is kept, and a retry doesn't repeat it"
     with scenarios {
   with_server(() => {

@@ -19,6 +19,7 @@ pub type Kind = name | detail(List<Size>)
 // - `candidates` is everyone whose name may be given away if the mention is left as it is.
 // - `likely` is the person it means, unless there's room for doubt.
 // - `ending` goes after a pseudonym, for a plural or a possessive.
+// - `after_titles` is where a name itself starts.
 pub data Mention {
   start: Size,
   end: Size,
@@ -26,6 +27,7 @@ pub data Mention {
   likely: PersonId?,
   ending: Text = "",
   kind: Kind = :name,
+  after_titles: Size? = none,
 }
 
 pub fn Mention.is_plural(self) -> Bool { @ending.starts_with("s") }
@@ -37,7 +39,7 @@ pub spec fn is_ending(ending: Str) -> Bool {
   }
 }
 
-fn distinct(take people: List<PersonId>) -> List<PersonId> {
+pub fn distinct(take people: List<PersonId>) -> List<PersonId> {
   claim every person in old people { result.has(person) }
 
   people.sort()
@@ -304,7 +306,7 @@ fn mention_of(
   (end, ending) = end_and_ending(text, all, last, is_plural(whole, exact), exact?.end)
   start = if exact is none { start_with_titles(all, first, floor) } else { all[first].start }
   people = if others.is_empty() { candidates } else { distinct(candidates + others) }
-  Mention { start, end, candidates: people, likely, ending }
+  Mention { start, end, candidates: people, likely, ending, after_titles: all[name].start }
 }
 
 pub spec fn in_order(mentions: [Mention]) -> Bool {

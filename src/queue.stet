@@ -44,6 +44,7 @@ fn mention_id(passage: Passage, finding: Finding, reviewer: Reviewer) -> Text {
   "{passage.document}-{passage.field.name}-{mention.start}-{hash}"
 }
 
+type Kind = name | detail
 type Status = kept | replaced | queued
 data Candidate is Json { id: PersonId, name: Text, note: Text, protected: Bool }
 data DecisionView { person: PersonId?, by: Text, at: Moment }
@@ -51,6 +52,7 @@ DecisionView is Json { writes_null = true }
 
 data MentionView is Json {
   id: Text,
+  kind: Kind,
   document: Size,
   field: Field,
   page: Int,
@@ -70,6 +72,7 @@ fn view(state: State, id: Str, passage: Passage, text: Str, finding: Finding) ->
   Finding { mention, citation, outcome, decision } = finding
   MentionView {
     id,
+    kind: if mention.kind is :name { :name } else { :detail },
     document: passage.document,
     field: passage.field,
     page: citation.page,
@@ -88,7 +91,7 @@ fn view(state: State, id: Str, passage: Passage, text: Str, finding: Finding) ->
     }),
     status: match outcome {
       :kept => :kept
-      :replaced(_) => :replaced
+      :replaced(_) | :redacted(_) => :replaced
       :queued(_) => :queued
     },
     pseudonym: if outcome is :replaced(person) { register.pseudonym(person) } else { none },

@@ -130,7 +130,7 @@ fn Commission.apply(edit self, step: Step) {
 fn Commission.may_mean(self, finding: Finding) -> List<PersonId> {
   ids: List<PersonId> = match finding.outcome {
     :kept => []
-    :queued(people) => people
+    :redacted(people) | :queued(people) => people
     :replaced(person) => if finding.decision is none {
       finding.mention.candidates
     } else {

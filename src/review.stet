@@ -1,15 +1,17 @@
 // Goes through a bundle's texts with the register and counsel's decisions.
 import ./decisions { Decision, Outcome }
+import ./details
 import ./forms { Index }
 import ./layout { Citation }
 import ./mentions { Mention }
+import ./overlaps
 import ./papers { Passage }
 import ./register { Person, PersonId }
 import ./words
 import ./assignments
 
 // The register as it was at one moment, ready for searching.
-pub type Reviewer { index: Index, pub readonly protected: Set<PersonId> }
+pub type Reviewer { index: Index, details: details.Index, pub readonly protected: Set<PersonId> }
 
 pub fn Reviewer.new(people: Map<PersonId, Person>) -> Reviewer {
   claim every id: PersonId {
@@ -21,7 +23,7 @@ pub fn Reviewer.new(people: Map<PersonId, Person>) -> Reviewer {
     if person.is_protected { protected.add(id) }
   }
 
-  Reviewer { index: Index(people), protected }
+  Reviewer { index: Index(people), details: details.Index(people), protected }
 }
 
 // `citation` is where the mention starts, and `decision` is the one that settles it.
@@ -35,7 +37,8 @@ pub spec fn in_order(findings: [Finding]) -> Bool {
 }
 
 pub fn Reviewer.mentions(self, passage: Passage, text: Str, decided: [Decision]) -> List<Mention> {
-  mentions.find(text, @index, passage, decided)
+  names = mentions.find(text, @index, passage, decided)
+  overlaps.combine(text, names, details.find(text, @details))
 }
 
 // `decided` is all of the bundle's decisions, oldest first.

@@ -14,7 +14,8 @@ proof fn next_label_finds(text: Str, before: [u8], label: [u8], after: [u8], ski
 
 proof fn labels_are_told_apart(finding: Finding) {
   claim is_label(label_for(finding))
-  claim (label_for(finding) == mask.bytes) == (finding.outcome is not :replaced(_))
+  claim (label_for(finding) == mask.bytes or label_for(finding) == redaction.bytes)
+    == (finding.outcome is not :replaced(_))
 }
 
 proof fn label_reads_back(finding: Finding, label: Str) {
