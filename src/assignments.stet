@@ -1,6 +1,7 @@
 // The words that counsel last assigned to a registered person. They stay a mention whatever becomes
-// of the variant that found them.
+// of the variant or the detail that found them.
 import ./decisions { Decision }
+import ./details { Found, Match }
 import ./papers { Passage }
 import ./register { PersonId }
 import ./words { Word }
@@ -11,9 +12,10 @@ pub data Assignment { first: Size, last: Size, person: PersonId, end: Size, is_p
 // The assignment of each word that has one, by its position among a text's words.
 pub type Assignments = Map<Size, Assignment>
 
-// The registered person to whom counsel last assigned a word.
+// The registered person to whom counsel last assigned a word, other than as a part of a detail.
 pub spec fn assignee(word: Word, passage: Passage, decided: [Decision]) -> PersonId? {
-  decisions.touching(decided, passage, word.start, word.end).last()?.person
+  decisions.touching(decided, passage, word.start, word.end)
+    .last_where(it => not it.assigns_detail())?.person
 }
 
 // This goes word by word, so a decision on "Kowalski" doesn't undo one on "Snow Kowalski".
@@ -28,7 +30,7 @@ pub fn find(all: [Word], passage: Passage, decided: [Decision]) -> Assignments {
       found.get(i)?.person == if i < at { assignee(word, passage, decided) } else { none }
     }
 
-    decision = history.last() else continue
+    decision = history.last_where(it => not it.assigns_detail()) else continue
     found[at] = Assignment {
       first: all.partition_point(word => word.end <= decision.start),
       last: all.partition_point(word => word.start < decision.end) - 1,
@@ -45,4 +47,27 @@ pub fn find(all: [Word], passage: Passage, decided: [Decision]) -> Assignments {
 pub fn exactly(assigned: Assignments, first: Size, last: Size) -> Assignment? {
   assignment = try assigned.get(first)
   if assignment.first == first and assignment.last == last { assignment } else { none }
+}
+
+// Adds a match for each detail mention that counsel assigned to someone, unless later decisions
+// cover all of it.
+pub fn add_details(edit found: Found, text: Str, passage: Passage, decided: [Decision]) {
+  if not decided.any(it => it.passage == passage and it.assigns_detail()) { return }
+
+  var is_overruled = List.filled(text.size, false)
+  for decision in reverse decided {
+    if decision.passage != passage { continue }
+    Decision { start, end, .. } = decision
+    if decision.kind is :detail(own_numbers)
+        and decision.person is some(person)
+        and is_overruled[start..end].has(false) {
+      found.matches.push(Match { start, end, people: [person] })
+      found.own_numbers.extend(own_numbers)
+    }
+
+    for at in start..end { is_overruled[at] = true }
+  }
+
+  found.own_numbers.sort()
+  found.own_numbers.dedup()
 }

@@ -1,5 +1,5 @@
 // What becomes of a mention, given who is protected and what counsel has said.
-import ./mentions { Mention }
+import ./mentions { Kind, Mention }
 import ./papers { Passage }
 import ./register { PersonId }
 
@@ -15,7 +15,10 @@ pub data Decision {
   by: Text,
   at: Moment,
   is_plural: Bool? = none,
+  kind: Kind = :name,
 }
+
+pub fn Decision.assigns_detail(self) -> Bool { @kind is :detail(_) and @person is not none }
 
 // "Someone else" only rules out those who are protected now. It may well be one of the others, so
 // counsel is asked again if they're protected later.

@@ -714,6 +714,27 @@ test "details that overlap are one mention, which an order lists where it starts
   })
 }
 
+test "an assigned detail outlasts its removal, and a released [REDACTED] isn't listed"
+    with scenarios {
+  with_server(() => {
+    (cass, hidden) = (counsel(), "File [REDACTED].\nInvoice [REDACTED].")
+    _ = register_with(cass, "Daniel Kowalski", ["84/1172"])
+    path = submit(cass, ["File 84/1172.\nInvoice 84-1172."])
+    expect drafted(cass, path) == hidden
+    assign_each(cass, path, [0], "1")
+    _ = approve(cass, path)
+    _ = remove_detail(cass, 1, "84/1172")
+    if each(false, true) {
+      kill()
+      start([])
+    }
+
+    expect drafted(cass, path) == "File [REDACTED].\nInvoice 84-1172."
+    expect mentions_on(cass, "{path}/queue").is_empty()
+    expect_served(cass, path, 1, hidden)
+  })
+}
+
 test "whatever fails, an acknowledged order or release is kept, and a retry doesn't repeat it"
     with scenarios {
   with_server(() => {

@@ -38,3 +38,40 @@ test "a number that one match passes over is hidden if it belongs to another" {
   people = [person("Daniel Kowalski", ["14 Wattle St", "3350"])]
   expect drafted(people, "14 Wattle\n3350\n3351 St") == "\n\n3351 [REDACTED]"
 }
+
+// Counsel's decision on the first mention.
+fn assign(people: [Person], text: Str, person: register.PersonId?) -> Decision {
+  (then, passage) = (reviewer(people), papers.bundle_title)
+  mention = then.mentions(passage, text, [])[0]
+  considered = decisions.considered(mention, person, then.protected)
+  Mention { start, end, kind, .. } = mention
+  Decision { passage, start, end, person, considered, by: "cass", at: Moment.epoch(), kind }
+}
+
+test "what counsel assigned is hidden in just the same way once its detail is removed" {
+  (detail, text, hidden) = each(
+    ("03 5331 0000", "(03)\n5331\n7 0000.", "\n\n7 [REDACTED]."),
+    ("dkowalski77", "Mr DKowalski77", "[REDACTED]"),
+    ("14 Adams", "14 Adams' gate", "[REDACTED]' gate"),
+    ("Flat 14 B", "Flat 14 B. and", "[REDACTED]. and"),
+  )
+
+  then = [person("Daniel Kowalski", [register.Detail(detail)])]
+  decided = [assign(then, text, 1)]
+  expect drafted(then, text, decided) == hidden
+  expect drafted([person("Daniel Kowalski")], text, decided) == hidden
+}
+
+test "a detail mention that was last assigned to nobody goes with its detail" {
+  (then, text) = ([person("Daniel Kowalski", ["14 Wattle St"])], "14 Wattle St")
+  decided = [assign(then, text, 1), assign(then, text, none)]
+  expect drafted(then, text, decided) == text
+  expect reviewer([person("Daniel Kowalski")]).mentions(papers.bundle_title, text, decided) == []
+}
+
+test "a decision on a detail lapses once it's longer, or may be another protected person's" {
+  (daniel, text) = (person("Daniel Kowalski", ["Wattle St"]), "14 Wattle St")
+  decided = [assign([daniel], text, each(none, some(1)))]
+  expect drafted([daniel, person("Bo Tran", ["Wattle St"])], text, decided) == "14 [?]"
+  expect drafted([person("Daniel Kowalski", ["14 Wattle St"])], text, decided) == "[?]"
+}

@@ -169,6 +169,7 @@ fn decide(counsel: Counsel, request: Request, id: Str, assignment: Assignment) -
         by: tx.user_id,
         at: tx.now,
         is_plural: mention.is_plural(),
+        kind: mention.kind,
       }
 
       state.decisions.insert((id, state.decisions.count_under(id) + 1), decision)

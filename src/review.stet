@@ -37,8 +37,9 @@ pub spec fn in_order(findings: [Finding]) -> Bool {
 }
 
 pub fn Reviewer.mentions(self, passage: Passage, text: Str, decided: [Decision]) -> List<Mention> {
-  names = mentions.find(text, @index, passage, decided)
-  overlaps.combine(text, names, details.find(text, @details))
+  var found = details.find(text, @details)
+  assignments.add_details(edit found, text, passage, decided)
+  overlaps.combine(text, mentions.find(text, @index, passage, decided), found)
 }
 
 // `decided` is all of the bundle's decisions, oldest first.
