@@ -201,6 +201,45 @@ test "any name that can be registered is taken out of any text" (
   expect not exported.title.contains(" (1) {name} (2) ")
 }
 
+test "any detail that can be registered is taken out of any text" (
+  detail: Text,
+  before: Text,
+  after: Text,
+) {
+  registered = register.Detail.of("4{detail}x71") else return
+  reviewer =
+    Reviewer(Map.of_pairs([(1, register.Person { ..person("Zed Quill"), details: [registered] })]))
+  text = "{before} zzz {registered} zzz {after}"
+  exported = Draft(reviewer, bundle_of(text), []).export
+  expect exported.bundle.title.contains(" zzz [REDACTED] zzz ")
+  expect line_counts(exported.bundle.title) == line_counts(text)
+  expect exposure.find(reviewer, bundle_of(text), [], exported).is_empty()
+}
+
+// What may come between two characters of a detail, and what's left of that when it's hidden.
+table Filler  | text: Str        | left: Str {
+  nothing     | ""               | ""
+  marks       | " [/] "          | ""
+  hyphen      | "-\n"            | "\n"
+  indent      | " \r\n\t> "      | "\r\n\t"
+  line_number | "\n 99  "        | "\n 99  "
+  page        | "\n[9]\n\u{c}9 " | "\n9\n\u{c}9 "
+}
+
+test "wherever a detail is broken, just its breaks and margins are left" (fillers: [Filler; 11]) {
+  detail = "3/14 Okafor St 7"
+  var text = "", left = ""
+  for at, c in "314OKAFORst".char_list() {
+    text.add("{c}{fillers[at].text}")
+    left.add(fillers[at].left)
+  }
+
+  reviewer =
+    Reviewer(Map.of_pairs([(1, register.Person { ..person("Ann Okafor"), details: [detail] })]))
+  expect Draft(reviewer, bundle_of("at {text}7."), []).export.bundle
+    == bundle_of("at {left}[REDACTED].")
+}
+
 // The remaining tests have counsel resolve the queue, and read the export that they approve.
 
 fn Witness.id(self) -> PersonId { Int(self) + 1 }

@@ -1,10 +1,11 @@
-// Finds what an earlier release gets wrong today: names that it leaves visible, and pseudonyms that
-// may be on somebody else's name.
+// Finds what an earlier release gets wrong today: names and details that it leaves visible, and
+// pseudonyms that may be on somebody else's name.
 part entries, harms, proofs/assigned, proofs/lines
 
 import json { Json }
 import ./assignments
 import ./decisions { Decision }
+import ./editing
 import ./exports { Export, Span, Substitution }
 import ./layout { Citation }
 import ./mentions { Mention }
@@ -33,6 +34,22 @@ fn was_hidden(text: Str, mention: Mention, hidden: [Span]) -> Bool {
   }
 
   true
+}
+
+// The offsets of the digits that a release left out. It kept those in a hidden span's margins.
+fn hidden_digits(text: Str, hidden: [Span]) -> Set<Size> {
+  var digits = Set<Size>()
+  for span in hidden {
+    digits.extend(editing.removed_digits(text, span.start, span.end, span.kind))
+  }
+
+  digits
+}
+
+fn shows_digit(text: Str, mention: Mention, hidden: Set<Size>) -> Bool {
+  mention.kind is :detail(_)
+    and editing.removed_digits(text, mention.start, mention.end, mention.kind)
+      .any(at => not hidden.has(at))
 }
 
 // The protected people whose names a mention would give away if it were left.
@@ -142,10 +159,13 @@ fn Lines.add_visible_names(
     identical(self, old self)
   }
 
+  digits = hidden_digits(text, hidden)
   for finding in findings {
-    people = at_risk(finding, protected)
-    if people.is_empty() or was_hidden(text, finding.mention, hidden) { continue }
-    @add(finding.citation, people)
+    (mention, people) = (finding.mention, at_risk(finding, protected))
+    if people.is_empty() { continue }
+    if shows_digit(text, mention, digits) or not was_hidden(text, mention, hidden) {
+      @add(finding.citation, people)
+    }
   }
 }
 

@@ -94,3 +94,20 @@ test "a name that's only partly hidden is listed" {
 }
 
 expect exposed([], [person("Ann Lee", false)], "Notes", "Ann Lee").is_empty()
+
+fn daniel(details: register.Details) -> register.Person {
+  register.Person { ..person("Daniel Kowalski", true), details }
+}
+
+test "a detail that a release kept as a line number is listed" {
+  (then, now) = (daniel(["14 Wattle St"]), daniel(["14 Wattle St", "1172"]))
+  text = each("Daniel\n1172 Kowalski", "Daniel\n7 1172 Kowalski", "14 Wattle\n1172 St")
+  expect exposed([then], [now], "Notes", text) == ["1 text 1:1 [1]"]
+  expect exposed([now], [now], "Notes", text) == [] and exposed([now], [then], "Notes", text) == []
+}
+
+test "a pseudonym where there's now a detail is listed if that may be another protected person's" {
+  noel = person("Noel Young", true)
+  expect exposed([noel], [noel, daniel(["Young"])], "Notes", "in Young") == ["1 text 1:1 [1, 2]"]
+  expect exposed([daniel([])], [daniel(["Kowalski"])], "Notes", "in Kowalski") == []
+}

@@ -714,6 +714,11 @@ test "details that overlap are one mention, which an order lists where it starts
   })
 }
 
+fn restart() {
+  kill()
+  start([])
+}
+
 test "an assigned detail outlasts its removal, and a released [REDACTED] isn't listed"
     with scenarios {
   with_server(() => {
@@ -724,14 +729,43 @@ test "an assigned detail outlasts its removal, and a released [REDACTED] isn't l
     assign_each(cass, path, [0], "1")
     _ = approve(cass, path)
     _ = remove_detail(cass, 1, "84/1172")
-    if each(false, true) {
-      kill()
-      start([])
-    }
-
+    if each(false, true) { restart() }
     expect drafted(cass, path) == "File [REDACTED].\nInvoice 84-1172."
     expect mentions_on(cass, "{path}/queue").is_empty()
     expect_served(cass, path, 1, hidden)
+  })
+}
+
+test "a new detail reaches back to an earlier release, though it has no letters" with scenarios {
+  with_server(() => {
+    (olive, cass, restarts) = (officer(), counsel(), each(false, true))
+    _ = register(olive, "Daniel Kowalski")
+    path = submit(olive, ["Daniel Kowalski was a ward.\u{c}His file was\nno. 84/1172."])
+    _ = approve(cass, path)
+    _ = add_detail(olive, 1, "84/1172")
+    if restarts { restart() }
+    expect_withheld(cass, path, "1 text 2:2 [1]")
+    _ = approve(cass, path)
+    if restarts { restart() }
+    expect_served(cass, path, 2, "[W1] was a ward.\u{c}His file was\nno. [REDACTED].")
+  })
+}
+
+test "a release that races with a new detail is never served" with scenarios {
+  with_server(() => {
+    (olive, cass) = (officer(), counsel())
+    _ = register(olive, "Daniel Kowalski")
+    path = submit(olive, ["File 84/1172."])
+    body = approval(cass, path)
+    replies = simulate(only: [], () => tasks.map_index(2, i => {
+      if i == 0 { return cass.post("{path}/releases", body) }
+      expect add_detail(olive, 1, "84/1172").status() == 200
+      olive.get("/replacements")
+    }))
+
+    expect replies[0].status() is 201 | 409
+    expect (replies[0].status() == 201) == (replies[1].int_at("replacements.size") == 1)
+    expect cass.get("{path}/export").status() == 409
   })
 }
 

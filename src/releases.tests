@@ -4,6 +4,7 @@
 import server/scenarios { TestClient, kill }
 import ./decisions { Decision }
 import ./exposure { Exposure }
+import ./mentions { Mention }
 import ./papers { Passage }
 import ./register { Person, PersonId }
 import ./review { Finding, Reviewer }
@@ -21,6 +22,12 @@ table Variant | text: Str {
   titled      | "Mrs Kowalski"
 }
 
+table Detail | text: Str {
+  file       | "1172"
+  street     | "14 Kowalski St"
+  town       | "Bishop"
+}
+
 table Phrase   | text: Str {
   full         | "Daniel Kowalski"
   titled       | "Mrs Kowalski"
@@ -31,6 +38,9 @@ table Phrase   | text: Str {
   plural       | "the Kowalskis"
   across_lines | "Mrs\n[7] Kowalski"
   quoted       | "[W2] said"
+  address      | "14 Kowalski\n1172 St"
+  numbered     | "Daniel\n1172 Kowalski"
+  filed        | "[REDACTED] 11/72 Noel Bishop"
 }
 
 table Separator | text: Str {
@@ -45,13 +55,15 @@ type Step =
   | register(Witness)
   | protect(Witness)
   | add_or_remove(Witness, Variant)
+  | add_or_remove_detail(Witness, Detail)
   | assign(mention: u8, to: Witness?)
   | approve
 
 // A pseudonym in the latest release. `said` is counsel's last word on each part of it since then.
 data Shown { passage: Passage, start: Size, end: Size, person: PersonId, said: List<Decision> = [] }
 
-// `ids` has the id that each witness gets when they're registered.
+// `ids` has the id that each witness gets when they're registered. `cut_out` is the mentions that
+// the latest release hid.
 data Commission {
   original: Bundle,
   ids: List<PersonId> = [1, 2, 12],
@@ -59,6 +71,7 @@ data Commission {
   decided: List<Decision> = [],
   released: exports.Export? = none,
   shown: List<Shown> = [],
+  cut_out: List<(Passage, Mention)> = [],
 }
 
 fn Commission.id(self, who: Witness) -> PersonId { @ids[Int(who)] }
@@ -76,9 +89,19 @@ fn Commission.register(edit self, who: Witness) {
 }
 
 fn Commission.assign(edit self, passage: Passage, finding: Finding, person: PersonId?) {
-  (start, end) = (finding.mention.start, finding.mention.end)
+  Mention { start, end, kind, .. } = finding.mention
   considered = decisions.considered(finding.mention, person, Reviewer(@people).protected)
-  decision = Decision { passage, start, end, person, considered, by: "cass", at: Moment.epoch() }
+  decision = Decision {
+    passage,
+    start,
+    end,
+    person,
+    considered,
+    by: "cass",
+    at: Moment.epoch(),
+    kind,
+  }
+
   @decided.push(decision)
   for edit shown in @shown {
     if shown.passage != passage or end <= shown.start or shown.end <= start { continue }
@@ -95,6 +118,7 @@ fn Commission.approve(edit self) {
 
   draft = Draft(Reviewer(@people), @original, @decided)
   @released = draft.approve(exports.fingerprint(draft.export.bundle))
+  @cut_out = @findings().filter(it => it.1.outcome is not :kept).map(it => (it.0, it.1.mention))
   @shown.clear()
   for (passage, finding) in @findings() {
     :replaced(person) = finding.outcome else continue
@@ -115,6 +139,13 @@ fn Commission.apply(edit self, step: Step) {
       var variants: List<register.Name> = person.variants.filter(it => it != variant.text)
       if variants.size == person.variants.size { variants.push(variant.text) }
       person.variants = variants
+    }
+    :add_or_remove_detail(who, detail) => {
+      @register(who)
+      edit person = @people[@id(who)]
+      var details: List<register.Detail> = person.details.filter(it => it != detail.text)
+      if details.size == person.details.size { details.push(detail.text) }
+      person.details = details
     }
     :assign(mention, to) => {
       if to is some(who) { @register(who) }
@@ -154,13 +185,25 @@ fn Commission.entries(self, passage: Passage, offset: Size, people: [PersonId]) 
   people.map(id => (Int(at), Int(pages.size), pages[pages.size - 1], Int(id)))
 }
 
+// Whether a mention has a letter or a digit at this offset. A name's digits are all in its margins,
+// and a detail doesn't have the line numbers that it passed over.
+fn has_sign_at(mention: Mention, text: Str, at: Size) -> Bool {
+  if at < mention.start or mention.end <= at { return false }
+  if not text[at].is_digit() { return text[at].is_letter() }
+  :detail(own_numbers) = mention.kind else return false
+  var number = at
+  while text.get(number - 1)?.is_digit() == true { number -= 1 }
+  line = text.bytes[..number].find_last_where(byte => byte is '\n' | '\u{c}') else return true
+  own_numbers.has(number) or text.bytes[line..number].any(it => it.is_letter() or it.is_digit())
+}
+
 fn Commission.visible_names(self, findings: [(Passage, Finding)]) -> List<Entry> {
   var entries = List<Entry>()
   for (passage, finding) in findings {
     text = @original.passages()[@position(passage)].1
     for at in finding.mention.start..finding.mention.end {
-      is_hidden = @shown.any(it => it.passage == passage and it.start <= at < it.end)
-      if text[at].is_letter() and not is_hidden {
+      is_hidden = @cut_out.any(it => it.0 == passage and has_sign_at(it.1, text, at))
+      if has_sign_at(finding.mention, text, at) and not is_hidden {
         entries.append(@entries(passage, finding.mention.start, @may_mean(finding)))
       }
     }
@@ -180,8 +223,9 @@ fn Commission.wrong_pseudonyms(self, findings: [(Passage, Finding)]) -> List<Ent
 
     gives_another = here.any(it => it.outcome is :replaced(id) and id != shown.person)
     leaves_the_words = here.all(it => it.outcome is :kept)
-    may_be_another =
-      here.any(it => it.outcome is :queued(ids) and ids.any(id => id != shown.person))
+    may_be_another = here.any(
+      it => it.outcome is :queued(ids) | :redacted(ids) and ids.any(id => id != shown.person)
+    )
     is_reassigned = shown.said.any(decision => decision.person != shown.person)
     if gives_another or leaves_the_words or may_be_another or is_reassigned {
       assignees = shown.said.filter_map(it => it.person).filter(id => @people[id].is_protected)
@@ -223,11 +267,16 @@ fn bundle_of(title: Phrase, statement: Statement) -> Bundle {
 test "whatever happens after a release, just the lines that are now wrong are listed" (
   title: Phrase,
   statement: Statement,
+  details: Set<(Witness, Detail)>,
   before: Steps,
   after: Steps,
 ) {
   var commission = Commission { original: bundle_of(title, statement) }
   commission.apply(:protect(:daniel))
+  if each(false, true) {
+    for (who, detail) in details { commission.apply(:add_or_remove_detail(who, detail)) }
+  }
+
   for step in before { commission.apply(step) }
   for step in [Step.approve] + after {
     commission.apply(step)
@@ -260,10 +309,12 @@ test "whatever happens, words that counsel last assigned are in one mention of t
   title: Phrase,
   statement: Statement,
   variants: Set<(Witness, Variant)>,
+  details: Set<(Witness, Detail)>,
   steps: Steps,
 ) {
   var commission = Commission { original: bundle_of(title, statement) }
   changes = variants.keys().map(((who, variant)) => Step.add_or_remove(who, variant))
+    + details.keys().map(((who, detail)) => Step.add_or_remove_detail(who, detail))
   for step in changes + steps + changes {
     places = commission.findings().map(((_, it)) => (it.mention.start, it.mention.end))
     commission.apply(step)
@@ -337,6 +388,17 @@ fn Hearing.apply(edit self, bundle: Str, step: Step) {
       field = if has_it { "remove_variants" } else { "add_variants" }
       body = json.object().put(field, [copy variant.text]).finish()
       expect @cass.patch("/people/{id}", body).status() == 200
+      @apply_to_models(step)
+    }
+    :add_or_remove_detail(who, detail) => {
+      id = @register(who)
+      reply = if @bundles[bundle].people[id].details.any(it => it == detail.text) {
+        scenes.remove_detail(@cass, id, detail.text)
+      } else {
+        scenes.add_detail(@cass, id, detail.text)
+      }
+
+      expect reply.status() == 200
       @apply_to_models(step)
     }
     :assign(mention, to) => {
