@@ -9,7 +9,7 @@ data Login is Json { name: Text, password: Text }
 data NewAccount is Json { name: Text, password: Text, role: Text }
 data Account is Json { id: Text }
 data Session is Json { token: Text }
-data NewPerson is Json { name: Text, protected: Bool }
+data NewPerson is Json { name: Text, protected: Bool, details: List<Text> = [] }
 data Registered is Json { id: Int }
 data Document is Json { title: Text, text: Text }
 data Bundle is Json { title: Text, documents: List<Document> }
@@ -87,6 +87,33 @@ fn check_longest_list(api: web.Client) {
   }
 }
 
+// The largest bundle is released, listed and released again while the register fills with details.
+fn check_most_details(api: web.Client) {
+  bundle = largest_bundle("9998 Wattle St", "(08) 5331 9999")
+  id = api.post_json<Submitted>("/bundles", json.encode(bundle)).id
+  release(api, id)
+  for person in 0..1_000 {
+    details = List.filled_by(10, i => "{10 * person + i} Wattle St")
+      + List.filled_by(10, i => "08 5331 {(10 * person + i).zero_pad(4)}")
+    name = "Z{"o".repeat(person / 30 + 1)} Q{"u".repeat(person % 30 + 1)}"
+    _ = api.post_json<Registered>("/people", json.encode(NewPerson {
+      name,
+      protected: true,
+      details,
+    }))
+  }
+
+  listed = api.get_json<Replacements>("/replacements?from={id}").replacements
+  if listed.map(it => it.lines.size) != [1, 2_160, 2_160, 2_160, 2_160] {
+    panic("the list of visible details is wrong")
+  }
+
+  release(api, id)
+  if api.get_json<Bundle>("/bundles/{id}/export") != largest_bundle("[REDACTED]", "[REDACTED]") {
+    panic("the export without details is wrong")
+  }
+}
+
 fn main() {
   url = settings.url("URL") else panic("URL isn't set")
   var api = web.Client { site: web.site(url) }, server = start()
@@ -136,5 +163,6 @@ fn main() {
   }
 
   check_longest_list(api)
+  check_most_details(api)
   if exec.stop(server, :term, 10s) is not :exited(0) { panic("the server didn't stop cleanly") }
 }
