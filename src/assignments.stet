@@ -49,13 +49,55 @@ pub fn exactly(assigned: Assignments, first: Size, last: Size) -> Assignment? {
   if assignment.first == first and assignment.last == last { assignment } else { none }
 }
 
+// The person to whom the decision `at` assigned a detail mention, if no later one touches that.
+pub spec fn detail_assignee(passage: Passage, decided: [Decision], at: Size) -> PersonId? {
+  it = try decided.get(at)
+  is_last = every later in at + 1..decided.size {
+    decided[later].passage != passage
+      or decided[later].end <= it.start
+      or it.end <= decided[later].start
+  }
+
+  if it.passage == passage and it.kind is :detail(_) and it.start < it.end and is_last {
+    it.person
+  } else {
+    none
+  }
+}
+
 // Adds a match for each detail mention that counsel assigned to someone, unless later decisions
 // cover all of it.
 pub fn add_details(edit found: Found, text: Str, passage: Passage, decided: [Decision]) {
+  claim every it in (old found).matches { found.matches.has(it) }
+  claim every i, decision in decided {
+    if detail_assignee(passage, decided, i) is some(person) {
+      any it in found.matches {
+        it.start == decision.start and it.end == decision.end and it.people.has(person)
+      }
+    }
+  }
+
   if not decided.any(it => it.passage == passage and it.assigns_detail()) { return }
 
   var is_overruled = List.filled(text.size, false)
-  for decision in reverse decided {
+  for done, decision in reverse decided {
+    invariant every it in (old found).matches { found.matches.has(it) }
+    invariant every at, is_covered in is_overruled {
+      if is_covered {
+        any i in done..decided.size {
+          decided[i].passage == passage and decided[i].start <= at < decided[i].end
+        }
+      }
+    }
+
+    invariant every i in done..decided.size {
+      if detail_assignee(passage, decided, i) is some(person) {
+        any it in found.matches {
+          it.start == decided[i].start and it.end == decided[i].end and it.people.has(person)
+        }
+      }
+    }
+
     if decision.passage != passage { continue }
     Decision { start, end, .. } = decision
     if decision.kind is :detail(own_numbers)

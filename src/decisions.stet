@@ -128,8 +128,27 @@ pub fn outcome(mention: Mention, history: [Decision], protected: Set<PersonId>) 
 
   // A pseudonym is never a guess, and only a protected person gets one.
   claim if result is :replaced(id) {
-    protected.has(id)
+    mention.kind is :name
+      and protected.has(id)
       and if history.last() is some(last) { last.person == id } else { mention.likely == id }
+  }
+
+  // A detail is only redacted for protected people, and for the one whom counsel named if they did.
+  claim if result is :redacted(people) {
+    mention.kind is :detail(_) and not people.is_empty() and every id in people {
+      protected.has(id) and (history.is_empty() or history.last()?.person == id)
+    }
+  }
+
+  // Without counsel, it's left if no candidate is protected, and otherwise hidden if they all are.
+  claim if history.is_empty() and mention.kind is :detail(_) {
+    if not mention.candidates.any(id => protected.has(id)) {
+      result is :kept
+    } else if mention.candidates.all(id => protected.has(id)) {
+      result is :redacted(people) and every id in mention.candidates { people.has(id) }
+    } else {
+      result is :queued(_)
+    }
   }
 
   // A queued mention is on the list of each protected person whom it may mean.
@@ -138,7 +157,10 @@ pub fn outcome(mention: Mention, history: [Decision], protected: Set<PersonId>) 
   }
 
   // Counsel isn't asked about a name that's clear, or asked twice.
-  claim if history.is_empty() and mention.likely is some(id) and protected.has(id) {
+  claim if history.is_empty()
+      and mention.kind is :name
+      and mention.likely is some(id)
+      and protected.has(id) {
     result == :replaced(id)
   }
 
@@ -152,7 +174,10 @@ pub fn outcome(mention: Mention, history: [Decision], protected: Set<PersonId>) 
     return if mention.kind is :name { :replaced(id) } else { :redacted([id]) }
   }
 
-  if history.is_empty() and mention.likely is some(id) and protected.has(id) {
+  if history.is_empty()
+      and mention.kind is :name
+      and mention.likely is some(id)
+      and protected.has(id) {
     return :replaced(id)
   }
 

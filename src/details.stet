@@ -140,7 +140,7 @@ fn start_with_bracket(text: Str, start: Size, end: Size) -> Size {
 }
 
 // `start` and `end` are byte offsets. Matches of one detail that overlap are given as one.
-pub data Match { start: Size, end: Size, people: List<PersonId> }
+pub data Match { start: Size, end: Size, people: List<PersonId> } where start < end
 
 // The matches may overlap. `own_numbers` has the offset of each number that starts a line and
 // belongs to one of them, in order.

@@ -57,10 +57,30 @@ pub fn margins(mention: Str, start: Int, kind: Kind) -> Text {
   kept
 }
 
+// The zone that's reached by reading a mention from its `start` up to the offset `end`.
+spec fn zone_before(text: Str, start: Size, end: Size, kind: Kind) -> Zone {
+  if end <= start { return :inside }
+  earlier = zone_before(text, start, end - 1, kind)
+  if text.decode_char(end - 1) is some((c, _)) { earlier.next(c, end - 1, kind) } else { earlier }
+}
+
+// Whether there's a digit at the offset `at` that `margins` leaves out of a mention.
+pub spec fn removes_digit(text: Str, start: Size, end: Size, kind: Kind, at: Size) -> Bool {
+  start <= at < end
+    and text.decode_char(at) is some((c, _))
+    and unicode.is_digit(c)
+    and not zone_before(text, start, at + 1, kind).is_kept
+}
+
 // The offsets of the digits that go when a mention is cut out, which are those in no margin.
 pub fn removed_digits(text: Str, start: Size, end: Size, kind: Kind) -> List<Size> {
+  claim every at: Size { result.has(at) == removes_digit(text, start, end, kind, at) }
+
   var removed = List<Size>(), zone = Zone.inside
   for at in start..end {
+    invariant zone == zone_before(text, start, at, kind)
+    invariant every i: Size { removed.has(i) == removes_digit(text, start, at, kind, i) }
+
     (c, _) = text.decode_char(at) else continue
     zone = zone.next(c, at, kind)
     if unicode.is_digit(c) and not zone.is_kept { removed.push(at) }

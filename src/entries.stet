@@ -28,11 +28,29 @@ spec fn is_visible_letter(text: Str, at: Size, hidden: [Span]) -> Bool {
   words.is_letter_at(text, at) and every span in hidden { at < span.start or span.end <= at }
 }
 
-// A mention that may be this person starts on this line, and a letter of it was released.
+spec fn is_hidden_digit(text: Str, at: Size, hidden: [Span]) -> Bool {
+  any span in hidden {
+    editing.removes_digit(text, span.start, span.end, span.kind, at)
+  }
+}
+
+// A number that a detail passes over isn't a part of it.
+spec fn has_visible_digit(text: Str, mention: Mention, hidden: [Span]) -> Bool {
+  mention.kind is :detail(_) and any at: Size {
+    editing.removes_digit(text, mention.start, mention.end, mention.kind, at)
+      and not is_hidden_digit(text, at, hidden)
+  }
+}
+
+// A mention that may be this person starts on this line, and a letter or a digit of it was
+// released.
 spec fn Entry.is_visible_name(self, finding: Finding, text: Str, hidden: [Span]) -> Bool {
   may_mean(finding, @person)
     and @line.is_at(text, finding.mention.start)
-    and any at in finding.mention.start..finding.mention.end { is_visible_letter(text, at, hidden) }
+    and (has_visible_digit(text, finding.mention, hidden)
+      or any at in finding.mention.start..finding.mention.end {
+        is_visible_letter(text, at, hidden)
+      })
 }
 
 // Whether a released pseudonym is wrongly this person's, or may stand for them though it isn't

@@ -133,6 +133,11 @@ fn redact(
   findings = reviewer.findings(passage, text, decided)
   replacements = findings.filter_map(finding => replacement_for(finding))
   hidden[passage] = replacements.map(it => Span { start: it.start, end: it.end, kind: it.kind })
+
+  // These steps keep the proof quick.
+  prove editing.as_cuts(replacements) == removed(findings).map(it => cut_for(it))
+  prove hidden[passage] == hidden_by(findings)
+
   queued += findings.count(finding => finding.outcome is :queued(_))
   editing.replace_all(text, replacements)
 }

@@ -38,6 +38,8 @@ fn was_hidden(text: Str, mention: Mention, hidden: [Span]) -> Bool {
 
 // The offsets of the digits that a release left out. It kept those in a hidden span's margins.
 fn hidden_digits(text: Str, hidden: [Span]) -> Set<Size> {
+  claim every at: Size { result.has(at) == is_hidden_digit(text, at, hidden) }
+
   var digits = Set<Size>()
   for span in hidden {
     digits.extend(editing.removed_digits(text, span.start, span.end, span.kind))

@@ -28,6 +28,13 @@ pub spec fn Reading.last_decision_on(self, mention: Mention) -> Decision? {
   decisions.touching(@decided, @passage, mention.start, mention.end).last()
 }
 
+// Whether the release has a letter of this mention, or a digit of it if it's a detail.
+pub spec fn Reading.shows(self, mention: Mention) -> Bool {
+  hidden = exports.hidden_by(@then)
+  has_visible_digit(@text, mention, hidden)
+    or any at in mention.start..mention.end { is_visible_letter(@text, at, hidden) }
+}
+
 spec fn Reading.has_to_list(self, line: Citation, person: PersonId) -> Bool {
   entry = Entry { passage: @passage, line, person }
   entry.is_due(@text, @then, @today, @decided, @reviewer.protected)
@@ -43,34 +50,38 @@ pub proof fn no_pseudonym_contradicts_counsel(reading: Reading, finding: Finding
   prove not reading.has_to_list(layout.citation_at(reading.text, span.end), shown)
 }
 
-// No letter is served of a mention that may be a protected person's, unless counsel, with that
-// person in mind, last assigned that very mention to someone who isn't protected.
+// No letter or digit is served of a mention that may be a protected person's, unless counsel, with
+// that person in mind, last assigned that very mention to someone who isn't protected.
 pub proof fn no_name_is_left_without_counsel(reading: Reading, finding: Finding, person: PersonId) {
   spec mention = finding.mention
 
   require reading.is_served() and reading.today.has(finding)
   require mention.candidates.has(person) and reading.reviewer.protected.has(person)
-  require any at in mention.start..mention.end {
-    is_visible_letter(reading.text, at, exports.hidden_by(reading.then))
-  }
+  require reading.shows(mention)
 
   claim reading.last_decision_on(mention) is some(last)
     and (last.start, last.end) == (mention.start, mention.end)
     and last.considered.has(person)
     and (last.person is not some(other) or not reading.reviewer.protected.has(other))
 
-  named = if finding.outcome is :replaced(id) { id } else { person }
+  named = match finding.outcome {
+    :replaced(id) => id
+    :redacted(ids) => ids.first() else person
+    else => person
+  }
+
   prove not reading.has_to_list(finding.citation, named)
   prove finding.outcome is :kept
 }
 
-// No letter is served of a word that counsel last assigned to a protected person, whether or not
-// it matches any name today.
+// No letter is served of a word that counsel last assigned to a protected person as a name, whether
+// or not it matches any name today.
 pub proof fn no_assigned_word_is_served(reading: Reading, word: words.Word, person: PersonId) {
   spec last = decisions.touching(reading.decided, reading.passage, word.start, word.end).last()
 
   require reading.is_served() and words.split(reading.text).has(word)
   require last?.person == person and reading.reviewer.protected.has(person)
+  require last?.kind == :name
 
   claim every at in word.start..word.end {
     not is_visible_letter(reading.text, at, exports.hidden_by(reading.then))
@@ -78,6 +89,23 @@ pub proof fn no_assigned_word_is_served(reading: Reading, word: words.Word, pers
 
   finding = reading.today.first_where(it => it.mention.covers(word, person)) else return
   assigned_word_is_hidden(reading, finding, word, person)
+}
+
+// A detail that counsel last assigned to a protected person is inside a mention of which no letter
+// or digit is served, whether or not it matches any detail today.
+pub proof fn no_assigned_detail_is_served(reading: Reading, at: Size, person: PersonId) {
+  require reading.is_served() and reading.reviewer.protected.has(person)
+  require assignments.detail_assignee(reading.passage, reading.decided, at) == person
+
+  spec decision = reading.decided[at]
+  claim any it in reading.today {
+    it.mention.holds(decision.start, decision.end, person) and not reading.shows(it.mention)
+  }
+
+  finding = reading.today.first_where(it => it.mention.holds(decision.start, decision.end, person))
+    else return
+  last_on_the_whole(reading.decided, reading.passage, at, finding.mention, person)
+  if reading.shows(finding.mention) { no_name_is_left_without_counsel(reading, finding, person) }
 }
 
 // Counsel can always clear a bundle's lines by approving it again.

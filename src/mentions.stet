@@ -315,8 +315,12 @@ pub spec fn in_order(mentions: [Mention]) -> Bool {
   }
 }
 
+pub spec fn Mention.holds(self, start: Size, end: Size, person: PersonId) -> Bool {
+  @start <= start and end <= @end and @candidates.has(person)
+}
+
 pub spec fn Mention.covers(self, word: Word, person: PersonId) -> Bool {
-  @start <= word.start and word.end <= @end and @candidates.has(person)
+  @holds(word.start, word.end, person)
 }
 
 spec fn covers(mentions: [Mention], word: Word, person: PersonId) -> Bool {

@@ -37,6 +37,18 @@ pub spec fn in_order(findings: [Finding]) -> Bool {
 }
 
 pub fn Reviewer.mentions(self, passage: Passage, text: Str, decided: [Decision]) -> List<Mention> {
+  claim mentions.in_order(result) and every it in result { mentions.is_ending(it.ending) }
+
+  // Each name, each match of a detail and each detail that counsel last assigned is inside one
+  // mention, with its people as candidates.
+  claim overlaps.covers_mentions(result, mentions.find(text, @index, passage, decided))
+  claim overlaps.covers_matches(result, details.find(text, @details).matches)
+  claim every at, it in decided {
+    if assignments.detail_assignee(passage, decided, at) is some(person) {
+      overlaps.covers(result, it.start, it.end, person)
+    }
+  }
+
   var found = details.find(text, @details)
   assignments.add_details(edit found, text, passage, decided)
   overlaps.combine(text, mentions.find(text, @index, passage, decided), found)
@@ -55,6 +67,12 @@ pub fn Reviewer.findings(self, passage: Passage, text: Str, decided: [Decision])
   claim every word in words.split(text) {
     if assignments.assignee(word, passage, decided) is some(person) {
       any it in result { it.mention.covers(word, person) }
+    }
+  }
+
+  claim every at, decision in decided {
+    if assignments.detail_assignee(passage, decided, at) is some(person) {
+      any it in result { it.mention.holds(decision.start, decision.end, person) }
     }
   }
 
