@@ -5,6 +5,8 @@ and submit bundles of text. The service replaces protected names with stable pse
 `[W1]`, and queues each mention that could mean several people. Counsel resolves the queue and
 approves the export. A later protection order lists the released documents that need replacing,
 because they show a protected name, or may show one person under another's pseudonym.
+A person's registered details, such as a birth date, an address or a file number, are found too, and
+become `[REDACTED]`.
 
 ## Running it
 
@@ -57,18 +59,18 @@ since they choose each first password.
 | `POST /staff` `{name, password, role}` | admin | Adds an `officer`, `counsel` or `admin` |
 | `GET /staff` | admin | Each account's `id`, `name`, `role` and `shut_out`, paged like the lists below |
 | `DELETE /staff/:id` | admin | Shuts out anyone else, including another admin |
-| `POST /people` `{name, protected, variants?, note?}` | officer | Registers someone. A namesake needs a different `note` |
-| `PATCH /people/:id` `{add_variants?, remove_variants?}` | officer | Only counsel may remove one |
+| `POST /people` `{name, protected, variants?, details?, note?}` | officer | Registers someone. A namesake needs a different `note` |
+| `PATCH /people/:id` `{add_variants?, remove_variants?, add_details?, remove_details?}` | officer | Only counsel may remove one |
 | `POST /bundles` `{title, documents: [{title, text}], quotes_pseudonyms?}` | officer | A form feed starts a page, and a line feed a line |
 | `GET /people`, `/bundles`, `/orders` | officer | Lists, by `?limit=` and `?from=` the last reply's `next` |
 | `GET /people/:id`, `/bundles/:id` | officer | One person, or a bundle's originals |
-| `GET /bundles/:id/queue`, `…/mentions` | officer | The queued mentions, or all, by `?skip=` and `?limit=` |
+| `GET /bundles/:id/queue`, `…/mentions` | officer | The queued mentions, or all, by `?skip=` and `?limit=`. Each has a `kind`, `name` or `detail` |
 | `POST /bundles/:id/decisions` `{mentions, person}` | counsel | Assigns any mentions to a person, or by `null` to someone who isn't registered |
 | `GET /bundles/:id/draft` | officer | The export as it would be, with `[?]` for what's queued, and its `fingerprint` |
 | `POST /bundles/:id/releases` `{fingerprint}` | counsel | Approves that draft, in place of any earlier release. `GET` lists them |
 | `GET /bundles/:id/export` | officer | The latest release, or 409 if it needs replacing |
 | `POST /orders` `{reference, people}` | officer | Protects those people from now on |
-| `GET /orders/:id/replacements` | officer | The released documents and lines that still name them, or have a pseudonym that may confuse them with someone else |
+| `GET /orders/:id/replacements` | officer | The released documents and lines that still show their names or details, or have a pseudonym that may confuse them with someone else |
 | `GET /replacements` | officer | The same for everyone who's protected |
 
 **A list of replacements isn't complete until a reply has no `next`,** even if a reply is empty.
@@ -86,45 +88,57 @@ takes about 2 seconds, or 10 if it's nothing but names. Namesakes add to that. A
 240,000 mentions of a name that 250 people share is too much for a request's memory, so its bundle
 gets 507, as does a list of replacements that reaches it.
 
+A person may have 20 details, and the register 20,000. Those add about a second to a search of the
+largest bundle, or 10 if every page has a column of bare line numbers. Any number that starts a line
+may be passed over, so a very long column can spell thousands of numeric details at once. 50,000
+such lines in a row take about 5 seconds, and a request that passes 30 gets 504. So do megabytes of
+"1 1" lines, if a detail is a hundred 1s.
+
 ## What's proved, and what's tested
 
-The proofs start once words have been matched to a name, and are about requests that get an answer.
-They cover titles as well as text.
+The proofs start once the text has been matched to a name or a detail, and are about requests that
+get an answer. They cover titles as well as text.
 
 Proved of a draft:
 - Wherever a registered name or variant matches, its first word is inside a mention that has that
   person as a candidate, whatever other names overlap it. Mentions never overlap each other.
-- Each word that counsel last assigned to a registered person is inside a mention that has that
-  person as a candidate, whatever variants the register has.
+- Each match that was found for a detail is wholly inside one mention, with its people as candidates.
+- Each word of a name, and each detail mention, that counsel last assigned to a registered person is
+  inside a mention that has that person as a candidate, whatever variants or details the register has.
+- A detail mention that no decision touches is hidden if all its candidates are protected, queued if
+  only some are, and left if none is. No detail mention gets a pseudonym.
 - A mention that may be a protected person's only stays if counsel's last decision on those words
   assigned that very mention to someone who isn't protected. A pseudonym goes to the person whom
   counsel named, or else to the mention's clear match.
-- Each mention that doesn't stay is cut out, and its pseudonym or `[?]` is put in, with the "s" of a
-  plural or a possessive. No other letter of it is left, and nothing outside it changes. Each
-  document's text has the same page breaks and line feeds as its original, in the same order.
+- Each mention that doesn't stay is cut out, and its pseudonym, `[REDACTED]` or `[?]` is put in, with
+  the "s" of a plural or a possessive. No other letter of it is left, and nothing outside it changes.
+  Each document's text has the same page breaks and line feeds as its original, in the same order.
 - Its count has each queued mention once. It's approved just when that's 0 and it has the
   fingerprint that counsel sent.
 
 Proved of a release that was made from a draft, whatever has happened to the register since:
 - Its pseudonyms are read back as they were put in, even if the original has a "[W1]" of its own.
 - A search of it lists each line on which a mention starts that wouldn't stay today, and has a
-  letter showing.
+  letter showing, or a digit if it's a detail.
 - It also lists each line that has a pseudonym where today's draft gives another, leaves all the
-  words, or queues them as possibly another protected person, or where counsel's last decision was
-  for someone else. Both the person shown and each protected person who may be meant are listed.
+  words, or queues or redacts them as possibly another protected person's, or where counsel's last
+  decision was for someone else. Both the person shown and each protected person who may be meant are
+  listed.
 - It lists nothing if the release is today's draft.
 - The latest release is served, as it was saved, just when that search lists nothing. So a served
   export has no pseudonym that goes against counsel's last decision, and no letter of a mention that
-  may be a protected person's, unless counsel assigned it to someone who isn't protected.
-- A served export has no letter of a word that counsel last assigned to a protected person, even if
-  it no longer matches any name.
+  may be a protected person's, unless counsel assigned it to someone who isn't protected. The
+  same goes for the digits of a detail mention, apart from line numbers that it passed over.
+- A served export has no letter of a name's word, and no letter or digit of a detail mention, that
+  counsel last assigned to a protected person, even if it no longer matches anything in the register.
 
 Proved of the saved data:
 - No two people in the register have the same pseudonym. No route removes or renames a person,
   lifts a protection, or alters or removes an order, an original, a decision or a release. An order
   protects everyone it names.
 
-Checked on every change: only counsel adds a decision or a release or removes a variant.
+Checked on every change: only counsel adds a decision or a release or removes a variant or a
+detail.
 
 Only tested:
 - **Matching words to names,** which includes what counts as a letter, which match is clear and when
@@ -133,16 +147,22 @@ Only tested:
   Counsel's decisions and later orders are generated along with the statements, and a separate, plain
   search reads each approved export, and checks each list. src/spellings.tests varies a name's
   spelling, the marks beside it and where it's broken.
+- **Matching details,** which includes whose they are and which numbers are passed over. It's compared
+  with a slow, plain search on generated texts that are full of line numbers.
+- **Which of a mention's digits stay in its margins.** The proofs about digits go by the same rule as
+  the code that cuts a mention out. That the rule keeps just a detail's passed-over numbers, and that
+  the exported text follows it, is tested by breaking a detail at every place.
+- When a detail counts as a part of a longer name, and that a released `[REDACTED]` lists nothing.
 - That assigned words stay together as one mention, with the same pseudonym and ending, when their
   variant is removed.
 - The routes around the proofs: loading the register and a bundle's decisions, showing the queue,
   saving the draft that was approved, and picking an order's own lines. The lists and the export's
   refusal are compared with a plain model through generated registrations, orders, variants,
-  decisions and approvals. That's also what shows that no other line is listed.
-- That only officers and counsel learn a name. A case is run twice with different names, and the log
-  has to be the same, as do the replies to an admin, a stranger and an officer who has left. Those
-  replies are also the same with no case at all. The log does show who did what and when, and how
-  long a reply takes isn't compared.
+  details, decisions and approvals. That's also what shows that no other line is listed.
+- That only officers and counsel learn a name or a detail. A case is run twice with different ones,
+  and the log has to be the same, as do the replies to an admin, a stranger and an officer who has
+  left. Those replies are also the same with no case at all. The log does show who did what and
+  when, and how long a reply takes isn't compared.
 - That someone who is shut out can use no route, and that an admin remains when several shut each
   other out at once. Each shutting out also checks that its caller is still in.
 - That a bundle with a pseudonym of its own is refused.
@@ -155,6 +175,9 @@ registered as a variant. Nor are initials that a header divides, or the halves o
 other words between them, unless they also have a hyphen and a form feed. So counsel should read the
 draft. A new build may find names that an older one missed, so read `GET /replacements` after an
 upgrade. Back up the data first, since an older build may refuse what a newer one has saved.
+
+No detail is shortened or guessed. "Street" for "St", "+61" for a phone number's "0", or a date in
+another form has to be registered too. Nor is a detail found if a header's words divide it.
 
 A transcript's "A. Okafor did" and a list's "Okafor, Peter and John" each have one mention, which is
 queued if the surname alone fits another protected person. Counsel can't divide it, so the "A." or
