@@ -154,7 +154,7 @@ Only tested:
   the exported text follows it, is tested by breaking a detail at every place.
 - When a detail counts as a part of a longer name, and that a released `[REDACTED]` lists nothing.
 - That assigned words stay together as one mention, with the same pseudonym and ending, when their
-  variant is removed.
+  variant is removed, and that an assigned detail then passes over no more numbers than it did.
 - The routes around the proofs: loading the register and a bundle's decisions, showing the queue,
   saving the draft that was approved, and picking an order's own lines. The lists and the export's
   refusal are compared with a plain model through generated registrations, orders, variants,
