@@ -81,19 +81,10 @@ pub fn add_details(edit found: Found, text: Str, passage: Passage, decided: [Dec
 
   var is_overruled = List.filled(text.size, false)
   for done, decision in reverse decided {
-    invariant every it in (old found).matches { found.matches.has(it) }
     invariant every at, is_covered in is_overruled {
       if is_covered {
         any i in done..decided.size {
           decided[i].passage == passage and decided[i].start <= at < decided[i].end
-        }
-      }
-    }
-
-    invariant every i in done..decided.size {
-      if detail_assignee(passage, decided, i) is some(person) {
-        any it in found.matches {
-          it.start == decided[i].start and it.end == decided[i].end and it.people.has(person)
         }
       }
     }

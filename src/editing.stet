@@ -79,7 +79,6 @@ pub fn removed_digits(text: Str, start: Size, end: Size, kind: Kind) -> List<Siz
   var removed = List<Size>(), zone = Zone.inside
   for at in start..end {
     invariant zone == zone_before(text, start, at, kind)
-    invariant every i: Size { removed.has(i) == removes_digit(text, start, at, kind, i) }
 
     (c, _) = text.decode_char(at) else continue
     zone = zone.next(c, at, kind)

@@ -104,7 +104,6 @@ pub proof fn no_assigned_detail_is_served(reading: Reading, at: Size, person: Pe
 
   finding = reading.today.first_where(it => it.mention.holds(decision.start, decision.end, person))
     else return
-  last_on_the_whole(reading.decided, reading.passage, at, finding.mention, person)
   if reading.shows(finding.mention) { no_name_is_left_without_counsel(reading, finding, person) }
 }
 

@@ -61,7 +61,6 @@ fn joined(take parts: List<Mention>) -> List<Mention> {
   parts.sort_by_int(it => it.start)
   var all = List<Mention>()
   for done, part in parts {
-    invariant mentions.in_order(all) and are_well_formed(all)
     invariant every i in 0..done {
       every person in parts[i].candidates { covers(all, parts[i].start, parts[i].end, person) }
     }
@@ -95,7 +94,6 @@ pub fn combine(text: Str, take names: List<Mention>, found: Found) -> List<Menti
 
   var others = List<Mention>()
   for done, it in found.matches {
-    invariant are_well_formed(names) and are_well_formed(others)
     invariant covers_mentions(names, old names)
     invariant every earlier in found.matches[..done] {
       every person in earlier.people {

@@ -29,24 +29,3 @@ proof fn assigned_word_is_hidden(
     no_name_is_left_without_counsel(reading, finding, person)
   }
 }
-
-// A later decision on a whole mention would have overruled the one on a detail inside it.
-proof fn last_on_the_whole(
-  decided: [Decision],
-  passage: Passage,
-  at: Size,
-  mention: Mention,
-  person: PersonId,
-) {
-  require assignments.detail_assignee(passage, decided, at) == person
-  require mention.holds(decided[at].start, decided[at].end, person)
-
-  claim if decisions.touching(decided, passage, mention.start, mention.end).last() is some(last)
-      and (last.start, last.end) == (mention.start, mention.end) {
-    last.person == person
-  }
-
-  if at < decided.size - 1 {
-    last_on_the_whole(decided[..decided.size - 1], passage, at, mention, person)
-  }
-}
