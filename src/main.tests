@@ -769,6 +769,68 @@ test "a release that races with a new detail is never served" with scenarios {
   })
 }
 
+// The end of a day's transcript, whose last lines are numbered but blank.
+const adjourned = "42 HEARING ADJOURNED\n43\n44\n45\n46\n47"
+
+test "line numbers that only count up aren't a birth date" with scenarios {
+  (date, text): (Text, Text) = each(
+    ("4/3/46", adjourned),
+    ("4/3/46", adjourned.replace("\n", " \r\n  ")),
+    ("3/5/71", "2 Yes.\n3\n4\n5\n6\n7\n\u{c}1 Go on."),
+  )
+
+  with_server(() => {
+    cass = counsel()
+    _ = register_with(cass, "Daniel Kowalski", [date])
+    path = submit(cass, [text])
+    expect mentions_on(cass, "{path}/mentions") == []
+    _ = approve(cass, path)
+    expect_served(cass, path, 1, text)
+  })
+}
+
+test "a birth date lists no release for its line numbers" with scenarios {
+  with_server(() => {
+    (olive, cass) = (officer(), counsel())
+    _ = register(olive, "Daniel Kowalski", protected: false)
+    path = submit(olive, [adjourned])
+    _ = approve(cass, path)
+    expect add_detail(olive, 1, "4/3/46").status() == 200
+    expect lines_on(olive, order(olive, 1).text_at("replacements")) == []
+    expect_served(olive, path, 1, adjourned)
+  })
+}
+
+test "a detail is hidden across lines if it's more than line numbers that count up" with scenarios {
+  with_server(() => {
+    cass = counsel()
+    _ = register_with(cass, "Daniel Kowalski", ["4/3/46", "0412 345 678", "84/85"])
+    expect drafted(cass, submit(cass, ["Phone\n0412\n345\n678"])) == "Phone\n\n\n[REDACTED]"
+    expect drafted(cass, submit(cass, ["Born\n4346\nin Perth"])) == "Born\n[REDACTED]\nin Perth"
+    expect drafted(cass, submit(cass, ["File\n84/\n85"])) == "File\n\n[REDACTED]"
+    expect drafted(cass, submit(cass, ["File 84\n85"])) == "File \n[REDACTED]"
+    expect drafted(cass, submit(cass, ["10 Born 4/3/\n11\n12\n13 46 in Perth.\u{c}{adjourned}"]))
+      == "10 Born \n11\n12\n13 [REDACTED] in Perth.\u{c}{adjourned}"
+  })
+}
+
+test "line numbers inside a detail or a name stay, and add no candidate to it" with scenarios {
+  (text, hidden) = each(
+    ("42 At 14 Wattle\n43\n44\n45\n46 St.", "42 At \n43\n44\n45\n46 [REDACTED]."),
+    ("42 I met Daniel\n43\n44\n45\n46 Kowalski.", "42 I met \n43\n44\n45\n46 [W1]."),
+  )
+
+  with_server(() => {
+    cass = counsel()
+    _ = register_with(cass, "Daniel Kowalski", ["14 Wattle St"])
+    _ = register_with(cass, "Noel Tran", ["4/3/46"], protected: false)
+    path = submit(cass, [text])
+    expect drafted(cass, path) == hidden
+    expect mentions_on(cass, "{path}/queue") == []
+    expect mentions_on(cass, "{path}/mentions") is [only] and only.ends_with(" [1]")
+  })
+}
+
 test "whatever fails, an acknowledged order or release is kept, and a retry doesn't repeat it"
     with scenarios {
   with_server(() => {
