@@ -42,8 +42,14 @@ fn is_inside_run(text: Str, at: Int) -> Bool {
   is_sign(text, at - 1) and is_sign(text, at) and text[at - 1].is_digit() == text[at].is_digit()
 }
 
+fn end_of_run(text: Str, at: Size) -> Size {
+  var end = at + 1
+  while is_inside_run(text, end) { end += 1 }
+  end
+}
+
 fn starts_line_with_number(text: Str, at: Size) -> Bool {
-  line = text[..at].find_last('\n') else return false
+  line = text.bytes[..at].find_last_where(byte => byte is '\n' | '\u{c}') else 0
   text[at].is_digit() and not text.bytes[line..at].any(byte => byte.is_letter() or byte.is_digit())
 }
 
@@ -57,9 +63,24 @@ fn spelled(text: Str, at: Size, rest: Str) -> List<Size>? {
   if not is_sign(text, at) { return spelled(text, at + 1, rest) }
   if text[at] == rest[0] and spelled(text, at + 1, rest[1..]) is some(later) { return [at] + later }
   if not starts_line_with_number(text, at) { return none }
-  var end = at + 1
-  while is_inside_run(text, end) { end += 1 }
-  spelled(text, end, rest)
+  spelled(text, end_of_run(text, at), rest)
+}
+
+// Whether `start..end` is several lines of nothing but white space and line numbers that count up.
+fn only_counts_up(text: Str, start: Size, end: Size) -> Bool {
+  var numbers = List<(Size, Int)>()
+  for at in start..end {
+    if text[at].is_space() or is_inside_run(text, at) { continue }
+    if not starts_line_with_number(text, at) { return false }
+    numbers.push((at, text[at..end_of_run(text, at)].to_int() else panic("it's a short number")))
+  }
+
+  for i in 1..numbers.size {
+    ((from, before), (to, number)) = (numbers[i - 1], numbers[i])
+    if number != before + 1 and not (number == 1 and text[from..to].has('\u{c}')) { return false }
+  }
+
+  text[start..end].has('\n') or text[start..end].has('\u{c}')
 }
 
 fn expect_plain_answer(details: [Text], text: Str) {
@@ -68,7 +89,9 @@ fn expect_plain_answer(details: [Text], text: Str) {
     for at, byte in text.bytes {
       if byte != detail[0] or is_inside_run(text, at) { continue }
       offsets = [at] + (spelled(text, at + 1, detail[1..]) else continue)
-      for covered in at..=offsets[offsets.size - 1] { expected.add((covered, i + 1)) }
+      end = offsets[offsets.size - 1] + 1
+      if only_counts_up(text, at, end) { continue }
+      for covered in at..end { expected.add((covered, i + 1)) }
       own_numbers.extend(offsets.filter(it => starts_line_with_number(text, it)))
     }
   }
@@ -94,5 +117,25 @@ test "the search agrees with a plain one, on texts that are full of line numbers
   for _ in 0..20 {
     details = List.filled_by(4, i => drawn(edit rng, ["1", "1", "1", "2", "a"], 4 + i / 2))
     expect_plain_answer(details, drawn(edit rng, ["1", "1", "2", "a", " ", "\n", "\n1", "-"], 30))
+  }
+}
+
+test "the search agrees with a plain one, on numbers that mostly count up" (seed: u32) {
+  gaps = ["\n", "\n", "\n", "\n", " \r\n\t", "\n\n0", "\u{c}", "\n\u{c}", " ", "-\n", "\n-", " a\n"]
+  var rng = random.new(seed)
+  for _ in 0..20 {
+    var text = "", number = rng.below(12), details: List<Text> = List.filled(4, "")
+    for _ in 0..12 {
+      gap = drawn(edit rng, gaps, 1)
+      text.add("{number}{gap}")
+      for edit detail in details {
+        if detail.size < 4 and rng.chance(0.6) { detail.add_int(number) }
+      }
+
+      is_next = rng.chance(if gap.has('\u{c}') { 0.3 } else { 0.9 })
+      number = if is_next { number + 1 } else { [1, 1, 2, number, number + 2][rng.below(5)] }
+    }
+
+    expect_plain_answer(details.filter(it => it.size >= 4), text)
   }
 }
