@@ -3,6 +3,7 @@
 // A number that starts a line belongs to a match if it can, which depends on what follows it. So
 // the text is read backwards, and a reading that takes the number replaces one that passes over it.
 import ./lexicon { Lexicon, Tail }
+import ./numbering { Runs }
 import ./register { Person, PersonId }
 import ./tokens { Token }
 
@@ -118,7 +119,8 @@ fn each_match(all: [Token], keys: Lexicon, wanted: Wanted, visit: fn(Size, Readi
   }
 }
 
-// The part of the index that matches somewhere among these tokens.
+// The part of the index that's spelled somewhere among these tokens. Runs of line numbers have to
+// count here, since the one reading that's tried may be in a run when another isn't.
 fn Index.narrowed(self, all: [Token]) -> Index {
   var matched = Set<Size>()
   each_match(all, @keys, :some_match_of_each_key, (key, _) => { matched.add(key) })
@@ -156,7 +158,10 @@ pub fn find(text: Str, index: Index) -> Found {
   // How many more matches each token belongs to than the one before it does.
   var changes = List.filled(all.size + 1, 0)
   var last_found: List<Size?> = List.filled(keys.size(), none)
+  runs = Runs(text, all)
   each_match(all, keys, :every_match, (key, reading) => {
+    if runs.covers(reading.start, reading.end) { return }
+
     changes[reading.start] += 1
     changes[reading.end] -= 1
     for (start, end) in reading.passed_over {

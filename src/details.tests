@@ -26,6 +26,25 @@ test matched {
   "0412 345 678", "0412\n3 345\n678 678"                 => "0412\n3 345\n678"
 }
 
+test "a run of line numbers goes by their values, in any script and of any length" {
+  nines = "9".repeat(30)
+  expect matched("09/10", "09\n10") == "" and matched("00/01", "00\n01") == ""
+  expect matched("4/3/46", "４３\n44\u{2028}４５\r４６") == ""
+  expect matched("1{nines}2{"0".repeat(30)}", "1{nines}\n2{"0".repeat(30)}") == ""
+  expect matched("1{nines}2{nines}", "1{nines}\n2{nines}") == "1{nines}\n2{nines}"
+}
+
+test "a run ends at a mark, or at a number that's out of turn or doesn't start its line" {
+  text = each("43\n45\n46", "43\n44\n44\n45\n46", "43\n44.\n45\n46", "43\u{c}46")
+  expect matched("4/3/46", text) == text
+  expect matched("43/45/46", "43\n44 45\n46") == "43\n44 45\n46"
+}
+
+test "a detail is found in the same column as a run that spells it" {
+  expect matched("4/3/46", "43\n46\n43\n44\n45\n46") == "43\n46"
+  expect matched("4/3/46", "43\n44\n45\n46\n43\n46") == "43\n46"
+}
+
 test "a long column of numbers isn't read again for each place where a match may start" {
   text = "1\n".repeat(20_000) + "Wattle St"
   expect matched("1 Wattle St", text) == text

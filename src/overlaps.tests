@@ -62,6 +62,36 @@ test "what counsel assigned is hidden in just the same way once its detail is re
   expect drafted([person("Daniel Kowalski")], text, decided) == hidden
 }
 
+test "a saved decision that gave line numbers to a person keeps them a mention" {
+  (people, text) = ([person("Daniel Kowalski", ["4/3/46"])], "43\n44\n45\n46\n47")
+  saved = Decision {
+    passage: papers.bundle_title,
+    start: 0,
+    end: 11,
+    person: 1,
+    considered: [1],
+    by: "cass",
+    at: Moment.epoch(),
+    kind: :detail([9]),
+  }
+
+  expect drafted(people, text, [saved]) == "\n44\n45\n[REDACTED]\n47"
+  expect drafted(people, text, [saved, Decision { ..saved, person: none }]) == text
+}
+
+test "line numbers that a saved decision hid inside a mention come back once it's overruled" {
+  (text, hidden) = each(
+    ("14 Wattle\n43\n44\n45\n46 St", "\n43\n44\n45\n46 [REDACTED]"),
+    ("Mr Daniel\n43\n44\n45\n46 Kowalski", "\n43\n44\n45\n46 [W1]"),
+  )
+
+  people = [person("Daniel Kowalski", ["14 Wattle St", "4/3/46"])]
+  saved = Decision { ..assign(people, text, 1), kind: :detail([10, 19]) }
+  expect drafted(people, text, [saved]) == "\n\n44\n45\n[REDACTED]"
+  again = [saved, Decision { ..saved, person: none }, assign(people, text, 1)]
+  expect drafted(people, text, again) == hidden
+}
+
 test "a detail mention that was last assigned to nobody goes with its detail" {
   (then, text) = ([person("Daniel Kowalski", ["14 Wattle St"])], "14 Wattle St")
   decided = [assign(then, text, 1), assign(then, text, none)]

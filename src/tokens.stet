@@ -27,7 +27,7 @@ fn key_of_number(number: Str) -> Text {
 }
 
 pub fn split(text: Str) -> List<Token> {
-  var found = List<Token>(), end: Size = 0, starts_line = false
+  var found = List<Token>(), end: Size = 0, starts_line = true
   while text.decode_char(end) is some((first, size)) {
     start = end
     if unicode.is_digit(first) {
