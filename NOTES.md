@@ -1,14 +1,10 @@
 # Notes
 
 ## Open questions about the spec
-- **Is a detail hidden or queued once counsel's decision on it has lapsed, if all its candidates are
-  protected?** Today it's queued again, as a name is.
-- **Is "Mr Young" a longer name than the detail "Young"?** Today it is. So it stays a name, and is
-  queued as it would be if "Young" were a variant of the person who has that detail.
-- **Is a released pseudonym listed if today's draft has `[REDACTED]` there?** Today it is if the
-  mention may be another protected person's, because of rule 9.
-- **Does the 7 of "– 7 –" or "[7]" start its line?** Today it does, since no letter or digit comes
-  before it. Otherwise a detail that such a page number divides would be released.
+- **Should a detail mention that counsel has already assigned to a person give back the line numbers
+  that a run inside it took?** Today it doesn't, because of rule 11: a saved decision can't tell them
+  from the digits of a detail that has since been removed. They come back if counsel assigns the
+  mention by `null`, and then decides it again.
 
 ## Rules that must always hold
 1. No registered variant of a protected name is in an export, titles included, unless counsel
@@ -29,6 +25,7 @@
     matches, unless counsel assigned that mention to someone else.
 14. Hiding a detail moves nothing to another page or line.
 15. Only officers and counsel can learn a detail.
+16. A run of printed line numbers that only counts up is never, by itself, taken for a detail.
 
 ## Other rules
 - "Titles" means both headings and honorifics. The titles of a bundle and its documents are treated
@@ -80,13 +77,23 @@
   accents, and whatever else is between them. A match can't start or end between two letters, in any
   script, or between two digits. It takes in a "(" just before it that closes inside it.
 - A number that starts a line belongs to a match if it can, and is otherwise passed over. One that
-  belongs to any match is hidden, even if another match passes over it.
+  belongs to any match is hidden, even if another match passes over it. A number starts its line if
+  no letter or digit comes before it there, as the 7 of "– 7 –" or "[7]" does.
+- A run of line numbers isn't a match. From its first character to its last, that's more than one
+  line of nothing but white space and numbers that start their lines. Each after the first, passed
+  over or not, is one more than the number before it, or is a 1 with a form feed between them.
+- A run goes by its numbers' values, so "10" follows "09". It may start on a text's first line, and
+  any break, even a lone carriage return, divides its lines.
 - A match inside a longer name only counts as a variant would there. One with a digit is never a part
   of a name, even between its lines. Other matches that overlap each other or a name join into one
   detail mention, with all their candidates.
+- "Mr Young" is a longer name than the detail "Young". So it stays a name, and is queued as it would
+  be if "Young" were a variant of the person who has that detail.
 - A detail mention is hidden without counsel if all its candidates are protected, queued if only some
   are, and left if none is. Decisions on it lapse or last as they do on a name. What counsel last
-  assigned to a registered person stays a detail mention, whole, when the detail is removed.
+  assigned to a registered person stays a detail mention, whole, when the detail is removed, or if
+  it's a run of line numbers.
+- A detail mention whose decision has lapsed is queued again, even if all its candidates are protected.
 - A hidden detail becomes `[REDACTED]`, on the last of its lines, with no "s" or "'s" from a name that
   it took in. Only its breaks stay, with each line's indent, and any number that was passed over with
   the spaces just after it. An original's own "[REDACTED]" is ordinary text.
@@ -96,9 +103,9 @@
 - A release covers a whole bundle. Only the latest is served or listed for replacement, and it isn't
   served while any of its lines is listed.
 - A released pseudonym, even in a title, is listed if today's draft has another there, leaves all
-  the words that it stands for, or queues a mention there that may be another protected person.
-  It's also listed if counsel last assigned any of those words to someone else, even if the mention
-  has since been queued again.
+  the words that it stands for, or queues or redacts a mention there that may be another protected
+  person. It's also listed if counsel last assigned any of those words to someone else, even if the
+  mention has since been queued again.
 - It isn't listed while its mention is queued for that person alone, as Daniel's on "Mrs Kowalski" is
   once an unprotected Irena is registered. But "Mrs I Kowalski" is then plainly hers, and is listed.
 - A line is listed once, with the person shown and each protected person whom the mention means or

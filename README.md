@@ -91,8 +91,9 @@ gets 507, as does a list of replacements that reaches it.
 A person may have 20 details, and the register 20,000. Those add about a second to a search of the
 largest bundle, or 10 if every page has a column of bare line numbers. Any number that starts a line
 may be passed over, so a very long column can spell thousands of numeric details at once. 50,000
-such lines in a row take about 5 seconds, and a request that passes 30 gets 504. So do megabytes of
-"1 1" lines, if a detail is a hundred 1s.
+such lines in a row take about 5 seconds, and 4,000 numbered but blank pages take 8 against 20,000
+birth dates. A request that passes 30 gets 504. So do megabytes of "1 1" lines, if a detail is a
+hundred 1s.
 
 ## What's proved, and what's tested
 
@@ -149,6 +150,8 @@ Only tested:
   spelling, the marks beside it and where it's broken.
 - **Matching details,** which includes whose they are and which numbers are passed over. It's compared
   with a slow, plain search on generated texts that are full of line numbers.
+- **That a run of line numbers isn't taken for a detail.** src/numbering.tests generates runs, and
+  details that they spell, which have to change no mention, draft or list.
 - **Which of a mention's digits stay in its margins.** The proofs about digits go by the same rule as
   the code that cuts a mention out. That the rule keeps just a detail's passed-over numbers, and that
   the exported text follows it, is tested by breaking a detail at every place.
@@ -178,6 +181,16 @@ upgrade. Back up the data first, since an older build may refuse what a newer on
 
 No detail is shortened or guessed. "Street" for "St", "+61" for a phone number's "0", or a date in
 another form has to be registered too. Nor is a detail found if a header's words divide it.
+
+Printed line numbers that only count up aren't taken for a detail, so the blank lines 43 to 46 aren't
+the date "4/3/46". A real detail that looks just like such a run isn't found either, as when "84/85"
+is written as an 84 alone on its line and an 85 that starts the next. Everything else that spells a
+detail matches, even by chance, as "$43.46" or a page number 4346 does. Counsel can assign those to
+someone else.
+
+A saved release that lost line numbers to such a run is still served, and is on no list. Approving
+the bundle again restores them. If counsel had assigned that mention to a person, they first have to
+assign it by `null`, and then decide again any mention that's still there.
 
 A transcript's "A. Okafor did" and a list's "Okafor, Peter and John" each have one mention, which is
 queued if the surname alone fits another protected person. Counsel can't divide it, so the "A." or
