@@ -1,10 +1,10 @@
 # Notes
 
 ## Open questions about the spec
-- **Should a detail mention that counsel has already assigned to a person give back the line numbers
-  that a run inside it took?** Today it doesn't, because of rule 11: a saved decision can't tell them
-  from the digits of a detail that has since been removed. They come back if counsel assigns the
-  mention by `null`, and then decides it again.
+- **Should counsel be able to reword an order's reference, or decide a mention in it?** A reference
+  such as "Re Kowalski" would put a protected name in an export, so rules 1 and 13 outrank citing it
+  word for word. Today whatever may be protected is hidden without counsel, even the "May" of
+  "Direction of 3 May" if May Lee is protected, and a reader who knows the order can guess that word.
 
 ## Rules that must always hold
 1. No registered variant of a protected name is in an export, titles included, unless counsel
@@ -26,6 +26,8 @@
 14. Hiding a detail moves nothing to another page or line.
 15. Only officers and counsel can learn a detail.
 16. A run of printed line numbers that only counts up is never, by itself, taken for a detail.
+17. A release cites every order that, when it was approved, named someone whose pseudonym the service
+    put in it, and no other order. One that was saved before there were citations cites nothing.
 
 ## Other rules
 - "Titles" means both headings and honorifics. The titles of a bundle and its documents are treated
@@ -93,6 +95,8 @@
   are, and left if none is. Decisions on it lapse or last as they do on a name. What counsel last
   assigned to a registered person stays a detail mention, whole, when the detail is removed, or if
   it's a run of line numbers.
+- An assigned detail mention doesn't give back the line numbers that a run inside it took, until
+  counsel assigns it by `null` and then decides it again.
 - A detail mention whose decision has lapsed is queued again, even if all its candidates are protected.
 - A hidden detail becomes `[REDACTED]`, on the last of its lines, with no "s" or "'s" from a name that
   it took in. Only its breaks stay, with each line's indent, and any number that was passed over with
@@ -115,5 +119,16 @@
   whose pseudonym is shown, or assigns a visible name to someone who isn't protected.
 - A replacement has the pseudonym where the old release had the name, so anyone who kept the old one
   can link the two.
+- A draft cites each order that names someone whose pseudonym the service put in a text or a title,
+  once, lowest id first. A `[?]`, a `[REDACTED]` or a quoted pseudonym cites nothing.
+- A fingerprint covers the cited orders, so a draft that only differs in those may be a new release.
+  A draft that cites nothing has the fingerprint of its title and documents alone.
+- An order that's saved while counsel is approving a draft gets that approval 409 `draft_changed`, if
+  the draft would cite it or it protects someone new.
+- A missing citation neither lists a release nor withholds it.
+- A cited reference is searched as a title is. Each mention that would be replaced, hidden or queued
+  becomes `[REDACTED]`, and isn't queued. `GET /orders` has the reference as it was recorded.
+- A release is listed and withheld if a reference in it shows what would be hidden today. That line
+  is listed as a `text` of document 0, with the id of the cited `order`.
 - The log has the id of a person or a bundle only once a change to it is saved, so a name that's put
   in a path by mistake isn't logged. Only an admin's `DELETE /staff/:id` is logged as it was sent.
