@@ -1,14 +1,14 @@
 // Makes the version of a bundle that may be published.
-part proofs/labels
+part citing, proofs/labels
 
 import codec
-import json
+import json { Json }
 import sha256
 import ./decisions { Decision }
 import ./editing { Cut, Replacement }
 import ./mentions { Kind, Mention }
 import ./papers { Bundle, Document, Passage }
-import ./register { PersonId }
+import ./register { Order, PersonId }
 import ./review { Finding, Reviewer }
 
 // Byte offsets in an original. `kind` says what was kept of the lines between them.
@@ -21,7 +21,13 @@ pub fn span_of(mention: Mention) -> Span {
 // What a release publishes, and which parts of the original it leaves out.
 pub data Export { bundle: Bundle, hidden: Map<Passage, List<Span>> }
 
-pub type Draft { pub readonly export: Export, pub readonly queued: Int }
+// `shown` is the people whose pseudonyms were put in.
+pub type Draft {
+  pub readonly export: Export,
+  pub readonly queued: Int,
+  pub readonly shown: Set<PersonId>,
+  pub readonly orders: List<CitedOrder>,
+}
 
 // A queued mention is masked too, in case someone passes a draft on.
 const mask = "[?]"
@@ -112,6 +118,12 @@ spec fn queue_size(reviewer: Reviewer, decided: [Decision], passage: Passage, te
   findings.count(it => it.outcome is :queued(_))
 }
 
+fn add_shown(edit shown: Set<PersonId>, findings: [Finding]) {
+  for finding in findings {
+    if finding.outcome is :replaced(person) { shown.add(person) }
+  }
+}
+
 // Returns `text` with its protected names and details replaced, and notes what it did.
 fn redact(
   reviewer: Reviewer,
@@ -120,6 +132,7 @@ fn redact(
   text: Str,
   edit hidden: Map<Passage, List<Span>>,
   edit queued: Int,
+  edit shown: Set<PersonId>,
 ) -> Text {
   claim editing.breaks(result.bytes) == editing.breaks(text.bytes)
   claim hidden.get(passage) is some(spans)
@@ -139,6 +152,7 @@ fn redact(
   prove hidden[passage] == hidden_by(findings)
 
   queued += findings.count(finding => finding.outcome is :queued(_))
+  add_shown(edit shown, findings)
   editing.replace_all(text, replacements)
 }
 
@@ -240,7 +254,13 @@ spec fn has_same_breaks(a: Document, b: Document) -> Bool {
   editing.breaks(a.text.bytes) == editing.breaks(b.text.bytes)
 }
 
-pub fn Draft.new(reviewer: Reviewer, original: Bundle, decided: [Decision]) -> Draft {
+// `orders` is the orders that there are to cite, by id, lowest first.
+pub fn Draft.new(
+  reviewer: Reviewer,
+  original: Bundle,
+  decided: [Decision],
+  orders: [(Int, Order)] = [],
+) -> Draft {
   // Every document is there, in its place, with the same pages and the same lines on each.
   claim result.export.bundle.documents.size == original.documents.size
   claim every at in 0..original.documents.size {
@@ -269,8 +289,17 @@ pub fn Draft.new(reviewer: Reviewer, original: Bundle, decided: [Decision]) -> D
     }
   }
 
-  var hidden = Map<Passage, List<Span>>(), queued = 0, documents = List<Document>()
-  title = redact(reviewer, decided, papers.bundle_title, original.title, edit hidden, edit queued)
+  var hidden = Map<Passage, List<Span>>(), queued = 0, shown = Set<PersonId>()
+  var documents = List<Document>()
+  title = redact(
+    reviewer,
+    decided,
+    papers.bundle_title,
+    original.title,
+    edit hidden,
+    edit queued,
+    edit shown,
+  )
   for at, document in original.documents {
     invariant documents.size == at
     invariant every passage: Passage {
@@ -289,12 +318,22 @@ pub fn Draft.new(reviewer: Reviewer, original: Bundle, decided: [Decision]) -> D
         document.title,
         edit hidden,
         edit queued,
+        edit shown,
       ),
-      text: redact(reviewer, decided, papers.text_of(at), document.text, edit hidden, edit queued),
+      text: redact(
+        reviewer,
+        decided,
+        papers.text_of(at),
+        document.text,
+        edit hidden,
+        edit queued,
+        edit shown,
+      ),
     })
   }
 
-  Draft { export: Export { bundle: Bundle { title, documents }, hidden }, queued }
+  export = Export { bundle: Bundle { title, documents }, hidden }
+  Draft { export, queued, shown, orders: cite(orders, shown) }
 }
 
 // Counsel approves a draft by this, so that what's released is what they read.

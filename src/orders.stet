@@ -6,8 +6,8 @@ import server/verbs { Verbs }
 import ./access { Officer }
 import ./exposure { Exposure }
 import ./pages { Wanted }
-import ./register { Person, PersonId }
-import ./state { database, Order, State }
+import ./register { Order, Person, PersonId }
+import ./state { database, State }
 
 pub fn add_routes(edit router: http.Router<Text>) {
   router.write("POST /orders", add)

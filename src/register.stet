@@ -1,4 +1,4 @@
-// The people whose names and details the service looks for, and their pseudonyms.
+// The people whose names and details the service looks for, their pseudonyms and their orders.
 import unicode
 import ./layout
 import ./words
@@ -29,6 +29,8 @@ pub data Person {
   is_protected: Bool,
   details: Details = [],
 }
+
+pub data Order { reference: Text, people: List<PersonId>, by: Text, at: Moment }
 
 pub fn Person.word_count(self) -> Int {
   words.split(@name).size + @variants.sum(variant => words.split(variant).size)

@@ -4,7 +4,7 @@ import json { Json }
 import server/http { Created, Reply, Request, Response }
 import server/verbs { Verbs }
 import ./access { Counsel, Officer }
-import ./exports { Draft }
+import ./exports { CitedOrder, Draft }
 import ./exposure
 import ./papers { Bundle }
 import ./state { database, Release, State }
@@ -18,16 +18,21 @@ pub fn add_routes(edit router: http.Router<Text>) {
 
 fn draft_of(state: State, id: Str) -> Draft {
   original = state.original(id)
-  Draft(state.reviewer(), original, state.decisions_on(id))
+  Draft(state.reviewer(), original, state.decisions_on(id), state.orders.all().to_list())
 }
 
-data DraftView is Json { queued: Int, fingerprint: Text, draft: Bundle }
+data DraftView is Json { queued: Int, orders: List<CitedOrder>, fingerprint: Text, draft: Bundle }
 
 fn show_draft(_: Officer, request: Request, id: Str) -> DraftView {
   database.read(request, state => {
     draft = draft_of(state, id)
     bundle = draft.export.bundle
-    DraftView { queued: draft.queued, fingerprint: exports.fingerprint(bundle), draft: bundle }
+    DraftView {
+      queued: draft.queued,
+      orders: draft.orders,
+      fingerprint: exports.fingerprint(bundle),
+      draft: bundle,
+    }
   })
 }
 

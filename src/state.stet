@@ -7,7 +7,7 @@ import ./access
 import ./decisions { Decision }
 import ./exports { Export }
 import ./papers { Bundle }
-import ./register { Person, PersonId }
+import ./register { Order, Person, PersonId }
 import ./review { Reviewer }
 import ./words
 
@@ -24,8 +24,6 @@ pub PeopleIndexes is store.Indexes<PersonId, Person> {
 pub data Submission { bundle: Bundle, by: Text, at: Moment }
 
 pub data Release { export: Export, fingerprint: Text, by: Text, at: Moment }
-
-pub data Order { reference: Text, people: List<PersonId>, by: Text, at: Moment }
 
 pub type State {
   pub people: store.Table<PersonId, Person, store.InMemory, PeopleIndexes> = store.Table(),

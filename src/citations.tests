@@ -1,0 +1,78 @@
+// The orders that a draft and an export cite, as the server's routes give them.
+import json
+import server/scenarios { TestClient }
+import ./papers { Bundle, Document }
+import ./scenes {
+  assign, bundle_of, counsel, drafted, first_queued, quoting, register, register_with, submit,
+  with_server,
+}
+
+fn order(client: TestClient, reference: Str, people: List<Int>) {
+  body = json.object().put("reference", reference).put("people", people).finish()
+  expect client.post("/orders", body).status() == 201
+}
+
+// Starts with four protected people, of whom only Helen has no order.
+fn with_orders(scene: fn(TestClient)) {
+  with_server(() => {
+    cass = counsel()
+    for name in ["Daniel Kowalski", "Irena Papas"] { _ = register(cass, name, protected: false) }
+    _ = register_with(cass, "Noel Tran", ["14 Wattle St"], protected: false)
+    _ = register(cass, "Helen Okafor")
+    order(cass, "Direction 3", [2])
+    order(cass, "Direction 7", [1, 2])
+    order(cass, "Direction 9", [3])
+    scene(cass)
+  })
+}
+
+const first = `{"id":1,"reference":"Direction 3"}`
+const second = `{"id":2,"reference":"Direction 7"}`
+const third = `{"id":3,"reference":"Direction 9"}`
+
+fn cited(client: TestClient, path: Str) -> Text { client.get(path).json_at("orders") }
+
+fn submit_json(client: TestClient, bundle: Str) -> Text {
+  "/bundles/{client.post("/bundles", bundle).text_at("id")}"
+}
+
+test "each order behind a pseudonym is cited once, lowest id first" with scenarios {
+  with_orders(cass => {
+    path = submit(cass, ["Daniel Kowalski met Irena Papas."])
+    expect drafted(cass, path) == "[W1] met [W2]."
+    expect cited(cass, "{path}/draft") == "[{first},{second}]"
+  })
+}
+
+test "a mention cites the orders of whoever counsel says that it is" with scenarios {
+  with_orders(cass => {
+    path = submit(cass, ["Daniel Kowalski rang."])
+    expect cited(cass, "{path}/draft") == "[{second}]"
+
+    mention = cass.get("{path}/mentions").text_at("mentions.0.id")
+    _ = assign(cass, path, mention, "null")
+    expect cited(cass, "{path}/draft") == "[]"
+    _ = assign(cass, path, mention, "3")
+    expect cited(cass, "{path}/draft") == "[{third}]"
+  })
+}
+
+test "a pseudonym in either kind of title cites its order" with scenarios {
+  (outer, inner) = each(("Statement of Noel Tran", "Notes"), ("Notes", "Statement of Noel Tran"))
+  with_orders(cass => {
+    documents = [Document { title: inner, text: "Nothing happened." }]
+    path = submit_json(cass, json.encode(Bundle { title: outer, documents }))
+    expect cited(cass, "{path}/draft") == "[{third}]"
+  })
+}
+
+test "a quoted pseudonym, a queued mention and a hidden detail cite nothing" with scenarios {
+  with_orders(cass => {
+    path = submit_json(cass, quoting(bundle_of(["[W1] saw Irena at 14 Wattle St."])))
+    expect drafted(cass, path) == "[W1] saw [?] at [REDACTED]."
+    expect cited(cass, "{path}/draft") == "[]"
+
+    _ = assign(cass, path, first_queued(cass, path), "2")
+    expect cited(cass, "{path}/draft") == "[{first},{second}]"
+  })
+}
