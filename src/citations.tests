@@ -76,3 +76,23 @@ test "a quoted pseudonym, a queued mention and a hidden detail cite nothing" wit
     expect cited(cass, "{path}/draft") == "[{first},{second}]"
   })
 }
+
+test "a reference is cited without any protected name or detail" with scenarios {
+  (recorded, published) = each(
+    ("Direction 12 (Helen Okafor)", "Direction 12 ([REDACTED])"),
+    ("Re D. Kowalski's evidence", "Re [REDACTED]'s evidence"),
+    ("Okafor Direction 2, about Irena", "[REDACTED] Direction 2, about [REDACTED]"),
+    ("Direction on 14 Wattle St", "Direction on [REDACTED]"),
+    ("Re Helen\nOkafor", "Re \n[REDACTED]"),
+    ("Bo Lee's direction on [W1]", "Bo Lee's direction on [W1]"),
+  )
+
+  with_orders(cass => {
+    _ = register(cass, "Bo Lee", protected: false)
+    order(cass, recorded, [4])
+    path = submit(cass, ["Helen Okafor rang."])
+    expected = "[{json.object().put("id", 4).put("reference", published).finish()}]"
+    expect cited(cass, "{path}/draft") == expected
+    expect cass.get("{path}/draft").int_at("queued") == 0
+  })
+}

@@ -333,7 +333,7 @@ pub fn Draft.new(
   }
 
   export = Export { bundle: Bundle { title, documents }, hidden }
-  Draft { export, queued, shown, orders: cite(orders, shown) }
+  Draft { export, queued, shown, orders: cite(reviewer, orders, shown) }
 }
 
 // Counsel approves a draft by this, so that what's released is what they read.

@@ -11,6 +11,9 @@ pub data Passage { document: Size, field: Field }
 
 pub const bundle_title = Passage { document: 0, field: :title }
 
+// Document 0 has no text, so this stands for the references of the orders that a bundle cites.
+pub const references = Passage { document: 0, field: :text }
+
 // `at` is a position in a bundle's list of documents.
 pub fn title_of(at: Size) -> Passage { Passage { document: at + 1, field: :title } }
 

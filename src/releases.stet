@@ -4,7 +4,7 @@ import json { Json }
 import server/http { Created, Reply, Request, Response }
 import server/verbs { Verbs }
 import ./access { Counsel, Officer }
-import ./exports { CitedOrder, Draft }
+import ./exports { Draft, PublishedOrder }
 import ./exposure
 import ./papers { Bundle }
 import ./state { database, Release, State }
@@ -21,7 +21,12 @@ fn draft_of(state: State, id: Str) -> Draft {
   Draft(state.reviewer(), original, state.decisions_on(id), state.orders.all().to_list())
 }
 
-data DraftView is Json { queued: Int, orders: List<CitedOrder>, fingerprint: Text, draft: Bundle }
+data DraftView is Json {
+  queued: Int,
+  orders: List<PublishedOrder>,
+  fingerprint: Text,
+  draft: Bundle,
+}
 
 fn show_draft(_: Officer, request: Request, id: Str) -> DraftView {
   database.read(request, state => {
@@ -29,7 +34,7 @@ fn show_draft(_: Officer, request: Request, id: Str) -> DraftView {
     bundle = draft.export.bundle
     DraftView {
       queued: draft.queued,
-      orders: draft.orders,
+      orders: exports.published(draft.orders),
       fingerprint: exports.fingerprint(bundle),
       draft: bundle,
     }
