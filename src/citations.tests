@@ -1,10 +1,11 @@
 // The orders that a draft and an export cite, as the server's routes give them.
 import json
-import server/scenarios { TestClient }
+import tasks
+import server/scenarios { TestClient, kill, start }
 import ./papers { Bundle, Document }
 import ./scenes {
-  assign, bundle_of, counsel, drafted, first_queued, quoting, register, register_with, submit,
-  with_server,
+  approval, approve, assign, bundle_of, counsel, drafted, exported, first_queued, officer, quoting,
+  register, register_with, submit, with_server,
 }
 
 fn order(client: TestClient, reference: Str, people: List<Int>) {
@@ -41,6 +42,8 @@ test "each order behind a pseudonym is cited once, lowest id first" with scenari
     path = submit(cass, ["Daniel Kowalski met Irena Papas."])
     expect drafted(cass, path) == "[W1] met [W2]."
     expect cited(cass, "{path}/draft") == "[{first},{second}]"
+    _ = approve(cass, path)
+    expect cited(cass, "{path}/export") == "[{first},{second}]"
   })
 }
 
@@ -94,5 +97,57 @@ test "a reference is cited without any protected name or detail" with scenarios 
     expected = "[{json.object().put("id", 4).put("reference", published).finish()}]"
     expect cited(cass, "{path}/draft") == expected
     expect cass.get("{path}/draft").int_at("queued") == 0
+  })
+}
+
+test "a later order withholds nothing, but may be cited by a new release" with scenarios {
+  with_orders(cass => {
+    path = submit(cass, ["Helen Okafor rang."])
+    earlier = approval(cass, path)
+    expect cass.post("{path}/releases", earlier).int_at("release") == 1
+    expect exported(cass, path) == "[W4] rang." and cited(cass, "{path}/export") == "[]"
+
+    order(cass, "Direction 12", [4])
+    fourth = `[{"id":4,"reference":"Direction 12"}]`
+    expect exported(cass, path) == "[W4] rang." and cited(cass, "{path}/export") == "[]"
+    for list in ["/replacements", "/orders/4/replacements"] {
+      expect cass.get(list).int_at("replacements.size") == 0
+    }
+
+    expect cited(cass, "{path}/draft") == fourth
+    stale = cass.post("{path}/releases", earlier)
+    expect stale.status() == 409 and stale.text_at("error") == "draft_changed"
+    expect approve(cass, path).int_at("release") == 2
+    expect cited(cass, "{path}/export") == fourth
+
+    kill()
+    start([])
+    expect exported(cass, path) == "[W4] rang." and cited(cass, "{path}/export") == fourth
+    expect approve(cass, path).text_at("error") == "already_released"
+  })
+}
+
+test "a draft that cites nothing has the fingerprint that it had before citations" with scenarios {
+  with_orders(cass => {
+    expect cass.get("{submit(cass, ["Helen Okafor rang."])}/draft").text_at("fingerprint")
+      == "18c1b903bf749d48ed55c2db7088408536ec2ce5734e2da8871d7df33e8e4c1f"
+  })
+}
+
+test "an order that's saved during an approval refuses it, if the draft would cite it"
+    with scenarios {
+  person = each(4, 1)
+  with_orders(cass => {
+    (olive, path) = (officer(), submit(cass, ["Helen Okafor rang."]))
+    body = approval(cass, path)
+    replies = simulate(only: [], () => tasks.map_index(2, i => {
+      if i == 0 { return cass.post("{path}/releases", body) }
+      order(olive, "Direction 12", [person])
+      olive.get("{path}/releases")
+    }))
+
+    is_stale = person == 4 and replies[1].int_at("releases.size") == 0
+    expect replies[0].status() == if is_stale { 409 } else { 201 }
+    if is_stale { expect replies[0].text_at("error") == "draft_changed" }
   })
 }

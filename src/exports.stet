@@ -336,16 +336,21 @@ pub fn Draft.new(
   Draft { export, queued, shown, orders: cite(reviewer, orders, shown) }
 }
 
-// Counsel approves a draft by this, so that what's released is what they read.
-pub fn fingerprint(bundle: Bundle) -> Text { codec.hex(sha256.sha256(json.encode(bundle))) }
+// Counsel approves a draft by this, so that what's released is what they read. A draft that cites
+// nothing keeps the fingerprint that it had before there were citations.
+pub fn Draft.fingerprint(self) -> Text {
+  var contents = json.encode(@export.bundle)
+  if not @orders.is_empty() { contents.add(json.encode(published(@orders))) }
+  codec.hex(sha256.sha256(contents))
+}
 
 pub type Refusal = unresolved | changed
 
 pub fn Draft.approve(self, approved_fingerprint: Str) -> Export {
-  claim succeeds == (@queued == 0 and fingerprint(@export.bundle) == approved_fingerprint)
+  claim succeeds == (@queued == 0 and @fingerprint() == approved_fingerprint)
   claim if succeeds { identical(result, @export) }
 
   if @queued != 0 { fail Refusal.unresolved }
-  if fingerprint(@export.bundle) != approved_fingerprint { fail Refusal.changed }
+  if @fingerprint() != approved_fingerprint { fail Refusal.changed }
   @export
 }

@@ -31,13 +31,13 @@ test "names are replaced in the text and in both kinds of title" {
 test "a draft masks what's queued, and can't be approved" {
   draft = draft_of("Margaret", "Margaret left")
   expect draft.queued == 3 and draft.export.bundle.documents[0].text == "[?] left"
-  expect draft.approve(fingerprint(draft.export.bundle)) fails :unresolved
+  expect draft.approve(draft.fingerprint()) fails :unresolved
 }
 
 test "only the text that counsel read is approved" {
   (draft, other) = (draft_of("A", "Maggie left"), draft_of("A", "Maggie came"))
-  expect draft.approve(fingerprint(draft.export.bundle)) == draft.export
-  expect draft.approve(fingerprint(other.export.bundle)) fails :changed
+  expect draft.approve(draft.fingerprint()) == draft.export
+  expect draft.approve(other.fingerprint()) fails :changed
 }
 
 test "pseudonyms are read back, whatever brackets the original has" {
@@ -284,7 +284,7 @@ fn Inquiry.resolve_and_approve(edit self, answers: [Witness?]) -> Export {
   for at, (passage, finding) in queue { @assign(passage, finding, answers[at % answers.size]) }
 
   draft = Draft(reviewer_with(@protected), @original, @decided)
-  draft.approve(fingerprint(draft.export.bundle))
+  draft.approve(draft.fingerprint())
 }
 
 fn page_and_line(text: Str, offset: Size) -> (Int, Int) {

@@ -31,12 +31,11 @@ data DraftView is Json {
 fn show_draft(_: Officer, request: Request, id: Str) -> DraftView {
   database.read(request, state => {
     draft = draft_of(state, id)
-    bundle = draft.export.bundle
     DraftView {
       queued: draft.queued,
       orders: exports.published(draft.orders),
-      fingerprint: exports.fingerprint(bundle),
-      draft: bundle,
+      fingerprint: draft.fingerprint(),
+      draft: draft.export.bundle,
     }
   })
 }
@@ -61,10 +60,16 @@ fn refuse(refusal: exports.Refusal) -> error.Error {
 }
 
 // The draft is made before the change, so that other writers don't wait for it. An order that's
-// saved in between wouldn't list this release, so the change checks that the draft is still right.
+// saved in between wouldn't list this release or be cited by it, so the change checks that the
+// draft is still right.
 fn approve(counsel: Counsel, request: Request, id: Str, approval: Approval) -> Response {
-  (draft, people, decision_count) = database.read(request, state => {
-    (draft_of(state, id), state.people.all().to_map(), state.decisions.count_under(id))
+  (draft, people, decision_count, last_order) = database.read(request, state => {
+    (
+      draft_of(state, id),
+      state.people.all().to_map(),
+      state.decisions.count_under(id),
+      state.orders.size(),
+    )
   })
 
   database.write(request, counsel.caller, (state, tx) => {
@@ -72,13 +77,26 @@ fn approve(counsel: Counsel, request: Request, id: Str, approval: Approval) -> R
       fail refuse(:changed)
     }
 
+    // An order about someone who was already protected leaves the register as it was.
+    new_orders = state.orders.all().after(last_order).values()
+    if new_orders.any(order => exports.is_cited(order, draft.shown)) { fail refuse(:changed) }
+
     export = draft.approve(approval.fingerprint) catch refusal { fail refuse(refusal) }
     latest = state.releases.count_under(id)
-    if state.releases.get((id, latest))?.export == export {
+    if state.releases.get((id, latest)) is some(it)
+        and it.export == export
+        and it.orders == draft.orders {
       fail error.conflict("That's already the latest release.", code: "already_released")
     }
 
-    release = Release { export, fingerprint: approval.fingerprint, by: tx.user_id, at: tx.now }
+    release = Release {
+      export,
+      fingerprint: approval.fingerprint,
+      by: tx.user_id,
+      at: tx.now,
+      orders: draft.orders,
+    }
+
     reply = Created(view(latest + 1, release)).respond()
     state.releases.insert((id, latest + 1), release)
     tx.log_after_commit("{tx.user_id} approved a release of bundle {id}")
@@ -95,7 +113,12 @@ fn list(_: Officer, request: Request, id: Str) -> Releases {
   })
 }
 
-data ExportView is Json { release: Int, title: Text, documents: List<papers.Document> }
+data ExportView is Json {
+  release: Int,
+  title: Text,
+  documents: List<papers.Document>,
+  orders: List<PublishedOrder>,
+}
 
 // Only the latest release is given out, since the earlier ones are what it replaced. It's
 // searched again each time, since the register may have changed.
@@ -126,7 +149,7 @@ fn export_of(state: State, id: Str) -> ExportView {
   }
 
   Bundle { title, documents } = release.export.bundle
-  ExportView { release: number, title, documents }
+  ExportView { release: number, title, documents, orders: exports.published(release.orders) }
 }
 
 fn show_export(_: Officer, request: Request, id: Str) -> ExportView {

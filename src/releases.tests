@@ -6,7 +6,7 @@ import ./decisions { Decision }
 import ./exposure { Exposure }
 import ./mentions { Mention }
 import ./papers { Passage }
-import ./register { Person, PersonId }
+import ./register { Order, Person, PersonId }
 import ./review { Finding, Reviewer }
 import ./scenes
 
@@ -117,7 +117,7 @@ fn Commission.approve(edit self) {
   }
 
   draft = Draft(Reviewer(@people), @original, @decided)
-  @released = draft.approve(exports.fingerprint(draft.export.bundle))
+  @released = draft.approve(draft.fingerprint())
   @cut_out = @findings().filter(it => it.1.outcome is not :kept).map(it => (it.0, it.1.mention))
   @shown.clear()
   for (passage, finding) in @findings() {
@@ -328,12 +328,28 @@ test "whatever happens, words that counsel last assigned are in one mention of t
 }
 
 // The rest takes the same steps through the server's routes. There's a model for each bundle, and
-// they all have the same register. `orders` has the people whom each order names.
+// they all have the same register. `orders` has the people whom each order names, and `cited`
+// the orders that each bundle's latest release cites.
 data Hearing {
   cass: TestClient,
   bundles: Map<Text, Commission> = Map(),
   ids: Map<Witness, PersonId> = Map(),
   orders: List<List<PersonId>> = [],
+  cited: Map<Text, List<Int>> = Map(),
+}
+
+fn Hearing.orders_to_cite(self, bundle: Str) -> List<Int> {
+  outcomes = @bundles[bundle].findings().map(it => it.1.outcome)
+  var ids = List<Int>()
+  for at, people in @orders {
+    if people.any(person => outcomes.has(:replaced(person))) { ids.push(at + 1) }
+  }
+
+  ids
+}
+
+fn cited_in(reply: scenarios.Reply) -> List<Int> {
+  json.decode<List<PublishedOrder>>(reply.json_at("orders")).map(it => it.id)
 }
 
 fn Hearing.apply_to_models(edit self, step: Step) {
@@ -374,7 +390,10 @@ fn Hearing.approve(edit self, bundle: Str) {
 
   (earlier, reply) = (@bundles[bundle].released, scenes.approve(@cass, path))
   @bundles[bundle].apply(:approve)
-  expect reply.status() == if @bundles[bundle].released == earlier { 409 } else { 201 }
+  cited = @orders_to_cite(bundle)
+  is_same = @bundles[bundle].released == earlier and @cited[bundle] == cited
+  @cited[bundle] = cited
+  expect reply.status() == if is_same { 409 } else { 201 }
   expect @cass.get("{path}/export").status() == 200
 }
 
@@ -433,11 +452,12 @@ fn Hearing.check(self) {
   @check_list("/replacements", @ids.values())
   for at, people in @orders { @check_list("/orders/{at + 1}/replacements", people) }
   for id, model in @bundles {
+    expect cited_in(@cass.get("/bundles/{id}/draft")) == @orders_to_cite(id)
     reply = @cass.get("/bundles/{id}/export")
     match model.released {
       none => expect reply.text_at("error") == "not_approved"
       some(export) if model.expected().is_empty() =>
-        expect json.decode<Bundle>(reply.body) == export.bundle
+        expect json.decode<Bundle>(reply.body) == export.bundle and cited_in(reply) == @cited[id]
       some(_) => expect reply.status() == 409 and reply.text_at("error") == "needs_replacement"
     }
   }
@@ -478,4 +498,29 @@ test "each order's list and each export's refusal agree with the model" (
     scenarios.start([])
     hearing.check()
   })
+}
+
+test "a release that was saved without citations is served, and cites nothing" {
+  var saved = State {}
+  (by, at) = ("cass", Moment.epoch())
+  names: List<register.Name> = ["Daniel Kowalski", "Irena Papas"]
+  for i, name in names {
+    saved.people.insert(i + 1, Person { name, variants: [], note: "", is_protected: true })
+  }
+
+  saved.orders.insert(1, Order { reference: "Direction 3", people: [2], by, at })
+  saved.orders.insert(2, Order { reference: "Direction 7", people: [1, 2], by, at })
+  document = papers.Document { title: "Statement", text: "Daniel Kowalski met Irena Papas." }
+  bundle = Bundle { title: "Exhibit 1", documents: [document] }
+  saved.submissions.insert("b", state.Submission { bundle, by, at })
+  saved.releases.insert(("b", 1), Release {
+    export: draft_of(saved, "b").export,
+    fingerprint: "",
+    by,
+    at,
+  })
+
+  served = export_of(saved, "b")
+  expect served.documents.map(it => it.text) == ["[W1] met [W2]."] and served.orders.is_empty()
+  expect draft_of(saved, "b").orders.map(it => it.id) == [1, 2]
 }

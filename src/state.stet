@@ -5,7 +5,7 @@ import server/saved_state { Tx }
 import server/store
 import ./access
 import ./decisions { Decision }
-import ./exports { Export }
+import ./exports { CitedOrder, Export }
 import ./papers { Bundle }
 import ./register { Order, Person, PersonId }
 import ./review { Reviewer }
@@ -23,7 +23,13 @@ pub PeopleIndexes is store.Indexes<PersonId, Person> {
 // `by` is a member's id.
 pub data Submission { bundle: Bundle, by: Text, at: Moment }
 
-pub data Release { export: Export, fingerprint: Text, by: Text, at: Moment }
+pub data Release {
+  export: Export,
+  fingerprint: Text,
+  by: Text,
+  at: Moment,
+  orders: List<CitedOrder> = [],
+}
 
 pub type State {
   pub people: store.Table<PersonId, Person, store.InMemory, PeopleIndexes> = store.Table(),
