@@ -97,6 +97,8 @@ test "a reference is cited without any protected name or detail" with scenarios 
     expected = "[{json.object().put("id", 4).put("reference", published).finish()}]"
     expect cited(cass, "{path}/draft") == expected
     expect cass.get("{path}/draft").int_at("queued") == 0
+    _ = approve(cass, path)
+    expect cited(cass, "{path}/export") == expected
   })
 }
 
@@ -149,5 +151,50 @@ test "an order that's saved during an approval refuses it, if the draft would ci
     is_stale = person == 4 and replies[1].int_at("releases.size") == 0
     expect replies[0].status() == if is_stale { 409 } else { 201 }
     if is_stale { expect replies[0].text_at("error") == "draft_changed" }
+  })
+}
+
+test "a release is listed and withheld once a reference shows what's protected" with scenarios {
+  with_orders(cass => {
+    _ = register(cass, "Bo Lee", protected: false)
+    order(cass, "Re Okafor,\nBo Lee, Bluey and 84/1172", [4])
+    path = submit(cass, ["Helen Okafor rang."])
+    _ = approve(cass, path)
+    expect cass.get("{path}/export").text_at("orders.0.reference")
+      == "Re [REDACTED],\nBo Lee, Bluey and 84/1172"
+
+    (words, person, list) = each(("Bo Lee", 5, 5), ("Bluey", 1, 2), ("84/1172", 3, 3))
+    match words {
+      "Bo Lee" => order(cass, "Direction 15", [person])
+      "Bluey" => _ = cass.patch("/people/{person}", `{"add_variants":["Bluey"]}`)
+      else => _ = scenes.add_detail(cass, person, words)
+    }
+
+    expect cass.get("{path}/export").text_at("error") == "needs_replacement"
+    expect cass.get("/orders/4/replacements").int_at("replacements.size") == 0
+    for listed in [cass.get("/replacements"), cass.get("/orders/{list}/replacements")] {
+      expect listed.int_at("replacements.size") == 1
+      expect listed.json_at("replacements.0.lines")
+        == `[{"document":0,"field":"text","page":1,"line":2,"people":[`
+          + "{person}"
+          + `],"order":4}]`
+    }
+
+    expect approve(cass, path).int_at("release") == 2
+    expect cass.get("{path}/export").text_at("orders.0.reference")
+      == "Re [REDACTED],\nBo Lee, Bluey and 84/1172".replace(words, "[REDACTED]")
+    expect cass.get("/replacements").int_at("replacements.size") == 0
+  })
+}
+
+test "a reference stays as it was released when a variant in it is removed" with scenarios {
+  with_orders(cass => {
+    _ = cass.patch("/people/4", `{"add_variants":["Bluey"]}`)
+    order(cass, "Direction on Bluey", [4])
+    path = submit(cass, ["Helen Okafor rang."])
+    _ = approve(cass, path)
+    _ = cass.patch("/people/4", `{"remove_variants":["Bluey"]}`)
+    expect cass.get("{path}/export").text_at("orders.0.reference") == "Direction on [REDACTED]"
+    expect cass.get("{path}/draft").text_at("orders.0.reference") == "Direction on Bluey"
   })
 }

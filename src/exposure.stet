@@ -6,7 +6,7 @@ import json { Json }
 import ./assignments
 import ./decisions { Decision }
 import ./editing
-import ./exports { Export, Span, Substitution }
+import ./exports { CitedOrder, Export, Span, Substitution }
 import ./layout { Citation }
 import ./mentions { Mention }
 import ./papers { Bundle, Field, Passage }
@@ -15,8 +15,17 @@ import ./review { Finding, Reviewer }
 import ./words
 
 // A line of a released document that needs replacing. `people` is the protected people whom it
-// names or may name, and anyone whose pseudonym it may show wrongly.
-pub data Exposure { document: Size, field: Field, page: Int, line: Int, people: List<PersonId> }
+// names or may name, and anyone whose pseudonym it may show wrongly. If the line is in the
+// reference of a cited order, `order` is its id.
+pub data Exposure {
+  document: Size,
+  field: Field,
+  page: Int,
+  line: Int,
+  people: List<PersonId>,
+  order: Int? = none,
+}
+
 pub Exposure is Json
 
 // Two mentions that were hidden may now be one, so this goes by letters and not by spans.
@@ -346,4 +355,17 @@ pub fn find(
   }
 
   found
+}
+
+// A cited reference may name someone who has been protected since it was released.
+pub fn find_in_references(reviewer: Reviewer, orders: [CitedOrder]) -> List<Exposure> {
+  orders.flat_map(order => find_in_reference(reviewer, order))
+}
+
+fn find_in_reference(reviewer: Reviewer, order: CitedOrder) -> List<Exposure> {
+  findings = reviewer.findings(papers.references, order.original, [])
+  var lines = Lines {}, found = List<Exposure>()
+  lines.add_visible_names(order.original, findings, order.hidden, reviewer.protected)
+  lines.add_to(edit found, papers.references)
+  found.map(line => Exposure { ..line, order: order.id })
 }

@@ -86,7 +86,7 @@ fn list(_: Officer, request: Request, wanted: Wanted) -> Orders {
   })
 }
 
-// `title` is as it was released. Document 0 is the bundle's own title.
+// `title` is as it was released. Document 0 is the bundle's own title and its citations.
 data Affected is Json {
   bundle: Text,
   release: Int,
@@ -118,9 +118,11 @@ fn replacements(
 
     original = state.original(id)
     searched += original.passages().sum(((_, text)) => text.size)
-    lines = exposure.find(reviewer, original, state.decisions_on(id), release.export)
-      .filter(line => line.people.any(person => wanted(person)))
+      + release.orders.sum(order => order.original.size)
+    listed = exposure.find_in_references(reviewer, release.orders)
+      + exposure.find(reviewer, original, state.decisions_on(id), release.export)
 
+    lines = listed.filter(line => line.people.any(person => wanted(person)))
     for group in lines.chunks_by(line => line.document) {
       (document, bundle) = (group[0].document, release.export.bundle)
       title = if document == 0 { bundle.title } else { bundle.documents[document - 1].title }

@@ -127,6 +127,7 @@ fn export_of(state: State, id: Str) -> ExportView {
   claim succeeds
     == (state.submissions.row(id) is some(submission)
       and latest is some(it)
+      and exposure.find_in_references(state.reviewer(), it.orders).is_empty()
       and exposure.find(state.reviewer(), submission.bundle, state.decisions_on(id), it.export)
         .is_empty())
 
@@ -139,8 +140,9 @@ fn export_of(state: State, id: Str) -> ExportView {
   release = state.releases.get((id, number))
     else fail error.conflict("Counsel hasn't approved this bundle.", code: "not_approved")
 
-  listed =
-    exposure.find(state.reviewer(), state.original(id), state.decisions_on(id), release.export)
+  reviewer = state.reviewer()
+  listed = exposure.find_in_references(reviewer, release.orders)
+    + exposure.find(reviewer, state.original(id), state.decisions_on(id), release.export)
   if not listed.is_empty() {
     fail error.conflict(
       "This release may show a protected name or the wrong pseudonym. See /replacements.",
