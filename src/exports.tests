@@ -189,6 +189,24 @@ test "a later order finds a release that shows the name, and a new release clear
   expect exposure.find(later, original, [], Draft(later, original, []).export).is_empty()
 }
 
+test "a cited reference has no protected name, and a later order finds one that it shows" (
+  pieces: List<(Piece, Separator)>,
+  protected: List<Witness>,
+  ordered: Witness,
+) {
+  (reference, then) = (statement(pieces), reviewer_with(protected))
+  released = CitedOrder(then, 1, reference)
+  expect not shows_any(released.reference, protected)
+  expect released.reference.count("zzz") == reference.count("zzz")
+  if protected.is_empty() { expect released.reference == reference }
+  expect exposure.find_in_references(then, [released]).is_empty()
+
+  listed = exposure.find_in_references(reviewer_with(protected + [ordered]), [released])
+  if shows_any(released.reference, [ordered]) {
+    expect listed.any(it => it.order == 1 and it.people.has(Int(ordered) + 1))
+  }
+}
+
 test "any name that can be registered is taken out of any text" (
   name: Text,
   before: Text,

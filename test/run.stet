@@ -16,7 +16,10 @@ data Bundle is Json { title: Text, documents: List<Document> }
 data Submitted is Json { id: Text }
 data Approval is Json { fingerprint: Text }
 data Released is Json { release: Int }
+data NewOrder is Json { reference: Text, people: List<Int> }
 data Order is Json { id: Int }
+data Cited is Json { id: Int, reference: Text }
+data Citations is Json { orders: List<Cited> }
 data Line is Json { page: Int, line: Int, people: List<Int> }
 data Affected is Json { document: Int, lines: List<Line> }
 data Replacements is Json { replacements: List<Affected> }
@@ -114,6 +117,21 @@ fn check_most_details(api: web.Client) {
   }
 }
 
+// The largest bundle cites 1,000 orders, each of the largest size.
+fn check_many_orders(api: web.Client) {
+  (rest, people) = (" of today".repeat(110), List.filled_by(1_000, i => Int(i) + 1))
+  order = json.encode(NewOrder { reference: "Re Ann Lee{rest}", people })
+  expected = List.filled_by(1_000, _ => {
+    Cited { id: api.post_json<Order>("/orders", order).id, reference: "Re [REDACTED]{rest}" }
+  })
+
+  id = api.post_json<Submitted>("/bundles", json.encode(largest_bundle("Ann Lee", "nobody"))).id
+  release(api, id)
+  if api.get_json<Citations>("/bundles/{id}/export").orders != expected {
+    panic("the cited orders are wrong")
+  }
+}
+
 fn main() {
   url = settings.url("URL") else panic("URL isn't set")
   var api = web.Client { site: web.site(url) }, server = start()
@@ -164,5 +182,6 @@ fn main() {
 
   check_longest_list(api)
   check_most_details(api)
+  check_many_orders(api)
   if exec.stop(server, :term, 10s) is not :exited(0) { panic("the server didn't stop cleanly") }
 }
