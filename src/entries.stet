@@ -93,3 +93,9 @@ spec fn Entry.is_due(
     @line.is_at(text, it.span.end) and is_wrong_about(@person, it, today, last, protected)
   }
 }
+
+// Whether a release that cites this order has to have this entry on its list.
+spec fn Entry.is_due_for(self, order: CitedOrder, today: [Finding]) -> Bool {
+  @passage == papers.references
+    and any it in today { @is_visible_name(it, order.original, order.hidden) }
+}

@@ -118,7 +118,22 @@ spec fn queue_size(reviewer: Reviewer, decided: [Decision], passage: Passage, te
   findings.count(it => it.outcome is :queued(_))
 }
 
+spec fn gets_pseudonym(
+  reviewer: Reviewer,
+  decided: [Decision],
+  passage: Passage,
+  text: Str,
+  person: PersonId,
+) -> Bool {
+  findings = known_findings(reviewer, decided, passage, text) else return false
+  any it in findings { it.outcome == :replaced(person) }
+}
+
 fn add_shown(edit shown: Set<PersonId>, findings: [Finding]) {
+  claim every id: PersonId {
+    shown.has(id) == ((old shown).has(id) or any it in findings { it.outcome == :replaced(id) })
+  }
+
   for finding in findings {
     if finding.outcome is :replaced(person) { shown.add(person) }
   }
@@ -142,6 +157,9 @@ fn redact(
   }
 
   claim queued == old queued + queue_size(reviewer, decided, passage, text)
+  claim every id: PersonId {
+    shown.has(id) == ((old shown).has(id) or gets_pseudonym(reviewer, decided, passage, text, id))
+  }
 
   findings = reviewer.findings(passage, text, decided)
   replacements = findings.filter_map(finding => replacement_for(finding))
@@ -287,6 +305,22 @@ pub fn Draft.new(
     if result.queued == 0 and original.text_at(passage) is some(text) {
       every it in reviewer.findings(passage, text, decided) { it.outcome is not :queued(_) }
     }
+  }
+
+  // Someone is shown just when a mention in a title or a text gets their pseudonym.
+  claim every id: PersonId {
+    result.shown.has(id)
+      == (gets_pseudonym(reviewer, decided, papers.bundle_title, original.title, id)
+        or any at, it in original.documents {
+          gets_pseudonym(reviewer, decided, papers.title_of(at), it.title, id)
+            or gets_pseudonym(reviewer, decided, papers.text_of(at), it.text, id)
+        })
+  }
+
+  // Just their orders are cited, each without the mentions in its reference that aren't kept.
+  claim cites_just(result.orders, orders, result.shown)
+  claim every it in result.orders {
+    it.hides(reviewer.findings(papers.references, it.original, []))
   }
 
   var hidden = Map<Passage, List<Span>>(), queued = 0, shown = Set<PersonId>()

@@ -359,11 +359,34 @@ pub fn find(
 
 // A cited reference may name someone who has been protected since it was released.
 pub fn find_in_references(reviewer: Reviewer, orders: [CitedOrder]) -> List<Exposure> {
+  // Each line is listed that shows a letter or a digit of a mention that would be hidden today.
+  claim every order in orders {
+    every entry: Entry {
+      today = reviewer.findings(papers.references, order.original, [])
+      if entry.is_due_for(order, today) { entry.is_on(result) }
+    }
+  }
+
+  // Nothing is listed if they're cited as they would be today.
+  claim if every it in orders {
+    it.hidden == exports.hidden_by(reviewer.findings(papers.references, it.original, []))
+  } {
+    result.is_empty()
+  }
+
   orders.flat_map(order => find_in_reference(reviewer, order))
 }
 
 fn find_in_reference(reviewer: Reviewer, order: CitedOrder) -> List<Exposure> {
+  spec today = reviewer.findings(papers.references, order.original, [])
+  claim every entry: Entry {
+    if entry.is_due_for(order, today) { entry.is_on(result) }
+  }
+
+  claim if order.hidden == exports.hidden_by(today) { result.is_empty() }
+
   findings = reviewer.findings(papers.references, order.original, [])
+  proof removed_are_in_order(findings)
   var lines = Lines {}, found = List<Exposure>()
   lines.add_visible_names(order.original, findings, order.hidden, reviewer.protected)
   lines.add_to(edit found, papers.references)

@@ -112,9 +112,12 @@ pub proof fn new_release_is_on_no_list(
   reviewer: Reviewer,
   original: Bundle,
   decided: List<Decision>,
+  orders: List<(Int, register.Order)>,
   fingerprint: Text,
 ) {
-  claim if exports.Draft(reviewer, original, decided).approve(fingerprint) returns released {
+  spec draft = exports.Draft(reviewer, original, decided, orders)
+  claim if draft.approve(fingerprint) returns released {
     find(reviewer, original, decided, released).is_empty()
+      and find_in_references(reviewer, draft.orders).is_empty()
   }
 }

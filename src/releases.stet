@@ -17,6 +17,17 @@ pub fn add_routes(edit router: http.Router<Text>) {
 }
 
 fn draft_of(state: State, id: Str) -> Draft {
+  // It cites just the saved orders that name someone whom it shows, each once, lowest id first.
+  claim if succeeds {
+    exports.cites_just(result.orders, state.orders.entries(), result.shown)
+  }
+
+  claim if succeeds {
+    every j, it in result.orders {
+      every i in 0..j { result.orders[i].id < it.id }
+    }
+  }
+
   original = state.original(id)
   Draft(state.reviewer(), original, state.decisions_on(id), state.orders.all().to_list())
 }
@@ -132,7 +143,10 @@ fn export_of(state: State, id: Str) -> ExportView {
         .is_empty())
 
   claim if succeeds and latest is some(it) {
-    result.title == it.export.bundle.title and result.documents == it.export.bundle.documents
+    result.title == it.export.bundle.title
+      and result.documents == it.export.bundle.documents
+      and result.orders.map(order => (order.id, order.reference))
+        == it.orders.map(order => (order.id, order.reference))
   }
 
   if not state.submissions.has(id) { fail error.not_found() }
