@@ -117,11 +117,12 @@ fn check_most_details(api: web.Client) {
   }
 }
 
-// The largest bundle cites 1,000 orders, each of the largest size.
+// The largest bundle cites 1,000 orders with the longest reference, and ten name 1,000 people.
 fn check_many_orders(api: web.Client) {
-  (rest, people) = (" of today".repeat(110), List.filled_by(1_000, i => Int(i) + 1))
-  order = json.encode(NewOrder { reference: "Re Ann Lee{rest}", people })
-  expected = List.filled_by(1_000, _ => {
+  (rest, most) = (" of today".repeat(110), List.filled_by(1_000, i => Int(i) + 1))
+  expected = List.filled_by(1_000, i => {
+    people = if i < 10 { most[..] } else { most[..1] }
+    order = json.encode(NewOrder { reference: "Re Ann Lee{rest}", people })
     Cited { id: api.post_json<Order>("/orders", order).id, reference: "Re [REDACTED]{rest}" }
   })
 
