@@ -6,7 +6,7 @@ and submit bundles of text. The service replaces protected names with stable pse
 approves the export. A later protection order lists the released documents that need replacing,
 because they show a protected name, or may show one person under another's pseudonym.
 A person's registered details, such as a birth date, an address or a file number, are found too, and
-become `[REDACTED]`.
+become `[REDACTED]`. An export cites the protection orders behind its pseudonyms.
 
 ## Running it
 
@@ -66,9 +66,9 @@ since they choose each first password.
 | `GET /people/:id`, `/bundles/:id` | officer | One person, or a bundle's originals |
 | `GET /bundles/:id/queue`, `…/mentions` | officer | The queued mentions, or all, by `?skip=` and `?limit=`. Each has a `kind`, `name` or `detail` |
 | `POST /bundles/:id/decisions` `{mentions, person}` | counsel | Assigns any mentions to a person, or by `null` to someone who isn't registered |
-| `GET /bundles/:id/draft` | officer | The export as it would be, with `[?]` for what's queued, and its `fingerprint` |
+| `GET /bundles/:id/draft` | officer | The export as it would be, with `[?]` for what's queued, the `orders` that it cites, and its `fingerprint` |
 | `POST /bundles/:id/releases` `{fingerprint}` | counsel | Approves that draft, in place of any earlier release. `GET` lists them |
-| `GET /bundles/:id/export` | officer | The latest release, or 409 if it needs replacing |
+| `GET /bundles/:id/export` | officer | The latest release and the `orders` that it cites, or 409 if it needs replacing |
 | `POST /orders` `{reference, people}` | officer | Protects those people from now on |
 | `GET /orders/:id/replacements` | officer | The released documents and lines that still show their names or details, or have a pseudonym that may confuse them with someone else |
 | `GET /replacements` | officer | The same for everyone who's protected |
@@ -76,6 +76,15 @@ since they choose each first password.
 **A list of replacements isn't complete until a reply has no `next`,** even if a reply is empty.
 Each searches about 8 MB, and `?from=` goes on. Document 0 is the bundle's own title. A write may
 have an `idempotency-key` header, which makes it safe to retry. `GET /healthz` says that it's up.
+
+`orders` is a list of `{id, reference}`, lowest id first. It has each order that names someone whose
+pseudonym the service put in. A release keeps the citations that counsel approved, and one that was
+saved before there were citations has none. To cite a later order, counsel approves the new draft.
+
+A reference is published, so whatever in it may be a protected name or detail is hidden: "Direction 7
+re Kowalski" is cited as "Direction 7 re [REDACTED]". If a released reference shows something that's
+protected later, the release needs replacing. That line is listed as a `text` of document 0, with
+the cited `order`'s id. An order can't be reworded, so keep names out of its reference.
 
 A bundle gets 400 if any title or text has "[W", digits and "]", whether or not anyone has that
 number, since another inquiry's pseudonym would be taken for one of ours. The message gives the
@@ -93,7 +102,7 @@ largest bundle, or 10 if every page has a column of bare line numbers. Any numbe
 may be passed over, so a very long column can spell thousands of numeric details at once. 50,000
 such lines in a row take about 5 seconds, and 4,000 numbered but blank pages take 8 against 20,000
 birth dates. A request that passes 30 gets 504. So do megabytes of "1 1" lines, if a detail is a
-hundred 1s.
+hundred 1s. Citing 10,000 of the largest orders adds about half a second.
 
 ## What's proved, and what's tested
 
@@ -114,6 +123,8 @@ Proved of a draft:
 - Each mention that doesn't stay is cut out, and its pseudonym, `[REDACTED]` or `[?]` is put in, with
   the "s" of a plural or a possessive. No other letter of it is left, and nothing outside it changes.
   Each document's text has the same page breaks and line feeds as its original, in the same order.
+- It cites each order that names someone who gets a pseudonym in it, once, lowest id first, and no
+  other. A cited reference has `[REDACTED]` for each mention that doesn't stay, and no other change.
 - Its count has each queued mention once. It's approved just when that's 0 and it has the
   fingerprint that counsel sent.
 
@@ -125,11 +136,14 @@ Proved of a release that was made from a draft, whatever has happened to the reg
   words, or queues or redacts them as possibly another protected person's, or where counsel's last
   decision was for someone else. Both the person shown and each protected person who may be meant are
   listed.
+- It lists each line of a cited reference on which a mention starts that wouldn't stay today, and has
+  a letter showing, or a digit if it's a detail.
 - It lists nothing if the release is today's draft.
-- The latest release is served, as it was saved, just when that search lists nothing. So a served
-  export has no pseudonym that goes against counsel's last decision, and no letter of a mention that
-  may be a protected person's, unless counsel assigned it to someone who isn't protected. The
-  same goes for the digits of a detail mention, apart from line numbers that it passed over.
+- The latest release is served, with the documents and citations that were saved, just when that
+  search lists nothing. So a served export has no pseudonym that goes against counsel's last
+  decision, and no letter of a mention that may be a protected person's, unless counsel assigned it
+  to someone who isn't protected. The same goes for the digits of a detail mention, apart from line
+  numbers that it passed over.
 - A served export has no letter of a name's word, and no letter or digit of a detail mention, that
   counsel last assigned to a protected person, even if it no longer matches anything in the register.
 
@@ -162,6 +176,8 @@ Only tested:
   saving the draft that was approved, and picking an order's own lines. The lists and the export's
   refusal are compared with a plain model through generated registrations, orders, variants,
   details, decisions and approvals. That's also what shows that no other line is listed.
+- That a release is saved with its draft's citations, even if an order arrives during the approval,
+  that the fingerprint covers them, and which order a listed reference belongs to.
 - That only officers and counsel learn a name or a detail. A case is run twice with different ones,
   and the log has to be the same, as do the replies to an admin, a stranger and an officer who has
   left. Those replies are also the same with no case at all. The log does show who did what and
