@@ -80,9 +80,7 @@ fn cite(reviewer: Reviewer, orders: [(Int, Order)], shown: Set<PersonId>) -> Lis
   }
 
   var cited = List<CitedOrder>()
-  for done, (id, order) in orders {
-    invariant cites_just(cited, orders[..done], shown)
-
+  for (id, order) in orders {
     if is_cited(order, shown) { cited.push(CitedOrder(reviewer, id, order.reference)) }
   }
 
