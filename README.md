@@ -106,59 +106,61 @@ hundred 1s. Citing 10,000 of the largest orders adds about half a second.
 
 ## What's proved, and what's tested
 
-The proofs start once the text has been matched to a name or a detail, and are about requests that
-get an answer. They cover titles as well as text.
+A mention is a stretch of a text or a title that was taken for a name or a detail. Its candidates are
+the people whom it may mean. **The proofs are about the mentions that were found. That every name is
+found, and taken for the right people, is only tested,** and REVIEWS.md has cases where it isn't.
+Nor is it proved that a request gets an answer.
 
 Proved of a draft:
-- Wherever a registered name or variant matches, its first word is inside a mention that has that
-  person as a candidate, whatever other names overlap it. Mentions never overlap each other.
-- Each match that was found for a detail is wholly inside one mention, with its people as candidates.
-- Each word of a name, and each detail mention, that counsel last assigned to a registered person is
-  inside a mention that has that person as a candidate, whatever variants or details the register has.
-- A detail mention that no decision touches is hidden if all its candidates are protected, queued if
-  only some are, and left if none is. No detail mention gets a pseudonym.
-- A mention that may be a protected person's only stays if counsel's last decision on those words
-  assigned that very mention to someone who isn't protected. A pseudonym goes to the person whom
-  counsel named, or else to the mention's clear match.
-- Each mention that doesn't stay is cut out, and its pseudonym, `[REDACTED]` or `[?]` is put in, with
-  the "s" of a plural or a possessive. No other letter of it is left, and nothing outside it changes.
-  Each document's text has the same page breaks and line feeds as its original, in the same order.
+- Where a name or a variant matches as it was registered, at least its first word is in a mention with
+  that person as a candidate, whatever other names overlap it. Mentions never overlap each other.
+- Each match of a detail is wholly inside one mention, with its people as candidates.
+- What counsel last assigned to a registered person stays in a mention with that person as a
+  candidate, whatever variants or details are removed. A decision covers just that place, and not
+  the same words elsewhere.
+- A detail that counsel hasn't decided is hidden if all its candidates are protected, queued if only
+  some are, and left if none is. No detail gets a pseudonym.
+- A mention with a protected candidate is only left if counsel last assigned that very mention to
+  someone who isn't protected. A pseudonym goes to the person whom counsel named, or else to the one
+  whom the service took for a clear match.
+- Each other mention is cut out, and its pseudonym, `[REDACTED]` or `[?]` is put in. No letter of it
+  is left but an "s" for a plural or a possessive, and nothing outside it changes. Each document has
+  the same pages and lines as its original.
 - It cites each order that names someone who gets a pseudonym in it, once, lowest id first, and no
-  other. A cited reference has `[REDACTED]` for each mention that doesn't stay, and no other change.
-- Its count has each queued mention once. It's approved just when that's 0 and it has the
-  fingerprint that counsel sent.
+  other. A cited reference has `[REDACTED]` for each mention with a protected candidate, and no other
+  change.
+- `queued` counts each queued mention once. A draft passes the check for approval just when that's 0
+  and it has the fingerprint that counsel sent.
 
 Proved of a release that was made from a draft, whatever has happened to the register since:
-- Its pseudonyms are read back as they were put in, even if the original has a "[W1]" of its own.
-- A search of it lists each line on which a mention starts that wouldn't stay today, and has a
-  letter showing, or a digit if it's a detail.
-- It also lists each line that has a pseudonym where today's draft gives another, leaves all the
-  words, or queues or redacts them as possibly another protected person's, or where counsel's last
-  decision was for someone else. Both the person shown and each protected person who may be meant are
-  listed.
-- It lists each line of a cited reference on which a mention starts that wouldn't stay today, and has
-  a letter showing, or a digit if it's a detail.
-- It lists nothing if the release is today's draft.
-- The latest release is served, with the documents and citations that were saved, just when that
-  search lists nothing. So a served export has no pseudonym that goes against counsel's last
-  decision, and no letter of a mention that may be a protected person's, unless counsel assigned it
-  to someone who isn't protected. The same goes for the digits of a detail mention, apart from line
-  numbers that it passed over.
-- A served export has no letter of a name's word, and no letter or digit of a detail mention, that
-  counsel last assigned to a protected person, even if it no longer matches anything in the register.
+- A line is listed for replacement if a mention starts on it that would be cut out today, and the
+  release shows a letter of it, or a digit of a detail. That goes for cited references too.
+- A line with a pseudonym is listed if today's draft has another there, leaves all the words, or
+  queues or redacts them as possibly another protected person's. It's also listed if counsel last
+  assigned the words to someone else. The entry names the person shown, and the protected people
+  whom the draft or counsel has there instead. A "[W1]" that the original quotes doesn't upset this.
+- Nothing is listed if the release is today's draft.
+- The latest release is served, with the documents and citations that were saved, just when none of
+  its lines is listed.
+- So a served export has no pseudonym that goes against counsel's last decision. It shows no letter
+  of a mention with a protected candidate, unless counsel assigned it to someone who isn't
+  protected. The same goes for a detail's digits, apart from the line numbers that it passed over.
+- Nor does it show what counsel last assigned to a protected person, even if that no longer matches
+  anything in the register.
 
 Proved of the saved data:
-- No two people in the register have the same pseudonym. No route removes or renames a person,
-  lifts a protection, or alters or removes an order, an original, a decision or a release. An order
-  protects everyone it names.
+- No two entries in the register have the same pseudonym. No route removes or renames a person,
+  lifts a protection, or alters or removes an order, an original, a decision or a release.
 
 Checked on every change: only counsel adds a decision or a release or removes a variant or a
 detail.
 
 Only tested:
-- **Matching words to names,** which includes what counts as a letter, which match is clear and when
-  a surname may stand alone. So that no name survives in an export, and that an order's list is
-  complete, rest on tests too. So does telling a plural from a name.
+- **Matching words to names,** which includes what counts as a letter, which match is clear, telling a
+  plural from a name, and whether a word such as "Dr" is cut out with it. So that no name survives in
+  an export, and that an order's list is complete, rest on tests too. In particular, a surname, a
+  given name or initials that weren't registered as a variant can be lost inside what looks like
+  someone else's name, and are then neither queued nor listed.
   Counsel's decisions and later orders are generated along with the statements, and a separate, plain
   search reads each approved export, and checks each list. src/spellings.tests varies a name's
   spelling, the marks beside it and where it's broken.
@@ -172,12 +174,17 @@ Only tested:
 - When a detail counts as a part of a longer name, and that a released `[REDACTED]` lists nothing.
 - That assigned words stay together as one mention, with the same pseudonym and ending, when their
   variant is removed, and that an assigned detail then passes over no more numbers than it did.
-- The routes around the proofs: loading the register and a bundle's decisions, showing the queue,
-  saving the draft that was approved, and picking an order's own lines. The lists and the export's
-  refusal are compared with a plain model through generated registrations, orders, variants,
-  details, decisions and approvals. That's also what shows that no other line is listed.
+- The routes around the proofs: loading the register, saving and loading decisions, showing the queue,
+  checking and saving the draft that was approved, searching every released bundle, and picking an
+  order's own lines. The lists and the export's refusal are compared with a plain model through
+  generated registrations, orders, variants, details, decisions and approvals. That's also what shows
+  that no other line is listed.
+- That an order protects everyone it names. The step that protects people is proved, but not that
+  the route gives it the order's people.
+- That a change to a draft's text or citations changes its fingerprint, so that counsel approves
+  what they read.
 - That a release is saved with its draft's citations, even if an order arrives during the approval,
-  that the fingerprint covers them, and which order a listed reference belongs to.
+  and which order a listed reference belongs to.
 - That only officers and counsel learn a name or a detail. A case is run twice with different ones,
   and the log has to be the same, as do the replies to an admin, a stranger and an officer who has
   left. Those replies are also the same with no case at all. The log does show who did what and
