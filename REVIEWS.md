@@ -70,3 +70,83 @@ approved and served, with `GET /replacements` empty.
   Daniel protected, "I told Mother Daniel Kowalski hit me." is drafted as "I told [W1] hit me.", and
   "Julie Bishop\nDaniel Kowalski" as "Julie \n[W1]". NOTES.md allows it, but counsel can't divide
   the mention.
+
+## 2027-01-08, at acdc9be
+
+A second review of the same code, which looked where the first didn't. I tried people who aren't
+registered, what's shortened from a variant, and names beside quoted pseudonyms, transcript references
+and quotation marks.
+
+Nothing went wrong with passwords and sessions, malformed requests, reused idempotency keys, paging,
+two servers on one folder, a folder that was linked or replaced while in use, or a journal that couldn't
+grow. Nor did it with 300 releases saved by three older builds, 50,000 decisions in one bundle of 1,000
+documents (about 2 seconds a request), or 8 MB of names, titles, brackets or broken words (at most 8).
+448 people with random, odd names and details caused no panic.
+
+### Bugs, worst first
+
+Each starts on a fresh service. Everyone is registered as protected, in the order given, and order 1
+names the first. Each wrong export had nothing queued, and was approved and served, with
+`GET /replacements` empty.
+
+1. **Someone who isn't registered gets a witness's pseudonym, though the text tells them apart.** Only
+   Daniel Kowalski is registered.
+   - Right: each is queued, as "Peter Kowalski" and "Mrs B Kowalski" are. NOTES.md queues "a single
+     name beside another capitalised word", and SPEC.md whatever could mean several people.
+   - Seen: another person's acts are put down to the witness, and his order is cited. Anyone who knows
+     that person also learns W1's surname.
+
+     | Text | Export |
+     |-|-|
+     | Mrs A Kowalski was convicted. | Mrs A [W1] was convicted. |
+     | KOWALSKI, Peter was convicted. | [W1], Peter was convicted. |
+     | Peter "Pete" Kowalski was convicted. | Peter "Pete" [W1] was convicted. |
+     | I was hit by Peter\n\fPage 2\nKowalski in 1984. | I was hit by Peter\n\fPage 2\n[W1] in 1984. |
+
+2. **A variant of two given names gives the pseudonym to anyone who has the second.** Mary Jane Okafor
+   has the variant "Mary Jane". The text is "My sister Jane lied."
+   - Right: it's queued, as it is without that variant. NOTES.md queues "a given name that isn't a
+     registered variant".
+   - Seen: "My sister [W1] lied.", citing order 1.
+
+3. **A quoted pseudonym is destroyed when it starts a line.** Daniel Wong and Helen Okafor are
+   registered. With `quotes_pseudonyms`, the text is "I told Daniel\n[W2] had left."
+   - Right: "Daniel" is queued, as it is when that's all on one line, and it becomes "I told
+     [W1]\n[W2] had left." README.md says that quoted pseudonyms are "exported as they are".
+   - Seen: "I told \n[[W1]2] had left." Counsel can't mend it: assigning it to Daniel changes nothing,
+     and `null` publishes his name. "Tran,\n[W2]" does the same with a William Tran.
+
+4. **A transcript reference loses its letter.** Tom Kowalski is registered. The text is "See the
+   evidence of Kowalski, T1234:5-10."
+   - Right: "See the evidence of [W1], T1234:5-10.", as it is for a Daniel Kowalski. SPEC.md wants
+     citations to still work.
+   - Seen: "See the evidence of [W1]1234:5-10.", which also tells a reader W1's initial. Assigning it
+     to Tom changes nothing, and `null` publishes his surname.
+
+5. **A closing quotation mark becomes a possessive.** Tom Jones is registered. The text is "She said
+   ‘… I told Mr Jones’. That was false."
+   - Right: "She said ‘… I told [W1]’. That was false.", as it is without the "…".
+   - Seen: "She said ‘… I told [W1]’s. That was false." So the quotation never ends, and takes in the
+     witness's own words. Assigning it to Tom changes nothing. It also happens in "‘[h]e was with Mr
+     Jones’" and "‘the boys’ master was Mr Jones’". The other way round, "‘I took Jones’ car’" becomes
+     "‘I took [W1]’ car’", which shows that his name ends in an s. NOTES.md says "[W1]'s car".
+
+### Gaps for the owner to decide
+
+- **A full name inside someone else's isn't queued.** With just Daniel Kowalski Jr registered, "Daniel
+  Kowalski Sr was convicted." is exported as "[W1] Sr was convicted." With Ann Lee, "Mary Ann Lee"
+  becomes "Mary [W1]". NOTES.md allows it, but the harm is that of bug 1.
+- **Some plainly readable names are published with nothing queued.** For Daniel Kowalski, these are
+  the heading "D A N I E L  K O W A L S K I", "djkowalski@example.com" and "dk_statement.pdf". For
+  Col Baker, whose given name reads as a title, they're "I told Col." and "C.B.". With the variant
+  "T.J.", "Tj" is too, though "TJ" is queued.
+- **So are the usual other forms of a detail.** With "14 Wattle St", "4/3/46" and "0412 345 678"
+  registered, "14 Wattle Street, 04/03/46, +61 412 345 678" is exported unchanged, as README.md warns.
+- **One person can be registered twice, for good.** After Daniel Kowalski, "KOWALSKI Daniel" needs no
+  note, and gets [W2]. That withholds an earlier release of "Mr Kowalski rang.", and can't be undone.
+- **A replacement gives the pseudonym away.** Release 1 has "Daniel Kowalski rang.", and release 2 has
+  "[W1] rang." NOTES.md says so. Whoever kept the first can then name W1 in every other exhibit.
+- **A journal that's cut short after a crash can lose an order.** I released an unprotected name,
+  recorded an order for it, killed the service, and cut the journal inside that order. It restarted,
+  with a line in the log about the cut, and served the name. After a clean stop it refuses to start
+  instead. That's how the store recovers, but README.md doesn't say how to copy the data safely.
