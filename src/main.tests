@@ -510,6 +510,25 @@ fn assign_each(cass: TestClient, path: Str, positions: [Int], person: Str) {
   }
 }
 
+test "a surname is queued after a middle name that's a relative's given name" with scenarios {
+  with_server(() => {
+    cass = counsel()
+    _ = register(cass, "Daniel Kowalski")
+    _ = register(cass, "Peter Kowalski", protected: false)
+    path = submit(cass, ["My full name is Daniel Peter Kowalski."])
+    expect drafted(cass, path) == "My full name is [?] [?]."
+    expect mentions_on(cass, "{path}/queue") == ["1 Daniel [1]", "1 Peter Kowalski [1, 2]"]
+    assign_each(cass, path, [0, 1], "1")
+    expect drafted(cass, path) == "My full name is [W1] [W1]."
+    assign_each(cass, path, [1], "2")
+    expect drafted(cass, path) == "My full name is [W1] Peter Kowalski."
+
+    expect drafted(cass, submit(cass, ["It was Peter Daniel Kowalski."])) == "It was Peter [?]."
+    apart = submit(cass, ["I told Daniel. Peter Kowalski left."])
+    expect mentions_on(cass, "{apart}/queue") == ["1 Daniel [1]"]
+  })
+}
+
 test "counsel's decision outlasts the variant that found its mention" with scenarios {
   with_server(() => {
     (cass, text) = (counsel(), "We saw Bluey there.\nBluey barked.")
