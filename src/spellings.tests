@@ -168,7 +168,7 @@ test "a surname that may stand alone is queued just when a relative is protected
   // It makes no difference how the name was registered.
   ways: List<(Name, Variants)> = [(name, []), (name, [written]), ("{surname}, {given}", [])]
   for (registered, variants) in ways {
-    for protected in [[false, true], [true, true], [true, false], [false, false]] {
+    for protected in protections {
       reviewer = relatives(registered, variants, "Tom {surname}", protected)
       alone = relatives(registered, variants, "Tom Wu", protected)
       for start in line_starts {
@@ -197,4 +197,47 @@ test "any other clear name gets its pseudonym, though a relative is protected" {
 test "a reversed name isn't queued for someone who only shares its given name" {
   reviewer = relatives("Peter Okafor", [], "Peter Tran", [true, true])
   expect drafted(reviewer, "Okafor, Peter") == "[W1]"
+}
+
+const protections: List<List<Bool>> = [[false, true], [true, true], [true, false], [false, false]]
+
+// Each mention's words, its candidates, and whether it's queued.
+fn readings(reviewer: Reviewer, text: Str) -> List<(Text, List<register.PersonId>, Bool)> {
+  reviewer.findings(papers.bundle_title, text, []).map(it => {
+    (copy text[it.mention.start..it.mention.end], it.mention.candidates, it.outcome is :queued(_))
+  })
+}
+
+const blank_gaps: List<Text> = [" ", "\t\u{a0}", "\n", " \r\n12  ", "\n– 7 –\n\u{c}[1] "]
+
+test "a relative's name that may be the rest of someone's own is queued if either is protected" {
+  surname = each(surnames + ["van der Berg"])
+  given = each("Tom", "JOHN", "Tommy", "Dr Tom John", "Uncle Jack", "Jack")
+  variants: Variants = ["Tommy", "Uncle Jack"]
+  for protected in protections {
+    reviewer = relatives("Tom John {surname}", variants, "Peter Ian {surname} Jr", protected)
+    for rest in ["Peter {surname}", "P. I. {surname}", "Peter Ian {surname} Jr"] {
+      for gap in blank_gaps {
+        found = readings(reviewer, "saw {given}{gap}{rest}'s car")
+        expect (gap, found.last()) == (gap, some((rest, [1, 2], protected.has(true))))
+      }
+    }
+  }
+}
+
+test "a relative's name is their own after anything but a given name that goes with its surname" {
+  reviewer = relatives("Tom Okafor", ["Mr Okafor"], "Peter Okafor", each(protections))
+  for gap in [
+    ". ", ", ", " (", "' ", "'s ", " - ", ".\n", "\n(", "\n12 “", "\n*\n", " 12 ", " or ",
+  ] {
+    expect (gap, readings(reviewer, "Tom{gap}Peter Okafor")[1])
+      == (gap, ("Peter Okafor", [2], false))
+  }
+
+  for start in ["Tom Okafor\n", "Okafor\n", "Toms "] {
+    expect readings(reviewer, "{start}Peter Okafor")[1] == ("Peter Okafor", [2], false)
+  }
+
+  expect drafted(relatives("Tom Wu", [], "Peter Okafor", [true, true]), "Tom Peter Okafor")
+    == "[?] [W2]"
 }
