@@ -54,6 +54,11 @@
   others is protected.
 - A middle name that wasn't registered stays, between two queued mentions, until the whole name is
   added as a variant.
+- If a name comes straight after another registered person's given name, and ends in that person's
+  surname, they're a candidate for it too. It's then queued if any candidate is protected. Only white
+  space, breaks and printed numbers, with their own marks, may come between: no other mark, or title.
+- A variant that's a single name, such as "Danny" or "Mrs Nowak", counts as both a given name and a
+  surname, unless the person's other names show which it is. A description has neither.
 - A mention that can't be a protected person is left alone, and isn't queued. An unprotected
   person's name is queued if it contains a protected person's registered variant.
 - A name that's broken across lines gets its pseudonym on the last of them. Printed line and page

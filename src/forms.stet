@@ -17,7 +17,8 @@ pub data Joint { at: Size, gap: Gap, follows_initial: Bool }
 pub data Surname { start: Size, end: Size, comes_first: Bool }
 
 // `is_full` says that it has two names that are spelled out, apart from titles. The lone letters
-// of "d'Souza" and "Su'a" aren't initials.
+// of "d'Souza" and "Su'a" aren't initials. `is_given_name` and `is_surname` say that it's nothing
+// more than that.
 pub data Form {
   person: PersonId,
   is_protected: Bool,
@@ -26,6 +27,8 @@ pub data Form {
   joints: List<Joint>,
   surname: Surname,
   is_full: Bool,
+  is_given_name: Bool,
+  is_surname: Bool,
   has_initials: Bool,
   is_initials: Bool,
   ends_in_initial: Bool,
@@ -99,8 +102,10 @@ fn bare_parts(name: Str) -> List<Part> {
 // name, so that Mr and Mrs Okafor differ.
 pub fn bare_letters(name: Str) -> Text {
   parts = bare_parts(name)
-  if parts.size > 1 { parts.map(part => part.key).join("") } else { words.letters_of(name) }
+  if parts.size > 1 { letters_of(parts) } else { words.letters_of(name) }
 }
+
+fn letters_of(parts: [Part]) -> Text { parts.map(part => part.key).join("") }
 
 fn joined(parts: [Part]) -> Text { parts.map(part => part.text).join(" ") }
 
@@ -224,8 +229,38 @@ fn spellings_of(person: Person) -> Map<Text, Origin> {
   spellings
 }
 
+// The letters of each of one person's given names and surnames.
+data OwnNames { given: List<Text> = [], surnames: List<Text> = [] }
+
+fn own_names(person: Person) -> OwnNames {
+  var own = OwnNames {}, singles = List<Text>()
+  for name in [person.name] + person.variants {
+    parts = bare_parts(name)
+    if name != person.name and parts is [single] {
+      singles.push(single.key)
+    } else if name == person.name or not is_description(parts) {
+      at = surname_start(parts)
+      for part in parts[..at] {
+        own.given.extend([part.key] + part.halves.map(half => words.letters_of(half)))
+      }
+
+      own.surnames.extend([letters_of(parts[at..]), parts[parts.size - 1].key])
+    }
+  }
+
+  // Nothing says whether "Bluey" or "Sister Ryan" has a given name or another surname.
+  singles.retain(key => not own.given.has(key) and not own.surnames.has(key))
+  OwnNames { given: own.given + singles, surnames: own.surnames + singles }
+}
+
 // Returns none for a lone initial.
-fn form_of(person: PersonId, is_protected: Bool, spelling: Str, origin: Origin) -> Form? {
+fn form_of(
+  person: PersonId,
+  is_protected: Bool,
+  own: OwnNames,
+  spelling: Str,
+  origin: Origin,
+) -> Form? {
   form_words = words.split(spelling)
   parts = parts_of(spelling, form_words)
   var letters = "", joints = List<Joint>(), part_count = 0, is_initial = false
@@ -240,6 +275,9 @@ fn form_of(person: PersonId, is_protected: Bool, spelling: Str, origin: Origin) 
   }
 
   if letters.char_count() < 2 { return none }
+  has_initials = parts.any(part => part.is_initials)
+  is_given_name = not has_initials and own.given.has(letters)
+  is_surname = not has_initials and own.surnames.has(letters)
   Form {
     person,
     is_protected,
@@ -248,7 +286,9 @@ fn form_of(person: PersonId, is_protected: Bool, spelling: Str, origin: Origin) 
     joints,
     surname: surname_of(without_suffix(parts)),
     is_full: parts.count(part => not part.is_initials and not english.is_title(part.key)) >= 2,
-    has_initials: parts.any(part => part.is_initials),
+    is_given_name,
+    is_surname,
+    has_initials,
     is_initials: parts.all(part => part.is_initials),
     ends_in_initial: is_initial,
   }
@@ -260,8 +300,9 @@ pub type Index { forms: List<Form> }
 pub fn Index.new(people: Map<PersonId, Person>) -> Index {
   var forms = List<Form>()
   for id, person in people {
+    own = own_names(person)
     for spelling, origin in spellings_of(person) {
-      if form_of(id, person.is_protected, spelling, origin) is some(form) { forms.push(form) }
+      if form_of(id, person.is_protected, own, spelling, origin) is some(form) { forms.push(form) }
     }
   }
 

@@ -15,6 +15,8 @@ pub data Match {
   is_registered: Bool,
   is_certain: Bool,
   is_reversed: Bool,
+  is_given_name: Bool = false,
+  is_surname: Bool = false,
   is_plural: Bool = false,
   lone_surname: (Size, Size)? = none,
 }
@@ -232,5 +234,7 @@ pub fn match_of(form: Form, first: Size, last: Size, how: Fit) -> Match {
     is_registered: form.origin is :registered,
     is_certain: how is :certain,
     is_reversed: form.is_reversed(),
+    is_given_name: form.is_given_name,
+    is_surname: form.is_surname,
   }
 }

@@ -49,12 +49,27 @@ pub fn distinct(take people: List<PersonId>) -> List<PersonId> {
 
 fn people_of(found: [Match]) -> List<PersonId> { distinct(found.map(it => it.person)) }
 
+// The people whose given name is among the `earlier` matches, straight before the word `first`.
+fn named_before(text: Str, all: [Word], earlier: [Match], first: Size) -> Set<PersonId> {
+  given = earlier.filter(it => it.is_given_name and not it.is_plural and it.last + 1 == first)
+  if given.is_empty() or not words.follows_straight_on(text, all, first) { return Set() }
+  Set.of(given.map(it => it.person))
+}
+
+// Whether a name whose last word is `last` ends in this match of a surname, apart from any "Jr".
+fn is_final_surname(found: Match, all: [Word], last: Size) -> Bool {
+  found.is_surname
+    and (found.last == last or (found.last + 1 == last and english.suffixes.has(all[last].key)))
+}
+
 // Decides whom the words from `first` to `last` may mean, from all the matches that touch them.
+// `just_named` is the people whose given name comes straight before them.
 fn identify(
   touching: [Match],
   all: [Word],
   first: Size,
   last: Size,
+  just_named: Set<PersonId>,
 ) -> (List<PersonId>, PersonId?) {
   claim every it in touching {
     if it.is_registered { result.0.has(it.person) }
@@ -63,16 +78,21 @@ fn identify(
   whole = touching.filter(it => it.first == first and it.last == last)
   if not whole.any(it => it.is_certain) { return (people_of(touching), none) }
 
+  // In "Margaret Jane Okafor", Jane may be Margaret's middle name.
+  continued = touching.filter(it => is_final_surname(it, all, last) and just_named.has(it.person))
+
   // "Peter Okafor" isn't Margaret Okafor just because she may be called "Okafor". But a variant
   // that was registered always counts, "Okafor, Peter" may be two people, and a surname may stand
   // alone.
   has_comma = all[first + 1..=last].any(word => word.gap is :comma)
   var surnames = whole.filter_map(it => it.lone_surname).sorted()
   surnames.dedup()
-  candidates = people_of(touching.filter(it => {
-    place = (it.first, it.last)
-    it.is_registered or has_comma or place == (first, last) or surnames.has(place)
-  }))
+  candidates = people_of(
+    continued + touching.filter(it => {
+      place = (it.first, it.last)
+      it.is_registered or has_comma or place == (first, last) or surnames.has(place)
+    })
+  )
 
   // In "Ann Lee Wong", it isn't clear whose "Lee" is. And only counsel chooses between a name and a
   // protected person who has its lone surname.
@@ -81,7 +101,7 @@ fn identify(
       or (it.is_protected and surnames.has((it.first, it.last)))
   })
 
-  (candidates, if people_of(whole + rivals) is [person] { person } else { none })
+  (candidates, if people_of(whole + rivals + continued) is [person] { person } else { none })
 }
 
 // Whether the word `at` follows a title that belongs to it.
@@ -267,6 +287,7 @@ fn mention_of(
   name: Size,
   last: Size,
   floor: Size,
+  just_named: Set<PersonId>,
 ) -> Mention {
   claim last < all.size and all[last].end <= result.end and is_ending(result.ending)
   claim every at: Size {
@@ -290,7 +311,7 @@ fn mention_of(
     touching.push(former_match(text, all, assignment, name))
   }
 
-  (candidates, likely) = identify(touching, all, name, last)
+  (candidates, likely) = identify(touching, all, name, last, just_named)
 
   // A title among assigned words, such as "Bishop", may be someone's name by now.
   var others = touching.filter(it => first <= it.first < name).map(it => it.person)
@@ -378,6 +399,7 @@ pub fn find(text: Str, index: Index, passage: Passage, decided: [Decision]) -> L
     last = undivided_last(assigned, first, reach)
     next = last + 1
 
+    just_named = named_before(text, all, touching, name)
     touching.retain(it => it.last >= first)
     touching.append(found)
     for inner in first + 1..next {
@@ -393,7 +415,9 @@ pub fn find(text: Str, index: Index, passage: Passage, decided: [Decision]) -> L
     }
 
     floor = mentions.last()?.end else 0
-    mentions.push(mention_of(text, all, assigned, edit touching, first, name, last, floor))
+    mentions.push(
+      mention_of(text, all, assigned, edit touching, first, name, last, floor, just_named)
+    )
   }
 
   mentions

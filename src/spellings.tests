@@ -215,8 +215,8 @@ test "a relative's name that may be the rest of someone's own is queued if eithe
   given = each("Tom", "JOHN", "Tommy", "Dr Tom John", "Uncle Jack", "Jack")
   variants: Variants = ["Tommy", "Uncle Jack"]
   for protected in protections {
-    reviewer = relatives("Tom John {surname}", variants, "Peter Ian {surname} Jr", protected)
-    for rest in ["Peter {surname}", "P. I. {surname}", "Peter Ian {surname} Jr"] {
+    reviewer = relatives("Tom John {surname}", variants, "Karl Ian {surname} Jr", protected)
+    for rest in ["Karl {surname}", "K. I. {surname}", "Karl Ian {surname} Jr"] {
       for gap in blank_gaps {
         found = readings(reviewer, "saw {given}{gap}{rest}'s car")
         expect (gap, found.last()) == (gap, some((rest, [1, 2], protected.has(true))))

@@ -204,6 +204,25 @@ pub fn starts_line(text: Str, all: [Word], at: Size) -> Bool {
   text[all[at - 1].end..all[at].start].chars.any(c => layout.is_break(c))
 }
 
+// Whether only white space and printed numbers separate the word `at` from the one before it. The
+// marks of "– 7 –" or "[7]" belong to the number, but those that touch the word don't.
+pub fn follows_straight_on(text: Str, all: [Word], at: Size) -> Bool {
+  if all[at].gap is not :line_break { return all[at].gap is :space }
+  var has_mark = false, has_number = false, ends_in_mark = false
+  for c in text[all[at - 1].end..all[at].start].chars {
+    if layout.is_break(c) {
+      if has_mark and not has_number { return false }
+      (has_mark, has_number) = (false, false)
+    }
+
+    ends_in_mark = not (c.is_space() or unicode.is_digit(c) or unicode.is_default_ignorable(c))
+    has_mark = has_mark or ends_in_mark
+    has_number = has_number or unicode.is_digit(c)
+  }
+
+  (has_number or not has_mark) and not ends_in_mark
+}
+
 // All the letters of a name, so that "O'Brien" and "OBRIEN" are the same. Saved names are checked
 // and indexed by this, so its answers can't change.
 pub fn letters_of(text: Str) -> Text {
