@@ -485,6 +485,23 @@ test "an order lists a transcript's answer that may have its person's surname" w
   })
 }
 
+test "an order lists a surname after a letter that may not be an initial" with scenarios {
+  with_server(() => {
+    cass = counsel()
+    for given in ["Daniel", "Irena", "Ben"] { _ = register(cass, "{given} Kowalski", false) }
+    text = "Tom ran and so did I. Kowalski stayed.\nB. Kowalski had the key.\nMrs I. Kowalski rang."
+    path = submit(cass, [text])
+    _ = approve(cass, path)
+    expect_served(cass, path, 1, text)
+    expect lines_on(cass, order(cass, 1).text_at("replacements"))
+      == ["1 text 1:1 [1]", "1 text 1:2 [1]"]
+
+    assign_each(cass, path, [0], "2")
+    assign_each(cass, path, [1], "3")
+    expect_served(cass, path, 1, text)
+  })
+}
+
 test "a name that's written surname first is queued if that may be a relative" with scenarios {
   with_server(() => {
     cass = counsel()
