@@ -71,9 +71,10 @@ test "assigned words are queued again, whole, once they may be another protected
     ("Noel Bluey", "Noel Bluey"),
     ("Bishop Kowalski", "Noel Bishop"),
     ("A. Snow", "Irena Snow"),
+    ("V. Snow", "Irena Snow"),
   )
 
-  decided = assign_all_to_daniel(with_daniel(["Bluey", "A. Snow"]), text)
+  decided = assign_all_to_daniel(with_daniel(["Bluey", "A. Snow", "V. Snow"]), text)
   expect drafted(with_daniel([], [Name(other)]), text, decided) == "[?]"
 }
 

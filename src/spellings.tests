@@ -2,6 +2,7 @@
 // and what's around it, and read the draft as the public would.
 import unicode
 import ./exports { Draft }
+import ./exposure
 import ./papers { Bundle }
 import ./register { Name, Person, Variants }
 import ./review { Reviewer }
@@ -240,4 +241,33 @@ test "a relative's name is their own after anything but a given name that goes w
 
   expect drafted(relatives("Tom Wu", [], "Peter Okafor", [true, true]), "Tom Peter Okafor")
     == "[?] [W2]"
+}
+
+// Whatever a letter may be, a reader can take the surname after it by itself.
+test "no lone letter before a surname hides it from counsel or from an order" {
+  (surname, letter) = (each(surnames + ["van der Berg"]), each("A", "I", "V", "É"))
+  name: Name = "{letter}vy {surname}"
+  variants: Variants = each([], [Name("{letter}. {surname}")], [Name("{letter} {surname} Jr")])
+  then = relatives(name, variants, "Tom {surname}", [false, false])
+  now = relatives(name, variants, "Tom {surname}", [each(false, true), true])
+  for start in line_starts + ["so did ", "saw the judge\n", "Yes, Doctor. "] {
+    for gap in [". ", " ", ".", ".\n7 "] {
+      original = Bundle { title: "{start}{letter}{gap}{surname} Jr stayed.", documents: [] }
+      expect readings(now, original.title).map(it => (it.1, it.2)) == [([1, 2], true)]
+      listed = exposure.find(now, original, [], Draft(then, original, []).export)
+      expect listed is [line] and line.people.has(2)
+    }
+  }
+}
+
+test "a title shows that a letter is an initial, unless it ends someone else's name" {
+  reviewer = relatives("Ivy Okafor", ["Ivy Bishop"], "Tom Okafor", [true, true])
+  expect drafted(reviewer, each("Mrs I. Okafor", "Rev. Dr I Okafor")) == "[W1]"
+  expect drafted(reviewer, "Ivy Bishop\nI. Okafor") == "[W1]\n[?]"
+}
+
+test "a surname's own first letter isn't a lone one" {
+  written = each("O'Brien", "OBrien")
+  expect readings(relatives("Sean O'Brien", [], "Tom Brien", [false, true]), written)
+    == [(written, [1], false)]
 }
