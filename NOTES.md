@@ -49,9 +49,9 @@
 - These are queued even with one candidate: a given name that isn't a registered variant, a single
   name in lower case, a plural, "MO" without stops, a common word such as "May", and a single name
   beside another capitalised word, as in "Peter Okafor" when Peter isn't registered.
-- A name that's written surname first, or whose only initial is an A or a Q that's the first letter on
-  its line, also has as candidates everyone whom its surname alone fits. It's queued if one of those
-  others is protected.
+- A name that's written surname first, that's just one initial and then a surname with no title, or
+  whose only initial is an A or a Q that's the first letter on its line, also has as candidates
+  everyone whom its surname alone fits. It's queued if one of those others is protected.
 - A middle name that wasn't registered stays, between two queued mentions, until the whole name is
   added as a variant.
 - If a name comes straight after another registered person's given name, and ends in that person's

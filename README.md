@@ -215,7 +215,8 @@ A saved release that lost line numbers to such a run is still served, and is on 
 the bundle again restores them. If counsel had assigned that mention to a person, they first have to
 assign it by `null`, and then decide again any mention that's still there.
 
-A transcript's "A. Okafor did" and a list's "Okafor, Peter and John" each have one mention, which is
-queued if the surname alone fits another protected person. Counsel can't divide it, so the "A." or
-the "Peter" goes with the surname when that's replaced, as in "[W1] did". An answer that has a second
-initial, such as "A. M. Okafor", is simply read as Ann Mary Okafor's name if she's registered.
+A transcript's "A. Okafor did", "so did I. Okafor left" and a list's "Okafor, Peter and John" each have
+one mention if the letter or the "Peter" fits a registered Okafor. It's queued if the surname alone
+fits another protected person. Counsel can't divide it, so the letter or the "Peter" goes with the
+surname when that's replaced, as in "so did [W1] left". An answer that has a second initial, such as
+"A. M. Okafor", is simply read as Ann Mary Okafor's name if she's registered.

@@ -178,7 +178,7 @@ test "an export waits for counsel to resolve the queue and approve it" with scen
     expect olive.get("{path}/releases").int_at("releases.size") == 1
 
     // The pseudonyms are the same in the next bundle.
-    second = submit(olive, ["P. Okafor and M. Okafor"])
+    second = submit(olive, ["Mr P. Okafor and Ms M. Okafor"])
     _ = approve(cass, second)
     expect exported(olive, second) == "[W2] and [W1]"
   })
@@ -458,7 +458,7 @@ fn mentions_on(client: TestClient, list: Str) -> List<Text> {
   found
 }
 
-const transcript = "12 Q. Who locked it?\n13 A. Okafor did.\n14 I wrote to A. Okafor."
+const transcript = "12 Q. Who locked it?\n13 A. Okafor did.\n14 I wrote to Ms A. Okafor."
 
 test "a transcript's answer is queued if its surname may be a protected person's" with scenarios {
   with_server(() => {
@@ -471,7 +471,7 @@ test "a transcript's answer is queued if its surname may be a protected person's
     _ = assign(cass, path, mention, "2")
     expect drafted(cass, path) == transcript
     _ = assign(cass, path, mention, "1")
-    expect drafted(cass, path) == "12 Q. Who locked it?\n13 [W1] did.\n14 I wrote to A. Okafor."
+    expect drafted(cass, path) == "12 Q. Who locked it?\n13 [W1] did.\n14 I wrote to Ms A. Okafor."
   })
 }
 

@@ -62,6 +62,15 @@ fn is_final_surname(found: Match, all: [Word], last: Size) -> Bool {
     and (found.last == last or (found.last + 1 == last and english.suffixes.has(all[last].key)))
 }
 
+// Whether this match is the surname of a name that has nothing before it but one letter. That may
+// be no initial, as in "so did I. Okafor left" or a list's "B. Okafor had the key".
+fn follows_lone_letter(found: Match, all: [Word], first: Size, last: Size) -> Bool {
+  found.first == first + 1
+    and is_final_surname(found, all, last)
+    and all[first].is_initial()
+    and all[first + 1].gap is not :nothing | :apostrophe
+}
+
 // Decides whom the words from `first` to `last` may mean, from all the matches that touch them.
 // `just_named` is the people whose given name comes straight before them.
 fn identify(
@@ -69,6 +78,7 @@ fn identify(
   all: [Word],
   first: Size,
   last: Size,
+  has_title: Bool,
   just_named: Set<PersonId>,
 ) -> (List<PersonId>, PersonId?) {
   claim every it in touching {
@@ -85,7 +95,9 @@ fn identify(
   // that was registered always counts, "Okafor, Peter" may be two people, and a surname may stand
   // alone.
   has_comma = all[first + 1..=last].any(word => word.gap is :comma)
-  var surnames = whole.filter_map(it => it.lone_surname).sorted()
+  lettered = touching.filter(it => not has_title and follows_lone_letter(it, all, first, last))
+  var surnames = whole.filter_map(it => it.lone_surname) + lettered.map(it => (it.first, it.last))
+  surnames.sort()
   surnames.dedup()
   candidates = people_of(
     continued + touching.filter(it => {
@@ -311,7 +323,9 @@ fn mention_of(
     touching.push(former_match(text, all, assignment, name))
   }
 
-  (candidates, likely) = identify(touching, all, name, last, just_named)
+  start = if exact is none { start_with_titles(all, first, floor) } else { all[first].start }
+  has_title = start < all[name].start
+  (candidates, likely) = identify(touching, all, name, last, has_title, just_named)
 
   // A title among assigned words, such as "Bishop", may be someone's name by now.
   var others = touching.filter(it => first <= it.first < name).map(it => it.person)
@@ -325,7 +339,6 @@ fn mention_of(
 
   whole = touching.filter(it => it.first == name and it.last == last)
   (end, ending) = end_and_ending(text, all, last, is_plural(whole, exact), exact?.end)
-  start = if exact is none { start_with_titles(all, first, floor) } else { all[first].start }
   people = if others.is_empty() { candidates } else { distinct(candidates + others) }
   Mention { start, end, candidates: people, likely, ending, after_titles: all[name].start }
 }

@@ -22,7 +22,8 @@ fn okafors(text: Str) -> Text {
 }
 
 expect okafors("Margaret Okafor, Peter Okafor") == "<Margaret Okafor|1|1>, <Peter Okafor|2|2>"
-expect okafors("P. Okafor told Mrs Okafor.") == "<P. Okafor|2|2> told <Mrs Okafor|?|1,2>."
+expect okafors("P. Okafor told Mrs Okafor.") == "<P. Okafor|?|1,2> told <Mrs Okafor|?|1,2>."
+expect okafors("Mr P. Okafor") == "<Mr P. Okafor|2|2>"
 expect okafors("ask Okafor, Peter") == "ask <Okafor, Peter|?|1,2>"
 expect okafors("ask Okafor Peter") == "ask <Okafor Peter|?|1,2>"
 expect okafors("Mrs Okafor, Peter and I") == "<Mrs Okafor|?|1,2>, <Peter|?|2> and I"

@@ -25,8 +25,8 @@ fn margaret() -> Person { person("Margaret Okafor", true) }
 
 fn peter(is_protected: Bool) -> Person { person("Peter Okafor", is_protected) }
 
-expect outcomes([margaret(), peter(false)], "M. Okafor, P. Okafor, Mr Okafor, Peter")
-  == [:replaced(1), :kept, :queued([1]), :kept]
+expect outcomes([margaret(), peter(false)], "M. Okafor, P. Okafor, Mr P. Okafor, Mr Okafor, Peter")
+  == [:replaced(1), :queued([1]), :kept, :queued([1]), :kept]
 
 test "only counsel lets a registered variant stay, even in someone else's name" {
   people = [person("Margaret Okafor", true, ["Okafor"]), peter(false)]

@@ -191,8 +191,8 @@ test "an answer's letter may come after a title or a given name, and before more
 test "any other clear name gets its pseudonym, though a relative is protected" {
   variants: Variants = ["Bea Okafor", "Ann Okafor, Jr"]
   reviewer = relatives("Ann Mary Okafor", variants, "Tom Okafor", [true, true])
-  name = each("Ann Okafor", "B. Okafor", "A. M. Okafor", "Dr A. Okafor", "Ann Okafor, Jr")
-  expect drafted(reviewer, "{name} wrote to A. Okafor") == "[W1] wrote to [W1]"
+  name = each("Ann Okafor", "Ms B. Okafor", "A. M. Okafor", "Dr A. Okafor", "Ann Okafor, Jr")
+  expect drafted(reviewer, "{name} wrote to A. Okafor") == "[W1] wrote to [?]"
 }
 
 test "a reversed name isn't queued for someone who only shares its given name" {
