@@ -867,6 +867,21 @@ test "line numbers inside a detail or a name stay, and add no candidate to it" w
   })
 }
 
+test "names and details are found across line numbers in the right margin" with scenarios {
+  with_server(() => {
+    cass = counsel()
+    _ = register_with(cass, "Daniel Kowalski", ["0412 345 678", "4/3/46"])
+    path = submit(cass, ["I met Daniel Kowal- 10\nski. Ring 0412 345\t11\n678."])
+    expect drafted(cass, path) == "I met  10\n[W1]. Ring \t11\n[REDACTED]."
+    _ = approve(cass, path)
+    restart()
+    expect_served(cass, path, 1, "I met  10\n[W1]. Ring \t11\n[REDACTED].")
+
+    blank_lines = submit(cass, ["He left.   43\n   44\n   45\n   46"])
+    expect mentions_on(cass, "{blank_lines}/mentions") == []
+  })
+}
+
 test "whatever fails, an acknowledged order or release is kept, and a retry doesn't repeat it"
     with scenarios {
   with_server(() => {
