@@ -67,9 +67,18 @@ fn end_of_run(text: Str, at: Size) -> Size {
   end
 }
 
-fn starts_line_with_number(text: Str, at: Size) -> Bool {
+fn starts_line(text: Str, at: Size) -> Bool {
   line = text.bytes[..at].find_last_where(byte => byte is '\n' | '\u{c}') else 0
-  text[at].is_digit() and not text.bytes[line..at].any(byte => byte.is_letter() or byte.is_digit())
+  not text.bytes[line..at].any(byte => byte.is_letter() or byte.is_digit())
+}
+
+fn ends_line_after_space(text: Str, at: Size) -> Bool {
+  next = text.bytes[end_of_run(text, at)..].first_where(byte => byte is not ' ' | '\t')
+  text.get(at - 1) is some(' ' | '\t') and next is none | some('\n' | '\r' | '\u{c}')
+}
+
+fn is_line_number(text: Str, at: Size) -> Bool {
+  text[at].is_digit() and (starts_line(text, at) or ends_line_after_space(text, at))
 }
 
 // The offsets of the letters and digits that spell `rest`, from `at` on.
@@ -81,7 +90,7 @@ fn spelled(text: Str, at: Size, rest: Str) -> List<Size>? {
   if at == text.size { return none }
   if not is_sign(text, at) { return spelled(text, at + 1, rest) }
   if text[at] == rest[0] and spelled(text, at + 1, rest[1..]) is some(later) { return [at] + later }
-  if not starts_line_with_number(text, at) { return none }
+  if not is_line_number(text, at) { return none }
   spelled(text, end_of_run(text, at), rest)
 }
 
@@ -90,7 +99,7 @@ fn only_counts_up(text: Str, start: Size, end: Size) -> Bool {
   var numbers = List<(Size, Int)>()
   for at in start..end {
     if text[at].is_space() or is_inside_run(text, at) { continue }
-    if not starts_line_with_number(text, at) { return false }
+    if not is_line_number(text, at) { return false }
     numbers.push((at, text[at..end_of_run(text, at)].to_int() else panic("it's a short number")))
   }
 
@@ -111,7 +120,7 @@ fn expect_plain_answer(details: [Text], text: Str) {
       end = offsets[offsets.size - 1] + 1
       if only_counts_up(text, at, end) { continue }
       for covered in at..end { expected.add((covered, i + 1)) }
-      own_numbers.extend(offsets.filter(it => starts_line_with_number(text, it)))
+      own_numbers.extend(offsets.filter(it => is_line_number(text, it)))
     }
   }
 
@@ -140,7 +149,21 @@ test "the search agrees with a plain one, on texts that are full of line numbers
 }
 
 test "the search agrees with a plain one, on numbers that mostly count up" (seed: u32) {
-  gaps = ["\n", "\n", "\n", "\n", " \r\n\t", "\n\n0", "\u{c}", "\n\u{c}", " ", "-\n", "\n-", " a\n"]
+  gaps = [
+    "\n",
+    "\n",
+    "\n",
+    "\n",
+    " \r\n\t",
+    "\n\n0",
+    "\u{c}",
+    "\n\u{c}",
+    " ",
+    "-\n",
+    "\n-",
+    " a\n",
+    "\na\t",
+  ]
   var rng = random.new(seed)
   for _ in 0..20 {
     var text = "", number = rng.below(12), details: List<Text> = List.filled(4, "")

@@ -174,6 +174,17 @@ test "a full name that stands alone gets its own pseudonym, without counsel" (
   expect draft.export.bundle == bundle_of(named.map(who => "zzz [W{Int(who) + 1}]'s\n").join(""))
 }
 
+test "numbering lines on the right changes nothing else in a draft, and every number stays" (
+  pieces: List<(Piece, Separator)>,
+  protected: List<Witness>,
+) {
+  (reviewer, margin) = (reviewer_with(protected), each(" 99", "\t 99"))
+  plain = statement(pieces).replace("\r", "")
+  expected = Draft(reviewer, bundle_of(plain), []).export.bundle.title.replace("\n", "{margin}\n")
+  numbered = bundle_of(plain.replace("\n", "{margin}\n"))
+  expect Draft(reviewer, numbered, []).export.bundle.title == expected
+}
+
 test "a later order finds a release that shows the name, and a new release clears it" (
   pieces: List<(Piece, Separator)>,
   protected: List<Witness>,
@@ -241,6 +252,8 @@ table Filler  | text: Str        | left: Str {
   hyphen      | "-\n"            | "\n"
   indent      | " \r\n\t> "      | "\r\n\t"
   line_number | "\n 99  "        | "\n 99  "
+  on_right    | ", \t98 \r\n"    | " \t98\r\n"
+  on_both     | " 98\n9 99\n"    | " 98\n9 99\n"
   page        | "\n[9]\n\u{c}9 " | "\n9\n\u{c}9 "
 }
 

@@ -128,6 +128,9 @@ test "a contraction or a possessive isn't a name with an apostrophe added" {
 const line_ends: List<Text> = [
   "\n",
   " \r\n12  ",
+  "   10\n",
+  "\t10 \r\n11 ",
+  " 47\nExhibit 4\u{c}Royal Commission 2\n",
   "\n\u{c}",
   "\nExhibit 4, page 1\n\u{c}Royal Commission\n1 ",
   "\rExhibit 4\u{c}Royal Commission\r",
@@ -209,7 +212,7 @@ fn readings(reviewer: Reviewer, text: Str) -> List<(Text, List<register.PersonId
   })
 }
 
-const blank_gaps: List<Text> = [" ", "\t\u{a0}", "\n", " \r\n12  ", "\n– 7 –\n\u{c}[1] "]
+const blank_gaps: List<Text> = [" ", "\t\u{a0}", "\n", " \r\n12  ", "  10\n", "\n– 7 –\n\u{c}[1] "]
 
 test "a relative's name that may be the rest of someone's own is queued if either is protected" {
   surname = each(surnames + ["van der Berg"])
