@@ -5,6 +5,10 @@
   such as "Re Kowalski" would put a protected name in an export, so rules 1 and 13 outrank citing it
   word for word. Today whatever may be protected is hidden without counsel, even the "May" of
   "Direction of 3 May" if May Lee is protected, and a reader who knows the order can guess that word.
+- **Should a run of line numbers allow the same number in both margins?** Each number in a run has to
+  be one more than the last, so blank lines that read "43  43" to "46  46" spell the date "4/3/46", and
+  two numbers are hidden until counsel assigns them by `null`. Allowing it would publish a real
+  "12 12" that has its "13" on the next line.
 
 ## Rules that must always hold
 1. No registered variant of a protected name is in an export, titles included, unless counsel
@@ -28,6 +32,7 @@
 16. A run of printed line numbers that only counts up is never, by itself, taken for a detail.
 17. A release cites every order that, when it was approved, named someone whose pseudonym the service
     put in it, and no other order. One that was saved before there were citations cites nothing.
+18. A printed line number, in either margin, never keeps a name or a detail from being found.
 
 ## Other rules
 - "Titles" means both headings and honorifics. The titles of a bundle and its documents are treated
@@ -62,8 +67,9 @@
 - A mention that can't be a protected person is left alone, and isn't queued. An unprotected
   person's name is queued if it contains a protected person's registered variant.
 - A name that's broken across lines gets its pseudonym on the last of them. Printed line and page
-  numbers between its parts are kept. If footnotes or a header split a hyphenated word, each half is
-  queued. The second has to start a line within 60 words of the form feed.
+  numbers between its parts are kept, and one in the right margin keeps the spaces and tabs just
+  before it. If footnotes or a header split a hyphenated word, each half is queued. The second has to
+  start a line within 60 words of the form feed.
 - A title is removed with a name even from the line before it, as in "the Judge" and then "Ann Lee".
 - "Jones' car" becomes "[W1]'s car", and "the O'Briens' car" becomes "the [W1]s' car". "Lees" keeps
   its "s" if counsel assigns it to Ann Lee, but not if to Bo Lees.
@@ -83,11 +89,13 @@
 - A detail matches wherever just its letters and digits come in order, whatever their case and
   accents, and whatever else is between them. A match can't start or end between two letters, in any
   script, or between two digits. It takes in a "(" just before it that closes inside it.
-- A number that starts a line belongs to a match if it can, and is otherwise passed over. One that
-  belongs to any match is hidden, even if another match passes over it. A number starts its line if
-  no letter or digit comes before it there, as the 7 of "– 7 –" or "[7]" does.
+- A number is in the left margin if no letter or digit comes before it on its line, as the 7 of
+  "– 7 –" or "[7]" is. Any other is in the right margin if it follows a tab or any kind of space, and
+  only white space follows it on its line.
+- A number in either margin belongs to a match if it can, and is otherwise passed over. One that
+  belongs to any match is hidden, even if another match passes over it.
 - A run of line numbers isn't a match. From its first character to its last, that's more than one
-  line of nothing but white space and numbers that start their lines. Each after the first, passed
+  line of nothing but white space and numbers in either margin. Each after the first, passed
   over or not, is one more than the number before it, or is a 1 with a form feed between them.
 - A run goes by its numbers' values, so "10" follows "09". It may start on a text's first line, and
   any break, even a lone carriage return, divides its lines.
@@ -104,8 +112,9 @@
   counsel assigns it by `null` and then decides it again.
 - A detail mention whose decision has lapsed is queued again, even if all its candidates are protected.
 - A hidden detail becomes `[REDACTED]`, on the last of its lines, with no "s" or "'s" from a name that
-  it took in. Only its breaks stay, with each line's indent, and any number that was passed over with
-  the spaces just after it. An original's own "[REDACTED]" is ordinary text.
+  it took in. Only its breaks stay, with each line's indent, and any number that was passed over. That
+  keeps the spaces just after it in the left margin, and those just before it in the right. An
+  original's own "[REDACTED]" is ordinary text.
 - If a release shows any letter or digit of a detail mention that today's draft hides or queues, the
   line where it starts is listed. That includes a digit that the release kept as a line number. A
   released `[REDACTED]` is never itself a reason to list a line.

@@ -98,7 +98,7 @@ takes about 2 seconds, or 10 if it's nothing but names. Namesakes add to that. A
 gets 507, as does a list of replacements that reaches it.
 
 A person may have 20 details, and the register 20,000. Those add about a second to a search of the
-largest bundle, or 10 if every page has a column of bare line numbers. Any number that starts a line
+largest bundle, or 10 if every page has a column of bare line numbers. Any number in either margin
 may be passed over, so a very long column can spell thousands of numeric details at once. 50,000
 such lines in a row take about 5 seconds, and 4,000 numbered but blank pages take 8 against 20,000
 birth dates. A request that passes 30 gets 504. So do megabytes of "1 1" lines, if a detail is a
@@ -168,6 +168,8 @@ Only tested:
   with a slow, plain search on generated texts that are full of line numbers.
 - **That a run of line numbers isn't taken for a detail.** src/numbering.tests generates runs, and
   details that they spell, which have to change no mention, draft or list.
+- **That a line number in the right margin hides nothing from the search.** Numbering a generated
+  statement's lines has to change nothing else in its draft.
 - **Which of a mention's digits stay in its margins.** The proofs about digits go by the same rule as
   the code that cuts a mention out. That the rule keeps just a detail's passed-over numbers, and that
   the exported text follows it, is tested by breaking a detail at every place.
@@ -207,9 +209,9 @@ another form has to be registered too. Nor is a detail found if a header's words
 
 Printed line numbers that only count up aren't taken for a detail, so the blank lines 43 to 46 aren't
 the date "4/3/46". A real detail that looks just like such a run isn't found either, as when "84/85"
-is written as an 84 alone on its line and an 85 that starts the next. Everything else that spells a
-detail matches, even by chance, as "$43.46" or a page number 4346 does. Counsel can assign those to
-someone else.
+is written as "File 84" at the end of a line and an 85 that starts the next. Everything else that
+spells a detail matches, even by chance, as "$43.46" or a page number 4346 does. Counsel can assign
+those to someone else.
 
 A saved release that lost line numbers to such a run is still served, and is on no list. Approving
 the bundle again restores them. If counsel had assigned that mention to a person, they first have to

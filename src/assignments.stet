@@ -2,8 +2,10 @@
 // of the variant or the detail that found them.
 import ./decisions { Decision }
 import ./details { Found, Match }
+import ./mentions { Numbers }
 import ./papers { Passage }
 import ./register { PersonId }
+import ./tokens
 import ./words { Word }
 
 // A decision for `person` on the words from `first` to `last`. `end` and `is_plural` are its own.
@@ -65,6 +67,14 @@ pub spec fn detail_assignee(passage: Passage, decided: [Decision], at: Size) -> 
   }
 }
 
+// The offsets of the numbers that end a line of a detail mention, and that it didn't pass over.
+fn own_on_right(text: Str, start: Size, end: Size, numbers: Numbers) -> List<Size> {
+  passed_over = Set.of(numbers.right_margins)
+  tokens.right_margins(text, start, end)
+    .filter(it => not passed_over.has(it.start))
+    .map(it => it.number)
+}
+
 // Adds a match for each detail mention that counsel assigned to someone, unless later decisions
 // cover all of it.
 pub fn add_details(edit found: Found, text: Str, passage: Passage, decided: [Decision]) {
@@ -91,16 +101,17 @@ pub fn add_details(edit found: Found, text: Str, passage: Passage, decided: [Dec
 
     if decision.passage != passage { continue }
     Decision { start, end, .. } = decision
-    if decision.kind is :detail(own_numbers)
+    if decision.kind is :detail(numbers)
         and decision.person is some(person)
         and is_overruled[start..end].has(false) {
       found.matches.push(Match { start, end, people: [person] })
-      found.own_numbers.extend(own_numbers)
+      found.own_on_left.extend(numbers.own)
+      found.own_on_right.extend(own_on_right(text, start, end, numbers))
     }
 
     for at in start..end { is_overruled[at] = true }
   }
 
-  found.own_numbers.sort()
-  found.own_numbers.dedup()
+  found.own_on_left.sort()
+  found.own_on_left.dedup()
 }

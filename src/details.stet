@@ -1,8 +1,9 @@
 // Finds the registered details in a text.
 //
-// A number that starts a line belongs to a match if it can, which depends on what follows it. So
+// A number in either margin belongs to a match if it can, which depends on what follows it. So
 // the text is read backwards, and a reading that takes the number replaces one that passes over it.
 import ./lexicon { Lexicon, Tail }
+import ./mentions { Numbers }
 import ./numbering { Runs }
 import ./register { Person, PersonId }
 import ./tokens { Token }
@@ -38,7 +39,7 @@ fn Reading.empty(keys: Lexicon, at: Size) -> Reading {
   Reading { tail: keys.empty_tail(), start: at, end: at }
 }
 
-// The readings in a run of numbers that each start a line. Any of those may be passed over, so no
+// The readings in a run of numbers that are all in margins. Any of those may be passed over, so no
 // reading ends here. To save trying them all on each number, `waiting` has the ones that can take
 // it, by their positions in `readings`, and the tails that they'd then spell.
 data Column {
@@ -144,9 +145,24 @@ fn start_with_bracket(text: Str, start: Size, end: Size) -> Size {
 // `start` and `end` are byte offsets. Matches of one detail that overlap are given as one.
 pub data Match { start: Size, end: Size, people: List<PersonId> } where start < end
 
-// The matches may overlap. `own_numbers` has the offset of each number that starts a line and
-// belongs to one of them, in order.
-pub data Found { matches: List<Match> = [], own_numbers: List<Size> = [] }
+// The matches may overlap. `own_on_left` has the offset of each number that starts a line and
+// belongs to one of them, in order, and `own_on_right` has those that only end one.
+pub data Found {
+  matches: List<Match> = [],
+  own_on_left: List<Size> = [],
+  own_on_right: Set<Size> = Set(),
+}
+
+// The numbers of a detail mention from `start` to `end`.
+pub fn Found.numbers_in(self, text: Str, start: Size, end: Size) -> Numbers {
+  rest = @own_on_left[@own_on_left.partition_point(at => at < start)..]
+  passed_over =
+    tokens.right_margins(text, start, end).filter(it => not @own_on_right.has(it.number))
+  Numbers {
+    own: rest[..rest.partition_point(at => at < end)],
+    right_margins: passed_over.map(it => it.start),
+  }
+}
 
 pub fn find(text: Str, index: Index) -> Found {
   var found = Found {}
@@ -184,7 +200,12 @@ pub fn find(text: Str, index: Index) -> Found {
   var match_count = 0
   for at, token in all {
     match_count += changes[at]
-    if match_count > 0 and token.may_be_passed_over { found.own_numbers.push(token.start) }
+    if match_count == 0 or not token.may_be_passed_over { continue }
+    if token.starts_line {
+      found.own_on_left.push(token.start)
+    } else {
+      found.own_on_right.add(token.start)
+    }
   }
 
   found

@@ -34,10 +34,15 @@ test "a run of line numbers goes by their values, in any script and of any lengt
   expect matched("1{nines}2{nines}", "1{nines}\n2{nines}") == "1{nines}\n2{nines}"
 }
 
-test "a run ends at a mark, or at a number that's out of turn or doesn't start its line" {
+test "a run ends at a mark, or at a number that's out of turn or in neither margin" {
   text = each("43\n45\n46", "43\n44\n44\n45\n46", "43\n44.\n45\n46", "43\u{c}46")
   expect matched("4/3/46", text) == text
-  expect matched("43/45/46", "43\n44 45\n46") == "43\n44 45\n46"
+  expect matched("43/45/46", "43\n44 45 46\n47") == "43\n44 45 46"
+}
+
+test "a run may be in either margin, but has more than one line" {
+  expect matched("43/45/46", "43\n44 45\n46") == "" and matched("84/85", "File 84\n85") == ""
+  expect matched("84/85", "83\n84 85\n86") == "84 85"
 }
 
 test "a detail is found in the same column as a run that spells it" {
@@ -133,7 +138,10 @@ fn expect_plain_answer(details: [Text], text: Str) {
   }
 
   expect (details, text, actual) == (details, text, expected)
-  expect (details, text, found.own_numbers) == (details, text, own_numbers.keys().sorted())
+  on_left = own_numbers.keys().filter(it => starts_line(text, it)).sorted()
+  expect (details, text, found.own_on_left) == (details, text, on_left)
+  expect (details, text, found.own_on_right)
+    == (details, text, own_numbers.difference(Set.of(on_left)))
 }
 
 fn drawn(edit rng: random.Rng, pieces: [Str], count: Size) -> Text {

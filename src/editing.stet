@@ -2,6 +2,7 @@
 import unicode
 import ./layout
 import ./mentions { Kind }
+import ./tokens
 import ./words
 
 // The line feeds and form feeds of a text, in order.
@@ -12,24 +13,42 @@ pub type OneLine = Text where not it.has('\n') and not it.has('\u{c}')
 pub data Replacement { start: Size, end: Size, text: OneLine, kind: Kind = :name }
 
 // What a character of a mention is a part of. `marks` come between a line's indent and its first
-// letter or digit. All of a name's line is `indent` until its first letter.
+// letter or digit. All of a name's line is `indent` until its first letter. The last two zones make
+// up a right margin.
 table Zone     | is_kept: Bool {
   inside       | false
   indent       | true
   marks        | false
   line_number  | true
   after_number | true
+  right_spaces | true
+  right_number | true
+}
+
+fn has_offset(sorted: [Size], at: Int) -> Bool {
+  sorted.get(sorted.partition_point(offset => offset < at)) == at
+}
+
+// The offsets at which the right margins start that a mention passed over. `start` is its own.
+fn right_margins(mention: Str, start: Size, kind: Kind) -> List<Size> {
+  if kind is :detail(numbers) { return numbers.right_margins }
+  tokens.right_margins(mention, 0, mention.size).map(it => start + it.start)
 }
 
 // The zone of the character `c`, which is at the offset `at` and follows one in this zone.
-fn Zone.next(self, c: Char, at: Int, kind: Kind) -> Zone {
+fn Zone.next(self, c: Char, at: Int, kind: Kind, on_right: [Size]) -> Zone {
   if layout.is_break(c) { return :indent }
-  if self is :inside or words.is_letter(c) { return :inside }
-  :detail(own_numbers) = kind else return self
+  if words.is_letter(c) { return :inside }
+  if self is not :indent and has_offset(on_right, at) { return :right_spaces }
+  if self is :right_spaces | :right_number and unicode.is_digit(c) { return :right_number }
+  if self is :inside | :right_number { return :inside }
+  :detail(numbers) = kind else return self
   match self {
-    :indent | :marks if unicode.is_digit(c) => {
-      is_own = own_numbers.get(own_numbers.partition_point(start => start < at)) == at
-      if is_own { :inside } else { :line_number }
+    :right_spaces => self
+    :indent | :marks if unicode.is_digit(c) => if has_offset(numbers.own, at) {
+      :inside
+    } else {
+      :line_number
     }
     :indent | :marks => if c.is_space() { self } else { :marks }
     :line_number if unicode.is_digit(c) => :line_number
@@ -43,13 +62,14 @@ pub fn margins(mention: Str, start: Int, kind: Kind) -> Text {
   claim breaks(result.bytes) == breaks(mention.bytes)
   claim every c in result.chars { not words.is_letter(c) }
 
+  on_right = right_margins(mention, start, kind)
   var kept = "", zone = Zone.inside, at = start
   for c in mention.chars {
     invariant breaks(kept.bytes) + breaks(_rest.bytes) == breaks(mention.bytes)
     invariant kept.size + _rest.size <= mention.size and at + _rest.size == start + mention.size
     invariant every it in kept.chars { not words.is_letter(it) }
 
-    zone = zone.next(c, at, kind)
+    zone = zone.next(c, at, kind, on_right)
     if zone.is_kept { kept.push_char(c) }
     at += c.utf8_size()
   }
@@ -58,10 +78,14 @@ pub fn margins(mention: Str, start: Int, kind: Kind) -> Text {
 }
 
 // The zone that's reached by reading a mention from its `start` up to the offset `end`.
-spec fn zone_before(text: Str, start: Size, end: Size, kind: Kind) -> Zone {
+spec fn zone_before(text: Str, start: Size, end: Size, kind: Kind, on_right: List<Size>) -> Zone {
   if end <= start { return :inside }
-  earlier = zone_before(text, start, end - 1, kind)
-  if text.decode_char(end - 1) is some((c, _)) { earlier.next(c, end - 1, kind) } else { earlier }
+  earlier = zone_before(text, start, end - 1, kind, on_right)
+  if text.decode_char(end - 1) is some((c, _)) {
+    earlier.next(c, end - 1, kind, on_right)
+  } else {
+    earlier
+  }
 }
 
 // Whether there's a digit at the offset `at` that `margins` leaves out of a mention.
@@ -69,19 +93,21 @@ pub spec fn removes_digit(text: Str, start: Size, end: Size, kind: Kind, at: Siz
   start <= at < end
     and text.decode_char(at) is some((c, _))
     and unicode.is_digit(c)
-    and not zone_before(text, start, at + 1, kind).is_kept
+    and text.slice(start, end) is some(mention)
+    and not zone_before(text, start, at + 1, kind, right_margins(mention, start, kind)).is_kept
 }
 
 // The offsets of the digits that go when a mention is cut out, which are those in no margin.
 pub fn removed_digits(text: Str, start: Size, end: Size, kind: Kind) -> List<Size> {
   claim every at: Size { result.has(at) == removes_digit(text, start, end, kind, at) }
 
+  on_right = right_margins(text[start..end], start, kind)
   var removed = List<Size>(), zone = Zone.inside
   for at in start..end {
-    invariant zone == zone_before(text, start, at, kind)
+    invariant zone == zone_before(text, start, at, kind, on_right)
 
     (c, _) = text.decode_char(at) else continue
-    zone = zone.next(c, at, kind)
+    zone = zone.next(c, at, kind, on_right)
     if unicode.is_digit(c) and not zone.is_kept { removed.push(at) }
   }
 

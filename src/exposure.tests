@@ -101,7 +101,13 @@ fn daniel(details: register.Details) -> register.Person {
 
 test "a detail that a release kept as a line number is listed" {
   (then, now) = (daniel(["14 Wattle St"]), daniel(["14 Wattle St", "1172"]))
-  text = each("Daniel\n1172 Kowalski", "Daniel\n7 1172 Kowalski", "14 Wattle\n1172 St")
+  text = each(
+    "Daniel\n1172 Kowalski",
+    "Daniel\n7 1172 Kowalski",
+    "14 Wattle\n1172 St",
+    "Daniel 1172\nKowalski",
+    "14 Wattle 1172\nSt",
+  )
   expect exposed([then], [now], "Notes", text) == ["1 text 1:1 [1]"]
   expect exposed([now], [now], "Notes", text) == [] and exposed([now], [then], "Notes", text) == []
 }
@@ -110,4 +116,22 @@ test "a pseudonym where there's now a detail is listed if that may be another pr
   noel = person("Noel Young", true)
   expect exposed([noel], [noel, daniel(["Young"])], "Notes", "in Young") == ["1 text 1:1 [1, 2]"]
   expect exposed([daniel([])], [daniel(["Kowalski"])], "Notes", "in Kowalski") == []
+}
+
+// The lines that are listed of a title that was saved as `released`, without these spans.
+fn listed_if_saved(text: Str, released: Str, hidden: List<Span>) -> List<Int> {
+  saved = Export {
+    bundle: Bundle { title: released, documents: [] },
+    hidden: Map.of_pairs([(papers.bundle_title, hidden)]),
+  }
+
+  find(reviewer([daniel(["0412 345 678"])]), Bundle { title: text, documents: [] }, [], saved)
+    .map(it => it.line)
+}
+
+test "a release from before right margins is listed for what it shows, and not for what it hid" {
+  text = each("I met Kowal- 10\nski.", "Ring 0412 345 11\n678.")
+  expect listed_if_saved(text, text, []) == [1]
+  phone = Span { start: 0, end: 12, kind: :detail(mentions.Numbers { own: [9] }) }
+  expect listed_if_saved("0412 345\n678", "\n[REDACTED]", [phone]) == []
 }

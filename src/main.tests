@@ -844,7 +844,7 @@ test "a detail is hidden across lines if it's more than line numbers that count 
     expect drafted(cass, submit(cass, ["Phone\n0412\n345\n678"])) == "Phone\n\n\n[REDACTED]"
     expect drafted(cass, submit(cass, ["Born\n4346\nin Perth"])) == "Born\n[REDACTED]\nin Perth"
     expect drafted(cass, submit(cass, ["File\n84/\n85"])) == "File\n\n[REDACTED]"
-    expect drafted(cass, submit(cass, ["File 84\n85"])) == "File \n[REDACTED]"
+    expect drafted(cass, submit(cass, ["File:84\n85"])) == "File:\n[REDACTED]"
     expect drafted(cass, submit(cass, ["10 Born 4/3/\n11\n12\n13 46 in Perth.\u{c}{adjourned}"]))
       == "10 Born \n11\n12\n13 [REDACTED] in Perth.\u{c}{adjourned}"
   })

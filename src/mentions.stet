@@ -1,5 +1,6 @@
 // Turns overlapping matches and counsel's assignments into mentions, which don't overlap, and says
 // whom each may mean.
+import server/store
 import ./assignments { Assignment, Assignments }
 import ./decisions { Decision }
 import ./english
@@ -10,10 +11,17 @@ import ./register { PersonId }
 import ./split_words { Halves }
 import ./words { Word }
 
-// A detail holds the offsets, in order, of the numbers in it that start a line and are a part of
-// it. Any other number that starts one of its lines was passed over, as a printed line or page
-// number.
-pub type Kind = name | detail(List<Size>)
+// Tells a detail's own numbers from the printed line or page numbers that it passed over. Both
+// lists have offsets, in order. A number that starts a line was passed over unless it's `own`, and
+// one that ends a line was if the spaces before it start one of the `right_margins`.
+pub data Numbers { own: List<Size> = [], right_margins: List<Size> = [] }
+
+pub Numbers is store.Row {
+  version = 2
+  fn upgrade(take own: List<Size>) -> Numbers { Numbers { own } }
+}
+
+pub type Kind = name | detail(Numbers)
 
 // `start` and `end` are byte offsets, and take in any title, such as "Dr".
 // - `candidates` is everyone whose name may be given away if the mention is left as it is.

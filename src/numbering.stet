@@ -1,4 +1,5 @@
 // Finds the runs of printed line numbers in a text. They may spell a detail, but aren't one.
+import ./layout
 import ./tokens { Token }
 
 // This works on digits, since a number in a text may be too long for an Int.
@@ -9,7 +10,7 @@ fn one_more(number: Str) -> Text {
   "{stem[..stem.size - 1]}{Char(last + 1)}{zeros}"
 }
 
-// Whether both are numbers that start their lines, with only white space between them, and `next`
+// Whether both are numbers in margins, with only white space between them, and `next`
 // counts on from `previous` or starts a new page at 1.
 fn counts_on(text: Str, previous: Token, next: Token) -> Bool {
   if not (previous.may_be_passed_over and next.may_be_passed_over) { return false }
@@ -20,18 +21,23 @@ fn counts_on(text: Str, previous: Token, next: Token) -> Bool {
 }
 
 // `starts` has, for each token, the position of the first in its run, or its own if it's in none.
-pub type Runs { starts: List<Size> }
+// `line_starts` likewise has the first of that run that's on the token's own line.
+pub type Runs { starts: List<Size>, line_starts: List<Size> }
 
 pub fn Runs.new(text: Str, all: [Token]) -> Runs {
-  var starts = List<Size>()
+  var starts = List<Size>(), line_starts = List<Size>()
   for at, token in all {
-    starts.push(if at > 0 and counts_on(text, all[at - 1], token) { starts[at - 1] } else { at })
+    goes_on = at > 0 and counts_on(text, all[at - 1], token)
+    shares_line =
+      goes_on and not text[all[at - 1].end..token.start].chars.any(c => layout.is_break(c))
+    starts.push(if goes_on { starts[at - 1] } else { at })
+    line_starts.push(if shares_line { line_starts[at - 1] } else { at })
   }
 
-  Runs { starts }
+  Runs { starts, line_starts }
 }
 
-// Whether the tokens `start..end` are two or more line numbers of one run.
+// Whether the tokens `start..end` are line numbers of one run, on more than one line.
 pub fn Runs.covers(self, start: Size, end: Size) -> Bool {
-  end - start > 1 and @starts[end - 1] <= start
+  @starts[end - 1] <= start < @line_starts[end - 1]
 }

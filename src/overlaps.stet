@@ -1,24 +1,20 @@
 // Puts a text's details together with its names, as mentions that don't overlap.
 import ./details { Found, Match }
 import ./editing
-import ./mentions { Kind, Mention }
+import ./mentions { Mention, Numbers }
 import ./register { PersonId }
 import ./words
-
-fn kind_of(own_numbers: [Size], start: Size, end: Size) -> Kind {
-  rest = own_numbers[own_numbers.partition_point(at => at < start)..]
-  :detail(rest[..rest.partition_point(at => at < end)])
-}
 
 fn has_letter(text: Str) -> Bool { text.chars.any(c => words.is_letter(c)) }
 
 // A name has no digits, and those in its margins stay when it's replaced.
-fn is_inside_longer_name(text: Str, found: Match, own_numbers: [Size], name: Mention) -> Bool {
+fn is_inside_longer_name(text: Str, found: Match, all: Found, name: Mention) -> Bool {
   Match { start, end, .. } = found
   name.start <= start
     and end <= name.end
     and (has_letter(text[name.start..start]) or has_letter(text[end..name.end]))
-    and editing.removed_digits(text, start, end, kind_of(own_numbers, start, end)).is_empty()
+    and editing.removed_digits(text, start, end, :detail(all.numbers_in(text, start, end)))
+      .is_empty()
 }
 
 fn count_as_variant(edit name: Mention, text: Str, found: Match) {
@@ -75,7 +71,7 @@ fn joined(take parts: List<Mention>) -> List<Mention> {
       edit last = all[all.size - 1]
       last.end = max(last.end, part.end)
       last.candidates.extend(part.candidates)
-      last.kind = :detail([])
+      last.kind = :detail(Numbers {})
     }
   }
 
@@ -103,7 +99,7 @@ pub fn combine(text: Str, take names: List<Mention>, found: Found) -> List<Menti
     }
 
     at = names.partition_point(name => name.end <= it.start)
-    if at < names.size and is_inside_longer_name(text, it, found.own_numbers, names[at]) {
+    if at < names.size and is_inside_longer_name(text, it, found, names[at]) {
       count_as_variant(edit names[at], text, it)
     } else {
       others.push(Mention {
@@ -111,7 +107,7 @@ pub fn combine(text: Str, take names: List<Mention>, found: Found) -> List<Menti
         end: it.end,
         candidates: it.people,
         likely: none,
-        kind: :detail([]),
+        kind: :detail(Numbers {}),
       })
     }
   }
@@ -123,7 +119,7 @@ pub fn combine(text: Str, take names: List<Mention>, found: Found) -> List<Menti
       end: it.end,
       candidates: mentions.distinct(it.candidates),
       likely: none,
-      kind: kind_of(found.own_numbers, it.start, it.end),
+      kind: :detail(found.numbers_in(text, it.start, it.end)),
     }
   })
 }

@@ -32,6 +32,7 @@ test "details that only touch aren't joined, and those that a name links are" {
 test "a detail between the lines of a name isn't kept as a margin" {
   people = [person("Daniel Kowalski", ["84/1172"])]
   expect drafted(people, "Daniel\n2 84/1172\n3 Kowalski") == "\n2 \n3 [REDACTED]"
+  expect drafted(people, "Mr 2\nDaniel 841172\nKowalski") == " 2\n\n[REDACTED]"
 }
 
 test "a number that one match passes over is hidden if it belongs to another" {
@@ -51,6 +52,7 @@ fn assign(people: [Person], text: Str, person: register.PersonId?) -> Decision {
 test "what counsel assigned is hidden in just the same way once its detail is removed" {
   (detail, text, hidden) = each(
     ("03 5331 0000", "(03)\n5331\n7 0000.", "\n\n7 [REDACTED]."),
+    ("03 5331 0000", "03 7\n53 31\n0000.", " 7\n\n[REDACTED]."),
     ("dkowalski77", "Mr DKowalski77", "[REDACTED]"),
     ("14 Adams", "14 Adams' gate", "[REDACTED]' gate"),
     ("Flat 14 B", "Flat 14 B. and", "[REDACTED]. and"),
@@ -60,6 +62,13 @@ test "what counsel assigned is hidden in just the same way once its detail is re
   decided = [assign(then, text, 1)]
   expect drafted(then, text, decided) == hidden
   expect drafted([person("Daniel Kowalski")], text, decided) == hidden
+}
+
+test "a number that ends a line is still hidden by a decision that records no right margin" {
+  (daniel, text) = (person("Daniel Kowalski", ["0412 345 678"]), "0412 345\n678")
+  saved = Decision { ..assign([daniel], text, 1), kind: :detail(Numbers { own: [9] }) }
+  now = person("Daniel Kowalski", each([], [register.Detail("0412 678")]))
+  expect drafted([now], text, [saved]) == "\n[REDACTED]"
 }
 
 test "a saved decision that gave line numbers to a person keeps them a mention" {
@@ -72,7 +81,7 @@ test "a saved decision that gave line numbers to a person keeps them a mention" 
     considered: [1],
     by: "cass",
     at: Moment.epoch(),
-    kind: :detail([9]),
+    kind: :detail(Numbers { own: [9] }),
   }
 
   expect drafted(people, text, [saved]) == "\n44\n45\n[REDACTED]\n47"
@@ -86,7 +95,7 @@ test "line numbers that a saved decision hid inside a mention come back once it'
   )
 
   people = [person("Daniel Kowalski", ["14 Wattle St", "4/3/46"])]
-  saved = Decision { ..assign(people, text, 1), kind: :detail([10, 19]) }
+  saved = Decision { ..assign(people, text, 1), kind: :detail(Numbers { own: [10, 19] }) }
   expect drafted(people, text, [saved]) == "\n\n44\n45\n[REDACTED]"
   again = [saved, Decision { ..saved, person: none }, assign(people, text, 1)]
   expect drafted(people, text, again) == hidden

@@ -40,6 +40,7 @@ table Phrase   | text: Str {
   quoted       | "[W2] said"
   address      | "14 Kowalski\n1172 St"
   numbered     | "Daniel\n1172 Kowalski"
+  on_right     | "14 Kowal- 1172\nski St"
   filed        | "[REDACTED] 11/72 Noel Bishop"
 }
 
@@ -190,11 +191,12 @@ fn Commission.entries(self, passage: Passage, offset: Size, people: [PersonId]) 
 fn has_sign_at(mention: Mention, text: Str, at: Size) -> Bool {
   if at < mention.start or mention.end <= at { return false }
   if not text[at].is_digit() { return text[at].is_letter() }
-  :detail(own_numbers) = mention.kind else return false
+  :detail(numbers) = mention.kind else return false
   var number = at
   while text.get(number - 1)?.is_digit() == true { number -= 1 }
+  if numbers.right_margins.has(text[..number].trim_end().size) { return false }
   line = text.bytes[..number].find_last_where(byte => byte is '\n' | '\u{c}') else return true
-  own_numbers.has(number) or text.bytes[line..number].any(it => it.is_letter() or it.is_digit())
+  numbers.own.has(number) or text.bytes[line..number].any(it => it.is_letter() or it.is_digit())
 }
 
 fn Commission.visible_names(self, findings: [(Passage, Finding)]) -> List<Entry> {

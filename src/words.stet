@@ -2,9 +2,10 @@
 import text_search
 import unicode
 import ./layout
+import ./tokens
 
 // What separates a word from the one before it. Whatever starts a new line, such as a line number
-// or an email's ">", is a margin, and doesn't count.
+// or an email's ">", is a margin, and doesn't count. Nor does a number in the right margin.
 pub type Gap =
   | nothing  // "McKay", or an invisible character
   | space    // or underscores
@@ -117,17 +118,26 @@ fn key_of(word: Str) -> Text {
 // Word and PDF readers write the last three for a hyphen that only shows at the end of a line.
 fn is_soft_hyphen(c: Char) -> Bool { c is '\u{ad}' | '\u{1f}' | '\u{2}' | '\u{fffe}' }
 
+// What's on a gap's first line, up to any right margin. Returns none if the gap has no break.
+fn before_margins(between: Str) -> Str? {
+  for (at, c) in unicode.char_indices(between) {
+    if layout.is_break(c) {
+      return between[..(tokens.right_margins(between, 0, at).first()?.start else at)]
+    }
+  }
+
+  none
+}
+
 fn gap_after(previous: Word, between: Str) -> Gap {
   if between == " " { return :space }
 
-  // The punctuation before any line break, with one character for each kind.
-  var marks = "", has_break = false
-  for c in between.chars {
-    if layout.is_break(c) {
-      has_break = true
-      break
-    }
+  line_end = before_margins(between)
+  has_break = line_end is not none
 
+  // The punctuation before any line break, with one character for each kind.
+  var marks = ""
+  for c in (line_end else between).chars {
     if is_soft_hyphen(c) { continue }
     if c.is_space() or c == '_' {
       marks.push(' ')

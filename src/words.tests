@@ -11,14 +11,14 @@ expect letters_of("OʼBrien") == "obrien" and letters_of("Oka\u{200b}for") == "o
 
 expect gap(each("a b", "a \t b", "a\u{a0}b", "a_b")) == :space
 expect gap(each("McKay", "a\u{ad}b", "a\u{200b}b")) == :nothing
-expect gap(each("a\nb", "a \r\n13  b", "a\n- 2 -\n\u{c}1. b", "a\n> b")) == :line_break
+expect gap(each("a\nb", "a \r\n13  b", "a\n- 2 -\n\u{c}1. b", "a\n> b", "a\t9 \nb")) == :line_break
 expect gap(each("a-b", "a- b", "a-\n14 b", "a\u{2011}b", "a\u{ad}\nb")) == :hyphen
 expect gap(each("a -\nb", "a—\nb", "a=\r\nb")) == :dash
-expect gap(each("a'b", "a’b", "a'\nb")) == :apostrophe
+expect gap(each("a'b", "a’b", "a'\nb", "a'  9\nb")) == :apostrophe
 expect gap(each("a.b", "a.-b")) == :link
 expect gap(each("a. b", "a.\nb")) == :dot
 expect gap(each("a, b", "a.,\nb")) == :comma
-expect gap(each("a - b", "a (b", "a 2 b", "a' b", "a—b")) == :other
+expect gap(each("a - b", "a (b", "a 2 b", "a' b", "a—b", "a9\nb", "a 8 9\nb", "a 9.\nb")) == :other
 
 expect split("he said 'it's James' to me").map(word => word.is_quoted)
   == [false, false, true, true, true, false, false]
