@@ -546,6 +546,30 @@ test "a surname is queued after a middle name that's a relative's given name" wi
   })
 }
 
+test "a surname alone is queued, though only one person has it" with scenarios {
+  with_server(() => {
+    cass = counsel()
+    _ = register(cass, "Daniel Kowalski")
+    for (text, line) in [
+      ("KOWALSKI, Peter was convicted.", "1 KOWALSKI [1]"),
+      ("Mrs A Kowalski was convicted.", "1 Kowalski [1]"),
+      ("I was hit by Peter\n\u{c}Page 2\nKowalski in 1984.", "2 Kowalski [1]"),
+      ("I took Kowalski's car.", "1 Kowalski [1]"),
+    ] {
+      expect mentions_on(cass, "{submit(cass, [text])}/queue") == [line]
+    }
+
+    path = submit(cass, ["I took Kowalski's car."])
+    assign_each(cass, path, [0], "1")
+    expect drafted(cass, path) == "I took [W1]'s car."
+    expect drafted(cass, submit(cass, ["Mr Kowalski rang. D. Kowalski wrote. D.K. signed."]))
+      == "[W1] rang. [W1] wrote. [W1] signed."
+
+    _ = cass.patch("/people/1", `{"add_variants":["Kowalski"]}`)
+    expect drafted(cass, submit(cass, ["I took Kowalski's car."])) == "I took [W1]'s car."
+  })
+}
+
 test "counsel's decision outlasts the variant that found its mention" with scenarios {
   with_server(() => {
     (cass, text) = (counsel(), "We saw Bluey there.\nBluey barked.")
