@@ -274,3 +274,43 @@ test "a surname's own first letter isn't a lone one" {
   expect readings(relatives("Sean O'Brien", [], "Tom Brien", [false, true]), written)
     == [(written, [1], false)]
 }
+
+test "a surname alone gets no pseudonym without counsel, whatever is around it" {
+  surname = each(surnames + ["Jones", "van der Berg", "Van der Berg", "De Souza"])
+  ways: List<(Name, Variants)> = [
+    ("Tom {surname}", []),
+    ("{unicode.upper(surname)}, Dr Tom", []),
+    ("Mr {surname}", []),
+    ("Tom {surname}", [Name("Mr {surname}"), "Jone"]),
+    ("Tom Wu", [Name("Tom {surname} Jr")]),
+    ("Tom Wu", [Name("Brother {surname}")]),
+  ]
+
+  for (name, variants) in ways {
+    reviewer = protecting(name, variants)
+    for before in line_starts + ["Mrs A ", "Peter \"Pete\" ", "my brother "] {
+      for after in ["", " left", ", Peter", "'s car", "’ car", "\n7 and"] {
+        text = "{before}{surname}{after}"
+        expect (name, text, readings(reviewer, text).map(it => (it.1, it.2)))
+          == (name, text, [([1], true)])
+      }
+    }
+  }
+}
+
+test "all that was registered before a comma is a surname" {
+  expect drafted(protecting("Lloyd Jones, Tom"), "Lloyd Jones; Mr Lloyd Jones") == "[?]; [W1]"
+}
+
+test "a surname that's registered by itself needs no decision" {
+  surname = each("Okafor", "O'Brien", "Smith-Jones", "Van der Berg")
+  registered = Name(each(copy surname, surname.upper_ascii()))
+  for reviewer in [protecting(registered), protecting("Tom {surname}", [registered])] {
+    expect drafted(reviewer, "{surname} took {surname}'s car") == "[W1] took [W1]'s car"
+  }
+}
+
+test "a surname alone isn't queued for someone who only has a part of it" {
+  reviewer = relatives("Ann Smith-Jones", [], "Tom Jones", [true, true])
+  expect readings(reviewer, "Smith-Jones") == [("Smith-Jones", [1], true)]
+}
