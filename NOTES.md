@@ -33,6 +33,8 @@
 17. A release cites every order that, when it was approved, named someone whose pseudonym the service
     put in it, and no other order. One that was saved before there were citations cites nothing.
 18. A printed line number, in either margin, never keeps a name or a detail from being found.
+19. A surname alone gets a pseudonym in a draft only if counsel assigned it, or it's registered by
+    itself.
 
 ## Other rules
 - "Titles" means both headings and honorifics. The titles of a bundle and its documents are treated
@@ -54,6 +56,8 @@
 - These are queued even with one candidate: a given name that isn't a registered variant, a single
   name in lower case, a plural, "MO" without stops, a common word such as "May", and a single name
   beside another capitalised word, as in "Peter Okafor" when Peter isn't registered.
+- So is a surname alone, or its possessive, whose mention has no title, given name or initial, unless
+  it's registered by itself as that person's name or variant. "Mrs Nowak" doesn't register "Nowak".
 - A name that's written surname first, that's just one initial and then a surname with no title, or
   whose only initial is an A or a Q that's the first letter on its line, also has as candidates
   everyone whom its surname alone fits. It's queued if one of those others is protected.

@@ -204,6 +204,12 @@ other words between them, unless they also have a hyphen and a form feed. So cou
 draft. A new build may find names that an older one missed, so read `GET /replacements` after an
 upgrade. Back up the data first, since an older build may refuse what a newer one has saved.
 
+A surname alone is queued, even if only one registered person has it. Registering it by itself, as a
+name or a variant, saves counsel those decisions, but risks giving the pseudonym to a stranger:
+"KOWALSKI, Peter was convicted" then becomes "[W1], Peter was convicted", with nothing queued. A
+surname of two words, such as Lloyd Jones, is read as a middle name and a surname unless it's
+registered first, as in "Lloyd Jones, Ann".
+
 No detail is shortened or guessed. "Street" for "St", "+61" for a phone number's "0", or a date in
 another form has to be registered too. Nor is a detail found if a header's words divide it.
 

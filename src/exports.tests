@@ -5,8 +5,10 @@ fn person(name: register.Name, variants: register.Variants = []) -> register.Per
 }
 
 fn draft_of(title: Str, text: Str) -> Draft {
-  reviewer =
-    Reviewer(Map.of_pairs([(1, person("Margaret Okafor", ["Maggie"])), (2, person("Bo Jones"))]))
+  reviewer = Reviewer(Map.of_pairs([
+    (1, person("Margaret Okafor", ["Maggie"])),
+    (2, person("Bo Jones", ["Jones"])),
+  ]))
   Draft(reviewer, Bundle { title, documents: [Document { title, text }] }, [])
 }
 

@@ -37,7 +37,8 @@ test "a hidden name that's now in doubt is only listed if it may be another prot
 
 test "a pseudonym on what's plainly an unprotected person's name is listed" {
   (daniel, irena) = (person("Daniel Kowalski", true), person("Irena Kowalski", false))
-  expect exposed([daniel], [daniel, irena], "Notes", "Mrs I Kowalski") == ["1 text 1:1 [1]"]
+  then = person("Daniel Kowalski", true, ["Kowalski"])
+  expect exposed([then], [daniel, irena], "Notes", "Mrs I Kowalski") == ["1 text 1:1 [1]"]
 }
 
 test "wrong pseudonyms are listed on their own lines, once each, in order among visible names" {
@@ -113,9 +114,10 @@ test "a detail that a release kept as a line number is listed" {
 }
 
 test "a pseudonym where there's now a detail is listed if that may be another protected person's" {
-  noel = person("Noel Young", true)
+  noel = person("Noel Young", true, ["Young"])
   expect exposed([noel], [noel, daniel(["Young"])], "Notes", "in Young") == ["1 text 1:1 [1, 2]"]
-  expect exposed([daniel([])], [daniel(["Kowalski"])], "Notes", "in Kowalski") == []
+  then = person("Daniel Kowalski", true, ["Kowalski"])
+  expect exposed([then], [daniel(["Kowalski"])], "Notes", "in Kowalski") == []
 }
 
 // The lines that are listed of a title that was saved as `released`, without these spans.
@@ -134,4 +136,8 @@ test "a release from before right margins is listed for what it shows, and not f
   expect listed_if_saved(text, text, []) == [1]
   phone = Span { start: 0, end: 12, kind: :detail(mentions.Numbers { own: [9] }) }
   expect listed_if_saved("0412 345\n678", "\n[REDACTED]", [phone]) == []
+}
+
+test "a pseudonym that was released on a surname alone isn't listed, though that's now queued" {
+  expect listed_if_saved("Kowalski rang.", "[W1] rang.", [Span { start: 0, end: 8 }]) == []
 }

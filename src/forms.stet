@@ -229,6 +229,21 @@ fn spellings_of(person: Person) -> Map<Text, Origin> {
   spellings
 }
 
+// The letters of each way to read a name's surname. `parts` is its bare parts.
+fn surnames_in(name: Str, parts: [Part]) -> List<Text> {
+  last = parts.size - 1
+  var surnames: List<Text> = [parts[last].key, letters_of(parts[surname_start(parts)..])]
+
+  // Neither "Mrs De Souza" nor "Lloyd Jones, Ann" need start with a given name.
+  if parts[..last].all(part => english.particles.has(part.key)) { surnames.push(letters_of(parts)) }
+  written = parts_of(name, words.split(name))
+  if without_suffix(written).find_where(part => part.follows_comma) is some(at) {
+    surnames.push(letters_of(written[..at]))
+  }
+
+  surnames
+}
+
 // The letters of each of one person's given names and surnames.
 data OwnNames { given: List<Text> = [], surnames: List<Text> = [] }
 
@@ -239,12 +254,11 @@ fn own_names(person: Person) -> OwnNames {
     if name != person.name and parts is [single] {
       singles.push(single.key)
     } else if name == person.name or not is_description(parts) {
-      at = surname_start(parts)
-      for part in parts[..at] {
+      for part in parts[..surname_start(parts)] {
         own.given.extend([part.key] + part.halves.map(half => words.letters_of(half)))
       }
 
-      own.surnames.extend([letters_of(parts[at..]), parts[parts.size - 1].key])
+      own.surnames.append(surnames_in(name, parts))
     }
   }
 

@@ -79,6 +79,12 @@ fn follows_lone_letter(found: Match, all: [Word], first: Size, last: Size) -> Bo
     and all[first + 1].gap is not :nothing | :apostrophe
 }
 
+// Whether words that have these `whole` matches are just a surname that wasn't registered by
+// itself.
+fn is_mere_surname(whole: [Match]) -> Bool {
+  whole.any(it => it.is_surname) and not whole.any(it => it.is_registered and not it.is_plural)
+}
+
 // Decides whom the words from `first` to `last` may mean, from all the matches that touch them.
 // `just_named` is the people whose given name comes straight before them.
 fn identify(
@@ -113,6 +119,9 @@ fn identify(
       it.is_registered or has_comma or place == (first, last) or surnames.has(place)
     })
   )
+
+  // A surname alone may be that of a relative or a stranger who isn't registered.
+  if not has_title and is_mere_surname(whole) { return (candidates, none) }
 
   // In "Ann Lee Wong", it isn't clear whose "Lee" is. And only counsel chooses between a name and a
   // protected person who has its lone surname.

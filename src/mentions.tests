@@ -42,7 +42,7 @@ expect okafors("M.O.txt") == "<M.O|1|1>.txt"
 expect okafors("It was M.O. Then") == "It was <M.O|1|1>. Then"
 
 test "a bare apostrophe is a possessive, unless it closes a quotation" {
-  people = [person("Ann Jones")]
+  people = [person("Ann Jones", ["Jones"])]
   expect marked(people, "Jones’ car") == "<Jones’|1|1>’s car"
   expect marked(people, "Jones's car") == "<Jones|1|1>'s car"
   expect marked(people, "'It was Jones' he said") == "'It was <Jones|1|1>' he said"
@@ -75,7 +75,7 @@ test "a name is found before a closing quotation mark or a contraction" {
 }
 
 test "an apostrophe at the end of a line is a possessive, or closes a quotation" {
-  people = [person("Ann Jones")]
+  people = [person("Ann Jones", ["Jones"])]
   expect marked(people, "Jones'\ncar") == "<Jones'|1|1>'s\ncar"
   expect marked(people, "'no'\nin Jones' car") == "'no'\nin <Jones'|1|1>'s car"
 }

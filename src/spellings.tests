@@ -38,7 +38,7 @@ test "a registered variant is hidden, whatever marks and word are beside it" {
 }
 
 test "wrapping a line after an apostrophe changes nothing else in the draft" {
-  reviewer = protecting("Don Jones", ["Don"])
+  reviewer = protecting("Don Jones", ["Don", "Jones"])
   start = each("saw Jones'", "saw 'Jones'", "saw 'Don'", "said 'no'", "the boys'")
   end = each("car", "t-shirt", "T. Wu", "in Jones' car")
   wrapped = drafted(reviewer, "{start}\n{end}")
@@ -288,7 +288,7 @@ test "a surname alone gets no pseudonym without counsel, whatever is around it" 
 
   for (name, variants) in ways {
     reviewer = protecting(name, variants)
-    for before in line_starts + ["Mrs A ", "Peter \"Pete\" ", "my brother "] {
+    for before in line_starts + ["Mrs A ", "Peter \"Pete\" ", "my father "] {
       for after in ["", " left", ", Peter", "'s car", "’ car", "\n7 and"] {
         text = "{before}{surname}{after}"
         expect (name, text, readings(reviewer, text).map(it => (it.1, it.2)))

@@ -73,7 +73,7 @@ fn release(api: web.Client, id: Str) {
 
 // One reply covers two bundles that are nothing but names, and lists all of their 3 million lines.
 fn check_longest_list(api: web.Client) {
-  _ = api.post_json<Registered>("/people", `{"name":"Di Wu","protected":true}`)
+  _ = api.post_json<Registered>("/people", `{"name":"Di Wu","variants":["Wu"],"protected":true}`)
   document = Document { title: "Roll", text: "Wu;\n".repeat(399_000) }
   bundle = json.encode(Bundle { title: "Rolls", documents: List.filled(4, document) })
   ids = List.filled_by(2, _ => api.post_json<Submitted>("/bundles", bundle).id)
