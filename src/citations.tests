@@ -13,6 +13,12 @@ fn order(client: TestClient, reference: Str, people: List<Int>) {
   expect client.post("/orders", body).status() == 201
 }
 
+// Assigns the first mention in the reference of the order `id`.
+fn decide_first(cass: TestClient, id: Int, person: Int?) {
+  mention = cass.get("/orders/{id}/mentions").text_at("mentions.0.id")
+  expect assign(cass, "/orders/{id}", mention, json.encode(person)).status() == 204
+}
+
 // Starts with four protected people, of whom only Helen has no order.
 fn with_orders(scene: fn(TestClient)) {
   with_server(() => {
@@ -196,5 +202,43 @@ test "a reference stays as it was released when a variant in it is removed" with
     _ = cass.patch("/people/4", `{"remove_variants":["Bluey"]}`)
     expect cass.get("{path}/export").text_at("orders.0.reference") == "Direction on [REDACTED]"
     expect cass.get("{path}/draft").text_at("orders.0.reference") == "Direction on Bluey"
+  })
+}
+
+test "counsel keeps a word in a reference, until it may be another protected person"
+    with scenarios {
+  with_server(() => {
+    (olive, cass) = (officer(), counsel())
+    _ = register(cass, "Daniel Kowalski")
+    order(cass, "Direction of 3 May 2026", [1])
+    path = submit(cass, ["Daniel Kowalski rang."])
+    _ = approve(cass, path)
+    _ = register(cass, "May Lee")
+    expect cass.get("{path}/export").status() == 409
+
+    found = olive.get("/orders/1/mentions")
+    expect found.status() == 200
+    expect found.int_at("total") == 1 and found.text_at("mentions.0.text") == "May"
+    expect scenes.log_in("ada").get("/orders/1/mentions").status() == 403
+    may = found.text_at("mentions.0.id")
+    expect assign(olive, "/orders/1", may, "null").status() == 403
+    expect assign(cass, "/orders/1", may, "null").status() == 204
+    if each(false, true) {
+      kill()
+      start([])
+    }
+
+    expect cass.get("{path}/export").int_at("release") == 1
+    expect cass.get("/replacements").int_at("replacements.size") == 0
+    expect cass.get("{submit(cass, ["Daniel Kowalski rang."])}/draft").text_at("orders.0.reference")
+      == "Direction of 3 May 2026"
+
+    _ = register(cass, "May Chen")
+    expect assign(cass, "/orders/1", may, "null").text_at("error") == "unknown_mention"
+    if each(false, true) { decide_first(cass, 1, 3) }
+    expect cass.get("{path}/export").status() == 409
+    draft = cass.get("{path}/draft")
+    expect draft.text_at("orders.0.reference") == "Direction of 3 [REDACTED] 2026"
+    expect draft.int_at("queued") == 0
   })
 }
