@@ -242,3 +242,102 @@ test "counsel keeps a word in a reference, until it may be another protected per
     expect draft.int_at("queued") == 0
   })
 }
+
+// The rest compares two orders that have the same reference with a plain model of its one mention.
+table May | full: Str {
+  lee     | "May Lee"
+  chen    | "May Chen"
+}
+
+// One of the two orders, or of the two bundles that cite them both.
+type Which = Int where 0 <= it <= 1
+type Step = register(May) | protect(May) | decide(Which, May?) | approve(Which)
+type Steps = List<Step> where it.size <= 12
+
+// `ruled_out` has, for each order, the people whom counsel last said that its "May" isn't.
+// `released` has the references in each bundle's latest release.
+data Registry {
+  cass: TestClient,
+  paths: List<Text>,
+  ids: Map<May, Int> = Map(),
+  protected: List<May> = [],
+  ruled_out: List<List<May>> = [[], []],
+  released: List<List<Text>> = [[], []],
+}
+
+const dated = "Direction of 3 May"
+const undated = "Direction of 3 [REDACTED]"
+
+fn Registry.references(self) -> List<Text> {
+  @ruled_out.map(others => if @protected.all(who => others.has(who)) {
+    copy dated
+  } else {
+    copy undated
+  })
+}
+
+fn Registry.register(edit self, who: May) -> Int {
+  if not @ids.has(who) {
+    @ids[who] = register(@cass, who.full, protected: false).int_at("id")
+  }
+
+  @ids[who]
+}
+
+fn Registry.apply(edit self, step: Step) {
+  match step {
+    :register(who) => _ = @register(who)
+    :protect(who) => {
+      id = @register(who)
+      order(@cass, "Direction", [id])
+      @protected.push(who)
+    }
+    :decide(at, to) => {
+      person = to.map(who => @register(who))
+      if @ids.is_empty() { return }
+      decide_first(@cass, at + 1, person)
+      @ruled_out[at] = if to is none { @protected } else { @ids.keys().filter(who => who != to) }
+    }
+    :approve(at) => {
+      is_same = @released[at] == @references()
+      expect approve(@cass, @paths[at]).status() == if is_same { 409 } else { 201 }
+      @released[at] = @references()
+    }
+  }
+}
+
+fn references_in(reply: scenarios.Reply) -> List<Text> {
+  [0, 1].map(at => reply.text_at("orders.{at}.reference"))
+}
+
+fn Registry.check(self) {
+  (today, listed) = (@references(), @cass.get("/replacements"))
+  for at, path in @paths {
+    expect references_in(@cass.get("{path}/draft")) == today
+    is_withheld = [0, 1].any(i => @released[at][i] == dated and today[i] == undated)
+    expect listed.contains(path.trim_prefix("/bundles/")) == is_withheld
+    export = @cass.get("{path}/export")
+    expect export.status() == if is_withheld { 409 } else { 200 }
+    if not is_withheld { expect references_in(export) == @released[at] }
+  }
+}
+
+test "a reference is shown just when counsel has ruled out everyone who's protected" (steps: Steps)
+    with scenarios {
+  set_time_limit(5m)
+  with_server(() => {
+    cass = counsel()
+    _ = register(cass, "Daniel Kowalski")
+    for _ in 0..2 { order(cass, dated, [1]) }
+    var registry = Registry {
+      cass,
+      paths: List.filled_by(2, _ => submit(cass, ["Daniel Kowalski"])),
+    }
+
+    for at in 0..2 { registry.apply(:approve(at)) }
+    for step in steps {
+      registry.apply(step)
+      registry.check()
+    }
+  })
+}
