@@ -1,10 +1,6 @@
 # Notes
 
 ## Open questions about the spec
-- **Should counsel be able to reword an order's reference, or decide a mention in it?** A reference
-  such as "Re Kowalski" would put a protected name in an export, so rules 1 and 13 outrank citing it
-  word for word. Today whatever may be protected is hidden without counsel, even the "May" of
-  "Direction of 3 May" if May Lee is protected, and a reader who knows the order can guess that word.
 - **Should a run of line numbers allow the same number in both margins?** Each number in a run has to
   be one more than the last, so blank lines that read "43  43" to "46  46" spell the date "4/3/46", and
   two numbers are hidden until counsel assigns them by `null`. Allowing it would publish a real
@@ -35,6 +31,8 @@
 18. A printed line number, in either margin, never keeps a name or a detail from being found.
 19. A surname alone gets a pseudonym in a draft only if counsel assigned it, or it's registered by
     itself.
+20. A served reference shows a mention that may be a protected person's only if counsel assigned it to
+    someone else.
 
 ## Other rules
 - "Titles" means both headings and honorifics. The titles of a bundle and its documents are treated
@@ -145,8 +143,14 @@
   the draft would cite it or it protects someone new.
 - A missing citation neither lists a release nor withholds it.
 - A cited reference is searched as a title is. Each mention that would be replaced, hidden or queued
-  becomes `[REDACTED]`, and isn't queued. `GET /orders` has the reference as it was recorded.
+  becomes `[REDACTED]`, and holds up no approval. `GET /orders` has the reference as it was recorded.
+- Counsel may decide a mention in a reference, and nobody may reword one. The decision lapses or lasts
+  as one in a bundle does, and counts wherever that order is cited. One that's saved while counsel is
+  approving a draft that cites the order gets that approval 409 `draft_changed`.
+- An order's mentions are in the `text` of document 0, with the `status` and `pseudonym` that they
+  would have in a bundle. A release that hid one stays as it is if counsel then lets it be shown.
 - A release is listed and withheld if a reference in it shows what would be hidden today. That line
   is listed as a `text` of document 0, with the id of the cited `order`.
-- The log has the id of a person or a bundle only once a change to it is saved, so a name that's put
-  in a path by mistake isn't logged. Only an admin's `DELETE /staff/:id` is logged as it was sent.
+- The log has the id of a person, a bundle or an order only once a change to it is saved, so a name
+  that's put in a path by mistake isn't logged. Only an admin's `DELETE /staff/:id` is logged as it
+  was sent.

@@ -70,6 +70,8 @@ since they choose each first password.
 | `POST /bundles/:id/releases` `{fingerprint}` | counsel | Approves that draft, in place of any earlier release. `GET` lists them |
 | `GET /bundles/:id/export` | officer | The latest release and the `orders` that it cites, or 409 if it needs replacing |
 | `POST /orders` `{reference, people}` | officer | Protects those people from now on |
+| `GET /orders/:id/mentions` | officer | The mentions in its reference, as for a bundle |
+| `POST /orders/:id/decisions` `{mentions, person}` | counsel | Assigns any of them, wherever the order is cited |
 | `GET /orders/:id/replacements` | officer | The released documents and lines that still show their names or details, or have a pseudonym that may confuse them with someone else |
 | `GET /replacements` | officer | The same for everyone who's protected |
 
@@ -85,6 +87,11 @@ A reference is published, so whatever in it may be a protected name or detail is
 re Kowalski" is cited as "Direction 7 re [REDACTED]". If a released reference shows something that's
 protected later, the release needs replacing. That line is listed as a `text` of document 0, with
 the cited `order`'s id. An order can't be reworded, so keep names out of its reference.
+
+A reader who knows the order can guess a hidden word, such as the "May" of "Direction of 3 May 2026"
+if May Lee is protected. Counsel can assign that mention by `null`, or to someone unprotected, and
+it's then cited as written. A reference's mentions hold up no approval, so look for `[REDACTED]` in a
+draft's `orders` before approving it.
 
 A bundle gets 400 if any title or text has "[W", digits and "]", whether or not anyone has that
 number, since another inquiry's pseudonym would be taken for one of ours. The message gives the

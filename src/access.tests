@@ -49,6 +49,9 @@ fn handle_case(cass: TestClient, surname: Str) -> Reply {
   list = cass.post("/orders", order).text_at("replacements")
   expect cass.get(list).int_at("replacements.size") == 1
   expect cass.get("{path}/export").text_at("error") == "needs_replacement"
+  ordered = list.trim_suffix("/replacements")
+  mention = cass.get("{ordered}/mentions").text_at("mentions.0.id")
+  expect assign(cass, ordered, mention, "{bo}").status() == 204
   expect approve(cass, path).int_at("release") == 2
   submitted
 }
@@ -160,12 +163,13 @@ test "no name is logged when it's sent to any route by mistake" with scenarios {
   })
 }
 
-test "the log has the id of a person or a bundle that was changed" with scenarios {
+test "the log has the id of a person, a bundle or an order that was changed" with scenarios {
   with_server(() => {
     (cass, since) = (counsel(), checkpoint())
     id = handle_case(cass, "Okafor").text_at("id")
     expect since.was_logged("changed the variants of person 1")
     expect since.was_logged("changed the details of person 1")
+    expect since.was_logged("decided mentions in order 1")
     for action in ["decided mentions", "approved a release"] {
       expect since.log_lines().any(line => line.contains(action) and line.contains(id))
     }

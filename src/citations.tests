@@ -243,6 +243,51 @@ test "counsel keeps a word in a reference, until it may be another protected per
   })
 }
 
+test "a decision in a reference outlasts its variant or detail, and cites nothing" with scenarios {
+  with_orders(cass => {
+    _ = cass.patch("/people/3", `{"add_variants":["Bluey"]}`)
+    order(cass, "Direction on {each("Bluey", "14 Wattle St")}", [4])
+    decide_first(cass, 4, 3)
+    _ = cass.patch("/people/3", `{"remove_variants":["Bluey"],"remove_details":["14 Wattle St"]}`)
+    expect cited(cass, "{submit(cass, ["Helen Okafor rang."])}/draft")
+      == `[{"id":4,"reference":"Direction on [REDACTED]"}]`
+  })
+}
+
+test "a decision in a reference needs a real order, mention and person" with scenarios {
+  with_orders(cass => {
+    order(cass, "Re Irena and Noel", [4])
+    found = cass.get("/orders/4/mentions?skip=1")
+    expect found.int_at("total") == 2 and found.text_at("mentions.0.text") == "Noel"
+    mention = found.text_at("mentions.0.id")
+    expect cass.get("/orders/5/mentions").status() == 404
+    expect assign(cass, "/orders/5", mention, "null").status() == 404
+    expect assign(cass, "/orders/1", mention, "null").text_at("error") == "unknown_mention"
+    expect assign(cass, "/orders/4", mention, "5").text_at("error") == "unknown_person"
+  })
+}
+
+test "a decision that's saved during an approval refuses it, if the draft cites that order"
+    with scenarios {
+  id = each(4, 5)
+  with_orders(cass => {
+    for person in [4, 1] { order(cass, "Re Irena", [person]) }
+    decide_first(cass, 4, none)
+    (carl, path) = (scenes.hire("carl", "counsel"), submit(cass, ["Helen Okafor rang."]))
+    mention = carl.get("/orders/{id}/mentions").text_at("mentions.0.id")
+    body = approval(cass, path)
+    replies = simulate(only: [], () => tasks.map_index(2, i => {
+      if i == 0 { return cass.post("{path}/releases", body) }
+      expect assign(carl, "/orders/{id}", mention, "2").status() == 204
+      carl.get("{path}/releases")
+    }))
+
+    is_stale = id == 4 and replies[1].int_at("releases.size") == 0
+    expect replies[0].status() == if is_stale { 409 } else { 201 }
+    expect cass.get("{path}/export").status() == if id == 4 { 409 } else { 200 }
+  })
+}
+
 // The rest compares two orders that have the same reference with a plain model of its one mention.
 table May | full: Str {
   lee     | "May Lee"

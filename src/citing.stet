@@ -20,14 +20,14 @@ pub spec fn CitedOrder.hides(self, findings: [Finding]) -> Bool {
   @hidden == hidden_by(findings) and @reference.bytes == editing.with_cuts(@original, 0, cuts)
 }
 
-// A reference such as "Re Kowalski" would tell a reader who is behind a pseudonym. Counsel can't
+// A reference such as "Re Kowalski" would tell a reader who is behind a pseudonym. Counsel needn't
 // decide its mentions, so the doubtful ones are hidden too. None gets a pseudonym, since that would
 // have its own orders to cite.
-fn CitedOrder.new(reviewer: Reviewer, id: Int, original: Str) -> CitedOrder {
+fn CitedOrder.new(reviewer: Reviewer, id: Int, original: Str, decided: [Decision]) -> CitedOrder {
   claim result.id == id and result.original == original
-  claim result.hides(reviewer.findings(papers.references, original, []))
+  claim result.hides(reviewer.findings(papers.references, original, decided))
 
-  hidden = reviewer.findings(papers.references, original, [])
+  hidden = reviewer.findings(papers.references, original, decided)
     .filter(it => it.outcome is not :kept)
     .map(it => span_of(it.mention))
 
@@ -73,15 +73,22 @@ pub spec fn cites_just(cited: [CitedOrder], orders: [(Int, Order)], shown: Set<P
     }
 }
 
-fn cite(reviewer: Reviewer, orders: [(Int, Order)], shown: Set<PersonId>) -> List<CitedOrder> {
+fn cite(
+  reviewer: Reviewer,
+  orders: [(Int, Order)],
+  decided: OnReferences,
+  shown: Set<PersonId>,
+) -> List<CitedOrder> {
   claim cites_just(result, orders, shown)
   claim every it in result {
-    it.hides(reviewer.findings(papers.references, it.original, []))
+    it.hides(reviewer.findings(papers.references, it.original, decided.of(it.id)))
   }
 
   var cited = List<CitedOrder>()
   for (id, order) in orders {
-    if is_cited(order, shown) { cited.push(CitedOrder(reviewer, id, order.reference)) }
+    if is_cited(order, shown) {
+      cited.push(CitedOrder(reviewer, id, order.reference, decided.of(id)))
+    }
   }
 
   cited

@@ -18,6 +18,11 @@ pub data Decision {
   kind: Kind = :name,
 }
 
+// Counsel's decisions on the references of orders, by each order's id, oldest first.
+pub data OnReferences { by_order: Map<Int, List<Decision>> = Map() }
+
+pub fn OnReferences.of(self, order: Int) -> [Decision] { @by_order.get(order) else return [] }
+
 pub fn Decision.assigns_detail(self) -> Bool { @kind is :detail(_) and @person is not none }
 
 // "Someone else" only rules out those who are protected now. It may well be one of the others, so

@@ -4,7 +4,7 @@ part citing, proofs/labels
 import codec
 import json { Json }
 import sha256
-import ./decisions { Decision }
+import ./decisions { Decision, OnReferences }
 import ./editing { Cut, Replacement }
 import ./mentions { Kind, Mention }
 import ./papers { Bundle, Document, Passage }
@@ -278,6 +278,7 @@ pub fn Draft.new(
   original: Bundle,
   decided: [Decision],
   orders: [(Int, Order)] = [],
+  on_references: OnReferences = OnReferences {},
 ) -> Draft {
   // Every document is there, in its place, with the same pages and the same lines on each.
   claim result.export.bundle.documents.size == original.documents.size
@@ -320,7 +321,7 @@ pub fn Draft.new(
   // Just their orders are cited, each without the mentions in its reference that aren't kept.
   claim cites_just(result.orders, orders, result.shown)
   claim every it in result.orders {
-    it.hides(reviewer.findings(papers.references, it.original, []))
+    it.hides(reviewer.findings(papers.references, it.original, on_references.of(it.id)))
   }
 
   var hidden = Map<Passage, List<Span>>(), queued = 0, shown = Set<PersonId>()
@@ -367,7 +368,7 @@ pub fn Draft.new(
   }
 
   export = Export { bundle: Bundle { title, documents }, hidden }
-  Draft { export, queued, shown, orders: cite(reviewer, orders, shown) }
+  Draft { export, queued, shown, orders: cite(reviewer, orders, on_references, shown) }
 }
 
 // Counsel approves a draft by this, so that what's released is what they read. A draft that cites

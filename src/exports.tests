@@ -208,13 +208,14 @@ test "a cited reference has no protected name, and a later order finds one that 
   ordered: Witness,
 ) {
   (reference, then) = (statement(pieces), reviewer_with(protected))
-  released = CitedOrder(then, 1, reference)
+  released = CitedOrder(then, 1, reference, [])
   expect not shows_any(released.reference, protected)
   expect released.reference.count("zzz") == reference.count("zzz")
   if protected.is_empty() { expect released.reference == reference }
-  expect exposure.find_in_references(then, [released]).is_empty()
+  expect exposure.find_in_references(then, [released], OnReferences {}).is_empty()
 
-  listed = exposure.find_in_references(reviewer_with(protected + [ordered]), [released])
+  listed =
+    exposure.find_in_references(reviewer_with(protected + [ordered]), [released], OnReferences {})
   if shows_any(released.reference, [ordered]) {
     expect listed.any(it => it.order == 1 and it.people.has(Int(ordered) + 1))
   }

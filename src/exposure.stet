@@ -4,7 +4,7 @@ part entries, harms, proofs/assigned, proofs/lines
 
 import json { Json }
 import ./assignments
-import ./decisions { Decision }
+import ./decisions { Decision, OnReferences }
 import ./editing
 import ./exports { CitedOrder, Export, Span, Substitution }
 import ./layout { Citation }
@@ -358,34 +358,39 @@ pub fn find(
 }
 
 // A cited reference may name someone who has been protected since it was released.
-pub fn find_in_references(reviewer: Reviewer, orders: [CitedOrder]) -> List<Exposure> {
+pub fn find_in_references(
+  reviewer: Reviewer,
+  orders: [CitedOrder],
+  decided: OnReferences,
+) -> List<Exposure> {
   // Each line is listed that shows a letter or a digit of a mention that would be hidden today.
   claim every order in orders {
     every entry: Entry {
-      today = reviewer.findings(papers.references, order.original, [])
+      today = reviewer.findings(papers.references, order.original, decided.of(order.id))
       if entry.is_due_for(order, today) { entry.is_on(result) }
     }
   }
 
   // Nothing is listed if they're cited as they would be today.
   claim if every it in orders {
-    it.hidden == exports.hidden_by(reviewer.findings(papers.references, it.original, []))
+    it.hidden
+      == exports.hidden_by(reviewer.findings(papers.references, it.original, decided.of(it.id)))
   } {
     result.is_empty()
   }
 
-  orders.flat_map(order => find_in_reference(reviewer, order))
+  orders.flat_map(order => find_in_reference(reviewer, order, decided.of(order.id)))
 }
 
-fn find_in_reference(reviewer: Reviewer, order: CitedOrder) -> List<Exposure> {
-  spec today = reviewer.findings(papers.references, order.original, [])
+fn find_in_reference(reviewer: Reviewer, order: CitedOrder, decided: [Decision]) -> List<Exposure> {
+  spec today = reviewer.findings(papers.references, order.original, decided)
   claim every entry: Entry {
     if entry.is_due_for(order, today) { entry.is_on(result) }
   }
 
   claim if order.hidden == exports.hidden_by(today) { result.is_empty() }
 
-  findings = reviewer.findings(papers.references, order.original, [])
+  findings = reviewer.findings(papers.references, order.original, decided)
   proof removed_are_in_order(findings)
   var lines = Lines {}, found = List<Exposure>()
   lines.add_visible_names(order.original, findings, order.hidden, reviewer.protected)

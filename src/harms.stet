@@ -113,11 +113,12 @@ pub proof fn new_release_is_on_no_list(
   original: Bundle,
   decided: List<Decision>,
   orders: List<(Int, register.Order)>,
+  on_references: OnReferences,
   fingerprint: Text,
 ) {
-  spec draft = exports.Draft(reviewer, original, decided, orders)
+  spec draft = exports.Draft(reviewer, original, decided, orders, on_references)
   claim if draft.approve(fingerprint) returns released {
     find(reviewer, original, decided, released).is_empty()
-      and find_in_references(reviewer, draft.orders).is_empty()
+      and find_in_references(reviewer, draft.orders, on_references).is_empty()
   }
 }

@@ -932,6 +932,10 @@ test "whatever fails, an acknowledged order or release is kept, and a retry does
 fn set_up_team(name: Str) -> Customer {
   (olive, cass, ada) = (hire("{name}-o", "officer"), hire("{name}-c", "counsel"), log_in("ada"))
   person = register(olive, "{name} Lee").int_at("id")
+  direction = json.object().put("reference", "Re {name} Lee").put("people", [person]).finish()
+  ordered = "/orders/{olive.post("/orders", direction).int_at("id")}"
+  mention = olive.get("{ordered}/mentions").text_at("mentions.0.id")
+  expect assign(cass, ordered, mention, "{person}").status() == 204
   _ = olive.patch("/people/{person}", `{"add_variants":["Red"]}`)
   path = submit(olive, ["{name} Lee wrote to {name} about {name}."])
   waiting = cass.get("{path}/queue")
@@ -939,7 +943,6 @@ fn set_up_team(name: Str) -> Customer {
   decision = json.object().put("mentions", both).put("person", person).finish()
   expect cass.post("{path}/decisions", decision).status() == 204
   _ = approve(cass, path)
-  _ = order(olive, person)
   _ = hire("{name}-p", "officer").post(
     "/password",
     "\{\"old_password\":\"{name}-p password\",\"new_password\":\"a better one\"}",
@@ -949,7 +952,7 @@ fn set_up_team(name: Str) -> Customer {
     people: [cass, olive, ada],
     refused: [
       (ada, "/* except /staff/* /login /logout /password /healthz"),
-      (olive, "POST /bundles/:id/decisions /bundles/:id/releases"),
+      (olive, "POST /bundles/:id/decisions /bundles/:id/releases /orders/:id/decisions"),
       (olive, "/staff/*"),
       (cass, "/staff/*"),
     ],

@@ -109,7 +109,7 @@ fn replacements(
   max_bytes: Int,
   wanted: fn(PersonId) -> Bool,
 ) -> Replacements {
-  reviewer = state.reviewer()
+  (reviewer, on_references) = (state.reviewer(), state.decisions_on_references())
   var found = List<Affected>(), searched = 0
   for id in state.submissions.all().from(from).keys() {
     number = state.releases.count_under(id)
@@ -119,7 +119,7 @@ fn replacements(
     original = state.original(id)
     searched += original.passages().sum(((_, text)) => text.size)
       + release.orders.sum(order => order.original.size)
-    listed = exposure.find_in_references(reviewer, release.orders)
+    listed = exposure.find_in_references(reviewer, release.orders, on_references)
       + exposure.find(reviewer, original, state.decisions_on(id), release.export)
 
     lines = listed.filter(line => line.people.any(person => wanted(person)))

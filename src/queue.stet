@@ -1,4 +1,5 @@
-// The routes by which counsel sees a bundle's mentions, and says whom they mean.
+// The routes by which counsel sees the mentions in a bundle or an order's reference, and says whom
+// they mean.
 import codec
 import error
 import json { Json }
@@ -17,14 +18,35 @@ import ./state { database, State }
 pub fn add_routes(edit router: http.Router<Text>) {
   router.read("GET /bundles/:id/mentions", list_mentions)
   router.read("GET /bundles/:id/queue", list_queue)
-  router.write("POST /bundles/:id/decisions", decide)
+  router.write("POST /bundles/:id/decisions", decide_in_bundle)
+  router.read("GET /orders/:id/mentions", list_in_order)
+  router.write("POST /orders/:id/decisions", decide_in_order)
 }
 
-// Calls `visit` on each of a bundle's mentions, in order, with the text that it's in.
-fn each_finding(state: State, reviewer: Reviewer, id: Str, visit: fn(Passage, Str, Finding)) {
-  (bundle, decided) = (state.original(id), state.decisions_on(id))
-  for (passage, text) in bundle.passages() {
-    for finding in reviewer.findings(passage, text, decided) { visit(passage, text, finding) }
+// Where mentions are looked for, by its id.
+type Source = bundle(Text) | order(Int)
+
+// Calls `visit` on each of a source's mentions, in order, with the text that it's in.
+fn each_finding(
+  state: State,
+  reviewer: Reviewer,
+  source: Source,
+  visit: fn(Passage, Str, Finding),
+) {
+  match source {
+    :bundle(id) => {
+      (bundle, decided) = (state.original(id), state.decisions_on(id))
+      for (passage, text) in bundle.passages() {
+        for finding in reviewer.findings(passage, text, decided) { visit(passage, text, finding) }
+      }
+    }
+    :order(id) => {
+      (passage, order) = (papers.references, error.found(state.orders.get(id)))
+      decided = state.order_decisions.all().under(id).values()
+      for finding in reviewer.findings(passage, order.reference, decided) {
+        visit(passage, order.reference, finding)
+      }
+    }
   }
 }
 
@@ -103,10 +125,10 @@ fn view(state: State, id: Str, passage: Passage, text: Str, finding: Finding) ->
 data Window is http.Query { skip: Size = 0, limit: PageSize = 200 }
 data Mentions is Json { total: Int, mentions: List<MentionView> }
 
-fn page_of(state: State, id: Str, window: Window, only_queued: Bool) -> Mentions {
+fn page_of(state: State, source: Source, window: Window, only_queued: Bool) -> Mentions {
   reviewer = state.reviewer()
   var total = 0, mentions = List<MentionView>()
-  each_finding(state, reviewer, id, (passage, text, finding) => {
+  each_finding(state, reviewer, source, (passage, text, finding) => {
     if only_queued and finding.outcome is not :queued(_) { return }
     if total >= window.skip and mentions.size < window.limit {
       mentions.push(view(state, mention_id(passage, finding, reviewer), passage, text, finding))
@@ -119,11 +141,15 @@ fn page_of(state: State, id: Str, window: Window, only_queued: Bool) -> Mentions
 }
 
 fn list_mentions(_: Officer, request: Request, id: Str, window: Window) -> Mentions {
-  database.read(request, state => page_of(state, id, window, only_queued: false))
+  database.read(request, state => page_of(state, :bundle(id), window, only_queued: false))
 }
 
 fn list_queue(_: Officer, request: Request, id: Str, window: Window) -> Mentions {
-  database.read(request, state => page_of(state, id, window, only_queued: true))
+  database.read(request, state => page_of(state, :bundle(id), window, only_queued: true))
+}
+
+fn list_in_order(_: Officer, request: Request, id: Int, window: Window) -> Mentions {
+  database.read(request, state => page_of(state, :order(id), window, only_queued: false))
 }
 
 // `person` has to be sent, and is null for someone who isn't in the register.
@@ -132,13 +158,13 @@ data Assignment is Json { mentions: MentionIds, person: PersonId?? }
 
 // The searching is done before the change, so that other writers don't wait for it. The register
 // may change meanwhile, but each decision records whom it considered.
-fn decide(counsel: Counsel, request: Request, id: Str, assignment: Assignment) -> Response {
+fn decide(counsel: Counsel, request: Request, source: Source, assignment: Assignment) -> Response {
   person = error.check_field("person", assignment.person, "is needed, or null for someone else")
   wanted = Set.of(assignment.mentions)
   made = database.read(request, state => {
     reviewer = state.reviewer()
     var found = List<(Passage, Mention, List<PersonId>)>()
-    each_finding(state, reviewer, id, (passage, _, finding) => {
+    each_finding(state, reviewer, source, (passage, _, finding) => {
       if not wanted.has(mention_id(passage, finding, reviewer)) { return }
       considered = decisions.considered(finding.mention, person, reviewer.protected)
       found.push((passage, finding.mention, considered))
@@ -154,7 +180,12 @@ fn decide(counsel: Counsel, request: Request, id: Str, assignment: Assignment) -
 
     if made.size != wanted.size {
       fail error.conflict(
-        "A mention isn't in this bundle, or its candidates have changed. Read the queue again.",
+        match source {
+          :bundle(_) =>
+            "A mention isn't in this bundle, or its candidates have changed. Read the queue again."
+          :order(_) =>
+            "A mention isn't in this order, or its candidates have changed. Read it again."
+        },
         code: "unknown_mention",
       )
     }
@@ -172,10 +203,36 @@ fn decide(counsel: Counsel, request: Request, id: Str, assignment: Assignment) -
         kind: mention.kind,
       }
 
-      state.decisions.insert((id, state.decisions.count_under(id) + 1), decision)
+      match source {
+        :bundle(id) => state.decisions.insert((id, state.decisions.count_under(id) + 1), decision)
+        :order(id) =>
+          state.order_decisions.insert((id, state.order_decisions.count_under(id) + 1), decision)
+      }
     }
 
-    tx.log_after_commit("{tx.user_id} decided mentions in bundle {id}")
+    match source {
+      :bundle(id) => tx.log_after_commit("{tx.user_id} decided mentions in bundle {id}")
+      :order(id) => tx.log_after_commit("{tx.user_id} decided mentions in order {id}")
+    }
+
     http.empty(204)
   })
+}
+
+fn decide_in_bundle(
+  counsel: Counsel,
+  request: Request,
+  id: Str,
+  assignment: Assignment,
+) -> Response {
+  decide(counsel, request, :bundle(id), assignment)
+}
+
+fn decide_in_order(
+  counsel: Counsel,
+  request: Request,
+  id: Int,
+  assignment: Assignment,
+) -> Response {
+  decide(counsel, request, :order(id), assignment)
 }

@@ -29,7 +29,13 @@ fn draft_of(state: State, id: Str) -> Draft {
   }
 
   original = state.original(id)
-  Draft(state.reviewer(), original, state.decisions_on(id), state.orders.all().to_list())
+  Draft(
+    state.reviewer(),
+    original,
+    state.decisions_on(id),
+    state.orders.all().to_list(),
+    state.decisions_on_references(),
+  )
 }
 
 data DraftView is Json {
@@ -70,21 +76,24 @@ fn refuse(refusal: exports.Refusal) -> error.Error {
   }
 }
 
+// How many decisions there are on a bundle, and on the orders that its draft cites.
+fn count_decisions(state: State, id: Str, draft: Draft) -> Int {
+  state.decisions.count_under(id) + draft.orders.sum(it => state.order_decisions.count_under(it.id))
+}
+
 // The draft is made before the change, so that other writers don't wait for it. An order that's
 // saved in between wouldn't list this release or be cited by it, so the change checks that the
 // draft is still right.
 fn approve(counsel: Counsel, request: Request, id: Str, approval: Approval) -> Response {
   (draft, people, decision_count, last_order) = database.read(request, state => {
-    (
-      draft_of(state, id),
-      state.people.all().to_map(),
-      state.decisions.count_under(id),
-      state.orders.size(),
-    )
+    made = draft_of(state, id)
+    count = count_decisions(state, id, made)
+    (made, state.people.all().to_map(), count, state.orders.size())
   })
 
   database.write(request, counsel.caller, (state, tx) => {
-    if state.people.all().to_map() != people or state.decisions.count_under(id) != decision_count {
+    if state.people.all().to_map() != people
+        or count_decisions(state, id, draft) != decision_count {
       fail refuse(:changed)
     }
 
@@ -138,7 +147,8 @@ fn export_of(state: State, id: Str) -> ExportView {
   claim succeeds
     == (state.submissions.row(id) is some(submission)
       and latest is some(it)
-      and exposure.find_in_references(state.reviewer(), it.orders).is_empty()
+      and exposure.find_in_references(state.reviewer(), it.orders, state.decisions_on_references())
+        .is_empty()
       and exposure.find(state.reviewer(), submission.bundle, state.decisions_on(id), it.export)
         .is_empty())
 
@@ -155,7 +165,7 @@ fn export_of(state: State, id: Str) -> ExportView {
     else fail error.conflict("Counsel hasn't approved this bundle.", code: "not_approved")
 
   reviewer = state.reviewer()
-  listed = exposure.find_in_references(reviewer, release.orders)
+  listed = exposure.find_in_references(reviewer, release.orders, state.decisions_on_references())
     + exposure.find(reviewer, state.original(id), state.decisions_on(id), release.export)
   if not listed.is_empty() {
     fail error.conflict(

@@ -4,7 +4,7 @@ import unicode
 import server/saved_state { Tx }
 import server/store
 import ./access
-import ./decisions { Decision }
+import ./decisions { Decision, OnReferences }
 import ./exports { CitedOrder, Export }
 import ./papers { Bundle }
 import ./register { Order, Person, PersonId }
@@ -36,9 +36,10 @@ pub type State {
   pub orders: store.Table<Int, Order> = store.Table(),
   pub submissions: store.Table<Text, Submission> = store.Table(),
   pub decisions: store.Table<(Text, Int), Decision> = store.Table(),  // by bundle, and in order
-  pub releases: store.Table<(Text, Int), Release> = store.Table(),    // likewise, from 1
-  pub register_words: Int = 0,                                        // kept by `add_to_change`
-  pub register_details: Int = 0,                                      // likewise
+  pub releases: store.Table<(Text, Int), Release> = store.Table(),  // likewise, from 1
+  pub register_words: Int = 0,  // kept by `add_to_change`
+  pub register_details: Int = 0,  // likewise
+  pub order_decisions: store.Table<(Int, Int), Decision> = store.Table(),  // by order
 }
 
 pub State is store.Tables
@@ -48,6 +49,15 @@ pub const database = saved_state.Database<State>.new()
 pub fn State.original(self, id: Str) -> Bundle { error.found(@submissions.get(id)).bundle }
 
 pub fn State.decisions_on(self, id: Str) -> List<Decision> { @decisions.all().under(id).values() }
+
+pub fn State.decisions_on_references(self) -> OnReferences {
+  var decided = OnReferences {}
+  for ((order, _), decision) in @order_decisions.all().to_list() {
+    decided.by_order.get_or_insert(order, []).push(decision)
+  }
+
+  decided
+}
 
 pub fn State.reviewer(self) -> Reviewer { Reviewer(@people.all().to_map()) }
 
@@ -66,8 +76,16 @@ pub State is saved_state.Stored {
 
   fn rules(before: State, after: State, edit tx: Tx) {
     // A new table won't compile until it's listed here.
-    State { people, orders, submissions, decisions, releases, register_words, register_details } =
-      after
+    State {
+      people,
+      orders,
+      submissions,
+      decisions,
+      releases,
+      register_words,
+      register_details,
+      order_decisions,
+    } = after
 
     // A pseudonym is made from the row's key, so the row has to stay the same person's.
     same_people = people.all_changes(before.people, (_, was, now) => {
@@ -114,6 +132,7 @@ pub State is saved_state.Stored {
     proved require kept_originals_stay
 
     decisions_stay = decisions.all_old_rows(before.decisions, _ => false)
+      and order_decisions.all_old_rows(before.order_decisions, _ => false)
     kept_decisions_stay = tx.keeps_rule("a decision never changes", decisions_stay)
     proved require kept_decisions_stay
 
@@ -126,6 +145,12 @@ pub State is saved_state.Stored {
     })
 
     tx.guard_rule("only counsel adds a decision, and none is altered", decided_by_counsel)
+
+    references_by_counsel = order_decisions.all_changes(before.order_decisions, (_, was, now) => {
+      was is none and now?.by == tx.user_id and access.is_counsel(tx.role)
+    })
+
+    tx.guard_rule("only counsel decides a mention in a reference", references_by_counsel)
 
     approved_by_counsel = releases.all_changes(before.releases, (_, was, now) => {
       was is none and now?.by == tx.user_id and access.is_counsel(tx.role)

@@ -15,6 +15,7 @@ fn is_allowed(make_edit: fn(edit State), role: access.Role = :counsel) -> Bool {
   before.people.insert(1, Person { ..person("Ann Lee"), details: ["84/1172"] })
   before.submissions.insert("b", submission("Statements"))
   before.decisions.insert(("b", 1), decision("carl"))
+  before.order_decisions.insert((1, 1), decision("carl"))
   before.releases.insert(("b", 1), release("carl"))
   before.orders.insert(1, Order {
     reference: "Direction 1",
@@ -66,6 +67,15 @@ test "only counsel adds a decision, and none is altered" {
   expect not is_allowed(state => state.decisions.insert(("b", 2), decision("carl")))
   expect not is_allowed(state => state.decisions.put(("b", 1), decision("cass")))
   expect not is_allowed(state => state.decisions.remove(("b", 1)))
+}
+
+test "only counsel adds a decision on a reference, and none is altered" {
+  role = each(access.Role.all)
+  expect is_allowed(state => state.order_decisions.insert((1, 2), decision("cass")), role)
+    == (role is :counsel)
+  expect not is_allowed(state => state.order_decisions.insert((1, 2), decision("carl")))
+  expect not is_allowed(state => state.order_decisions.put((1, 1), decision("cass")))
+  expect not is_allowed(state => state.order_decisions.remove((1, 1)))
 }
 
 fn release(by: Str) -> Release {
