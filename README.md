@@ -134,8 +134,8 @@ Proved of a draft:
   is left but an "s" for a plural or a possessive, and nothing outside it changes. Each document has
   the same pages and lines as its original.
 - It cites each order that names someone who gets a pseudonym in it, once, lowest id first, and no
-  other. A cited reference has `[REDACTED]` for each mention with a protected candidate, and no other
-  change.
+  other. A cited reference has `[REDACTED]` for each mention that those rules would cut out, given
+  counsel's decisions on that order, and no other change.
 - `queued` counts each queued mention once. A draft passes the check for approval just when that's 0
   and it has the fingerprint that counsel sent.
 
@@ -152,8 +152,10 @@ Proved of a release that was made from a draft, whatever has happened to the reg
 - So a served export has no pseudonym that goes against counsel's last decision. It shows no letter
   of a mention with a protected candidate, unless counsel assigned it to someone who isn't
   protected. The same goes for a detail's digits, apart from the line numbers that it passed over.
-- Nor does it show what counsel last assigned to a protected person, even if that no longer matches
-  anything in the register.
+- Nor does a cited reference show such a mention, unless counsel assigned it in that order to someone
+  who isn't protected.
+- Nor does a title or a text show what counsel last assigned to a protected person, even if that no
+  longer matches anything in the register.
 
 Proved of the saved data:
 - No two entries in the register have the same pseudonym. No route removes or renames a person,
@@ -171,6 +173,8 @@ Only tested:
   Counsel's decisions and later orders are generated along with the statements, and a separate, plain
   search reads each approved export, and checks each list. src/spellings.tests varies a name's
   spelling, the marks beside it and where it's broken.
+- That a surname is queued when it's alone, after a lone letter, or after a middle name that's a
+  relative's given name. src/spellings.tests varies the surname, how it was registered and its setting.
 - **Matching details,** which includes whose they are and which numbers are passed over. It's compared
   with a slow, plain search on generated texts that are full of line numbers.
 - **That a run of line numbers isn't taken for a detail.** src/numbering.tests generates runs, and
@@ -192,8 +196,10 @@ Only tested:
   the route gives it the order's people.
 - That a change to a draft's text or citations changes its fingerprint, so that counsel approves
   what they read.
-- That a release is saved with its draft's citations, even if an order arrives during the approval,
-  and which order a listed reference belongs to.
+- That a release is saved with its draft's citations, even if an order or a decision on one arrives
+  during the approval, and which order a listed reference belongs to.
+- That a decision on a reference is saved and loaded for the right order. Drafts and exports are
+  compared with a plain model through generated registrations, orders, decisions and approvals.
 - That only officers and counsel learn a name or a detail. A case is run twice with different ones,
   and the log has to be the same, as do the replies to an admin, a stranger and an officer who has
   left. Those replies are also the same with no case at all. The log does show who did what and

@@ -45,11 +45,8 @@ fn Zone.next(self, c: Char, at: Int, kind: Kind, on_right: [Size]) -> Zone {
   :detail(numbers) = kind else return self
   match self {
     :right_spaces => self
-    :indent | :marks if unicode.is_digit(c) => if has_offset(numbers.own, at) {
-      :inside
-    } else {
-      :line_number
-    }
+    :indent | :marks if unicode.is_digit(c) and has_offset(numbers.own, at) => :inside
+    :indent | :marks if unicode.is_digit(c) => :line_number
     :indent | :marks => if c.is_space() { self } else { :marks }
     :line_number if unicode.is_digit(c) => :line_number
     else => if c.is_space() { :after_number } else { :inside }
@@ -90,6 +87,8 @@ spec fn zone_before(text: Str, start: Size, end: Size, kind: Kind, on_right: Lis
 
 // Whether there's a digit at the offset `at` that `margins` leaves out of a mention.
 pub spec fn removes_digit(text: Str, start: Size, end: Size, kind: Kind, at: Size) -> Bool {
+  opaque
+
   start <= at < end
     and text.decode_char(at) is some((c, _))
     and unicode.is_digit(c)
@@ -105,6 +104,9 @@ pub fn removed_digits(text: Str, start: Size, end: Size, kind: Kind) -> List<Siz
   var removed = List<Size>(), zone = Zone.inside
   for at in start..end {
     invariant zone == zone_before(text, start, at, kind, on_right)
+    invariant every i: Size {
+      removed.has(i) == (i < at and removes_digit(text, start, end, kind, i))
+    }
 
     (c, _) = text.decode_char(at) else continue
     zone = zone.next(c, at, kind, on_right)

@@ -64,13 +64,7 @@ pub proof fn no_name_is_left_without_counsel(reading: Reading, finding: Finding,
     and last.considered.has(person)
     and (last.person is not some(other) or not reading.reviewer.protected.has(other))
 
-  named = match finding.outcome {
-    :replaced(id) => id
-    :redacted(ids) => ids.first() else person
-    else => person
-  }
-
-  prove not reading.has_to_list(finding.citation, named)
+  prove not reading.has_to_list(finding.citation, listed_for(finding, person))
   prove finding.outcome is :kept
 }
 
@@ -105,6 +99,47 @@ pub proof fn no_assigned_detail_is_served(reading: Reading, at: Size, person: Pe
   finding = reading.today.first_where(it => it.mention.holds(decision.start, decision.end, person))
     else return
   if reading.shows(finding.mention) { no_name_is_left_without_counsel(reading, finding, person) }
+}
+
+// No letter or digit is served of a mention in a cited reference that may be a protected person's,
+// unless counsel, with that person in mind, last assigned it to someone who isn't protected.
+pub proof fn no_reference_shows_a_name_without_counsel(
+  reviewer: Reviewer,
+  cited: List<CitedOrder>,
+  decided: OnReferences,
+  order: CitedOrder,
+  finding: Finding,
+  person: PersonId,
+) {
+  spec mention = finding.mention
+
+  require find_in_references(reviewer, cited, decided) returns _
+  require find_in_references(reviewer, cited, decided).is_empty()
+  require cited.has(order)
+  require reviewer.findings(papers.references, order.original, decided.of(order.id)) returns _
+  require reviewer.findings(papers.references, order.original, decided.of(order.id)).has(finding)
+  require mention.candidates.has(person) and reviewer.protected.has(person)
+  require has_visible_digit(order.original, mention, order.hidden)
+    or any at in mention.start..mention.end { is_visible_letter(order.original, at, order.hidden) }
+
+  claim decided.by_order.get(order.id) is some(history)
+    and decisions.touching(history, papers.references, mention.start, mention.end).last()
+      is some(last)
+    and (last.start, last.end) == (mention.start, mention.end)
+    and last.considered.has(person)
+    and (last.person is not some(other) or not reviewer.protected.has(other))
+
+  entry = Entry {
+    passage: papers.references,
+    line: finding.citation,
+    person: listed_for(finding, person),
+  }
+
+  prove not entry.is_due_for(
+    order,
+    reviewer.findings(papers.references, order.original, decided.of(order.id)),
+  )
+  prove finding.outcome is :kept
 }
 
 // Counsel can always clear a bundle's lines by approving it again.

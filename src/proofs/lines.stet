@@ -30,6 +30,15 @@ spec fn is_current(shown: Substitution, today: [Finding], history: [Decision]) -
     }
 }
 
+// Someone who is listed if a mention is shown that has this protected candidate and isn't kept.
+spec fn listed_for(finding: Finding, candidate: PersonId) -> PersonId {
+  match finding.outcome {
+    :replaced(id) => id
+    :redacted(ids) => ids.first() else candidate
+    else => candidate
+  }
+}
+
 proof fn removed_are_in_order(findings: [Finding]) {
   require review.in_order(findings)
   claim review.in_order(exports.removed(findings))
