@@ -108,7 +108,7 @@ A person may have 20 details, and the register 20,000. Those add about a second 
 largest bundle, or 10 if every page has a column of bare line numbers. Any number in either margin
 may be passed over, so a very long column can spell thousands of numeric details at once. 50,000
 such lines in a row take about 5 seconds, and 4,000 numbered but blank pages take 8 against 20,000
-birth dates. A request that passes 30 gets 504. So do megabytes of "1 1" lines, if a detail is a
+birth dates. A request that passes 30 gets 504. So do megabytes of "1 1 1" lines, if a detail is a
 hundred 1s. Citing 10,000 of the largest orders adds about half a second.
 
 ## What's proved, and what's tested
@@ -241,3 +241,7 @@ one mention if the letter or the "Peter" fits a registered Okafor. It's queued i
 fits another protected person. Counsel can't divide it, so the letter or the "Peter" goes with the
 surname when that's replaced, as in "so did [W1] left". An answer that has a second initial, such as
 "A. M. Okafor", is simply read as Ann Mary Okafor's name if she's registered.
+
+If Margaret and Peter Okafor are registered, "Margaret Peter Okafor" has two mentions, and the second
+may be either of them. That only looks one word back, so "Margaret Jo Peter Okafor" ends in Peter's
+name alone. Register a witness's whole name if it's known.

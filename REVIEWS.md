@@ -1,5 +1,10 @@
 # Reviews
 
+Since these were written, the first review's bugs 1 and 2 have been fixed, and so have its bug 3 for
+surnames (but not "G.P."), and its gaps about the right margin (but not timestamps) and a guessable
+reference. In its bug 4, "OAM" is now queued. The second review's bugs 1 and 2 have been fixed too.
+The rest are open.
+
 ## 2027-01-08, at 2909cc5
 
 I ran the built service, and tried relatives, middle names, ordinary words that resemble names, other
