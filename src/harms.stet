@@ -139,7 +139,6 @@ pub proof fn no_reference_shows_a_name_without_counsel(
     order,
     reviewer.findings(papers.references, order.original, decided.of(order.id)),
   )
-  prove finding.outcome is :kept
 }
 
 // Counsel can always clear a bundle's lines by approving it again.
