@@ -5,6 +5,8 @@
   be one more than the last, so blank lines that read "43  43" to "46  46" spell the date "4/3/46", and
   two numbers are hidden until counsel assigns them by `null`. Allowing it would publish a real
   "12 12" that has its "13" on the next line.
+- **Which wins when a line number turns a real detail into a run?** Today rule 16 does, and not rule 18.
+  The detail "12/14" isn't found if its 12 ends one line, and the next is just "13  14".
 
 ## Rules that must always hold
 1. No registered variant of a protected name is in an export, titles included, unless counsel
