@@ -1,13 +1,5 @@
 # Notes
 
-## Open questions about the spec
-- **Should a run of line numbers allow the same number in both margins?** Each number in a run has to
-  be one more than the last, so blank lines that read "43  43" to "46  46" spell the date "4/3/46", and
-  two numbers are hidden until counsel assigns them by `null`. Allowing it would publish a real
-  "12 12" that has its "13" on the next line.
-- **Which wins when a line number turns a real detail into a run?** Today rule 16 does, and not rule 18.
-  The detail "12/14" isn't found if its 12 ends one line, and the next is just "13  14".
-
 ## Rules that must always hold
 1. No registered variant of a protected name is in an export, titles included, unless counsel
    assigned that mention to someone else.
@@ -30,7 +22,8 @@
 16. A run of printed line numbers that only counts up is never, by itself, taken for a detail.
 17. A release cites every order that, when it was approved, named someone whose pseudonym the service
     put in it, and no other order. One that was saved before there were citations cites nothing.
-18. A printed line number, in either margin, never keeps a name or a detail from being found.
+18. A printed line number, in either margin, never keeps a name or a detail from being found, unless
+    the detail then reads as a run of line numbers. A run isn't a detail, even if it's a real one.
 19. A surname alone gets a pseudonym in a draft only if counsel assigned it, or it's registered by
     itself.
 20. A served reference shows a mention that may be a protected person's only if counsel assigned it to

@@ -229,8 +229,9 @@ another form has to be registered too. Nor is a detail found if a header's words
 Printed line numbers that only count up aren't taken for a detail, so the blank lines 43 to 46 aren't
 the date "4/3/46". A real detail that looks just like such a run isn't found either, as when "84/85"
 is written as "File 84" at the end of a line and an 85 that starts the next. Everything else that
-spells a detail matches, even by chance, as "$43.46" or a page number 4346 does. Counsel can assign
-those to someone else.
+spells a detail matches, even by chance, as "$43.46" or a page number 4346 does. So do the blank
+lines "43 43" to "46 46", since lines with the same number in both margins aren't a run. Counsel can
+assign those to someone else.
 
 A saved release that lost line numbers to such a run is still served, and is on no list. Approving
 the bundle again restores them. If counsel had assigned that mention to a person, they first have to
