@@ -9,8 +9,8 @@ import server/scenarios {
 import server/two_worlds
 import ./papers { Bundle, Document }
 import ./scenes {
-  add_detail, approve, assign, counsel, first_queued, log_in, new_account, officer, register,
-  remove_detail, with_server,
+  add_detail, approve, assign, assign_each, counsel, first_queued, log_in, new_account, officer,
+  order, register, remove_detail, with_server,
 }
 
 fn bundle_about(surname: Str) -> Text {
@@ -41,17 +41,14 @@ fn handle_case(cass: TestClient, surname: Str) -> Reply {
   submitted = cass.post("/bundles", bundle_about(surname))
   path = "/bundles/{submitted.text_at("id")}"
   expect approve(cass, path).text_at("error") == "unresolved"
-  expect assign(cass, path, first_queued(cass, path), "{bo}").status() == 204
-  expect assign(cass, path, first_queued(cass, path), "{ann}").status() == 204
+  expect assign(cass, path, first_queued(cass, path), bo).status() == 204
+  expect assign(cass, path, first_queued(cass, path), ann).status() == 204
   expect approve(cass, path).int_at("release") == 1
 
-  order = json.object().put("reference", "Re {surname}").put("people", [bo]).finish()
-  list = cass.post("/orders", order).text_at("replacements")
+  list = order(cass, [bo], "Re {surname}").text_at("replacements")
   expect cass.get(list).int_at("replacements.size") == 1
   expect cass.get("{path}/export").text_at("error") == "needs_replacement"
-  ordered = list.trim_suffix("/replacements")
-  mention = cass.get("{ordered}/mentions").text_at("mentions.0.id")
-  expect assign(cass, ordered, mention, "{bo}").status() == 204
+  assign_each(cass, list.trim_suffix("/replacements"), [0], bo)
   expect approve(cass, path).int_at("release") == 2
   submitted
 }
@@ -129,7 +126,7 @@ test "no name is logged by a case, a refusal, a failing disk or a restart" with 
     expect cass.patch("/people/1", `{"remove_variants":["Okafor"]}`).status() == 409
     expect add_detail(cass, 1, "14 Okafor\nSt").status() == 400
     expect remove_detail(cass, 1, "15 Okafor St").status() == 409
-    expect assign(cass, path, "Okafor", "1").text_at("error") == "unknown_mention"
+    expect assign(cass, path, "Okafor", 1).text_at("error") == "unknown_mention"
 
     set_disk_fault(each(:full, :error))
     expect register(cass, "Cy Okafor").end is not :status(201)

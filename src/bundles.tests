@@ -1,5 +1,5 @@
 import server/scenarios
-import ./scenes { approve, bundle_of, counsel, quoting, with_server }
+import ./scenes { approve, bundle_of, counsel, quoting, submit_json, with_server }
 
 test "a bundle with a pseudonym of its own is refused, unless it's said to quote ours"
     with scenarios {
@@ -13,7 +13,7 @@ test "a bundle with a pseudonym of its own is refused, unless it's said to quote
       == 400
     expect cass.get("/bundles").int_at("bundles.size") == 0
 
-    path = "/bundles/{cass.post("/bundles", quoting(bundle)).text_at("id")}"
+    path = submit_json(cass, quoting(bundle))
     _ = approve(cass, path)
     expect cass.get("{path}/export").text_at("documents.1.text") == text
     expect cass.post("/bundles", bundle_of(["London W1", "[Wife]"])).status() == 201

@@ -1,22 +1,11 @@
 // The orders that a draft and an export cite, as the server's routes give them.
 import json
 import tasks
-import server/scenarios { TestClient, kill, start }
+import server/scenarios { TestClient }
 import ./papers { Bundle, Document }
 import ./scenes {
-  approval, approve, assign, bundle_of, counsel, drafted, exported, first_queued, officer, quoting,
-  register, register_with, submit, with_server,
-}
-
-fn order(client: TestClient, reference: Str, people: List<Int>) {
-  body = json.object().put("reference", reference).put("people", people).finish()
-  expect client.post("/orders", body).status() == 201
-}
-
-// Assigns the first mention in the reference of the order `id`.
-fn decide_first(cass: TestClient, id: Int, person: Int?) {
-  mention = cass.get("/orders/{id}/mentions").text_at("mentions.0.id")
-  expect assign(cass, "/orders/{id}", mention, json.encode(person)).status() == 204
+  approval, approve, assign, assign_each, bundle_of, counsel, drafted, exported, first_queued,
+  officer, order, quoting, register, register_with, restart, submit, submit_json, with_server,
 }
 
 // Starts with four protected people, of whom only Helen has no order.
@@ -26,9 +15,9 @@ fn with_orders(scene: fn(TestClient)) {
     for name in ["Daniel Kowalski", "Irena Papas"] { _ = register(cass, name, protected: false) }
     _ = register_with(cass, "Noel Tran", ["14 Wattle St"], protected: false)
     _ = register(cass, "Helen Okafor")
-    order(cass, "Direction 3", [2])
-    order(cass, "Direction 7", [1, 2])
-    order(cass, "Direction 9", [3])
+    _ = order(cass, [2], "Direction 3")
+    _ = order(cass, [1, 2], "Direction 7")
+    _ = order(cass, [3], "Direction 9")
     scene(cass)
   })
 }
@@ -38,10 +27,6 @@ const second = `{"id":2,"reference":"Direction 7"}`
 const third = `{"id":3,"reference":"Direction 9"}`
 
 fn cited(client: TestClient, path: Str) -> Text { client.get(path).json_at("orders") }
-
-fn submit_json(client: TestClient, bundle: Str) -> Text {
-  "/bundles/{client.post("/bundles", bundle).text_at("id")}"
-}
 
 test "each order behind a pseudonym is cited once, lowest id first" with scenarios {
   with_orders(cass => {
@@ -59,9 +44,9 @@ test "a mention cites the orders of whoever counsel says that it is" with scenar
     expect cited(cass, "{path}/draft") == "[{second}]"
 
     mention = cass.get("{path}/mentions").text_at("mentions.0.id")
-    _ = assign(cass, path, mention, "null")
+    _ = assign(cass, path, mention, none)
     expect cited(cass, "{path}/draft") == "[]"
-    _ = assign(cass, path, mention, "3")
+    _ = assign(cass, path, mention, 3)
     expect cited(cass, "{path}/draft") == "[{third}]"
   })
 }
@@ -81,7 +66,7 @@ test "a quoted pseudonym, a queued mention and a hidden detail cite nothing" wit
     expect drafted(cass, path) == "[W1] saw [?] at [REDACTED]."
     expect cited(cass, "{path}/draft") == "[]"
 
-    _ = assign(cass, path, first_queued(cass, path), "2")
+    _ = assign(cass, path, first_queued(cass, path), 2)
     expect cited(cass, "{path}/draft") == "[{first},{second}]"
   })
 }
@@ -98,7 +83,7 @@ test "a reference is cited without any protected name or detail" with scenarios 
 
   with_orders(cass => {
     _ = register(cass, "Bo Lee", protected: false)
-    order(cass, recorded, [4])
+    _ = order(cass, [4], recorded)
     path = submit(cass, ["Helen Okafor rang."])
     expected = "[{json.object().put("id", 4).put("reference", published).finish()}]"
     expect cited(cass, "{path}/draft") == expected
@@ -115,7 +100,7 @@ test "a later order withholds nothing, but may be cited by a new release" with s
     expect cass.post("{path}/releases", earlier).int_at("release") == 1
     expect exported(cass, path) == "[W4] rang." and cited(cass, "{path}/export") == "[]"
 
-    order(cass, "Direction 12", [4])
+    _ = order(cass, [4], "Direction 12")
     fourth = `[{"id":4,"reference":"Direction 12"}]`
     expect exported(cass, path) == "[W4] rang." and cited(cass, "{path}/export") == "[]"
     for list in ["/replacements", "/orders/4/replacements"] {
@@ -128,8 +113,7 @@ test "a later order withholds nothing, but may be cited by a new release" with s
     expect approve(cass, path).int_at("release") == 2
     expect cited(cass, "{path}/export") == fourth
 
-    kill()
-    start([])
+    restart()
     expect exported(cass, path) == "[W4] rang." and cited(cass, "{path}/export") == fourth
     expect approve(cass, path).text_at("error") == "already_released"
   })
@@ -150,7 +134,7 @@ test "an order that's saved during an approval refuses it, if the draft would ci
     body = approval(cass, path)
     replies = simulate(only: [], () => tasks.map_index(2, i => {
       if i == 0 { return cass.post("{path}/releases", body) }
-      order(olive, "Direction 12", [person])
+      _ = order(olive, [person], "Direction 12")
       olive.get("{path}/releases")
     }))
 
@@ -163,7 +147,7 @@ test "an order that's saved during an approval refuses it, if the draft would ci
 test "a release is listed and withheld once a reference shows what's protected" with scenarios {
   with_orders(cass => {
     _ = register(cass, "Bo Lee", protected: false)
-    order(cass, "Re Okafor,\nBo Lee, Bluey and 84/1172", [4])
+    _ = order(cass, [4], "Re Okafor,\nBo Lee, Bluey and 84/1172")
     path = submit(cass, ["Helen Okafor rang."])
     _ = approve(cass, path)
     expect cass.get("{path}/export").text_at("orders.0.reference")
@@ -171,7 +155,7 @@ test "a release is listed and withheld once a reference shows what's protected" 
 
     (words, person, list) = each(("Bo Lee", 5, 5), ("Bluey", 1, 2), ("84/1172", 3, 3))
     match words {
-      "Bo Lee" => order(cass, "Direction 15", [person])
+      "Bo Lee" => _ = order(cass, [person], "Direction 15")
       "Bluey" => _ = cass.patch("/people/{person}", `{"add_variants":["Bluey"]}`)
       else => _ = scenes.add_detail(cass, person, words)
     }
@@ -196,7 +180,7 @@ test "a release is listed and withheld once a reference shows what's protected" 
 test "a reference stays as it was released when a variant in it is removed" with scenarios {
   with_orders(cass => {
     _ = cass.patch("/people/4", `{"add_variants":["Bluey"]}`)
-    order(cass, "Direction on Bluey", [4])
+    _ = order(cass, [4], "Direction on Bluey")
     path = submit(cass, ["Helen Okafor rang."])
     _ = approve(cass, path)
     _ = cass.patch("/people/4", `{"remove_variants":["Bluey"]}`)
@@ -210,7 +194,7 @@ test "counsel keeps a word in a reference, until it may be another protected per
   with_server(() => {
     (olive, cass) = (officer(), counsel())
     _ = register(cass, "Daniel Kowalski")
-    order(cass, "Direction of 3 May 2026", [1])
+    _ = order(cass, [1], "Direction of 3 May 2026")
     path = submit(cass, ["Daniel Kowalski rang."])
     _ = approve(cass, path)
     _ = register(cass, "May Lee")
@@ -221,12 +205,9 @@ test "counsel keeps a word in a reference, until it may be another protected per
     expect found.int_at("total") == 1 and found.text_at("mentions.0.text") == "May"
     expect scenes.log_in("ada").get("/orders/1/mentions").status() == 403
     may = found.text_at("mentions.0.id")
-    expect assign(olive, "/orders/1", may, "null").status() == 403
-    expect assign(cass, "/orders/1", may, "null").status() == 204
-    if each(false, true) {
-      kill()
-      start([])
-    }
+    expect assign(olive, "/orders/1", may, none).status() == 403
+    expect assign(cass, "/orders/1", may, none).status() == 204
+    if each(false, true) { restart() }
 
     expect cass.get("{path}/export").int_at("release") == 1
     expect cass.get("/replacements").int_at("replacements.size") == 0
@@ -234,8 +215,8 @@ test "counsel keeps a word in a reference, until it may be another protected per
       == "Direction of 3 May 2026"
 
     _ = register(cass, "May Chen")
-    expect assign(cass, "/orders/1", may, "null").text_at("error") == "unknown_mention"
-    if each(false, true) { decide_first(cass, 1, 3) }
+    expect assign(cass, "/orders/1", may, none).text_at("error") == "unknown_mention"
+    if each(false, true) { assign_each(cass, "/orders/1", [0], 3) }
     expect cass.get("{path}/export").status() == 409
     draft = cass.get("{path}/draft")
     expect draft.text_at("orders.0.reference") == "Direction of 3 [REDACTED] 2026"
@@ -246,8 +227,8 @@ test "counsel keeps a word in a reference, until it may be another protected per
 test "a decision in a reference outlasts its variant or detail, and cites nothing" with scenarios {
   with_orders(cass => {
     _ = cass.patch("/people/3", `{"add_variants":["Bluey"]}`)
-    order(cass, "Direction on {each("Bluey", "14 Wattle St")}", [4])
-    decide_first(cass, 4, 3)
+    _ = order(cass, [4], "Direction on {each("Bluey", "14 Wattle St")}")
+    assign_each(cass, "/orders/4", [0], 3)
     _ = cass.patch("/people/3", `{"remove_variants":["Bluey"],"remove_details":["14 Wattle St"]}`)
     expect cited(cass, "{submit(cass, ["Helen Okafor rang."])}/draft")
       == `[{"id":4,"reference":"Direction on [REDACTED]"}]`
@@ -256,14 +237,14 @@ test "a decision in a reference outlasts its variant or detail, and cites nothin
 
 test "a decision in a reference needs a real order, mention and person" with scenarios {
   with_orders(cass => {
-    order(cass, "Re Irena and Noel", [4])
+    _ = order(cass, [4], "Re Irena and Noel")
     found = cass.get("/orders/4/mentions?skip=1")
     expect found.int_at("total") == 2 and found.text_at("mentions.0.text") == "Noel"
     mention = found.text_at("mentions.0.id")
     expect cass.get("/orders/5/mentions").status() == 404
-    expect assign(cass, "/orders/5", mention, "null").status() == 404
-    expect assign(cass, "/orders/1", mention, "null").text_at("error") == "unknown_mention"
-    expect assign(cass, "/orders/4", mention, "5").text_at("error") == "unknown_person"
+    expect assign(cass, "/orders/5", mention, none).status() == 404
+    expect assign(cass, "/orders/1", mention, none).text_at("error") == "unknown_mention"
+    expect assign(cass, "/orders/4", mention, 5).text_at("error") == "unknown_person"
   })
 }
 
@@ -271,14 +252,14 @@ test "a decision that's saved during an approval refuses it, if the draft cites 
     with scenarios {
   id = each(4, 5)
   with_orders(cass => {
-    for person in [4, 1] { order(cass, "Re Irena", [person]) }
-    decide_first(cass, 4, none)
+    for person in [4, 1] { _ = order(cass, [person], "Re Irena") }
+    assign_each(cass, "/orders/4", [0], none)
     (carl, path) = (scenes.hire("carl", "counsel"), submit(cass, ["Helen Okafor rang."]))
     mention = carl.get("/orders/{id}/mentions").text_at("mentions.0.id")
     body = approval(cass, path)
     replies = simulate(only: [], () => tasks.map_index(2, i => {
       if i == 0 { return cass.post("{path}/releases", body) }
-      expect assign(carl, "/orders/{id}", mention, "2").status() == 204
+      expect assign(carl, "/orders/{id}", mention, 2).status() == 204
       carl.get("{path}/releases")
     }))
 
@@ -334,13 +315,13 @@ fn Registry.apply(edit self, step: Step) {
     :register(who) => _ = @register(who)
     :protect(who) => {
       id = @register(who)
-      order(@cass, "Direction", [id])
+      _ = order(@cass, [id], "Direction")
       @protected.push(who)
     }
     :decide(at, to) => {
       person = to.map(who => @register(who))
       if @ids.is_empty() { return }
-      decide_first(@cass, at + 1, person)
+      assign_each(@cass, "/orders/{at + 1}", [0], person)
       @ruled_out[at] = if to is none { @protected } else { @ids.keys().filter(who => who != to) }
     }
     :approve(at) => {
@@ -373,7 +354,7 @@ test "a reference is shown just when counsel has ruled out everyone who's protec
   with_server(() => {
     cass = counsel()
     _ = register(cass, "Daniel Kowalski")
-    for _ in 0..2 { order(cass, dated, [1]) }
+    for _ in 0..2 { _ = order(cass, [1], dated) }
     var registry = Registry {
       cass,
       paths: List.filled_by(2, _ => submit(cass, ["Daniel Kowalski"])),

@@ -4,19 +4,19 @@ import json
 import tasks
 import server/access_test { Customer }
 import server/request_search
-import server/scenarios { Reply, TestClient, anonymous, as_user, kill, start }
-import ./exposure
+import server/scenarios { Reply, TestClient, anonymous, as_user }
 import ./scenes {
-  add_detail, approval, approve, assign, bundle_of, counsel, drafted, exported, first_queued, hire,
-  log_in, new_account, officer, order, register, register_with, remove_detail, submit, with_server,
+  add_detail, approval, approve, assign, assign_each, bundle_of, counsel, drafted, expect_served,
+  expect_withheld, exported, first_queued, hire, lines_on, log_in, mentions_on, new_account,
+  officer, order, register, register_with, remove_detail, restart, submit, submit_json, try_order,
+  with_server,
 }
 
 test "nobody is registered twice, even after a crash" with scenarios {
   with_server(() => {
     olive = officer()
     expect register(olive, "Margaret Okafor").text_at("pseudonym") == "[W1]"
-    kill()
-    start([])
+    restart()
     expect register(olive, "margaret  okáfor").text_at("error") == "already_registered"
     namesake =
       olive.post("/people", `{"name":"Margaret Okafor","note":"the aunt","protected":true}`)
@@ -138,15 +138,15 @@ test "counsel resolves a mention that could mean several people" with scenarios 
     expect waiting.text_at("mentions.0.candidates.1.name") == "Peter Okafor"
 
     mention = waiting.text_at("mentions.0.id")
-    expect assign(olive, path, mention, "1").status() == 403
-    expect assign(cass, path, mention, "3").text_at("error") == "unknown_person"
+    expect assign(olive, path, mention, 1).status() == 403
+    expect assign(cass, path, mention, 3).text_at("error") == "unknown_person"
     expect cass.post("{path}/decisions", "\{\"mentions\":[\"{mention}\"]}").status() == 400
-    expect assign(cass, path, mention, "1").status() == 204
+    expect assign(cass, path, mention, 1).status() == 204
     expect olive.get("{path}/queue").int_at("total") == 0
     expect olive.get("{path}/mentions?skip=1").text_at("mentions.0.pseudonym") == "[W1]"
 
     // Counsel may think again.
-    expect assign(cass, path, mention, "null").status() == 204
+    expect assign(cass, path, mention, none).status() == 204
     expect olive.get("{path}/mentions").text_at("mentions.1.status") == "kept"
   })
 }
@@ -158,7 +158,7 @@ test "counsel can't rule out someone they weren't shown" with scenarios {
     path = submit(cass, ["I saw Margaret."])
     mention = first_queued(cass, path)
     _ = register(cass, "Margaret Tran")
-    expect assign(cass, path, mention, "null").text_at("error") == "unknown_mention"
+    expect assign(cass, path, mention, none).text_at("error") == "unknown_mention"
   })
 }
 
@@ -168,7 +168,7 @@ test "an export waits for counsel to resolve the queue and approve it" with scen
     for name in ["Margaret Okafor", "Peter Okafor"] { _ = register(olive, name) }
     path = submit(olive, ["Margaret\nOkafor's letter named Okafor."])
     expect approve(cass, path).text_at("error") == "unresolved"
-    _ = assign(cass, path, first_queued(cass, path), "2")
+    _ = assign(cass, path, first_queued(cass, path), 2)
     expect approve(olive, path).status() == 403
     expect olive.get("{path}/export").text_at("error") == "not_approved"
 
@@ -229,13 +229,13 @@ test "an order lists the released documents that name the person, until they're 
     _ = register(olive, "Margaret Okafor")
     for name in ["Peter Okafor", "Bo Tran"] { _ = register(olive, name, protected: false) }
     path = submit(olive, ["Margaret Okafor wrote.", "No.\nMr Okafor rang.", "Bo Tran left."])
-    _ = assign(cass, path, first_queued(cass, path), "2")
+    _ = assign(cass, path, first_queued(cass, path), 2)
     _ = approve(cass, path)
     _ = submit(olive, ["Peter Okafor is in a bundle that wasn't released."])
     expect olive.get("/replacements").int_at("replacements.size") == 0
 
-    for_peter = order(olive, 2).text_at("replacements")
-    _ = order(olive, 3)
+    for_peter = order(olive, [2]).text_at("replacements")
+    _ = order(olive, [3])
     listed = olive.get(for_peter)
     expect listed.int_at("replacements.size") == 1
     expect "/bundles/{listed.text_at("replacements.0.bundle")}" == path
@@ -246,7 +246,7 @@ test "an order lists the released documents that name the person, until they're 
     _ = approve(cass, path)
     expect cass.get("{path}/export").text_at("documents.1.text") == "No.\n[W2] rang."
     expect olive.get("/replacements").int_at("replacements.size") == 0
-    expect order(olive, 4).text_at("error") == "unknown_person"
+    expect try_order(olive, [4]).text_at("error") == "unknown_person"
     expect olive.get("/orders").int_at("orders.size") == 2
   })
 }
@@ -259,7 +259,7 @@ test "a release that races with an order is either refused or on the order's lis
     body = approval(cass, path)
     replies = simulate(only: [], () => tasks.map_index(2, i => {
       if i == 0 { return cass.post("{path}/releases", body) }
-      olive.get(order(olive, 1).text_at("replacements"))
+      olive.get(order(olive, [1]).text_at("replacements"))
     }))
 
     expect replies[0].status() is 201 | 409
@@ -274,11 +274,11 @@ test "a draft isn't released once other counsel's decision has changed it" with 
     for name in ["Margaret Okafor", "Peter Okafor"] { _ = register(cass, name) }
     path = submit(cass, ["Dr Okafor wrote."])
     mention = first_queued(cass, path)
-    _ = assign(cass, path, mention, "1")
+    _ = assign(cass, path, mention, 1)
     body = approval(cass, path)
     replies = simulate(only: [], () => tasks.map_index(2, i => {
       if i == 0 { return cass.post("{path}/releases", body) }
-      expect assign(carl, path, mention, "2").status() == 204
+      expect assign(carl, path, mention, 2).status() == 204
       carl.get("{path}/releases")
     }))
 
@@ -312,31 +312,6 @@ test "a new variant reaches back to earlier releases, and only counsel can take 
   })
 }
 
-// Each line of a list of replacements, as in "1 text 1:2 [1, 2]".
-fn lines_on(client: TestClient, list: Str) -> List<Text> {
-  reply = json.parse(client.get(list).body)
-  var lines = List<Text>()
-  for document in reply.at("replacements").items() {
-    for it in document.at("lines").decode<List<exposure.Exposure>>() {
-      lines.push("{it.document} {it.field.name} {it.page}:{it.line} {it.people.sorted()}")
-    }
-  }
-
-  lines
-}
-
-fn expect_served(client: TestClient, path: Str, release: Int, text: Str) {
-  reply = client.get("{path}/export")
-  expect reply.int_at("release") == release and reply.text_at("documents.0.text") == text
-  expect lines_on(client, "/replacements").is_empty()
-}
-
-fn expect_withheld(client: TestClient, path: Str, line: Str) {
-  reply = client.get("{path}/export")
-  expect reply.status() == 409 and reply.text_at("error") == "needs_replacement"
-  expect lines_on(client, "/replacements") == [line]
-}
-
 const both_as_daniel = "[W1] was nine.\n[W1], his mother, rang."
 
 // Daniel's mother is registered only after she's been released under his pseudonym.
@@ -344,19 +319,11 @@ fn release_and_register_irena(cass: TestClient) -> Text {
   _ = register(cass, "Daniel Kowalski")
   path = submit(cass, ["Daniel Kowalski was nine.\nMrs Kowalski, his mother, rang."])
   _ = approve(cass, path)
-  if each(false, true) {
-    kill()
-    start([])
-  }
+  if each(false, true) { restart() }
 
   expect_served(cass, path, 1, both_as_daniel)
   _ = register(cass, "Irena Kowalski", protected: false)
   path
-}
-
-fn assign_mrs_kowalski(cass: TestClient, path: Str, person: Str) {
-  mention = cass.get("{path}/mentions").text_at("mentions.1.id")
-  expect assign(cass, path, mention, person).status() == 204
 }
 
 test "an order lists its person under another's pseudonym, until there's a new release"
@@ -364,12 +331,12 @@ test "an order lists its person under another's pseudonym, until there's a new r
   with_server(() => {
     cass = counsel()
     path = release_and_register_irena(cass)
-    for_irena = order(cass, 2).text_at("replacements")
+    for_irena = order(cass, [2]).text_at("replacements")
     expect lines_on(cass, for_irena) == ["1 text 1:2 [1, 2]"]
     expect_withheld(cass, path, "1 text 1:2 [1, 2]")
-    expect lines_on(cass, order(cass, 1).text_at("replacements")) == ["1 text 1:2 [1, 2]"]
+    expect lines_on(cass, order(cass, [1]).text_at("replacements")) == ["1 text 1:2 [1, 2]"]
 
-    assign_mrs_kowalski(cass, path, "2")
+    assign_each(cass, path, [1], 2)
     expect lines_on(cass, for_irena) == ["1 text 1:2 [1, 2]"]
     expect_withheld(cass, path, "1 text 1:2 [1, 2]")
 
@@ -383,9 +350,9 @@ test "a release is served again once counsel confirms the person shown" with sce
   with_server(() => {
     cass = counsel()
     path = release_and_register_irena(cass)
-    for_irena = order(cass, 2).text_at("replacements")
+    for_irena = order(cass, [2]).text_at("replacements")
     expect_withheld(cass, path, "1 text 1:2 [1, 2]")
-    assign_mrs_kowalski(cass, path, "1")
+    assign_each(cass, path, [1], 1)
     expect lines_on(cass, for_irena).is_empty()
     expect_served(cass, path, 1, both_as_daniel)
   })
@@ -397,7 +364,7 @@ test "an unprotected namesake lists nothing, until counsel assigns the mention t
     cass = counsel()
     path = release_and_register_irena(cass)
     expect_served(cass, path, 1, both_as_daniel)
-    assign_mrs_kowalski(cass, path, each("2", "null"))
+    assign_each(cass, path, [1], each(some(2), none))
     expect_withheld(cass, path, "1 text 1:2 [1]")
   })
 }
@@ -407,10 +374,10 @@ test "an order lists a title that may have the wrong pseudonym" with scenarios {
     cass = counsel()
     _ = register(cass, "Daniel Kowalski")
     bundle = bundle_of(["Nothing here."]).replace("Exhibit 1", "Letter from Mrs Kowalski")
-    path = "/bundles/{cass.post("/bundles", bundle).text_at("id")}"
+    path = submit_json(cass, bundle)
     _ = approve(cass, path)
     _ = register(cass, "Irena Kowalski", protected: false)
-    expect lines_on(cass, order(cass, 2).text_at("replacements")) == ["0 title 1:1 [1, 2]"]
+    expect lines_on(cass, order(cass, [2]).text_at("replacements")) == ["0 title 1:1 [1, 2]"]
     expect_withheld(cass, path, "0 title 1:1 [1, 2]")
   })
 }
@@ -436,26 +403,14 @@ test "a mention that counsel gave to someone else is withheld even if it's queue
     _ = cass.post("/people", `{"name":"Daniel Kowalski","variants":["Bluey"],"protected":true}`)
     path = submit(cass, ["We saw Bluey Kowalski there."])
     _ = approve(cass, path)
-    _ = assign(cass, path, cass.get("{path}/mentions").text_at("mentions.0.id"), "null")
+    assign_each(cass, path, [0], none)
 
     // The mention shrinks to "Kowalski", whose only candidate is Daniel.
     _ = cass.patch("/people/1", `{"remove_variants":["Bluey"]}`)
     expect_withheld(cass, path, "1 text 1:1 [1]")
-    _ = assign(cass, path, first_queued(cass, path), "1")
+    _ = assign(cass, path, first_queued(cass, path), 1)
     expect_served(cass, path, 1, "We saw [W1] there.")
   })
-}
-
-// Each mention on a bundle's queue or among its mentions, as in "2 A. Okafor [1, 2]".
-fn mentions_on(client: TestClient, list: Str) -> List<Text> {
-  reply = json.parse(client.get(list).body)
-  var found = List<Text>()
-  for it in reply.at("mentions").items() {
-    candidates = it.at("candidates").items().map(candidate => candidate.at("id").int())
-    found.push("{it.at("line").int()} {it.at("text").text()} {candidates}")
-  }
-
-  found
 }
 
 const transcript = "12 Q. Who locked it?\n13 A. Okafor did.\n14 I wrote to Ms A. Okafor."
@@ -468,9 +423,9 @@ test "a transcript's answer is queued if its surname may be a protected person's
     path = submit(cass, [transcript])
     expect mentions_on(cass, "{path}/queue") == ["2 A. Okafor [1, 2]"]
     mention = first_queued(cass, path)
-    _ = assign(cass, path, mention, "2")
+    _ = assign(cass, path, mention, 2)
     expect drafted(cass, path) == transcript
-    _ = assign(cass, path, mention, "1")
+    _ = assign(cass, path, mention, 1)
     expect drafted(cass, path) == "12 Q. Who locked it?\n13 [W1] did.\n14 I wrote to Ms A. Okafor."
   })
 }
@@ -481,7 +436,7 @@ test "an order lists a transcript's answer that may have its person's surname" w
     for name in ["Margaret Okafor", "Ann Okafor"] { _ = register(cass, name, protected: false) }
     path = submit(cass, [transcript])
     expect approve(cass, path).status() == 201
-    expect lines_on(cass, order(cass, 1).text_at("replacements")) == ["1 text 1:2 [1]"]
+    expect lines_on(cass, order(cass, [1]).text_at("replacements")) == ["1 text 1:2 [1]"]
   })
 }
 
@@ -493,11 +448,11 @@ test "an order lists a surname after a letter that may not be an initial" with s
     path = submit(cass, [text])
     _ = approve(cass, path)
     expect_served(cass, path, 1, text)
-    expect lines_on(cass, order(cass, 1).text_at("replacements"))
+    expect lines_on(cass, order(cass, [1]).text_at("replacements"))
       == ["1 text 1:1 [1]", "1 text 1:2 [1]"]
 
-    assign_each(cass, path, [0], "2")
-    assign_each(cass, path, [1], "3")
+    assign_each(cass, path, [0], 2)
+    assign_each(cass, path, [1], 3)
     expect_served(cass, path, 1, text)
   })
 }
@@ -520,13 +475,6 @@ test "an answer or a reversed name isn't queued if nobody shares the surname" wi
   })
 }
 
-fn assign_each(cass: TestClient, path: Str, positions: [Int], person: Str) {
-  for at in positions {
-    mention = cass.get("{path}/mentions").text_at("mentions.{at}.id")
-    expect assign(cass, path, mention, person).status() == 204
-  }
-}
-
 test "a surname is queued after a middle name that's a relative's given name" with scenarios {
   with_server(() => {
     cass = counsel()
@@ -535,9 +483,9 @@ test "a surname is queued after a middle name that's a relative's given name" wi
     path = submit(cass, ["My full name is Daniel Peter Kowalski."])
     expect drafted(cass, path) == "My full name is [?] [?]."
     expect mentions_on(cass, "{path}/queue") == ["1 Daniel [1]", "1 Peter Kowalski [1, 2]"]
-    assign_each(cass, path, [0, 1], "1")
+    assign_each(cass, path, [0, 1], 1)
     expect drafted(cass, path) == "My full name is [W1] [W1]."
-    assign_each(cass, path, [1], "2")
+    assign_each(cass, path, [1], 2)
     expect drafted(cass, path) == "My full name is [W1] Peter Kowalski."
 
     expect drafted(cass, submit(cass, ["It was Peter Daniel Kowalski."])) == "It was Peter [?]."
@@ -560,7 +508,7 @@ test "a surname alone is queued, though only one person has it" with scenarios {
     }
 
     path = submit(cass, ["I took Kowalski's car."])
-    assign_each(cass, path, [0], "1")
+    assign_each(cass, path, [0], 1)
     expect drafted(cass, path) == "I took [W1]'s car."
     expect drafted(cass, submit(cass, ["Mr Kowalski rang. D. Kowalski wrote. D.K. signed."]))
       == "[W1] rang. [W1] wrote. [W1] signed."
@@ -575,20 +523,17 @@ test "counsel's decision outlasts the variant that found its mention" with scena
     (cass, text) = (counsel(), "We saw Bluey there.\nBluey barked.")
     _ = cass.post("/people", `{"name":"Daniel Kowalski","variants":["Bluey"],"protected":true}`)
     path = submit(cass, [text])
-    assign_each(cass, path, [0], "1")
+    assign_each(cass, path, [0], 1)
     _ = approve(cass, path)
     _ = cass.patch("/people/1", `{"remove_variants":["Bluey"]}`)
-    if each(false, true) {
-      kill()
-      start([])
-    }
+    if each(false, true) { restart() }
 
     expect drafted(cass, path) == "We saw [W1] there.\nBluey barked."
     expect mentions_on(cass, "{path}/queue").is_empty()
     expect_withheld(cass, path, "1 text 1:2 [1]")
     expect mentions_on(cass, "{path}/mentions") == ["1 Bluey [1]"]
 
-    assign_each(cass, path, [0], "null")
+    assign_each(cass, path, [0], none)
     expect drafted(cass, path) == text
     expect lines_on(cass, "/replacements") == ["1 text 1:1 [1]", "1 text 1:2 [1]"]
   })
@@ -601,10 +546,10 @@ test "an order lists the words that counsel assigned, though their variants are 
     _ = register(cass, "Daniel Kowalski", protected: false)
     _ = cass.patch("/people/1", `{"add_variants":["Bluey","Snow Kowalski"]}`)
     path = submit(cass, ["We saw Bluey there.\nWe saw Snow Kowalski too."])
-    assign_each(cass, path, [0, 1], "1")
+    assign_each(cass, path, [0, 1], 1)
     _ = approve(cass, path)
     _ = cass.patch("/people/1", `{"remove_variants":["Bluey","Snow Kowalski"]}`)
-    expect lines_on(cass, order(cass, 1).text_at("replacements"))
+    expect lines_on(cass, order(cass, [1]).text_at("replacements"))
       == ["1 text 1:1 [1]", "1 text 1:2 [1]"]
     expect drafted(cass, path) == "We saw [W1] there.\nWe saw [W1] too."
     expect mentions_on(cass, "{path}/queue").is_empty()
@@ -618,7 +563,7 @@ test "a plural or a possessive that counsel assigned keeps its ending without it
     _ = register(cass, "Daniel Kowalski")
     _ = cass.patch("/people/1", `{"add_variants":["Bluey","Chips"]}`)
     path = submit(cass, ["the Blueys met Chips in Chips' car"])
-    assign_each(cass, path, [0, 1, 2], "1")
+    assign_each(cass, path, [0, 1, 2], 1)
     _ = cass.patch("/people/1", `{"remove_variants":["Bluey","Chips"]}`)
     expect drafted(cass, path) == "the [W1]s met [W1] in [W1]'s car"
   })
@@ -631,10 +576,10 @@ test "counsel may name someone who wasn't a candidate, and correct that by the s
     for name in ["Margaret Okafor", "Bo Tran"] { _ = register(cass, name) }
     path = submit(cass, ["I saw Margaret."])
     mention = first_queued(cass, path)
-    _ = assign(cass, path, mention, "2")
+    _ = assign(cass, path, mention, 2)
     expect mentions_on(cass, "{path}/mentions") == ["1 Margaret [1, 2]"]
     expect drafted(cass, path) == "I saw [W2]."
-    expect assign(cass, path, mention, "1").status() == 204
+    expect assign(cass, path, mention, 1).status() == 204
     expect drafted(cass, path) == "I saw [W1]."
   })
 }
@@ -644,7 +589,7 @@ test "a family keeps its plural, though that also spells a surname and an initia
     cass = counsel()
     _ = register(cass, "Sean O'Brien")
     path = submit(cass, ["the O'Briens came, in the O'Briens' car"])
-    assign_each(cass, path, [0, 1], "1")
+    assign_each(cass, path, [0, 1], 1)
     expect drafted(cass, path) == "the [W1]s came, in the [W1]s' car"
   })
 }
@@ -688,7 +633,7 @@ test "a protected person's details are hidden in titles and text, however they'r
     others = "Not 114 Wattle St, 14 Wattle Street or [REDACTED]."
     bundle = bundle_of(["I lived at 14 WATTLE ST. Ring 0412345678 or (03) 5331-0000.\n{others}"])
       .replace("Statement", "D Kowalski, born 3.5.71")
-    path = "/bundles/{cass.post("/bundles", bundle).text_at("id")}"
+    path = submit_json(cass, bundle)
     expect approve(cass, path).status() == 201
     expect_served(cass, path, 1, "I lived at [REDACTED]. Ring [REDACTED] or [REDACTED].\n{others}")
     expect cass.get("{path}/export").text_at("documents.0.title") == "[W1], born [REDACTED]"
@@ -729,12 +674,12 @@ test "a detail that an unprotected person shares is queued, until they're protec
     path = submit(cass, [text])
     expect mentions_on(cass, "{path}/queue") == ["1 14 Wattle St [1, 2]", "2 14 Wattle St [1, 2]"]
     expect drafted(cass, path) == "We went to [?].\nShe sold [?]."
-    assign_each(cass, path, [0], "1")
-    assign_each(cass, path, [1], "2")
+    assign_each(cass, path, [0], 1)
+    assign_each(cass, path, [1], 2)
     _ = approve(cass, path)
     expect_served(cass, path, 1, "We went to [REDACTED].\nShe sold 14 Wattle St.")
 
-    expect lines_on(cass, order(cass, 2).text_at("replacements")) == ["1 text 1:2 [2]"]
+    expect lines_on(cass, order(cass, [2]).text_at("replacements")) == ["1 text 1:2 [2]"]
     expect_withheld(cass, path, "1 text 1:2 [2]")
     expect drafted(cass, submit(cass, [text])) == "We went to [REDACTED].\nShe sold [REDACTED]."
   })
@@ -769,14 +714,9 @@ test "details that overlap are one mention, which an order lists where it starts
     expect mentions_on(cass, "{path}/mentions") == ["1 14 Wattle St,\nBallarat [1]"]
     _ = approve(cass, path)
     expect_served(cass, path, 1, text)
-    expect lines_on(cass, order(cass, 1).text_at("replacements")) == ["1 text 1:1 [1]"]
+    expect lines_on(cass, order(cass, [1]).text_at("replacements")) == ["1 text 1:1 [1]"]
     expect drafted(cass, path) == "He lived at \n[REDACTED] then."
   })
-}
-
-fn restart() {
-  kill()
-  start([])
 }
 
 test "an assigned detail outlasts its removal, and a released [REDACTED] isn't listed"
@@ -786,7 +726,7 @@ test "an assigned detail outlasts its removal, and a released [REDACTED] isn't l
     _ = register_with(cass, "Daniel Kowalski", ["84/1172"])
     path = submit(cass, ["File 84/1172.\nInvoice 84-1172."])
     expect drafted(cass, path) == hidden
-    assign_each(cass, path, [0], "1")
+    assign_each(cass, path, [0], 1)
     _ = approve(cass, path)
     _ = remove_detail(cass, 1, "84/1172")
     if each(false, true) { restart() }
@@ -856,7 +796,7 @@ test "a birth date lists no release for its line numbers" with scenarios {
     path = submit(olive, [adjourned])
     _ = approve(cass, path)
     expect add_detail(olive, 1, "4/3/46").status() == 200
-    expect lines_on(olive, order(olive, 1).text_at("replacements")) == []
+    expect lines_on(olive, order(olive, [1]).text_at("replacements")) == []
     expect_served(olive, path, 1, adjourned)
   })
 }
@@ -918,12 +858,12 @@ test "whatever fails, an acknowledged order or release is kept, and a retry does
       (cass.with_header("idempotency-key", "a"), cass.with_header("idempotency-key", "b"))
 
     (approved, ordered) =
-      simulate(() => (approver.post("{path}/releases", body), order(recorder, 2)))
+      simulate(() => (approver.post("{path}/releases", body), try_order(recorder, [2])))
 
     if approved.end is :status(201) { expect exported(cass, path) == "[W1] wrote." }
     if ordered.end is :status(201) { expect cass.get("/people/2").json_at("protected") == "true" }
     expect approver.post("{path}/releases", body).int_at("release") == 1
-    expect order(recorder, 2).int_at("id") == 1
+    expect order(recorder, [2]).int_at("id") == 1
     expect cass.get("/orders").int_at("orders.size") == 1
   })
 }
@@ -932,10 +872,9 @@ test "whatever fails, an acknowledged order or release is kept, and a retry does
 fn set_up_team(name: Str) -> Customer {
   (olive, cass, ada) = (hire("{name}-o", "officer"), hire("{name}-c", "counsel"), log_in("ada"))
   person = register(olive, "{name} Lee").int_at("id")
-  direction = json.object().put("reference", "Re {name} Lee").put("people", [person]).finish()
-  ordered = "/orders/{olive.post("/orders", direction).int_at("id")}"
+  ordered = "/orders/{order(olive, [person], "Re {name} Lee").int_at("id")}"
   mention = olive.get("{ordered}/mentions").text_at("mentions.0.id")
-  expect assign(cass, ordered, mention, "{person}").status() == 204
+  expect assign(cass, ordered, mention, person).status() == 204
   _ = olive.patch("/people/{person}", `{"add_variants":["Red"]}`)
   path = submit(olive, ["{name} Lee wrote to {name} about {name}."])
   waiting = cass.get("{path}/queue")

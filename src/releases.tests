@@ -1,7 +1,7 @@
 // Takes a release through generated changes to the register and decisions by counsel. After each,
 // the lines to be replaced have to be just those that a slow, plain model of NOTES.md gives. The
 // model remembers whose pseudonym went where, and shares only today's draft with the code.
-import server/scenarios { TestClient, kill }
+import server/scenarios { TestClient }
 import ./decisions { Decision }
 import ./exposure { Exposure }
 import ./mentions { Mention }
@@ -369,15 +369,15 @@ fn Hearing.register(edit self, who: Witness) -> PersonId {
 
 fn Hearing.order(edit self, witnesses: [Witness]) {
   people = witnesses.map(who => @register(who))
-  body = json.object().put("reference", "Direction").put("people", people).finish()
   @orders.push(people)
-  expect @cass.post("/orders", body).int_at("id") == @orders.size
+  expect scenes.order(@cass, people).int_at("id") == @orders.size
   for who in witnesses { @apply_to_models(:protect(who)) }
 }
 
+// Unlike `scenes.assign_each`, this also checks that a page of mentions starts where it should.
 fn Hearing.assign(self, bundle: Str, position: Int, person: PersonId?) {
   mention = @cass.get("/bundles/{bundle}/mentions?skip={position}&limit=1").text_at("mentions.0.id")
-  expect scenes.assign(@cass, "/bundles/{bundle}", mention, json.encode(person)).status() == 204
+  expect scenes.assign(@cass, "/bundles/{bundle}", mention, person).status() == 204
 }
 
 fn Hearing.approve(edit self, bundle: Str) {
@@ -496,8 +496,7 @@ test "each order's list and each export's refusal agree with the model" (
       hearing.check()
     }
 
-    kill()
-    scenarios.start([])
+    scenes.restart()
     hearing.check()
   })
 }

@@ -1,8 +1,8 @@
 import json { Json }
 import tasks
-import server/scenarios { TestClient, anonymous, kill, start }
+import server/scenarios { TestClient, anonymous }
 import ./access { Role }
-import ./scenes { hire, log_in, new_account, officer, with_server }
+import ./scenes { hire, log_in, new_account, officer, restart, with_server }
 
 data Listed is Json { id: Text, name: Text, role: Text, shut_out: Bool }
 
@@ -20,10 +20,7 @@ test "an admin shuts out another, but not themselves" with scenarios {
   with_server(() => {
     (ada, bea, olive) = (log_in("ada"), hire("bea", "admin"), officer())
     expect bea.delete(path_of("ada")).status() == 204
-    if each(false, true) {
-      kill()
-      start(["ADMIN_NAME=ada", "ADMIN_PASSWORD=ada password"])
-    }
+    if each(false, true) { restart(["ADMIN_NAME=ada", "ADMIN_PASSWORD=ada password"]) }
 
     expect ada.post("/staff", new_account("eve", "counsel")).status() == 401
     expect try_login("ada").status() == 403
@@ -97,8 +94,7 @@ test "a new ADMIN_NAME takes the service back from a stolen account" with scenar
   with_server(() => {
     thief = hire("bea", "admin")
     expect thief.delete(path_of("ada")).status() == 204
-    kill()
-    start(["ADMIN_NAME=cy", "ADMIN_PASSWORD=cy password"])
+    restart(["ADMIN_NAME=cy", "ADMIN_PASSWORD=cy password"])
     expect log_in("cy").delete(path_of("bea")).status() == 204
     expect thief.get("/staff").status() == 401
   })
