@@ -1,4 +1,4 @@
-// The steps that the tests of the whole server share.
+// The steps that the tests of the whole server share. Everyone in those tests is invented.
 import json
 import server/scenarios { Reply, TestClient, anonymous, as_user, kill, start }
 import ./exposure

@@ -1,8 +1,8 @@
 import json { Json }
 import tasks
-import server/scenarios { TestClient, anonymous }
+import server/scenarios { TestClient, anonymous, as_user }
 import ./access { Role }
-import ./scenes { hire, log_in, new_account, officer, restart, with_server }
+import ./scenes { counsel, hire, log_in, new_account, officer, register, restart, with_server }
 
 data Listed is Json { id: Text, name: Text, role: Text, shut_out: Bool }
 
@@ -97,5 +97,38 @@ test "a new ADMIN_NAME takes the service back from a stolen account" with scenar
     restart(["ADMIN_NAME=cy", "ADMIN_PASSWORD=cy password"])
     expect log_in("cy").delete(path_of("bea")).status() == 204
     expect thief.get("/staff").status() == 401
+  })
+}
+
+test "only an admin manages accounts, and an admin can't use the register" with scenarios {
+  with_server(() => {
+    for client in [officer(), counsel()] {
+      expect client.post("/staff", new_account("eve", "counsel")).status() == 403
+      expect register(client, "{client.name} Lee").status() == 201
+    }
+
+    expect register(log_in("ada"), "Bo Tran").status() == 403
+    expect register(anonymous(), "Bo Tran").status() == 401
+  })
+}
+
+test "someone who has left is shut out at once" with scenarios {
+  with_server(() => {
+    ada = log_in("ada")
+    id = ada.post("/staff", new_account("olive", "officer")).text_at("id")
+    olive = log_in("olive")
+    expect ada.delete("/staff/{id}").status() == 204
+    expect register(olive, "Ann Lee").status() == 401
+  })
+}
+
+test "a new password ends the old sessions" with scenarios {
+  with_server(() => {
+    olive = officer()
+    reply =
+      olive.post("/password", `{"old_password":"olive password","new_password":"a better one"}`)
+
+    expect register(olive, "Ann Lee").status() == 401
+    expect register(as_user("olive").with_login(reply), "Ann Lee").status() == 201
   })
 }
