@@ -20,6 +20,13 @@ test "a bundle with a pseudonym of its own is refused, unless it's said to quote
   })
 }
 
+test "a document's text has at most 2,000,000 bytes" with scenarios {
+  (size, status) = each((2_000_000, 201), (2_000_001, 400))
+  with_server(() => {
+    expect counsel().post("/bundles", bundle_of(["a".repeat(size)])).status() == status
+  })
+}
+
 table Piece | text: Str {
   opening   | "[W"
   bracket   | "["

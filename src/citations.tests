@@ -93,6 +93,27 @@ test "a reference is cited without any protected name or detail" with scenarios 
   })
 }
 
+test "a reference's mentions are shown as a bundle's would be, though each is cited as hidden"
+    with scenarios {
+  with_server(() => {
+    (cass, reference) = (counsel(), "Re Daniel Kowalski and Kowalski")
+    _ = register(cass, "Daniel Kowalski")
+    _ = order(cass, [1], reference)
+    found = cass.get("/orders/1/mentions")
+    expect found.int_at("total") == 2 and found.text_at("mentions.0.pseudonym") == "[W1]"
+    for at, status in ["replaced", "queued"] {
+      expect found.int_at("mentions.{at}.document") == 0
+      expect found.text_at("mentions.{at}.field") == "text"
+      expect found.text_at("mentions.{at}.status") == status
+    }
+
+    draft = cass.get("{submit(cass, ["Daniel Kowalski rang."])}/draft")
+    expect draft.int_at("queued") == 0
+    expect draft.json_at("orders") == `[{"id":1,"reference":"Re [REDACTED] and [REDACTED]"}]`
+    expect cass.get("/orders").text_at("orders.0.reference") == reference
+  })
+}
+
 test "a later order withholds nothing, but may be cited by a new release" with scenarios {
   with_orders(cass => {
     path = submit(cass, ["Helen Okafor rang."])

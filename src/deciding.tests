@@ -1,4 +1,5 @@
 // Counsel's decisions on the mentions in a bundle, through the server's routes.
+import json
 import server/scenarios
 import ./scenes {
   approve, assign, assign_each, counsel, drafted, expect_withheld, first_queued, lines_on,
@@ -114,5 +115,18 @@ test "a family keeps its plural, though that also spells a surname and an initia
     path = submit(cass, ["the O'Briens came, in the O'Briens' car"])
     assign_each(cass, path, [0, 1], 1)
     expect drafted(cass, path) == "the [W1]s came, in the [W1]s' car"
+  })
+}
+
+test "a decision that has one unknown mention decides none" with scenarios {
+  with_server(() => {
+    cass = counsel()
+    _ = register(cass, "Daniel Kowalski")
+    path = submit(cass, ["Daniel left."])
+    ids: List<Text> = [first_queued(cass, path), "x"]
+    body = json.object().put("mentions", ids).put("person", 1).finish()
+    reply = cass.post("{path}/decisions", body)
+    expect reply.status() == 409 and reply.text_at("error") == "unknown_mention"
+    expect mentions_on(cass, "{path}/queue") == ["1 Daniel [1]"]
   })
 }

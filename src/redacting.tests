@@ -198,3 +198,18 @@ test "names and details are found across line numbers in the right margin" with 
     expect mentions_on(cass, "{blank_lines}/mentions") == []
   })
 }
+
+test "lines with the same number in both margins aren't a run, and a run isn't a detail"
+    with scenarios {
+  with_server(() => {
+    (cass, blank_lines) = (counsel(), "43 43\n44 44\n45 45\n46 46")
+    _ = register_with(cass, "Daniel Kowalski", ["4/3/46", "12/14"])
+    path = submit(cass, [blank_lines])
+    expect drafted(cass, path) == "\n44 44\n45 45\n[REDACTED] 46"
+    assign_each(cass, path, [0], none)
+    expect drafted(cass, path) == blank_lines
+
+    unit = submit(cass, ["Unit 12\n13 14"])
+    expect mentions_on(cass, "{unit}/mentions") == []
+  })
+}

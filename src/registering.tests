@@ -3,7 +3,8 @@ import json
 import tasks
 import server/scenarios
 import ./scenes {
-  add_detail, counsel, officer, register, register_with, remove_detail, restart, with_server,
+  add_detail, counsel, officer, register, register_with, remove_detail, restart, try_order,
+  with_server,
 }
 
 test "nobody is registered twice, even after a crash" with scenarios {
@@ -93,5 +94,21 @@ test "details are added and removed, and a mistake changes nothing" with scenari
     expect remove_detail(cass, 1, "84/1100").int_at("details.size") == 19
     expect add_detail(olive, 1, "3/5/71").text_at("details.19") == "3/5/71"
     expect register(olive, "Bo Tran").json_at("details") == "[]"
+  })
+}
+
+test "an order or a change that's partly wrong saves nothing" with scenarios {
+  with_server(() => {
+    cass = counsel()
+    _ = register(cass, "Daniel Kowalski")
+    _ = register(cass, "Bo Tran", protected: false)
+    ordered = try_order(cass, [2, 3])
+    expect ordered.status() == 400 and ordered.text_at("error") == "unknown_person"
+    expect cass.get("/people/2").json_at("protected") == "false"
+    expect cass.get("/orders").json_at("orders") == "[]"
+
+    changed = cass.patch("/people/1", `{"add_variants":["Danny"],"remove_details":["84/1172"]}`)
+    expect changed.status() == 409 and changed.text_at("error") == "unknown_detail"
+    expect cass.get("/people/1").json_at("variants") == "[]"
   })
 }

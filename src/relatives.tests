@@ -86,6 +86,16 @@ test "a surname is queued after a middle name that's a relative's given name" wi
   })
 }
 
+test "a title keeps a given name apart from the relative's name after it" with scenarios {
+  with_server(() => {
+    cass = counsel()
+    _ = register(cass, "Daniel Kowalski")
+    _ = register(cass, "Peter Kowalski", protected: false)
+    path = submit(cass, ["I told Daniel Mr Peter Kowalski rang."])
+    expect drafted(cass, path) == "I told [?] Mr Peter Kowalski rang."
+  })
+}
+
 test "a surname alone is queued, though only one person has it" with scenarios {
   with_server(() => {
     cass = counsel()

@@ -132,3 +132,12 @@ test "a new password ends the old sessions" with scenarios {
     expect register(as_user("olive").with_login(reply), "Ann Lee").status() == 201
   })
 }
+
+test "logging out ends just that session" with scenarios {
+  with_server(() => {
+    (first, second) = (officer(), log_in("olive"))
+    _ = register(first, "Daniel Kowalski")
+    expect second.post("/logout", "").status() == 204
+    expect second.get("/people").status() == 401 and first.get("/people").status() == 200
+  })
+}
