@@ -1,15 +1,13 @@
 import ./decisions { Decision }
-import ./exports { Draft }
-import ./papers { Bundle }
-import ./register { Name, Person, PersonId, Variants }
+import ./fixtures { drafted, person, reviewer_of }
+import ./papers
+import ./register { Name, PersonId, Variants }
 import ./review { Reviewer }
 import ./words
 
 // Daniel Kowalski is person 1, and everyone is protected.
 fn with_daniel(variants: Variants, others: [Name] = []) -> Reviewer {
-  daniel = Person { name: "Daniel Kowalski", variants, note: "", is_protected: true }
-  people = [daniel] + others.map(name => Person { ..daniel, name, variants: [] })
-  Reviewer(Map.of_pairs(List.filled_by(people.size, i => (i + 1, people[i]))))
+  reviewer_of([person("Daniel Kowalski", variants)] + others.map(name => person(name)))
 }
 
 fn decision(start: Size, end: Size, person: PersonId?) -> Decision {
@@ -23,10 +21,6 @@ fn assign_all_to_daniel(reviewer: Reviewer, text: Str) -> List<Decision> {
     considered: it.mention.candidates,
     is_plural: it.mention.is_plural(),
   })
-}
-
-fn drafted(reviewer: Reviewer, text: Str, decided: [Decision]) -> Text {
-  Draft(reviewer, Bundle { title: text, documents: [] }, decided).export.bundle.title
 }
 
 test "removing a variant changes nothing in a draft whose mentions were all assigned" {

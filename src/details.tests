@@ -1,11 +1,9 @@
 import random
+import ./fixtures { person, register_of }
 
 // Each of the details is a different person's.
 fn index_with(details: [Text]) -> Index {
-  Index(Map.of_pairs(List.filled_by(details.size, i => {
-    person = Person { name: "Ann Lee", variants: [], note: "", is_protected: true }
-    (i + 1, Person { ..person, details: [register.Detail(details[i])] })
-  })))
+  Index(register_of(details.map(it => person("Ann Lee", details: [register.Detail(it)]))))
 }
 
 fn matched(detail: Str, text: Str) -> Text {
@@ -133,7 +131,7 @@ fn expect_plain_answer(details: [Text], text: Str) {
   var actual = Set<(Int, Int)>()
   for it in found.matches {
     for at in it.start..it.end {
-      for person in it.people { actual.add((at, person)) }
+      for id in it.people { actual.add((at, id)) }
     }
   }
 

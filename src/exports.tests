@@ -1,19 +1,13 @@
 import ./exposure
+import ./fixtures { draft_of, person, reviewer_of }
 
-fn person(name: register.Name, variants: register.Variants = []) -> register.Person {
-  register.Person { name, variants, note: "", is_protected: true }
-}
-
-fn draft_of(title: Str, text: Str) -> Draft {
-  reviewer = Reviewer(Map.of_pairs([
-    (1, person("Margaret Okafor", ["Maggie"])),
-    (2, person("Bo Jones", ["Jones"])),
-  ]))
-  Draft(reviewer, Bundle { title, documents: [Document { title, text }] }, [])
+fn sample_draft(title: Str, text: Str) -> Draft {
+  reviewer = reviewer_of([person("Margaret Okafor", ["Maggie"]), person("Bo Jones", ["Jones"])])
+  draft_of(reviewer, Bundle { title, documents: [Document { title, text }] })
 }
 
 test "names are replaced in the text and in both kinds of title" {
-  draft = draft_of(
+  draft = sample_draft(
     "Margaret_Okafor.txt",
     "1 I told Dr Margaret\n2 Okafor's son that M.O. had Jones' keys.\n\u{c}1 Maggie, said B. Jones.\n",
   )
@@ -31,13 +25,13 @@ test "names are replaced in the text and in both kinds of title" {
 }
 
 test "a draft masks what's queued, and can't be approved" {
-  draft = draft_of("Margaret", "Margaret left")
+  draft = sample_draft("Margaret", "Margaret left")
   expect draft.queued == 3 and draft.export.bundle.documents[0].text == "[?] left"
   expect draft.approve(draft.fingerprint()) fails :unresolved
 }
 
 test "only the text that counsel read is approved" {
-  (draft, other) = (draft_of("A", "Maggie left"), draft_of("A", "Maggie came"))
+  (draft, other) = (sample_draft("A", "Maggie left"), sample_draft("A", "Maggie came"))
   expect draft.approve(draft.fingerprint()) == draft.export
   expect draft.approve(other.fingerprint()) fails :changed
 }
@@ -45,7 +39,7 @@ test "only the text that counsel read is approved" {
 test "pseudonyms are read back, whatever brackets the original has" {
   noise = each("", "[", "]", "[W2]", "[?]", "[[W1", "é] [W9]s")
   text = "{noise} Margaret\n[7] Okafor {noise} (Jones’ {noise} (Margaret) {noise} [Maggie]{noise}"
-  export = draft_of(text, "").export
+  export = sample_draft(text, "").export
   found = substitutions(text, export.bundle.title, export.hidden[papers.bundle_title])
   expect found.map(it => "{it.person} {text[it.span.start..it.span.end]}")
     == ["1 Margaret\n[7] Okafor", "2 Jones’", "1 Maggie"]
@@ -105,12 +99,9 @@ fn statement(pieces: [(Piece, Separator)]) -> Text {
 }
 
 fn reviewer_with(protected: [Witness]) -> Reviewer {
-  Reviewer(Map.of(Witness.all, who => {
-    (
-      Int(who) + 1,
-      register.Person { ..person(who.full, [who.variant]), is_protected: protected.has(who) },
-    )
-  }))
+  reviewer_of(
+    Witness.all.map(who => person(who.full, [who.variant], protected: protected.has(who)))
+  )
 }
 
 // Where `name` ends, if `text` spells it from `start` on, in any case and across lines.
@@ -158,7 +149,7 @@ test "no registered variant of a protected name is left for counsel to overlook"
   protected: List<Witness>,
 ) {
   text = statement(pieces)
-  exported = Draft(reviewer_with(protected), bundle_of(text), []).export.bundle
+  exported = draft_of(reviewer_with(protected), bundle_of(text)).export.bundle
   for (_, passage) in exported.passages() {
     expect not shows_any(passage, protected)
     expect line_counts(passage) == line_counts(text)
@@ -171,7 +162,7 @@ test "a full name that stands alone gets its own pseudonym, without counsel" (
   named: List<Witness>,
 ) {
   text = named.map(who => "zzz {who.full}'s\n").join("")
-  draft = Draft(reviewer_with(Witness.all), bundle_of(text), [])
+  draft = draft_of(reviewer_with(Witness.all), bundle_of(text))
   expect draft.queued == 0
   expect draft.export.bundle == bundle_of(named.map(who => "zzz [W{Int(who) + 1}]'s\n").join(""))
 }
@@ -182,9 +173,9 @@ test "numbering lines on the right changes nothing else in a draft, and every nu
 ) {
   (reviewer, margin) = (reviewer_with(protected), each(" 99", "\t 99"))
   plain = statement(pieces).replace("\r", "")
-  expected = Draft(reviewer, bundle_of(plain), []).export.bundle.title.replace("\n", "{margin}\n")
+  expected = draft_of(reviewer, bundle_of(plain)).export.bundle.title.replace("\n", "{margin}\n")
   numbered = bundle_of(plain.replace("\n", "{margin}\n"))
-  expect Draft(reviewer, numbered, []).export.bundle.title == expected
+  expect draft_of(reviewer, numbered).export.bundle.title == expected
 }
 
 test "a later order finds a release that shows the name, and a new release clears it" (
@@ -193,13 +184,13 @@ test "a later order finds a release that shows the name, and a new release clear
   ordered: Witness,
 ) {
   original = bundle_of(statement(pieces))
-  released = Draft(reviewer_with(protected), original, []).export
+  released = draft_of(reviewer_with(protected), original).export
   later = reviewer_with(protected + [ordered])
   if shows_any(released.bundle.title, [ordered]) {
     expect exposure.find(later, original, [], released).any(it => it.people.has(Int(ordered) + 1))
   }
 
-  expect exposure.find(later, original, [], Draft(later, original, []).export).is_empty()
+  expect exposure.find(later, original, [], draft_of(later, original).export).is_empty()
 }
 
 test "a cited reference has no protected name, and a later order finds one that it shows" (
@@ -227,9 +218,9 @@ test "any name that can be registered is taken out of any text" (
   after: Text,
 ) {
   registered = register.Name.of(name) else return
-  reviewer = Reviewer(Map.of_pairs([(1, person(registered))]))
+  reviewer = reviewer_of([person(registered)])
   text = "{before} (1) {name} (2) {after}"
-  exported = Draft(reviewer, bundle_of(text), []).export.bundle
+  exported = draft_of(reviewer, bundle_of(text)).export.bundle
   expect not exported.title.contains(" (1) {name} (2) ")
 }
 
@@ -239,10 +230,9 @@ test "any detail that can be registered is taken out of any text" (
   after: Text,
 ) {
   registered = register.Detail.of("4{detail}x71") else return
-  reviewer =
-    Reviewer(Map.of_pairs([(1, register.Person { ..person("Zed Quill"), details: [registered] })]))
+  reviewer = reviewer_of([person("Zed Quill", details: [registered])])
   text = "{before} zzz {registered} zzz {after}"
-  exported = Draft(reviewer, bundle_of(text), []).export
+  exported = draft_of(reviewer, bundle_of(text)).export
   expect exported.bundle.title.contains(" zzz [REDACTED] zzz ")
   expect line_counts(exported.bundle.title) == line_counts(text)
   expect exposure.find(reviewer, bundle_of(text), [], exported).is_empty()
@@ -268,9 +258,8 @@ test "wherever a detail is broken, just its breaks and margins are left" (filler
     left.add(fillers[at].left)
   }
 
-  reviewer =
-    Reviewer(Map.of_pairs([(1, register.Person { ..person("Ann Okafor"), details: [detail] })]))
-  expect Draft(reviewer, bundle_of("at {text}7."), []).export.bundle
+  reviewer = reviewer_of([person("Ann Okafor", details: [detail])])
+  expect draft_of(reviewer, bundle_of("at {text}7.")).export.bundle
     == bundle_of("at {left}[REDACTED].")
 }
 
@@ -314,10 +303,10 @@ fn Inquiry.assign(edit self, passage: Passage, finding: Finding, to: Witness?) {
 // Counsel gives these answers in turn, and starts again if they run out.
 fn Inquiry.resolve_and_approve(edit self, answers: [Witness?]) -> Export {
   queue = @findings().filter(((_, finding)) => finding.outcome is :queued(_))
-  expect Draft(reviewer_with(@protected), @original, @decided).queued == queue.size
+  expect draft_of(reviewer_with(@protected), @original, @decided).queued == queue.size
   for at, (passage, finding) in queue { @assign(passage, finding, answers[at % answers.size]) }
 
-  draft = Draft(reviewer_with(@protected), @original, @decided)
+  draft = draft_of(reviewer_with(@protected), @original, @decided)
   draft.approve(draft.fingerprint())
 }
 

@@ -1,57 +1,47 @@
-fn person(
-  name: register.Name,
-  is_protected: Bool,
-  variants: register.Variants = [],
-) -> register.Person {
-  register.Person { name, variants, note: "", is_protected }
-}
-
-fn reviewer(people: [register.Person]) -> Reviewer {
-  Reviewer(Map.of_pairs(List.filled_by(people.size, i => (i + 1, people[i]))))
-}
+import ./fixtures { draft_of, person, reviewer_of }
 
 // What a release under the register `then` exposes under the register `now`.
 fn exposed(then: [register.Person], now: [register.Person], title: Str, text: Str) -> List<Text> {
   original = Bundle { title, documents: [papers.Document { title, text }] }
-  released = exports.Draft(reviewer(then), original, []).export
-  find(reviewer(now), original, [], released)
+  released = draft_of(reviewer_of(then), original).export
+  find(reviewer_of(now), original, [], released)
     .map(it => "{it.document} {it.field.name} {it.page}:{it.line} {it.people}")
 }
 
 test "each line that names a newly protected person is listed, and so are titles" {
-  (ann, bo) = (person("Ann Lee", true), person("Bo Tran", true))
+  (ann, bo) = (person("Ann Lee"), person("Bo Tran"))
   expect exposed([ann], [ann, bo], "Re Tran", "Ann Lee\nB. Tran met Tran\n\u{c}Bo left")
     == ["0 title 1:1 [2]", "1 title 1:1 [2]", "1 text 1:2 [2]", "1 text 2:1 [2]"]
 }
 
 test "a variant that's added later is listed" {
-  (then, now) = (person("Ann Lee", true), person("Ann Lee", true, ["Red"]))
+  (then, now) = (person("Ann Lee"), person("Ann Lee", ["Red"]))
   expect exposed([then], [now], "Notes", "Ann Lee, or Red") == ["1 text 1:1 [1]"]
 }
 
 test "a hidden name that's now in doubt is only listed if it may be another protected person" {
-  (ann, text) = (person("Ann Lee", true), "Ann Lee and Ms Lee")
-  expect exposed([ann], [ann, person("Bo Lee", false)], "Notes", text).is_empty()
-  expect exposed([ann], [ann, person("Bo Lee", true)], "Notes", text) == ["1 text 1:1 [1, 2]"]
+  (ann, text) = (person("Ann Lee"), "Ann Lee and Ms Lee")
+  expect exposed([ann], [ann, person("Bo Lee", protected: false)], "Notes", text).is_empty()
+  expect exposed([ann], [ann, person("Bo Lee")], "Notes", text) == ["1 text 1:1 [1, 2]"]
 }
 
 test "a pseudonym on what's plainly an unprotected person's name is listed" {
-  (daniel, irena) = (person("Daniel Kowalski", true), person("Irena Kowalski", false))
-  then = person("Daniel Kowalski", true, ["Kowalski"])
+  (daniel, irena) = (person("Daniel Kowalski"), person("Irena Kowalski", protected: false))
+  then = person("Daniel Kowalski", ["Kowalski"])
   expect exposed([then], [daniel, irena], "Notes", "Mrs I Kowalski") == ["1 text 1:1 [1]"]
 }
 
 test "wrong pseudonyms are listed on their own lines, once each, in order among visible names" {
-  (ann, text) = (person("Ann Lee", true), "Ms\nLee left.\nBo left.\nMs Lee met Bo and Mr Lee.")
-  expect exposed([ann], [ann, person("Bo Lee", true)], "Notes", text)
+  (ann, text) = (person("Ann Lee"), "Ms\nLee left.\nBo left.\nMs Lee met Bo and Mr Lee.")
+  expect exposed([ann], [ann, person("Bo Lee")], "Notes", text)
     == ["1 text 1:2 [1, 2]", "1 text 1:3 [2]", "1 text 1:4 [2, 1]"]
 }
 
 test "confirming one part of a mention that has split doesn't overrule a decision on the other" {
-  (ann, passage) = (person("Ann Lee", true), papers.bundle_title)
+  (ann, passage) = (person("Ann Lee"), papers.bundle_title)
   original = Bundle { title: "Bishop Lee", documents: [] }
-  released = exports.Draft(reviewer([ann]), original, []).export
-  now = reviewer([ann, person("Bo Bishop", false)])
+  released = draft_of(reviewer_of([ann]), original).export
+  now = reviewer_of([ann, person("Bo Bishop", protected: false)])
   expect released.bundle.title == "[W1]" and find(now, original, [], released).is_empty()
 
   to_bo = Decision {
@@ -83,21 +73,21 @@ test "a saved release is checked from just its text and its hidden spans" {
     ]),
   }
 
-  (daniel, irena) = (person("Daniel Kowalski", true), person("Irena Kowalski", true))
-  expect find(reviewer([daniel]), original, [], saved).is_empty()
-  expect find(reviewer([daniel, irena]), original, [], saved)
+  (daniel, irena) = (person("Daniel Kowalski"), person("Irena Kowalski"))
+  expect find(reviewer_of([daniel]), original, [], saved).is_empty()
+  expect find(reviewer_of([daniel, irena]), original, [], saved)
     == [Exposure { document: 1, field: :text, page: 1, line: 2, people: [1, 2] }]
 }
 
 test "a name that's only partly hidden is listed" {
-  ann = person("Ann Lee", true)
-  expect exposed([ann], [ann, person("Bo Lee", true)], "Notes", "Bo Lee") == ["1 text 1:1 [2]"]
+  ann = person("Ann Lee")
+  expect exposed([ann], [ann, person("Bo Lee")], "Notes", "Bo Lee") == ["1 text 1:1 [2]"]
 }
 
-expect exposed([], [person("Ann Lee", false)], "Notes", "Ann Lee").is_empty()
+expect exposed([], [person("Ann Lee", protected: false)], "Notes", "Ann Lee").is_empty()
 
 fn daniel(details: register.Details) -> register.Person {
-  register.Person { ..person("Daniel Kowalski", true), details }
+  person("Daniel Kowalski", details: details)
 }
 
 test "a detail that a release kept as a line number is listed" {
@@ -114,9 +104,9 @@ test "a detail that a release kept as a line number is listed" {
 }
 
 test "a pseudonym where there's now a detail is listed if that may be another protected person's" {
-  noel = person("Noel Young", true, ["Young"])
+  noel = person("Noel Young", ["Young"])
   expect exposed([noel], [noel, daniel(["Young"])], "Notes", "in Young") == ["1 text 1:1 [1, 2]"]
-  then = person("Daniel Kowalski", true, ["Kowalski"])
+  then = person("Daniel Kowalski", ["Kowalski"])
   expect exposed([then], [daniel(["Kowalski"])], "Notes", "in Kowalski") == []
 }
 
@@ -127,7 +117,7 @@ fn listed_if_saved(text: Str, released: Str, hidden: List<Span>) -> List<Int> {
     hidden: Map.of_pairs([(papers.bundle_title, hidden)]),
   }
 
-  find(reviewer([daniel(["0412 345 678"])]), Bundle { title: text, documents: [] }, [], saved)
+  find(reviewer_of([daniel(["0412 345 678"])]), Bundle { title: text, documents: [] }, [], saved)
     .map(it => it.line)
 }
 

@@ -1,6 +1,4 @@
-fn person(name: register.Name, variants: register.Variants = []) -> Person {
-  Person { name, variants, note: "", is_protected: true }
-}
+import ./fixtures { person, register_of }
 
 fn origin(name: register.Name, spelling: Str) -> Origin? {
   spellings_of(person(name)).get(spelling)
@@ -33,7 +31,7 @@ test "a nickname takes the surname" {
 }
 
 test "forms are found by their letters" {
-  index = Index(Map.of_pairs([(1, person("Margaret Okafor")), (2, person("Peter Okafor"))]))
+  index = Index(register_of([person("Margaret Okafor"), person("Peter Okafor")]))
   expect index.look_up("okafor")?.map(form => form.person) == [1, 2]
   expect index.look_up("oka")?.size == 0 and index.look_up("o")?.size == 0
   expect index.look_up("okay") is none
@@ -41,7 +39,7 @@ test "forms are found by their letters" {
 
 test "every name that can be registered is in the index" (text: Text) {
   name = register.Name.of(text) else return
-  index = Index(Map.of_pairs([(1, person(name))]))
+  index = Index(register_of([person(name)]))
   expect index.look_up(words.letters_of(name)) is some(found)
     and found.any(form => form.origin is :registered)
 }

@@ -1,8 +1,9 @@
+import ./fixtures { person, register_of }
+
 // The longest match for one person, with a "?" after it if it's doubtful.
 fn longest(name: register.Name, text: Str, variants: register.Variants = []) -> Text {
-  person = register.Person { name, variants, note: "", is_protected: true }
   all = words.split(text)
-  index = Index(Map.of_pairs([(1, person)]))
+  index = Index(register_of([person(name, variants)]))
   found = List.filled_by(all.size, first => starting_at(text, all, index, first)).flat_map(it => it)
   best = found.max_by(it => (it.last - it.first, it.is_certain)) else return ""
   text[all[best.first].start..all[best.last].end] + if best.is_certain { "" } else { "?" }

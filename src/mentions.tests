@@ -1,10 +1,8 @@
-fn person(name: register.Name, variants: register.Variants = []) -> register.Person {
-  register.Person { name, variants, note: "", is_protected: true }
-}
+import ./fixtures { person, register_of }
 
 // Shows each mention as <text|likely|candidates>.
 fn marked(people: [register.Person], text: Str) -> Text {
-  index = Index(Map.of_pairs(List.filled_by(people.size, i => (i + 1, people[i]))))
+  index = Index(register_of(people))
   var out = "", at = 0
   for mention in find(text, index, papers.bundle_title, []) {
     likely = mention.likely.map(id => "{id}") else "?"

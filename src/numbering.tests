@@ -1,8 +1,8 @@
 import random
-import ./exports { Draft }
 import ./exposure
+import ./fixtures { draft_of, person, reviewer_of }
 import ./papers { Bundle, Document }
-import ./register { Detail, Details, Person }
+import ./register { Detail, Details }
 import ./review { Reviewer }
 
 // The numbers of some blank lines of a transcript, and those lines as they're printed.
@@ -21,9 +21,10 @@ fn blank_lines(edit rng: random.Rng) -> (List<Text>, Text) {
 }
 
 fn with_noel(details: Details, is_protected: Bool = true) -> Reviewer {
-  noel = Person { name: "Noel Tran", variants: [], note: "", is_protected, details }
-  daniel = Person { ..noel, name: "Daniel Kowalski", is_protected: true, details: ["14 Wattle St"] }
-  Reviewer(Map.of_pairs([(1, daniel), (2, noel)]))
+  reviewer_of([
+    person("Daniel Kowalski", details: ["14 Wattle St"]),
+    person("Noel Tran", details: details, protected: is_protected),
+  ])
 }
 
 fn bundle_of(text: Str) -> Bundle {
@@ -52,8 +53,8 @@ test "no detail that line numbers spell changes a mention, a draft or a list" (
   expect (text, now.findings(papers.bundle_title, text, []))
     == (text, then.findings(papers.bundle_title, text, []))
 
-  released = Draft(then, bundle_of(text), []).export
-  expect Draft(now, bundle_of(text), []).export == released
+  released = draft_of(then, bundle_of(text)).export
+  expect draft_of(now, bundle_of(text)).export == released
   expect exposure.find(now, bundle_of(text), [], released) == []
 }
 
@@ -62,8 +63,8 @@ test "a detail is hidden and listed if it has anything more than line numbers" (
   (_, lines) = blank_lines(edit rng)
   for text in ["No\n{lines}", "{lines} B", "500\n{lines}", "{lines}\n500", "{lines}\n1"] {
     (now, original) = (with_noel([Detail(text.words().list().join(" "))]), bundle_of(text))
-    expect (text, Draft(now, original, []).export.bundle.title.replace("\u{a0}", "").trim())
+    expect (text, draft_of(now, original).export.bundle.title.replace("\u{a0}", "").trim())
       == (text, "[REDACTED]")
-    expect exposure.find(now, original, [], Draft(with_noel([]), original, []).export).size == 2
+    expect exposure.find(now, original, [], draft_of(with_noel([]), original).export).size == 2
   }
 }

@@ -1,48 +1,41 @@
 import ./decisions { Decision }
-import ./exports { Draft }
-import ./papers { Bundle }
-import ./register { Details, Name, Person }
+import ./fixtures { drafted, person, reviewer_of }
+import ./papers
+import ./register { Details }
 import ./review { Reviewer }
 
-fn person(name: Name, details: Details = [], is_protected: Bool = true) -> Person {
-  Person { name, variants: [], note: "", is_protected, details }
-}
-
-fn reviewer(people: [Person]) -> Reviewer {
-  Reviewer(Map.of_pairs(List.filled_by(people.size, i => (i + 1, people[i]))))
-}
-
-fn drafted(people: [Person], text: Str, decided: [Decision] = []) -> Text {
-  Draft(reviewer(people), Bundle { title: text, documents: [] }, decided).export.bundle.title
+fn with_daniel(details: Details) -> Reviewer {
+  reviewer_of([person("Daniel Kowalski", details: details)])
 }
 
 test "a detail in a name is like a variant, unless it's all of the name" {
-  people = [person("Daniel Kowalski", ["Young", "Youngs"]), person("Noel Young")]
-  expect drafted(people, "N. Young; Mr Young; Young; the Youngs")
+  reviewer =
+    reviewer_of([person("Daniel Kowalski", details: ["Young", "Youngs"]), person("Noel Young")])
+  expect drafted(reviewer, "N. Young; Mr Young; Young; the Youngs")
     == "[W2]; [?]; [REDACTED]; the [REDACTED]"
-  expect drafted([person("Noel Young", ["Young"])], "Mr Young") == "[W1]"
+  expect drafted(reviewer_of([person("Noel Young", details: ["Young"])]), "Mr Young") == "[W1]"
 }
 
 test "details that only touch aren't joined, and those that a name links are" {
-  people = [person("Daniel Kowalski", ["3/5/71", "Young", "84 Daniel", "Kowalski Lane"])]
-  expect drafted(people, "Young3/5/71") == "[REDACTED][REDACTED]"
-  expect drafted(people, "84 Daniel\n7 Kowalski Lane") == "\n7 [REDACTED]"
+  reviewer = with_daniel(["3/5/71", "Young", "84 Daniel", "Kowalski Lane"])
+  expect drafted(reviewer, "Young3/5/71") == "[REDACTED][REDACTED]"
+  expect drafted(reviewer, "84 Daniel\n7 Kowalski Lane") == "\n7 [REDACTED]"
 }
 
 test "a detail between the lines of a name isn't kept as a margin" {
-  people = [person("Daniel Kowalski", ["84/1172"])]
-  expect drafted(people, "Daniel\n2 84/1172\n3 Kowalski") == "\n2 \n3 [REDACTED]"
-  expect drafted(people, "Mr 2\nDaniel 841172\nKowalski") == " 2\n\n[REDACTED]"
+  reviewer = with_daniel(["84/1172"])
+  expect drafted(reviewer, "Daniel\n2 84/1172\n3 Kowalski") == "\n2 \n3 [REDACTED]"
+  expect drafted(reviewer, "Mr 2\nDaniel 841172\nKowalski") == " 2\n\n[REDACTED]"
 }
 
 test "a number that one match passes over is hidden if it belongs to another" {
-  people = [person("Daniel Kowalski", ["14 Wattle St", "3350"])]
-  expect drafted(people, "14 Wattle\n3350\n3351 St") == "\n\n3351 [REDACTED]"
+  reviewer = with_daniel(["14 Wattle St", "3350"])
+  expect drafted(reviewer, "14 Wattle\n3350\n3351 St") == "\n\n3351 [REDACTED]"
 }
 
 // Counsel's decision on the first mention.
-fn assign(people: [Person], text: Str, person: register.PersonId?) -> Decision {
-  (then, passage) = (reviewer(people), papers.bundle_title)
+fn assign(then: Reviewer, text: Str, person: register.PersonId?) -> Decision {
+  passage = papers.bundle_title
   mention = then.mentions(passage, text, [])[0]
   considered = decisions.considered(mention, person, then.protected)
   Mention { start, end, kind, .. } = mention
@@ -58,21 +51,21 @@ test "what counsel assigned is hidden in just the same way once its detail is re
     ("Flat 14 B", "Flat 14 B. and", "[REDACTED]. and"),
   )
 
-  then = [person("Daniel Kowalski", [register.Detail(detail)])]
+  then = with_daniel([register.Detail(detail)])
   decided = [assign(then, text, 1)]
   expect drafted(then, text, decided) == hidden
-  expect drafted([person("Daniel Kowalski")], text, decided) == hidden
+  expect drafted(with_daniel([]), text, decided) == hidden
 }
 
 test "a number that ends a line is still hidden by a decision that records no right margin" {
-  (daniel, text) = (person("Daniel Kowalski", ["0412 345 678"]), "0412 345\n678")
-  saved = Decision { ..assign([daniel], text, 1), kind: :detail(Numbers { own: [9] }) }
-  now = person("Daniel Kowalski", each([], [register.Detail("0412 678")]))
-  expect drafted([now], text, [saved]) == "\n[REDACTED]"
+  (then, text) = (with_daniel(["0412 345 678"]), "0412 345\n678")
+  saved = Decision { ..assign(then, text, 1), kind: :detail(Numbers { own: [9] }) }
+  now = with_daniel(each([], [register.Detail("0412 678")]))
+  expect drafted(now, text, [saved]) == "\n[REDACTED]"
 }
 
 test "a saved decision that gave line numbers to a person keeps them a mention" {
-  (people, text) = ([person("Daniel Kowalski", ["4/3/46"])], "43\n44\n45\n46\n47")
+  (reviewer, text) = (with_daniel(["4/3/46"]), "43\n44\n45\n46\n47")
   saved = Decision {
     passage: papers.bundle_title,
     start: 0,
@@ -84,8 +77,8 @@ test "a saved decision that gave line numbers to a person keeps them a mention" 
     kind: :detail(Numbers { own: [9] }),
   }
 
-  expect drafted(people, text, [saved]) == "\n44\n45\n[REDACTED]\n47"
-  expect drafted(people, text, [saved, Decision { ..saved, person: none }]) == text
+  expect drafted(reviewer, text, [saved]) == "\n44\n45\n[REDACTED]\n47"
+  expect drafted(reviewer, text, [saved, Decision { ..saved, person: none }]) == text
 }
 
 test "line numbers that a saved decision hid inside a mention come back once it's overruled" {
@@ -94,23 +87,28 @@ test "line numbers that a saved decision hid inside a mention come back once it'
     ("Mr Daniel\n43\n44\n45\n46 Kowalski", "\n43\n44\n45\n46 [W1]"),
   )
 
-  people = [person("Daniel Kowalski", ["14 Wattle St", "4/3/46"])]
-  saved = Decision { ..assign(people, text, 1), kind: :detail(Numbers { own: [10, 19] }) }
-  expect drafted(people, text, [saved]) == "\n\n44\n45\n[REDACTED]"
-  again = [saved, Decision { ..saved, person: none }, assign(people, text, 1)]
-  expect drafted(people, text, again) == hidden
+  reviewer = with_daniel(["14 Wattle St", "4/3/46"])
+  saved = Decision { ..assign(reviewer, text, 1), kind: :detail(Numbers { own: [10, 19] }) }
+  expect drafted(reviewer, text, [saved]) == "\n\n44\n45\n[REDACTED]"
+  again = [saved, Decision { ..saved, person: none }, assign(reviewer, text, 1)]
+  expect drafted(reviewer, text, again) == hidden
 }
 
 test "a detail mention that was last assigned to nobody goes with its detail" {
-  (then, text) = ([person("Daniel Kowalski", ["14 Wattle St"])], "14 Wattle St")
+  (then, text) = (with_daniel(["14 Wattle St"]), "14 Wattle St")
   decided = [assign(then, text, 1), assign(then, text, none)]
   expect drafted(then, text, decided) == text
-  expect reviewer([person("Daniel Kowalski")]).mentions(papers.bundle_title, text, decided) == []
+  expect with_daniel([]).mentions(papers.bundle_title, text, decided) == []
 }
 
 test "a decision on a detail lapses once it's longer, or may be another protected person's" {
-  (daniel, text) = (person("Daniel Kowalski", ["Wattle St"]), "14 Wattle St")
-  decided = [assign([daniel], text, each(none, some(1)))]
-  expect drafted([daniel, person("Bo Tran", ["Wattle St"])], text, decided) == "14 [?]"
-  expect drafted([person("Daniel Kowalski", ["14 Wattle St"])], text, decided) == "[?]"
+  (then, text) = (with_daniel(["Wattle St"]), "14 Wattle St")
+  decided = [assign(then, text, each(none, some(1)))]
+  with_bo = reviewer_of([
+    person("Daniel Kowalski", details: ["Wattle St"]),
+    person("Bo Tran", details: ["Wattle St"]),
+  ])
+
+  expect drafted(with_bo, text, decided) == "14 [?]"
+  expect drafted(with_daniel(["14 Wattle St"]), text, decided) == "[?]"
 }

@@ -4,6 +4,7 @@
 import server/scenarios { TestClient }
 import ./decisions { Decision }
 import ./exposure { Exposure }
+import ./fixtures
 import ./mentions { Mention }
 import ./papers { Passage }
 import ./register { Order, Person, PersonId }
@@ -86,7 +87,7 @@ fn Commission.findings(self) -> List<(Passage, Finding)> {
 
 fn Commission.register(edit self, who: Witness) {
   if @people.has(@id(who)) { return }
-  @people[@id(who)] = Person { name: who.full, variants: [], note: "", is_protected: false }
+  @people[@id(who)] = fixtures.person(who.full, protected: false)
 }
 
 fn Commission.assign(edit self, passage: Passage, finding: Finding, person: PersonId?) {
@@ -117,7 +118,7 @@ fn Commission.approve(edit self) {
     if finding.outcome is :queued(people) { @assign(passage, finding, people[0]) }
   }
 
-  draft = Draft(Reviewer(@people), @original, @decided)
+  draft = fixtures.draft_of(Reviewer(@people), @original, @decided)
   @released = draft.approve(draft.fingerprint())
   @cut_out = @findings().filter(it => it.1.outcome is not :kept).map(it => (it.0, it.1.mention))
   @shown.clear()
@@ -505,9 +506,7 @@ test "a release that was saved without citations is served, and cites nothing" {
   var saved = State {}
   (by, at) = ("cass", Moment.epoch())
   names: List<register.Name> = ["Daniel Kowalski", "Irena Papas"]
-  for i, name in names {
-    saved.people.insert(i + 1, Person { name, variants: [], note: "", is_protected: true })
-  }
+  for i, name in names { saved.people.insert(i + 1, fixtures.person(name)) }
 
   saved.orders.insert(1, Order { reference: "Direction 3", people: [2], by, at })
   saved.orders.insert(2, Order { reference: "Direction 7", people: [1, 2], by, at })

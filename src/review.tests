@@ -1,35 +1,29 @@
-fn person(name: register.Name, is_protected: Bool, variants: register.Variants = []) -> Person {
-  Person { name, variants, note: "", is_protected }
-}
-
-fn reviewer(people: [Person]) -> Reviewer {
-  Reviewer(Map.of_pairs(List.filled_by(people.size, i => (i + 1, people[i]))))
-}
+import ./fixtures { person, reviewer_of }
 
 const body = Passage { document: 1, field: :text }
 
 fn outcomes(people: [Person], text: Str, decided: [Decision] = []) -> List<Outcome> {
-  reviewer(people).findings(body, text, decided).map(finding => finding.outcome)
+  reviewer_of(people).findings(body, text, decided).map(finding => finding.outcome)
 }
 
 // Counsel's decision on the first mention, with the register as it is in `people`.
 fn assign(people: [Person], text: Str, id: PersonId?) -> Decision {
-  then = reviewer(people)
+  then = reviewer_of(people)
   mention = then.findings(body, text, [])[0].mention
   considered = decisions.considered(mention, id, then.protected)
   Mention { start, end, .. } = mention
   Decision { passage: body, start, end, person: id, considered, by: "cass", at: Moment.epoch() }
 }
 
-fn margaret() -> Person { person("Margaret Okafor", true) }
+fn margaret() -> Person { person("Margaret Okafor") }
 
-fn peter(is_protected: Bool) -> Person { person("Peter Okafor", is_protected) }
+fn peter(is_protected: Bool) -> Person { person("Peter Okafor", protected: is_protected) }
 
 expect outcomes([margaret(), peter(false)], "M. Okafor, P. Okafor, Mr P. Okafor, Mr Okafor, Peter")
   == [:replaced(1), :queued([1]), :kept, :queued([1]), :kept]
 
 test "only counsel lets a registered variant stay, even in someone else's name" {
-  people = [person("Margaret Okafor", true, ["Okafor"]), peter(false)]
+  people = [person("Margaret Okafor", ["Okafor"]), peter(false)]
   expect outcomes(people, "Peter Okafor") == [:queued([1])]
   expect outcomes(people, "Peter Okafor", [assign(people, "Peter Okafor", 2)]) == [:kept]
 }
@@ -61,6 +55,6 @@ test "registering someone doesn't undo counsel's decision to hide a name" {
 }
 
 test "a mention is cited by the page and line on which it starts" {
-  found = reviewer([margaret()]).findings(body, "Okafor\n\nMargaret\n\u{c}Okafor\nOkafor", [])
+  found = reviewer_of([margaret()]).findings(body, "Okafor\n\nMargaret\n\u{c}Okafor\nOkafor", [])
   expect found.map(it => (it.citation.page, it.citation.line)) == [(1, 1), (1, 3), (2, 2)]
 }

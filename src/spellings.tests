@@ -1,19 +1,15 @@
 // The proofs start once words have been matched to a name. These tests vary how a name is written
 // and what's around it, and read the draft as the public would.
 import unicode
-import ./exports { Draft }
 import ./exposure
+import ./fixtures { draft_of, drafted, person, reviewer_of }
 import ./papers { Bundle }
-import ./register { Name, Person, Variants }
+import ./register { Name, Variants }
 import ./review { Reviewer }
 import ./words
 
 fn protecting(name: Name, variants: Variants = []) -> Reviewer {
-  Reviewer(Map.of_pairs([(1, Person { name, variants, note: "", is_protected: true })]))
-}
-
-fn drafted(reviewer: Reviewer, text: Str) -> Text {
-  Draft(reviewer, Bundle { title: text, documents: [] }, []).export.bundle.title
+  reviewer_of([person(name, variants)])
 }
 
 // The draft, with a "#" for each mention, whether it's replaced or queued.
@@ -155,10 +151,10 @@ test "no letter of a surname is left, wherever and however it's hyphenated" {
 
 // Two relatives, of whom the first is the one that's named.
 fn relatives(name: Name, variants: Variants, other: Name, protected: [Bool]) -> Reviewer {
-  Reviewer(Map.of_pairs([
-    (1, Person { name, variants, note: "", is_protected: protected[0] }),
-    (2, Person { name: other, variants: [], note: "", is_protected: protected[1] }),
-  ]))
+  reviewer_of([
+    person(name, variants, protected: protected[0]),
+    person(other, protected: protected[1]),
+  ])
 }
 
 const line_starts: List<Text> = ["", "Who?\n", "so\r\n13  ", "so\u{c}", "so.\n> ("]
@@ -257,7 +253,7 @@ test "no lone letter before a surname hides it from counsel or from an order" {
     for gap in [". ", " ", ".", ".\n7 "] {
       original = Bundle { title: "{start}{letter}{gap}{surname} Jr stayed.", documents: [] }
       expect readings(now, original.title).map(it => (it.1, it.2)) == [([1, 2], true)]
-      listed = exposure.find(now, original, [], Draft(then, original, []).export)
+      listed = exposure.find(now, original, [], draft_of(then, original).export)
       expect listed is [line] and line.people.has(2)
     }
   }

@@ -1,9 +1,6 @@
 // These tests break each rule in `State.rules` on purpose. The routes never do, so nothing else
 // would notice if a rule were weakened or removed.
-
-fn person(name: register.Name) -> Person {
-  Person { name, variants: ["Red"], note: "", is_protected: true }
-}
+import ./fixtures { person }
 
 fn submission(title: Str) -> Submission {
   Submission { bundle: Bundle { title, documents: [] }, by: "olive", at: Moment.epoch() }
@@ -12,7 +9,7 @@ fn submission(title: Str) -> Submission {
 // Returns whether the rules allow this edit, starting from a State that has one of everything.
 fn is_allowed(make_edit: fn(edit State), role: access.Role = :counsel) -> Bool {
   var before = State { register_details: 1 }
-  before.people.insert(1, Person { ..person("Ann Lee"), details: ["84/1172"] })
+  before.people.insert(1, person("Ann Lee", ["Red"], ["84/1172"]))
   before.submissions.insert("b", submission("Statements"))
   before.decisions.insert(("b", 1), decision("carl"))
   before.order_decisions.insert((1, 1), decision("carl"))
@@ -32,7 +29,7 @@ fn is_allowed(make_edit: fn(edit State), role: access.Role = :counsel) -> Bool {
 
 test "a pseudonym is never freed or given to someone else" {
   expect is_allowed(state => state.people.insert(2, person("Bo Tran")))
-  expect not is_allowed(state => state.people.put(1, person("Bo Tran")))
+  expect not is_allowed(state => state.people.put(1, person("Bo Tran", ["Red"])))
   expect not is_allowed(state => state.people.remove(1))
 }
 
