@@ -1,7 +1,7 @@
 import ./decisions { Decision }
-import ./fixtures { drafted, person, reviewer_of }
+import ./fixtures { decision_on, drafted, old_decision, person, reviewer_of }
 import ./papers
-import ./register { Name, PersonId, Variants }
+import ./register { Name, Variants }
 import ./review { Reviewer }
 import ./words
 
@@ -10,17 +10,9 @@ fn with_daniel(variants: Variants, others: [Name] = []) -> Reviewer {
   reviewer_of([person("Daniel Kowalski", variants)] + others.map(name => person(name)))
 }
 
-fn decision(start: Size, end: Size, person: PersonId?) -> Decision {
-  passage = papers.bundle_title
-  Decision { passage, start, end, person, considered: [1], by: "cass", at: Moment.epoch() }
-}
-
 fn assign_all_to_daniel(reviewer: Reviewer, text: Str) -> List<Decision> {
-  reviewer.findings(papers.bundle_title, text, []).map(it => Decision {
-    ..decision(it.mention.start, it.mention.end, 1),
-    considered: it.mention.candidates,
-    is_plural: it.mention.is_plural(),
-  })
+  passage = papers.bundle_title
+  reviewer.mentions(passage, text, []).map(it => decision_on(reviewer, passage, it, 1))
 }
 
 test "removing a variant changes nothing in a draft whose mentions were all assigned" {
@@ -82,7 +74,7 @@ test "a name that overlaps assigned words doesn't divide them" {
 
 test "a saved decision on one of the words doesn't overrule an earlier one on the rest" {
   (start, end) = each((0, 6), (7, 11), (12, 20))
-  decided = [decision(0, 20, 1), decision(start, end, each(none, some(1)))]
+  decided = [old_decision(0, 20, 1), old_decision(start, end, each(none, some(1)))]
   expect drafted(with_daniel([]), "Daniel Snow Kowalski", decided).ends_with("[?]")
   expect words.letters_of(drafted(with_daniel([]), "Daniel Snow Kowalski", decided)) == ""
 }
@@ -96,6 +88,7 @@ test "a word that's one person's name and another's plural ends as its assignee'
 }
 
 test "a saved decision on a family holds, whether or not it took in the apostrophe" {
-  expect drafted(with_daniel([]), "Kowalskis' car", [decision(0, each(9, 10), 1)]) == "[W1]s' car"
-  expect drafted(with_daniel([]), "Blueys' car", [decision(0, 6, 1)]) == "[W1]s' car"
+  expect drafted(with_daniel([]), "Kowalskis' car", [old_decision(0, each(9, 10), 1)])
+    == "[W1]s' car"
+  expect drafted(with_daniel([]), "Blueys' car", [old_decision(0, 6, 1)]) == "[W1]s' car"
 }

@@ -1,5 +1,5 @@
 import ./exposure
-import ./fixtures { draft_of, person, reviewer_of }
+import ./fixtures { as_old, decision_on, draft_of, person, reviewer_of }
 
 fn sample_draft(title: Str, text: Str) -> Draft {
   reviewer = reviewer_of([person("Margaret Okafor", ["Maggie"]), person("Bo Jones", ["Jones"])])
@@ -273,6 +273,7 @@ data Ruling { passage: Passage, span: Span, rules_out: List<Witness> }
 data Inquiry {
   original: Bundle,
   protected: List<Witness>,
+  has_old_decisions: Bool,
   decided: List<Decision> = [],
   rulings: List<Ruling> = [],
 }
@@ -289,12 +290,10 @@ fn Inquiry.findings(self) -> List<(Passage, Finding)> {
 }
 
 fn Inquiry.assign(edit self, passage: Passage, finding: Finding, to: Witness?) {
-  (start, end, id) = (finding.mention.start, finding.mention.end, to?.id())
-  considered = decisions.considered(finding.mention, id, Set.of(@protected.map(who => who.id())))
-  at = Moment.epoch()
-  @decided.push(Decision { passage, start, end, person: id, considered, by: "cass", at })
+  decision = decision_on(reviewer_with(@protected), passage, finding.mention, to?.id())
+  @decided.push(if @has_old_decisions { as_old(decision) } else { decision })
 
-  span = Span { start, end }
+  span = Span { start: finding.mention.start, end: finding.mention.end }
   rules_out = Witness.all.filter(who => if to is none { @protected.has(who) } else { to != who })
   @rulings.retain(earlier => not earlier.covers(passage, span))
   @rulings.push(Ruling { passage, span, rules_out })
@@ -381,7 +380,12 @@ test "an approved export shows only the names that counsel allowed, and an order
   }
 
   // Counsel may decide any mention, queued or not.
-  var inquiry = Inquiry { original, protected: protected.keys() }
+  var inquiry = Inquiry {
+    original,
+    protected: protected.keys(),
+    has_old_decisions: each(false, true),
+  }
+
   all = inquiry.findings()
   for (mention, to) in reassigned {
     (passage, finding) = all.get(Int(mention) % max(all.size, 1)) else break
@@ -402,6 +406,7 @@ test "each queued mention becomes just what counsel said" (answers: Answers) {
   var inquiry = Inquiry {
     original: bundle_of("zzz Dr Okafor's\n".repeat(answers.size)),
     protected: [:okafor, :wong],
+    has_old_decisions: each(false, true),
   }
 
   expected = answers.map(answer => match answer {

@@ -1,4 +1,4 @@
-import ./fixtures { draft_of, person, reviewer_of }
+import ./fixtures { draft_of, old_decision, person, reviewer_of }
 
 // What a release under the register `then` exposes under the register `now`.
 fn exposed(then: [register.Person], now: [register.Person], title: Str, text: Str) -> List<Text> {
@@ -38,23 +38,13 @@ test "wrong pseudonyms are listed on their own lines, once each, in order among 
 }
 
 test "confirming one part of a mention that has split doesn't overrule a decision on the other" {
-  (ann, passage) = (person("Ann Lee"), papers.bundle_title)
+  ann = person("Ann Lee")
   original = Bundle { title: "Bishop Lee", documents: [] }
   released = draft_of(reviewer_of([ann]), original).export
   now = reviewer_of([ann, person("Bo Bishop", protected: false)])
   expect released.bundle.title == "[W1]" and find(now, original, [], released).is_empty()
 
-  to_bo = Decision {
-    passage,
-    start: 0,
-    end: 6,
-    person: 2,
-    considered: [2],
-    by: "cass",
-    at: Moment.epoch(),
-  }
-
-  to_ann = Decision { ..to_bo, start: 7, end: 10, person: 1, considered: [1] }
+  (to_bo, to_ann) = (old_decision(0, 6, 2, considered: [2]), old_decision(7, 10, 1))
   expect find(now, original, [to_bo, to_ann], released).map(it => it.people) == [[1]]
 }
 

@@ -1,5 +1,5 @@
 import ./decisions { Decision }
-import ./fixtures { drafted, person, reviewer_of }
+import ./fixtures { assign_first, drafted, old_decision, person, reviewer_of }
 import ./papers
 import ./register { Details }
 import ./review { Reviewer }
@@ -33,15 +33,6 @@ test "a number that one match passes over is hidden if it belongs to another" {
   expect drafted(reviewer, "14 Wattle\n3350\n3351 St") == "\n\n3351 [REDACTED]"
 }
 
-// Counsel's decision on the first mention.
-fn assign(then: Reviewer, text: Str, person: register.PersonId?) -> Decision {
-  passage = papers.bundle_title
-  mention = then.mentions(passage, text, [])[0]
-  considered = decisions.considered(mention, person, then.protected)
-  Mention { start, end, kind, .. } = mention
-  Decision { passage, start, end, person, considered, by: "cass", at: Moment.epoch(), kind }
-}
-
 test "what counsel assigned is hidden in just the same way once its detail is removed" {
   (detail, text, hidden) = each(
     ("03 5331 0000", "(03)\n5331\n7 0000.", "\n\n7 [REDACTED]."),
@@ -52,31 +43,27 @@ test "what counsel assigned is hidden in just the same way once its detail is re
   )
 
   then = with_daniel([register.Detail(detail)])
-  decided = [assign(then, text, 1)]
+  decided = [assign_first(then, text, 1)]
   expect drafted(then, text, decided) == hidden
   expect drafted(with_daniel([]), text, decided) == hidden
 }
 
+// What an old build saved when counsel gave Daniel a detail mention that starts its text. It knew
+// no right margins, and may have taken a run of line numbers for a detail.
+fn old_detail_decision(end: Size, own: List<Size>) -> Decision {
+  Decision { ..old_decision(0, end, 1), kind: :detail(Numbers { own }) }
+}
+
 test "a number that ends a line is still hidden by a decision that records no right margin" {
-  (then, text) = (with_daniel(["0412 345 678"]), "0412 345\n678")
-  saved = Decision { ..assign(then, text, 1), kind: :detail(Numbers { own: [9] }) }
+  text = "0412 345\n678"
+  saved = old_detail_decision(text.size, own: [9])
   now = with_daniel(each([], [register.Detail("0412 678")]))
   expect drafted(now, text, [saved]) == "\n[REDACTED]"
 }
 
 test "a saved decision that gave line numbers to a person keeps them a mention" {
   (reviewer, text) = (with_daniel(["4/3/46"]), "43\n44\n45\n46\n47")
-  saved = Decision {
-    passage: papers.bundle_title,
-    start: 0,
-    end: 11,
-    person: 1,
-    considered: [1],
-    by: "cass",
-    at: Moment.epoch(),
-    kind: :detail(Numbers { own: [9] }),
-  }
-
+  saved = old_detail_decision(11, own: [9])
   expect drafted(reviewer, text, [saved]) == "\n44\n45\n[REDACTED]\n47"
   expect drafted(reviewer, text, [saved, Decision { ..saved, person: none }]) == text
 }
@@ -88,22 +75,22 @@ test "line numbers that a saved decision hid inside a mention come back once it'
   )
 
   reviewer = with_daniel(["14 Wattle St", "4/3/46"])
-  saved = Decision { ..assign(reviewer, text, 1), kind: :detail(Numbers { own: [10, 19] }) }
+  saved = old_detail_decision(text.size, own: [10, 19])
   expect drafted(reviewer, text, [saved]) == "\n\n44\n45\n[REDACTED]"
-  again = [saved, Decision { ..saved, person: none }, assign(reviewer, text, 1)]
+  again = [saved, Decision { ..saved, person: none }, assign_first(reviewer, text, 1)]
   expect drafted(reviewer, text, again) == hidden
 }
 
 test "a detail mention that was last assigned to nobody goes with its detail" {
   (then, text) = (with_daniel(["14 Wattle St"]), "14 Wattle St")
-  decided = [assign(then, text, 1), assign(then, text, none)]
+  decided = [assign_first(then, text, 1), assign_first(then, text, none)]
   expect drafted(then, text, decided) == text
   expect with_daniel([]).mentions(papers.bundle_title, text, decided) == []
 }
 
 test "a decision on a detail lapses once it's longer, or may be another protected person's" {
   (then, text) = (with_daniel(["Wattle St"]), "14 Wattle St")
-  decided = [assign(then, text, each(none, some(1)))]
+  decided = [assign_first(then, text, each(none, some(1)))]
   with_bo = reviewer_of([
     person("Daniel Kowalski", details: ["Wattle St"]),
     person("Bo Tran", details: ["Wattle St"]),

@@ -68,6 +68,7 @@ data Shown { passage: Passage, start: Size, end: Size, person: PersonId, said: L
 // the latest release hid.
 data Commission {
   original: Bundle,
+  has_old_decisions: Bool = false,
   ids: List<PersonId> = [1, 2, 12],
   people: Map<PersonId, Person> = Map(),
   decided: List<Decision> = [],
@@ -91,20 +92,11 @@ fn Commission.register(edit self, who: Witness) {
 }
 
 fn Commission.assign(edit self, passage: Passage, finding: Finding, person: PersonId?) {
-  Mention { start, end, kind, .. } = finding.mention
-  considered = decisions.considered(finding.mention, person, Reviewer(@people).protected)
-  decision = Decision {
-    passage,
-    start,
-    end,
-    person,
-    considered,
-    by: "cass",
-    at: Moment.epoch(),
-    kind,
-  }
-
+  var decision = fixtures.decision_on(Reviewer(@people), passage, finding.mention, person)
+  if @has_old_decisions { decision = fixtures.as_old(decision) }
   @decided.push(decision)
+
+  Mention { start, end, .. } = finding.mention
   for edit shown in @shown {
     if shown.passage != passage or end <= shown.start or shown.end <= start { continue }
     shown.said.retain(earlier => end <= earlier.start or earlier.end <= start)
@@ -274,7 +266,11 @@ test "whatever happens after a release, just the lines that are now wrong are li
   before: Steps,
   after: Steps,
 ) {
-  var commission = Commission { original: bundle_of(title, statement) }
+  var commission = Commission {
+    original: bundle_of(title, statement),
+    has_old_decisions: each(false, true),
+  }
+
   commission.apply(:protect(:daniel))
   if each(false, true) {
     for (who, detail) in details { commission.apply(:add_or_remove_detail(who, detail)) }
@@ -315,7 +311,11 @@ test "whatever happens, words that counsel last assigned are in one mention of t
   details: Set<(Witness, Detail)>,
   steps: Steps,
 ) {
-  var commission = Commission { original: bundle_of(title, statement) }
+  var commission = Commission {
+    original: bundle_of(title, statement),
+    has_old_decisions: each(false, true),
+  }
+
   changes = variants.keys().map(((who, variant)) => Step.add_or_remove(who, variant))
     + details.keys().map(((who, detail)) => Step.add_or_remove_detail(who, detail))
   for step in changes + steps + changes {

@@ -1,18 +1,13 @@
-import ./fixtures { person, reviewer_of }
-
-const body = Passage { document: 1, field: :text }
+import ./fixtures { as_old, assign_first, person, reviewer_of }
 
 fn outcomes(people: [Person], text: Str, decided: [Decision] = []) -> List<Outcome> {
-  reviewer_of(people).findings(body, text, decided).map(finding => finding.outcome)
+  reviewer_of(people).findings(papers.bundle_title, text, decided).map(finding => finding.outcome)
 }
 
-// Counsel's decision on the first mention, with the register as it is in `people`.
+// Counsel's decision on the first mention, as it's saved today and as an old build saved it.
 fn assign(people: [Person], text: Str, id: PersonId?) -> Decision {
-  then = reviewer_of(people)
-  mention = then.findings(body, text, [])[0].mention
-  considered = decisions.considered(mention, id, then.protected)
-  Mention { start, end, .. } = mention
-  Decision { passage: body, start, end, person: id, considered, by: "cass", at: Moment.epoch() }
+  decision = assign_first(reviewer_of(people), text, id)
+  if each(false, true) { as_old(decision) } else { decision }
 }
 
 fn margaret() -> Person { person("Margaret Okafor") }
@@ -33,7 +28,7 @@ test "a decision is about one mention, and the latest counts" {
   (to_peter, to_margaret) = (assign(people, text, 2), assign(people, text, 1))
   expect outcomes(people, text, [to_peter]) == [:kept, :queued([1])]
   expect outcomes(people, text, [to_peter, to_margaret]) == [:replaced(1), :queued([1])]
-  elsewhere = Decision { ..to_peter, passage: papers.bundle_title }
+  elsewhere = Decision { ..to_peter, passage: papers.text_of(0) }
   expect outcomes(people, text, [elsewhere]) == [:queued([1]), :queued([1])]
 }
 
@@ -55,6 +50,7 @@ test "registering someone doesn't undo counsel's decision to hide a name" {
 }
 
 test "a mention is cited by the page and line on which it starts" {
-  found = reviewer_of([margaret()]).findings(body, "Okafor\n\nMargaret\n\u{c}Okafor\nOkafor", [])
+  found = reviewer_of([margaret()])
+    .findings(papers.bundle_title, "Okafor\n\nMargaret\n\u{c}Okafor\nOkafor", [])
   expect found.map(it => (it.citation.page, it.citation.line)) == [(1, 1), (1, 3), (2, 2)]
 }

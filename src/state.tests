@@ -1,6 +1,6 @@
 // These tests break each rule in `State.rules` on purpose. The routes never do, so nothing else
 // would notice if a rule were weakened or removed.
-import ./fixtures { person }
+import ./fixtures { assign_first, person, reviewer_of }
 
 fn submission(title: Str) -> Submission {
   Submission { bundle: Bundle { title, documents: [] }, by: "olive", at: Moment.epoch() }
@@ -51,8 +51,7 @@ test "an original never changes" {
 }
 
 fn decision(by: Str) -> Decision {
-  passage = papers.bundle_title
-  Decision { passage, start: 0, end: 3, person: none, considered: [1], by, at: Moment.epoch() }
+  Decision { ..assign_first(reviewer_of([person("Ann Lee")]), "Ann", none), by }
 }
 
 test "only counsel adds a decision, and none is altered" {
