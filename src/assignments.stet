@@ -2,10 +2,9 @@
 // of the variant or the detail that found them.
 import ./decisions { Decision }
 import ./details { Found, Match }
-import ./mentions { Numbers }
+import ./margins { Numbers }
 import ./papers { Passage }
 import ./register { PersonId }
-import ./tokens
 import ./words { Word }
 
 // A decision for `person` on the words from `first` to `last`. `end` and `is_plural` are its own.
@@ -67,14 +66,6 @@ pub spec fn detail_assignee(passage: Passage, decided: [Decision], at: Size) -> 
   }
 }
 
-// The offsets of the numbers that end a line of a detail mention, and that it didn't pass over.
-fn own_on_right(text: Str, start: Size, end: Size, numbers: Numbers) -> List<Size> {
-  passed_over = Set.of(numbers.right_margins)
-  tokens.right_margins(text, start, end)
-    .filter(it => not passed_over.has(it.start))
-    .map(it => it.number)
-}
-
 // Adds a match for each detail mention that counsel assigned to someone, unless later decisions
 // cover all of it.
 pub fn add_details(edit found: Found, text: Str, passage: Passage, decided: [Decision]) {
@@ -88,8 +79,9 @@ pub fn add_details(edit found: Found, text: Str, passage: Passage, decided: [Dec
   }
 
   if not decided.any(it => it.passage == passage and it.assigns_detail()) { return }
+  if found.matches.is_empty() { found.numbers = Numbers.all_passed_over(text) }
 
-  var is_overruled = List.filled(text.size, false)
+  var is_overruled = List.filled(text.size, false), assigned = List<(Size, Size, Numbers)>()
   for done, decision in reverse decided {
     invariant every at, is_covered in is_overruled {
       if is_covered {
@@ -105,13 +97,11 @@ pub fn add_details(edit found: Found, text: Str, passage: Passage, decided: [Dec
         and decision.person is some(person)
         and is_overruled[start..end].has(false) {
       found.matches.push(Match { start, end, people: [person] })
-      found.own_on_left.extend(numbers.own)
-      found.own_on_right.extend(own_on_right(text, start, end, numbers))
+      assigned.push((start, end, numbers))
     }
 
     for at in start..end { is_overruled[at] = true }
   }
 
-  found.own_on_left.sort()
-  found.own_on_left.dedup()
+  found.numbers.merge(assigned)
 }

@@ -3,7 +3,7 @@
 // A number in either margin belongs to a match if it can, which depends on what follows it. So
 // the text is read backwards, and a reading that takes the number replaces one that passes over it.
 import ./lexicon { Lexicon, Tail }
-import ./mentions { Numbers }
+import ./margins { Numbers }
 import ./numbering { Runs }
 import ./register { Person, PersonId }
 import ./tokens { Token }
@@ -103,7 +103,7 @@ fn read_column(
 fn each_match(all: [Token], keys: Lexicon, wanted: Wanted, visit: fn(Size, Reading)) {
   var readings = List<Reading>(), end = all.size
   for at, token in reverse all {
-    if token.may_be_passed_over and at > 0 { continue }
+    if token.may_be_passed_over() and at > 0 { continue }
     if at + 1 < end {
       readings = read_column(all, at + 1, end, keys, readings, wanted, visit)
     }
@@ -145,24 +145,9 @@ fn start_with_bracket(text: Str, start: Size, end: Size) -> Size {
 // `start` and `end` are byte offsets. Matches of one detail that overlap are given as one.
 pub data Match { start: Size, end: Size, people: List<PersonId> } where start < end
 
-// The matches may overlap. `own_on_left` has the offset of each number that starts a line and
-// belongs to one of them, in order, and `own_on_right` has those that only end one.
-pub data Found {
-  matches: List<Match> = [],
-  own_on_left: List<Size> = [],
-  own_on_right: Set<Size> = Set(),
-}
-
-// The numbers of a detail mention from `start` to `end`.
-pub fn Found.numbers_in(self, text: Str, start: Size, end: Size) -> Numbers {
-  rest = @own_on_left[@own_on_left.partition_point(at => at < start)..]
-  passed_over =
-    tokens.right_margins(text, start, end).filter(it => not @own_on_right.has(it.number))
-  Numbers {
-    own: rest[..rest.partition_point(at => at < end)],
-    right_margins: passed_over.map(it => it.start),
-  }
-}
+// The matches may overlap. `numbers` covers the whole text, but is only worked out if there's a
+// match.
+pub data Found { matches: List<Match> = [], numbers: Numbers = Numbers {} }
 
 pub fn find(text: Str, index: Index) -> Found {
   var found = Found {}
@@ -200,12 +185,7 @@ pub fn find(text: Str, index: Index) -> Found {
   var match_count = 0
   for at, token in all {
     match_count += changes[at]
-    if match_count == 0 or not token.may_be_passed_over { continue }
-    if token.starts_line {
-      found.own_on_left.push(token.start)
-    } else {
-      found.own_on_right.add(token.start)
-    }
+    found.numbers.add(token, is_own: match_count > 0)
   }
 
   found

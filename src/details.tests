@@ -137,9 +137,18 @@ fn expect_plain_answer(details: [Text], text: Str) {
 
   expect (details, text, actual) == (details, text, expected)
   on_left = own_numbers.keys().filter(it => starts_line(text, it)).sorted()
-  expect (details, text, found.own_on_left) == (details, text, on_left)
-  expect (details, text, found.own_on_right)
-    == (details, text, own_numbers.difference(Set.of(on_left)))
+  expect (details, text, found.numbers.own_on_left) == (details, text, on_left)
+
+  var passed_on_right = List<Size>()
+  for at in 0..text.size {
+    if is_line_number(text, at) and not starts_line(text, at) and not own_numbers.has(at) {
+      passed_on_right.push(text[..at].trim_end().size)
+    }
+  }
+
+  numbers = if found.matches.is_empty() { Numbers.all_passed_over(text) } else { found.numbers }
+
+  expect (details, text, numbers.passed_on_right) == (details, text, passed_on_right)
 }
 
 fn drawn(edit rng: random.Rng, pieces: [Str], count: Size) -> Text {

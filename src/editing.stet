@@ -31,8 +31,8 @@ fn has_offset(sorted: [Size], at: Int) -> Bool {
 
 // The offsets at which the right margins start that a mention passed over. `start` is its own.
 fn right_margins(mention: Str, start: Size, kind: Kind) -> List<Size> {
-  if kind is :detail(numbers) { return numbers.right_margins }
-  tokens.right_margins(mention, 0, mention.size).map(it => start + it.start)
+  if kind is :detail(numbers) { return numbers.passed_on_right }
+  tokens.right_margins(mention).map(at => start + at)
 }
 
 // The zone of the character `c`, which is at the offset `at` and follows one in this zone.
@@ -45,7 +45,7 @@ fn Zone.next(self, c: Char, at: Int, kind: Kind, on_right: [Size]) -> Zone {
   :detail(numbers) = kind else return self
   match self {
     :right_spaces => self
-    :indent | :marks if unicode.is_digit(c) and has_offset(numbers.own, at) => :inside
+    :indent | :marks if unicode.is_digit(c) and has_offset(numbers.own_on_left, at) => :inside
     :indent | :marks if unicode.is_digit(c) => :line_number
     :indent | :marks => if c.is_space() { self } else { :marks }
     :line_number if unicode.is_digit(c) => :line_number
@@ -55,7 +55,7 @@ fn Zone.next(self, c: Char, at: Int, kind: Kind, on_right: [Size]) -> Zone {
 
 // What's kept of a mention that's broken across lines: each break, and the margin after it, which
 // may have a printed line or page number. `start` is the mention's offset in its text.
-pub fn margins(mention: Str, start: Int, kind: Kind) -> Text {
+pub fn kept_of(mention: Str, start: Int, kind: Kind) -> Text {
   claim breaks(result.bytes) == breaks(mention.bytes)
   claim every c in result.chars { not words.is_letter(c) }
 
@@ -85,7 +85,7 @@ spec fn zone_before(text: Str, start: Size, end: Size, kind: Kind, on_right: Lis
   }
 }
 
-// Whether there's a digit at the offset `at` that `margins` leaves out of a mention.
+// Whether there's a digit at the offset `at` that `kept_of` leaves out of a mention.
 pub spec fn removes_digit(text: Str, start: Size, end: Size, kind: Kind, at: Size) -> Bool {
   opaque
 
@@ -127,7 +127,7 @@ pub spec fn as_cuts(replacements: [Replacement]) -> [Cut] {
 pub spec fn left_before(text: Str, from: Int, cut: Cut) -> [u8] {
   if not (0 <= from <= cut.start <= cut.end <= text.size) { return [] }
   mention = text.slice(cut.start, cut.end) else return []
-  text.bytes[from..cut.start] + margins(mention, cut.start, cut.kind).bytes
+  text.bytes[from..cut.start] + kept_of(mention, cut.start, cut.kind).bytes
 }
 
 // `text` from the offset `from` on, with these cuts made and nothing else changed.
@@ -153,7 +153,7 @@ pub fn replace_all(text: Str, replacements: [Replacement]) -> Text {
     invariant at <= text.size and breaks(out.bytes) == breaks(text.bytes[..at])
 
     out.add(text[at..replacement.start])
-    out.add(margins(text[replacement.start..replacement.end], replacement.start, replacement.kind))
+    out.add(kept_of(text[replacement.start..replacement.end], replacement.start, replacement.kind))
     out.add(replacement.text)
     at = replacement.end
   }

@@ -1,5 +1,5 @@
 import ./layout { Citation }
-import ./mentions { Numbers }
+import ./margins { Numbers }
 
 // Replaces what's between < and >.
 fn replaced(marked: Str) -> Text {
@@ -14,13 +14,13 @@ expect replaced("<Mar-\ngaret\n– 7 –\n\u{c}Okafor> left") == "\n\n– 7 –\
 expect replaced("saw <Ann \t1 \r\n2 Le- 2\n  3  \ne>") == "saw  \t1\r\n2  2\n  3  \n[W1]"
 expect replace_all("", []) == ""
 
-test margins {
-  "14 Wattle St", 0, :detail(Numbers {})                => ""
-  "14 Wattle, \r\n \t12  (St", 0, :detail(Numbers {})   => "\r\n \t12  "
-  "0412\n  345 678", 10, :detail(Numbers { own: [17] }) => "\n  "
-  "0412\n\u{c}1 345 678", 0, :detail(Numbers {})        => "\n\u{c}1 "
-  "61\n(03) 5331", 0, :detail(Numbers { own: [4] })     => "\n"
-  "dk77\n– 7 –\n\u{c}@example", 0, :detail(Numbers {})  => "\n7 \n\u{c}"
+test kept_of {
+  "14 Wattle St", 0, :detail(Numbers {})                        => ""
+  "14 Wattle, \r\n \t12  (St", 0, :detail(Numbers {})           => "\r\n \t12  "
+  "0412\n  345 678", 10, :detail(Numbers { own_on_left: [17] }) => "\n  "
+  "0412\n\u{c}1 345 678", 0, :detail(Numbers {})                => "\n\u{c}1 "
+  "61\n(03) 5331", 0, :detail(Numbers { own_on_left: [4] })     => "\n"
+  "dk77\n– 7 –\n\u{c}@example", 0, :detail(Numbers {})          => "\n7 \n\u{c}"
 }
 
 expect Citation {}.after("a\r\nb\nc") == Citation { page: 1, line: 3 }

@@ -241,7 +241,7 @@ pub fn substitutions(original: Str, redacted: Str, hidden: [Span]) -> List<Subst
     }
 
     copied = count_brackets(original[copied_to..span.start])
-      + count_brackets(editing.margins(original[span.start..span.end], span.start, span.kind))
+      + count_brackets(editing.kept_of(original[span.start..span.end], span.start, span.kind))
 
     (label, after) = next_label(rest, copied)
     prove every findings: List<Finding> {

@@ -1,4 +1,5 @@
 import ./fixtures { draft_of, old_decision, person, reviewer_of }
+import ./margins { Numbers }
 
 // What a release under the register `then` exposes under the register `now`.
 fn exposed(then: [register.Person], now: [register.Person], title: Str, text: Str) -> List<Text> {
@@ -114,7 +115,7 @@ fn listed_if_saved(text: Str, released: Str, hidden: List<Span>) -> List<Int> {
 test "a release from before right margins is listed for what it shows, and not for what it hid" {
   text = each("I met Kowal- 10\nski.", "Ring 0412 345 11\n678.")
   expect listed_if_saved(text, text, []) == [1]
-  phone = Span { start: 0, end: 12, kind: :detail(mentions.Numbers { own: [9] }) }
+  phone = Span { start: 0, end: 12, kind: :detail(Numbers { own_on_left: [9] }) }
   expect listed_if_saved("0412 345\n678", "\n[REDACTED]", [phone]) == []
 }
 

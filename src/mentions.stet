@@ -1,25 +1,15 @@
 // Turns overlapping matches and counsel's assignments into mentions, which don't overlap, and says
 // whom each may mean.
-import server/store
 import ./assignments { Assignment, Assignments }
 import ./decisions { Decision }
 import ./english
 import ./forms { Index }
+import ./margins { Numbers }
 import ./matches { Match }
 import ./papers { Passage }
 import ./register { PersonId }
 import ./split_words { Halves }
 import ./words { Word }
-
-// Tells a detail's own numbers from the printed line or page numbers that it passed over. Both
-// lists have offsets, in order. A number that starts a line was passed over unless it's `own`, and
-// one that ends a line was if the spaces before it start one of the `right_margins`.
-pub data Numbers { own: List<Size> = [], right_margins: List<Size> = [] }
-
-pub Numbers is store.Row {
-  version = 2
-  fn upgrade(take own: List<Size>) -> Numbers { Numbers { own } }
-}
 
 pub type Kind = name | detail(Numbers)
 

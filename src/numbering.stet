@@ -13,7 +13,7 @@ fn one_more(number: Str) -> Text {
 // Whether both are numbers in margins, with only white space between them, and `next`
 // counts on from `previous` or starts a new page at 1.
 fn counts_on(text: Str, previous: Token, next: Token) -> Bool {
-  if not (previous.may_be_passed_over and next.may_be_passed_over) { return false }
+  if not (previous.may_be_passed_over() and next.may_be_passed_over()) { return false }
   gap = text[previous.end..next.start]
   if not gap.chars.all(c => c.is_space()) { return false }
   number = next.key.trim_start_chars("0")

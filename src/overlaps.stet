@@ -1,7 +1,8 @@
 // Puts a text's details together with its names, as mentions that don't overlap.
 import ./details { Found, Match }
 import ./editing
-import ./mentions { Mention, Numbers }
+import ./margins { Numbers }
+import ./mentions { Mention }
 import ./register { PersonId }
 import ./words
 
@@ -13,8 +14,7 @@ fn is_inside_longer_name(text: Str, found: Match, all: Found, name: Mention) -> 
   name.start <= start
     and end <= name.end
     and (has_letter(text[name.start..start]) or has_letter(text[end..name.end]))
-    and editing.removed_digits(text, start, end, :detail(all.numbers_in(text, start, end)))
-      .is_empty()
+    and editing.removed_digits(text, start, end, :detail(all.numbers.within(start, end))).is_empty()
 }
 
 fn count_as_variant(edit name: Mention, text: Str, found: Match) {
@@ -119,7 +119,7 @@ pub fn combine(text: Str, take names: List<Mention>, found: Found) -> List<Menti
       end: it.end,
       candidates: mentions.distinct(it.candidates),
       likely: none,
-      kind: :detail(found.numbers_in(text, it.start, it.end)),
+      kind: :detail(found.numbers.within(it.start, it.end)),
     }
   })
 }

@@ -50,20 +50,20 @@ test "what counsel assigned is hidden in just the same way once its detail is re
 
 // What an old build saved when counsel gave Daniel a detail mention that starts its text. It knew
 // no right margins, and may have taken a run of line numbers for a detail.
-fn old_detail_decision(end: Size, own: List<Size>) -> Decision {
-  Decision { ..old_decision(0, end, 1), kind: :detail(Numbers { own }) }
+fn old_detail_decision(end: Size, own_on_left: List<Size>) -> Decision {
+  Decision { ..old_decision(0, end, 1), kind: :detail(Numbers { own_on_left }) }
 }
 
 test "a number that ends a line is still hidden by a decision that records no right margin" {
   text = "0412 345\n678"
-  saved = old_detail_decision(text.size, own: [9])
+  saved = old_detail_decision(text.size, own_on_left: [9])
   now = with_daniel(each([], [register.Detail("0412 678")]))
   expect drafted(now, text, [saved]) == "\n[REDACTED]"
 }
 
 test "a saved decision that gave line numbers to a person keeps them a mention" {
   (reviewer, text) = (with_daniel(["4/3/46"]), "43\n44\n45\n46\n47")
-  saved = old_detail_decision(11, own: [9])
+  saved = old_detail_decision(11, own_on_left: [9])
   expect drafted(reviewer, text, [saved]) == "\n44\n45\n[REDACTED]\n47"
   expect drafted(reviewer, text, [saved, Decision { ..saved, person: none }]) == text
 }
@@ -75,7 +75,7 @@ test "line numbers that a saved decision hid inside a mention come back once it'
   )
 
   reviewer = with_daniel(["14 Wattle St", "4/3/46"])
-  saved = old_detail_decision(text.size, own: [10, 19])
+  saved = old_detail_decision(text.size, own_on_left: [10, 19])
   expect drafted(reviewer, text, [saved]) == "\n\n44\n45\n[REDACTED]"
   again = [saved, Decision { ..saved, person: none }, assign_first(reviewer, text, 1)]
   expect drafted(reviewer, text, again) == hidden

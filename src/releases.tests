@@ -187,9 +187,10 @@ fn has_sign_at(mention: Mention, text: Str, at: Size) -> Bool {
   :detail(numbers) = mention.kind else return false
   var number = at
   while text.get(number - 1)?.is_digit() == true { number -= 1 }
-  if numbers.right_margins.has(text[..number].trim_end().size) { return false }
+  if numbers.passed_on_right.has(text[..number].trim_end().size) { return false }
   line = text.bytes[..number].find_last_where(byte => byte is '\n' | '\u{c}') else return true
-  numbers.own.has(number) or text.bytes[line..number].any(it => it.is_letter() or it.is_digit())
+  numbers.own_on_left.has(number)
+    or text.bytes[line..number].any(it => it.is_letter() or it.is_digit())
 }
 
 fn Commission.visible_names(self, findings: [(Passage, Finding)]) -> List<Entry> {

@@ -122,7 +122,8 @@ fn is_soft_hyphen(c: Char) -> Bool { c is '\u{ad}' | '\u{1f}' | '\u{2}' | '\u{ff
 fn before_margins(between: Str) -> Str? {
   for (at, c) in unicode.char_indices(between) {
     if layout.is_break(c) {
-      return between[..(tokens.right_margins(between, 0, at).first()?.start else at)]
+      margin = tokens.right_margins(between[..at], is_mid_line: true).first()
+      return between[..(margin else at)]
     }
   }
 
