@@ -1,6 +1,7 @@
 // Takes names and details out of a text without moving anything to another line or page.
 import unicode
 import ./layout
+import ./margins { Numbers }
 import ./mentions { Kind }
 import ./tokens
 import ./words
@@ -12,9 +13,8 @@ pub type OneLine = Text where not it.has('\n') and not it.has('\u{c}')
 
 pub data Replacement { start: Size, end: Size, text: OneLine, kind: Kind = :name }
 
-// What a character of a mention is a part of. `marks` come between a line's indent and its first
-// letter or digit. All of a name's line is `indent` until its first letter. The last two zones make
-// up a right margin.
+// What a character of a mention is a part of. The last two zones make up a right margin, and the
+// four before them a left one. `marks` come between a line's indent and its first letter or digit.
 table Zone     | is_kept: Bool {
   inside       | false
   indent       | true
@@ -35,21 +35,32 @@ fn right_margins(mention: Str, start: Size, kind: Kind) -> List<Size> {
   tokens.right_margins(mention).map(at => start + at)
 }
 
-// The zone of the character `c`, which is at the offset `at` and follows one in this zone.
-fn Zone.next(self, c: Char, at: Int, kind: Kind, on_right: [Size]) -> Zone {
-  if layout.is_break(c) { return :indent }
-  if words.is_letter(c) { return :inside }
-  if self is not :indent and has_offset(on_right, at) { return :right_spaces }
-  if self is :right_spaces | :right_number and unicode.is_digit(c) { return :right_number }
-  if self is :inside | :right_number { return :inside }
-  :detail(numbers) = kind else return self
+// A detail may have digits and marks of its own, so its left margin only keeps the indent, and a
+// number that it passed over, with the spaces after that.
+fn Zone.next_on_left_of_detail(self, c: Char, at: Int, numbers: Numbers) -> Zone {
   match self {
-    :right_spaces => self
     :indent | :marks if unicode.is_digit(c) and has_offset(numbers.own_on_left, at) => :inside
     :indent | :marks if unicode.is_digit(c) => :line_number
     :indent | :marks => if c.is_space() { self } else { :marks }
     :line_number if unicode.is_digit(c) => :line_number
     else => if c.is_space() { :after_number } else { :inside }
+  }
+}
+
+// The zone of the character `c`, which is at the offset `at` and follows one in this zone. Names
+// and details only differ in the left margin.
+fn Zone.next(self, c: Char, at: Int, kind: Kind, on_right: [Size]) -> Zone {
+  if layout.is_break(c) { return :indent }
+  if words.is_letter(c) { return :inside }
+  if self is not :indent and has_offset(on_right, at) { return :right_spaces }
+  match self {
+    :inside => :inside
+    :right_spaces => if unicode.is_digit(c) { :right_number } else { :right_spaces }
+    :right_number => if unicode.is_digit(c) { :right_number } else { :inside }
+    :indent | :marks | :line_number | :after_number => match kind {
+      :name => :indent  // A name keeps all that comes before a line's first letter.
+      :detail(numbers) => @next_on_left_of_detail(c, at, numbers)
+    }
   }
 }
 

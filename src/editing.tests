@@ -1,5 +1,4 @@
 import ./layout { Citation }
-import ./margins { Numbers }
 
 // Replaces what's between < and >.
 fn replaced(marked: Str) -> Text {
