@@ -1,14 +1,6 @@
-// Turns overlapping matches and counsel's assignments into mentions, which don't overlap, and says
-// whom each may mean.
-import ./assignments { Assignment, Assignments }
-import ./decisions { Decision }
-import ./english
-import ./forms { Index }
+// A mention is a stretch of a text that was taken for a name or a detail.
 import ./margins { Numbers }
-import ./matches { Match }
-import ./papers { Passage }
 import ./register { PersonId }
-import ./split_words { Halves }
 import ./words { Word }
 
 pub type Kind = name | detail(Numbers)
@@ -45,311 +37,6 @@ pub fn distinct(take people: List<PersonId>) -> List<PersonId> {
   people
 }
 
-fn people_of(found: [Match]) -> List<PersonId> { distinct(found.map(it => it.person)) }
-
-// The people whose given name is among the `earlier` matches, straight before the word `first`.
-fn named_before(text: Str, all: [Word], earlier: [Match], first: Size) -> Set<PersonId> {
-  given = earlier.filter(it => it.is_given_name and not it.is_plural and it.last + 1 == first)
-  if given.is_empty() or not words.follows_straight_on(text, all, first) { return Set() }
-  Set.of(given.map(it => it.person))
-}
-
-// Whether a name whose last word is `last` ends in this match of a surname, apart from any "Jr".
-fn is_final_surname(found: Match, all: [Word], last: Size) -> Bool {
-  found.is_surname
-    and (found.last == last or (found.last + 1 == last and english.suffixes.has(all[last].key)))
-}
-
-// Whether this match is the surname of a name that has nothing before it but one letter. That may
-// be no initial, as in "so did I. Okafor left" or a list's "B. Okafor had the key".
-fn follows_lone_letter(found: Match, all: [Word], first: Size, last: Size) -> Bool {
-  found.first == first + 1
-    and is_final_surname(found, all, last)
-    and all[first].is_initial()
-    and all[first + 1].gap is not :nothing | :apostrophe
-}
-
-// Whether words that have these `whole` matches are just a surname that wasn't registered by
-// itself.
-fn is_mere_surname(whole: [Match]) -> Bool {
-  whole.any(it => it.is_surname) and not whole.any(it => it.is_registered and not it.is_plural)
-}
-
-// Decides whom the words from `first` to `last` may mean, from all the matches that touch them.
-// `just_named` is the people whose given name comes straight before them.
-fn identify(
-  touching: [Match],
-  all: [Word],
-  first: Size,
-  last: Size,
-  has_title: Bool,
-  just_named: Set<PersonId>,
-) -> (List<PersonId>, PersonId?) {
-  claim every it in touching {
-    if it.is_registered { result.0.has(it.person) }
-  }
-
-  whole = touching.filter(it => it.first == first and it.last == last)
-  if not whole.any(it => it.is_certain) { return (people_of(touching), none) }
-
-  // In "Margaret Jane Okafor", Jane may be Margaret's middle name.
-  continued = touching.filter(it => is_final_surname(it, all, last) and just_named.has(it.person))
-
-  // "Peter Okafor" isn't Margaret Okafor just because she may be called "Okafor". But a variant
-  // that was registered always counts, "Okafor, Peter" may be two people, and a surname may stand
-  // alone.
-  has_comma = all[first + 1..=last].any(word => word.gap is :comma)
-  lettered = touching.filter(it => not has_title and follows_lone_letter(it, all, first, last))
-  var surnames = whole.filter_map(it => it.lone_surname) + lettered.map(it => (it.first, it.last))
-  surnames.sort()
-  surnames.dedup()
-  candidates = people_of(
-    continued + touching.filter(it => {
-      place = (it.first, it.last)
-      it.is_registered or has_comma or place == (first, last) or surnames.has(place)
-    })
-  )
-
-  // A surname alone may be that of a relative or a stranger who isn't registered.
-  if not has_title and is_mere_surname(whole) { return (candidates, none) }
-
-  // In "Ann Lee Wong", it isn't clear whose "Lee" is. And only counsel chooses between a name and a
-  // protected person who has its lone surname.
-  rivals = touching.filter(it => {
-    (it.is_registered and (it.first < first or it.last > last))
-      or (it.is_protected and surnames.has((it.first, it.last)))
-  })
-
-  (candidates, if people_of(whole + rivals + continued) is [person] { person } else { none })
-}
-
-// Whether the word `at` follows a title that belongs to it.
-fn follows_title(all: [Word], at: Size) -> Bool {
-  (title, gap) = (all[at - 1], all[at].gap)
-  is_joined =
-    gap is :space | :line_break or (gap is :dot | :link and english.short_titles.has(title.key))
-
-  title.is_capitalised and is_joined and english.is_title(title.key)
-}
-
-// Where the titles before the word `first` start. `floor` is where the last mention ended.
-fn start_with_titles(all: [Word], first: Size, floor: Size) -> Size {
-  claim if first < all.size and floor <= all[first].start {
-    floor <= result and any i in 0..=first { result == all[i].start }
-  }
-
-  var at = first
-  while at > 0 and floor <= all[at - 1].start and follows_title(all, at) { at -= 1 }
-  all[at].start
-}
-
-// Whether the word `at` is like the first of "James' car".
-fn is_bare_possessive(text: Str, all: [Word], at: Size) -> Bool {
-  text.decode_char(all[at].end) is some((next, _))
-    and words.is_apostrophe(next)
-    and all[at].key.ends_with("s")
-    and not all[at].is_quoted
-    and all.get(at + 1)?.gap != :apostrophe
-}
-
-// Where a mention ends, and what to put after the pseudonym. `decided_end` is where it ended when
-// counsel assigned it.
-fn end_and_ending(
-  text: Str,
-  all: [Word],
-  last: Size,
-  is_plural: Bool,
-  decided_end: Size?,
-) -> (Size, Text) {
-  claim last < all.size and all[last].end <= result.0 and is_ending(result.1)
-
-  // It never reaches into the next word.
-  claim every at: Size {
-    if all[last].end <= at < result.0 { not words.is_letter_at(text, at) }
-  }
-
-  word = all[last]
-  (next, size) = text.decode_char(word.end) else (' ', 0)
-
-  // The last stop of "M.O." goes too, unless it may also end a sentence or start ".txt".
-  if word.is_initial() and (word.is_capitalised or not word.is_attached()) and next == '.' {
-    goes_on = all.get(last + 1) is some(after)
-      and after.gap is not :link
-      and (not after.is_capitalised or after.gap is :comma)
-    return (if goes_on { word.end + size } else { word.end }, "")
-  }
-
-  // "James' car" becomes "[W1]'s car", which doesn't show that the name ends in an s.
-  if is_bare_possessive(text, all, last) {
-    if not is_plural { return (word.end + size, "{next}s") }
-    if decided_end == word.end + size { return (word.end + size, "s{next}") }
-  }
-
-  (word.end, if is_plural { "s" } else { "" })
-}
-
-// Whether words that have these `whole` matches are a plural. "Lees" is if counsel says that it
-// means Ann Lee, even though there's a Bo Lees.
-fn is_plural(whole: [Match], assignment: Assignment?) -> Bool {
-  if assignment is some(decided) {
-    own = whole.filter(it => it.person == decided.person)
-    if not own.is_empty() { return own.all(it => it.is_plural) }
-    if decided.is_plural is some(was_plural) { return was_plural }
-  }
-
-  not whole.is_empty() and whole.all(it => it.is_plural)
-}
-
-// Whether a name or variant that was registered for this person matches from the word `first` on.
-spec fn has_variant_at(
-  text: Str,
-  all: [Word],
-  index: Index,
-  first: Size,
-  person: PersonId,
-) -> Bool {
-  opaque
-
-  matches.starting_at(text, all, index, first) returns _
-    and any it in matches.starting_at(text, all, index, first) {
-      it.is_registered and it.person == person
-    }
-}
-
-// The matches that start with the word `first`, less a reversed name whose end belongs with what
-// follows it, as in the list "Okafor, Peter Tran".
-fn matches_at(text: Str, all: [Word], index: Index, halves: Halves, first: Size) -> List<Match> {
-  claim every it in result { it.first == first and first <= it.last }
-  claim every person: PersonId {
-    if has_variant_at(text, all, index, first, person) {
-      any it in result { it.is_registered and it.person == person }
-    }
-  }
-
-  var found = split_words.halves_at(halves, index, first)
-  found.append(matches.starting_at(text, all, index, first))
-  furthest = found.last_where(it => it.is_reversed)?.last else return found
-  for inner in first + 1..=furthest {
-    invariant every person: PersonId {
-      if has_variant_at(text, all, index, first, person) {
-        any it in found {
-          it.is_registered and not it.is_reversed and it.person == person
-        }
-      }
-    }
-
-    reach = matches.starting_at(text, all, index, inner).last()?.last else continue
-    found.retain(it => not (it.is_reversed and inner <= it.last < reach))
-  }
-
-  found
-}
-
-// The first and last words of the name in a mention that starts with the word `first`, if one does.
-// `found` is the matches that start there.
-fn name_at(
-  text: Str,
-  all: [Word],
-  index: Index,
-  halves: Halves,
-  assigned: Assignments,
-  first: Size,
-  found: [Match],
-) -> (Size, Size)? {
-  claim (result is none) == (found.is_empty() and not assigned.has(first))
-  claim if result is some((_, last)) and found.all(it => first <= it.last) { first <= last }
-
-  var longest = found.max_by(it => it.last)?.last
-  assignment = assigned.get(first) else return (first, try longest)
-
-  // Assigned words have their titles with them, and a longer name may now start after those.
-  var start = first
-  while (longest else start) < assignment.last and follows_title(all, start + 1) {
-    start += 1
-    longest = matches_at(text, all, index, halves, start).max_by(it => it.last)?.last
-  }
-
-  (start, max(longest else start, assignment.last))
-}
-
-// Moves a mention's last word, if it would divide words that were assigned together.
-fn undivided_last(assigned: Assignments, first: Size, last: Size) -> Size {
-  claim if first <= last { first <= result }
-
-  following = assigned.get(last + 1) else return last
-  if following.first > first { min(last, following.first - 1) } else { max(last, following.last) }
-}
-
-// Stands in for the variant that once matched assigned words. Their name starts at `first`.
-fn former_match(text: Str, all: [Word], assignment: Assignment, first: Size) -> Match {
-  Assignment { last, person, end, is_plural, .. } = assignment
-  Match {
-    first,
-    last,
-    person,
-    is_registered: true,
-    is_certain: not matches.may_mark_speaker(text, all, first),
-    is_reversed: false,
-    // Only a plural's mention leaves out the apostrophe that follows it.
-    is_plural: is_plural else (end == all[last].end and is_bare_possessive(text, all, last)),
-  }
-}
-
-// The mention of the words from `first` to `last`, whose name starts with the word `name`. `floor`
-// is where the last mention ended.
-fn mention_of(
-  text: Str,
-  all: [Word],
-  assigned: Assignments,
-  edit touching: List<Match>,
-  first: Size,
-  name: Size,
-  last: Size,
-  floor: Size,
-  just_named: Set<PersonId>,
-) -> Mention {
-  claim last < all.size and all[last].end <= result.end and is_ending(result.ending)
-  claim every at: Size {
-    if all[last].end <= at < result.end { not words.is_letter_at(text, at) }
-  }
-
-  claim if first < all.size and floor <= all[first].start {
-    floor <= result.start and any i in 0..=first { result.start == all[i].start }
-  }
-
-  claim every it in old touching {
-    if it.is_registered { result.candidates.has(it.person) }
-  }
-
-  claim every at in first..=last {
-    if assigned.get(at) is some(it) { result.candidates.has(it.person) }
-  }
-
-  exact = assignments.exactly(assigned, first, last)
-  if exact is some(assignment) and not touching.any(it => it.first == name and it.last == last) {
-    touching.push(former_match(text, all, assignment, name))
-  }
-
-  start = if exact is none { start_with_titles(all, first, floor) } else { all[first].start }
-  has_title = start < all[name].start
-  (candidates, likely) = identify(touching, all, name, last, has_title, just_named)
-
-  // A title among assigned words, such as "Bishop", may be someone's name by now.
-  var others = touching.filter(it => first <= it.first < name).map(it => it.person)
-  for at in first..last + 1 {
-    invariant every i in first..at {
-      if assigned.get(i) is some(it) { others.has(it.person) }
-    }
-
-    if assigned.get(at) is some(it) { others.push(it.person) }
-  }
-
-  whole = touching.filter(it => it.first == name and it.last == last)
-  (end, ending) = end_and_ending(text, all, last, is_plural(whole, exact), exact?.end)
-  people = if others.is_empty() { candidates } else { distinct(candidates + others) }
-  Mention { start, end, candidates: people, likely, ending, after_titles: all[name].start }
-}
-
 pub spec fn in_order(mentions: [Mention]) -> Bool {
   every j, mention in mentions {
     mention.start < mention.end and every i in 0..j { mentions[i].end <= mention.start }
@@ -362,83 +49,4 @@ pub spec fn Mention.holds(self, start: Size, end: Size, person: PersonId) -> Boo
 
 pub spec fn Mention.covers(self, word: Word, person: PersonId) -> Bool {
   @holds(word.start, word.end, person)
-}
-
-spec fn covers(mentions: [Mention], word: Word, person: PersonId) -> Bool {
-  any it in mentions { it.covers(word, person) }
-}
-
-// Each variant that matches from one of the first `count` words starts inside a mention, and its
-// person is a candidate there.
-spec fn covers_variants(
-  mentions: [Mention],
-  text: Str,
-  all: [Word],
-  index: Index,
-  count: Size,
-) -> Bool {
-  every at in 0..min(count, all.size) {
-    every person: PersonId {
-      if has_variant_at(text, all, index, at, person) { covers(mentions, all[at], person) }
-    }
-  }
-}
-
-// Returns the mentions in order. Where matches overlap, the earliest and then the longest wins.
-// Only the matches near one mention are held, since a common name has one for each namesake.
-pub fn find(text: Str, index: Index, passage: Passage, decided: [Decision]) -> List<Mention> {
-  claim in_order(result)
-  claim every mention in result { is_ending(mention.ending) }
-
-  // No registered variant is lost to another name that overlaps it.
-  claim covers_variants(result, text, words.split(text), index, words.split(text).size)
-
-  // Nor is a word that counsel last assigned to someone, whatever the register has.
-  claim every word in words.split(text) {
-    if assignments.assignee(word, passage, decided) is some(person) { covers(result, word, person) }
-  }
-
-  all = words.split(text)
-  halves = split_words.find(text, all, index)
-  assigned = assignments.find(all, passage, decided)
-  var mentions = List<Mention>(), touching = List<Match>(), next: Size = 0
-  for first in 0..all.size {
-    invariant in_order(mentions)
-    invariant covers_variants(mentions, text, all, index, max(first, next))
-    invariant every at in 0..min(max(first, next), all.size) {
-      if assigned.get(at) is some(it) { covers(mentions, all[at], it.person) }
-    }
-
-    invariant every mention in mentions {
-      every i in next..all.size { mention.end <= all[i].start }
-    }
-
-    if first < next { continue }
-    found = matches_at(text, all, index, halves, first)
-    (name, reach) = name_at(text, all, index, halves, assigned, first, found) else continue
-    last = undivided_last(assigned, first, reach)
-    next = last + 1
-
-    just_named = named_before(text, all, touching, name)
-    touching.retain(it => it.last >= first)
-    touching.append(found)
-    for inner in first + 1..next {
-      invariant every at in first..inner {
-        every person: PersonId {
-          if has_variant_at(text, all, index, at, person) {
-            any it in touching { it.is_registered and it.person == person }
-          }
-        }
-      }
-
-      touching.append(matches_at(text, all, index, halves, inner))
-    }
-
-    floor = mentions.last()?.end else 0
-    mentions.push(
-      mention_of(text, all, assigned, edit touching, first, name, last, floor, just_named)
-    )
-  }
-
-  mentions
 }

@@ -1,14 +1,15 @@
 // Goes through a bundle's texts with the register and counsel's decisions.
+import ./assignments
 import ./decisions { Decision, Outcome }
 import ./details
 import ./forms { Index }
 import ./layout { Citation }
 import ./mentions { Mention }
+import ./names
 import ./overlaps
 import ./papers { Passage }
 import ./register { Person, PersonId }
 import ./words
-import ./assignments
 
 // The register as it was at one moment, ready for searching.
 pub type Reviewer { index: Index, details: details.Index, pub readonly protected: Set<PersonId> }
@@ -41,7 +42,7 @@ pub fn Reviewer.mentions(self, passage: Passage, text: Str, decided: [Decision])
 
   // Each name, each match of a detail and each detail that counsel last assigned is inside one
   // mention, with its people as candidates.
-  claim overlaps.covers_mentions(result, mentions.find(text, @index, passage, decided))
+  claim overlaps.covers_mentions(result, names.find(text, @index, passage, decided))
   claim overlaps.covers_matches(result, details.find(text, @details).matches)
   claim every at, it in decided {
     if assignments.detail_assignee(passage, decided, at) is some(person) {
@@ -51,7 +52,7 @@ pub fn Reviewer.mentions(self, passage: Passage, text: Str, decided: [Decision])
 
   var found = details.find(text, @details)
   assignments.add_details(edit found, text, passage, decided)
-  overlaps.combine(text, mentions.find(text, @index, passage, decided), found)
+  overlaps.combine(text, names.find(text, @index, passage, decided), found)
 }
 
 // `decided` is all of the bundle's decisions, oldest first.
