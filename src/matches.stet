@@ -2,11 +2,12 @@
 import ./english
 import ./forms { Form, Index }
 import ./register { PersonId }
+import ./surnames
 import ./words { Gap, Word }
 
 // `first` and `last` are positions among the words. A match that isn't certain may be an ordinary
 // word, or a part of the name of someone who isn't in the register. `lone_surname` is the first and
-// last words of its surname, if that can also be read as a name by itself.
+// last words of its surname, if its form shows that this may stand alone.
 pub data Match {
   first: Size,
   last: Size,
@@ -20,6 +21,8 @@ pub data Match {
   is_plural: Bool = false,
   lone_surname: (Size, Size)? = none,
 }
+
+pub fn Match.is_exactly(self, first: Size, last: Size) -> Bool { @first == first and @last == last }
 
 pub type Fit = no | doubtful | certain
 
@@ -154,28 +157,6 @@ fn fit(text: Str, form: Form, all: [Word], first: Size, last: Size) -> Fit {
   gaps
 }
 
-// Whether the word `at` may be the "Q" or "A" of a transcript's question or answer.
-pub fn may_mark_speaker(text: Str, all: [Word], at: Size) -> Bool {
-  all[at].key is "a" | "q" and (at == 0 or words.starts_line(text, all, at))
-}
-
-// A surname may stand alone in the list "Okafor, Peter and John" or the answer "A. Okafor did".
-fn lone_surname(text: Str, form: Form, all: [Word], first: Size, last: Size) -> (Size, Size)? {
-  if not form.surname.comes_first and not form.has_initials { return none }
-  var surname = (first, first), offset: Size = 0, initials = 0, has_mark = false
-  for at in first..=last {
-    if offset <= form.surname.start { surname.0 = at }
-    if offset < form.surname.end { surname.1 = at }
-    offset += all[at].key.size
-    if form.has_initial_before(offset) {
-      initials += 1
-      has_mark = may_mark_speaker(text, all, at)
-    }
-  }
-
-  if form.surname.comes_first or (initials == 1 and has_mark) { surname } else { none }
-}
-
 // The names that `letters` may be the plural of, or a possessive that has lost its apostrophe. A
 // short word needs a capital, so that "does" and "times" aren't Doe and Tim.
 pub fn singulars(letters: Str, run: [Word]) -> List<Str> {
@@ -217,7 +198,7 @@ pub fn starting_at(text: Str, all: [Word], index: Index, first: Size) -> List<Ma
       found.push(Match {
         ..match_of(form, first, last, how),
         is_plural: may_be_plural and form.ends_in_initial and not form.is_initials,
-        lone_surname: lone_surname(text, form, all, first, last),
+        lone_surname: surnames.alone_by_form(text, form, all, first, last),
       })
     }
   }

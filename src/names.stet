@@ -1,6 +1,7 @@
 // Finds the names in a text. Overlapping matches and counsel's assignments become mentions, which
 // don't overlap.
 import ./assignments { Assignment, Assignments }
+import ./candidates { WrittenName }
 import ./decisions { Decision }
 import ./english
 import ./forms { Index }
@@ -9,84 +10,14 @@ import ./mentions { Mention }
 import ./papers { Passage }
 import ./register { PersonId }
 import ./split_words { Halves }
+import ./surnames
 import ./words { Word }
-
-fn people_of(found: [Match]) -> List<PersonId> { mentions.distinct(found.map(it => it.person)) }
 
 // The people whose given name is among the `earlier` matches, straight before the word `first`.
 fn named_before(text: Str, all: [Word], earlier: [Match], first: Size) -> Set<PersonId> {
   given = earlier.filter(it => it.is_given_name and not it.is_plural and it.last + 1 == first)
   if given.is_empty() or not words.follows_straight_on(text, all, first) { return Set() }
   Set.of(given.map(it => it.person))
-}
-
-// Whether a name whose last word is `last` ends in this match of a surname, apart from any "Jr".
-fn is_final_surname(found: Match, all: [Word], last: Size) -> Bool {
-  found.is_surname
-    and (found.last == last or (found.last + 1 == last and english.suffixes.has(all[last].key)))
-}
-
-// Whether this match is the surname of a name that has nothing before it but one letter. That may
-// be no initial, as in "so did I. Okafor left" or a list's "B. Okafor had the key".
-fn follows_lone_letter(found: Match, all: [Word], first: Size, last: Size) -> Bool {
-  found.first == first + 1
-    and is_final_surname(found, all, last)
-    and all[first].is_initial()
-    and all[first + 1].gap is not :nothing | :apostrophe
-}
-
-// Whether words that have these `whole` matches are just a surname that wasn't registered by
-// itself.
-fn is_mere_surname(whole: [Match]) -> Bool {
-  whole.any(it => it.is_surname) and not whole.any(it => it.is_registered and not it.is_plural)
-}
-
-// Decides whom the words from `first` to `last` may mean, from all the matches that touch them.
-// `just_named` is the people whose given name comes straight before them.
-fn identify(
-  touching: [Match],
-  all: [Word],
-  first: Size,
-  last: Size,
-  has_title: Bool,
-  just_named: Set<PersonId>,
-) -> (List<PersonId>, PersonId?) {
-  claim every it in touching {
-    if it.is_registered { result.0.has(it.person) }
-  }
-
-  whole = touching.filter(it => it.first == first and it.last == last)
-  if not whole.any(it => it.is_certain) { return (people_of(touching), none) }
-
-  // In "Margaret Jane Okafor", Jane may be Margaret's middle name.
-  continued = touching.filter(it => is_final_surname(it, all, last) and just_named.has(it.person))
-
-  // "Peter Okafor" isn't Margaret Okafor just because she may be called "Okafor". But a variant
-  // that was registered always counts, "Okafor, Peter" may be two people, and a surname may stand
-  // alone.
-  has_comma = all[first + 1..=last].any(word => word.gap is :comma)
-  lettered = touching.filter(it => not has_title and follows_lone_letter(it, all, first, last))
-  var surnames = whole.filter_map(it => it.lone_surname) + lettered.map(it => (it.first, it.last))
-  surnames.sort()
-  surnames.dedup()
-  candidates = people_of(
-    continued + touching.filter(it => {
-      place = (it.first, it.last)
-      it.is_registered or has_comma or place == (first, last) or surnames.has(place)
-    })
-  )
-
-  // A surname alone may be that of a relative or a stranger who isn't registered.
-  if not has_title and is_mere_surname(whole) { return (candidates, none) }
-
-  // In "Ann Lee Wong", it isn't clear whose "Lee" is. And only counsel chooses between a name and a
-  // protected person who has its lone surname.
-  rivals = touching.filter(it => {
-    (it.is_registered and (it.first < first or it.last > last))
-      or (it.is_protected and surnames.has((it.first, it.last)))
-  })
-
-  (candidates, if people_of(whole + rivals + continued) is [person] { person } else { none })
 }
 
 // Whether the word `at` follows a title that belongs to it.
@@ -254,7 +185,7 @@ fn former_match(text: Str, all: [Word], assignment: Assignment, first: Size) -> 
     last,
     person,
     is_registered: true,
-    is_certain: not matches.may_mark_speaker(text, all, first),
+    is_certain: not surnames.may_mark_speaker(text, all, first),
     is_reversed: false,
     // Only a plural's mention leaves out the apostrophe that follows it.
     is_plural: is_plural else (end == all[last].end and is_bare_possessive(text, all, last)),
@@ -272,7 +203,7 @@ fn mention_of(
   name: Size,
   last: Size,
   floor: Size,
-  just_named: Set<PersonId>,
+  take just_named: Set<PersonId>,
 ) -> Mention {
   claim last < all.size and all[last].end <= result.end and mentions.is_ending(result.ending)
   claim every at: Size {
@@ -292,13 +223,13 @@ fn mention_of(
   }
 
   exact = assignments.exactly(assigned, first, last)
-  if exact is some(assignment) and not touching.any(it => it.first == name and it.last == last) {
+  if exact is some(assignment) and not touching.any(it => it.is_exactly(name, last)) {
     touching.push(former_match(text, all, assignment, name))
   }
 
   start = if exact is none { start_with_titles(all, first, floor) } else { all[first].start }
-  has_title = start < all[name].start
-  (candidates, likely) = identify(touching, all, name, last, has_title, just_named)
+  written = WrittenName { first: name, last, has_title: start < all[name].start, just_named }
+  (named, likely) = candidates.identify(touching, all, written)
 
   // A title among assigned words, such as "Bishop", may be someone's name by now.
   var others = touching.filter(it => first <= it.first < name).map(it => it.person)
@@ -310,9 +241,9 @@ fn mention_of(
     if assigned.get(at) is some(it) { others.push(it.person) }
   }
 
-  whole = touching.filter(it => it.first == name and it.last == last)
+  whole = touching.filter(it => it.is_exactly(name, last))
   (end, ending) = end_and_ending(text, all, last, is_plural(whole, exact), exact?.end)
-  people = if others.is_empty() { candidates } else { mentions.distinct(candidates + others) }
+  people = if others.is_empty() { named } else { mentions.distinct(named + others) }
   Mention { start, end, candidates: people, likely, ending, after_titles: all[name].start }
 }
 
