@@ -13,6 +13,13 @@ import ./split_words { Halves }
 import ./surnames
 import ./words { Word }
 
+// A text that's being searched. `all` is its words.
+data Search { text: Str, all: [Word], index: read Index, halves: Halves, assigned: Assignments }
+
+// A mention's words, from `first` to `last`. Its name starts with the word `name`, which is later
+// than `first` if counsel assigned it along with its titles.
+data Extent { first: Size, name: Size, last: Size }
+
 // The people whose given name is among the `earlier` matches, straight before the word `first`.
 fn named_before(text: Str, all: [Word], earlier: [Match], first: Size) -> Set<PersonId> {
   given = earlier.filter(it => it.is_given_name and not it.is_plural and it.last + 1 == first)
@@ -115,58 +122,31 @@ spec fn has_variant_at(
 
 // The matches that start with the word `first`, less a reversed name whose end belongs with what
 // follows it, as in the list "Okafor, Peter Tran".
-fn matches_at(text: Str, all: [Word], index: Index, halves: Halves, first: Size) -> List<Match> {
+fn Search.matches_at(self, first: Size) -> List<Match> {
   claim every it in result { it.first == first and first <= it.last }
   claim every person: PersonId {
-    if has_variant_at(text, all, index, first, person) {
+    if has_variant_at(@text, @all, @index, first, person) {
       any it in result { it.is_registered and it.person == person }
     }
   }
 
-  var found = split_words.halves_at(halves, index, first)
-  found.append(matches.starting_at(text, all, index, first))
+  var found = split_words.halves_at(@halves, @index, first)
+  found.append(matches.starting_at(@text, @all, @index, first))
   furthest = found.last_where(it => it.is_reversed)?.last else return found
   for inner in first + 1..=furthest {
     invariant every person: PersonId {
-      if has_variant_at(text, all, index, first, person) {
+      if has_variant_at(@text, @all, @index, first, person) {
         any it in found {
           it.is_registered and not it.is_reversed and it.person == person
         }
       }
     }
 
-    reach = matches.starting_at(text, all, index, inner).last()?.last else continue
+    reach = matches.starting_at(@text, @all, @index, inner).last()?.last else continue
     found.retain(it => not (it.is_reversed and inner <= it.last < reach))
   }
 
   found
-}
-
-// The first and last words of the name in a mention that starts with the word `first`, if one does.
-// `found` is the matches that start there.
-fn name_at(
-  text: Str,
-  all: [Word],
-  index: Index,
-  halves: Halves,
-  assigned: Assignments,
-  first: Size,
-  found: [Match],
-) -> (Size, Size)? {
-  claim (result is none) == (found.is_empty() and not assigned.has(first))
-  claim if result is some((_, last)) and found.all(it => first <= it.last) { first <= last }
-
-  var longest = found.max_by(it => it.last)?.last
-  assignment = assigned.get(first) else return (first, try longest)
-
-  // Assigned words have their titles with them, and a longer name may now start after those.
-  var start = first
-  while (longest else start) < assignment.last and follows_title(all, start + 1) {
-    start += 1
-    longest = matches_at(text, all, index, halves, start).max_by(it => it.last)?.last
-  }
-
-  (start, max(longest else start, assignment.last))
 }
 
 // Moves a mention's last word, if it would divide words that were assigned together.
@@ -175,6 +155,28 @@ fn undivided_last(assigned: Assignments, first: Size, last: Size) -> Size {
 
   following = assigned.get(last + 1) else return last
   if following.first > first { min(last, following.first - 1) } else { max(last, following.last) }
+}
+
+// The words of the mention that starts with the word `first`, if one does. `found` is the matches
+// that start there.
+fn Search.extent_at(self, first: Size, found: [Match]) -> Extent? {
+  claim (result is none) == (found.is_empty() and not @assigned.has(first))
+  claim if result is some(extent) and found.all(it => first <= it.last) {
+    extent.first == first and first <= extent.last
+  }
+
+  var name = first, longest = found.max_by(it => it.last)?.last
+  if @assigned.get(first) is some(assignment) {
+    // Assigned words have their titles with them, and a longer name may now start after those.
+    while (longest else name) < assignment.last and follows_title(@all, name + 1) {
+      name += 1
+      longest = @matches_at(name).max_by(it => it.last)?.last
+    }
+
+    longest = max(longest else name, assignment.last)
+  }
+
+  Extent { first, name, last: undivided_last(@assigned, first, try longest) }
 }
 
 // Stands in for the variant that once matched assigned words. Their name starts at `first`.
@@ -192,59 +194,58 @@ fn former_match(text: Str, all: [Word], assignment: Assignment, first: Size) -> 
   }
 }
 
-// The mention of the words from `first` to `last`, whose name starts with the word `name`. `floor`
-// is where the last mention ended.
-fn mention_of(
-  text: Str,
-  all: [Word],
-  assigned: Assignments,
+// `touching` is the matches that overlap these words, and `floor` is where the last mention ended.
+// `just_named` is the people whose given name comes straight before them.
+fn Search.mention_of(
+  self,
+  extent: Extent,
   edit touching: List<Match>,
-  first: Size,
-  name: Size,
-  last: Size,
   floor: Size,
   take just_named: Set<PersonId>,
 ) -> Mention {
-  claim last < all.size and all[last].end <= result.end and mentions.is_ending(result.ending)
+  claim extent.last < @all.size
+    and @all[extent.last].end <= result.end
+    and mentions.is_ending(result.ending)
   claim every at: Size {
-    if all[last].end <= at < result.end { not words.is_letter_at(text, at) }
+    if @all[extent.last].end <= at < result.end { not words.is_letter_at(@text, at) }
   }
 
-  claim if first < all.size and floor <= all[first].start {
-    floor <= result.start and any i in 0..=first { result.start == all[i].start }
+  claim if extent.first < @all.size and floor <= @all[extent.first].start {
+    floor <= result.start and any i in 0..=extent.first { result.start == @all[i].start }
   }
 
   claim every it in old touching {
     if it.is_registered { result.candidates.has(it.person) }
   }
 
-  claim every at in first..=last {
-    if assigned.get(at) is some(it) { result.candidates.has(it.person) }
+  claim every at in extent.first..=extent.last {
+    if @assigned.get(at) is some(it) { result.candidates.has(it.person) }
   }
 
-  exact = assignments.exactly(assigned, first, last)
+  Extent { first, name, last } = extent
+  exact = assignments.exactly(@assigned, first, last)
   if exact is some(assignment) and not touching.any(it => it.is_exactly(name, last)) {
-    touching.push(former_match(text, all, assignment, name))
+    touching.push(former_match(@text, @all, assignment, name))
   }
 
-  start = if exact is none { start_with_titles(all, first, floor) } else { all[first].start }
-  written = WrittenName { first: name, last, has_title: start < all[name].start, just_named }
-  (named, likely) = candidates.identify(touching, all, written)
+  start = if exact is none { start_with_titles(@all, first, floor) } else { @all[first].start }
+  written = WrittenName { first: name, last, has_title: start < @all[name].start, just_named }
+  (named, likely) = candidates.identify(touching, @all, written)
 
   // A title among assigned words, such as "Bishop", may be someone's name by now.
   var others = touching.filter(it => first <= it.first < name).map(it => it.person)
   for at in first..last + 1 {
     invariant every i in first..at {
-      if assigned.get(i) is some(it) { others.has(it.person) }
+      if @assigned.get(i) is some(it) { others.has(it.person) }
     }
 
-    if assigned.get(at) is some(it) { others.push(it.person) }
+    if @assigned.get(at) is some(it) { others.push(it.person) }
   }
 
   whole = touching.filter(it => it.is_exactly(name, last))
-  (end, ending) = end_and_ending(text, all, last, is_plural(whole, exact), exact?.end)
+  (end, ending) = end_and_ending(@text, @all, last, is_plural(whole, exact), exact?.end)
   people = if others.is_empty() { named } else { mentions.distinct(named + others) }
-  Mention { start, end, candidates: people, likely, ending, after_titles: all[name].start }
+  Mention { start, end, candidates: people, likely, ending, after_titles: @all[name].start }
 }
 
 spec fn covers(names: [Mention], word: Word, person: PersonId) -> Bool {
@@ -282,14 +283,20 @@ pub fn find(text: Str, index: Index, passage: Passage, decided: [Decision]) -> L
   }
 
   all = words.split(text)
-  halves = split_words.find(text, all, index)
-  assigned = assignments.find(all, passage, decided)
+  search = Search {
+    text,
+    all,
+    index,
+    halves: split_words.find(text, all, index),
+    assigned: assignments.find(all, passage, decided),
+  }
+
   var names = List<Mention>(), touching = List<Match>(), next: Size = 0
   for first in 0..all.size {
     invariant mentions.in_order(names)
     invariant covers_variants(names, text, all, index, max(first, next))
     invariant every at in 0..min(max(first, next), all.size) {
-      if assigned.get(at) is some(it) { covers(names, all[at], it.person) }
+      if search.assigned.get(at) is some(it) { covers(names, all[at], it.person) }
     }
 
     invariant every mention in names {
@@ -297,12 +304,11 @@ pub fn find(text: Str, index: Index, passage: Passage, decided: [Decision]) -> L
     }
 
     if first < next { continue }
-    found = matches_at(text, all, index, halves, first)
-    (name, reach) = name_at(text, all, index, halves, assigned, first, found) else continue
-    last = undivided_last(assigned, first, reach)
-    next = last + 1
+    found = search.matches_at(first)
+    extent = search.extent_at(first, found) else continue
+    next = extent.last + 1
 
-    just_named = named_before(text, all, touching, name)
+    just_named = named_before(text, all, touching, extent.name)
     touching.retain(it => it.last >= first)
     touching.append(found)
     for inner in first + 1..next {
@@ -314,11 +320,11 @@ pub fn find(text: Str, index: Index, passage: Passage, decided: [Decision]) -> L
         }
       }
 
-      touching.append(matches_at(text, all, index, halves, inner))
+      touching.append(search.matches_at(inner))
     }
 
     floor = names.last()?.end else 0
-    names.push(mention_of(text, all, assigned, edit touching, first, name, last, floor, just_named))
+    names.push(search.mention_of(extent, edit touching, floor, just_named))
   }
 
   names
