@@ -5,6 +5,7 @@ import error
 import json { Json }
 import sha256
 import server/http { Request, Response }
+import server/saved_state { Tx }
 import server/verbs { Verbs }
 import ./access { Counsel, Officer }
 import ./decisions { Decision }
@@ -23,30 +24,66 @@ pub fn add_routes(edit router: http.Router<Text>) {
   router.write("POST /orders/:id/decisions", decide_in_order)
 }
 
-// Where mentions are looked for, by its id.
-type Source = bundle(Text) | order(Int)
+// Something that has mentions for counsel to decide.
+trait Source {
+  // Calls `visit` on each of its mentions, in order, with the text that it's in.
+  each_finding(self, state: State, reviewer: Reviewer, visit: fn(Passage, Str, Finding))
+    fails error.Error
 
-// Calls `visit` on each of a source's mentions, in order, with the text that it's in.
-fn each_finding(
-  state: State,
-  reviewer: Reviewer,
-  source: Source,
-  visit: fn(Passage, Str, Finding),
-) {
-  match source {
-    :bundle(id) => {
-      (bundle, decided) = (state.original(id), state.decisions_on(id))
-      for (passage, text) in bundle.passages() {
-        for finding in reviewer.findings(passage, text, decided) { visit(passage, text, finding) }
-      }
+  unknown_mention(self) -> error.Error
+  save(self, edit state: State, edit tx: Tx, made: [Decision])
+}
+
+data InBundle { id: Text }
+
+InBundle is Source {
+  fn each_finding(self, state: State, reviewer: Reviewer, visit: fn(Passage, Str, Finding))
+      fails error.Error {
+    (bundle, decided) = (state.original(@id), state.decisions_on(@id))
+    for (passage, text) in bundle.passages() {
+      for finding in reviewer.findings(passage, text, decided) { visit(passage, text, finding) }
     }
-    :order(id) => {
-      (passage, order) = (papers.references, error.found(state.orders.get(id)))
-      decided = state.order_decisions.all().under(id).values()
-      for finding in reviewer.findings(passage, order.reference, decided) {
-        visit(passage, order.reference, finding)
-      }
+  }
+
+  fn unknown_mention(self) -> error.Error {
+    error.conflict(
+      "A mention isn't in this bundle, or its candidates have changed. Read the queue again.",
+      code: "unknown_mention",
+    )
+  }
+
+  fn save(self, edit state: State, edit tx: Tx, made: [Decision]) {
+    for decision in made {
+      state.decisions.insert((@id, state.decisions.count_under(@id) + 1), decision)
     }
+
+    tx.log_after_commit("{tx.user_id} decided mentions in bundle {@id}")
+  }
+}
+
+data InOrder { id: Int }
+
+InOrder is Source {
+  fn each_finding(self, state: State, reviewer: Reviewer, visit: fn(Passage, Str, Finding))
+      fails error.Error {
+    (passage, text) = (papers.references, error.found(state.orders.get(@id)).reference)
+    decided = state.order_decisions.all().under(@id).values()
+    for finding in reviewer.findings(passage, text, decided) { visit(passage, text, finding) }
+  }
+
+  fn unknown_mention(self) -> error.Error {
+    error.conflict(
+      "A mention isn't in this order, or its candidates have changed. Read it again.",
+      code: "unknown_mention",
+    )
+  }
+
+  fn save(self, edit state: State, edit tx: Tx, made: [Decision]) {
+    for decision in made {
+      state.order_decisions.insert((@id, state.order_decisions.count_under(@id) + 1), decision)
+    }
+
+    tx.log_after_commit("{tx.user_id} decided mentions in order {@id}")
   }
 }
 
@@ -125,10 +162,10 @@ fn view(state: State, id: Str, passage: Passage, text: Str, finding: Finding) ->
 data Window is http.Query { skip: Size = 0, limit: PageSize = 200 }
 data Mentions is Json { total: Int, mentions: List<MentionView> }
 
-fn page_of(state: State, source: Source, window: Window, only_queued: Bool) -> Mentions {
+fn page_of(state: State, source: any Source, window: Window, only_queued: Bool) -> Mentions {
   reviewer = state.reviewer()
   var total = 0, mentions = List<MentionView>()
-  each_finding(state, reviewer, source, (passage, text, finding) => {
+  source.each_finding(state, reviewer, (passage, text, finding) => {
     if only_queued and finding.outcome is not :queued(_) { return }
     if total >= window.skip and mentions.size < window.limit {
       mentions.push(view(state, mention_id(passage, finding, reviewer), passage, text, finding))
@@ -141,15 +178,15 @@ fn page_of(state: State, source: Source, window: Window, only_queued: Bool) -> M
 }
 
 fn list_mentions(_: Officer, request: Request, id: Str, window: Window) -> Mentions {
-  database.read(request, state => page_of(state, :bundle(id), window, only_queued: false))
+  database.read(request, state => page_of(state, InBundle { id }, window, only_queued: false))
 }
 
 fn list_queue(_: Officer, request: Request, id: Str, window: Window) -> Mentions {
-  database.read(request, state => page_of(state, :bundle(id), window, only_queued: true))
+  database.read(request, state => page_of(state, InBundle { id }, window, only_queued: true))
 }
 
 fn list_in_order(_: Officer, request: Request, id: Int, window: Window) -> Mentions {
-  database.read(request, state => page_of(state, :order(id), window, only_queued: false))
+  database.read(request, state => page_of(state, InOrder { id }, window, only_queued: false))
 }
 
 // `person` has to be sent, and is null for someone who isn't in the register.
@@ -158,13 +195,18 @@ data Assignment is Json { mentions: MentionIds, person: PersonId?? }
 
 // The searching is done before the change, so that other writers don't wait for it. The register
 // may change meanwhile, but each decision records whom it considered.
-fn decide(counsel: Counsel, request: Request, source: Source, assignment: Assignment) -> Response {
+fn decide(
+  counsel: Counsel,
+  request: Request,
+  source: any Source,
+  assignment: Assignment,
+) -> Response {
   person = error.check_field("person", assignment.person, "is needed, or null for someone else")
   wanted = Set.of(assignment.mentions)
-  made = database.read(request, state => {
+  chosen = database.read(request, state => {
     reviewer = state.reviewer()
     var found = List<(Passage, Mention, List<PersonId>)>()
-    each_finding(state, reviewer, source, (passage, _, finding) => {
+    source.each_finding(state, reviewer, (passage, _, finding) => {
       if not wanted.has(mention_id(passage, finding, reviewer)) { return }
       considered = decisions.considered(finding.mention, person, reviewer.protected)
       found.push((passage, finding.mention, considered))
@@ -178,43 +220,21 @@ fn decide(counsel: Counsel, request: Request, source: Source, assignment: Assign
       fail error.bad_request("That person isn't in the register.", code: "unknown_person")
     }
 
-    if made.size != wanted.size {
-      fail error.conflict(
-        match source {
-          :bundle(_) =>
-            "A mention isn't in this bundle, or its candidates have changed. Read the queue again."
-          :order(_) =>
-            "A mention isn't in this order, or its candidates have changed. Read it again."
-        },
-        code: "unknown_mention",
-      )
-    }
+    if chosen.size != wanted.size { fail source.unknown_mention() }
 
-    for (passage, mention, considered) in made {
-      decision = Decision {
-        passage,
-        start: mention.start,
-        end: mention.end,
-        person,
-        considered,
-        by: tx.user_id,
-        at: tx.now,
-        is_plural: mention.is_plural(),
-        kind: mention.kind,
-      }
+    made = chosen.map(((passage, mention, considered)) => Decision {
+      passage,
+      start: mention.start,
+      end: mention.end,
+      person,
+      considered,
+      by: tx.user_id,
+      at: tx.now,
+      is_plural: mention.is_plural(),
+      kind: mention.kind,
+    })
 
-      match source {
-        :bundle(id) => state.decisions.insert((id, state.decisions.count_under(id) + 1), decision)
-        :order(id) =>
-          state.order_decisions.insert((id, state.order_decisions.count_under(id) + 1), decision)
-      }
-    }
-
-    match source {
-      :bundle(id) => tx.log_after_commit("{tx.user_id} decided mentions in bundle {id}")
-      :order(id) => tx.log_after_commit("{tx.user_id} decided mentions in order {id}")
-    }
-
+    source.save(edit state, edit tx, made)
     http.empty(204)
   })
 }
@@ -225,7 +245,7 @@ fn decide_in_bundle(
   id: Str,
   assignment: Assignment,
 ) -> Response {
-  decide(counsel, request, :bundle(id), assignment)
+  decide(counsel, request, InBundle { id }, assignment)
 }
 
 fn decide_in_order(
@@ -234,5 +254,5 @@ fn decide_in_order(
   id: Int,
   assignment: Assignment,
 ) -> Response {
-  decide(counsel, request, :order(id), assignment)
+  decide(counsel, request, InOrder { id }, assignment)
 }
