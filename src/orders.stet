@@ -119,9 +119,8 @@ fn replacements(
     original = state.original(id)
     searched += original.passages().sum(((_, text)) => text.size)
       + release.orders.sum(order => order.original.size)
-    listed = exposure.find_in_references(reviewer, release.orders, on_references)
-      + exposure.find(reviewer, original, state.decisions_on(id), release.export)
 
+    listed = release.listed_lines(reviewer, original, state.decisions_on(id), on_references)
     lines = listed.filter(line => line.people.any(person => wanted(person)))
     for group in lines.chunks_by(line => line.document) {
       (document, bundle) = (group[0].document, release.export.bundle)

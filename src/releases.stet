@@ -164,9 +164,13 @@ fn export_of(state: State, id: Str) -> ExportView {
   release = state.releases.get((id, number))
     else fail error.conflict("Counsel hasn't approved this bundle.", code: "not_approved")
 
-  reviewer = state.reviewer()
-  listed = exposure.find_in_references(reviewer, release.orders, state.decisions_on_references())
-    + exposure.find(reviewer, state.original(id), state.decisions_on(id), release.export)
+  listed = release.listed_lines(
+    state.reviewer(),
+    state.original(id),
+    state.decisions_on(id),
+    state.decisions_on_references(),
+  )
+
   if not listed.is_empty() {
     fail error.conflict(
       "This release may show a protected name or the wrong pseudonym. See /replacements.",

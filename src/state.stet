@@ -6,6 +6,7 @@ import server/store
 import ./access
 import ./decisions { Decision, OnReferences }
 import ./exports { CitedOrder, Export }
+import ./exposure { Exposure }
 import ./papers { Bundle }
 import ./register { Order, Person, PersonId }
 import ./review { Reviewer }
@@ -29,6 +30,18 @@ pub data Release {
   by: Text,
   at: Moment,
   orders: List<CitedOrder> = [],
+}
+
+// The lines for which a release needs replacing. It's served just when there are none.
+pub fn Release.listed_lines(
+  self,
+  reviewer: Reviewer,
+  original: Bundle,
+  decided: [Decision],
+  on_references: OnReferences,
+) -> List<Exposure> {
+  exposure.find_in_references(reviewer, @orders, on_references)
+    + exposure.find(reviewer, original, decided, @export)
 }
 
 pub type State {
