@@ -74,6 +74,18 @@ pub fn State.decisions_on_references(self) -> OnReferences {
 
 pub fn State.reviewer(self) -> Reviewer { Reviewer(@people.all().to_map()) }
 
+// Whether a changed row is a new one, which counsel is adding in their own name, `by`.
+fn is_added_by_counsel(tx: Tx, is_new: Bool, by: Str?) -> Bool {
+  is_new and by == tx.user_id and access.is_counsel(tx.role)
+}
+
+// Whether this caller may change a person's variants or details from `was` to `now`.
+fn only_counsel_removes<T: Equal>(tx: Tx, was: [T]?, now: [T]?) -> Bool {
+  earlier = was else return true
+  later = now else return true
+  access.is_counsel(tx.role) or earlier.all(it => later.has(it))
+}
+
 pub State is saved_state.Stored {
   keeps_members = true
 
@@ -120,21 +132,13 @@ pub State is saved_state.Stored {
     proved require kept_orders_stay
 
     variants_stay = people.all_changes(before.people, (_, was, now) => {
-      if was is some(earlier) and now is some(later) {
-        access.is_counsel(tx.role) or earlier.variants.all(variant => later.variants.has(variant))
-      } else {
-        true
-      }
+      only_counsel_removes(tx, was?.variants, now?.variants)
     })
 
     tx.guard_rule("only counsel removes a variant", variants_stay)
 
     details_stay = people.all_changes(before.people, (_, was, now) => {
-      if was is some(earlier) and now is some(later) {
-        access.is_counsel(tx.role) or earlier.details.all(detail => later.details.has(detail))
-      } else {
-        true
-      }
+      only_counsel_removes(tx, was?.details, now?.details)
     })
 
     tx.guard_rule("only counsel removes a detail", details_stay)
@@ -154,19 +158,19 @@ pub State is saved_state.Stored {
     proved require kept_releases_stay
 
     decided_by_counsel = decisions.all_changes(before.decisions, (_, was, now) => {
-      was is none and now?.by == tx.user_id and access.is_counsel(tx.role)
+      is_added_by_counsel(tx, was is none, now?.by)
     })
 
     tx.guard_rule("only counsel adds a decision, and none is altered", decided_by_counsel)
 
     references_by_counsel = order_decisions.all_changes(before.order_decisions, (_, was, now) => {
-      was is none and now?.by == tx.user_id and access.is_counsel(tx.role)
+      is_added_by_counsel(tx, was is none, now?.by)
     })
 
     tx.guard_rule("only counsel decides a mention in a reference", references_by_counsel)
 
     approved_by_counsel = releases.all_changes(before.releases, (_, was, now) => {
-      was is none and now?.by == tx.user_id and access.is_counsel(tx.role)
+      is_added_by_counsel(tx, was is none, now?.by)
     })
 
     tx.guard_rule("only counsel adds a release, and none is altered", approved_by_counsel)
