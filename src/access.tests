@@ -172,3 +172,21 @@ test "the log has the id of a person, a bundle or an order that was changed" wit
     }
   })
 }
+
+test "a change to a person is logged by what it has, and an empty one as a change of variants"
+    with scenarios {
+  (body, as_variants, as_details) = each(
+    (`{"add_variants":["Red"]}`, true, false),
+    (`{"add_details":["84/1172"]}`, false, true),
+    (`{"add_variants":["Red"],"add_details":["84/1172"]}`, true, true),
+    (`{}`, true, false),
+  )
+
+  with_server(() => {
+    (olive, since) = (officer(), checkpoint())
+    _ = register(olive, "Ann Lee")
+    expect olive.patch("/people/1", body).status() == 200
+    expect since.was_logged("changed the variants of person 1") == as_variants
+    expect since.was_logged("changed the details of person 1") == as_details
+  })
+}

@@ -3,11 +3,12 @@ import error
 import json { Json }
 import unicode
 import server/http { Created, Reply, Request, Response }
+import server/saved_state { Tx }
 import server/verbs { Verbs }
 import ./access { Officer }
 import ./forms
 import ./pages { Wanted }
-import ./register { Detail, Details, Name, Note, Person, PersonId, Variants }
+import ./register { Details, Name, Note, Person, PersonId, Variants }
 import ./state { database, State }
 
 pub fn add_routes(edit router: http.Router<Text>) {
@@ -85,19 +86,41 @@ data Changes is Json {
   remove_details: Details = [],
 }
 
-fn Changes.has_variants(self) -> Bool { @add_variants.size + @remove_variants.size > 0 }
+// Returns none if something that's `removed` isn't there.
+fn edited<T: Equal + Copy>(current: [T], added: [T], removed: [T]) -> List<T>? {
+  if not removed.all(it => current.has(it)) { return none }
+  var items = current.filter(it => not removed.has(it))
+  for it in added { items.push_unique(it) }
+  items
+}
 
-fn Changes.has_details(self) -> Bool { @add_details.size + @remove_details.size > 0 }
+fn Changes.variants_from(self, current: Variants) -> Variants {
+  variants = edited(current, @add_variants, @remove_variants)
+    else fail error.conflict("They have no such variant.", code: "unknown_variant")
+  Variants.of(variants)
+    else fail error.conflict("A person has at most 50 variants.", code: "too_many_variants")
+}
 
-fn changed_details(current: Details, changes: Changes) -> Details {
-  if not changes.remove_details.all(detail => current.has(detail)) {
-    fail error.conflict("They have no such detail.", code: "unknown_detail")
-  }
-
-  var details: List<Detail> = current.filter(it => not changes.remove_details.has(it))
-  for detail in changes.add_details { details.push_unique(detail) }
+fn Changes.details_from(self, current: Details) -> Details {
+  details = edited(current, @add_details, @remove_details)
+    else fail error.conflict("They have no such detail.", code: "unknown_detail")
   Details.of(details)
     else fail error.conflict("A person has at most 20 details.", code: "too_many_details")
+}
+
+// The path isn't logged, so each request that's accepted needs a line that has the person's id. An
+// empty one is logged as a change of variants, as it was before there were details.
+fn Changes.log(self, edit tx: Tx, id: PersonId) {
+  has_variants = @add_variants.size + @remove_variants.size > 0
+  has_details = @add_details.size + @remove_details.size > 0
+  is_empty = not has_variants and not has_details
+  if has_details {
+    tx.log_after_commit("{tx.user_id} changed the details of person {id}")
+  }
+
+  if has_variants or is_empty {
+    tx.log_after_commit("{tx.user_id} changed the variants of person {id}")
+  }
 }
 
 fn change(officer: Officer, request: Request, id: PersonId, changes: Changes) -> Response {
@@ -111,25 +134,10 @@ fn change(officer: Officer, request: Request, id: PersonId, changes: Changes) ->
 
   database.write(request, officer.caller, (state, tx) => {
     var person = error.found(state.people.get(id))
-    if not changes.remove_variants.all(variant => person.variants.has(variant)) {
-      fail error.conflict("They have no such variant.", code: "unknown_variant")
-    }
-
-    var variants: List<Name> = person.variants.filter(it => not changes.remove_variants.has(it))
-    for variant in changes.add_variants { variants.push_unique(variant) }
-    person.variants = Variants.of(variants)
-      else fail error.conflict("A person has at most 50 variants.", code: "too_many_variants")
-
-    person.details = changed_details(person.details, changes)
+    person.variants = changes.variants_from(person.variants)
+    person.details = changes.details_from(person.details)
     state.people.put(id, person)
-    if changes.has_details() {
-      tx.log_after_commit("{tx.user_id} changed the details of person {id}")
-    }
-
-    if changes.has_variants() or not changes.has_details() {
-      tx.log_after_commit("{tx.user_id} changed the variants of person {id}")
-    }
-
+    changes.log(edit tx, id)
     http.json_of(200, view(id, person))
   })
 }
