@@ -88,7 +88,7 @@ spec fn Entry.is_due(
   opaque
 
   has_name = any it in today { @is_visible_name(it, text, exports.hidden_by(then)) }
-  has_name or any it in exports.pseudonyms(then) {
+  has_name or any it in substitutions.pseudonyms(then) {
     last = decisions.touching(decided, @passage, it.span.start, it.span.end).last()
     @line.is_at(text, it.span.end) and is_wrong_about(@person, it, today, last, protected)
   }

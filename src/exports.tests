@@ -36,15 +36,6 @@ test "only the text that counsel read is approved" {
   expect draft.approve(other.fingerprint()) fails :changed
 }
 
-test "pseudonyms are read back, whatever brackets the original has" {
-  noise = each("", "[", "]", "[W2]", "[?]", "[[W1", "é] [W9]s")
-  text = "{noise} Margaret\n[7] Okafor {noise} (Jones’ {noise} (Margaret) {noise} [Maggie]{noise}"
-  export = sample_draft(text, "").export
-  found = substitutions(text, export.bundle.title, export.hidden[papers.bundle_title])
-  expect found.map(it => "{it.person} {text[it.span.start..it.span.end]}")
-    == ["1 Margaret\n[7] Okafor", "2 Jones’", "1 Maggie"]
-}
-
 // The next tests write statements from a few pieces, and check their exports against the spec's
 // words, without the code's own way of reading names.
 

@@ -6,12 +6,13 @@ import json { Json }
 import ./assignments
 import ./decisions { Decision, OnReferences }
 import ./editing
-import ./exports { CitedOrder, Export, Span, Substitution }
+import ./exports { CitedOrder, Export, Span }
 import ./layout { Citation }
 import ./mentions { Mention }
 import ./papers { Bundle, Field, Passage }
 import ./register { PersonId }
 import ./review { Finding, Reviewer }
+import ./substitutions { Substitution }
 import ./words
 
 // A line of a released document that needs replacing. `people` is the protected people whom it
@@ -281,7 +282,7 @@ fn Lines.new(
   claim if exports.is_redaction(text, today, redacted, hidden) { result.people.size == 0 }
 
   findings = reviewer.findings(passage, text, decided)
-  shown = exports.substitutions(text, redacted, hidden)
+  shown = substitutions.read_back(text, redacted, hidden)
   places = shown.map(it => (it.span.start, it.span.end))
   histories = decisions.histories(decided, passage, places)
   prove decisions.in_order(places)
@@ -294,7 +295,7 @@ fn Lines.new(
 
   prove if exports.is_redaction(text, findings, redacted, hidden) {
     every it in shown {
-      any finding in findings { exports.pseudonym_on(finding) == it }
+      any finding in findings { substitutions.pseudonym_on(finding) == it }
     }
   }
 

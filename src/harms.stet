@@ -46,7 +46,7 @@ pub proof fn no_pseudonym_contradicts_counsel(reading: Reading, finding: Finding
   claim if reading.last_decision_on(finding.mention) is some(last) { last.person == shown }
 
   span = exports.span_of(finding.mention)
-  prove exports.pseudonyms(reading.then).has(Substitution { span, person: shown })
+  prove substitutions.pseudonyms(reading.then).has(Substitution { span, person: shown })
   prove not reading.has_to_list(layout.citation_at(reading.text, span.end), shown)
 }
 

@@ -1,5 +1,5 @@
 // Why counting off brackets finds each label that a redaction put in.
-part of exports
+part of substitutions
 
 spec fn is_label(label: [u8]) -> Bool {
   label.size >= 2 and label[0] == '[' and label.find_or_end(']') == label.size - 1
