@@ -139,38 +139,43 @@ fn add_shown(edit shown: Set<PersonId>, findings: [Finding]) {
   }
 }
 
+// What a draft has hidden, queued and shown in its passages so far.
+data Tally {
+  hidden: Map<Passage, List<Span>> = Map(),
+  queued: Int = 0,
+  shown: Set<PersonId> = Set(),
+}
+
 // Returns `text` with its protected names and details replaced, and notes what it did.
-fn redact(
+fn Tally.redact(
+  edit self,
   reviewer: Reviewer,
   decided: [Decision],
   passage: Passage,
   text: Str,
-  edit hidden: Map<Passage, List<Span>>,
-  edit queued: Int,
-  edit shown: Set<PersonId>,
 ) -> Text {
   claim editing.breaks(result.bytes) == editing.breaks(text.bytes)
-  claim hidden.get(passage) is some(spans)
+  claim @hidden.get(passage) is some(spans)
     and is_redaction(text, reviewer.findings(passage, text, decided), result, spans)
   claim every other: Passage {
-    other == passage or hidden.get(other) == (old hidden).get(other)
+    other == passage or @hidden.get(other) == (old @hidden).get(other)
   }
 
-  claim queued == old queued + queue_size(reviewer, decided, passage, text)
+  claim @queued == old @queued + queue_size(reviewer, decided, passage, text)
   claim every id: PersonId {
-    shown.has(id) == ((old shown).has(id) or gets_pseudonym(reviewer, decided, passage, text, id))
+    @shown.has(id) == ((old @shown).has(id) or gets_pseudonym(reviewer, decided, passage, text, id))
   }
 
   findings = reviewer.findings(passage, text, decided)
   replacements = findings.filter_map(finding => replacement_for(finding))
-  hidden[passage] = replacements.map(it => Span { start: it.start, end: it.end, kind: it.kind })
+  @hidden[passage] = replacements.map(it => Span { start: it.start, end: it.end, kind: it.kind })
 
   // These steps keep the proof quick.
   prove editing.as_cuts(replacements) == removed(findings).map(it => cut_for(it))
-  prove hidden[passage] == hidden_by(findings)
+  prove @hidden[passage] == hidden_by(findings)
 
-  queued += findings.count(finding => finding.outcome is :queued(_))
-  add_shown(edit shown, findings)
+  @queued += findings.count(finding => finding.outcome is :queued(_))
+  add_shown(edit @shown, findings)
   editing.replace_all(text, replacements)
 }
 
@@ -183,8 +188,8 @@ pub fn Draft.new(
   reviewer: Reviewer,
   original: Bundle,
   decided: [Decision],
-  orders: [(Int, Order)] = [],
-  on_references: OnReferences = OnReferences {},
+  orders: [(Int, Order)],
+  on_references: OnReferences,
 ) -> Draft {
   // Every document is there, in its place, with the same pages and the same lines on each.
   claim result.export.bundle.documents.size == original.documents.size
@@ -230,49 +235,25 @@ pub fn Draft.new(
     it.hides(reviewer.findings(papers.references, it.original, on_references.of(it.id)))
   }
 
-  var hidden = Map<Passage, List<Span>>(), queued = 0, shown = Set<PersonId>()
-  var documents = List<Document>()
-  title = redact(
-    reviewer,
-    decided,
-    papers.bundle_title,
-    original.title,
-    edit hidden,
-    edit queued,
-    edit shown,
-  )
+  var tally = Tally {}, documents = List<Document>()
+  title = tally.redact(reviewer, decided, papers.bundle_title, original.title)
   for at, document in original.documents {
     invariant documents.size == at
     invariant every passage: Passage {
       if passage.document <= at and original.text_at(passage) is some(text) {
-        so_far = Export { bundle: Bundle { title, documents }, hidden }
+        so_far = Export { bundle: Bundle { title, documents }, hidden: tally.hidden }
         so_far.redacts(passage, text, reviewer.findings(passage, text, decided))
-          and queued >= queue_size(reviewer, decided, passage, text)
+          and tally.queued >= queue_size(reviewer, decided, passage, text)
       }
     }
 
     documents.push(Document {
-      title: redact(
-        reviewer,
-        decided,
-        papers.title_of(at),
-        document.title,
-        edit hidden,
-        edit queued,
-        edit shown,
-      ),
-      text: redact(
-        reviewer,
-        decided,
-        papers.text_of(at),
-        document.text,
-        edit hidden,
-        edit queued,
-        edit shown,
-      ),
+      title: tally.redact(reviewer, decided, papers.title_of(at), document.title),
+      text: tally.redact(reviewer, decided, papers.text_of(at), document.text),
     })
   }
 
+  Tally { hidden, queued, shown } = take tally
   export = Export { bundle: Bundle { title, documents }, hidden }
   Draft { export, queued, shown, orders: cite(reviewer, orders, on_references, shown) }
 }
