@@ -6,7 +6,7 @@ import server/http { Anyone, Created, NoLimit, Reply, Request, Response, SignedI
 import server/members
 import server/verbs { Verbs }
 import ./access { Role }
-import ./pages { Wanted }
+import ./paging { PageQuery }
 import ./state { database }
 
 pub fn add_routes(edit router: http.Router<Text>) {
@@ -42,8 +42,8 @@ fn add(admin: Staff<Text>, request: Request, new: NewAccount) -> Response {
 data ListedAccount is Json { id: Text, name: Text, role: Role, shut_out: Bool }
 data Accounts is Json { staff: List<ListedAccount>, next: Text? }
 
-fn list(_: Staff<Text>, wanted: Wanted) -> Accounts {
-  page = database.members().list(wanted.from, wanted.limit)
+fn list(_: Staff<Text>, query: PageQuery) -> Accounts {
+  page = database.members().list(query.from, query.limit)
   staff = page.items.map(member => ListedAccount {
     id: member.id,
     name: member.name,

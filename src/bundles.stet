@@ -4,8 +4,8 @@ import json { Json }
 import server/http { Created, Reply, Request, Response }
 import server/verbs { Verbs }
 import ./access { Officer }
-import ./layout { Citation }
-import ./pages { Wanted }
+import ./layout { Location }
+import ./paging { PageQuery }
 import ./papers { Bundle, Document, Passage }
 import ./register
 import ./state { database, Submission }
@@ -44,7 +44,7 @@ fn summary(id: Str, submission: Submission) -> Summary {
 fn refuse_pseudonyms(bundle: Bundle) {
   for (passage, text) in bundle.passages() {
     at = register.find_pseudonym(text) else continue
-    Citation { page, line } = Citation {}.after(text[..at])
+    Location { page, line } = Location {}.after(text[..at])
     Passage { document, field } = passage
     fail error.bad_request(
       "A pseudonym needs quotes_pseudonyms: {field} of document {document}, page {page}, line {line}."
@@ -69,9 +69,9 @@ fn submit(officer: Officer, request: Request, new: NewBundle) -> Response {
 
 data Summaries is Json { bundles: List<Summary>, next: Text? }
 
-fn list(_: Officer, request: Request, wanted: Wanted) -> Summaries {
+fn list(_: Officer, request: Request, query: PageQuery) -> Summaries {
   database.read(request, state => {
-    page = state.submissions.all().page(wanted.from, wanted.limit, (id, row) => summary(id, row))
+    page = state.submissions.all().page(query.from, query.limit, (id, row) => summary(id, row))
     Summaries { bundles: page.items, next: page.next }
   })
 }

@@ -13,7 +13,7 @@ pub data WrittenName { first: Size, last: Size, has_title: Bool, just_named: Set
 // one contender, who is protected. Otherwise it's queued if any candidate is protected.
 type Standing =
   | ruled_out
-  | candidate  // Leaving the name may give them away, but it isn't theirs.
+  | candidate  // Leaving the name may give them away, though it's unlikely to be theirs.
   | contender  // They're a candidate, and it may well be theirs.
 
 fn standing_of(

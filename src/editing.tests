@@ -1,4 +1,4 @@
-import ./layout { Citation }
+import ./layout { Location }
 
 // Replaces what's between < and >.
 fn replaced(marked: Str) -> Text {
@@ -22,5 +22,5 @@ test kept_of {
   "dk77\n– 7 –\n\u{c}@example", 0, :detail(Numbers {})          => "\n7 \n\u{c}"
 }
 
-expect Citation {}.after("a\r\nb\nc") == Citation { page: 1, line: 3 }
-expect Citation { page: 2, line: 9 }.after("a\n\u{c}b\n") == Citation { page: 3, line: 2 }
+expect Location {}.after("a\r\nb\nc") == Location { page: 1, line: 3 }
+expect Location { page: 2, line: 9 }.after("a\n\u{c}b\n") == Location { page: 3, line: 2 }

@@ -2,7 +2,7 @@
 part of exposure
 
 // One person on one line of a list.
-data Entry { passage: Passage, line: Citation, person: PersonId }
+data Entry { passage: Passage, line: Location, person: PersonId }
 
 spec fn Entry.is_on(self, list: [Exposure]) -> Bool {
   any it in list {
@@ -44,7 +44,7 @@ spec fn has_visible_digit(text: Str, mention: Mention, hidden: [Span]) -> Bool {
 
 // A mention that may be this person starts on this line, and a letter or a digit of it was
 // released.
-spec fn Entry.is_visible_name(self, finding: Finding, text: Str, hidden: [Span]) -> Bool {
+spec fn Entry.is_visible_mention(self, finding: Finding, text: Str, hidden: [Span]) -> Bool {
   may_mean(finding, @person)
     and @line.is_at(text, finding.mention.start)
     and (has_visible_digit(text, finding.mention, hidden)
@@ -87,8 +87,8 @@ spec fn Entry.is_due(
 ) -> Bool {
   opaque
 
-  has_name = any it in today { @is_visible_name(it, text, exports.hidden_by(then)) }
-  has_name or any it in substitutions.pseudonyms(then) {
+  is_visible = any it in today { @is_visible_mention(it, text, exports.hidden_by(then)) }
+  is_visible or any it in substitutions.pseudonyms(then) {
     last = decisions.touching(decided, @passage, it.span.start, it.span.end).last()
     @line.is_at(text, it.span.end) and is_wrong_about(@person, it, today, last, protected)
   }
@@ -97,5 +97,5 @@ spec fn Entry.is_due(
 // Whether a release that cites this order has to have this entry on its list.
 spec fn Entry.is_due_for(self, order: CitedOrder, today: [Finding]) -> Bool {
   @passage == papers.references
-    and any it in today { @is_visible_name(it, order.original, order.hidden) }
+    and any it in today { @is_visible_mention(it, order.original, order.hidden) }
 }

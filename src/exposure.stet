@@ -7,7 +7,7 @@ import ./assignments
 import ./decisions { Decision, OnReferences }
 import ./editing
 import ./exports { CitedOrder, Export, Span }
-import ./layout { Citation }
+import ./layout { Location }
 import ./mentions { Mention }
 import ./papers { Bundle, Field, Passage }
 import ./register { PersonId }
@@ -142,25 +142,25 @@ fn people_to_list(
 }
 
 // The people to list on each of a passage's lines.
-type Lines { people: Map<Citation, List<PersonId>> = Map() }
+type Lines { people: Map<Location, List<PersonId>> = Map() }
 
-fn Lines.add(edit self, citation: Citation, people: [PersonId]) {
-  claim @includes(old self) and every person in people { @lists(citation, person) }
+fn Lines.add(edit self, location: Location, people: [PersonId]) {
+  claim @includes(old self) and every person in people { @lists(location, person) }
 
-  edit listed = @people.get_or_insert(citation, [])
+  edit listed = @people.get_or_insert(location, [])
   for person in people { listed.push_unique(person) }
 }
 
-fn Lines.add_visible_names(
+fn Lines.add_visible_mentions(
   edit self,
   text: Str,
   findings: [Finding],
   hidden: [Span],
   protected: Set<PersonId>,
 ) {
-  proved require every it in findings { it.citation.is_at(text, it.mention.start) }
+  proved require every it in findings { it.location.is_at(text, it.mention.start) }
   claim every entry: Entry {
-    if any it in findings { entry.is_visible_name(it, text, hidden) } {
+    if any it in findings { entry.is_visible_mention(it, text, hidden) } {
       @lists(entry.line, entry.person)
     }
   }
@@ -176,7 +176,7 @@ fn Lines.add_visible_names(
     (mention, people) = (finding.mention, at_risk(finding, protected))
     if people.is_empty() { continue }
     if shows_digit(text, mention, digits) or not was_hidden(text, mention, hidden) {
-      @add(finding.citation, people)
+      @add(finding.location, people)
     }
   }
 }
@@ -205,9 +205,9 @@ fn Lines.add_wrong_pseudonyms(
     identical(self, old self)
   }
 
-  var citation = Citation {}, cited_to: Size = 0
+  var location = Location {}, located_to: Size = 0
   for at, substitution in shown {
-    invariant citation.is_at(text, cited_to) and @includes(old self)
+    invariant location.is_at(text, located_to) and @includes(old self)
     invariant every entry: Entry {
       every i in 0..at {
         if entry.line.is_at(text, shown[i].span.end)
@@ -229,8 +229,8 @@ fn Lines.add_wrong_pseudonyms(
     }
 
     // A pseudonym is on the last line of what it replaces.
-    citation = citation.moved(text, cited_to, span.end)
-    cited_to = span.end
+    location = location.moved(text, located_to, span.end)
+    located_to = span.end
     people = people_to_list(person, today, assignees, protected)
 
     // This step keeps the proof quick too.
@@ -240,7 +240,7 @@ fn Lines.add_wrong_pseudonyms(
       }
     }
 
-    @add(citation, people)
+    @add(location, people)
   }
 }
 
@@ -253,9 +253,9 @@ fn Lines.add_to(self, edit list: List<Exposure>, passage: Passage) {
 
   claim list.size == old list.size + @people.size
 
-  for citation in @people.keys().sorted_by(it => (it.page, it.line)) {
-    Citation { page, line } = citation
-    people = @people[citation]
+  for location in @people.keys().sorted_by(it => (it.page, it.line)) {
+    Location { page, line } = location
+    people = @people[location]
     list.push(Exposure { document: passage.document, field: passage.field, page, line, people })
   }
 }
@@ -304,7 +304,7 @@ fn Lines.new(
   }
 
   var lines = Lines {}
-  lines.add_visible_names(text, findings, hidden, reviewer.protected)
+  lines.add_visible_mentions(text, findings, hidden, reviewer.protected)
   lines.add_wrong_pseudonyms(text, findings, shown, histories, reviewer.protected)
   lines
 }
@@ -317,7 +317,7 @@ pub fn find(
   decided: [Decision],
   released: Export,
 ) -> List<Exposure> {
-  // Every line and title is listed that shows a name, or a pseudonym that may be the wrong one.
+  // Every line and title is listed that shows a name, a detail, or a pseudonym that may be wrong.
   claim every entry: Entry {
     every then: List<Finding> {
       if original.text_at(entry.passage) is some(text)
@@ -394,7 +394,7 @@ fn find_in_reference(reviewer: Reviewer, order: CitedOrder, decided: [Decision])
   findings = reviewer.findings(papers.references, order.original, decided)
   proof removed_are_in_order(findings)
   var lines = Lines {}, found = List<Exposure>()
-  lines.add_visible_names(order.original, findings, order.hidden, reviewer.protected)
+  lines.add_visible_mentions(order.original, findings, order.hidden, reviewer.protected)
   lines.add_to(edit found, papers.references)
   found.map(line => Exposure { ..line, order: order.id })
 }

@@ -3,7 +3,7 @@ part of exposure
 
 // One passage of a release. `then` is the findings that it was made from, under any earlier
 // register, and `today` is its findings now.
-pub data Reading {
+pub data ReleasedPassage {
   reviewer: Reviewer,
   original: Bundle,
   decided: List<Decision>,
@@ -14,8 +14,10 @@ pub data Reading {
   today: List<Finding>,
 }
 
-// `releases.export_of` claims that an export is served just when `find` lists nothing.
-pub spec fn Reading.is_served(self) -> Bool {
+// `releases.export_of` claims that an export is served just when `find` and `find_in_references`
+// both list nothing. This leaves out the references, so it's true of every passage that's served,
+// and also of one that's only withheld for a reference.
+pub spec fn ReleasedPassage.may_be_served(self) -> Bool {
   @original.text_at(@passage) == @text
     and @released.redacts(@passage, @text, @then)
     and @reviewer.findings(@passage, @text, @decided) returns _
@@ -24,86 +26,100 @@ pub spec fn Reading.is_served(self) -> Bool {
     and find(@reviewer, @original, @decided, @released).is_empty()
 }
 
-pub spec fn Reading.last_decision_on(self, mention: Mention) -> Decision? {
+pub spec fn ReleasedPassage.last_decision_on(self, mention: Mention) -> Decision? {
   decisions.touching(@decided, @passage, mention.start, mention.end).last()
 }
 
 // Whether the release has a letter of this mention, or a digit of it if it's a detail.
-pub spec fn Reading.shows(self, mention: Mention) -> Bool {
+pub spec fn ReleasedPassage.shows(self, mention: Mention) -> Bool {
   hidden = exports.hidden_by(@then)
   has_visible_digit(@text, mention, hidden)
     or any at in mention.start..mention.end { is_visible_letter(@text, at, hidden) }
 }
 
-spec fn Reading.has_to_list(self, line: Citation, person: PersonId) -> Bool {
+spec fn ReleasedPassage.has_to_list(self, line: Location, person: PersonId) -> Bool {
   entry = Entry { passage: @passage, line, person }
   entry.is_due(@text, @then, @today, @decided, @reviewer.protected)
 }
 
 // Nobody's pseudonym is served on words that counsel last said are somebody else's.
-pub proof fn no_pseudonym_contradicts_counsel(reading: Reading, finding: Finding, shown: PersonId) {
-  require reading.is_served() and reading.then.has(finding) and finding.outcome == :replaced(shown)
-  claim if reading.last_decision_on(finding.mention) is some(last) { last.person == shown }
+pub proof fn no_pseudonym_contradicts_counsel(
+  release: ReleasedPassage,
+  finding: Finding,
+  shown: PersonId,
+) {
+  require release.may_be_served()
+    and release.then.has(finding)
+    and finding.outcome == :replaced(shown)
+  claim if release.last_decision_on(finding.mention) is some(last) { last.person == shown }
 
   span = exports.span_of(finding.mention)
-  prove substitutions.pseudonyms(reading.then).has(Substitution { span, person: shown })
-  prove not reading.has_to_list(layout.citation_at(reading.text, span.end), shown)
+  prove substitutions.pseudonyms(release.then).has(Substitution { span, person: shown })
+  prove not release.has_to_list(layout.location_at(release.text, span.end), shown)
 }
 
 // No letter or digit is served of a mention that may be a protected person's, unless counsel, with
 // that person in mind, last assigned that very mention to someone who isn't protected.
-pub proof fn no_name_is_left_without_counsel(reading: Reading, finding: Finding, person: PersonId) {
+pub proof fn no_mention_is_left_without_counsel(
+  release: ReleasedPassage,
+  finding: Finding,
+  person: PersonId,
+) {
   spec mention = finding.mention
 
-  require reading.is_served() and reading.today.has(finding)
-  require mention.candidates.has(person) and reading.reviewer.protected.has(person)
-  require reading.shows(mention)
+  require release.may_be_served() and release.today.has(finding)
+  require mention.candidates.has(person) and release.reviewer.protected.has(person)
+  require release.shows(mention)
 
-  claim reading.last_decision_on(mention) is some(last)
+  claim release.last_decision_on(mention) is some(last)
     and (last.start, last.end) == (mention.start, mention.end)
     and last.considered.has(person)
-    and (last.person is not some(other) or not reading.reviewer.protected.has(other))
+    and (last.person is not some(other) or not release.reviewer.protected.has(other))
 
-  prove not reading.has_to_list(finding.citation, listed_for(finding, person))
+  prove not release.has_to_list(finding.location, listed_for(finding, person))
   prove finding.outcome is :kept
 }
 
 // No letter is served of a word that counsel last assigned to a protected person as a name, whether
 // or not it matches any name today.
-pub proof fn no_assigned_word_is_served(reading: Reading, word: words.Word, person: PersonId) {
-  spec last = decisions.touching(reading.decided, reading.passage, word.start, word.end).last()
+pub proof fn no_assigned_word_is_served(
+  release: ReleasedPassage,
+  word: words.Word,
+  person: PersonId,
+) {
+  spec last = decisions.touching(release.decided, release.passage, word.start, word.end).last()
 
-  require reading.is_served() and words.split(reading.text).has(word)
-  require last?.person == person and reading.reviewer.protected.has(person)
+  require release.may_be_served() and words.split(release.text).has(word)
+  require last?.person == person and release.reviewer.protected.has(person)
   require last?.kind == :name
 
   claim every at in word.start..word.end {
-    not is_visible_letter(reading.text, at, exports.hidden_by(reading.then))
+    not is_visible_letter(release.text, at, exports.hidden_by(release.then))
   }
 
-  finding = reading.today.first_where(it => it.mention.covers(word, person)) else return
-  assigned_word_is_hidden(reading, finding, word, person)
+  finding = release.today.first_where(it => it.mention.covers(word, person)) else return
+  assigned_word_is_hidden(release, finding, word, person)
 }
 
 // A detail that counsel last assigned to a protected person is inside a mention of which no letter
 // or digit is served, whether or not it matches any detail today.
-pub proof fn no_assigned_detail_is_served(reading: Reading, at: Size, person: PersonId) {
-  require reading.is_served() and reading.reviewer.protected.has(person)
-  require assignments.detail_assignee(reading.passage, reading.decided, at) == person
+pub proof fn no_assigned_detail_is_served(release: ReleasedPassage, at: Size, person: PersonId) {
+  require release.may_be_served() and release.reviewer.protected.has(person)
+  require assignments.detail_assignee(release.passage, release.decided, at) == person
 
-  spec decision = reading.decided[at]
-  claim any it in reading.today {
-    it.mention.holds(decision.start, decision.end, person) and not reading.shows(it.mention)
+  spec decision = release.decided[at]
+  claim any it in release.today {
+    it.mention.holds(decision.start, decision.end, person) and not release.shows(it.mention)
   }
 
-  finding = reading.today.first_where(it => it.mention.holds(decision.start, decision.end, person))
+  finding = release.today.first_where(it => it.mention.holds(decision.start, decision.end, person))
     else return
-  if reading.shows(finding.mention) { no_name_is_left_without_counsel(reading, finding, person) }
+  if release.shows(finding.mention) { no_mention_is_left_without_counsel(release, finding, person) }
 }
 
 // No letter or digit is served of a mention in a cited reference that may be a protected person's,
 // unless counsel, with that person in mind, last assigned it to someone who isn't protected.
-pub proof fn no_reference_shows_a_name_without_counsel(
+pub proof fn no_reference_shows_a_mention_without_counsel(
   reviewer: Reviewer,
   cited: List<CitedOrder>,
   decided: OnReferences,
@@ -131,7 +147,7 @@ pub proof fn no_reference_shows_a_name_without_counsel(
 
   entry = Entry {
     passage: papers.references,
-    line: finding.citation,
+    line: finding.location,
     person: listed_for(finding, person),
   }
 

@@ -6,7 +6,7 @@ pub fn is_break(c: Char) -> Bool {
 }
 
 // Pages count from 1, and so do the lines of each page.
-pub data Citation { page: Int = 1, line: Int = 1 }
+pub data Location { page: Int = 1, line: Int = 1 }
 
 spec fn last_line(text: [u8]) -> Int {
   claim 1 <= result <= text.size + 1
@@ -16,24 +16,24 @@ spec fn last_line(text: [u8]) -> Int {
   last_line(text[..text.size - 1]) + if last == '\n' { 1 } else { 0 }
 }
 
-pub spec fn Citation.is_end_of(self, text: [u8]) -> Bool {
+pub spec fn Location.is_end_of(self, text: [u8]) -> Bool {
   @page == 1 + text.count(byte => byte == '\u{c}') and @line == last_line(text)
 }
 
-pub spec fn Citation.is_at(self, text: Str, offset: Int) -> Bool {
+pub spec fn Location.is_at(self, text: Str, offset: Int) -> Bool {
   0 <= offset <= text.size and @is_end_of(text.bytes[..offset])
 }
 
-// Every offset in a text has a citation.
-pub spec fn citation_at(text: Str, offset: Size) -> Citation {
+// Every offset in a text has a location.
+pub spec fn location_at(text: Str, offset: Size) -> Location {
   claim if offset <= text.size { result.is_at(text, offset) }
 
   before = text.bytes[..min(offset, text.size)]
-  Citation { page: 1 + before.count(byte => byte == '\u{c}'), line: last_line(before) }
+  Location { page: 1 + before.count(byte => byte == '\u{c}'), line: last_line(before) }
 }
 
 // The page and line that's reached by reading `text` from here.
-pub fn Citation.after(self, text: Str) -> Citation {
+pub fn Location.after(self, text: Str) -> Location {
   claim every before: List<u8> {
     if @is_end_of(before) { result.is_end_of(before + text.bytes) }
   }
@@ -47,11 +47,11 @@ pub fn Citation.after(self, text: Str) -> Citation {
     }
   }
 
-  Citation { page, line }
+  Location { page, line }
 }
 
-// Goes on from the offset `from` in a text, which this cites, to the offset `to`.
-pub fn Citation.moved(self, text: Str, from: Size, to: Size) -> Citation {
+// Goes on from here, which is the offset `from` in a text, to the offset `to`.
+pub fn Location.moved(self, text: Str, from: Size, to: Size) -> Location {
   claim if @is_at(text, from) { result.is_at(text, to) }
 
   @after(text[from..to])

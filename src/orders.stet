@@ -5,7 +5,7 @@ import server/http { Created, Reply, Request, Response }
 import server/verbs { Verbs }
 import ./access { Officer }
 import ./exposure { Exposure }
-import ./pages { Wanted }
+import ./paging { PageQuery }
 import ./register { Order, Person, PersonId }
 import ./state { database, State }
 
@@ -79,9 +79,9 @@ fn add(officer: Officer, request: Request, new: NewOrder) -> Response {
 
 data Orders is Json { orders: List<OrderView>, next: Text? }
 
-fn list(_: Officer, request: Request, wanted: Wanted) -> Orders {
+fn list(_: Officer, request: Request, query: PageQuery) -> Orders {
   database.read(request, state => {
-    page = state.orders.all().page(wanted.from, wanted.limit, (id, order) => view(id, order))
+    page = state.orders.all().page(query.from, query.limit, (id, order) => view(id, order))
     Orders { orders: page.items, next: page.next }
   })
 }

@@ -7,7 +7,7 @@ import server/saved_state { Tx }
 import server/verbs { Verbs }
 import ./access { Officer }
 import ./forms
-import ./pages { Wanted }
+import ./paging { PageQuery }
 import ./register { Details, Name, Note, Person, PersonId, Variants }
 import ./state { database, State }
 
@@ -144,9 +144,9 @@ fn change(officer: Officer, request: Request, id: PersonId, changes: Changes) ->
 
 data People is Json { people: List<PersonView>, next: Text? }
 
-fn list(_: Officer, request: Request, wanted: Wanted) -> People {
+fn list(_: Officer, request: Request, query: PageQuery) -> People {
   database.read(request, state => {
-    page = state.people.all().page(wanted.from, wanted.limit, (id, person) => view(id, person))
+    page = state.people.all().page(query.from, query.limit, (id, person) => view(id, person))
     People { people: page.items, next: page.next }
   })
 }

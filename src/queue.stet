@@ -10,7 +10,7 @@ import server/verbs { Verbs }
 import ./access { Counsel, Officer }
 import ./decisions { Decision }
 import ./mentions { Mention }
-import ./pages { PageSize }
+import ./paging { PageSize }
 import ./papers { Field, Passage }
 import ./register { PersonId }
 import ./review { Finding, Reviewer }
@@ -128,14 +128,14 @@ data MentionView is Json {
 const context_bytes = 120
 
 fn view(state: State, id: Str, passage: Passage, text: Str, finding: Finding) -> MentionView {
-  Finding { mention, citation, outcome, decision } = finding
+  Finding { mention, location, outcome, decision } = finding
   MentionView {
     id,
     kind: if mention.kind is :name { :name } else { :detail },
     document: passage.document,
     field: passage.field,
-    page: citation.page,
-    line: citation.line,
+    page: location.page,
+    line: location.line,
     before: text[..mention.start].last_bytes(context_bytes),
     text: text[mention.start..mention.end],
     after: text[mention.end..].first_bytes(context_bytes),

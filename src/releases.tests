@@ -193,7 +193,7 @@ fn has_sign_at(mention: Mention, text: Str, at: Size) -> Bool {
     or text.bytes[line..number].any(it => it.is_letter() or it.is_digit())
 }
 
-fn Commission.visible_names(self, findings: [(Passage, Finding)]) -> List<Entry> {
+fn Commission.visible_mentions(self, findings: [(Passage, Finding)]) -> List<Entry> {
   var entries = List<Entry>()
   for (passage, finding) in findings {
     text = @original.passages()[@position(passage)].1
@@ -235,7 +235,7 @@ fn Commission.wrong_pseudonyms(self, findings: [(Passage, Finding)]) -> List<Ent
 
 fn Commission.expected(self) -> List<Entry> {
   findings = @findings()
-  Set.of(@visible_names(findings) + @wrong_pseudonyms(findings)).keys().sorted()
+  Set.of(@visible_mentions(findings) + @wrong_pseudonyms(findings)).keys().sorted()
 }
 
 fn Commission.listed(self) -> List<Entry> {

@@ -3,7 +3,7 @@ import ./assignments
 import ./decisions { Decision, Outcome }
 import ./details
 import ./forms { Index }
-import ./layout { Citation }
+import ./layout { Location }
 import ./mentions { Mention }
 import ./names
 import ./overlaps
@@ -27,8 +27,8 @@ pub fn Reviewer.new(people: Map<PersonId, Person>) -> Reviewer {
   Reviewer { index: Index(people), details: details.Index(people), protected }
 }
 
-// `citation` is where the mention starts, and `decision` is the one that settles it.
-pub data Finding { mention: Mention, citation: Citation, outcome: Outcome, decision: Decision? }
+// `location` is where the mention starts, and `decision` is the one that settles it.
+pub data Finding { mention: Mention, location: Location, outcome: Outcome, decision: Decision? }
 
 pub spec fn in_order(findings: [Finding]) -> Bool {
   every j, it in findings {
@@ -58,7 +58,7 @@ pub fn Reviewer.mentions(self, passage: Passage, text: Str, decided: [Decision])
 // `decided` is all of the bundle's decisions, oldest first.
 pub fn Reviewer.findings(self, passage: Passage, text: Str, decided: [Decision]) -> List<Finding> {
   claim result.map(it => it.mention) == @mentions(passage, text, decided) and in_order(result)
-  claim every it in result { it.citation.is_at(text, it.mention.start) }
+  claim every it in result { it.location.is_at(text, it.mention.start) }
   claim every it in result {
     touching = decisions.touching(decided, passage, it.mention.start, it.mention.end)
     decisions.outcome(it.mention, touching, @protected) returns _
@@ -79,18 +79,18 @@ pub fn Reviewer.findings(self, passage: Passage, text: Str, decided: [Decision])
 
   found = @mentions(passage, text, decided)
   histories = decisions.histories(decided, passage, found.map(it => (it.start, it.end)))
-  var findings = List<Finding>(), citation = Citation {}, cited_to: Size = 0
+  var findings = List<Finding>(), location = Location {}, located_to: Size = 0
   for at, mention in take found {
-    invariant citation.is_at(text, cited_to)
+    invariant location.is_at(text, located_to)
 
-    citation = citation.moved(text, cited_to, mention.start)
-    cited_to = mention.start
+    location = location.moved(text, located_to, mention.start)
+    located_to = mention.start
     history = histories[at]
     outcome = decisions.outcome(mention, history, @protected)
     is_settled = history.last() is some(last) and last.settles(mention, @protected)
     findings.push(Finding {
       mention,
-      citation,
+      location,
       outcome,
       decision: if is_settled { history.last() } else { none },
     })

@@ -52,5 +52,5 @@ test "registering someone doesn't undo counsel's decision to hide a name" {
 test "a mention is cited by the page and line on which it starts" {
   found = reviewer_of([margaret()])
     .findings(papers.bundle_title, "Okafor\n\nMargaret\n\u{c}Okafor\nOkafor", [])
-  expect found.map(it => (it.citation.page, it.citation.line)) == [(1, 1), (1, 3), (2, 2)]
+  expect found.map(it => (it.location.page, it.location.line)) == [(1, 1), (1, 3), (2, 2)]
 }

@@ -7,12 +7,12 @@ spec fn in_order(spans: [Span]) -> Bool {
   }
 }
 
-spec fn Lines.lists(self, line: Citation, person: PersonId) -> Bool {
+spec fn Lines.lists(self, line: Location, person: PersonId) -> Bool {
   @people.get(line) is some(listed) and listed.has(person)
 }
 
 spec fn Lines.includes(self, earlier: Lines) -> Bool {
-  every line: Citation {
+  every line: Location {
     every person: PersonId {
       if earlier.lists(line, person) { @lists(line, person) }
     }
