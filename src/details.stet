@@ -182,10 +182,12 @@ pub fn find(text: Str, index: Index) -> Found {
     }
   })
 
+  if found.matches.is_empty() { return found }
+
   var match_count = 0
   for at, token in all {
     match_count += changes[at]
-    found.numbers.add(token, is_own: match_count > 0)
+    found.numbers.add(text, token, is_own: match_count > 0)
   }
 
   found

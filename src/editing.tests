@@ -11,6 +11,7 @@ expect replaced("saw <Ann Lee>'s car") == "saw [W1]'s car"
 expect replaced("1 saw <Ann\r\n2 Lee>'s car") == "1 saw \r\n2 [W1]'s car"
 expect replaced("<Mar-\ngaret\n– 7 –\n\u{c}Okafor> left") == "\n\n– 7 –\n\u{c}[W1] left"
 expect replaced("saw <Ann \t1 \r\n2 Le- 2\n  3  \ne>") == "saw  \t1\r\n2  2\n  3  \n[W1]"
+expect replaced("<Ann,\u{a0}\u{2003}1\nLee>") == "\u{a0}\u{2003}1\n[W1]"
 expect replace_all("", []) == ""
 
 test kept_of {

@@ -19,10 +19,12 @@ pub Numbers is store.Row {
 }
 
 // Records a text's next token, if it's in a margin.
-pub fn Numbers.add(edit self, token: Token, is_own: Bool) {
+pub fn Numbers.add(edit self, text: Str, token: Token, is_own: Bool) {
   match token.margin else return {
     :left => if is_own { @own_on_left.push(token.start) }
-    :right(start) => if not is_own { @passed_on_right.push(start) }
+    :right => if not is_own {
+      @passed_on_right.push(tokens.start_of_right_margin(text, token.start))
+    }
   }
 }
 

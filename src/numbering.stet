@@ -3,11 +3,12 @@ import ./layout
 import ./tokens { Token }
 
 // This works on digits, since a number in a text may be too long for an Int.
-fn one_more(number: Str) -> Text {
-  stem = number.trim_end_chars("9")
-  zeros = "0".repeat(number.size - stem.size)
-  last = stem.bytes.last() else return "1{zeros}"
-  "{stem[..stem.size - 1]}{Char(last + 1)}{zeros}"
+fn is_one_more(next: Str, number: Str) -> Bool {
+  // Each final 9 becomes a 0, and the digit before them goes up.
+  (stem, next_stem) = (number.trim_end_chars("9"), next.trim_end_chars("0"))
+  if number.size - stem.size != next.size - next_stem.size { return false }
+  last = stem.bytes.last() else return next_stem == "1"
+  next_stem.bytes.strip_prefix(stem[..stem.size - 1]) is some([digit]) and digit == last + 1
 }
 
 // Whether both are numbers in margins, with only white space between them, and `next`
@@ -17,7 +18,7 @@ fn counts_on(text: Str, previous: Token, next: Token) -> Bool {
   gap = text[previous.end..next.start]
   if not gap.chars.all(c => c.is_space()) { return false }
   number = next.key.trim_start_chars("0")
-  number == one_more(previous.key.trim_start_chars("0")) or (number == "1" and gap.has('\u{c}'))
+  is_one_more(number, previous.key.trim_start_chars("0")) or (number == "1" and gap.has('\u{c}'))
 }
 
 // `starts` has, for each token, the position of the first in its run, or its own if it's in none.

@@ -5,8 +5,13 @@ import ./words
 
 // A number in either margin may be a printed line or page number. It's on the left if no letter or
 // digit comes before it on its line. Any other is on the right if it follows spaces or tabs, and
-// ends its line. That margin starts with those spaces.
-pub type Margin = left | right(start: Size)
+// ends its line.
+pub type Margin = left | right
+
+// A right margin starts with the spaces before its number, which is at the offset `number`.
+pub fn start_of_right_margin(text: Str, number: Size) -> Size {
+  unicode.split_suffix_where(text[..number], c => is_blank(c)).0.size
+}
 
 // `key` has no case or accents.
 pub data Token { start: Size, end: Size, key: Text, margin: Margin? }
@@ -41,12 +46,12 @@ fn ends_line(text: Str, at: Size) -> Bool {
   layout.is_break(next)
 }
 
-type Run = letters | number(Margin?)
+type TokenKind = letters | number(Margin?)
 
 // Calls `visit` on each run of letters or digits, with its start and end. `is_mid_line` says that
 // `text` goes on from a word.
-fn each_run(text: Str, is_mid_line: Bool, visit: fn(Size, Size, Run)) {
-  var end: Size = 0, spaces_start: Size = 0, starts_line = not is_mid_line
+inline fn each_run(text: Str, is_mid_line: Bool, visit: fn(Size, Size, TokenKind)) {
+  var end: Size = 0, starts_line = not is_mid_line, follows_space = false
   while text.decode_char(end) is some((first, size)) {
     start = end
     if words.is_letter(first) {
@@ -57,8 +62,8 @@ fn each_run(text: Str, is_mid_line: Bool, visit: fn(Size, Size, Run)) {
       end = end_of_run(text, start, c => unicode.is_digit(c))
       margin: Margin? = if starts_line {
         :left
-      } else if spaces_start < start and ends_line(text, end) {
-        :right(spaces_start)
+      } else if follows_space and ends_line(text, end) {
+        :right
       } else {
         none
       }
@@ -70,14 +75,14 @@ fn each_run(text: Str, is_mid_line: Bool, visit: fn(Size, Size, Run)) {
       if layout.is_break(first) { starts_line = true }
     }
 
-    if not is_blank(first) { spaces_start = end }
+    follows_space = first.is_space()
   }
 }
 
 pub fn split(text: Str) -> List<Token> {
   var found = List<Token>()
-  each_run(text, is_mid_line: false, (start, end, run) => {
-    (key, margin): (Text, Margin?) = match run {
+  each_run(text, is_mid_line: false, (start, end, kind) => {
+    (key, margin): (Text, Margin?) = match kind {
       :letters => (key_of_letters(text[start..end]), none)
       :number(side) => (key_of_number(text[start..end]), side)
     }
@@ -91,8 +96,8 @@ pub fn split(text: Str) -> List<Token> {
 // Where each right margin starts.
 pub fn right_margins(text: Str, is_mid_line: Bool = false) -> List<Size> {
   var starts = List<Size>()
-  each_run(text, is_mid_line, (_, _, run) => {
-    if run is :number(some(:right(start))) { starts.push(start) }
+  each_run(text, is_mid_line, (start, _, kind) => {
+    if kind is :number(some(:right)) { starts.push(start_of_right_margin(text, start)) }
   })
 
   starts
