@@ -13,8 +13,7 @@ become `[REDACTED]`. An export cites the protection orders behind its pseudonyms
     stet build
     ADMIN_NAME=ada ADMIN_PASSWORD='a long password' tmp/main
 
-It listens on `$HOST:$PORT` (127.0.0.1:8080), and saves in the folder `$DATA` (data/). That holds
-the real names unencrypted, so put it on an encrypted disk. The data also has to fit in memory.
+It listens on `$HOST:$PORT` (127.0.0.1:8080), and saves in the folder `$DATA` (data/).
 
 In another shell:
 
@@ -42,10 +41,108 @@ In another shell:
     call /orders '{"reference": "Direction 7", "people": [2]}'
     call /orders/1/replacements    # document 1, page 1, line 3
 
+## Limits that counsel needs to know
+
+**Read every draft before you approve it, even if nothing is queued.** The service only finds what
+the register tells it to, and it misreads some texts. What it doesn't find is published, and is on
+no order's list. Adding a variant or a detail later does list the releases that show it.
+
+### Names that aren't found
+
+| The limit | What to do |
+|-|-|
+| The service doesn't guess a misspelling, a scanning error, another transliteration ("Mueller" for Müller, "Said" for Saʿid) or a description ("the headmaster's wife"). | Add each one as a variant. |
+| It doesn't find a name that's spaced out, as in "D A N I E L", or inside a longer word, as in "djkowalski@example.com". Nor does it find the initials in "dk_statement.pdf". | Add the spaced name as a variant, and an address or a file name as a detail. |
+| A given name that reads as a title or a particle, such as Col, Hon or a middle Le, isn't found alone. Col Baker's "C.B." isn't either, and the variant "T.J." doesn't find "Tj". | Add each one as a variant. |
+| Whatever is registered after a surname, other than a suffix such as "Jr", is taken for the surname. So "K.W." isn't found for "Ken Warby OAM", or "H.O." for "Helen Okafor (née Papas)". | Register the plain name, or add it as a variant. |
+| Initials that a page's header divides aren't found. Nor are the halves of a word that have other words or a timestamp between them, unless the word is hyphenated at the foot of a page. | Check the page breaks, and submit the text again without the interruption. |
+
+### Names that are taken for the wrong person
+
+| The limit | What to do |
+|-|-|
+| "Mr Okafor" is taken for the only Okafor in the register. A full name inside a stranger's is replaced too, so Ann Lee's pseudonym goes into "Mary Ann Lee", and Daniel Kowalski Jr's into "Daniel Kowalski Sr". | Register relatives and namesakes too, even if they aren't protected. |
+| If Daniel and Peter Kowalski are both registered, "Mr D. Peter Kowalski" is read as Peter's name alone, so the surname is published unless Peter is protected. The same goes for "Daniel Mark Peter Kowalski". Only a given name that comes straight before, as in "Daniel Peter Kowalski", puts it in doubt. | Register a witness's whole name, and add such forms as variants. |
+| "A. M. Okafor" is read as Ann Mary Okafor's name if she's registered, even where the "A." marks a transcript's answer. | Assign the mention to the right person. |
+| An abbreviation that spells a witness's initials gets their pseudonym, as "my G.P." does for Grace Papas. That tells a reader her initials. | Find it in the bundle's `mentions`, and assign it by `null`. |
+| A surname alone is queued, unless it's registered by itself. That saves decisions, but "KOWALSKI, Peter was convicted" then becomes "[W1], Peter was convicted", with nothing queued. | Register a surname by itself only if nobody else in the evidence has it. |
+| A surname of two words, such as Lloyd Jones, is read as a middle name and a surname. | Register it first, as in "Lloyd Jones, Ann". |
+
+### Details and line numbers
+
+| The limit | What to do |
+|-|-|
+| No detail is shortened or guessed. "Street" for "St", "+61" for a phone number's "0" and "04/03/46" for "4/3/46" aren't found. | Register each form. |
+| A detail isn't found if a header's words or a timestamp divide it. | Submit the text again without the interruption. |
+| Line numbers that only count up are a run, and what reads as a run isn't a detail, even if it's a real one. So "12/14" isn't found if "Unit 12" ends a line and the next is just "13 14". Nor is "84/85", if "File 84" ends a line and 85 starts the next. | Also register the detail with the word before it, as in "Unit 12/14". |
+| Lines with the same number in both margins aren't a run. So the blank lines "43 43" to "46 46" spell the date "4/3/46", and two of their numbers are hidden. | Assign that mention by `null`. |
+| Anything else that spells a detail matches too, even by chance, as "$43.46" or a page number 4346 does. | Assign that mention by `null`. |
+| A release from an older build may have lost line numbers to a run. It's still served, and is on no list. | Approve the bundle again. If that mention was assigned to a person, first assign it by `null`, and decide again any mention that's still there. |
+
+### Evidence that's changed along with a name
+
+Counsel can't divide a mention, and assigning one by `null` publishes the name in it. So compare the
+draft with its original. Where one of these changes matters, submit a copy whose punctuation or
+wording keeps the name apart.
+
+- A word that only looks like a title goes with the name. "I told Mother Daniel Kowalski hit me"
+  becomes "I told [W1] hit me", and a "Julie Bishop" on the line before his name loses her surname.
+- An address that ends in "Dr" takes in the name after it. "14 Wattle Dr. Daniel Kowalski visited"
+  becomes "[REDACTED] visited", which cites no order for him.
+- A letter or a name that fits a registered person goes with the surname beside it. So "so did I.
+  Okafor left" can become "so did [W1] left". The same goes for a transcript's "A. Okafor did", and
+  for the "Peter" of the list "Okafor, Peter and John".
+- A transcript reference can lose its letter. With Tom Kowalski protected, "Kowalski, T1234:5-10"
+  becomes "[W1]1234:5-10", which also gives his initial away.
+- A quoted pseudonym that starts a line can be destroyed. With Daniel Wong protected, "Daniel" and
+  then "[W2]" on the next line become "[[W1]2]".
+- A closing quotation mark can be taken for a possessive, so "‘… I told Mr Jones’" ends in "[W1]’s".
+  The reverse happens too: "‘I took Mr Jones’ car’" keeps a bare apostrophe, which shows that the
+  name ends in an s.
+
+### What can't be taken back
+
+| The limit | What to do |
+|-|-|
+| A replacement has the pseudonym where the old release had the name. Whoever kept the old one can then name that witness in every other exhibit. | Weigh that before you publish a replacement, and protect people before their first release where you can. |
+| One person can be registered twice, and so get two pseudonyms for good. "KOWALSKI Daniel" is accepted after "Daniel Kowalski", and "Ken Warby" after "Ken Warby OAM". | Read `GET /people` first, and add other spellings as variants. |
+| An order's reference is published, and can't be reworded. It may even quote another inquiry's "[W2]", which readers will take for ours. | Keep names and pseudonyms out of a reference. |
+| A reader who knows an order can guess a word that's hidden in its reference, such as the "May" of "Direction of 3 May 2026" if May Lee is protected. | Look for `[REDACTED]` in a draft's `orders`, since it holds up no approval. Assign an innocent word by `null`, or to someone unprotected, and it's cited as written. |
+
+## Looking after the service
+
+The data folder holds the real names unencrypted, so put it on an encrypted disk. The data also has
+to fit in memory.
+
+**Stop the service before you copy its data.** A copy that's taken while it runs, or that's cut short
+after a crash, can lose the latest changes. If one of those was an order, a service that starts from
+the copy serves the protected name again.
+
+Back up the data before an upgrade, since an older build may refuse what a newer one has saved. A
+new build may find names that an older one missed, so read `GET /replacements` afterwards.
+
 A stolen admin's account can shut out all the other admins. To recover, restart the service with a new
 `ADMIN_PASSWORD`, and an `ADMIN_NAME` that no account has ever had, since an old name brings nobody
 back. Log in as that admin and shut out the stolen account. Then read `GET /staff`, and shut out any
 account that the thief added. Read it when an admin leaves too: the accounts that they added stay.
+
+### Sizes and times
+
+A bundle may have 1,000 documents and 8 MB, and a document 2 MB. The register may have 10,000
+people, whose names and variants have 100,000 words in all, and 20,000 details. One person may have
+50 variants and 20 details.
+
+With a full register, a search of the largest bundle takes about 2 seconds, or 10 if it's nothing
+but names. Namesakes add to that. Details add about a second, or 10 if every page has a column of
+bare line numbers. Citing 10,000 of the largest orders adds about half a second.
+
+Two kinds of bundle are too much for one request, so divide them before you submit them.
+- A document with 240,000 mentions of a name that 250 people share runs out of memory. Its bundle
+  gets 507, as does a list of replacements that reaches it.
+- A very long column of line numbers can spell thousands of numeric details at once. 50,000 such
+  lines in a row take about 5 seconds, and 4,000 numbered but blank pages take 8 against 20,000 birth
+  dates. A request that passes 30 seconds gets 504. So do megabytes of "1 1 1" lines, if a detail is
+  a hundred 1s.
 
 ## Routes
 
@@ -86,36 +183,18 @@ saved before there were citations has none. To cite a later order, counsel appro
 A reference is published, so whatever in it may be a protected name or detail is hidden: "Direction 7
 re Kowalski" is cited as "Direction 7 re [REDACTED]". If a released reference shows something that's
 protected later, the release needs replacing. That line is listed as a `text` of document 0, with
-the cited `order`'s id. An order can't be reworded, so keep names out of its reference.
-
-A reader who knows the order can guess a hidden word, such as the "May" of "Direction of 3 May 2026"
-if May Lee is protected. Counsel can assign that mention by `null`, or to someone unprotected, and
-it's then cited as written. A reference's mentions hold up no approval, so look for `[REDACTED]` in a
-draft's `orders` before approving it.
+the cited `order`'s id.
 
 A bundle gets 400 if any title or text has "[W", digits and "]", whether or not anyone has that
 number, since another inquiry's pseudonym would be taken for one of ours. The message gives the
 document, page and line of the first. An officer who knows that they're our own sends
 `quotes_pseudonyms: true`. They're then exported as they are, like those in any saved bundle.
 
-A bundle may have 1,000 documents and 8 MB, and a document 2 MB. The register may have 10,000
-people, with 50 variants each and 100,000 words in all. With those, a search of the largest bundle
-takes about 2 seconds, or 10 if it's nothing but names. Namesakes add to that. A document with
-240,000 mentions of a name that 250 people share is too much for a request's memory, so its bundle
-gets 507, as does a list of replacements that reaches it.
-
-A person may have 20 details, and the register 20,000. Those add about a second to a search of the
-largest bundle, or 10 if every page has a column of bare line numbers. Any number in either margin
-may be passed over, so a very long column can spell thousands of numeric details at once. 50,000
-such lines in a row take about 5 seconds, and 4,000 numbered but blank pages take 8 against 20,000
-birth dates. A request that passes 30 gets 504. So do megabytes of "1 1 1" lines, if a detail is a
-hundred 1s. Citing 10,000 of the largest orders adds about half a second.
-
 ## What's proved, and what's tested
 
 A mention is a stretch of a text or a title that was taken for a name or a detail. Its candidates are
 the people whom it may mean. **The proofs are about the mentions that were found. That every name is
-found, and taken for the right people, is only tested,** and REVIEWS.md has cases where it isn't.
+found, and taken for the right people, is only tested,** and the limits above have cases where it isn't.
 Nor is it proved that a request gets an answer.
 
 Proved of a draft:
@@ -209,40 +288,3 @@ Only tested:
 - That a bundle with a pseudonym of its own is refused.
 - That nobody is registered twice under one name.
 - Who may use each route, a list that takes several replies, races, crashes and the largest bundle.
-
-A misspelling, another transliteration ("Mueller" for Müller, "Said" for Saʿid), a scanning error, a
-name inside a longer word or a description such as "the headmaster's wife" isn't found unless it's
-registered as a variant. Nor are initials that a header divides, or the halves of a word that have
-other words between them, unless they also have a hyphen and a form feed. So counsel should read the
-draft. A new build may find names that an older one missed, so read `GET /replacements` after an
-upgrade. Back up the data first, since an older build may refuse what a newer one has saved.
-
-A surname alone is queued, even if only one registered person has it. Registering it by itself, as a
-name or a variant, saves counsel those decisions, but risks giving the pseudonym to a stranger:
-"KOWALSKI, Peter was convicted" then becomes "[W1], Peter was convicted", with nothing queued. A
-surname of two words, such as Lloyd Jones, is read as a middle name and a surname unless it's
-registered first, as in "Lloyd Jones, Ann".
-
-No detail is shortened or guessed. "Street" for "St", "+61" for a phone number's "0", or a date in
-another form has to be registered too. Nor is a detail found if a header's words divide it.
-
-Printed line numbers that only count up aren't taken for a detail, so the blank lines 43 to 46 aren't
-the date "4/3/46". A real detail that looks just like such a run isn't found either, as when "84/85"
-is written as "File 84" at the end of a line and an 85 that starts the next. Everything else that
-spells a detail matches, even by chance, as "$43.46" or a page number 4346 does. So do the blank
-lines "43 43" to "46 46", since lines with the same number in both margins aren't a run. Counsel can
-assign those to someone else.
-
-A saved release that lost line numbers to such a run is still served, and is on no list. Approving
-the bundle again restores them. If counsel had assigned that mention to a person, they first have to
-assign it by `null`, and then decide again any mention that's still there.
-
-A transcript's "A. Okafor did", "so did I. Okafor left" and a list's "Okafor, Peter and John" each have
-one mention if the letter or the "Peter" fits a registered Okafor. It's queued if the surname alone
-fits another protected person. Counsel can't divide it, so the letter or the "Peter" goes with the
-surname when that's replaced, as in "so did [W1] left". An answer that has a second initial, such as
-"A. M. Okafor", is simply read as Ann Mary Okafor's name if she's registered.
-
-If Margaret and Peter Okafor are registered, "Margaret Peter Okafor" has two mentions, and the second
-may be either of them. That only looks one word back, so "Margaret Jo Peter Okafor" ends in Peter's
-name alone. Register a witness's whole name if it's known.
