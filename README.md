@@ -1,21 +1,36 @@
 # Consistent pseudonyms for exhibits
 
-An HTTP service that prepares a royal commission's documents for release. Officers register people
-and submit bundles of text. The service replaces protected names with stable pseudonyms such as
-`[W1]`, and queues each mention that could mean several people. Counsel resolves the queue and
-approves the export. A later protection order lists the released documents that need replacing,
-because they show a protected name, or may show one person under another's pseudonym.
-A person's registered details, such as a birth date, an address or a file number, are found too, and
-become `[REDACTED]`. An export cites the protection orders behind its pseudonyms.
+This HTTP service helps a royal commission to publish its documents without naming the witnesses
+whom it protects. It replaces each protected name with a pseudonym such as `[W1]`, which is the same
+in every exhibit. Pages and lines keep their numbers, so citations still work.
+
+The work has four steps.
+1. An officer registers each person, with any **variants** of their name, such as a nickname, and any
+   **details** that identify them, such as a birth date or an address. Then the officer submits a
+   **bundle** of text documents.
+2. The service finds the **mentions**, which are the places that read as a registered name or detail.
+   A mention's **candidates** are the people whom it may mean. In the bundle's **draft**, a protected
+   name becomes a pseudonym, and a protected detail becomes `[REDACTED]`. A doubtful mention is queued.
+3. Counsel assigns each queued mention to a person, or by `null` to someone who isn't registered.
+   Counsel then reads and approves the draft, which makes a **release**. Staff fetch the latest one as
+   the bundle's **export**, which cites the protection orders behind its pseudonyms.
+4. When a later **order** protects someone, the service lists the released lines that need replacing,
+   because they show that person or may show them under another's pseudonym. It withholds those
+   exports until counsel has dealt with the lines.
+
+Before you publish anything, read [the limits](#limits-that-counsel-needs-to-know).
 
 ## Running it
+
+Build the service, and start it with a first admin's name and password.
 
     stet build
     ADMIN_NAME=ada ADMIN_PASSWORD='a long password' tmp/main
 
 It listens on `$HOST:$PORT` (127.0.0.1:8080), and saves in the folder `$DATA` (data/).
 
-In another shell:
+This example takes one exhibit through all four steps. Run it in another shell, against a service
+that has no data yet. It needs curl and Python 3.
 
     url=127.0.0.1:8080
     field() { python3 -c "import json, sys; print(json.load(sys.stdin)$1)"; }
@@ -39,7 +54,11 @@ In another shell:
 
     # Then Peter is protected too.
     call /orders '{"reference": "Direction 7", "people": [2]}'
-    call /orders/1/replacements    # document 1, page 1, line 3
+    call /orders/1/replacements    # document 1: its title, and line 3 of its text
+
+The last reply lists two lines. Line 3 shows Peter's name. The title "M. Okafor" was released as
+Margaret's pseudonym, but a lone letter may not be an initial, so counsel now has to say whether that
+surname is Peter's.
 
 ## Limits that counsel needs to know
 
@@ -178,7 +197,8 @@ have an `idempotency-key` header, which makes it safe to retry. `GET /healthz` s
 
 `orders` is a list of `{id, reference}`, lowest id first. It has each order that names someone whose
 pseudonym the service put in. A release keeps the citations that counsel approved, and one that was
-saved before there were citations has none. To cite a later order, counsel approves the new draft.
+saved before there were citations has none. A missing citation neither lists a release nor
+withholds it. To cite a later order, counsel approves the new draft.
 
 A reference is published, so whatever in it may be a protected name or detail is hidden: "Direction 7
 re Kowalski" is cited as "Direction 7 re [REDACTED]". If a released reference shows something that's
@@ -190,101 +210,99 @@ number, since another inquiry's pseudonym would be taken for one of ours. The me
 document, page and line of the first. An officer who knows that they're our own sends
 `quotes_pseudonyms: true`. They're then exported as they are, like those in any saved bundle.
 
-## What's proved, and what's tested
+## What's proved, and what's only tested
 
-A mention is a stretch of a text or a title that was taken for a name or a detail. Its candidates are
-the people whom it may mean. **The proofs are about the mentions that were found. That every name is
-found, and taken for the right people, is only tested,** and the limits above have cases where it isn't.
-Nor is it proved that a request gets an answer.
+For a protected witness, the proofs mean this:
+- **Once the service has found a mention that may be you, no export that it serves shows that
+  mention,** unless counsel assigned it to someone who isn't protected. That covers titles, texts and
+  the references of cited orders, and it holds even if you were protected after the release.
+- Words that counsel last assigned to you aren't served in a title or a text, even if the register no
+  longer matches them.
+- No other entry in the register has your pseudonym, and it's never served on words that counsel
+  last assigned to someone else.
+- No request lifts your protection.
 
-Proved of a draft:
-- Where a name or a variant matches as it was registered, at least its first word is in a mention with
-  that person as a candidate, whatever other names overlap it. Mentions never overlap each other.
-- Each match of a detail is wholly inside one mention, with its people as candidates.
-- What counsel last assigned to a registered person stays in a mention with that person as a
-  candidate, whatever variants or details are removed. A decision covers just that place, and not
-  the same words elsewhere.
-- A detail that counsel hasn't decided is hidden if all its candidates are protected, queued if only
-  some are, and left if none is. No detail gets a pseudonym.
-- A mention with a protected candidate is only left if counsel last assigned that very mention to
-  someone who isn't protected. A pseudonym goes to the person whom counsel named, or else to the one
-  whom the service took for a clear match.
-- Each other mention is cut out, and its pseudonym, `[REDACTED]` or `[?]` is put in. No letter of it
-  is left but an "s" for a plural or a possessive, and nothing outside it changes. Each document has
-  the same pages and lines as its original.
-- It cites each order that names someone who gets a pseudonym in it, once, lowest id first, and no
-  other. A cited reference has `[REDACTED]` for each mention that those rules would cut out, given
-  counsel's decisions on that order, and no other change.
-- `queued` counts each queued mention once. A draft passes the check for approval just when that's 0
-  and it has the fingerprint that counsel sent.
+**That your name is found in the first place, and taken for the right people, is only tested.** The
+limits above are the known cases where it isn't. That only officers and counsel can learn who you are
+is also only tested. Nor is it proved that a request gets an answer.
 
-Proved of a release that was made from a draft, whatever has happened to the register since:
-- A line is listed for replacement if a mention starts on it that would be cut out today, and the
-  release shows a letter of it, or a digit of a detail. That goes for cited references too.
+### The proofs in more detail
+
+A release "shows" a mention if it has any letter of it, or any digit of a detail other than the line
+numbers that the detail passed over.
+
+**No match is lost.** Where a name or a variant matches as it was registered, at least its first word
+is in a mention with that person as a candidate, whatever overlaps it. Each match of a detail is
+wholly inside one mention, with its people as candidates. What counsel last assigned to a person
+stays in a mention with them as a candidate. Mentions never overlap.
+
+**Counsel's word counts.** A mention with a protected candidate is only left if counsel last assigned
+that very mention, and not the same words elsewhere, to someone who isn't protected. A pseudonym goes
+to the person whom counsel named, or else to the one whom the service took for a clear match. A detail
+never gets a pseudonym. Until counsel decides it, it's hidden if all its candidates are protected,
+queued if only some are, and left if none is.
+
+**A draft changes nothing else.** Each mention that isn't left is cut out, and its pseudonym,
+`[REDACTED]` or `[?]` is put in. No letter of it remains but an "s" for a plural or a possessive.
+Nothing outside it changes, and each document keeps its pages and lines. A draft passes the check for
+approval just when nothing is queued and it has the fingerprint that counsel sent. Its `queued` counts
+each queued mention once.
+
+**A draft cites the right orders.** It cites each order that names someone who gets a pseudonym in it,
+once, lowest id first, and no other. A cited reference has `[REDACTED]` for each mention that would be
+cut out, given counsel's decisions on that order, and no other change.
+
+**A release that has become wrong is listed and withheld,** whatever has happened to the register.
+- A line is listed if it starts a mention that the release shows and today's draft would cut out.
+  That goes for cited references too.
 - A line with a pseudonym is listed if today's draft has another there, leaves all the words, or
   queues or redacts them as possibly another protected person's. It's also listed if counsel last
   assigned the words to someone else. The entry names the person shown, and the protected people
-  whom the draft or counsel has there instead. A "[W1]" that the original quotes doesn't upset this.
+  who may be there instead. A "[W1]" that the original quotes doesn't upset this.
 - Nothing is listed if the release is today's draft.
-- The latest release is served, with the documents and citations that were saved, just when none of
-  its lines is listed.
-- So a served export has no pseudonym that goes against counsel's last decision. It shows no letter
-  of a mention with a protected candidate, unless counsel assigned it to someone who isn't
-  protected. The same goes for a detail's digits, apart from the line numbers that it passed over.
-- Nor does a cited reference show such a mention, unless counsel assigned it in that order to someone
-  who isn't protected.
-- Nor does a title or a text show what counsel last assigned to a protected person, even if that no
-  longer matches anything in the register.
+- The latest release is served, as it was saved, just when none of its lines is listed.
 
-Proved of the saved data:
-- No two entries in the register have the same pseudonym. No route removes or renames a person,
-  lifts a protection, or alters or removes an order, an original, a decision or a release.
+**The record stays as it was made.** No route removes or renames a person, or alters or removes an
+order, an original, a decision or a release.
 
-Checked on every change: only counsel adds a decision or a release or removes a variant or a
-detail.
+### What's checked on every change
 
-Only tested:
-- **Matching words to names,** which includes what counts as a letter, which match is clear, telling a
-  plural from a name, and whether a word such as "Dr" is cut out with it. So that no name survives in
-  an export, and that an order's list is complete, rest on tests too. In particular, a surname, a
-  given name or initials that weren't registered as a variant can be lost inside what looks like
-  someone else's name, and are then neither queued nor listed.
-  Counsel's decisions and later orders are generated along with the statements, and a separate, plain
-  search reads each approved export, and checks each list. src/spellings.tests varies a name's
-  spelling, the marks beside it and where it's broken.
-- That a surname is queued when it's alone, after a lone letter, or after a middle name that's a
-  relative's given name. src/spellings.tests varies the surname, how it was registered and its setting.
-- **Matching details,** which includes whose they are and which numbers are passed over. It's compared
-  with a slow, plain search on generated texts that are full of line numbers.
-- **That a run of line numbers isn't taken for a detail.** src/numbering.tests generates runs, and
-  details that they spell, which have to change no mention, draft or list.
-- **That a line number in the right margin hides nothing from the search.** Numbering a generated
-  statement's lines has to change nothing else in its draft.
-- **Which of a mention's digits stay in its margins.** The proofs about digits go by the same rule as
-  the code that cuts a mention out. That the rule keeps just a detail's passed-over numbers, and that
-  the exported text follows it, is tested by breaking a detail at every place.
-- When a detail counts as a part of a longer name, and that a released `[REDACTED]` lists nothing.
-- That assigned words stay together as one mention, with the same pseudonym and ending, when their
-  variant is removed, and that an assigned detail then passes over no more numbers than it did.
-- The routes around the proofs: loading the register, saving and loading decisions, showing the queue,
-  checking and saving the draft that was approved, searching every released bundle, and picking an
-  order's own lines. The lists and the export's refusal are compared with a plain model through
-  generated registrations, orders, variants, details, decisions and approvals. That's also what shows
-  that no other line is listed.
-- That an order protects everyone it names. The step that protects people is proved, but not that
-  the route gives it the order's people.
-- That a change to a draft's text or citations changes its fingerprint, so that counsel approves
-  what they read.
-- That a release is saved with its draft's citations, even if an order or a decision on one arrives
-  during the approval, and which order a listed reference belongs to.
-- That a decision on a reference is saved and loaded for the right order. Drafts and exports are
-  compared with a plain model through generated registrations, orders, decisions and approvals.
-- That only officers and counsel learn a name or a detail. A case is run twice with different ones,
-  and the log has to be the same, as do the replies to an admin, a stranger and an officer who has
-  left. Those replies are also the same with no case at all. The log does show who did what and
-  when, and how long a reply takes isn't compared.
-- That someone who is shut out can use no route, and that an admin remains when several shut each
-  other out at once. Each shutting out also checks that its caller is still in.
-- That a bundle with a pseudonym of its own is refused.
-- That nobody is registered twice under one name.
-- Who may use each route, a list that takes several replies, races, crashes and the largest bundle.
+The service refuses to save a decision or a release, or the removal of a variant or a detail, unless
+it comes from counsel.
+
+### What's only tested
+
+**Finding names** is tested by varying a name's spelling, the marks beside it and where it's broken.
+A separate, plain search also reads the exports and lists of generated statements, decisions and
+orders. This covers what counts as a letter, which match is clear, when a surname is queued, telling a
+plural from a name, and whether a word such as "Dr" goes too. A surname, a given name or initials that
+weren't registered as a variant can be lost inside what looks like someone else's name.
+
+**Finding details** is compared with a slow, plain search, on generated texts that are full of line
+numbers. Other tests cover when a detail is a part of a longer name.
+
+**Telling line numbers from evidence** is tested by generating runs of them, by numbering statements
+on the right, and by breaking a detail at every place. The proofs about digits use the code's own
+rule for which digits are in a margin, so only tests show that the rule is right and that the exported
+text follows it.
+
+**The routes around the proofs** are compared with plain models, through generated registrations,
+orders, decisions and approvals. That shows that they load and save the right data, that an order
+protects everyone it names, and that its list searches every release and has just its own lines. It
+also shows that no line is listed without a reason, such as for a released `[REDACTED]`.
+
+**Who can learn a name or a detail** is tested by running a case twice with different ones. The log
+has to be the same, as do the replies to an admin, a stranger and an officer who has left. Those
+replies are also the same with no case at all. The log does show who did what and when, and how long
+a reply takes isn't compared.
+
+Tests alone also show these things:
+- Assigned words stay together, with the same pseudonym and ending, when their variant is removed,
+  and an assigned detail then passes over no more numbers than it did.
+- A change to a draft's text or citations changes its fingerprint, and a release is saved with its
+  draft's citations, even if an order or a decision arrives during the approval.
+- A listed reference has the right order's id.
+- Each route refuses the roles that it isn't for, and anyone who has been shut out. An admin remains
+  when several shut each other out at once.
+- A bundle with a pseudonym of its own is refused, and so is a second registration of one name.
+- The service copes with races, crashes, the largest bundle, and a list that takes several replies.
