@@ -1,5 +1,5 @@
 // Takes a release through generated changes to the register and decisions by counsel. After each,
-// the lines to be replaced have to be just those that a slow, plain model of NOTES.md gives. The
+// the lines to be replaced have to be just those that a slow, plain model of the rules gives. The
 // model remembers whose pseudonym went where, and shares only today's draft with the code.
 import server/scenarios { TestClient }
 import ./decisions { Decision }
