@@ -101,7 +101,7 @@
   before, as in "the Judge" and then "Ann Lee".
 - "Jones' car" becomes "[W1]'s car", and "the O'Briens' car" becomes "the [W1]s' car". "Lees" keeps
   its "s" if counsel assigns it to Ann Lee, but not if to Bo Lees. `[REDACTED]` gets no "s" or "'s" from
-  a name that it took in.
+  a name that it took in. An original's own "[REDACTED]" is ordinary text.
 - A mention that's broken across lines gets its pseudonym or `[REDACTED]` on the last of them. A name
   keeps the printed line and page numbers between its parts. A detail only keeps its breaks, each
   line's indent, and any number that it passed over, with the spaces just after one on the left. In

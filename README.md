@@ -213,9 +213,9 @@ document, page and line of the first. An officer who knows that they're our own 
 ## What's proved, and what's only tested
 
 For a protected witness, the proofs mean this:
-- **Once the service has found a mention that may be you, no export that it serves shows that
-  mention,** unless counsel assigned it to someone who isn't protected. That covers titles, texts and
-  the references of cited orders, and it holds even if you were protected after the release.
+- **No export is served that shows a mention which, by today's register, may be you,** unless counsel
+  assigned it to someone who isn't protected. That covers titles, texts and the references of cited
+  orders, and it holds even if you were protected after the release.
 - Words that counsel last assigned to you aren't served in a title or a text, even if the register no
   longer matches them.
 - No other entry in the register has your pseudonym, and it's never served on words that counsel
